@@ -1,0 +1,56 @@
+// One look at the machine: which buffers exist, who holds each one, and by what.
+
+// A buffer is the file behind it. Its name is only a label, which many buffers may share.
+pub data BufferId { major: u32, minor: u32, inode: u64 }
+
+// The start time tells apart two processes that had the same pid.
+pub data ProcessId { pid: Int, started: u64 }
+
+// Processes that run the same program, such as a set of workers, are one stage.
+pub data ProcessInfo { stage: Text, parent_pid: Int }
+
+// Where only a mapping can be seen, the size is an estimate: how far into the file that reaches.
+pub data Extent { bytes: u64, is_exact: Bool = true }
+
+// A mapping is known by its address.
+pub type Via = descriptor(Int) | mapping(u64)
+
+// One descriptor or one mapping of a buffer.
+pub data Reference { process: ProcessId, via: Via, buffer: BufferId, name: Text, extent: Extent }
+
+// All that one process has of one buffer.
+pub type Grip = List<Via>
+
+pub data Sighting { name: Text, extent: Extent, grips: Map<ProcessId, Grip> }
+
+pub data Sample {
+  processes: Map<ProcessId, ProcessInfo>,  // Includes those that hold nothing.
+  buffers: Map<BufferId, Sighting>,
+}
+
+// A mapping may cover just part of a file, so an estimate never lowers a size that's known.
+pub fn Extent.updated(self, newer: Extent) -> Extent {
+  if newer.is_exact or newer.bytes > @bytes { newer } else { self }
+}
+
+pub fn Sample.of(take processes: Map<ProcessId, ProcessInfo>, references: [Reference]) -> Sample {
+  // There's one buffer for each file that a descriptor or a mapping refers to, whatever its name.
+  claim every reference in references { result.buffers.has(reference.buffer) }
+  claim every id, _ in result.buffers {
+    any reference in references { reference.buffer == id }
+  }
+
+  var buffers = Map<BufferId, Sighting>()
+  for reference in references {
+    edit sighting = buffers.get_or_insert(reference.buffer, Sighting {
+      name: reference.name,
+      extent: reference.extent,
+      grips: Map(),
+    })
+
+    sighting.extent = sighting.extent.updated(reference.extent)
+    sighting.grips.get_or_insert(reference.process, []).push(reference.via)
+  }
+
+  Sample { processes, buffers }
+}

@@ -1,0 +1,32 @@
+fn buffer(inode: u64) -> BufferId { BufferId { major: 0, minor: 1, inode } }
+fn process(pid: Int) -> ProcessId { ProcessId { pid, started: 0 } }
+
+fn frame(id: BufferId, pid: Int, via: Via) -> Reference {
+  Reference { process: process(pid), via, buffer: id, name: "frame", extent: Extent { bytes: 100 } }
+}
+
+test "descriptors and mappings of one file are one buffer" {
+  sample = Sample.of(Map(), [
+    frame(buffer(7), 1, :descriptor(3)),
+    frame(buffer(7), 2, :descriptor(9)),
+    frame(buffer(7), 1, :mapping(0x1000)),
+  ])
+
+  expect sample.buffers.size == 1
+  sighting = sample.buffers[buffer(7)]
+  expect sighting.extent.bytes == 100
+  expect sighting.grips[process(1)] == [:descriptor(3), :mapping(0x1000)]
+  expect sighting.grips[process(2)] == [:descriptor(9)]
+}
+
+test "files with one name stay distinct, even with one inode number on two devices" {
+  ids = [buffer(7), buffer(8), BufferId { ..buffer(7), minor: 25 }]
+  expect Sample.of(Map(), ids.map(id => frame(id, 1, :descriptor(3)))).buffers.size == 3
+}
+
+test "a partial mapping doesn't shrink a buffer, but truncating it does" {
+  known = Extent { bytes: 8192 }
+  expect known.updated(Extent { bytes: 4096, is_exact: false }) == known
+  expect known.updated(Extent { bytes: 4096 }).bytes == 4096
+  expect known.updated(Extent { bytes: 16384, is_exact: false }).bytes == 16384
+}
