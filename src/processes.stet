@@ -1,0 +1,123 @@
+// Lists the machine's processes, and the references to buffers that each one has. They keep running
+// meanwhile, so anything that was just listed may be gone, or be something else, when it's read.
+import io
+import system
+import ./links { FileStatus, LinkError, Links }
+import ./proc_text { Status }
+import ./sample { BufferId, Extent, ProcessId, Reference }
+
+pub data Running { id: ProcessId, status: Status }
+
+pub type Inspection = found(List<Reference>) | unreadable | exited
+
+// Returns the user processes in the order that they started, so a parent precedes its children.
+pub fn list() -> List<Running> {
+  var running = List<Running>()
+  for pid in numbers_in("/proc") {
+    status = status_of(pid) else continue
+    if status.is_kernel_thread { continue }
+    running.push(Running { id: ProcessId { pid, started: status.started }, status })
+  }
+
+  running.sorted_by(process => (process.id.started, process.id.pid))
+}
+
+pub fn inspect(process: Running) -> Inspection {
+  pid = process.id.pid
+  if inspect_thread(process.id, pid, process.status) is some(inspection) { return inspection }
+
+  // Once the first thread has exited, its entry is empty, and only the others show what's held.
+  threads = numbers_in("/proc/{pid}/task") catch e {
+    if means_exited(e) { return :exited }
+    fail e
+  }
+
+  for thread in threads {
+    if thread == pid { continue }
+    status = status_of(thread) else continue
+    if inspect_thread(process.id, thread, status) is some(inspection) { return inspection }
+  }
+
+  :exited
+}
+
+// Returns the name of the process's program, or of its script.
+pub fn stage_of(process: Running) -> Text? {
+  if not proc_text.is_python(process.status.name) { return process.status.name }
+  command_line = io.read("/proc/{process.id.pid}/cmdline") catch e {
+    if means_exited(e) { return none }
+    fail e
+  }
+
+  if command_line.is_empty() { return none }  // It has begun to exit.
+  proc_text.script_name(command_line) else process.status.name
+}
+
+// A read that an exit interrupts fails with ESRCH, for which std has only `other`.
+fn means_exited(error: io.Error) -> Bool { error.reason is :missing | :other }
+
+fn numbers_in(folder: Path) -> List<Int> {
+  io.list_names(folder).filter_map(name => name.to_int()).sorted()
+}
+
+// Returns none if the process has gone, or /proc is mounted to hide it from this user.
+fn status_of(pid: Int) -> Status? {
+  text = io.read("/proc/{pid}/stat") catch e {
+    if means_exited(e) or e.reason is :denied { return none }
+    fail e
+  }
+
+  proc_text.parse_status(text) else fail io.error("/proc/{pid}/stat", :invalid)
+}
+
+// Returns none if the thread began to exit, since what was read may then be incomplete.
+fn inspect_thread(process: ProcessId, thread: Int, before: Status) -> Inspection? {
+  if before.is_exiting { return none }
+  inspection = Inspection.found(references_of(process, thread)) catch _ { :unreadable }
+  after = try status_of(thread)
+  if after.is_exiting or after.started != before.started { none } else { inspection }
+}
+
+fn references_of(process: ProcessId, thread: Int) -> List<Reference> {
+  // Descriptors come first. A process that maps a buffer and then closes its descriptor while this
+  // runs is then seen with one or the other, where the opposite order could miss both.
+  var references = numbers_in("/proc/{thread}/fd").filter_map(descriptor => {
+    descriptor_reference(process, thread, descriptor) catch :gone { none }
+  })
+
+  for mapping in proc_text.parse_mappings(io.read("/proc/{thread}/maps")) {
+    references.push(Reference {
+      process,
+      via: :mapping(mapping.start),
+      buffer: mapping.buffer,
+      name: mapping.name,
+      extent: exact_extent(thread, mapping) else mapping.extent,
+    })
+  }
+
+  references
+}
+
+fn descriptor_reference(process: ProcessId, thread: Int, descriptor: Int) -> Reference? {
+  target = Links.descriptor_target(thread, descriptor)
+  name = try proc_text.buffer_name(target)
+  file = Links.descriptor_status(thread, descriptor)
+
+  // The number may have been closed and given to another file between those two calls.
+  if not file.is_unlinked_file or Links.descriptor_target(thread, descriptor) != target {
+    return none
+  }
+
+  extent = Extent { bytes: file.bytes }
+  Reference { process, via: :descriptor(descriptor), buffer: id_of(file), name, extent }
+}
+
+// Returns none if Linux won't tell this user, or the mapping has changed since it was listed.
+fn exact_extent(thread: Int, mapping: proc_text.Mapping) -> Extent? {
+  file = Links.mapping_status(thread, mapping.start, mapping.end) catch _ { return none }
+  if id_of(file) == mapping.buffer { Extent { bytes: file.bytes } } else { none }
+}
+
+fn id_of(file: FileStatus) -> BufferId {
+  BufferId { major: file.major, minor: file.minor, inode: file.inode }
+}
