@@ -1,0 +1,91 @@
+// Tells a growing population of buffers from a fixed pool, or from a steady turnover.
+import ./buffer { Millis }
+
+// A buffer is taken to exist all the way from its first sample to its last, so a pool whose buffers
+// come out of sockets doesn't seem to grow.
+pub data Life { first_seen: Millis, last_seen: Millis }
+
+pub type Trend = growing | undecided | fixed | steady | released
+
+// `end` is the time of the last sample, and `patience` is how long any buffer may fairly be held.
+pub fn judge(lives: [Life], end: Millis, patience: Millis) -> Trend {
+  // A pool that was complete before the last quarter of the watch isn't growing.
+  claim if lives.all(life => life.first_seen <= end * 3 / 4) { result is not :growing }
+
+  // Nor is one that was allocated in a burst, however late.
+  claim if every a in lives {
+    every b in lives { a.first_seen - b.first_seen <= end / 4 }
+  } {
+    result is not :growing
+  }
+
+  // Nor is a pool from the first half, with any number of short-lived buffers beside it.
+  claim if lives.all(
+    life => life.first_seen <= end / 2 or life.last_seen - life.first_seen < end / 8
+  ) {
+    result is not :growing
+  }
+
+  // Nor are buffers of which none lasts half of the watch, or as long as is fair.
+  claim if lives.all(life => life.last_seen - life.first_seen < max(end / 2, patience)) {
+    result is not :growing
+  }
+
+  if not lives.any(life => life.last_seen >= end) { return :released }
+  if is_growing(lives, end, patience) { return :growing }
+  if lives.all(life => life.first_seen <= end / 2) { return :fixed }
+  if is_steady(lives, end) { :steady } else { :undecided }
+}
+
+// Counts the buffers that existed at a time, and had lasted an eighth of the watch by then. Leaving
+// out the younger ones stops the frames that are passing through from hiding a slow leak.
+fn lasting(lives: [Life], at: Int, end: Millis) -> Int {
+  lives.count(life => life.first_seen + end / 8 <= at <= life.last_seen)
+}
+
+// Growth has to show at every quarter of the watch, and still be going on. One of the earliest new
+// buffers has to have survived too, or this is just a queue whose length varies.
+fn is_growing(lives: [Life], end: Millis, patience: Millis) -> Bool {
+  has_early_survivor = lives.any(life => {
+    life.last_seen >= end
+      and end / 4 < life.first_seen + end / 8 <= end / 2
+      and end - life.first_seen > patience
+  })
+
+  has_late_survivor = lives.any(life => life.last_seen >= end and life.first_seen > end * 3 / 4)
+  has_early_survivor
+    and has_late_survivor
+    and lasting(lives, end / 4, end) < lasting(lives, end / 2, end)
+    and lasting(lives, end / 2, end) < lasting(lives, end * 3 / 4, end)
+    and lasting(lives, end * 3 / 4, end) < lasting(lives, end, end)
+}
+
+// Buffers are still being released, and no more of them last than did at some earlier time.
+fn is_steady(lives: [Life], end: Millis) -> Bool {
+  if not lives.any(life => end / 2 < life.last_seen < end) { return false }
+  at_end = lasting(lives, end, end)
+  for percent in 25..=75 {
+    if at_end <= lasting(lives, end * percent / 100, end) { return true }
+  }
+
+  false
+}
+
+spec fn keeps_one_from(lives: [Life], after: Int, until: Int, end: Int) -> Bool {
+  any life in lives { after < life.first_seen <= until and life.last_seen >= end }
+}
+
+// A steady leak is always found, even among a pool and any number of passing frames. A leak is
+// steady if it loses a buffer in each of these windows, the shortest of which is an eighth of the
+// watch.
+pub proof fn steady_leak_is_found(lives: [Life], end: Millis, patience: Millis) {
+  require patience < end / 2
+  require every life in lives {
+    life.last_seen >= end or life.last_seen - life.first_seen < end / 8
+  }
+
+  require keeps_one_from(lives, end / 4 - end / 8, end / 2 - end / 8, end)
+  require keeps_one_from(lives, end / 2 - end / 8, end * 3 / 4 - end / 8, end)
+  require keeps_one_from(lives, end * 3 / 4, end - end / 8, end)
+  claim judge(lives, end, patience) is :growing
+}

@@ -1,0 +1,47 @@
+const end = 10_000
+
+// A new buffer every `period`, each of which lasts for `lifetime` or until the watch ends.
+fn stream(from: Int, until: Int, period: Int, lifetime: Int = end) -> List<Life> {
+  List.filled_by((until - from) / period + 1, index => {
+    first_seen = from + index * period
+    Life { first_seen, last_seen: min(first_seen + lifetime, end) }
+  })
+}
+
+fn pool(at: Millis) -> List<Life> { List.filled(8, Life { first_seen: at, last_seen: end }) }
+fn trend_of(lives: [Life]) -> Trend { judge(lives, end, 1000) }
+
+expect trend_of([]) == :released
+expect trend_of(stream(0, 5000, 33, lifetime: 100)) == :released
+expect trend_of(pool(each(0, 3000))) == :fixed
+expect judge([Life { first_seen: 0, last_seen: 0 }], 0, 1000) == :fixed
+
+test "a pool that fills slowly, or in steps, isn't growing" {
+  expect trend_of(stream(0, 4000, 250)) == :fixed
+  expect trend_of(stream(0, 7500, 250)) == :undecided
+  expect trend_of(pool(0) + pool(3000) + pool(8000)) == :undecided
+  expect trend_of(pool(9990)) == :undecided
+}
+
+test "frames that are all released in turn are steady, even after seconds in a ring" {
+  expect trend_of(stream(0, end, 33, lifetime: each(100, 3000))) == :steady
+}
+
+test "a leak is growing, even a slow one among a pool and passing frames" {
+  expect trend_of(stream(each(0, 3000), end, 33)) == :growing
+  expect trend_of(stream(0, end, 2000) + pool(0) + stream(0, end, 7, lifetime: 300)) == :growing
+}
+
+test "a leak that began late, or a watch shorter than the patience, decides nothing" {
+  expect trend_of(stream(6000, end, 33)) == :undecided
+  expect judge(stream(0, end, 33), end, 60_000) == :undecided
+}
+
+type Period = Int where 10 <= it <= 2500
+
+test "a leak at any regular pace is found, down to four buffers in a watch" (
+  period: Period,
+  phase: u16,
+) {
+  expect trend_of(stream(Int(phase) % period, end, period)) == :growing
+}
