@@ -47,3 +47,25 @@ pub fn play(turns: [Turn], until: Size = 4000) -> Ledger {
   for now in 0..=until by 10 { ledger.record(sample_at(turns, now), now) }
   ledger
 }
+
+// One pass through the pipeline, in which the encoder works from a mapping.
+pub fn trip(inode: Int, at: Int) -> List<Turn> {
+  [
+    Turn { stage: :capture, inode, from: at, to: at + 20 },
+    Turn { stage: :encoder, inode, from: at + 20, to: at + 60, via: :mapping(0x1000) },
+    Turn { stage: :writer, inode, from: at + 60, to: at + 90 },
+  ]
+}
+
+// A new buffer every 100 ms, with the inodes 1 to 40.
+pub fn fresh_frames() -> List<Turn> {
+  List.filled_by(40, index => index).flat_map(index => trip(index + 1, index * 100 + 50))
+}
+
+// The capture stage keeps the inodes 101 to 104 open, and lends one every 100 ms.
+pub fn pooled_frames() -> List<Turn> {
+  owned = List.filled_by(4, index => Turn { stage: :capture, inode: 101 + index })
+  lent =
+    List.filled_by(40, index => index).flat_map(index => trip(101 + index % 4, index * 100 + 50))
+  owned + lent.filter(turn => turn.stage is not :capture)
+}

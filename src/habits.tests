@@ -1,0 +1,64 @@
+import ./populations
+import ./rig { Turn, fresh_frames, play, pooled_frames }
+import ./sample { ProcessId }
+
+fn habits_of(turns: [Turn]) -> Habits {
+  ledger = play(turns)
+  Habits.learn(populations.of(ledger)[0].buffers, ledger)
+}
+
+const pipeline: Route = ["capture", "encoder", "writer"]
+
+test "the route and each stage's usual hold are learned" {
+  expect habits_of(fresh_frames()) == Habits {
+    route: pipeline,
+    trip_count: 40,
+    trips_on_route: 40,
+    usual_holds: Map.of_pairs([("capture", 20), ("encoder", 40), ("writer", 30)]),
+    reuses_buffers: false,
+  }
+}
+
+test "each loan from a pool is a trip" {
+  habits = habits_of(pooled_frames())
+  expect habits.route == pipeline and habits.reuses_buffers
+  expect (habits.trip_count, habits.trips_on_route) == (40, 40)
+}
+
+test "a pool's route starts in the right place, though the watch began partway round" {
+  turns = pooled_frames().filter(turn => turn.stage is not :encoder or turn.from > 400)
+  expect habits_of(turns).route == pipeline
+}
+
+test "a stage that most samples miss is still on the route" {
+  habits =
+    habits_of(fresh_frames().filter(turn => turn.stage is not :capture or turn.inode % 5 == 0))
+  expect habits.route == pipeline and habits.trips_on_route == 40
+}
+
+test "a rare detour isn't" {
+  habits = habits_of(fresh_frames() + [Turn { stage: :preview, inode: 1, from: 140, to: 160 }])
+  expect habits.route == pipeline and habits.trips_on_route == 39
+}
+
+expect habits_of([Turn { stage: :capture, inode: 1 }]).route.is_empty()
+
+type Pid = Int where 1 <= it <= 4
+
+test "no trip visits a process twice, and no visit is lost" (drawn: List<(Pid, u8, u8)>) {
+  var visits = List<Visit>(), free_at = [0; 5]
+  for (pid, pause, length) in drawn {
+    from = free_at[pid] + pause + 1
+    free_at[pid] = from + length + 1
+    visits.push(Visit {
+      process: ProcessId { pid, started: 0 },
+      from,
+      to: free_at[pid],
+      ending: :let_go,
+    })
+  }
+
+  trips = trips_of(visits.sorted_by(visit => visit.from))
+  expect trips.all(trip => Set.of(trip.map(visit => visit.process)).size == trip.size)
+  expect visits.all(visit => trips.any(trip => trip.has(visit)))
+}
