@@ -1,0 +1,111 @@
+// Each case is watched for 4 s, with a patience of 1 s.
+import ./rig { Stage, Turn, fresh_frames, never_ends, play, pooled_frames }
+
+data Summary { trend: Trend, blamed: List<(Text, Int)> = [] }  // Each is a stage and an inode.
+
+fn summary(turns: [Turn]) -> Summary {
+  ledger = play(turns)
+  [finding] = of(ledger, 1000) else panic("there's one population")
+  blamed =
+    finding.overdue.map(it => (copy ledger.stage_of(it.last_holder), Int(it.buffer.id.inode)))
+  Summary { trend: finding.trend, blamed }
+}
+
+fn blames(stage: Stage, first: Int, last: Int) -> List<(Text, Int)> {
+  List.filled_by(last - first + 1, index => (copy stage.name, first + index))
+}
+
+// Has the stage keep the chosen buffers for good.
+fn leaking(turns: [Turn], stage: Stage, is_kept: fn(Int) -> Bool) -> List<Turn> {
+  turns.map(turn => {
+    if turn.stage == stage and is_kept(turn.inode) { Turn { ..turn, to: never_ends } } else { turn }
+  })
+}
+
+// Every stage holds the inodes 201 to 204 for good.
+fn cached_pool(from: Int = 0) -> List<Turn> {
+  List.filled_by(12, index => Turn { stage: Stage.all[index / 4], inode: 201 + index % 4, from })
+}
+
+expect summary(fresh_frames()) == Summary { trend: :steady }
+expect summary(pooled_frames()) == Summary { trend: :fixed }
+expect summary(cached_pool(each(0, 500))) == Summary { trend: :fixed }
+
+test "a pool's spare and resting buffers aren't overdue" {
+  paused = pooled_frames().filter(turn => turn.from < 1040)
+  expect summary(paused + [Turn { stage: :capture, inode: 105 }]) == Summary { trend: :fixed }
+}
+
+test "the stage that leaks is blamed, wherever it is on the route" {
+  stage = each(Stage.capture, Stage.encoder, Stage.writer)
+  expect summary(leaking(fresh_frames(), stage, _ => true))
+    == Summary { trend: :growing, blamed: blames(stage, 1, 29) }
+}
+
+test "a pool isn't blamed for a leak that has its name and its holders" {
+  pool = if each(true, false) { cached_pool() } else { pooled_frames() }
+  expect summary(pool + leaking(fresh_frames(), :writer, _ => true))
+    == Summary { trend: :growing, blamed: blames(:writer, 1, 29) }
+}
+
+test "of two stages that leak, the later is the last holder" {
+  expect summary(leaking(leaking(fresh_frames(), :encoder, _ => true), :writer, _ => true))
+    == Summary { trend: :growing, blamed: blames(:writer, 1, 29) }
+}
+
+test "one lost frame is overdue, but isn't growth" {
+  stage = each(Stage.capture, Stage.encoder, Stage.writer)
+  expect summary(leaking(fresh_frames(), stage, inode => inode == 5))
+    == Summary { trend: :steady, blamed: blames(stage, 5, 5) }
+}
+
+test "so is one that two stages kept" {
+  turns = leaking(leaking(fresh_frames(), :encoder, it => it == 5), :writer, it => it == 5)
+  expect summary(turns) == Summary { trend: :steady, blamed: blames(:writer, 5, 5) }
+}
+
+test "so is one that was lost before the watch" {
+  expect summary(fresh_frames() + [Turn { stage: :writer, inode: 99 }])
+    == Summary { trend: :steady, blamed: blames(:writer, 99, 99) }
+}
+
+test "loans that pile up at one stage are overdue there, and the pool is still fixed" {
+  var turns = pooled_frames()
+  for (inode, from) in [(101, 650), (102, 1550), (103, 2450), (104, 3350)] {
+    turns.retain(turn => turn.inode != inode or turn.from < from)
+    turns.push(Turn { stage: :encoder, inode, from })
+  }
+
+  expect summary(turns) == Summary { trend: :fixed, blamed: blames(:encoder, 101, 103) }
+}
+
+test "a loan from before the watch is the borrower's, not the owner's" {
+  stuck = [Turn { stage: :encoder, inode: 105 }, Turn { stage: :capture, inode: 105 }]
+  expect summary(pooled_frames() + stuck)
+    == Summary { trend: :fixed, blamed: blames(:encoder, 105, 105) }
+}
+
+test "a full ring of the last seconds' frames is healthy, even if it's longer than the watch" {
+  ring = each(1500, 6000)
+  turns = List.filled_by(100, inode => inode).flat_map(inode => {
+    from = inode * 100 - 6000
+    List.filled(1, Turn { stage: :capture, inode, from, to: from + 20 })
+      + [Turn { stage: :writer, inode, from: from + 20, to: from + ring }]
+  })
+
+  expect summary(turns) == Summary { trend: :steady }
+}
+
+type Tenth = Int where 0 <= it <= 40
+type Pooled = Int where 1 <= it <= 6
+
+test "however a pool is passed around, it isn't growing" (
+  loans: List<(Stage, Pooled, Tenth, Tenth)>,
+) {
+  created = List.filled_by(6, index => Turn { stage: :capture, inode: index + 1, to: 10 })
+  lent = loans.map(((stage, inode, from, length)) => {
+    Turn { stage, inode, from: from * 100, to: (from + length) * 100 }
+  })
+
+  expect summary(created + lent).trend is :fixed | :released
+}
