@@ -1,0 +1,182 @@
+// Words the findings for a person to read.
+import printf
+import unicode
+import ./buffer { Buffer }
+import ./findings { Finding }
+import ./habits { Habits }
+import ./ledger { Ledger }
+import ./sample { BufferId, Grip, ProcessId }
+
+// Unless the reader asks for everything, a list stops after this many items.
+const brief_size = 5
+
+// Buffers that one process holds.
+data Holding { process: ProcessId, buffers: List<read Buffer> }
+
+pub data Report { ledger: read Ledger, shows_all: Bool = false }
+
+pub fn Report.text(self, found: [Finding]) -> Text {
+  is_exact = @ledger.live.all((_, buffer) => buffer.extent.is_exact)
+  total = size_text(@ledger.total_bytes(), is_exact)
+  var text = "Watched for {seconds(@ledger.now)}, in {@ledger.sample_count.with_noun("sample", "samples")}.\n"
+  text.add("Alive at the end: {buffer_count(@ledger.live.size)}, {total}.\n")
+
+  var overdue = Map<ProcessId, List<read Buffer>>()
+  for finding in found {
+    text.add("\n" + @population_text(finding))
+    for late in finding.overdue {
+      overdue.get_or_insert(late.last_holder, []).push(late.buffer)
+    }
+  }
+
+  if overdue.is_empty() { text.add("\nNo buffer is overdue.\n") }
+  for holding in largest_first(overdue) { text.add("\n" + @overdue_text(holding)) }
+  text
+}
+
+fn Report.population_text(self, finding: Finding) -> Text {
+  var alive = List<read Buffer>(), held = Map<ProcessId, List<read Buffer>>()
+  for buffer in finding.population.buffers {
+    if not buffer.holds.is_empty() { alive.push(buffer) }
+    for process, _ in buffer.holds { held.get_or_insert(process, []).push(buffer) }
+  }
+
+  seen = finding.population.buffers.size
+  at_first = finding.population.buffers.count(buffer => buffer.first_seen == 0)
+  var text = "\"{finding.population.label}\": {verdict(finding)}\n"
+  text.add("  alive    {amount(alive)} ")
+  text.add("({at_first} at first, {seen - at_first} new, {seen - alive.size} released)\n")
+  text.add("  route    {route_text(finding.habits)}\n")
+
+  holdings = largest_first(held)
+  for holding in holdings[..@shown(holdings.size)] {
+    text.add("  held by  {@process_text(holding.process)}: {grip_counts(holding)}\n")
+  }
+
+  text + @omission(holdings.size)
+}
+
+fn verdict(finding: Finding) -> Str {
+  match finding.trend {
+    :growing => "GROWING LEAK"
+    :undecided => "new buffers, but no steady growth (watch for longer)"
+    :fixed => if finding.overdue.is_empty() { "fixed pool" } else { "not growing" }
+    :steady => "steady turnover"
+    :released => "all released"
+  }
+}
+
+fn route_text(habits: Habits) -> Text {
+  if habits.route.is_empty() { return "no buffer was seen to move" }
+  stops = habits.route.map(stage => {
+    if habits.usual_holds.get(stage) is some(ms) { "{stage} ({ms} ms)" } else { "{stage} (keeps)" }
+  })
+
+  "{stops.join(" -> ")}, on {habits.trips_on_route} of {habits.trip_count.with_noun("trip", "trips")}"
+}
+
+fn Report.overdue_text(self, holding: Holding) -> Text {
+  var text = "Overdue at {@process_text(holding.process)}: {amount(holding.buffers)}\n"
+  text.add("  Kept alive: {grip_counts(holding)}\n")
+
+  var rows: List<List<Text>> = [["buffer", "name", "size", "idle", "kept by", "holders"]]
+  oldest_first = holding.buffers.sorted_by(buffer => buffer.last_moved)
+  for buffer in oldest_first[..@shown(oldest_first.size)] {
+    rows.push([
+      id_text(buffer.id),
+      buffer.name,
+      size_text(buffer.extent.bytes, buffer.extent.is_exact),
+      seconds(@ledger.now - buffer.last_moved),
+      @keepers_text(buffer, holding.process),
+      @succession_text(buffer),
+    ])
+  }
+
+  for line in unicode.format_table(rows, [:left, :left, :right, :right]).lines() {
+    text.add("  {line}\n")
+  }
+
+  text + @omission(oldest_first.size)
+}
+
+// Names the other holders too, since mending the last one wouldn't free the buffer.
+fn Report.keepers_text(self, buffer: Buffer, last_holder: ProcessId) -> Text {
+  var text = grip_text(buffer.holds[last_holder].grip)
+  for process, hold in buffer.holds {
+    if process != last_holder {
+      text.add("; {grip_text(hold.grip)} in {@process_text(process)}")
+    }
+  }
+
+  text
+}
+
+fn Report.succession_text(self, buffer: Buffer) -> Text {
+  visits = buffer.succession()
+  latest = visits.last_items(@shown(visits.size))
+  stages = latest.map(visit => @ledger.stage_of(visit.process)).join(" -> ")
+  if latest.size < visits.size { "... -> {stages}" } else { stages }
+}
+
+fn Report.process_text(self, process: ProcessId) -> Text {
+  "{@ledger.stage_of(process)} (pid {process.pid})"
+}
+
+fn Report.shown(self, size: Int) -> Int {
+  if @shows_all { size } else { min(size, brief_size) }
+}
+
+fn Report.omission(self, size: Int) -> Text {
+  left_out = size - @shown(size)
+  if left_out == 0 { "" } else { "  ... and {left_out} more (--all lists them)\n" }
+}
+
+fn largest_first(held: Map<ProcessId, List<read Buffer>>) -> List<Holding> {
+  var holdings = List<Holding>()
+  for process, buffers in held { holdings.push(Holding { process, buffers }) }
+  holdings.sort_by(holding => (-bytes_of(holding.buffers), holding.process.pid))
+  holdings
+}
+
+fn grip_kind(grip: Grip) -> Str {
+  if grip.all(via => via is :mapping(_)) { return "a mapping" }
+  if grip.all(via => via is :descriptor(_)) { "a descriptor" } else { "a descriptor and a mapping" }
+}
+
+fn grip_counts(holding: Holding) -> Text {
+  var counts = Map<Text, Int>()
+  for buffer in holding.buffers {
+    counts.increment(grip_kind(buffer.holds[holding.process].grip))
+  }
+
+  counts.map((kind, count) => "{count} by {kind}").join(", ")
+}
+
+fn grip_text(grip: Grip) -> Text {
+  parts = grip.map(via => match via {
+    :descriptor(number) => "descriptor {number}"
+    :mapping(address) => "mapping at 0x{address.hex(1)}"
+  })
+
+  parts.join(", ")
+}
+
+fn bytes_of(buffers: [read Buffer]) -> i128 {
+  var bytes: i128 = 0
+  for buffer in buffers { bytes += buffer.extent.bytes }
+  bytes
+}
+
+fn amount(buffers: [read Buffer]) -> Text {
+  size = size_text(bytes_of(buffers), buffers.all(buffer => buffer.extent.is_exact))
+  "{buffer_count(buffers.size)}, {size}"
+}
+
+fn size_text(bytes: i128, is_exact: Bool) -> Text {
+  text = if Int.of(bytes) is some(small) { printf.format_size(small, :binary) } else { "{bytes} B" }
+  if is_exact { text } else { "~{text}" }
+}
+
+fn buffer_count(count: Int) -> Text { count.with_noun("buffer", "buffers") }
+fn id_text(id: BufferId) -> Text { "{id.major}:{id.minor}:{id.inode}" }
+fn seconds(ms: Int) -> Text { "{ms / 1000}.{ms % 1000 / 100} s" }

@@ -1,0 +1,76 @@
+import ./rig { Turn, fresh_frames, never_ends, play, pooled_frames }
+
+fn report_of(turns: [Turn], shows_all: Bool = false) -> Text {
+  ledger = play(turns)
+  Report { ledger, shows_all }.text(findings.of(ledger, 1000))
+}
+
+fn encoder_leak() -> List<Turn> {
+  fresh_frames()
+    .map(turn => if turn.stage is :encoder { Turn { ..turn, to: never_ends } } else { turn })
+}
+
+test "a leak beside a pool" {
+  pool = pooled_frames().map(turn => Turn { ..turn, name: "preview" })
+  expect report_of(pool + encoder_leak()) == """
+    Watched for 4.0 s, in 401 samples.
+    Alive at the end: 44 buffers, 44.0 MiB.
+
+    "frame": GROWING LEAK
+      alive    40 buffers, 40.0 MiB (0 at first, 40 new, 0 released)
+      route    capture (20 ms) -> encoder (keeps) -> writer (30 ms), on 40 of 40 trips
+      held by  encoder (pid 11): 40 by a mapping
+
+    "preview": fixed pool
+      alive    4 buffers, 4.0 MiB (4 at first, 0 new, 0 released)
+      route    capture (keeps) -> encoder (40 ms) -> writer (30 ms), on 40 of 40 trips
+      held by  capture (pid 10): 4 by a descriptor
+      held by  encoder (pid 11): 1 by a mapping
+
+    Overdue at encoder (pid 11): 29 buffers, 29.0 MiB
+      Kept alive: 29 by a mapping
+      buffer  name      size   idle  kept by            holders
+      0:1:1   frame  1.0 MiB  3.8 s  mapping at 0x1000  capture -> encoder -> writer
+      0:1:2   frame  1.0 MiB  3.7 s  mapping at 0x1000  capture -> encoder -> writer
+      0:1:3   frame  1.0 MiB  3.6 s  mapping at 0x1000  capture -> encoder -> writer
+      0:1:4   frame  1.0 MiB  3.5 s  mapping at 0x1000  capture -> encoder -> writer
+      0:1:5   frame  1.0 MiB  3.4 s  mapping at 0x1000  capture -> encoder -> writer
+      ... and 24 more (--all lists them)
+
+    """
+}
+
+test "nothing is left out on request" {
+  text = report_of(encoder_leak(), shows_all: true)
+  expect text.count("mapping at") == 29 and not text.contains("more")
+}
+
+test "each last holder has its own group, which says what keeps its buffers alive" {
+  text = report_of(
+    fresh_frames() + [
+      Turn { stage: :encoder, inode: 1, from: 70, via: :descriptor(8) },
+      Turn { stage: :encoder, inode: 2, from: 170, via: :mapping(0x1000) },
+      Turn { stage: :writer, inode: 2, from: 210 },
+      Turn { stage: :writer, inode: 3, from: 310, via: :descriptor(4) },
+      Turn { stage: :writer, inode: 3, from: 310, via: :mapping(0x2000) },
+    ]
+  )
+
+  expect text.cut_text("Overdue at ").1 == """
+    writer (pid 12): 2 buffers, 2.0 MiB
+      Kept alive: 1 by a descriptor, 1 by a descriptor and a mapping
+      buffer  name      size   idle  kept by                                              holders
+      0:1:2   frame  1.0 MiB  3.7 s  descriptor 3; mapping at 0x1000 in encoder (pid 11)  capture -> encoder -> writer
+      0:1:3   frame  1.0 MiB  3.6 s  descriptor 4, mapping at 0x2000                      capture -> encoder -> writer
+
+    Overdue at encoder (pid 11): 1 buffer, 1.0 MiB
+      Kept alive: 1 by a descriptor
+      buffer  name      size   idle  kept by       holders
+      0:1:1   frame  1.0 MiB  3.8 s  descriptor 8  capture -> encoder -> writer
+
+    """
+}
+
+expect report_of([]).ends_with("Alive at the end: 0 buffers, 0 B.\n\nNo buffer is overdue.\n")
+expect size_text(4096, false) == "~4.0 KiB"
+expect size_text(i128(1) << 64, true) == "18446744073709551616 B"
