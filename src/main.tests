@@ -1,0 +1,72 @@
+// These run the real main on a simulated machine, whose processes have only mappings. Its pids are
+// above any that Linux gives out, so the real links in /proc say nothing about them.
+import tasks
+import server/scenarios { CommandResult, run_command, start_command, write_file }
+
+const pid = 5_000_000
+
+fn status(flags: Int) -> Text { "{pid} (writer) S 1 0 0 0 0 {flags} {"0 ".repeat(12)}50" }
+
+fn with_writer(scene: fn()) {
+  scenarios.run(main, autostart: false, () => {
+    write_file("/proc/{pid}/stat", status(0))
+    write_file("/proc/{pid}/fd/0", "")
+    map_buffers(2)
+    scene()
+  })
+}
+
+fn map_buffers(count: Int) {
+  lines = List.filled_by(count, inode => "1000-2000 rw-s 0 00:01 {inode} /memfd:frame (deleted)\n")
+  write_file("/proc/{pid}/maps", lines.join(""))
+}
+
+test "a pool is clean" with scenarios {
+  with_writer(() => {
+    expect run_command("--for 1s --every 100ms") == CommandResult {
+      stdout: """
+        Watched for 1.0 s, in 11 samples.
+        Alive at the end: 2 buffers, ~8.0 KiB.
+
+        "frame": fixed pool
+          alive    2 buffers, ~8.0 KiB (2 at first, 0 new, 0 released)
+          route    no buffer was seen to move
+          held by  writer (pid 5000000): 2 by a mapping
+
+        No buffer is overdue.
+
+        """,
+    }
+  })
+}
+
+test "a signal ends the watch, and a leak exits with 1" with scenarios {
+  with_writer(() => {
+    process = start_command("--for 1h --every 100ms {pid}")
+    for count in 3..=10 {
+      _ = tasks.sleep(500ms)
+      map_buffers(count)
+    }
+
+    process.signal(each(:int, :term))
+    expect process.wait_for_exit(1s) == 1
+  })
+}
+
+test "late growth needs a look, and a watch that outlasts its processes is trouble" with scenarios {
+  with_writer(() => {
+    process = start_command("--for 1s --every 100ms {pid}")
+    _ = tasks.sleep(850ms)
+    exits = each(false, true)
+    if exits { write_file("/proc/{pid}/stat", status(4)) } else { map_buffers(3) }
+    expect process.wait_for_exit(1s) == if exits { 2 } else { 3 }
+  })
+}
+
+test "a wrong command line is refused" with scenarios {
+  with_writer(() => {
+    expect run_command("77")
+      == CommandResult { exit_code: 2, stderr: "unreleased: there's no process 77\n" }
+    expect run_command(each("--for 0s", "--every 0s", "--patience -1s", "x")).exit_code == 2
+  })
+}

@@ -1,0 +1,63 @@
+// Takes samples of the whole machine, or of some processes and their descendants.
+import ./processes { Running }
+import ./sample { ProcessId, ProcessInfo, Reference, Sample }
+
+pub data NoSuchProcess { pid: Int }
+
+pub type Sampler {
+  // None stands for every process. One that's in scope stays there, even if its parent exits.
+  scope: Set<ProcessId>?,
+  last_read: Map<ProcessId, List<Reference>> = Map(),
+  pub readonly unreadable: Set<ProcessId> = Set(),
+}
+
+// With no pids, it samples every process.
+pub fn Sampler.new(pids: [Int]) -> Sampler {
+  if pids.is_empty() { return Sampler { scope: none } }
+  running = processes.list()
+  roots =
+    pids.map(pid => running.first_where(it => it.id.pid == pid)?.id else fail NoSuchProcess { pid })
+  Sampler { scope: Set.of(roots) }
+}
+
+pub fn Sampler.next(edit self) -> Sample {
+  var infos = Map<ProcessId, ProcessInfo>(), references = List<Reference>()
+  var read_before = replace(edit @last_read, Map())
+  for process in @in_scope(processes.list()) {
+    held = match processes.inspect(process) {
+      :found(found) => found
+      :exited => continue
+      :unreadable => {
+        // Being out of sight isn't a release, so it keeps what it last had.
+        @unreadable.add(process.id)
+        read_before.swap_remove(process.id) else []
+      }
+    }
+
+    // Only a holder's stage is ever shown, and finding it may cost a read.
+    stage = if held.is_empty() {
+      process.status.name
+    } else {
+      processes.stage_of(process) else continue
+    }
+
+    infos[process.id] = ProcessInfo { stage, parent_pid: process.status.parent_pid }
+    references.extend(held)
+    @last_read[process.id] = held
+  }
+
+  Sample.of(infos, references)
+}
+
+// Adds new children to the scope, and returns the processes that are in it.
+fn Sampler.in_scope(edit self, take running: List<Running>) -> List<Running> {
+  edit scope = @scope else return running
+  var pids = Set<Int>()
+  for process in running {
+    if scope.has(process.id) or pids.has(process.status.parent_pid) { pids.add(process.id.pid) }
+  }
+
+  running.retain(process => pids.has(process.id.pid))
+  scope = Set.of(running.map(process => process.id))
+  running
+}

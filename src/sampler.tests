@@ -1,0 +1,40 @@
+import io
+import system { FakeDisk }
+import ./fake_proc { FakeLinks, add_descriptor, add_process }
+import ./links { Links }
+
+with Fs, Disk, FileInfo, FileControl = FakeDisk.new(), Links = FakeLinks {}
+
+fn next_pids(edit sampler: Sampler) -> List<Int> { sampler.next().processes.map((id, _) => id.pid) }
+
+test "descendants are followed, even as orphans, and a reused pid isn't" {
+  add_process(10, "rig")
+  add_process(11, "capture", parent: 10)
+  add_process(20, "other")
+  var sampler = Sampler([10])
+  expect next_pids(edit sampler) == [10, 11]
+
+  add_process(10, "stranger", started: 90)
+  add_process(11, "capture", parent: 1)
+  add_process(5, "encoder", parent: 11, started: 80)
+  expect next_pids(edit sampler) == [11, 5]
+}
+
+test "a pid that isn't running is refused" {
+  add_process(10, "rig")
+  expect Sampler([10, 99]) fails NoSuchProcess { pid: 99 }
+}
+
+test "a process that becomes unreadable keeps its buffers until it exits" {
+  add_process(10, "encoder")
+  add_descriptor(10, 3, 7)
+  var sampler = Sampler([])
+  expect sampler.next().buffers.size == 1
+
+  Fs.denied = ["/proc/10/maps"]
+  for _ in 0..2 { expect sampler.next().buffers.size == 1 }
+  expect sampler.unreadable.size == 1
+
+  io.remove("/proc/10/stat")
+  expect sampler.next().buffers.is_empty()
+}
