@@ -4,7 +4,9 @@ import ./sample { BufferId, Extent, Grip, ProcessId, ProcessInfo, Sighting }
 // Milliseconds since the first sample, which is at 0.
 pub type Millis = Size
 
-pub data Hold { since: Millis, grip: Grip }
+// A fork copies every reference, but passes nothing on. So for as long as the parent holds a
+// buffer, its child's copy keeps it alive without being a move or a visit.
+pub data Hold { since: Millis, grip: Grip, inherited_from: ProcessId? }
 
 pub type Ending = still_held | let_go | exited
 
@@ -33,11 +35,13 @@ pub fn Buffer.new(id: BufferId, sighting: Sighting, now: Millis) -> Buffer {
   }
 }
 
-// Brings the holders up to date with a sample that has this buffer.
+// Brings the holders up to date with a sample that has this buffer. `new_children` has the parent's
+// pid for each process that has started since the last sample.
 pub fn Buffer.see(
   edit self,
   sighting: Sighting,
   running: Map<ProcessId, ProcessInfo>,
+  new_children: Map<ProcessId, Int>,
   now: Millis,
 ) {
   // Its holders are then just the processes that have a descriptor or a mapping, each with those.
@@ -45,13 +49,22 @@ pub fn Buffer.see(
 
   var holds = Map<ProcessId, Hold>()
   for process, grip in sighting.grips {
-    if not @holds.has(process) { @last_moved = now }
-    holds[process] = Hold { since: @holds.get(process)?.since else now, grip }
+    parent = @parent_holder(process, new_children)
+    inherited_from = if parent is some(id) and sighting.grips.has(id) { parent } else { none }
+    if inherited_from is none and not @holds.has(process) { @last_moved = now }
+    holds[process] = Hold { since: @holds.get(process)?.since else now, grip, inherited_from }
   }
 
   @extent = @extent.updated(sighting.extent)
   @last_seen = now
   @replace_holds(holds, running, now)
+}
+
+// Returns the process's parent, if that's where it got this buffer.
+fn Buffer.parent_holder(self, process: ProcessId, new_children: Map<ProcessId, Int>) -> ProcessId? {
+  if @holds.get(process) is some(hold) { return hold.inherited_from }
+  parent_pid = try new_children.get(process)
+  @holds.keys().first_where(holder => holder.pid == parent_pid)
 }
 
 // Ends every hold, after a sample that doesn't have this buffer.
@@ -66,7 +79,7 @@ fn Buffer.replace_holds(
   now: Millis,
 ) {
   for process, hold in @holds {
-    if holds.has(process) { continue }
+    if holds.has(process) or hold.inherited_from is not none { continue }
     ending: Ending = if running.has(process) { :let_go } else { :exited }
     @past.push(Visit { process, from: hold.since, to: now, ending })
     @last_moved = now
@@ -75,11 +88,16 @@ fn Buffer.replace_holds(
   @holds = holds
 }
 
+// Returns the holders, except those that merely share their parent's hold.
+pub fn Buffer.responsible(self) -> List<ProcessId> {
+  @holds.keys().filter(process => @holds[process].inherited_from is none)
+}
+
 // Returns every visit, in the order that the buffer was passed on. Of two processes that were first
 // seen with it in the same sample, the one that let go first is taken to have had it first.
 pub fn Buffer.succession(self) -> List<Visit> {
-  current = @holds.map((process, hold) => {
-    Visit { process, from: hold.since, to: @last_seen, ending: :still_held }
+  current = @responsible().map(process => {
+    Visit { process, from: @holds[process].since, to: @last_seen, ending: :still_held }
   })
 
   // The sort is stable, and `past` is in the order of leaving.

@@ -109,3 +109,15 @@ test "however a pool is passed around, it isn't growing" (
 
   expect summary(created + lent).trend is :fixed | :released
 }
+
+test "a leaking stage's child neither takes the blame nor resets the clock" {
+  to = each(3600, never_ends)
+  inherited = List.filled_by(35, index => Turn { stage: :helper, inode: index + 1, from: 3500, to })
+  expect summary(leaking(fresh_frames(), :encoder, _ => true) + inherited)
+    == Summary { trend: :growing, blamed: blames(:encoder, 1, 29) }
+}
+
+test "a child that keeps a buffer after its parent lets go is blamed" {
+  expect summary(fresh_frames() + [Turn { stage: :helper, inode: 5, from: 490 }])
+    == Summary { trend: :steady, blamed: blames(:helper, 5, 5) }
+}

@@ -10,6 +10,7 @@ pub type Ledger {
   pub readonly now: Millis = 0,
   pub readonly sample_count: Int = 0,
   stages: Map<ProcessId, Text> = Map(),
+  running: Set<ProcessId> = Set(),
 }
 
 pub fn Ledger.new() -> Ledger { Ledger {} }
@@ -18,11 +19,16 @@ pub fn Ledger.record(edit self, sample: Sample, now: Millis) {
   // A buffer is live for exactly as long as anything refers to it.
   claim every id: BufferId { @live.has(id) == sample.buffers.has(id) }
 
+  var new_children = Map<ProcessId, Int>()
+  for process, info in sample.processes {
+    if not @running.has(process) { new_children[process] = info.parent_pid }
+  }
+
   var unseen = replace(edit @live, Map())
   for id, sighting in sample.buffers {
     var buffer =
       unseen.swap_remove(id) else @released.swap_remove(id) else Buffer(id, sighting, now)
-    buffer.see(sighting, sample.processes, now)
+    buffer.see(sighting, sample.processes, new_children, now)
     @live[id] = buffer
     for process, _ in sighting.grips { @stages[process] = sample.processes[process].stage }
   }
@@ -33,6 +39,7 @@ pub fn Ledger.record(edit self, sample: Sample, now: Millis) {
     @released[id] = buffer
   }
 
+  @running = Set.of(sample.processes.keys())
   @now = now
   @sample_count += 1
 }

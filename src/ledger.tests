@@ -52,6 +52,22 @@ test "exiting isn't letting go" {
 type Tick = Int where 0 <= it <= 8
 type Inode = Int where 1 <= it <= 3
 
+fn has(turns: [Turn], stage: Stage, inode: Int, now: Int) -> Bool {
+  now <= 80 and turns.any(it => it.stage == stage and it.inode == inode and it.from <= now < it.to)
+}
+
+// Whether the helper was started with this buffer, and its parent had it for all of that spell.
+fn is_only_inherited(turns: [Turn], inode: Int, now: Int) -> Bool {
+  var before = now, after = now
+  while has(turns, :helper, inode, before) { before -= 10 }
+  while has(turns, :helper, inode, after) { after += 10 }
+  for at in before..after by 10 {
+    if not has(turns, :encoder, inode, at) { return false }
+  }
+
+  not [1, 2, 3].any(other => has(turns, :helper, other, before))
+}
+
 test "visits cover just the times when a stage had a reference" (
   drawn: List<(Stage, Inode, Tick, Tick, Bool)>,
 ) {
@@ -73,12 +89,12 @@ test "visits cover just the times when a stage had a reference" (
     visits = (ledger.live.get(id) else ledger.released.get(id))?.succession() else []
     for stage in Stage.all {
       for now in 0..=80 by 10 {
-        had_it = turns.any(it => it.stage == stage and it.inode == inode and it.from <= now < it.to)
+        is_inherited = stage is :helper and is_only_inherited(turns, inode, now)
         covering = visits.count(it => {
           it.process == stage.id() and it.from <= now and (now < it.to or it.ending is :still_held)
         })
 
-        expect covering == Int(had_it)
+        expect covering == Int(has(turns, stage, inode, now) and not is_inherited)
       }
     }
   }

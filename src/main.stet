@@ -19,6 +19,7 @@ data Options {
   interval: Period = 20ms,  // the pause between samples
   patience: Period = 1s,  // how long any buffer may lie idle without being overdue
   all: Bool,  // don't shorten the lists
+  history: Bool,  // also list every buffer that was seen, with its succession of holders
 }
 
 Options is cli.Cli { pids as "PID", length as "--for", interval as "--every" }
@@ -61,7 +62,9 @@ fn outcome_of(found: [Finding]) -> Outcome {
 fn run(options: Options) -> Outcome {
   watched = sockets.receive_signals([:int, :term], signals => watch(options, signals))
   found = findings.of(watched.ledger, options.patience.ms())
-  io.write_stdout(Report { ledger: watched.ledger, shows_all: options.all }.text(found))
+  wording = Report { ledger: watched.ledger, shows_all: options.all }
+  io.write_stdout(wording.text(found))
+  if options.history { io.write_stdout(wording.history(found)) }
 
   if watched.unreadable_count > 0 {
     hidden = watched.unreadable_count.with_noun("process", "processes")

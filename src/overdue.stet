@@ -35,7 +35,7 @@ pub data Norms {
 // Of the processes that still hold a buffer, returns the one that took it last. In a tie, that's
 // the one furthest along the route.
 fn last_holder(buffer: Buffer, habits: Habits, ledger: Ledger) -> ProcessId? {
-  buffer.holds.keys().max_by(process => {
+  buffer.responsible().max_by(process => {
     position = habits.route.find(ledger.stage_of(process)) else habits.route.size
     (buffer.holds[process].since, position, process.started, process.pid)
   })
@@ -52,7 +52,7 @@ pub fn Norms.blame(self, buffer: Buffer, ledger: Ledger) -> ProcessId? {
   idle = ledger.now - buffer.last_moved
   if idle <= @patience { return none }
   if usual_hold is some(usual) and idle <= slack * usual { return none }
-  if buffer.holds.all((process, _) => @hoarders.has(process)) { return holder }
+  if buffer.responsible().all(process => @hoarders.has(process)) { return holder }
 
   place = @place_of(holder, buffer, ledger)
   lets_go = usual_hold is not none
@@ -64,7 +64,7 @@ pub fn Norms.blame(self, buffer: Buffer, ledger: Ledger) -> ProcessId? {
 }
 
 fn Norms.place_of(self, holder: ProcessId, buffer: Buffer, ledger: Ledger) -> Place {
-  if buffer.holds.size > 1 { return :shared }
+  if buffer.responsible().size > 1 { return :shared }
   start = @habits.route.first() else return :at_start
   if start != ledger.stage_of(holder) { return :downstream }
 

@@ -1,7 +1,7 @@
 // Words the findings for a person to read.
 import printf
 import unicode
-import ./buffer { Buffer }
+import ./buffer { Buffer, Visit }
 import ./findings { Finding }
 import ./habits { Habits }
 import ./ledger { Ledger }
@@ -116,6 +116,30 @@ fn Report.succession_text(self, buffer: Buffer) -> Text {
   latest = visits.last_items(@shown(visits.size))
   stages = latest.map(visit => @ledger.stage_of(visit.process)).join(" -> ")
   if latest.size < visits.size { "... -> {stages}" } else { stages }
+}
+
+// Lists every buffer that was seen, with its succession of holders.
+pub fn Report.history(self, found: [Finding]) -> Text {
+  var text = ""
+  for finding in found {
+    for buffer in finding.population.buffers {
+      size = size_text(buffer.extent.bytes, buffer.extent.is_exact)
+      text.add("\nBuffer {id_text(buffer.id)}, \"{buffer.name}\", {size}\n")
+      for visit in buffer.succession() {
+        text.add("  {@process_text(visit.process)} from {visit.from} ms, {ending_text(visit)}\n")
+      }
+    }
+  }
+
+  text
+}
+
+fn ending_text(visit: Visit) -> Text {
+  match visit.ending {
+    :still_held => "still holds it"
+    :let_go => "let go by {visit.to} ms"
+    :exited => "exited by {visit.to} ms"
+  }
 }
 
 fn Report.process_text(self, process: ProcessId) -> Text {

@@ -74,3 +74,19 @@ test "each last holder has its own group, which says what keeps its buffers aliv
 expect report_of([]).ends_with("Alive at the end: 0 buffers, 0 B.\n\nNo buffer is overdue.\n")
 expect size_text(4096, false) == "~4.0 KiB"
 expect size_text(i128(1) << 64, true) == "18446744073709551616 B"
+
+test "the history has released buffers too" {
+  ledger = play(fresh_frames(), 180)
+  expect Report { ledger }.history(findings.of(ledger, 1000)) == """
+
+    Buffer 0:1:1, "frame", 1.0 MiB
+      capture (pid 10) from 50 ms, let go by 70 ms
+      encoder (pid 11) from 70 ms, let go by 110 ms
+      writer (pid 12) from 110 ms, let go by 140 ms
+
+    Buffer 0:1:2, "frame", 1.0 MiB
+      capture (pid 10) from 150 ms, let go by 170 ms
+      encoder (pid 11) from 170 ms, still holds it
+
+    """
+}

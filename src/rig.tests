@@ -10,6 +10,7 @@ pub table Stage | pid: Int | parent_pid: Int {
   encoder       | 11       | 1
   writer        | 12       | 1
   preview       | 13       | 1
+  helper        | 14       | 11
 }
 
 pub fn Stage.id(self) -> ProcessId { ProcessId { pid: @pid, started: 0 } }
@@ -35,7 +36,11 @@ pub fn sample_at(turns: [Turn], now: Int) -> Sample {
     extent: Extent { bytes: frame_bytes },
   })
 
-  processes = Map.of(Stage.all, stage => {
+  // The helper is the encoder's child, and runs only while it holds something.
+  running = Stage.all.filter(
+    stage => stage is not :helper or references.any(it => it.process == stage.id())
+  )
+  processes = Map.of(running, stage => {
     (stage.id(), ProcessInfo { stage: stage.name, parent_pid: stage.parent_pid })
   })
 
