@@ -8,7 +8,8 @@ import ./sample { BufferId, Extent, ProcessId, Reference }
 
 pub data Running { id: ProcessId, status: Status }
 
-pub type Inspection = found(List<Reference>) | unreadable | exited
+pub data Holdings { stage: Text, references: List<Reference> }
+pub type Inspection = found(Holdings) | unreadable | exited
 
 // Returns the user processes in the order that they started, so a parent precedes its children.
 pub fn list() -> List<Running> {
@@ -24,7 +25,7 @@ pub fn list() -> List<Running> {
 
 pub fn inspect(process: Running) -> Inspection {
   pid = process.id.pid
-  if inspect_thread(process.id, pid, process.status) is some(inspection) { return inspection }
+  if inspect_thread(process, pid, process.status) is some(inspection) { return inspection }
 
   // Once the first thread has exited, its entry is empty, and only the others show what's held.
   threads = numbers_in("/proc/{pid}/task") catch e {
@@ -35,22 +36,10 @@ pub fn inspect(process: Running) -> Inspection {
   for thread in threads {
     if thread == pid { continue }
     status = status_of(thread) else continue
-    if inspect_thread(process.id, thread, status) is some(inspection) { return inspection }
+    if inspect_thread(process, thread, status) is some(inspection) { return inspection }
   }
 
   :exited
-}
-
-// Returns the name of the process's program, or of its script.
-pub fn stage_of(process: Running) -> Text? {
-  if not proc_text.is_python(process.status.name) { return process.status.name }
-  command_line = io.read("/proc/{process.id.pid}/cmdline") catch e {
-    if means_exited(e) { return none }
-    fail e
-  }
-
-  if command_line.is_empty() { return none }  // It has begun to exit.
-  proc_text.script_name(command_line) else process.status.name
 }
 
 // A read that an exit interrupts fails with ESRCH, for which std has only `other`.
@@ -71,11 +60,24 @@ fn status_of(pid: Int) -> Status? {
 }
 
 // Returns none if the thread began to exit, since what was read may then be incomplete.
-fn inspect_thread(process: ProcessId, thread: Int, before: Status) -> Inspection? {
+fn inspect_thread(process: Running, thread: Int, before: Status) -> Inspection? {
   if before.is_exiting { return none }
-  inspection = Inspection.found(references_of(process, thread)) catch _ { :unreadable }
+  inspection = Inspection.found(holdings_of(process, thread)) catch _ { :unreadable }
   after = try status_of(thread)
   if after.is_exiting or after.started != before.started { none } else { inspection }
+}
+
+fn holdings_of(process: Running, thread: Int) -> Holdings {
+  references = references_of(process.id, thread)
+  name = process.status.name
+
+  // Only a holder's stage is ever shown, so nobody else's command line is read.
+  if references.is_empty() or not proc_text.is_python(name) {
+    return Holdings { stage: name, references }
+  }
+
+  script = proc_text.script_name(io.read("/proc/{thread}/cmdline"))
+  Holdings { stage: script else name, references }
 }
 
 fn references_of(process: ProcessId, thread: Int) -> List<Reference> {

@@ -3,10 +3,12 @@ import ./fake_proc { FakeLinks, add_descriptor, add_process, buffer_bytes, set_m
 
 with Fs, Disk, FileInfo, FileControl = FakeDisk.new(), Links = FakeLinks {}
 
-fn first_references() -> List<Reference> {
-  :found(references) = inspect(list()[0]) else panic("the process is readable")
-  references
+fn first_holdings() -> Holdings {
+  :found(holdings) = inspect(list()[0]) else panic("the process is readable")
+  holdings
 }
+
+fn first_references() -> List<Reference> { first_holdings().references }
 
 test "a descriptor and a mapping of one file name one buffer, and other files are left out" {
   add_process(10, "encoder")
@@ -48,8 +50,10 @@ test "a process that goes, or whose pid is reused, while it's read has exited" {
 }
 
 test "a process outlives its first thread" {
-  add_process(10, "encoder", is_exiting: true)
+  add_process(10, each("encoder", "python3"), is_exiting: true)
   add_process(11, "worker", started: 60)
+  io.save("/proc/10/cmdline", "")
+  io.save("/proc/11/cmdline", "python3\0encoder.py\0")
   io.make_folders("/proc/10/task/11")
   add_descriptor(11, 3, 7)
   expect first_references().map(it => it.process.pid) == [10]
@@ -64,5 +68,6 @@ test "a process that can't be read isn't taken to hold nothing" {
 test "a Python stage is named after its script" {
   add_process(10, "python3")
   io.save("/proc/10/cmdline", "python3\0rig/writer.py\0")
-  expect stage_of(list()[0]) == "writer.py"
+  add_descriptor(10, 3, 7)
+  expect first_holdings().stage == "writer.py"
 }

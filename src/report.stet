@@ -45,7 +45,8 @@ fn Report.population_text(self, finding: Finding) -> Text {
   at_first = finding.population.buffers.count(buffer => buffer.first_seen == 0)
   var text = "\"{finding.population.label}\": {verdict(finding)}\n"
   text.add("  alive    {amount(alive)} ")
-  text.add("({at_first} at first, {seen - at_first} new, {seen - alive.size} released)\n")
+  text.add("({at_first.with_commas()} at first, {(seen - at_first).with_commas()} new, ")
+  text.add("{(seen - alive.size).with_commas()} released)\n")
   text.add("  route    {route_text(finding.habits)}\n")
 
   holdings = largest_first(held)
@@ -72,7 +73,7 @@ fn route_text(habits: Habits) -> Text {
     if habits.usual_holds.get(stage) is some(ms) { "{stage} ({ms} ms)" } else { "{stage} (keeps)" }
   })
 
-  "{stops.join(" -> ")}, on {habits.trips_on_route} of {habits.trip_count.with_noun("trip", "trips")}"
+  "{stops.join(" -> ")}, on {habits.trips_on_route.with_commas()} of {habits.trip_count.with_noun("trip", "trips")}"
 }
 
 fn Report.overdue_text(self, holding: Holding) -> Text {
@@ -152,7 +153,11 @@ fn Report.shown(self, size: Int) -> Int {
 
 fn Report.omission(self, size: Int) -> Text {
   left_out = size - @shown(size)
-  if left_out == 0 { "" } else { "  ... and {left_out} more (--all lists them)\n" }
+  if left_out == 0 {
+    ""
+  } else {
+    "  ... and {left_out.with_commas()} more (--all lists them)\n"
+  }
 }
 
 fn largest_first(held: Map<ProcessId, List<read Buffer>>) -> List<Holding> {
@@ -173,7 +178,7 @@ fn grip_counts(holding: Holding) -> Text {
     counts.increment(grip_kind(buffer.holds[holding.process].grip))
   }
 
-  counts.map((kind, count) => "{count} by {kind}").join(", ")
+  counts.map((kind, count) => "{count.with_commas()} by {kind}").join(", ")
 }
 
 fn grip_text(grip: Grip) -> Text {

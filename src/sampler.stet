@@ -1,5 +1,5 @@
 // Takes samples of the whole machine, or of some processes and their descendants.
-import ./processes { Running }
+import ./processes { Holdings, Running }
 import ./sample { ProcessId, ProcessInfo, Reference, Sample }
 
 pub data NoSuchProcess { pid: Int }
@@ -7,7 +7,7 @@ pub data NoSuchProcess { pid: Int }
 pub type Sampler {
   // None stands for every process. One that's in scope stays there, even if its parent exits.
   scope: Set<ProcessId>?,
-  last_read: Map<ProcessId, List<Reference>> = Map(),
+  last_read: Map<ProcessId, Holdings> = Map(),
   pub readonly unreadable: Set<ProcessId> = Set(),
 }
 
@@ -30,19 +30,13 @@ pub fn Sampler.next(edit self) -> Sample {
       :unreadable => {
         // Being out of sight isn't a release, so it keeps what it last had.
         @unreadable.add(process.id)
-        read_before.swap_remove(process.id) else []
+        read_before.swap_remove(process.id)
+          else Holdings { stage: process.status.name, references: [] }
       }
     }
 
-    // Only a holder's stage is ever shown, and finding it may cost a read.
-    stage = if held.is_empty() {
-      process.status.name
-    } else {
-      processes.stage_of(process) else continue
-    }
-
-    infos[process.id] = ProcessInfo { stage, parent_pid: process.status.parent_pid }
-    references.extend(held)
+    infos[process.id] = ProcessInfo { stage: held.stage, parent_pid: process.status.parent_pid }
+    references.extend(held.references)
     @last_read[process.id] = held
   }
 

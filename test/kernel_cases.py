@@ -1,0 +1,118 @@
+#!/usr/bin/env python3
+"""Sets up real buffers in awkward ways, and checks what the built program, $PROGRAM, sees."""
+import os
+import re
+import signal
+import subprocess
+import sys
+import threading
+import time
+import traceback
+
+sys.dont_write_bytecode = True
+from camera import FRAME_BYTES, libc, map_frame, new_frame
+
+PROGRAM = os.environ["PROGRAM"]
+
+
+def watch(pid, *options):
+    done = subprocess.run([PROGRAM, *options, str(pid)], capture_output=True, text=True)
+    assert (done.returncode, done.stderr) == (0, ""), done
+    return done.stdout
+
+
+def expect(*parts, length="100ms"):
+    report = watch(os.getpid(), "--for", length)
+    for part in parts:
+        assert part in report, f"expected {part!r} in:\n{report}"
+
+
+def many_holders_count_once():
+    frame = new_frame()
+    os.dup(frame), map_frame(frame), map_frame(frame)
+    with subprocess.Popen(["cat"], stdin=subprocess.PIPE, pass_fds=[frame]) as child:
+        expect("end: 1 buffer, 1.0 MiB.", f"cat (pid {child.pid}): 1 by a descriptor\n",
+               f"(pid {os.getpid()}): 1 by a descriptor and a mapping\n")
+
+
+def namesakes_stay_distinct():
+    for _ in range(3):
+        new_frame("a b\n\x1b (deleted)")
+    expect("end: 3 buffers, 3.0 MiB.", '"a b\ufffd\ufffd (deleted)": fixed pool')
+
+
+def a_mapping_outlives_its_descriptor():
+    frame = new_frame()
+    address = map_frame(frame)
+    os.close(frame)
+    expect("end: 1 buffer,", "1 by a mapping\n")
+    libc.munmap(address, FRAME_BYTES)
+    expect("end: 0 buffers,")
+
+
+def only_unnamed_shared_files_count():
+    os.open("log", os.O_CREAT)
+    os.unlink("log")
+    os.ftruncate(os.open("/dev/shm", os.O_TMPFILE | os.O_RDWR), 4096)
+    expect("end: 1 buffer, 4.0 KiB.")
+
+
+def sparse_files_overflow_nothing():
+    for _ in range(5):
+        os.ftruncate(new_frame(), 1 << 62)
+    expect(f"end: 5 buffers, {5 << 62} B.")
+
+
+def the_first_thread_may_exit():
+    def check():
+        try:
+            while ") Z " not in open("/proc/self/stat").read():
+                time.sleep(0.01)
+            expect("end: 1 buffer, 1.0 MiB.")
+        except Exception:
+            traceback.print_exc()
+            os._exit(1)
+        os._exit(0)
+
+    new_frame()
+    threading.Thread(target=check).start()
+    libc.pthread_exit(None)
+
+
+def ctrl_c_still_gives_a_report():
+    frame = new_frame()
+    command = [PROGRAM, "--for", "60s", "--history", str(os.getpid())]
+    watcher = subprocess.Popen(command, stdout=subprocess.PIPE, text=True)
+    time.sleep(2)
+    os.close(frame)
+    time.sleep(2)
+    watcher.send_signal(signal.SIGINT)
+    report = watcher.communicate(timeout=20)[0]
+    assert watcher.returncode == 0 and re.search(r"from 0 ms, let go by \d+ ms", report), report
+
+
+def as_many_buffers_as_a_process_can_map():
+    for _ in range(60_000):
+        frame = new_frame()
+        map_frame(frame)
+        os.close(frame)
+    expect("end: 60,000 buffers,", "58.6 GiB", "60,000 by a mapping\n", length="2s")
+
+
+CASES = [
+    many_holders_count_once,
+    namesakes_stay_distinct,
+    a_mapping_outlives_its_descriptor,
+    only_unnamed_shared_files_count,
+    sparse_files_overflow_nothing,
+    the_first_thread_may_exit,
+    ctrl_c_still_gives_a_report,
+    as_many_buffers_as_a_process_can_map,
+]
+
+# Each case has a process of its own, so that it starts with no buffers.
+if len(sys.argv) > 1:
+    globals()[sys.argv[1]]()
+else:
+    for case in CASES:
+        subprocess.run([sys.executable, __file__, case.__name__], check=True, timeout=60)
