@@ -19,6 +19,12 @@ pub fn Ledger.record(edit self, sample: Sample, now: Millis) {
   // A buffer is live for exactly as long as anything refers to it.
   claim every id: BufferId { @live.has(id) == sample.buffers.has(id) }
 
+  // Its holders are the processes that the sample found with it.
+  claim every id, sighting in sample.buffers {
+    @live.get(id) is some(buffer)
+      and every process: ProcessId { buffer.holds.has(process) == sighting.grips.has(process) }
+  }
+
   var new_children = Map<ProcessId, Int>()
   for process, info in sample.processes {
     if not @running.has(process) { new_children[process] = info.parent_pid }

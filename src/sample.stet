@@ -40,6 +40,13 @@ pub fn Sample.of(take processes: Map<ProcessId, ProcessInfo>, references: [Refer
     any reference in references { reference.buffer == id }
   }
 
+  // Every descriptor and mapping is listed under its buffer and its process.
+  claim every reference in references {
+    result.buffers.get(reference.buffer) is some(sighting)
+      and sighting.grips.get(reference.process) is some(grip)
+      and grip.has(reference.via)
+  }
+
   var buffers = Map<BufferId, Sighting>()
   for reference in references {
     edit sighting = buffers.get_or_insert(reference.buffer, Sighting {
