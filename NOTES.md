@@ -5,7 +5,10 @@
   whose name has been removed. Named files, System V segments, dma-bufs and anonymous mappings that
   never had a descriptor are left out.
 - **How long may a pool take to fill?** A pool that is still filling looks just like a leak. It's
-  taken to be stable if it gained no buffer in the last quarter of the watch.
+  called a fixed pool if it gained no buffer in the last half of the watch, and is never called
+  growing if it gained none in the last quarter.
+- **Is a pool that's handed to one stage for good overdue there?** It looks just like a leak that has
+  stopped. If the handover is seen, it's reported as overdue but not growing.
 
 ## Rules that must always hold
 1. A buffer's size counts once in the total, however many holders it has.
@@ -14,3 +17,19 @@
 4. A stable pool is never reported as a growing leak.
 5. A steady leak is reported, under the process that keeps the buffers, with what keeps them alive.
 6. Watching never changes the watched processes, and never keeps a buffer alive.
+
+## Other rules
+- A stage is a process's name, or a Python process's script. Routes go by stage, and blame by process.
+- A population is the buffers with similar names that move among the same stages. A name's number
+  may vary, and so may its last word if the name is unique. Names like no other go together, as "*".
+- A pool and a leak that share both a name and their stages are one population, which is growing.
+- A buffer is overdue once it has lain idle for longer than the patience and than four times its last
+  holder's median hold, and there's a reason to expect a release: all its holders keep gaining
+  buffers, the other stages have moved on, or it's a loan from a pool that would usually be returned.
+- The last holder is the one that took the buffer last, of those that still hold it.
+- Of two holders that are first seen in one sample, the one that lets go first is put first on the
+  route. A shorter `--every` settles it.
+- A forked child's copy keeps a buffer alive. It isn't in the succession, and isn't blamed, unless it
+  outlasts the parent's hold.
+- A process that becomes unreadable keeps what it last held, until it's readable again or exits.
+- A buffer's size is its file's length, even if some pages were never touched.
