@@ -1,15 +1,5 @@
 # Notes
 
-## Open questions
-- **Which memory is an "anonymous shared memory file"?** Taken to be a memfd, or a file in /dev/shm
-  whose name has been removed. Named files, System V segments, dma-bufs and anonymous mappings that
-  never had a descriptor are left out.
-- **How long may a pool take to fill?** A pool that is still filling looks just like a leak. It's
-  called a fixed pool if it gained no buffer in the last half of the watch, and is never called
-  growing if it gained none in the last quarter.
-- **Is a pool that's handed to one stage for good overdue there?** It looks just like a leak that has
-  stopped. If the handover is seen, it's reported as overdue but not growing.
-
 ## Rules that must always hold
 1. A buffer's size counts once in the total, however many holders it has.
 2. Two buffers are never taken for one, even if they have the same name.
@@ -19,6 +9,11 @@
 6. Watching never changes the watched processes, and never keeps a buffer alive.
 
 ## Other rules
+- Named files, System V segments, dma-bufs and anonymous mappings that never had a descriptor aren't
+  buffers.
+- A pool is called fixed if it gained no buffer in the last half of the watch, and is never called
+  growing if it gained none in the last quarter.
+- A pool that's seen to be handed to one stage for good is overdue there, but not growing.
 - A stage is a process's name, or a Python process's script. Routes go by stage, and blame by process.
 - A population is the buffers with similar names that move among the same stages. A name's number
   may vary, and so may its last word if the name is unique. Names like no other go together, as "*".
