@@ -1,4 +1,4 @@
-// Plays out a made-up pipeline, and samples it every 10 ms.
+// Plays out a made-up pipeline, and samples it.
 import ./ledger { Ledger }
 import ./sample { BufferId, Extent, ProcessId, ProcessInfo, Reference, Sample, Via }
 
@@ -23,6 +23,7 @@ pub data Turn {
   to: Int = never_ends,
   via: Via = :descriptor(3),
   name: Text = "frame",
+  bytes: u64 = frame_bytes,
 }
 
 pub fn buffer_id(inode: Int) -> BufferId { BufferId { major: 0, minor: 1, inode: u64(inode) } }
@@ -33,7 +34,7 @@ pub fn sample_at(turns: [Turn], now: Int) -> Sample {
     via: turn.via,
     buffer: buffer_id(turn.inode),
     name: turn.name,
-    extent: Extent { bytes: frame_bytes },
+    extent: Extent { bytes: turn.bytes },
   })
 
   // The helper is the encoder's child, and runs only while it holds something.
@@ -47,9 +48,9 @@ pub fn sample_at(turns: [Turn], now: Int) -> Sample {
   Sample.of(processes, references)
 }
 
-pub fn play(turns: [Turn], until: Size = 4000) -> Ledger {
+pub fn play(turns: [Turn], until: Size = 4000, pause: Size = 10) -> Ledger {
   var ledger = Ledger()
-  for now in 0..=until by 10 { ledger.record(sample_at(turns, now), now) }
+  for now in 0..=until by pause { ledger.record(sample_at(turns, now), now) }
   ledger
 }
 

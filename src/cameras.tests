@@ -1,0 +1,101 @@
+// Whole cameras, from the samples to the report. Each starts half a second before the watch.
+import ./findings
+import ./ledger { Ledger }
+import ./report { Report }
+import ./rig { Stage, Turn, never_ends, play }
+
+const start = -500
+const end = 10_000
+
+// A stage passes a buffer on after `work` ms, and keeps it mapped for another `linger`.
+data Leg { stage: Stage, work: Int, linger: Int = 0 }
+
+fn three_stages(capture: Int, encoder: Int, writer: Int) -> List<Leg> {
+  [
+    Leg { stage: :capture, work: capture },
+    Leg { stage: :encoder, work: encoder },
+    Leg { stage: :writer, work: writer },
+  ]
+}
+
+fn kept_by(keeper: Stage, legs: [Leg]) -> List<Leg> {
+  legs.map(leg => if leg.stage == keeper { Leg { ..leg, linger: never_ends } } else { leg })
+}
+
+const quick = three_stages(3, 12, 4)
+const quick_leak = kept_by(:encoder, quick)
+
+fn journey(legs: [Leg], inode: Int, at: Int) -> List<Turn> {
+  var turns = List<Turn>(), from = at
+  for leg in legs {
+    to = from + leg.work + leg.linger
+    turns.push(Turn { stage: leg.stage, inode, from, to, via: :mapping(0x1000) })
+    from += leg.work
+  }
+
+  turns
+}
+
+// A new buffer of 256 KiB every `period`, with inodes from 100. A # in the name is its number.
+fn frames(name: Str, legs: [Leg], period: Int) -> List<Turn> {
+  List
+    .filled_by((end - start) / period, index => index)
+    .flat_map(index => journey(legs, 100 + index, start + index * period))
+    .map(turn => Turn { ..turn, name: name.replace("#", "{turn.inode}"), bytes: 256 << 10 })
+}
+
+// The first stage owns eight buffers of 3 MiB, with inodes below 8, and lends one every `period`.
+fn pool(name: Str, legs: [Leg], period: Int = 33) -> List<Turn> {
+  owned = List.filled_by(8, inode => Turn { stage: legs[0].stage, inode, via: :mapping(0x1000) })
+  lent = List
+    .filled_by((end - start) / period, index => index)
+    .flat_map(index => journey(legs[1..], index % 8, start + index * period + legs[0].work))
+  (owned + lent).map(turn => Turn {
+    ..turn,
+    name: name.replace("#", "{turn.inode}"),
+    bytes: 3 << 20,
+  })
+}
+
+// With the default options, samples are about 23 ms apart.
+fn watch(turns: [Turn], pause: Size = 23) -> Ledger { play(turns, end, pause) }
+
+fn report_of(ledger: Ledger) -> Text {
+  Report { ledger, shows_all: true }.text(findings.of(ledger, 1000))
+}
+
+// Returns the lines that give the total, the verdicts, the sizes and who is blamed.
+fn outline(text: Str) -> List<Text> {
+  lines = text.lines()
+    .filter(line => ["Alive", "\"", "  alive", "Overdue"].any(it => line.starts_with(it)))
+  lines.map(line => copy line.trim())
+}
+
+fn leak_beside_pool(leak_label: Str, pool_label: Str) -> List<Text> {
+  [
+    "Alive at the end: 29 buffers, 29.3 MiB.",
+    "\"{leak_label}\": GROWING LEAK",
+    "alive    21 buffers, 5.3 MiB (2 at first, 19 new, 0 released)",
+    "\"{pool_label}\": fixed pool",
+    "alive    8 buffers, 24.0 MiB (8 at first, 0 new, 0 released)",
+    "Overdue at encoder (pid 11): 19 buffers, 4.8 MiB",
+  ]
+}
+
+test "an idle pool with a digit in its name isn't part of a leak" {
+  encoder = [Leg { stage: :encoder, work: 0, linger: never_ends }]
+  text = report_of(watch(pool("h264-refpool", encoder) + frames("h264-snapshot", encoder, 500)))
+  expect outline(text) == leak_beside_pool("h264-snapshot", "h264-refpool")
+  expect text.contains("Kept alive: 19 by a mapping\n") and text.count("h264-refpool") == 1
+}
+
+test "nor is a circulating one" {
+  (pooled, lost) = each(
+    ("cam0-pool", "cam0-snapshot"),
+    ("1080p-pool", "360p-thumbnail"),
+    ("nv12-pool-#", "nv12-snapshot-#"),
+  )
+
+  expect outline(report_of(watch(pool(pooled, quick) + frames(lost, quick_leak, 500))))
+    == leak_beside_pool(lost.replace("#", "*"), pooled.replace("#", "*"))
+}
