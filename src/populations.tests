@@ -1,3 +1,4 @@
+import random
 import ./rig { Turn, play }
 
 fn sizes(turns: [Turn]) -> List<(Text, Int)> {
@@ -40,4 +41,75 @@ test "one handoff joins two stages, though others were missed" {
 
 test "every buffer is in one population, whatever its name" (names: List<Text>) {
   expect sizes_of_names(names.map(name => name[..])).sum(it => it.1) == names.size
+}
+
+fn counts_of_names(names: [Text]) -> List<Int> {
+  sizes_of_names(names.map(name => name[..])).map(it => it.1)
+}
+
+// Each # is a buffer's number.
+table Piece | text: Str {
+  codec     | "h264"
+  height    | "1080p"
+  camera    | "cam0-"
+  counter   | "#"
+  dash      | "-"
+  plane     | ".y"
+}
+
+type Pieces = List<Piece> where it.size <= 3
+type Count = Int where 2 <= it <= 12
+
+test "names that differ in a word are apart, wherever their digits stand" (
+  before: Pieces,
+  after: Pieces,
+  pooled: Count,
+  lost: Count,
+) {
+  names = List.filled_by(pooled + lost, index => {
+    word = if index < pooled { "pool" } else { "snap" }
+    name = before.map(it => it.text).join("") + word + after.map(it => it.text).join("")
+    name.replace("#", "{index}")
+  })
+
+  expect counts_of_names(names) == [pooled, lost]
+}
+
+type Serial = decimal | hex | padded_hex | address | short_hex | long_hex | letters | mixed | uuid
+
+fn scrambled(alphabet: Str, size: Size, edit rng: random.Rng) -> Text {
+  var text = ""
+  for _ in 0..size { text.push(alphabet[rng.below(alphabet.size)]) }
+  text
+}
+
+fn Serial.text(self, index: Int, edit rng: random.Rng) -> Text {
+  hex_digits = "0123456789abcdef"
+  match self {
+    :decimal => "{index}"
+    :hex => index.hex(1)
+    :padded_hex => index.hex(4)
+    :address => "0x{(0x7f3e_439e_5000 + index * 0x4_1000).hex(1)}"
+    :short_hex => scrambled(hex_digits, 6, edit rng)
+    :long_hex => scrambled(hex_digits, 8, edit rng)
+    :letters => scrambled("abcdefghijklmnopqrstuvwxyz", 6, edit rng)
+    :mixed => scrambled("0123456789abcdefghijklmnopqrstuvwxyz", 6, edit rng)
+    :uuid => [8, 4, 4, 4, 12].map(size => scrambled(hex_digits, size, edit rng)).join("-")
+  }
+}
+
+test "a series is one population whatever its serials, and leaves out a pool beside it" (
+  seed: u32,
+) {
+  set_time_limit(120s)
+  var rng = random.new(seed)
+  for serial in Serial.all {
+    form = ["shm-#", "shm-#-y", "nv12-snap_#", "shm#"][rng.below(4)]
+    pool_name = form.replace("#", ["pool", "frames", "ref720"][rng.below(3)])
+    pooled = 3 + rng.below(6)
+    lost = 100 + rng.below(200)
+    series = List.filled_by(lost, index => form.replace("#", serial.text(index, edit rng)))
+    counts = counts_of_names(List.filled(pooled, pool_name) + series)
+    expect (serial, form, counts) == (serial, form, [pooled, lost])
+  }
 }
