@@ -6,7 +6,9 @@
 3. A buffer isn't released while any descriptor or mapping of it remains.
 4. A stable pool is never reported as a growing leak.
 5. A steady leak is reported, under the process that keeps the buffers, with what keeps them alive.
+   It's one leak, whatever numbers or random endings its names have.
 6. Watching never changes the watched processes, and never keeps a buffer alive.
+7. Every live buffer is in exactly one population, so the populations add up to the total.
 
 ## Other rules
 - Named files, System V segments, dma-bufs and anonymous mappings that never had a descriptor aren't
@@ -15,8 +17,12 @@
   growing if it gained none in the last quarter.
 - A pool that's seen to be handed to one stage for good is overdue there, but not growing.
 - A stage is a process's name, or a Python process's script. Routes go by stage, and blame by process.
-- A population is the buffers with similar names that move among the same stages. A name's number
-  may vary, and so may its last word if the name is unique. Names like no other go together, as "*".
+- A population is the buffers with similar names that move among the same stages. A name's numbers
+  may vary, wherever they stand, and so may its last word if the name is unique. Names like no other
+  go together, as "*". A label has a * for each part that varies.
+- Random or hexadecimal serials may vary too, with all that follows them. They're recognized once six
+  words that differ in more than their numbers stand in one place, in names of one length. It takes
+  twelve if each is given to two buffers, and so on.
 - A pool and a leak that share both a name and their stages are one population, which is growing.
 - A buffer is overdue once it has lain idle for longer than the patience and than four times its last
   holder's median hold, and there's a reason to expect a release: all its holders keep gaining

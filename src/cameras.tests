@@ -1,4 +1,5 @@
 // Whole cameras, from the samples to the report. Each starts half a second before the watch.
+import random
 import ./findings
 import ./ledger { Ledger }
 import ./report { Report }
@@ -98,4 +99,30 @@ test "nor is a circulating one" {
 
   expect outline(report_of(watch(pool(pooled, quick) + frames(lost, quick_leak, 500))))
     == leak_beside_pool(lost.replace("#", "*"), pooled.replace("#", "*"))
+}
+
+fn verdicts(turns: [Turn]) -> List<Text> {
+  outline(report_of(watch(turns))).filter(line => line.starts_with("\""))
+}
+
+test "a leak with counters or random endings in its names is one leak" {
+  set_time_limit(120s)
+  (form, label) = each(
+    ("frame-#", "frame-*"),
+    ("frame-#-y", "frame-*-y"),
+    ("shm-MIXED", "shm-*"),
+    ("shm-HEX", "shm-*"),
+    ("frame-PAIR", "frame-*"),
+  )
+
+  turns = frames(form, quick_leak, 33).map(turn => {
+    var rng = random.new(turn.inode)
+    name = turn.name
+      .replace("MIXED", rng.below(36.pow(6)).to_radix(36, 6))
+      .replace("HEX", rng.below(1 << 32).hex(8))
+      .replace("PAIR", "{turn.inode / 2}")
+    Turn { ..turn, name }
+  })
+
+  expect verdicts(turns) == ["\"{label}\": GROWING LEAK"]
 }

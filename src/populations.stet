@@ -2,6 +2,7 @@
 // have similar names and move among the same stages.
 import ./buffer { Buffer }
 import ./ledger { Ledger }
+import ./names
 
 pub data Population { label: Text, buffers: List<read Buffer> }
 
@@ -11,16 +12,13 @@ pub fn of(ledger: Ledger) -> List<Population> {
   for _, buffer in ledger.live { buffers.push(buffer) }
   buffers.sort_by(buffer => (buffer.first_seen, buffer.id.inode))
 
-  var stem_counts = Map<Text, Int>()
-  for buffer in buffers {
-    for stem in stems(buffer.name) { stem_counts.increment(stem) }
-  }
+  var name_counts = Map<Text, Int>()
+  for buffer in buffers { name_counts.increment(buffer.name) }
+  kind_of = names.kinds_of(name_counts)
 
-  // Names that are like no other go together, or a leak with random names would never add up.
   var kinds = Map<Text, List<read Buffer>>()
   for buffer in buffers {
-    kind = stems(buffer.name).first_where(stem => stem_counts[stem] > 1) else "*"
-    kinds.get_or_insert(kind, []).push(buffer)
+    kinds.get_or_insert(kind_of[names.pattern_of(buffer.name)], []).push(buffer)
   }
 
   var populations = List<Population>()
@@ -33,27 +31,12 @@ pub fn of(ledger: Ledger) -> List<Population> {
     }
 
     for _, group in groups {
-      name = group[0].name
-      label = if group.all(buffer => buffer.name == name) { name } else { kind }
+      label = names.label(kind, group.map(buffer => buffer.name[..]))
       populations.push(Population { label, buffers: group })
     }
   }
 
   populations
-}
-
-// Returns the patterns that a name may share with its siblings, the most exact first. A number in a
-// name is taken to vary, and so may its last word.
-fn stems(name: Str) -> List<Text> {
-  digit_at = name.bytes.find_where(byte => byte.is_digit())
-  prefix = name[..digit_at else name.size]
-  word_at = prefix.bytes.find_last_where(byte => byte is '-' | '_' | '.' | ':' | '/' | ' ')
-  match (digit_at, word_at) {
-    (none, none) => [name]
-    (none, some(at)) => [name, "{prefix[..at + 1]}*"]
-    (some(_), none) => ["{prefix}*"]
-    (some(_), some(at)) => ["{prefix[..at + 1]}*"]
-  }
 }
 
 // Stages that have held the same buffer are in one pipeline. Each stage leads to another of its

@@ -15,11 +15,14 @@ expect sizes_of_names(["cam-raw", "cam-raw", "cam-jpg", "cam-jpg"])
   == [("cam-raw", 2), ("cam-jpg", 2)]
 
 expect sizes_of_names(["pool0", "pool1", "frame-9.y", "frame-10.uv"])
-  == [("pool*", 2), ("frame-*", 2)]
+  == [("pool*", 2), ("frame-*.*", 2)]
 
 expect sizes_of_names(["psm_ab12", "psm_ffee", "psm_9c"]) == [("psm_*", 3)]
 expect sizes_of_names(["xQrT", "b7Zk", "é", ""]) == [("*", 4)]
 expect sizes_of_names(["h264", "h264"]) == [("h264", 2)]
+expect sizes_of_names(["frame-1", "frame-2", "frame-last"]) == [("frame-*", 3)]
+expect sizes_of_names(["cam-f1", "cam-f1", "cam-f2", "cam-f2", "cam-f3"]) == [("cam-f*", 5)]
+expect sizes_of_names(["shm-0", "shm-0", "shm-xq7z", "shm-k2pw"]) == [("shm-0", 2), ("shm-*", 2)]
 
 test "stages that share no buffer have their own populations, even with one name" {
   expect sizes([Turn { stage: :capture, inode: 1 }, Turn { stage: :preview, inode: 2 }])
@@ -112,4 +115,20 @@ test "a series is one population whatever its serials, and leaves out a pool bes
     counts = counts_of_names(List.filled(pooled, pool_name) + series)
     expect (serial, form, counts) == (serial, form, [pooled, lost])
   }
+}
+
+fn mixed_series() -> List<Text> {
+  var rng = random.new(1)
+  List.filled_by(100, index => "shm-{Serial.mixed.text(index, edit rng)}")
+}
+
+test "serials may come in pairs, or be drawn twice" {
+  expect counts_of_names(mixed_series() + mixed_series()) == [200]
+  expect counts_of_names(mixed_series() + ["shm-x1y2z3", "shm-x1y2z3"]) == [102]
+}
+
+test "a pool's names aren't serials for being as long" {
+  expect counts_of_names(mixed_series() + ["shm-frames", "shm-frames"]) == [100, 2]
+  expect counts_of_names(mixed_series() + List.filled_by(8, index => "shm-frame{index}"))
+    == [100, 8]
 }

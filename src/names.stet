@@ -1,0 +1,165 @@
+// Decides which names are of one kind. A name's pattern is the name with 0 for each number. Its
+// kind is that pattern, or else the start of it and a *, if a word varies from buffer to buffer.
+
+const separators = ascii_set("-_.:/ ")
+const digits = ascii_set("0123456789")
+const hex_digits = ascii_set("0123456789abcdefABCDEF")
+
+// It takes this many different words in one place to show that they're serials. A hexadecimal
+// counter may have no more, one for each of its letters.
+const crowd_size = 6
+
+pub fn pattern_of(name: Str) -> Text {
+  var pattern = ""
+  for run in runs_of(name) {
+    pattern.add(if is_number(run) { "0" } else { run })
+  }
+
+  pattern
+}
+
+// Takes the number of buffers that have each name, and returns the kind of each name's pattern.
+pub fn kinds_of(counts: Map<Text, Int>) -> Map<Text, Text> {
+  census = Census.of(counts)
+  var kinds = Map<Text, Text>()
+  for name, _ in counts {
+    pattern = pattern_of(name)
+    if words_of(name).first_where(word => census.is_serial(word, pattern)) is some(serial) {
+      kinds[pattern] = "{serial.head}*"
+    } else if not kinds.has(pattern) {
+      kinds[pattern] = census.plain_kind(pattern)
+    }
+  }
+
+  kinds
+}
+
+// Spells out the numbers that all these names of a kind share, and has a * for each of the rest.
+pub fn label(kind: Str, names: [Str]) -> Text {
+  if names.all(name => name == names[0]) { return names[0] }
+  first = runs_of(names[0])
+  var text = ""
+  for at, run in runs_of(kind) {
+    if is_number(run) {
+      text.add(if names.all(name => runs_of(name)[at] == first[at]) { first[at] } else { "*" })
+    } else {
+      text.add(run)
+    }
+  }
+
+  text
+}
+
+// Splits a name into its numbers and the text between them.
+fn runs_of(name: Str) -> List<Str> {
+  var runs = List<Str>(), from = 0
+  for run in name.bytes.chunks_by(byte => byte.is_digit()) {
+    runs.push(name[from..from + run.size])
+    from += run.size
+  }
+
+  runs
+}
+
+fn is_number(run: Str) -> Bool { run[0].is_digit() }
+
+// `head` is the pattern of what comes before the word, and `rest` is the name's size from there on.
+data Word { head: Text, text: Str, rest: Int }
+
+fn words_of(name: Str) -> List<Word> {
+  var words = List<Word>(), at = 0
+  for text in name.split_in(separators) {
+    words.push(Word { head: pattern_of(name[..at]), text, rest: name.size - at })
+    at += text.size + 1
+  }
+
+  words
+}
+
+// Returns the head and the word, without the hexadecimal digits that it ends in.
+fn Word.root(self) -> Text {
+  last = @text.bytes.find_last_where(byte => not hex_digits.has(byte)) else return @head
+  @head + @text[..last + 1]
+}
+
+// Returns a pattern without its last word.
+fn head_of(pattern: Str) -> Str {
+  at = pattern.bytes.find_last_where(byte => separators.has(byte)) else return ""
+  pattern[..at + 1]
+}
+
+// How many buffers have a pattern, and how many have the rarest of its names.
+data PatternUse { buffers: Int, fewest: Int }
+
+// How many buffers have words with one root, and the pattern of those words if they all share it.
+data RootUse { buffers: Int, spelling: Text? }
+
+// Where a word stands, and how many buffers it was given to.
+data Slot { head: Text, rest: Int, repeats: Int }
+
+type Census {
+  patterns: Map<Text, PatternUse> = Map(),
+  heads: Map<Text, Int> = Map(),  // How many buffers have each head before their last word.
+  roots: Map<Text, RootUse> = Map(),
+  crowds: Map<Slot, Set<Text>> = Map(),  // The patterns of the words in each slot.
+}
+
+fn Census.of(counts: Map<Text, Int>) -> Census {
+  var census = Census {}
+  for name, count in counts { census.add(name, count) }
+  for name, _ in counts {
+    pattern = pattern_of(name)
+    for word in words_of(name) {
+      slot = census.slot_of(word, pattern)
+      census.crowds.get_or_insert(slot, Set()).add(pattern_of(word.text))
+    }
+  }
+
+  census
+}
+
+fn Census.add(edit self, name: Str, count: Int) {
+  pattern = pattern_of(name)
+  @heads.get_or_insert(head_of(pattern), 0) += count
+  edit usage = @patterns.get_or_insert(pattern, PatternUse { buffers: 0, fewest: count })
+  usage.buffers += count
+  usage.fewest = min(usage.fewest, count)
+
+  for word in words_of(name) {
+    spelling = pattern_of(word.text)
+    edit root = @roots.get_or_insert(word.root(), RootUse { buffers: 0, spelling })
+    root.buffers += count
+    if root.spelling != spelling { root.spelling = none }
+  }
+}
+
+// "pool0" to "pool7" are one word, given to eight buffers. But "a0" to "a7" are eight words if
+// there's also a "9f".
+fn Census.slot_of(self, word: Word, pattern: Str) -> Slot {
+  root = @roots[word.root()]
+  repeats = if root.spelling is none { @patterns[pattern].fewest } else { root.buffers }
+  Slot { head: word.head, rest: word.rest, repeats }
+}
+
+// Random and hexadecimal serials often share a pattern by chance, as "12a456" and "9a8765" do. They
+// give themselves away by coming in a crowd, all as long and each as rare as the next.
+fn Census.is_serial(self, word: Word, pattern: Str) -> Bool {
+  slot = @slot_of(word, pattern)
+  needed = crowd_size * slot.repeats
+  if @crowds[slot].size >= needed { return true }
+
+  // The same serial may even be drawn twice.
+  singles = @crowds.get(Slot { ..slot, repeats: 1 }) else return false
+  slot.repeats == 2 and word.text.find_in(digits) is not none and singles.size >= needed
+}
+
+// Returns the kind of a pattern that has no serial.
+fn Census.plain_kind(self, pattern: Str) -> Text {
+  usage = @patterns[pattern]
+  head = head_of(pattern)
+  ends_in_counter = usage.fewest == 1 and pattern == "{head}0"
+  if usage.buffers > 1 and not ends_in_counter { return pattern }
+
+  // Names that are like no other go together, or a leak with random names would never add up.
+  if @heads[head] > 1 { "{head}*" } else { "*" }
+}
