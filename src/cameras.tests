@@ -126,3 +126,9 @@ test "a leak with counters or random endings in its names is one leak" {
 
   expect verdicts(turns) == ["\"{label}\": GROWING LEAK"]
 }
+
+test "a circulating pool is apart from a leak that has its name" {
+  (pooled, lost) = each(("frame", "frame"), ("cam0", "cam1"))
+  expect outline(report_of(watch(pool(pooled, quick) + frames(lost, quick_leak, 500))))
+    == leak_beside_pool(lost, pooled)
+}
