@@ -132,3 +132,61 @@ test "a circulating pool is apart from a leak that has its name" {
   expect outline(report_of(watch(pool(pooled, quick) + frames(lost, quick_leak, 500))))
     == leak_beside_pool(lost, pooled)
 }
+
+// Goes from capture to the filter and back, `laps` times, and is then lost at the encoder.
+fn filtered_leak(laps: Size, work: Int = 100) -> List<Leg> {
+  lap = [Leg { stage: :capture, work }, Leg { stage: :filter, work }]
+  lap.repeat(laps) + kept_by(:encoder, [lap[0], Leg { stage: :encoder, work }])
+}
+
+// A pool's owner keeps its buffers open or hands them over, a later stage may keep them mapped too,
+// and the lending may stop early or start late.
+type Lending = kept_open | handed_over | cached | stops_early | starts_late
+
+fn pool_of(lending: Lending, legs: [Leg], period: Int) -> List<Turn> {
+  turns = pool("frame", legs, period)
+  match lending {
+    :kept_open => turns
+    :handed_over => frames("frame", legs, period).map(it => Turn { ..it, inode: it.inode % 8 })
+    :cached => pool("frame", kept_by(:encoder, legs), period)
+    :stops_early => turns.filter(turn => turn.from < 36 * period)
+    :starts_late => turns.map(turn => Turn { ..turn, from: turn.from + 3000, to: turn.to + 3000 })
+  }
+}
+
+type Work = Int where 25 <= it <= 100
+type LoanPeriod = Int where 50 <= it <= 150
+type LossPeriod = Int where 200 <= it <= 1000
+type Laps = Int where 0 <= it <= 2
+
+test "a pool and a leak with one name come out just as each does alone" (
+  lending: Lending,
+  work: Work,
+  loan_period: LoanPeriod,
+  loss_period: LossPeriod,
+  laps: Laps,
+  keeper: u8,
+) {
+  set_time_limit(120s)
+  legs = three_stages(work, work, work)
+  leaky = if laps == 0 { kept_by(legs[keeper % 3].stage, legs) } else { filtered_leak(laps, work) }
+  lost = frames("frame", leaky, loss_period)
+  pooled = pool_of(lending, legs, loan_period)
+  expect populations_in(pooled + lost) == populations_in(lost) + populations_in(pooled)
+}
+
+// Returns each population's paragraph, with its verdict, counts, size, route and holders.
+fn populations_in(turns: [Turn]) -> List<Text> {
+  text = report_of(watch(turns))
+  text.split_text("\n\n").filter(it => it.starts_with("\"")).map(it => copy it)
+}
+
+test "a leak whose buffers come back to a stage has no pool" {
+  legs = filtered_leak(each(1, 2, 10), work: each(10, 100))
+  expect verdicts(frames("frame", legs, 100)) == [`"frame": GROWING LEAK`]
+}
+
+test "nor has one whose buffers all keep circulating" {
+  legs = three_stages(100, 100, 100).repeat(40)
+  expect verdicts(frames("frame", legs, 500)) == [`"frame": GROWING LEAK`]
+}
