@@ -4,7 +4,8 @@
 1. A buffer's size counts once in the total, however many holders it has.
 2. Two buffers are never taken for one, even if they have the same name.
 3. A buffer isn't released while any descriptor or mapping of it remains.
-4. A stable pool is never reported as a growing leak.
+4. A stable pool is never reported as a growing leak, and is never counted in one if its name or its
+   reuse sets it apart.
 5. A steady leak is reported, under the process that keeps the buffers, with what keeps them alive.
    It's one leak, whatever numbers or random endings its names have.
 6. Watching never changes the watched processes, and never keeps a buffer alive.
@@ -23,7 +24,11 @@
 - Random or hexadecimal serials may vary too, with all that follows them. They're recognized once six
   words that differ in more than their numbers stand in one place, in names of one length. It takes
   twelve if each is given to two buffers, and so on.
-- A pool and a leak that share both a name and their stages are one population, which is growing.
+- A pool is set apart from a leak that has its name and stages. It has the buffers that
+  one process was seen to take twice, unless their number is growing too. If the leak's own buffers
+  go round several times before they're lost, it takes twice as many rounds as theirs.
+- That pool also has the spares: buffers from the first eighth of the watch that aren't overdue, and
+  that are held by no stage which keeps new buffers.
 - A buffer is overdue once it has lain idle for longer than the patience and than four times its last
   holder's median hold, and there's a reason to expect a release: all its holders keep gaining
   buffers, the other stages have moved on, or it's a loan from a pool that would usually be returned.

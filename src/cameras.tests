@@ -181,6 +181,13 @@ fn populations_in(turns: [Turn]) -> List<Text> {
   text.split_text("\n\n").filter(it => it.starts_with("\"")).map(it => copy it)
 }
 
+test "a pool that's mostly in sockets at the end doesn't hide the leak" {
+  legs = three_stages(25, 25, 25)
+  lost = frames("frame", kept_by(:capture, legs), 342)
+  expect verdicts(pool_of(:handed_over, legs, 50) + lost)
+    == [`"frame": GROWING LEAK`, `"frame": fixed pool`]
+}
+
 test "a leak whose buffers come back to a stage has no pool" {
   legs = filtered_leak(each(1, 2, 10), work: each(10, 100))
   expect verdicts(frames("frame", legs, 100)) == [`"frame": GROWING LEAK`]
@@ -189,4 +196,11 @@ test "a leak whose buffers come back to a stage has no pool" {
 test "nor has one whose buffers all keep circulating" {
   legs = three_stages(100, 100, 100).repeat(40)
   expect verdicts(frames("frame", legs, 500)) == [`"frame": GROWING LEAK`]
+}
+
+test "a long ring isn't a pool and a leak, though its oldest frames are read twice" {
+  reading = [Leg { stage: :writer, work: 100 }, Leg { stage: :filter, work: 100 }]
+  legs = [Leg { stage: :capture, work: 8000 }] + reading.repeat(2)
+  turns = List.filled_by(200, index => journey(legs, index, index * 100 - end)).flatten()
+  expect verdicts(turns) == [`"frame": steady turnover`]
 }

@@ -3,6 +3,7 @@ import ./buffer { Buffer, Millis }
 import ./habits { Habits }
 import ./ledger { Ledger }
 import ./overdue { Norms }
+import ./pools
 import ./populations { Population }
 import ./sample { ProcessId }
 import ./trend { Life, Trend }
@@ -13,14 +14,24 @@ pub data Finding { population: Population, trend: Trend, habits: Habits, overdue
 // Returns the findings, with the growing populations first.
 pub fn of(ledger: Ledger, patience: Millis) -> List<Finding> {
   var findings = List<Finding>()
-  for population in populations.of(ledger) { findings.push(examine(population, ledger, patience)) }
+  for population in populations.of(ledger) {
+    whole = examine(population, ledger, patience)
+    late = Set.of(whole.overdue.map(it => it.buffer.id))
+    if pools.find(population, late, ledger, patience) is some(members) {
+      (pool, rest) = population.split(members)
+      findings.push(examine(rest, ledger, patience))
+      findings.push(examine(pool, ledger, patience))
+    } else {
+      findings.push(whole)
+    }
+  }
+
   findings.sort_by(finding => Int(finding.trend))
   findings
 }
 
 fn examine(take population: Population, ledger: Ledger, patience: Millis) -> Finding {
-  lives = population.buffers.map(it => Life { first_seen: it.first_seen, last_seen: it.last_seen })
-  verdict = trend.judge(lives, ledger.now, patience)
+  verdict = population.trend(ledger.now, patience)
   norms = Norms {
     habits: Habits.learn(population.buffers, ledger),
     hoarders: if verdict is :growing {

@@ -3,12 +3,18 @@ import ./rig { Stage, Turn, fresh_frames, never_ends, play, pooled_frames }
 
 data Summary { trend: Trend, blamed: List<(Text, Int)> = [] }  // Each is a stage and an inode.
 
-fn summary(turns: [Turn]) -> Summary {
+fn summaries(turns: [Turn]) -> List<Summary> {
   ledger = play(turns)
-  [finding] = of(ledger, 1000) else panic("there's one population")
-  blamed =
-    finding.overdue.map(it => (copy ledger.stage_of(it.last_holder), Int(it.buffer.id.inode)))
-  Summary { trend: finding.trend, blamed }
+  of(ledger, 1000).map(finding => {
+    blamed =
+      finding.overdue.map(it => (copy ledger.stage_of(it.last_holder), Int(it.buffer.id.inode)))
+    Summary { trend: finding.trend, blamed }
+  })
+}
+
+fn summary(turns: [Turn]) -> Summary {
+  [only] = summaries(turns) else panic("there's one population")
+  only
 }
 
 fn blames(stage: Stage, first: Int, last: Int) -> List<(Text, Int)> {
@@ -43,9 +49,33 @@ test "the stage that leaks is blamed, wherever it is on the route" {
 }
 
 test "a pool isn't blamed for a leak that has its name and its holders" {
-  pool = if each(true, false) { cached_pool() } else { pooled_frames() }
-  expect summary(pool + leaking(fresh_frames(), :writer, _ => true))
-    == Summary { trend: :growing, blamed: blames(:writer, 1, 29) }
+  leak = leaking(fresh_frames(), :writer, _ => true)
+  found = Summary { trend: :growing, blamed: blames(:writer, 1, 29) }
+  expect summaries(cached_pool() + leak) == [found]
+  expect summaries(pooled_frames() + leak) == [found, Summary { trend: :fixed }]
+}
+
+test "an idle buffer stays with the leak only if it has the leak's holder" {
+  idle = [Turn { stage: :capture, inode: 105 }, Turn { stage: :writer, inode: 106 }]
+  ledger = play(pooled_frames() + idle + leaking(fresh_frames(), :writer, _ => true))
+  expect of(ledger, 1000)[1].population.buffers.map(it => it.id.inode) == [101, 102, 103, 104, 105]
+}
+
+test "a pool that's created during the watch adds nothing to the case for a leak" {
+  pool = pooled_frames().map(turn => Turn { ..turn, from: turn.from + 800, to: turn.to + 800 })
+  late_leak = leaking(fresh_frames(), :writer, inode => inode > 20)
+  expect summaries(pool + late_leak) == [summary(late_leak), Summary { trend: :fixed }]
+  expect summary(late_leak).trend is :undecided
+}
+
+test "a pool that replaces each buffer that it loses is a leak" {
+  // Each buffer is lent four times, and the writer keeps it the last time.
+  turns = List.filled_by(4 * 20, index => index).flat_map(index => {
+    loan = rig.trip(index / 4, index / 4 * 200 + index % 4 * 100)
+    leaking(loan, :writer, _ => index % 4 == 3)
+  })
+
+  expect summary(turns) == Summary { trend: :growing, blamed: blames(:writer, 0, 13) }
 }
 
 test "of two stages that leak, the later is the last holder" {

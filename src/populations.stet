@@ -1,10 +1,31 @@
 // Sorts buffers into populations, which are judged separately. A population is the buffers that
 // have similar names and move among the same stages.
-import ./buffer { Buffer }
+import ./buffer { Buffer, Millis }
 import ./ledger { Ledger }
 import ./names
+import ./trend { Life, Trend }
+import ./sample { BufferId }
 
-pub data Population { label: Text, buffers: List<read Buffer> }
+pub data Population { kind: Text, buffers: List<read Buffer> }
+
+pub fn Population.label(self) -> Text {
+  names.label(@kind, @buffers.map(buffer => buffer.name[..]))
+}
+
+pub fn Population.trend(self, end: Millis, patience: Millis) -> Trend {
+  lives = @buffers.map(it => Life { first_seen: it.first_seen, last_seen: it.last_seen })
+  trend.judge(lives, end, patience)
+}
+
+// Returns the chosen buffers, and then the rest.
+pub fn Population.split(take self, chosen: Set<BufferId>) -> (Population, Population) {
+  from self
+
+  var inside = self, outside = self
+  inside.buffers.retain(buffer => chosen.has(buffer.id))
+  outside.buffers.retain(buffer => not chosen.has(buffer.id))
+  (inside, outside)
+}
 
 pub fn of(ledger: Ledger) -> List<Population> {
   var buffers = List<read Buffer>()
@@ -30,10 +51,7 @@ pub fn of(ledger: Ledger) -> List<Population> {
       groups.get_or_insert(pipelines.leader_of(stage), []).push(buffer)
     }
 
-    for _, group in groups {
-      label = names.label(kind, group.map(buffer => buffer.name[..]))
-      populations.push(Population { label, buffers: group })
-    }
+    for _, group in groups { populations.push(Population { kind, buffers: group }) }
   }
 
   populations

@@ -2,7 +2,7 @@ import random
 import ./rig { Turn, play }
 
 fn sizes(turns: [Turn]) -> List<(Text, Int)> {
-  of(play(turns, 100)).map(population => (copy population.label, Int(population.buffers.size)))
+  of(play(turns, 100)).map(population => (population.label(), Int(population.buffers.size)))
 }
 
 fn sizes_of_names(names: [Str]) -> List<(Text, Int)> {

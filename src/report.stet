@@ -43,7 +43,7 @@ fn Report.population_text(self, finding: Finding) -> Text {
 
   seen = finding.population.buffers.size
   at_first = finding.population.buffers.count(buffer => buffer.first_seen == 0)
-  var text = "\"{finding.population.label}\": {verdict(finding)}\n"
+  var text = "\"{finding.population.label()}\": {verdict(finding)}\n"
   text.add("  alive    {amount(alive)} ")
   text.add("({at_first.with_commas()} at first, {(seen - at_first).with_commas()} new, ")
   text.add("{(seen - alive.size).with_commas()} released)\n")

@@ -11,7 +11,7 @@ pub table Stage | pid: Int | parent_pid: Int {
   writer        | 12       | 1
   preview       | 13       | 1
   helper        | 14       | 11
-  filter | 15 | 1
+  filter        | 15       | 1
 }
 
 pub fn Stage.id(self) -> ProcessId { ProcessId { pid: @pid, started: 0 } }
