@@ -204,3 +204,45 @@ test "a long ring isn't a pool and a leak, though its oldest frames are read twi
   turns = List.filled_by(200, index => journey(legs, index, index * 100 - end)).flatten()
   expect verdicts(turns) == [`"frame": steady turnover`]
 }
+
+const note = "  note     too quick to follow; order and times are guesses (try a shorter --every)"
+
+// Returns the stages on the first route, and whether the note follows it.
+fn route_in(text: Str) -> (List<Text>, Bool) {
+  lines = text.lines()
+  at = lines.find_where(line => line.starts_with("  route")) else panic("there's a route")
+  stops = lines[at].trim_prefix("  route    ").split_text(" -> ")
+  (stops.map(stop => copy stop.cut(' ').0), lines[at + 1] == note)
+}
+
+test "a stage that lets go late is still after the one that never does" {
+  ledger = watch(frames("frame", quick_leak[..2] + [Leg { stage: :prerecord, work: 2000 }], 33))
+  text = report_of(ledger)
+  expect route_in(text).0.last_items(2) == ["encoder", "prerecord"]
+  expect text.count("Overdue at") == 1 and text.contains("Overdue at encoder")
+  expect text.count("encoder -> prerecord\n") == text.count("mapping at")
+
+  history = Report { ledger }.history(findings.of(ledger, 1000))
+  expect history.split_text("\n\n").all(entry => {
+    not (entry.cut_text("prerecord").1 else "").contains("encoder")
+  })
+}
+
+test "quick stages get the note, and a shorter pause finds their route" {
+  set_time_limit(120s)
+  turns = if each(true, false) { frames("frame", quick_leak, 33) } else { pool("frame", quick) }
+  expect route_in(report_of(watch(turns))).1
+  expect route_in(report_of(watch(turns, pause: 1))).0 == ["capture", "encoder", "writer"]
+}
+
+test "slow stages get no note" {
+  legs = three_stages(100, 100, 100)
+  turns = each(
+    frames("frame", legs, 100),
+    frames("frame", kept_by(:encoder, legs), 100),
+    pool_of(:kept_open, legs, 100),
+    pool_of(:handed_over, legs, 100),
+  )
+
+  expect route_in(report_of(watch(turns))) == (["capture", "encoder", "writer"], false)
+}
