@@ -223,9 +223,7 @@ test "a stage that lets go late is still after the one that never does" {
   expect text.count("encoder -> prerecord\n") == text.count("mapping at")
 
   history = Report { ledger }.history(findings.of(ledger, 1000))
-  expect history.split_text("\n\n").all(entry => {
-    not (entry.cut_text("prerecord").1 else "").contains("encoder")
-  })
+  expect not history.split_text("\n\n").any(entry => is_backwards(entry, :encoder, :prerecord))
 }
 
 test "quick stages get the note, and a shorter pause finds their route" {
@@ -245,4 +243,66 @@ test "slow stages get no note" {
   )
 
   expect route_in(report_of(watch(turns))) == (["capture", "encoder", "writer"], false)
+}
+
+type Tick = Int where 1 <= it <= 80
+
+table Linger | ms: Int {
+  not_at_all | 0
+  briefly    | 50
+  long       | 400
+  for_good   | never_ends
+}
+
+// The stages aren't in the order of their pids, so that can't stand in for the true one.
+const true_order: List<Stage> = [:writer, :capture, :preview, :encoder]
+
+// Whether the samples saw both stages with one buffer, and the first of them sooner.
+fn was_shown(first: Stage, second: Stage, turns: [Turn]) -> Bool {
+  var seen_at = Map<(Stage, Int), Int>()
+  for turn in turns {
+    at = max(turn.from, 0).round_up(23)
+    if at < turn.to and at <= end { seen_at[(turn.stage, turn.inode)] = at }
+  }
+
+  seen_at.any(
+    (key, at) => key.0 == first and seen_at.get((second, key.1)) is some(later) and at < later
+  )
+}
+
+fn is_backwards(text: Str, first: Stage, second: Stage) -> Bool {
+  (text.cut_text(second.name).1 else "").contains(first.name)
+}
+
+test "an order that was ever shown is never reversed, and a wrong route has the note" (
+  drawn: [(Tick, Linger); 4],
+  is_pooled: Bool,
+) {
+  set_time_limit(120s)
+  legs = List.filled_by(4, at => Leg {
+    stage: true_order[at],
+    work: drawn[at].0,
+    linger: drawn[at].1.ms,
+  })
+
+  turns = if is_pooled { pool("frame", legs, 200) } else { frames("frame", legs, 200) }
+  ledger = watch(turns)
+  text = report_of(ledger)
+  history = Report { ledger }.history(findings.of(ledger, 1000))
+  orders = text.lines()
+      .filter_map(line => if line.contains(" -> ") { line.split_text("  ").last() } else { none })
+    + history.split_text("\n\n").list()
+  stated = text.split_text("\n\n")
+    .filter(it => not it.contains(note))
+    .flat_map(it => it.lines())
+    .filter(line => line.starts_with("  route"))
+
+  for at, first in true_order {
+    for second in true_order[at + 1..] {
+      expect stated.filter(it => is_backwards(it, first, second)) == []
+      if not is_pooled and was_shown(first, second, turns) {
+        expect orders.filter(it => is_backwards(it, first, second)) == []
+      }
+    }
+  }
 }
