@@ -33,8 +33,10 @@
   holder's median hold, and there's a reason to expect a release: all its holders keep gaining
   buffers, the other stages have moved on, or it's a loan from a pool that would usually be returned.
 - The last holder is the one that took the buffer last, of those that still hold it.
-- Of two holders that are first seen in one sample, the one that lets go first is put first on the
-  route. A shorter `--every` settles it.
+- Two stages' order is settled, within a population, if its trips showed one first more than twice as
+  often as the other, or if it follows from orders that are settled. That holds on the route, in the
+  successions and for the last holder, except in a trip that itself showed otherwise.
+- Where it isn't settled, of two holders first seen in one sample, the first to let go is put first.
 - A forked child's copy keeps a buffer alive. It isn't in the succession, and isn't blamed, unless it
   outlasts the parent's hold.
 - A process that becomes unreadable keeps what it last held, until it's readable again or exits.

@@ -11,7 +11,14 @@ pub data Hold { since: Millis, grip: Grip, inherited_from: ProcessId? }
 pub type Ending = still_held | let_go | exited
 
 // One process's turn with a buffer.
-pub data Visit { process: ProcessId, from: Millis, to: Millis, ending: Ending }
+pub data Visit {
+  process: ProcessId,
+  from: Millis,
+  to: Millis,
+  ending: Ending,
+  // It's over, and was in only one sample, so it may have been far shorter.
+  is_glimpse: Bool = false,
+}
 
 pub type Buffer {
   pub readonly id: BufferId,
@@ -56,8 +63,8 @@ pub fn Buffer.see(
   }
 
   @extent = @extent.updated(sighting.extent)
-  @last_seen = now
   @replace_holds(holds, running, now)
+  @last_seen = now
 }
 
 // Returns the process's parent, if that's where it got this buffer.
@@ -81,7 +88,8 @@ fn Buffer.replace_holds(
   for process, hold in @holds {
     if holds.has(process) or hold.inherited_from is not none { continue }
     ending: Ending = if running.has(process) { :let_go } else { :exited }
-    @past.push(Visit { process, from: hold.since, to: now, ending })
+    is_glimpse = hold.since == @last_seen
+    @past.push(Visit { process, from: hold.since, to: now, ending, is_glimpse })
     @last_moved = now
   }
 
@@ -94,7 +102,8 @@ pub fn Buffer.responsible(self) -> List<ProcessId> {
 }
 
 // Returns every visit, in the order that the buffer was passed on. Of two processes that were first
-// seen with it in the same sample, the one that let go first is taken to have had it first.
+// seen with it in the same sample, the one that let go first is taken to have had it first. That's
+// only a guess, which `Order.succession` corrects where other trips show better.
 pub fn Buffer.succession(self) -> List<Visit> {
   current = @responsible().map(process => {
     Visit { process, from: @holds[process].since, to: @last_seen, ending: :still_held }

@@ -245,6 +245,27 @@ test "slow stages get no note" {
   expect route_in(report_of(watch(turns))) == (["capture", "encoder", "writer"], false)
 }
 
+test "a stage that keeps a pool mapped has the place that its first trips showed" {
+  legs = three_stages(100, 100, 100)
+  turns = pool("frame", kept_by(:writer, legs), 200)
+  expect route_in(report_of(watch(turns))) == (["capture", "encoder", "writer"], false)
+}
+
+test "if it had the pool mapped before the watch, its place is a guess" {
+  turns = pool("frame", kept_by(:writer, three_stages(20, 100, 20)))
+  expect route_in(report_of(watch(turns))).1
+}
+
+test "slow stages that always appear together get the note" {
+  legs = [
+    Leg { stage: :capture, work: 100 },
+    Leg { stage: :encoder, work: 0, linger: 200 },
+    Leg { stage: :writer, work: 100 },
+  ]
+
+  expect route_in(report_of(watch(frames("frame", legs, 100)))).1
+}
+
 type Tick = Int where 1 <= it <= 80
 
 table Linger | ms: Int {

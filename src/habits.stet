@@ -2,6 +2,7 @@
 // holds one.
 import ./buffer { Buffer, Visit }
 import ./ledger { Ledger }
+import ./order { Evidence, Order, Role, Stop }
 
 pub type Route = List<Text>
 
@@ -11,16 +12,25 @@ pub data Habits {
   trips_on_route: Int,
   usual_holds: Map<Text, Int>,  // The median in ms, for each stage that was seen to let go.
   reuses_buffers: Bool,
+  order: Order,
+  is_guess: Bool,  // The samples didn't settle the route's order, or couldn't time a stage.
 }
 
 pub fn Habits.learn(buffers: [read Buffer], ledger: Ledger) -> Habits {
+  moved = buffers.filter(buffer => buffer.last_moved > 0)
+  var evidence = Evidence()
+  for buffer in moved {
+    for trip in stops_of(buffer, ledger) { evidence.add(trip) }
+  }
+
+  settled = Order.of(evidence)
   var routes = Map<Route, Int>(), holds = Map<Text, List<Int>>(), reuses_buffers = false
-  for buffer in buffers {
-    if buffer.last_moved == 0 { continue }
-    trips = trips_of(buffer.succession())
+  for buffer in moved {
+    var trips = stops_of(buffer, ledger)
     if trips.size > 1 { reuses_buffers = true }
-    for trip in trips {
-      routes.increment(trip.map(visit => copy ledger.stage_of(visit.process)))
+    for edit trip in trips {
+      settled.arrange(edit trip)
+      routes.increment(trip.map(stop => copy stop.stage))
     }
 
     // Holds that began before the watch count too, though they were longer than they look. They're
@@ -33,13 +43,64 @@ pub fn Habits.learn(buffers: [read Buffer], ledger: Ledger) -> Habits {
   }
 
   route = usual_route(routes)
+  trips_on_route = trips_along(route, routes)
   Habits {
     trip_count: routes.values().sum(),
-    trips_on_route: trips_along(route, routes),
+    trips_on_route,
     route,
     usual_holds: Map.of_pairs(holds.map((stage, lengths) => (copy stage, median(lengths)))),
     reuses_buffers,
+    order: settled,
+    is_guess: not is_order_known(route, trips_on_route, evidence, settled)
+      or has_untimed_stage(moved, ledger),
   }
+}
+
+fn is_order_known(route: Route, trip_count: Int, evidence: Evidence, settled: Order) -> Bool {
+  for at in 1..route.size {
+    (first, second) = (route[at - 1][..], route[at][..])
+
+    // Where buffers go round in a circle, both orders are seen, but each handoff is still plain.
+    was_mostly_seen = evidence.count(first, second) * 2 > trip_count
+    if not (first == second or settled.is_before(first, second) or was_mostly_seen) { return false }
+  }
+
+  true
+}
+
+// Whether most of some stage's whole visits were in only one sample. That stage needn't be on the
+// route, since it may have been missed too often to get there.
+fn has_untimed_stage(buffers: [read Buffer], ledger: Ledger) -> Bool {
+  var visits = Map<Text, Int>(), glimpses = Map<Text, Int>()
+  for buffer in buffers {
+    for visit in buffer.past {
+      if visit.from == 0 { continue }
+      visits.increment(ledger.stage_of(visit.process))
+      if visit.is_glimpse { glimpses.increment(ledger.stage_of(visit.process)) }
+    }
+  }
+
+  glimpses.any((stage, count) => count * 2 > visits[stage])
+}
+
+// Returns the stops on each of a buffer's trips.
+fn stops_of(buffer: Buffer, ledger: Ledger) -> List<List<Stop>> {
+  trips = trips_of(buffer.succession())
+
+  // One process that has held it since before the watch is its owner. If there are several, the
+  // others kept it from some earlier trip.
+  standing = trips[trips.size - 1].filter(visit => visit.from == 0)
+  List.filled_by(trips.size, at => trips[at].map(visit => {
+    role: Role = if trips.size == 1 {
+      :only_trip
+    } else if (at > 0 and trips[at - 1].has(visit)) or (standing.size > 1 and standing.has(visit)) {
+      :carried_over
+    } else {
+      :one_of_several
+    }
+
+    Stop { stage: ledger.stage_of(visit.process), visit, role }
+  }))
 }
 
 fn median(numbers: [Int]) -> Int { numbers.sorted()[(numbers.size - 1) / 2] }
@@ -55,7 +116,7 @@ fn trips_of(visits: [Visit]) -> List<List<Visit>> {
       next = trip.split_off(longest_rest(trip, at))
 
       // A pool's owner may hold the buffer all along, and is then a part of every trip.
-      owners = trip.filter(it => it.ending is :still_held or it.to > visit.to)
+      owners = trip.filter(it => outlasts(it, visit))
       trips.push(replace(edit trip, owners + next))
     }
   }
@@ -69,10 +130,21 @@ fn trips_of(visits: [Visit]) -> List<List<Visit>> {
 fn longest_rest(trip: [Visit], after: Int) -> Int {
   var best = after + 1
   for at in after + 2..trip.size {
-    if trip[at].from - trip[at - 1].to >= trip[best].from - trip[best - 1].to { best = at }
+    if pause_before(trip, at) >= pause_before(trip, best) { best = at }
   }
 
   best
+}
+
+// A stage that keeps the buffer into the next trip doesn't show when it was done, so the pause then
+// runs from when it took the buffer.
+fn pause_before(trip: [Visit], at: Int) -> Int {
+  previous = trip[at - 1]
+  trip[at].from - if outlasts(previous, trip[trip.size - 1]) { previous.from } else { previous.to }
+}
+
+fn outlasts(visit: Visit, other: Visit) -> Bool {
+  visit.ending is :still_held or visit.to > other.to
 }
 
 // Sampling often misses a quick stage, so the commonest trip may be only a part of the route. This

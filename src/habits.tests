@@ -10,12 +10,15 @@ fn habits_of(turns: [Turn]) -> Habits {
 const pipeline: Route = ["capture", "encoder", "writer"]
 
 test "the route and each stage's usual hold are learned" {
-  expect habits_of(fresh_frames()) == Habits {
+  habits = habits_of(fresh_frames())
+  expect habits == Habits {
     route: pipeline,
     trip_count: 40,
     trips_on_route: 40,
     usual_holds: Map.of_pairs([("capture", 20), ("encoder", 40), ("writer", 30)]),
     reuses_buffers: false,
+    order: habits.order,
+    is_guess: false,
   }
 }
 

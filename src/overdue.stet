@@ -33,11 +33,15 @@ pub data Norms {
 }
 
 // Of the processes that still hold a buffer, returns the one that took it last. In a tie, that's
-// the one furthest along the route.
+// the one that other trips showed to be later, or else the one furthest along the route.
 fn last_holder(buffer: Buffer, habits: Habits, ledger: Ledger) -> ProcessId? {
-  buffer.responsible().max_by(process => {
-    position = habits.route.find(ledger.stage_of(process)) else habits.route.size
-    (buffer.holds[process].since, position, process.started, process.pid)
+  latest = try buffer.responsible().map(process => buffer.holds[process].since).max()
+  tied = buffer.responsible().filter(process => buffer.holds[process].since == latest)
+  stages = Set.of(tied.map(process => copy ledger.stage_of(process)))
+  tied.max_by(process => {
+    stage = ledger.stage_of(process)
+    is_last = not stages.any(other => habits.order.is_before(stage, other))
+    (is_last, habits.route.find(stage) else habits.route.size, process.started, process.pid)
   })
 }
 
@@ -69,7 +73,7 @@ fn Norms.place_of(self, holder: ProcessId, buffer: Buffer, ledger: Ledger) -> Pl
   if start != ledger.stage_of(holder) { return :downstream }
 
   // Later stages may run the same program as the first, so the name alone doesn't settle it.
-  if @habits.reuses_buffers or buffer.succession()[0].process == holder {
+  if @habits.reuses_buffers or @habits.order.succession(buffer, ledger)[0].process == holder {
     :at_start
   } else {
     :downstream

@@ -5,6 +5,7 @@ import ./buffer { Buffer, Visit }
 import ./findings { Finding }
 import ./habits { Habits }
 import ./ledger { Ledger }
+import ./order { Order }
 import ./sample { BufferId, Grip, ProcessId }
 
 // Unless the reader asks for everything, a list stops after this many items.
@@ -21,16 +22,17 @@ pub fn Report.text(self, found: [Finding]) -> Text {
   var text = "Watched for {seconds(@ledger.now)}, in {@ledger.sample_count.with_noun("sample", "samples")}.\n"
   text.add("Alive at the end: {buffer_count(@ledger.live.size)}, {total}.\n")
 
-  var overdue = Map<ProcessId, List<read Buffer>>()
+  var overdue = Map<ProcessId, List<read Buffer>>(), orders = Map<BufferId, read Order>()
   for finding in found {
     text.add("\n" + @population_text(finding))
     for late in finding.overdue {
       overdue.get_or_insert(late.last_holder, []).push(late.buffer)
+      orders[late.buffer.id] = finding.habits.order
     }
   }
 
   if overdue.is_empty() { text.add("\nNo buffer is overdue.\n") }
-  for holding in largest_first(overdue) { text.add("\n" + @overdue_text(holding)) }
+  for holding in largest_first(overdue) { text.add("\n" + @overdue_text(holding, orders)) }
   text
 }
 
@@ -48,6 +50,11 @@ fn Report.population_text(self, finding: Finding) -> Text {
   text.add("({at_first.with_commas()} at first, {(seen - at_first).with_commas()} new, ")
   text.add("{(seen - alive.size).with_commas()} released)\n")
   text.add("  route    {route_text(finding.habits)}\n")
+  if finding.habits.is_guess {
+    text.add(
+      "  note     too quick to follow; order and times are guesses (try a shorter --every)\n"
+    )
+  }
 
   holdings = largest_first(held)
   for holding in holdings[..@shown(holdings.size)] {
@@ -76,7 +83,8 @@ fn route_text(habits: Habits) -> Text {
   "{stops.join(" -> ")}, on {habits.trips_on_route.with_commas()} of {habits.trip_count.with_noun("trip", "trips")}"
 }
 
-fn Report.overdue_text(self, holding: Holding) -> Text {
+// `orders` has the order of the stages in each buffer's population.
+fn Report.overdue_text(self, holding: Holding, orders: Map<BufferId, read Order>) -> Text {
   var text = "Overdue at {@process_text(holding.process)}: {amount(holding.buffers)}\n"
   text.add("  Kept alive: {grip_counts(holding)}\n")
 
@@ -89,7 +97,7 @@ fn Report.overdue_text(self, holding: Holding) -> Text {
       size_text(buffer.extent.bytes, buffer.extent.is_exact),
       seconds(@ledger.now - buffer.last_moved),
       @keepers_text(buffer, holding.process),
-      @succession_text(buffer),
+      @succession_text(orders[buffer.id].succession(buffer, @ledger)),
     ])
   }
 
@@ -112,8 +120,7 @@ fn Report.keepers_text(self, buffer: Buffer, last_holder: ProcessId) -> Text {
   text
 }
 
-fn Report.succession_text(self, buffer: Buffer) -> Text {
-  visits = buffer.succession()
+fn Report.succession_text(self, visits: [Visit]) -> Text {
   latest = visits.last_items(@shown(visits.size))
   stages = latest.map(visit => @ledger.stage_of(visit.process)).join(" -> ")
   if latest.size < visits.size { "... -> {stages}" } else { stages }
@@ -126,7 +133,7 @@ pub fn Report.history(self, found: [Finding]) -> Text {
     for buffer in finding.population.buffers {
       size = size_text(buffer.extent.bytes, buffer.extent.is_exact)
       text.add("\nBuffer {id_text(buffer.id)}, \"{buffer.name}\", {size}\n")
-      for visit in buffer.succession() {
+      for visit in finding.habits.order.succession(buffer, @ledger) {
         text.add("  {@process_text(visit.process)} from {visit.from} ms, {ending_text(visit)}\n")
       }
     }

@@ -12,7 +12,7 @@ pub table Stage | pid: Int | parent_pid: Int {
   preview       | 13       | 1
   helper        | 14       | 11
   filter        | 15       | 1
-  prerecord | 16 | 1
+  prerecord     | 16       | 1
 }
 
 pub fn Stage.id(self) -> ProcessId { ProcessId { pid: @pid, started: 0 } }
