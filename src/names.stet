@@ -20,18 +20,40 @@ pub fn pattern_of(name: Str) -> Text {
 
 // Takes the number of buffers that have each name, and returns the kind of each name's pattern.
 pub fn kinds_of(counts: Map<Text, Int>) -> Map<Text, Text> {
-  census = Census.of(counts)
-  var kinds = Map<Text, Text>()
-  for name, _ in counts {
-    pattern = pattern_of(name)
-    if words_of(name).first_where(word => census.is_serial(word, pattern)) is some(serial) {
-      kinds[pattern] = "{serial.head}*"
-    } else if not kinds.has(pattern) {
-      kinds[pattern] = census.plain_kind(pattern)
-    }
+  var patterns = Map<Text, PatternUse>()
+  for name, count in counts {
+    edit usage = patterns.get_or_insert(pattern_of(name), PatternUse { buffers: 0, fewest: count })
+    usage.buffers += count
+    usage.fewest = min(usage.fewest, count)
+  }
+
+  var kinds = serial_kinds(counts, patterns)
+  var heads = Map<Text, Int>()
+  for pattern, usage in patterns { heads.get_or_insert(head_of(pattern), 0) += usage.buffers }
+  for pattern, usage in patterns {
+    if not kinds.has(pattern) { kinds[pattern] = plain_kind(pattern, usage, heads) }
   }
 
   kinds
+}
+
+// How many buffers have a pattern, and how many have the rarest of its names.
+data PatternUse { buffers: Int, fewest: Int }
+
+// Returns the kind of a pattern that has no serial. `heads` counts the buffers that have each head.
+fn plain_kind(pattern: Str, usage: PatternUse, heads: Map<Text, Int>) -> Text {
+  head = head_of(pattern)
+  ends_in_counter = usage.fewest == 1 and pattern == "{head}0"
+  if usage.buffers > 1 and not ends_in_counter { return pattern }
+
+  // Names that are like no other go together, or a leak with random names would never add up.
+  if heads[head] > 1 { "{head}*" } else { "*" }
+}
+
+// Returns a pattern without its last word.
+fn head_of(pattern: Str) -> Str {
+  at = pattern.bytes.find_last_where(byte => separators.has(byte)) else return ""
+  pattern[..at + 1]
 }
 
 // Spells out the numbers that all these names of a kind share, and has a * for each of the rest.
@@ -63,103 +85,92 @@ fn runs_of(name: Str) -> List<Str> {
 
 fn is_number(run: Str) -> Bool { run[0].is_digit() }
 
-// `head` is the pattern of what comes before the word, and `rest` is the name's size from there on.
-data Word { head: Text, text: Str, rest: Int }
-
-fn words_of(name: Str) -> List<Word> {
-  var words = List<Word>(), at = 0
-  for text in name.split_in(separators) {
-    words.push(Word { head: pattern_of(name[..at]), text, rest: name.size - at })
-    at += text.size + 1
+// Returns the kinds of the patterns that have a serial. It reads all the names together, a word at
+// a time, and leaves each at its first serial.
+fn serial_kinds(counts: Map<Text, Int>, patterns: Map<Text, PatternUse>) -> Map<Text, Text> {
+  var kinds = Map<Text, Text>(), words = List<Word>()
+  for name, buffers in counts {
+    words.push(Word { name, at: 0, buffers, fewest: patterns[pattern_of(name)].fewest })
   }
 
-  words
+  while not words.is_empty() {
+    census = Census.of(words)
+    var following = List<Word>()
+    for word in take words {
+      next = word.at + word.text().size + 1
+      if census.is_serial(word) {
+        kinds[pattern_of(word.name)] = "{word.head()}*"
+      } else if next <= word.name.size {
+        following.push(Word { ..word, at: next })
+      }
+    }
+
+    words = following
+  }
+
+  kinds
+}
+
+// A word of a name that `buffers` buffers have. `fewest` is from the use of the name's pattern.
+data Word { name: Str, at: Size, buffers: Int, fewest: Int }
+
+fn Word.head(self) -> Text { pattern_of(@name[..@at]) }
+
+fn Word.text(self) -> Str {
+  rest = @name[@at..]
+  rest[..rest.find_in(separators) else rest.size]
 }
 
 // Returns the head and the word, without the hexadecimal digits that it ends in.
 fn Word.root(self) -> Text {
-  last = @text.bytes.find_last_where(byte => not hex_digits.has(byte)) else return @head
-  @head + @text[..last + 1]
+  last = @text().bytes.find_last_where(byte => not hex_digits.has(byte)) else return @head()
+  @head() + @text()[..last + 1]
 }
-
-// Returns a pattern without its last word.
-fn head_of(pattern: Str) -> Str {
-  at = pattern.bytes.find_last_where(byte => separators.has(byte)) else return ""
-  pattern[..at + 1]
-}
-
-// How many buffers have a pattern, and how many have the rarest of its names.
-data PatternUse { buffers: Int, fewest: Int }
 
 // How many buffers have words with one root, and the pattern of those words if they all share it.
 data RootUse { buffers: Int, spelling: Text? }
 
-// Where a word stands, and how many buffers it was given to.
+// Where a word stands, by what's before it and the size of the rest, and how many buffers have it.
 data Slot { head: Text, rest: Int, repeats: Int }
 
 type Census {
-  patterns: Map<Text, PatternUse> = Map(),
-  heads: Map<Text, Int> = Map(),  // How many buffers have each head before their last word.
   roots: Map<Text, RootUse> = Map(),
   crowds: Map<Slot, Set<Text>> = Map(),  // The patterns of the words in each slot.
 }
 
-fn Census.of(counts: Map<Text, Int>) -> Census {
+fn Census.of(words: [Word]) -> Census {
   var census = Census {}
-  for name, count in counts { census.add(name, count) }
-  for name, _ in counts {
-    pattern = pattern_of(name)
-    for word in words_of(name) {
-      slot = census.slot_of(word, pattern)
-      census.crowds.get_or_insert(slot, Set()).add(pattern_of(word.text))
-    }
+  for word in words {
+    spelling = pattern_of(word.text())
+    edit root = census.roots.get_or_insert(word.root(), RootUse { buffers: 0, spelling })
+    root.buffers += word.buffers
+    if root.spelling != spelling { root.spelling = none }
+  }
+
+  for word in words {
+    slot = census.slot_of(word)
+    census.crowds.get_or_insert(slot, Set()).add(pattern_of(word.text()))
   }
 
   census
 }
 
-fn Census.add(edit self, name: Str, count: Int) {
-  pattern = pattern_of(name)
-  @heads.get_or_insert(head_of(pattern), 0) += count
-  edit usage = @patterns.get_or_insert(pattern, PatternUse { buffers: 0, fewest: count })
-  usage.buffers += count
-  usage.fewest = min(usage.fewest, count)
-
-  for word in words_of(name) {
-    spelling = pattern_of(word.text)
-    edit root = @roots.get_or_insert(word.root(), RootUse { buffers: 0, spelling })
-    root.buffers += count
-    if root.spelling != spelling { root.spelling = none }
-  }
-}
-
 // "pool0" to "pool7" are one word, given to eight buffers. But "a0" to "a7" are eight words if
 // there's also a "9f".
-fn Census.slot_of(self, word: Word, pattern: Str) -> Slot {
+fn Census.slot_of(self, word: Word) -> Slot {
   root = @roots[word.root()]
-  repeats = if root.spelling is none { @patterns[pattern].fewest } else { root.buffers }
-  Slot { head: word.head, rest: word.rest, repeats }
+  repeats = if root.spelling is none { word.fewest } else { root.buffers }
+  Slot { head: word.head(), rest: word.name.size - word.at, repeats }
 }
 
 // Random and hexadecimal serials often share a pattern by chance, as "12a456" and "9a8765" do. They
 // give themselves away by coming in a crowd, all as long and each as rare as the next.
-fn Census.is_serial(self, word: Word, pattern: Str) -> Bool {
-  slot = @slot_of(word, pattern)
+fn Census.is_serial(self, word: Word) -> Bool {
+  slot = @slot_of(word)
   needed = crowd_size * slot.repeats
   if @crowds[slot].size >= needed { return true }
 
   // The same serial may even be drawn twice.
   singles = @crowds.get(Slot { ..slot, repeats: 1 }) else return false
-  slot.repeats == 2 and word.text.find_in(digits) is not none and singles.size >= needed
-}
-
-// Returns the kind of a pattern that has no serial.
-fn Census.plain_kind(self, pattern: Str) -> Text {
-  usage = @patterns[pattern]
-  head = head_of(pattern)
-  ends_in_counter = usage.fewest == 1 and pattern == "{head}0"
-  if usage.buffers > 1 and not ends_in_counter { return pattern }
-
-  // Names that are like no other go together, or a leak with random names would never add up.
-  if @heads[head] > 1 { "{head}*" } else { "*" }
+  slot.repeats == 2 and word.text().find_in(digits) is not none and singles.size >= needed
 }
