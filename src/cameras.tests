@@ -266,6 +266,11 @@ test "slow stages that always appear together get the note" {
   expect route_in(report_of(watch(frames("frame", legs, 100)))).1
 }
 
+test "a frame that comes back to its producer on the way makes one trip" {
+  text = report_of(watch(frames("frame", filtered_leak(1), each(33, 500))))
+  expect route_in(text) == (["capture", "filter", "capture", "encoder"], false)
+}
+
 type Tick = Int where 1 <= it <= 80
 
 table Linger | ms: Int {
