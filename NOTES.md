@@ -33,6 +33,7 @@
   holder's median hold, and there's a reason to expect a release: all its holders keep gaining
   buffers, the other stages have moved on, or it's a loan from a pool that would usually be returned.
 - The last holder is the one that took the buffer last, of those that still hold it.
+- A buffer that comes back to its producer, and goes on from there to a new stage, has made one trip.
 - Two stages' order is settled, within a population, if its trips showed one first more than twice as
   often as the other, or if it follows from orders that are settled. That holds on the route, in the
   successions and for the last holder, except in a trip that itself showed otherwise.

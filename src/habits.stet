@@ -85,7 +85,8 @@ fn has_untimed_stage(buffers: [read Buffer], ledger: Ledger) -> Bool {
 
 // Returns the stops on each of a buffer's trips.
 fn stops_of(buffer: Buffer, ledger: Ledger) -> List<List<Stop>> {
-  trips = trips_of(buffer.succession())
+  visits = buffer.succession()
+  trips: List<List<Visit>> = if is_one_trip(visits) { [visits] } else { trips_of(visits) }
 
   // One process that has held it since before the watch is its owner. If there are several, the
   // others kept it from some earlier trip.
@@ -101,6 +102,14 @@ fn stops_of(buffer: Buffer, ledger: Ledger) -> List<List<Stop>> {
 
     Stop { stage: ledger.stage_of(visit.process), visit, role }
   }))
+}
+
+// A buffer that came back to its producer only to go on to a new stage is still on its first trip.
+fn is_one_trip(visits: [Visit]) -> Bool {
+  [first, second, ..] = visits else return true
+  first.from < second.from
+    and first.process != visits[visits.size - 1].process
+    and Set.of(visits[1..].map(visit => visit.process)).size == visits.size - 1
 }
 
 fn median(numbers: [Int]) -> Int { numbers.sorted()[(numbers.size - 1) / 2] }

@@ -33,6 +33,12 @@ test "a pool's route starts in the right place, though the watch began partway r
   expect habits_of(turns).route == pipeline
 }
 
+test "a loan that was out when the watch began is a trip of its own" {
+  turns =
+    pooled_frames().filter(turn => turn.from < 450) + [Turn { stage: :encoder, inode: 104, to: 30 }]
+  expect habits_of(turns).route == pipeline
+}
+
 test "a stage that most samples miss is still on the route" {
   habits =
     habits_of(fresh_frames().filter(turn => turn.stage is not :capture or turn.inode % 5 == 0))
