@@ -140,6 +140,27 @@ test "however a pool is passed around, it isn't growing" (
   expect summary(created + lent).trend is :fixed | :released
 }
 
+test "every buffer is in just one population, so they add up to the total" (
+  loans: List<(Stage, Pooled, Tenth, Tenth)>,
+) {
+  names = ["frame", "frame", "frame", "frame", "frame-1", "h264-pool"]
+  lent = loans.map(((stage, index, from, length)) => {
+    Turn {
+      stage,
+      inode: 200 + index,
+      from: from * 100,
+      to: (from + length) * 100,
+      name: names[index - 1],
+    }
+  })
+
+  ledger = play(lent + pooled_frames() + leaking(fresh_frames(), :encoder, _ => true))
+  found = of(ledger, 1000)
+  ids = found.flat_map(finding => finding.population.buffers.map(buffer => buffer.id))
+  expect ids.size == ledger.live.size + ledger.released.size
+  expect Set.of(ids) == Set.of(ledger.live.keys() + ledger.released.keys())
+}
+
 test "a leaking stage's child neither takes the blame nor resets the clock" {
   to = each(3600, never_ends)
   inherited = List.filled_by(35, index => Turn { stage: :helper, inode: index + 1, from: 3500, to })
