@@ -41,4 +41,6 @@
 - A forked child's copy keeps a buffer alive. It isn't in the succession, and isn't blamed, unless it
   outlasts the parent's hold.
 - A process that becomes unreadable keeps what it last held, until it's readable again or exits.
-- A buffer's size is its file's length, even if some pages were never touched.
+- A buffer's size is its file's length, even if some pages were never touched. A length that
+  was read stands until another is, or until a sample has only mappings and one reaches at least
+  4 KiB further. The size is then an estimate.

@@ -28,9 +28,18 @@ pub data Sample {
   buffers: Map<BufferId, Sighting>,
 }
 
-// A mapping may cover just part of a file, so an estimate never lowers a size that's known.
+// A mapping is a whole number of pages, and no machine has smaller ones than this.
+const page_bytes = 4096
+
+// Combines two readings from one sample. The file's own length is better than any estimate.
+fn Extent.joined(self, other: Extent) -> Extent {
+  if other.is_exact or (not @is_exact and other.bytes > @bytes) { other } else { self }
+}
+
+// Takes in a later sample's reading. A mapping may cover just part of a file, so an estimate never
+// lowers a size that's known. If it reaches a further page, the file is taken to have grown.
 pub fn Extent.updated(self, newer: Extent) -> Extent {
-  if newer.is_exact or newer.bytes > @bytes { newer } else { self }
+  if newer.is_exact or i128(newer.bytes) - i128(@bytes) >= page_bytes { newer } else { self }
 }
 
 pub fn Sample.of(take processes: Map<ProcessId, ProcessInfo>, references: [Reference]) -> Sample {
@@ -55,7 +64,7 @@ pub fn Sample.of(take processes: Map<ProcessId, ProcessInfo>, references: [Refer
       grips: Map(),
     })
 
-    sighting.extent = sighting.extent.updated(reference.extent)
+    sighting.extent = sighting.extent.joined(reference.extent)
     sighting.grips.get_or_insert(reference.process, []).push(reference.via)
   }
 

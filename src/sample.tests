@@ -30,3 +30,17 @@ test "a partial mapping doesn't shrink a buffer, but truncating it does" {
   expect known.updated(Extent { bytes: 4096 }).bytes == 4096
   expect known.updated(Extent { bytes: 16384, is_exact: false }).bytes == 16384
 }
+
+test "a file's length is its size, however far a mapping in the same sample reaches" {
+  opened = frame(buffer(7), 1, :descriptor(3))
+  estimate = Extent { bytes: each(4096, 1 << 30), is_exact: false }
+  mapped = Reference { ..opened, via: :mapping(0x1000), extent: estimate }
+  sample = Sample.of(Map(), each([opened, mapped], [mapped, opened]))
+  expect sample.buffers[buffer(7)].extent == Extent { bytes: 100 }
+}
+
+test "a later mapping that only fills out the last page leaves the length as it was" {
+  known = Extent { bytes: 5000 }
+  expect known.updated(Extent { bytes: 8192, is_exact: false }) == known
+  expect known.updated(Extent { bytes: 12288, is_exact: false }).bytes == 12288
+}
