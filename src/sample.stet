@@ -56,6 +56,30 @@ pub fn Sample.of(take processes: Map<ProcessId, ProcessInfo>, references: [Refer
       and grip.has(reference.via)
   }
 
+  // No holder, descriptor or mapping is listed that wasn't read.
+  claim every id, sighting in result.buffers {
+    every process, grip in sighting.grips {
+      not grip.is_empty() and every via in grip { was_read(id, process, via, references) }
+    }
+  }
+
+  // Its name and size come from its own references, so a size is never a sum of several.
+  claim every id, sighting in result.buffers {
+    any reference in references { reference.buffer == id and reference.name == sighting.name }
+  }
+
+  claim every id, sighting in result.buffers {
+    any reference in references {
+      reference.buffer == id and reference.extent == sighting.extent
+    }
+  }
+
+  // That size is the file's length if any reference gave it, and otherwise the furthest reach.
+  claim every reference in references {
+    result.buffers.get(reference.buffer) is some(sighting)
+      and sighting.extent.is_as_good_as(reference.extent)
+  }
+
   var buffers = Map<BufferId, Sighting>()
   for reference in references {
     edit sighting = buffers.get_or_insert(reference.buffer, Sighting {
@@ -69,4 +93,12 @@ pub fn Sample.of(take processes: Map<ProcessId, ProcessInfo>, references: [Refer
   }
 
   Sample { processes, buffers }
+}
+
+spec fn was_read(id: BufferId, process: ProcessId, via: Via, references: [Reference]) -> Bool {
+  any it in references { it.buffer == id and it.process == process and it.via == via }
+}
+
+spec fn Extent.is_as_good_as(self, other: Extent) -> Bool {
+  @is_exact or (not other.is_exact and @bytes >= other.bytes)
 }
