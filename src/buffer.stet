@@ -31,6 +31,45 @@ pub type Buffer {
   pub readonly past: List<Visit> = [],
 }
 
+pub fn Buffer.is_alive(self) -> Bool { not @holds.is_empty() }
+
+// What a buffer's entry is after the first sample that has it.
+pub spec fn Buffer.begins(self, sighting: Sighting, now: Int) -> Bool {
+  opaque
+  @name == sighting.name
+    and @extent == sighting.extent
+    and @first_seen == now
+    and @last_moved == now
+    and every _, hold in @holds { hold.since == now and hold.inherited_from is none }
+}
+
+// What it is after each later one. It keeps its age, each hold keeps its start, and it goes on
+// lying idle for as long as its holders stay the same.
+pub spec fn Buffer.follows(self, before: Buffer, sighting: Sighting, now: Int) -> Bool {
+  opaque
+  has_same_holders = (every process, _ in @holds { before.holds.has(process) })
+    and every process, _ in before.holds { @holds.has(process) }
+  @name == before.name
+    and @extent == before.extent.updated(sighting.extent)
+    and @first_seen == before.first_seen
+    and (@last_moved == before.last_moved or (@last_moved == now and not has_same_holders))
+    and every process, hold in @holds { hold.since == (before.holds.get(process)?.since else now) }
+}
+
+// What it is once nothing holds it.
+pub spec fn Buffer.ends(self, before: Buffer) -> Bool {
+  not @is_alive()
+    and @id == before.id
+    and @name == before.name
+    and @extent == before.extent
+    and @first_seen == before.first_seen
+    and @last_seen == before.last_seen
+}
+
+pub spec fn Buffer.has_grips_of(self, sighting: Sighting) -> Bool {
+  every process: ProcessId { @holds.get(process)?.grip == sighting.grips.get(process) }
+}
+
 pub fn Buffer.new(id: BufferId, sighting: Sighting, now: Millis) -> Buffer {
   Buffer {
     id,
@@ -52,10 +91,22 @@ pub fn Buffer.see(
   now: Millis,
 ) {
   // Its holders are then just the processes that have a descriptor or a mapping, each with those.
-  claim every process: ProcessId { @holds.get(process)?.grip == sighting.grips.get(process) }
+  claim @has_grips_of(sighting)
+  claim @follows(old self, sighting, now)
+  claim @id == old @id and @last_seen == now
+  claim @is_alive() == not sighting.grips.is_empty()
+  claim if not (old self).is_alive() {
+    every _, hold in @holds { hold.inherited_from is none }
+  }
 
   var holds = Map<ProcessId, Hold>()
   for process, grip in sighting.grips {
+    invariant @last_moved == old @last_moved
+      or (@last_moved == now and any taker, _ in sighting.grips { not @holds.has(taker) })
+    invariant if not @is_alive() {
+      every _, hold in holds { hold.inherited_from is none }
+    }
+
     parent = @parent_holder(process, new_children)
     inherited_from = if parent is some(id) and sighting.grips.has(id) { parent } else { none }
     if inherited_from is none and not @holds.has(process) { @last_moved = now }
@@ -69,6 +120,8 @@ pub fn Buffer.see(
 
 // Returns the process's parent, if that's where it got this buffer.
 fn Buffer.parent_holder(self, process: ProcessId, new_children: Map<ProcessId, Int>) -> ProcessId? {
+  claim if not @is_alive() { result is none }
+
   if @holds.get(process) is some(hold) { return hold.inherited_from }
   parent_pid = try new_children.get(process)
   @holds.keys().first_where(holder => holder.pid == parent_pid)
@@ -76,6 +129,8 @@ fn Buffer.parent_holder(self, process: ProcessId, new_children: Map<ProcessId, I
 
 // Ends every hold, after a sample that doesn't have this buffer.
 pub fn Buffer.miss(edit self, running: Map<ProcessId, ProcessInfo>, now: Millis) {
+  claim @ends(old self)
+
   @replace_holds(Map(), running, now)
 }
 
@@ -85,6 +140,10 @@ fn Buffer.replace_holds(
   running: Map<ProcessId, ProcessInfo>,
   now: Millis,
 ) {
+  claim identical(@holds, old holds)
+  claim @last_moved == old @last_moved
+    or (@last_moved == now and any leaver, _ in old @holds { not @holds.has(leaver) })
+
   for process, hold in @holds {
     if holds.has(process) or hold.inherited_from is not none { continue }
     ending: Ending = if running.has(process) { :let_go } else { :exited }

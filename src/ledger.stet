@@ -1,6 +1,6 @@
 // All that has been seen of every buffer, from one sample to the next.
 import ./buffer { Buffer, Millis }
-import ./sample { BufferId, ProcessId, Sample }
+import ./sample { BufferId, ProcessId, Sample, Sighting }
 
 pub type Ledger {
   pub readonly live: Map<BufferId, Buffer> = Map(),
@@ -12,6 +12,20 @@ pub type Ledger {
   stages: Map<ProcessId, Text> = Map(),
   running: Set<ProcessId> = Set(),
 }
+  // A buffer has one entry, which is among the live ones exactly if it has a holder.
+  claim every id, _ in @live { not @released.has(id) }
+  claim every id, buffer in @live { buffer.id == id and buffer.is_alive() }
+  claim every id, buffer in @released { buffer.id == id and not buffer.is_alive() }
+  claim every _, buffer in @live { buffer.last_seen == @now }
+
+pub spec fn Ledger.entry(self, id: BufferId) -> Buffer? {
+  if @live.has(id) { @live[id] } else if @released.has(id) { @released[id] } else { none }
+}
+
+spec fn Ledger.leads_to(self, buffer: Buffer, sighting: Sighting, now: Int) -> Bool {
+  before = @entry(buffer.id) else return buffer.begins(sighting, now)
+  buffer.follows(before, sighting, now)
+}
 
 pub fn Ledger.new() -> Ledger { Ledger {} }
 
@@ -19,11 +33,26 @@ pub fn Ledger.record(edit self, sample: Sample, now: Millis) {
   // A buffer is live for exactly as long as anything refers to it.
   claim every id: BufferId { @live.has(id) == sample.buffers.has(id) }
 
-  // Its holders are the processes that the sample found with it.
+  // Its holders are the processes that the sample found with it, each with what it was found with.
   claim every id, sighting in sample.buffers {
-    @live.get(id) is some(buffer)
-      and every process: ProcessId { buffer.holds.has(process) == sighting.grips.has(process) }
+    @live.get(id) is some(buffer) and buffer.has_grips_of(sighting)
   }
+
+  // No buffer is forgotten or made up.
+  claim every id: BufferId {
+    (@entry(id) is not none) == (sample.buffers.has(id) or (old self).entry(id) is not none)
+  }
+
+  // Each carries on from its own entry, even after a spell in a socket, or else starts from now.
+  claim every id, buffer in @live {
+    sample.buffers.get(id) is some(sighting) and (old self).leads_to(buffer, sighting, now)
+  }
+
+  claim every id, buffer in @released {
+    (old self).entry(id) is some(before) and buffer.ends(before)
+  }
+
+  claim @now == now
 
   var new_children = Map<ProcessId, Int>()
   for process, info in sample.processes {
@@ -32,22 +61,79 @@ pub fn Ledger.record(edit self, sample: Sample, now: Millis) {
 
   var unseen = replace(edit @live, Map())
   for id, sighting in sample.buffers {
+    invariant every key: BufferId {
+      @live.has(key) == (sample.buffers.has(key) and not _rest.has(key))
+    }
+
+    invariant every key: BufferId {
+      unseen.has(key) == ((old @live).has(key) and not @live.has(key))
+    }
+
+    invariant every key: BufferId {
+      @released.has(key) == ((old @released).has(key) and not @live.has(key))
+    }
+
+    invariant every key, it in unseen { identical(it, (old @live)[key]) }
+    invariant every key, it in @released { identical(it, (old @released)[key]) }
+    invariant every key, it in @live { it.id == key and it.is_alive() and it.last_seen == now }
+    invariant every key, it in @live { it.has_grips_of(sample.buffers[key]) }
+    invariant every key, it in @live { (old self).leads_to(it, sample.buffers[key], now) }
+
     var buffer =
       unseen.swap_remove(id) else @released.swap_remove(id) else Buffer(id, sighting, now)
     buffer.see(sighting, sample.processes, new_children, now)
+    prove (old self).leads_to(buffer, sighting, now)
     @live[id] = buffer
     for process, _ in sighting.grips { @stages[process] = sample.processes[process].stage }
   }
 
-  for (id, last_known) in unseen.into_list() {
-    var buffer = last_known
-    buffer.miss(sample.processes, now)
-    @released[id] = buffer
-  }
-
+  release(unseen, edit @released, sample, now)
   @running = Set.of(sample.processes.keys())
   @now = now
   @sample_count += 1
+}
+
+// Moves the buffers that a sample didn't have to those that are released.
+fn release(
+  take unseen: Map<BufferId, Buffer>,
+  edit released: Map<BufferId, Buffer>,
+  sample: Sample,
+  now: Millis,
+) {
+  claim every id: BufferId {
+    released.has(id) == ((old released).has(id) or (old unseen).has(id))
+  }
+
+  claim every id, buffer in released {
+    if (old unseen).get(id) is some(before) {
+      buffer.ends(before)
+    } else {
+      (old released).get(id) is some(before) and identical(buffer, before)
+    }
+  }
+
+  entries = unseen.into_list()
+  prove every entry in entries {
+    (old unseen).get(entry.0) is some(it) and identical(it, entry.1)
+  }
+
+  for at, (id, last_known) in entries {
+    invariant every key: BufferId {
+      released.has(key) == ((old released).has(key) or any i in 0..at { entries[i].0 == key })
+    }
+
+    invariant every i in 0..at {
+      released.get(entries[i].0) is some(it) and it.ends(entries[i].1)
+    }
+
+    invariant every key, it in released {
+      (old unseen).has(key) or identical(it, (old released)[key])
+    }
+
+    var buffer = last_known
+    buffer.miss(sample.processes, now)
+    released[id] = buffer
+  }
 }
 
 // Returns the stage that a process was when it last held a buffer.

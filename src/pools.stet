@@ -74,7 +74,7 @@ fn spares_in(whole: Population, reused: Set<BufferId>, ledger: Ledger) -> List<B
   }
 
   whole.buffers.filter_map(buffer => {
-    is_old = buffer.first_seen <= margin and not buffer.holds.is_empty()
+    is_old = buffer.first_seen <= margin and buffer.is_alive()
     is_with_keeper = buffer.holds.any((process, _) => keepers.has(ledger.stage_of(process)))
     if is_old and not is_with_keeper { buffer.id } else { none }
   })

@@ -39,7 +39,7 @@ pub fn Report.text(self, found: [Finding]) -> Text {
 fn Report.population_text(self, finding: Finding) -> Text {
   var alive = List<read Buffer>(), held = Map<ProcessId, List<read Buffer>>()
   for buffer in finding.population.buffers {
-    if not buffer.holds.is_empty() { alive.push(buffer) }
+    if buffer.is_alive() { alive.push(buffer) }
     for process, _ in buffer.holds { held.get_or_insert(process, []).push(buffer) }
   }
 

@@ -23,10 +23,11 @@ pub type Grip = List<Via>
 
 pub data Sighting { name: Text, extent: Extent, grips: Map<ProcessId, Grip> }
 
-pub data Sample {
-  processes: Map<ProcessId, ProcessInfo>,  // Includes those that hold nothing.
-  buffers: Map<BufferId, Sighting>,
+pub type Sample {
+  pub readonly processes: Map<ProcessId, ProcessInfo>,  // Includes those that hold nothing.
+  pub readonly buffers: Map<BufferId, Sighting>,
 }
+  claim every _, sighting in @buffers { not sighting.grips.is_empty() }
 
 // A mapping is a whole number of pages, and no machine has smaller ones than this.
 const page_bytes = 4096
@@ -39,6 +40,12 @@ fn Extent.joined(self, other: Extent) -> Extent {
 // Takes in a later sample's reading. A mapping may cover just part of a file, so an estimate never
 // lowers a size that's known. If it reaches a further page, the file is taken to have grown.
 pub fn Extent.updated(self, newer: Extent) -> Extent {
+  claim result == self or result == newer
+  claim if newer.is_exact { result == newer } else { result.bytes >= @bytes }
+
+  // An estimate is taken only if it shows more than the rest of the last page.
+  claim if not newer.is_exact { (result == self) == (newer.bytes < @bytes + 4096) }
+
   if newer.is_exact or i128(newer.bytes) - i128(@bytes) >= page_bytes { newer } else { self }
 }
 
