@@ -1,36 +1,72 @@
 // Puts together all that can be concluded about each population.
+part proofs/totals
+
 import ./buffer { Buffer, Millis }
 import ./habits { Habits }
 import ./ledger { Ledger }
 import ./overdue { Norms }
 import ./pools
 import ./populations { Population }
-import ./sample { ProcessId }
+import ./sample { BufferId, ProcessId }
 import ./trend { Life, Trend }
 
 pub data Overdue { buffer: read Buffer, last_holder: ProcessId }
 pub data Finding { population: Population, trend: Trend, habits: Habits, overdue: List<Overdue> }
 
+pub spec fn members_of(found: [Finding]) -> [read Buffer] {
+  found.flat_map(finding => finding.population.buffers)
+}
+
+spec fn live_sum(buffers: [read Buffer], weight: fn(Buffer) -> Int) -> Int {
+  buffers.filter(buffer => buffer.is_alive()).sum(buffer => weight(buffer))
+}
+
 // Returns the findings, with the growing populations first.
 pub fn of(ledger: Ledger, patience: Millis) -> List<Finding> {
-  var findings = List<Finding>()
-  for population in populations.of(ledger) {
-    whole = examine(population, ledger, patience)
-    late = Set.of(whole.overdue.map(it => it.buffer.id))
-    if pools.find(population, late, ledger, patience) is some(members) {
-      (pool, rest) = population.split(members)
-      findings.push(examine(rest, ledger, patience))
-      findings.push(examine(pool, ledger, patience))
-    } else {
-      findings.push(whole)
-    }
+  // Every buffer is in exactly one finding.
+  claim is_permutation(members_of(result), ledger.seen())
+  claim every id, _ in ledger.live { members_of(result).count(buffer => buffer.id == id) == 1 } by {
+    is_listed_once(result, ledger, id)
   }
 
+  // So their live buffers add up to the total, in number and in size.
+  claim result.sum(it => live_sum(it.population.buffers, _ => 1)) == ledger.live.size by {
+    adds_up(result, ledger, _ => 1)
+  }
+
+  claim result.sum(it => live_sum(it.population.buffers, buffer => buffer.extent.bytes))
+      == ledger.total_bytes() by {
+    adds_up(result, ledger, buffer => buffer.extent.bytes)
+  }
+
+  var findings = List<Finding>()
+  sorted = populations.of(ledger)
+  for at, population in sorted {
+    invariant is_permutation(members_of(findings), populations.members_of(sorted[..at]))
+
+    findings.append(examine_parts(population, ledger, patience))
+  }
+
+  spec unsorted = findings
   findings.sort_by(finding => Int(finding.trend))
+  proof order_is_ignored(findings, unsorted)
   findings
 }
 
+// Returns one finding, or two if there's a pool to set apart.
+fn examine_parts(take population: Population, ledger: Ledger, patience: Millis) -> List<Finding> {
+  claim is_permutation(members_of(result), old population.buffers)
+
+  whole = examine(population, ledger, patience)
+  late = Set.of(whole.overdue.map(it => it.buffer.id))
+  members = pools.find(population, late, ledger, patience) else return [whole]
+  (pool, rest) = population.split(members)
+  [examine(rest, ledger, patience), examine(pool, ledger, patience)]
+}
+
 fn examine(take population: Population, ledger: Ledger, patience: Millis) -> Finding {
+  claim identical(result.population, old population)
+
   verdict = population.trend(ledger.now, patience)
   norms = Norms {
     habits: Habits.learn(population.buffers, ledger),

@@ -136,6 +136,21 @@ fn release(
   }
 }
 
+// Returns every buffer that was seen, the oldest first.
+pub fn Ledger.buffers(self) -> List<read Buffer> {
+  claim is_permutation(result, @seen())
+
+  var buffers = List<read Buffer>()
+  for _, buffer in @released { buffers.push(buffer) }
+  for _, buffer in @live { buffers.push(buffer) }
+  buffers.sort_by(buffer => (buffer.first_seen, buffer.id.inode))
+  buffers
+}
+
+pub spec fn Ledger.seen(self) -> [Buffer] {
+  @released.entry_list().map(entry => entry.value) + @live.entry_list().map(entry => entry.value)
+}
+
 // Returns the stage that a process was when it last held a buffer.
 pub fn Ledger.stage_of(self, process: ProcessId) -> Str { @stages[process] }
 

@@ -1,6 +1,7 @@
 // Sorts buffers into populations, which are judged separately. A population is the buffers that
 // have similar names and move among the same stages.
 import ./buffer { Buffer, Millis }
+import ./groups
 import ./ledger { Ledger }
 import ./names
 import ./trend { Life, Trend }
@@ -12,6 +13,12 @@ pub fn Population.label(self) -> Text {
   names.label(@kind, @buffers.map(buffer => buffer.name[..]))
 }
 
+pub fn Population.alive(self) -> List<read Buffer> {
+  claim identical(result, @buffers.filter(buffer => buffer.is_alive()))
+
+  @buffers.filter(buffer => buffer.is_alive())
+}
+
 pub fn Population.trend(self, end: Millis, patience: Millis) -> Trend {
   lives = @buffers.map(it => Life { first_seen: it.first_seen, last_seen: it.last_seen })
   trend.judge(lives, end, patience)
@@ -20,6 +27,7 @@ pub fn Population.trend(self, end: Millis, patience: Millis) -> Trend {
 // Returns the chosen buffers, and then the rest.
 pub fn Population.split(take self, chosen: Set<BufferId>) -> (Population, Population) {
   from self
+  claim is_permutation(result.0.buffers + result.1.buffers, old @buffers)
 
   var inside = self, outside = self
   inside.buffers.retain(buffer => chosen.has(buffer.id))
@@ -27,33 +35,41 @@ pub fn Population.split(take self, chosen: Set<BufferId>) -> (Population, Popula
   (inside, outside)
 }
 
-pub fn of(ledger: Ledger) -> List<Population> {
-  var buffers = List<read Buffer>()
-  for _, buffer in ledger.released { buffers.push(buffer) }
-  for _, buffer in ledger.live { buffers.push(buffer) }
-  buffers.sort_by(buffer => (buffer.first_seen, buffer.id.inode))
+pub spec fn members_of(populations: [Population]) -> [read Buffer] {
+  populations.flat_map(population => population.buffers)
+}
 
+pub fn of(ledger: Ledger) -> List<Population> {
+  // Every buffer is in exactly one population.
+  claim is_permutation(members_of(result), ledger.seen())
+
+  buffers = ledger.buffers()
   var name_counts = Map<Text, Int>()
   for buffer in buffers { name_counts.increment(buffer.name) }
   kind_of = names.kinds_of(name_counts)
 
-  var kinds = Map<Text, List<read Buffer>>()
-  for buffer in buffers {
-    kinds.get_or_insert(kind_of[names.pattern_of(buffer.name)], []).push(buffer)
-  }
-
   var populations = List<Population>()
-  for kind, members in kinds {
-    pipelines = Pipelines.of(members, ledger)
-    var groups = Map<Text, List<read Buffer>>()
-    for buffer in members {
-      stage = ledger.stage_of(buffer.succession()[0].process)
-      groups.get_or_insert(pipelines.leader_of(stage), []).push(buffer)
-    }
+  kinds = groups.of(buffers, buffer => kind_of[names.pattern_of(buffer.name)])
+  for at, (kind, members) in kinds {
+    invariant is_permutation(members_of(populations), groups.joined(kinds[..at]))
 
-    for _, group in groups { populations.push(Population { kind, buffers: group }) }
+    populations.append(by_pipeline(kind, members, ledger))
   }
 
+  populations
+}
+
+fn by_pipeline(kind: Str, members: [read Buffer], ledger: Ledger) -> List<Population> {
+  from members
+  claim is_permutation(members_of(result), members)
+
+  pipelines = Pipelines.of(members, ledger)
+  parts = groups.of(
+    members,
+    buffer => pipelines.leader_of(ledger.stage_of(buffer.succession()[0].process)),
+  )
+  populations = parts.map(part => Population { kind, buffers: part.1 })
+  prove identical(members_of(populations), groups.joined(parts))
   populations
 }
 

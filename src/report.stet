@@ -37,9 +37,9 @@ pub fn Report.text(self, found: [Finding]) -> Text {
 }
 
 fn Report.population_text(self, finding: Finding) -> Text {
-  var alive = List<read Buffer>(), held = Map<ProcessId, List<read Buffer>>()
+  alive = finding.population.alive()
+  var held = Map<ProcessId, List<read Buffer>>()
   for buffer in finding.population.buffers {
-    if buffer.is_alive() { alive.push(buffer) }
     for process, _ in buffer.holds { held.get_or_insert(process, []).push(buffer) }
   }
 
@@ -198,6 +198,8 @@ fn grip_text(grip: Grip) -> Text {
 }
 
 fn bytes_of(buffers: [read Buffer]) -> i128 {
+  claim result == buffers.sum(buffer => buffer.extent.bytes)
+
   var bytes: i128 = 0
   for buffer in buffers { bytes += buffer.extent.bytes }
   bytes
