@@ -1,5 +1,7 @@
-// Decides which names are of one kind. A name's pattern is the name with 0 for each number. Its
-// kind is that pattern, or else the start of it and a *, if a word varies from buffer to buffer.
+// Decides which names are of one kind. A name's pattern is the name with 0 for each number.
+
+// A kind is a whole pattern, or else just the start of one, if a word varies from buffer to buffer.
+pub type Kind = whole(Text) | start(Text)
 
 const separators = ascii_set("-_.:/ ")
 const digits = ascii_set("0123456789")
@@ -19,7 +21,7 @@ pub fn pattern_of(name: Str) -> Text {
 }
 
 // Takes the number of buffers that have each name, and returns the kind of each name's pattern.
-pub fn kinds_of(counts: Map<Text, Int>) -> Map<Text, Text> {
+pub fn kinds_of(counts: Map<Text, Int>) -> Map<Text, Kind> {
   var patterns = Map<Text, PatternUse>()
   for name, count in counts {
     edit usage = patterns.get_or_insert(pattern_of(name), PatternUse { buffers: 0, fewest: count })
@@ -41,13 +43,13 @@ pub fn kinds_of(counts: Map<Text, Int>) -> Map<Text, Text> {
 data PatternUse { buffers: Int, fewest: Int }
 
 // Returns the kind of a pattern that has no serial. `heads` counts the buffers that have each head.
-fn plain_kind(pattern: Str, usage: PatternUse, heads: Map<Text, Int>) -> Text {
+fn plain_kind(pattern: Str, usage: PatternUse, heads: Map<Text, Int>) -> Kind {
   head = head_of(pattern)
   ends_in_counter = usage.fewest == 1 and pattern == "{head}0"
-  if usage.buffers > 1 and not ends_in_counter { return pattern }
+  if usage.buffers > 1 and not ends_in_counter { return :whole(pattern) }
 
   // Names that are like no other go together, or a leak with random names would never add up.
-  if heads[head] > 1 { "{head}*" } else { "*" }
+  :start(if heads[head] > 1 { head } else { "" })
 }
 
 // Returns a pattern without its last word.
@@ -57,11 +59,16 @@ fn head_of(pattern: Str) -> Str {
 }
 
 // Spells out the numbers that all these names of a kind share, and has a * for each of the rest.
-pub fn label(kind: Str, names: [Str]) -> Text {
+pub fn label(kind: Kind, names: [Str]) -> Text {
   if names.all(name => name == names[0]) { return names[0] }
   first = runs_of(names[0])
+  form: Text = match kind {
+    :whole(pattern) => pattern
+    :start(head) => "{head}*"
+  }
+
   var text = ""
-  for at, run in runs_of(kind) {
+  for at, run in runs_of(form) {
     if is_number(run) {
       text.add(if names.all(name => runs_of(name)[at] == first[at]) { first[at] } else { "*" })
     } else {
@@ -87,8 +94,8 @@ fn is_number(run: Str) -> Bool { run[0].is_digit() }
 
 // Returns the kinds of the patterns that have a serial. It reads all the names together, a word at
 // a time, and leaves each at its first serial.
-fn serial_kinds(counts: Map<Text, Int>, patterns: Map<Text, PatternUse>) -> Map<Text, Text> {
-  var kinds = Map<Text, Text>(), words = List<Word>()
+fn serial_kinds(counts: Map<Text, Int>, patterns: Map<Text, PatternUse>) -> Map<Text, Kind> {
+  var kinds = Map<Text, Kind>(), words = List<Word>()
   for name, buffers in counts {
     words.push(Word { name, at: 0, buffers, fewest: patterns[pattern_of(name)].fewest })
   }
@@ -99,7 +106,7 @@ fn serial_kinds(counts: Map<Text, Int>, patterns: Map<Text, PatternUse>) -> Map<
     for word in take words {
       next = word.at + word.text().size + 1
       if census.is_serial(word) {
-        kinds[pattern_of(word.name)] = "{word.head()}*"
+        kinds[pattern_of(word.name)] = :start(word.head())
       } else if next <= word.name.size {
         following.push(Word { ..word, at: next })
       }

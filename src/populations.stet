@@ -3,11 +3,11 @@
 import ./buffer { Buffer, Millis }
 import ./groups
 import ./ledger { Ledger }
-import ./names
+import ./names { Kind }
 import ./trend { Life, Trend }
 import ./sample { BufferId }
 
-pub data Population { kind: Text, buffers: List<read Buffer> }
+pub data Population { kind: Kind, buffers: List<read Buffer> }
 
 pub fn Population.label(self) -> Text {
   names.label(@kind, @buffers.map(buffer => buffer.name[..]))
@@ -59,7 +59,7 @@ pub fn of(ledger: Ledger) -> List<Population> {
   populations
 }
 
-fn by_pipeline(kind: Str, members: [read Buffer], ledger: Ledger) -> List<Population> {
+fn by_pipeline(kind: Kind, members: [read Buffer], ledger: Ledger) -> List<Population> {
   from members
   claim is_permutation(members_of(result), members)
 

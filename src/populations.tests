@@ -24,6 +24,11 @@ expect sizes_of_names(["frame-1", "frame-2", "frame-last"]) == [("frame-*", 3)]
 expect sizes_of_names(["cam-f1", "cam-f1", "cam-f2", "cam-f2", "cam-f3"]) == [("cam-f*", 5)]
 expect sizes_of_names(["shm-0", "shm-0", "shm-xq7z", "shm-k2pw"]) == [("shm-0", 2), ("shm-*", 2)]
 
+test "a * in a pool's name doesn't stand for other names" {
+  expect sizes_of_names(["shm-*", "shm-*", "shm-xq", "shm-kp", "shm-zw"]).map(it => it.1) == [2, 3]
+  expect sizes_of_names(["*", "*", "xq", "kp", "zw"]).map(it => it.1) == [2, 3]
+}
+
 test "stages that share no buffer have their own populations, even with one name" {
   expect sizes([Turn { stage: :capture, inode: 1 }, Turn { stage: :preview, inode: 2 }])
     == [("frame", 1), ("frame", 1)]
