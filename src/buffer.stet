@@ -155,8 +155,23 @@ fn Buffer.replace_holds(
   @holds = holds
 }
 
+// Whether the process holds it, and not merely as a share in its parent's hold.
+pub spec fn Buffer.is_kept_by(self, process: ProcessId) -> Bool {
+  @holds.get(process) is some(hold) and hold.inherited_from is none
+}
+
+pub spec fn Buffer.has_visit(self, visit: Visit) -> Bool {
+  @past.has(visit) or (@is_kept_by(visit.process) and visit == @visit_by(visit.process))
+}
+
+pub spec fn Buffer.visit_by(self, process: ProcessId) -> Visit {
+  Visit { process, from: @holds.get(process)?.since else 0, to: @last_seen, ending: :still_held }
+}
+
 // Returns the holders, except those that merely share their parent's hold.
 pub fn Buffer.responsible(self) -> List<ProcessId> {
+  claim every process: ProcessId { result.has(process) == @is_kept_by(process) }
+
   @holds.keys().filter(process => @holds[process].inherited_from is none)
 }
 
@@ -164,6 +179,8 @@ pub fn Buffer.responsible(self) -> List<ProcessId> {
 // seen with it in the same sample, the one that let go first is taken to have had it first. That's
 // only a guess, which `Order.succession` corrects where other trips show better.
 pub fn Buffer.succession(self) -> List<Visit> {
+  claim every visit: Visit { result.has(visit) == @has_visit(visit) }
+
   current = @responsible().map(process => {
     Visit { process, from: @holds[process].since, to: @last_seen, ending: :still_held }
   })

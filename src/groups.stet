@@ -3,10 +3,23 @@
 pub fn of<T: Copy, K: Key + Copy>(items: [T], key: fn(T) -> K) -> List<(K, List<T>)> {
   claim is_permutation(joined(result), items)
 
+  // Each key has one group, which has all the items with that key.
+  claim every group in result {
+    every item in group.1 { key(item) == group.0 }
+  }
+
+  claim every j in 0..result.size {
+    every i in 0..j { result[i].0 != result[j].0 }
+  }
+
   var groups = Map<K, List<T>>()
   for at, item in items {
     invariant every it: T {
       groups.entry_list().sum(entry => entry.value.count_of(it)) == items[..at].count_of(it)
+    }
+
+    invariant every name, group in groups {
+      every it in group { key(it) == name }
     }
 
     groups.get_or_insert(key(item), []).push(item)
@@ -37,4 +50,21 @@ proof fn count_in_parts<T, K: Key>(
   if groups.size > 0 {
     count_in_parts(groups[..groups.size - 1], entries[..groups.size - 1], item)
   }
+}
+
+pub proof fn have_same_items<T, K>(groups: [(K, List<T>)], items: [T]) {
+  require is_permutation(joined(groups), items)
+  claim every item in items {
+    any group in groups {
+      any it in group.1 { identical(it, item) }
+    }
+  }
+
+  claim every group in groups {
+    every it in group.1 {
+      any item in items { identical(it, item) }
+    }
+  }
+
+  permutation_has_same_items(joined(groups), items)
 }

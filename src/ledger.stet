@@ -152,7 +152,13 @@ pub spec fn Ledger.seen(self) -> [Buffer] {
 }
 
 // Returns the stage that a process was when it last held a buffer.
-pub fn Ledger.stage_of(self, process: ProcessId) -> Str { @stages[process] }
+pub fn Ledger.stage_of(self, process: ProcessId) -> Str {
+  claim result == @stage_name(process)
+
+  @stages[process]
+}
+
+pub spec fn Ledger.stage_name(self, process: ProcessId) -> Text { @stages.get(process) else "" }
 
 // Files may be sparse, so a few of them can add up to more than a u64.
 pub fn Ledger.total_bytes(self) -> i128 {
