@@ -168,9 +168,21 @@ pub spec fn Buffer.visit_by(self, process: ProcessId) -> Visit {
   Visit { process, from: @holds.get(process)?.since else 0, to: @last_seen, ending: :still_held }
 }
 
+// Having a buffer when it's first seen isn't taking it.
+pub spec fn Buffer.times_taken_by(self, process: ProcessId) -> Int {
+  @past.count(visit => visit.process == process and visit.from > @first_seen)
+    + Int(@is_kept_by(process) and @holds[process].since > @first_seen)
+}
+
+pub spec fn Buffer.is_reused(self) -> Bool {
+  opaque
+  any process: ProcessId { @times_taken_by(process) >= 2 }
+}
+
 // Returns the holders, except those that merely share their parent's hold.
 pub fn Buffer.responsible(self) -> List<ProcessId> {
   claim every process: ProcessId { result.has(process) == @is_kept_by(process) }
+  claim result.all_distinct(process => process)
 
   @holds.keys().filter(process => @holds[process].inherited_from is none)
 }
@@ -180,10 +192,19 @@ pub fn Buffer.responsible(self) -> List<ProcessId> {
 // only a guess, which `Order.succession` corrects where other trips show better.
 pub fn Buffer.succession(self) -> List<Visit> {
   claim every visit: Visit { result.has(visit) == @has_visit(visit) }
+  claim every process: ProcessId {
+    result.count(visit => visit.process == process and visit.from > @first_seen)
+      == @times_taken_by(process)
+  }
 
   current = @responsible().map(process => {
     Visit { process, from: @holds[process].since, to: @last_seen, ending: :still_held }
   })
+
+  prove every process: ProcessId {
+    current.count(visit => visit.process == process and visit.from > @first_seen)
+      == Int(@is_kept_by(process) and @holds[process].since > @first_seen)
+  }
 
   // The sort is stable, and `past` is in the order of leaving.
   (@past + current).sorted_by(visit => visit.from)

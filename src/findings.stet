@@ -55,6 +55,7 @@ pub fn of(ledger: Ledger, patience: Millis) -> List<Finding> {
 
 // Returns one finding, or two if there's a pool to set apart.
 fn examine_parts(take population: Population, ledger: Ledger, patience: Millis) -> List<Finding> {
+  proved require population.is_from(ledger)
   claim is_permutation(members_of(result), old population.buffers)
 
   whole = examine(population, ledger, patience)

@@ -22,6 +22,10 @@ pub spec fn Ledger.entry(self, id: BufferId) -> Buffer? {
   if @live.has(id) { @live[id] } else if @released.has(id) { @released[id] } else { none }
 }
 
+pub spec fn Ledger.lists(self, buffer: Buffer) -> Bool {
+  @entry(buffer.id) is some(listed) and identical(listed, buffer)
+}
+
 spec fn Ledger.leads_to(self, buffer: Buffer, sighting: Sighting, now: Int) -> Bool {
   before = @entry(buffer.id) else return buffer.begins(sighting, now)
   buffer.follows(before, sighting, now)
@@ -149,6 +153,21 @@ pub fn Ledger.buffers(self) -> List<read Buffer> {
 
 pub spec fn Ledger.seen(self) -> [Buffer] {
   @released.entry_list().map(entry => entry.value) + @live.entry_list().map(entry => entry.value)
+}
+
+pub proof fn lists_what_was_seen(ledger: Ledger) {
+  claim every buffer in ledger.seen() { ledger.lists(buffer) }
+  claim every buffer: Buffer {
+    if ledger.lists(buffer) {
+      any it in ledger.seen() { identical(it, buffer) }
+    }
+  } by {
+    if ledger.released.entry_list().find_where(entry => entry.key == buffer.id) is some(at) {
+      prove identical(ledger.seen()[at], buffer)
+    } else if ledger.live.entry_list().find_where(entry => entry.key == buffer.id) is some(at) {
+      prove identical(ledger.seen()[ledger.released.size + at], buffer)
+    }
+  }
 }
 
 // Returns the stage that a process was when it last held a buffer.

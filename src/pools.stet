@@ -1,5 +1,6 @@
 // Looks for a stable pool that has a leak's name and stages, and would swell the leak or hide it.
 import ./buffer { Buffer, Millis }
+import ./leaks { Leak, has_only_fixed_pools }
 import ./ledger { Ledger }
 import ./populations { Population }
 import ./sample { BufferId, ProcessId }
@@ -11,15 +12,83 @@ pub fn find(
   ledger: Ledger,
   patience: Millis,
 ) -> Set<BufferId>? {
+  proved require whole.is_from(ledger)
+
+  // No part of a steady leak is taken for a pool.
+  claim if result is some(chosen) {
+    every it in whole.buffers {
+      if chosen.has(it.id) { it.is_reused() or is_spare(it, whole, ledger.now) }
+    }
+  }
+
+  // A fixed pool is set apart from a steady leak, with all its reused buffers.
+  claim if has_only_fixed_pools(ledger)
+      and any leak: Leak { leak.is_steady(ledger, patience) and leak.is_in(whole) } {
+    every it in whole.buffers {
+      if it.is_reused() { result is some(chosen) and chosen.has(it.id) }
+    }
+  }
+
+  // If none of them is overdue, it's set apart from any growth at all.
+  claim if has_only_fixed_pools(ledger)
+      and (every it in whole.buffers { not (it.is_reused() and overdue.has(it.id)) })
+      and whole.trend(ledger.now, patience) returns :growing {
+    every it in whole.buffers {
+      if it.is_reused() and it.is_alive() { result is not none }
+    }
+  }
+
+  claim if has_only_fixed_pools(ledger) and result is some(chosen) {
+    every it in whole.buffers {
+      if chosen.has(it.id) { it.first_seen <= ledger.now / 2 } else { not it.is_reused() }
+    }
+  }
+
+  prove has_distinct_ids(whole)
   var members = reused_in(whole, overdue, ledger.now)
   members.extend(spares_in(whole, members, ledger).filter(id => not overdue.has(id)))
+  prove every it in whole.buffers {
+    if members.has(it.id) { it.is_reused() or is_spare(it, whole, ledger.now) }
+  }
+
+  prove if has_only_fixed_pools(ledger) {
+    every it in whole.buffers {
+      if members.has(it.id) { it.first_seen <= ledger.now / 2 } else { not it.is_reused() }
+    }
+  }
+
+  prove if every it in whole.buffers { not (it.is_reused() and overdue.has(it.id)) } {
+    every id in members { not overdue.has(id) }
+  }
+
   if members.is_empty() { return none }
 
   (pool, rest) = whole.split(members)
   verdict = pool.trend(ledger.now, patience)
+  prove if has_only_fixed_pools(ledger) {
+    every it in pool.buffers { it.first_seen <= ledger.now / 2 }
+  }
+
+  prove if has_only_fixed_pools(ledger) {
+    every it in whole.buffers {
+      if it.is_reused() and it.is_alive() { pool.has(it) and verdict is :fixed }
+    }
+  }
+
   if verdict is :growing { return none }
 
   leaves_leak = rest.trend(ledger.now, patience) is :growing
+  prove rest.is_from(ledger)
+  prove every leak: Leak {
+    if leak.is_steady(ledger, patience) and leak.is_in(whole) { leak.is_in(rest) }
+  }
+
+  prove every leak: Leak {
+    if leak.is_steady(ledger, patience) and leak.is_in(whole) { leaves_leak }
+  } by {
+    leaks.steady_leak_shows(leak, rest, ledger, patience)
+  }
+
   if whole.trend(ledger.now, patience) is not :growing {
     // Buffers that go one by one, as the others come, are just the older part of a steady turnover.
     last_seen = pool.buffers.map(buffer => buffer.last_seen).sorted()
@@ -35,8 +104,26 @@ pub fn find(
 // go round twice as often. The losses from the last half show how often, since a fixed pool has no
 // buffer that's so new.
 fn reused_in(whole: Population, overdue: Set<BufferId>, end: Millis) -> Set<BufferId> {
+  proved require has_distinct_ids(whole)
+  spec is_fixed = every it in whole.buffers { not it.is_reused() or it.first_seen <= end / 2 }
+  claim every id in result {
+    any it in whole.buffers { it.id == id and it.is_reused() }
+  }
+
+  claim every it in whole.buffers {
+    if result.has(it.id) { it.is_reused() }
+  }
+
+  claim if is_fixed {
+    every it in whole.buffers {
+      if it.is_reused() { result.has(it.id) }
+    }
+  }
+
   var lost_after = 1
   for buffer in whole.buffers {
+    invariant lost_after >= 1 and (lost_after == 1 or not is_fixed)
+
     if overdue.has(buffer.id) and buffer.first_seen > end / 2 {
       lost_after = max(lost_after, round_count(buffer))
     }
@@ -54,22 +141,58 @@ fn reused_in(whole: Population, overdue: Set<BufferId>, end: Millis) -> Set<Buff
 // Returns the most times that one process was seen to take the buffer. Having it at first isn't
 // taking it, so a frame that comes back to its producer on the way has still gone round only once.
 fn round_count(buffer: Buffer) -> Int {
+  claim (result >= 2) == buffer.is_reused()
+
   var takes = Map<ProcessId, Int>()
-  for visit in buffer.succession() {
+  visits = buffer.succession()
+  for at, visit in visits {
+    invariant every process: ProcessId {
+      (takes.get(process) else 0)
+        == visits[..at].count(it => it.process == process and it.from > buffer.first_seen)
+    }
+
     if visit.from > buffer.first_seen { takes.increment(visit.process) }
   }
 
+  prove every process: ProcessId {
+    (takes.get(process) else 0) == buffer.times_taken_by(process)
+  }
+
+  prove every process, count in takes { count == buffer.times_taken_by(process) }
   takes.values().max() else 0
 }
 
 // A pool may never need some of its buffers. They're there from the start, like older losses, but
 // can be told from those if none of their holders keeps new buffers.
 fn spares_in(whole: Population, reused: Set<BufferId>, ledger: Ledger) -> List<BufferId> {
+  proved require has_distinct_ids(whole)
+  proved require every it in whole.buffers {
+    if reused.has(it.id) { it.is_reused() }
+  }
+
+  claim every it in whole.buffers {
+    if result.has(it.id) { is_spare(it, whole, ledger.now) }
+  }
+
   margin = ledger.now / 8
   var keepers = Set<Text>()
-  for buffer in whole.buffers {
+  for at, buffer in whole.buffers {
+    invariant every it in whole.buffers[..at] {
+      if margin < it.first_seen <= ledger.now - margin and not reused.has(it.id) {
+        every process, _ in it.holds { keepers.has(ledger.stage_name(process)) }
+      }
+    }
+
     if margin < buffer.first_seen <= ledger.now - margin and not reused.has(buffer.id) {
-      for process, _ in buffer.holds { keepers.add(ledger.stage_of(process)) }
+      spec before = keepers
+      for process, _ in buffer.holds {
+        invariant every stage in before { keepers.has(stage) }
+        invariant every it, _ in buffer.holds {
+          _rest.has(it) or keepers.has(ledger.stage_name(it))
+        }
+
+        keepers.add(ledger.stage_of(process))
+      }
     }
   }
 
@@ -78,4 +201,19 @@ fn spares_in(whole: Population, reused: Set<BufferId>, ledger: Ledger) -> List<B
     is_with_keeper = buffer.holds.any((process, _) => keepers.has(ledger.stage_of(process)))
     if is_old and not is_with_keeper { buffer.id } else { none }
   })
+}
+
+// It was there from the start, and none of its holders has a newer buffer that isn't reused.
+pub spec fn is_spare(buffer: Buffer, whole: Population, end: Int) -> Bool {
+  buffer.first_seen <= end / 8 and every newer in whole.buffers {
+    if end / 8 < newer.first_seen <= end - end / 8 and not newer.is_reused() {
+      every process, _ in newer.holds { not buffer.holds.has(process) }
+    }
+  }
+}
+
+spec fn has_distinct_ids(whole: Population) -> Bool {
+  every a in whole.buffers {
+    every b in whole.buffers { a.id != b.id or identical(a, b) }
+  }
 }

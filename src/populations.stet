@@ -4,7 +4,8 @@ part proofs/kinds
 
 import ./buffer { Buffer, Millis }
 import ./groups
-import ./ledger { Ledger }
+import ./leaks { Leak, keeps_gaining }
+import ./ledger { Ledger, lists_what_was_seen }
 import ./names { Kind, without_numbers }
 import ./pipelines { Pipelines, share_a_stage }
 import ./trend { Life, Trend }
@@ -14,6 +15,10 @@ pub data Population { kind: Kind, buffers: List<read Buffer> }
 
 pub spec fn Population.has(self, buffer: Buffer) -> Bool {
   any member in @buffers { identical(member, buffer) }
+}
+
+pub spec fn Population.is_from(self, ledger: Ledger) -> Bool {
+  every buffer in @buffers { ledger.lists(buffer) }
 }
 
 // Whether two buffers' names differ in their numbers at most.
@@ -68,14 +73,44 @@ pub fn Population.alive(self) -> List<read Buffer> {
 }
 
 pub fn Population.trend(self, end: Millis, patience: Millis) -> Trend {
+  claim if result is :growing { keeps_gaining(@buffers, end) }
+  claim if every it in @buffers { it.first_seen <= end / 2 } {
+    result == if any it in @buffers { it.last_seen >= end } { Trend.fixed } else { Trend.released }
+  }
+
+  claim every leak: Leak {
+    if leak.shows_in(self, end, patience) { result is :growing }
+  }
+
   lives = @buffers.map(it => Life { first_seen: it.first_seen, last_seen: it.last_seen })
-  trend.judge(lives, end, patience)
+  prove every it in @buffers {
+    lives.has(Life { first_seen: it.first_seen, last_seen: it.last_seen })
+  }
+
+  verdict = trend.judge(lives, end, patience)
+  prove every leak: Leak {
+    if leak.shows_in(self, end, patience) { verdict is :growing }
+  } by {
+    if leak.shows_in(self, end, patience) { trend.steady_leak_is_found(lives, end, patience) }
+  }
+
+  verdict
 }
 
 // Returns the chosen buffers, and then the rest.
 pub fn Population.split(take self, chosen: Set<BufferId>) -> (Population, Population) {
   from self
   claim is_permutation(result.0.buffers + result.1.buffers, old @buffers)
+  claim every it: Buffer {
+    result.0.has(it) == ((old self).has(it) and chosen.has(it.id))
+  }
+
+  claim every it: Buffer {
+    result.1.has(it) == ((old self).has(it) and not chosen.has(it.id))
+  }
+
+  claim every it in result.0.buffers { (old self).has(it) and chosen.has(it.id) }
+  claim every it in result.1.buffers { (old self).has(it) and not chosen.has(it.id) }
 
   var inside = self, outside = self
   inside.buffers.retain(buffer => chosen.has(buffer.id))
@@ -90,6 +125,7 @@ pub spec fn members_of(populations: [Population]) -> [read Buffer] {
 pub fn of(ledger: Ledger) -> List<Population> {
   // Every buffer is in exactly one population.
   claim is_permutation(members_of(result), ledger.seen())
+  claim every population in result { population.is_from(ledger) }
   claim every population in result { population.is_whole(ledger) }
   claim every population in result { population.is_unmixed(ledger) }
 
@@ -98,6 +134,7 @@ pub fn of(ledger: Ledger) -> List<Population> {
   kinds = groups.of(buffers, buffer => kind_for(buffer, kind_of))
   proof groups.have_same_items(kinds, buffers)
   proof permutation_has_same_items(buffers, ledger.seen())
+  proof lists_what_was_seen(ledger)
   prove every group in kinds {
     every buffer in group.1 { has_kind(buffer, group.0, kind_of) }
   }
@@ -108,6 +145,9 @@ pub fn of(ledger: Ledger) -> List<Population> {
   for at, (kind, members) in kinds {
     invariant is_permutation(members_of(populations), groups.joined(kinds[..at]))
     invariant every it in populations { it.is_whole(ledger) and it.is_unmixed(ledger) }
+    invariant every it in populations { it.is_from(ledger) }
+
+    prove every it in members { ledger.lists(it) }
 
     prove every buffer in ledger.seen() {
       if has_kind(buffer, kind, kind_of) {
