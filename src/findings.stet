@@ -1,25 +1,18 @@
 // Puts together all that can be concluded about each population.
-part proofs/totals
+part promises, proofs/totals, proofs/verdicts
 
 import ./buffer { Buffer, Millis }
 import ./habits { Habits }
-import ./ledger { Ledger }
+import ./leaks { Leak, has_only_fixed_pools, is_late_gain, keeps_gaining, pools_circulate }
+import ./ledger { Ledger, lists_what_was_seen }
 import ./overdue { Norms }
 import ./pools
-import ./populations { Population }
+import ./populations { Population, are_namesakes, has_few_names, has_unique_name }
 import ./sample { BufferId, ProcessId }
 import ./trend { Life, Trend }
 
 pub data Overdue { buffer: read Buffer, last_holder: ProcessId }
 pub data Finding { population: Population, trend: Trend, habits: Habits, overdue: List<Overdue> }
-
-pub spec fn members_of(found: [Finding]) -> [read Buffer] {
-  found.flat_map(finding => finding.population.buffers)
-}
-
-spec fn live_sum(buffers: [read Buffer], weight: fn(Buffer) -> Int) -> Int {
-  buffers.filter(buffer => buffer.is_alive()).sum(buffer => weight(buffer))
-}
 
 // Returns the findings, with the growing populations first.
 pub fn of(ledger: Ledger, patience: Millis) -> List<Finding> {
@@ -39,12 +32,42 @@ pub fn of(ledger: Ledger, patience: Millis) -> List<Finding> {
     adds_up(result, ledger, buffer => buffer.extent.bytes)
   }
 
+  // A stable pool is never reported as a leak, or counted in one if its name or its reuse sets it
+  // apart.
+  claim every finding in result { finding.population.is_from(ledger) }
+  claim every finding in result { finding.has_fair_verdict(ledger.now) }
+  claim every finding in result { finding.spares_pools(ledger, patience) }
+
+  // A steady leak is reported, as one leak.
+  claim every leak: Leak {
+    if leak.is_steady(ledger, patience) {
+      any finding in result { finding.reports(leak, ledger) }
+    }
+  }
+
   var findings = List<Finding>()
   sorted = populations.of(ledger)
   for at, population in sorted {
     invariant is_permutation(members_of(findings), populations.members_of(sorted[..at]))
 
+    invariant every it in findings { it.population.is_from(ledger) }
+    invariant every it in findings { it.has_fair_verdict(ledger.now) }
+    invariant every it in findings { it.spares_pools(ledger, patience) }
+    invariant every leak: Leak {
+      if leak.is_steady(ledger, patience) and any done in 0..at { sorted[done].has(leak.early) } {
+        any it in findings { it.reports(leak, ledger) }
+      }
+    }
+
     findings.append(examine_parts(population, ledger, patience))
+  }
+
+  prove every leak: Leak {
+    if leak.is_steady(ledger, patience) {
+      any it in findings { it.reports(leak, ledger) }
+    }
+  } by {
+    is_somewhere(leak.early, sorted, ledger)
   }
 
   spec unsorted = findings
@@ -55,18 +78,73 @@ pub fn of(ledger: Ledger, patience: Millis) -> List<Finding> {
 
 // Returns one finding, or two if there's a pool to set apart.
 fn examine_parts(take population: Population, ledger: Ledger, patience: Millis) -> List<Finding> {
-  proved require population.is_from(ledger)
+  proved require population.is_from(ledger),
+    population.is_whole(ledger),
+    population.is_unmixed(ledger)
   claim is_permutation(members_of(result), old population.buffers)
+  claim every it in result { it.population.is_from(ledger) }
+  claim every it in result { it.has_fair_verdict(ledger.now) }
+  claim every it in result { it.spares_pools(ledger, patience) }
+  claim every leak: Leak {
+    if leak.is_steady(ledger, patience) and (old population).has(leak.early) {
+      result.size > 0 and result[0].reports(leak, ledger)
+    }
+  }
 
+  proof has_all_of_each_leak(population, ledger, patience)
   whole = examine(population, ledger, patience)
   late = Set.of(whole.overdue.map(it => it.buffer.id))
-  members = pools.find(population, late, ledger, patience) else return [whole]
+  prove if pools_circulate(ledger, patience) {
+    every it in population.buffers { not (it.is_reused() and late.has(it.id)) }
+  }
+
+  members = pools.find(population, late, ledger, patience) else {
+    proof spares_other_names(whole, population, ledger)
+    prove whole.spares_pools(ledger, patience)
+    prove every leak: Leak {
+      if leak.is_steady(ledger, patience) and population.has(leak.early) {
+        whole.reports(leak, ledger)
+      }
+    }
+
+    return [whole]
+  }
+
   (pool, rest) = population.split(members)
-  [examine(rest, ledger, patience), examine(pool, ledger, patience)]
+  parts: List<Finding> = [examine(rest, ledger, patience), examine(pool, ledger, patience)]
+  proof spares_other_names(parts[0], old population, ledger)
+  proof spares_other_names(parts[1], old population, ledger)
+  prove parts[0].spares_pools(ledger, patience)
+  prove parts[1].spares_pools(ledger, patience)
+  prove every leak: Leak {
+    if leak.is_steady(ledger, patience) and (old population).has(leak.early) {
+      parts[0].reports(leak, ledger)
+    }
+  } by {
+    leak_stays_behind(leak, old population, parts[0].population, members, ledger, patience)
+  }
+
+  parts
 }
 
 fn examine(take population: Population, ledger: Ledger, patience: Millis) -> Finding {
+  proved require population.is_from(ledger)
   claim identical(result.population, old population)
+  claim result.trend == (old population).trend(ledger.now, patience)
+  claim result.has_fair_verdict(ledger.now)
+  claim every leak: Leak {
+    if leak.is_steady(ledger, patience) and leak.is_in(result.population) {
+      result.trend is :growing
+    }
+  } by {
+    leaks.steady_leak_shows(leak, result.population, ledger, patience)
+  }
+
+  claim every it in result.overdue {
+    result.population.has(it.buffer)
+      and it.buffer.holds.has(it.last_holder)
+      and ledger.now - it.buffer.last_moved > patience
+  }
 
   verdict = population.trend(ledger.now, patience)
   norms = Norms {

@@ -26,6 +26,14 @@ pub spec fn Leak.could_have(self, buffer: Buffer, ledger: Ledger) -> Bool {
     and not buffer.is_reused()
 }
 
+// The rest of the leak. A buffer from the start of the watch might be a pool's spare, unless it has
+// one of the leak's holders.
+pub spec fn Leak.includes(self, buffer: Buffer, ledger: Ledger) -> Bool {
+  @could_have(buffer, ledger)
+    and (buffer.first_seen > ledger.now / 8
+      or any process, _ in @early.holds { buffer.holds.has(process) })
+}
+
 pub spec fn Leak.is_in(self, population: Population) -> Bool {
   population.has(@early) and population.has(@middle) and population.has(@late)
 }
