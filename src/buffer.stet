@@ -6,7 +6,10 @@ pub type Millis = Size
 
 // A fork copies every reference, but passes nothing on. So for as long as the parent holds a
 // buffer, its child's copy keeps it alive without being a move or a visit.
-pub data Hold { since: Millis, grip: Grip, inherited_from: ProcessId? }
+pub data Hold { since: Millis, grip: Grip, inherited_from: ProcessId?, forks: ProofOnly<Forks> }
+
+// How many forks a hold came down through, which shows that inheritance never goes in a circle.
+pub spec data Forks { count: Int }
 
 pub type Ending = still_held | let_go | exited
 
@@ -29,6 +32,27 @@ pub type Buffer {
   pub readonly last_moved: Millis,  // When a process last took it or let it go.
   pub readonly holds: Map<ProcessId, Hold> = Map(),
   pub readonly past: List<Visit> = [],
+}
+  claim are_rooted(@holds)
+
+// A hold is only inherited while its parent's lasts.
+spec fn are_rooted(holds: Map<ProcessId, Hold>) -> Bool {
+  opaque
+  every _, hold in holds {
+    hold.forks.count >= 0
+      and if hold.inherited_from is some(parent) {
+        holds.get(parent) is some(its) and its.forks.count < hold.forks.count
+      }
+  }
+}
+
+// So a live buffer always has a holder to answer for it.
+pub proof fn has_a_keeper(buffer: Buffer, holder: ProcessId) {
+  require buffer.holds.has(holder)
+  claim any process: ProcessId { buffer.is_kept_by(process) }
+  decreases buffer.holds[holder].forks.count
+
+  if buffer.holds[holder].inherited_from is some(parent) { has_a_keeper(buffer, parent) }
 }
 
 pub fn Buffer.is_alive(self) -> Bool { not @holds.is_empty() }
@@ -107,10 +131,26 @@ pub fn Buffer.see(
       every _, hold in holds { hold.inherited_from is none }
     }
 
+    invariant every it, hold in holds {
+      hold.forks.count >= 0 and (not @holds.has(it) or hold.forks.count == @holds[it].forks.count)
+    }
+
+    invariant every _, hold in holds {
+      if hold.inherited_from is some(it) {
+        sighting.grips.has(it) and @holds.has(it) and @holds[it].forks.count < hold.forks.count
+      }
+    }
+
     parent = @parent_holder(process, new_children)
     inherited_from = if parent is some(id) and sighting.grips.has(id) { parent } else { none }
     if inherited_from is none and not @holds.has(process) { @last_moved = now }
-    holds[process] = Hold { since: @holds.get(process)?.since else now, grip, inherited_from }
+    since = @holds.get(process)?.since else now
+    holds[process] = Hold {
+      since,
+      grip,
+      inherited_from,
+      forks: proof_only(Forks { count: @forks_to(process, parent) }),
+    }
   }
 
   @extent = @extent.updated(sighting.extent)
@@ -118,9 +158,14 @@ pub fn Buffer.see(
   @last_seen = now
 }
 
+spec fn Buffer.forks_to(self, process: ProcessId, parent: ProcessId?) -> Int {
+  if @holds.get(process) is some(hold) { return hold.forks.count }
+  if parent is some(id) and @holds.get(id) is some(hold) { hold.forks.count + 1 } else { 0 }
+}
+
 // Returns the process's parent, if that's where it got this buffer.
 fn Buffer.parent_holder(self, process: ProcessId, new_children: Map<ProcessId, Int>) -> ProcessId? {
-  claim if not @is_alive() { result is none }
+  claim if result is some(parent) { @holds.has(parent) }
 
   if @holds.get(process) is some(hold) { return hold.inherited_from }
   parent_pid = try new_children.get(process)
@@ -140,6 +185,7 @@ fn Buffer.replace_holds(
   running: Map<ProcessId, ProcessInfo>,
   now: Millis,
 ) {
+  proved require are_rooted(holds)
   claim identical(@holds, old holds)
   claim @last_moved == old @last_moved
     or (@last_moved == now and any leaver, _ in old @holds { not @holds.has(leaver) })
@@ -158,6 +204,13 @@ fn Buffer.replace_holds(
 // Whether the process holds it, and not merely as a share in its parent's hold.
 pub spec fn Buffer.is_kept_by(self, process: ProcessId) -> Bool {
   @holds.get(process) is some(hold) and hold.inherited_from is none
+}
+
+// Whether the process keeps it, and took it no sooner than any other that does.
+pub spec fn Buffer.is_last_with(self, process: ProcessId) -> Bool {
+  @is_kept_by(process) and every other, hold in @holds {
+    not @is_kept_by(other) or hold.since <= @holds[process].since
+  }
 }
 
 pub spec fn Buffer.has_visit(self, visit: Visit) -> Bool {

@@ -3,6 +3,7 @@
 import ./buffer { Buffer, Visit }
 import ./ledger { Ledger }
 import ./order { Evidence, Order, Role, Stop }
+import ./sample { ProcessId }
 
 pub type Route = List<Text>
 
@@ -16,7 +17,41 @@ pub data Habits {
   is_guess: Bool,  // The samples didn't settle the route's order, or couldn't time a stage.
 }
 
+// Whether a buffer has lain idle beyond the patience, and beyond four of this holder's usual holds.
+pub spec fn Habits.is_late(
+  self,
+  holder: ProcessId,
+  buffer: Buffer,
+  ledger: Ledger,
+  patience: Int,
+) -> Bool {
+  idle = ledger.now - buffer.last_moved
+  idle > patience and idle > 4 * (@usual_holds.get(ledger.stage_name(holder)) else 0)
+}
+
+// Whether the rest have let go of a buffer, and one holder beyond the route's start is late with
+// it.
+pub spec fn Habits.is_left_behind(self, buffer: Buffer, ledger: Ledger, patience: Int) -> Bool {
+  not buffer.past.is_empty() and any holder, _ in buffer.holds {
+    (every it, _ in buffer.holds { buffer.is_kept_by(it) == (it == holder) })
+      and @route.first() is some(start)
+      and start != ledger.stage_name(holder)
+      and @is_late(holder, buffer, ledger, patience)
+  }
+}
+
+pub spec fn was_held_for(ms: Int, stage: Str, buffers: [Buffer], ledger: Ledger) -> Bool {
+  any buffer in buffers {
+    any visit in buffer.past {
+      ledger.stage_name(visit.process) == stage and visit.to - visit.from == ms
+    }
+  }
+}
+
 pub fn Habits.learn(buffers: [read Buffer], ledger: Ledger) -> Habits {
+  // A stage's usual hold is one that it was really seen to finish.
+  claim every stage, ms in result.usual_holds { was_held_for(ms, stage, buffers, ledger) }
+
   moved = buffers.filter(buffer => buffer.last_moved > 0)
   var evidence = Evidence()
   for buffer in moved {
@@ -24,21 +59,13 @@ pub fn Habits.learn(buffers: [read Buffer], ledger: Ledger) -> Habits {
   }
 
   settled = Order.of(evidence)
-  var routes = Map<Route, Int>(), holds = Map<Text, List<Int>>(), reuses_buffers = false
+  var routes = Map<Route, Int>(), reuses_buffers = false
   for buffer in moved {
     var trips = stops_of(buffer, ledger)
     if trips.size > 1 { reuses_buffers = true }
     for edit trip in trips {
       settled.arrange(edit trip)
       routes.increment(trip.map(stop => copy stop.stage))
-    }
-
-    // Holds that began before the watch count too, though they were longer than they look. They're
-    // the only sign that a stage which holds buffers for longer than the watch does let go.
-    for visit in buffer.past {
-      if visit.ending is :let_go {
-        holds.get_or_insert(ledger.stage_of(visit.process), []).push(visit.to - visit.from)
-      }
     }
   }
 
@@ -48,12 +75,37 @@ pub fn Habits.learn(buffers: [read Buffer], ledger: Ledger) -> Habits {
     trip_count: routes.values().sum(),
     trips_on_route,
     route,
-    usual_holds: Map.of_pairs(holds.map((stage, lengths) => (copy stage, median(lengths)))),
+    usual_holds: usual_holds_in(moved, ledger),
     reuses_buffers,
     order: settled,
     is_guess: not is_order_known(route, trips_on_route, evidence, settled)
       or has_untimed_stage(moved, ledger),
   }
+}
+
+// Holds that began before the watch count too, though they were longer than they look. They're the
+// only sign that a stage which holds buffers for longer than the watch does let go.
+fn usual_holds_in(buffers: [read Buffer], ledger: Ledger) -> Map<Text, Int> {
+  claim every stage, ms in result { was_held_for(ms, stage, buffers, ledger) }
+
+  var holds = Map<Text, List<Int>>()
+  for buffer in buffers {
+    invariant every stage, lengths in holds {
+      every ms in lengths { was_held_for(ms, stage, buffers, ledger) }
+    }
+
+    for visit in buffer.past {
+      invariant every stage, lengths in holds {
+        every ms in lengths { was_held_for(ms, stage, buffers, ledger) }
+      }
+
+      if visit.ending is :let_go {
+        holds.get_or_insert(ledger.stage_of(visit.process), []).push(visit.to - visit.from)
+      }
+    }
+  }
+
+  Map.of_pairs(holds.map((stage, lengths) => (copy stage, median(lengths))))
 }
 
 fn is_order_known(route: Route, trip_count: Int, evidence: Evidence, settled: Order) -> Bool {
@@ -112,7 +164,11 @@ fn is_one_trip(visits: [Visit]) -> Bool {
     and Set.of(visits[1..].map(visit => visit.process)).size == visits.size - 1
 }
 
-fn median(numbers: [Int]) -> Int { numbers.sorted()[(numbers.size - 1) / 2] }
+fn median(numbers: [Int]) -> Int {
+  claim numbers.has(result)
+
+  numbers.sorted()[(numbers.size - 1) / 2]
+}
 
 // Splits a buffer's succession into trips. A pooled buffer makes many, and has begun another if a
 // process takes it a second time.

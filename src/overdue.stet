@@ -1,6 +1,6 @@
 // Decides which buffers are overdue, and who their last holder is. Lying idle isn't enough, since a
 // pool's buffers do that too. There has to be a reason to expect the holder to let go.
-import ./buffer { Buffer, Millis }
+import ./buffer { Buffer, Millis, has_a_keeper }
 import ./habits { Habits }
 import ./ledger { Ledger }
 import ./sample { ProcessId }
@@ -35,6 +35,9 @@ pub data Norms {
 // Of the processes that still hold a buffer, returns the one that took it last. In a tie, that's
 // the one that other trips showed to be later, or else the one furthest along the route.
 fn last_holder(buffer: Buffer, habits: Habits, ledger: Ledger) -> ProcessId? {
+  claim if result is some(process) { buffer.is_last_with(process) } else { not buffer.is_alive() }
+
+  proof if buffer.is_alive() { has_a_keeper(buffer, buffer.holds.entry_list()[0].key) }
   latest = try buffer.responsible().map(process => buffer.holds[process].since).max()
   tied = buffer.responsible().filter(process => buffer.holds[process].since == latest)
   stages = Set.of(tied.map(process => copy ledger.stage_of(process)))
@@ -50,6 +53,15 @@ pub fn Norms.blame(self, buffer: Buffer, ledger: Ledger) -> ProcessId? {
   // Nobody is blamed for a buffer that they don't hold, or one that's still being passed around.
   claim if result is some(process) { buffer.holds.has(process) }
   claim if ledger.now - buffer.last_moved <= @patience { result is none }
+
+  // The blame goes to the last holder, and never to a child that shares its parent's hold.
+  claim if result is some(process) {
+    buffer.is_last_with(process) and @habits.is_late(process, buffer, ledger, @patience)
+  }
+
+  // Somebody is blamed for a buffer that has leaked or been left behind.
+  claim if @is_hoarded(buffer, ledger) { result is not none }
+  claim if @habits.is_left_behind(buffer, ledger, @patience) { result is not none }
 
   holder = try last_holder(buffer, @habits, ledger)
   usual_hold = @habits.usual_holds.get(ledger.stage_of(holder))
@@ -67,8 +79,28 @@ pub fn Norms.blame(self, buffer: Buffer, ledger: Ledger) -> ProcessId? {
   }
 }
 
+// All that keep the buffer are gaining others, and are late with this one.
+pub spec fn Norms.is_hoarded(self, buffer: Buffer, ledger: Ledger) -> Bool {
+  buffer.is_alive() and every process, _ in buffer.holds {
+    if buffer.is_kept_by(process) {
+      @hoarders.has(process) and @habits.is_late(process, buffer, ledger, @patience)
+    }
+  }
+}
+
 fn Norms.place_of(self, holder: ProcessId, buffer: Buffer, ledger: Ledger) -> Place {
-  if buffer.responsible().size > 1 { return :shared }
+  claim if (every it, _ in buffer.holds { buffer.is_kept_by(it) == (it == holder) })
+      and @habits.route.first() is some(first)
+      and first != ledger.stage_name(holder) {
+    result is :downstream
+  }
+
+  keepers = buffer.responsible()
+  prove if keepers.size > 1 {
+    keepers[0] != keepers[1] and buffer.is_kept_by(keepers[0]) and buffer.is_kept_by(keepers[1])
+  }
+
+  if keepers.size > 1 { return :shared }
   start = @habits.route.first() else return :at_start
   if start != ledger.stage_of(holder) { return :downstream }
 
