@@ -1,7 +1,7 @@
 // Puts together all that can be concluded about each population.
-part promises, proofs/totals, proofs/verdicts
+part promises, proofs/losses, proofs/totals, proofs/verdicts
 
-import ./buffer { Buffer, Millis }
+import ./buffer { Buffer, Millis, Visit }
 import ./habits { Habits }
 import ./leaks { Leak, has_only_fixed_pools, is_late_gain, keeps_gaining, pools_circulate }
 import ./ledger { Ledger, lists_what_was_seen }
@@ -38,10 +38,14 @@ pub fn of(ledger: Ledger, patience: Millis) -> List<Finding> {
   claim every finding in result { finding.has_fair_verdict(ledger.now) }
   claim every finding in result { finding.spares_pools(ledger, patience) }
 
-  // A steady leak is reported, as one leak.
+  // Overdue buffers go under their last holders, and one that's left behind is among them.
+  claim every finding in result { finding.blames_fairly(ledger, patience) }
+  claim every finding in result { finding.misses_no_straggler(ledger, patience) }
+
+  // A steady leak is reported as one leak, and what it has lost is overdue.
   claim every leak: Leak {
     if leak.is_steady(ledger, patience) {
-      any finding in result { finding.reports(leak, ledger) }
+      any finding in result { finding.reports(leak, ledger, patience) }
     }
   }
 
@@ -53,9 +57,11 @@ pub fn of(ledger: Ledger, patience: Millis) -> List<Finding> {
     invariant every it in findings { it.population.is_from(ledger) }
     invariant every it in findings { it.has_fair_verdict(ledger.now) }
     invariant every it in findings { it.spares_pools(ledger, patience) }
+    invariant every it in findings { it.blames_fairly(ledger, patience) }
+    invariant every it in findings { it.misses_no_straggler(ledger, patience) }
     invariant every leak: Leak {
       if leak.is_steady(ledger, patience) and any done in 0..at { sorted[done].has(leak.early) } {
-        any it in findings { it.reports(leak, ledger) }
+        any it in findings { it.reports(leak, ledger, patience) }
       }
     }
 
@@ -64,7 +70,7 @@ pub fn of(ledger: Ledger, patience: Millis) -> List<Finding> {
 
   prove every leak: Leak {
     if leak.is_steady(ledger, patience) {
-      any it in findings { it.reports(leak, ledger) }
+      any it in findings { it.reports(leak, ledger, patience) }
     }
   } by {
     is_somewhere(leak.early, sorted, ledger)
@@ -85,9 +91,11 @@ fn examine_parts(take population: Population, ledger: Ledger, patience: Millis) 
   claim every it in result { it.population.is_from(ledger) }
   claim every it in result { it.has_fair_verdict(ledger.now) }
   claim every it in result { it.spares_pools(ledger, patience) }
+  claim every it in result { it.blames_fairly(ledger, patience) }
+  claim every it in result { it.misses_no_straggler(ledger, patience) }
   claim every leak: Leak {
     if leak.is_steady(ledger, patience) and (old population).has(leak.early) {
-      result.size > 0 and result[0].reports(leak, ledger)
+      result.size > 0 and result[0].reports(leak, ledger, patience)
     }
   }
 
@@ -103,7 +111,7 @@ fn examine_parts(take population: Population, ledger: Ledger, patience: Millis) 
     prove whole.spares_pools(ledger, patience)
     prove every leak: Leak {
       if leak.is_steady(ledger, patience) and population.has(leak.early) {
-        whole.reports(leak, ledger)
+        whole.reports(leak, ledger, patience)
       }
     }
 
@@ -118,7 +126,7 @@ fn examine_parts(take population: Population, ledger: Ledger, patience: Millis) 
   prove parts[1].spares_pools(ledger, patience)
   prove every leak: Leak {
     if leak.is_steady(ledger, patience) and (old population).has(leak.early) {
-      parts[0].reports(leak, ledger)
+      parts[0].reports(leak, ledger, patience)
     }
   } by {
     leak_stays_behind(leak, old population, parts[0].population, members, ledger, patience)
@@ -132,33 +140,42 @@ fn examine(take population: Population, ledger: Ledger, patience: Millis) -> Fin
   claim identical(result.population, old population)
   claim result.trend == (old population).trend(ledger.now, patience)
   claim result.has_fair_verdict(ledger.now)
+  claim result.blames_fairly(ledger, patience)
+  claim result.misses_no_straggler(ledger, patience)
   claim every leak: Leak {
     if leak.is_steady(ledger, patience) and leak.is_in(result.population) {
-      result.trend is :growing
+      result.trend is :growing and result.misses_no_loss(leak, ledger, patience)
     }
-  } by {
-    leaks.steady_leak_shows(leak, result.population, ledger, patience)
-  }
-
-  claim every it in result.overdue {
-    result.population.has(it.buffer)
-      and it.buffer.holds.has(it.last_holder)
-      and ledger.now - it.buffer.last_moved > patience
   }
 
   verdict = population.trend(ledger.now, patience)
+  prove every leak: Leak {
+    if leak.is_steady(ledger, patience) and leak.is_in(population) { verdict is :growing }
+  } by {
+    leaks.steady_leak_shows(leak, population, ledger, patience)
+  }
+
   norms = Norms {
     habits: Habits.learn(population.buffers, ledger),
-    hoarders: if verdict is :growing {
-      hoarders_in(population, ledger.now, patience)
-    } else {
-      Set()
-    },
+    hoarders: if verdict is :growing { hoarders_in(population, ledger, patience) } else { Set() },
     patience,
   }
 
+  proof if verdict is :growing { losses_are_hoarded(population, norms, ledger) }
   var late = List<Overdue>()
-  for buffer in population.buffers {
+  for at, buffer in population.buffers {
+    invariant every it in late {
+      population.has(it.buffer)
+        and it.buffer.is_last_with(it.last_holder)
+        and norms.habits.is_late(it.last_holder, it.buffer, ledger, patience)
+    }
+
+    invariant every done in population.buffers[..at] {
+      if norms.is_hoarded(done, ledger) or norms.habits.is_left_behind(done, ledger, patience) {
+        any it in late { identical(it.buffer, done) }
+      }
+    }
+
     if norms.blame(buffer, ledger) is some(last_holder) {
       late.push(Overdue { buffer, last_holder })
     }
@@ -168,14 +185,69 @@ fn examine(take population: Population, ledger: Ledger, patience: Millis) -> Fin
 }
 
 // Judges each process's own visits as if they were a population.
-fn hoarders_in(population: Population, end: Millis, patience: Millis) -> Set<ProcessId> {
+fn hoarders_in(population: Population, ledger: Ledger, patience: Millis) -> Set<ProcessId> {
+  proved require population.is_from(ledger)
+  claim has_every_keeper(result, population, ledger, patience)
+
+  shares = shares_in(population)
+  var hoarders = Set<ProcessId>()
+  for process, share in shares {
+    invariant every it, _ in shares {
+      _rest.has(it) or hoarders.has(it) or not keeps_a_leak(it, population, ledger, patience)
+    }
+
+    verdict = trend.judge(share, ledger.now, patience)
+    proof if keeps_a_leak(process, population, ledger, patience) {
+      share_is_steady(process, share, population, ledger, patience)
+      trend.steady_leak_is_found(share, ledger.now, patience)
+    }
+
+    if verdict is :growing { hoarders.add(process) }
+  }
+
+  prove every process: ProcessId {
+    if keeps_a_leak(process, population, ledger, patience) { shares.has(process) }
+  } by {
+    keeper_has_a_visit(process, population, ledger, patience)
+  }
+
+  hoarders
+}
+
+fn shares_in(population: Population) -> Map<ProcessId, List<Life>> {
+  claim every process, share in result {
+    every life in share { was_lived(life, process, population) }
+  }
+
+  claim every buffer in population.buffers { has_visits_to(buffer, result) }
+
   var shares = Map<ProcessId, List<Life>>()
-  for buffer in population.buffers {
-    for visit in buffer.succession() {
-      life = Life { first_seen: visit.from, last_seen: visit.to }
-      shares.get_or_insert(visit.process, []).push(life)
+  for at, buffer in population.buffers {
+    invariant every process, share in shares {
+      every life in share { was_lived(life, process, population) }
+    }
+
+    invariant every done in 0..at { has_visits_to(population.buffers[done], shares) }
+
+    visits = buffer.succession()
+    spec before = shares
+    for step, visit in visits {
+      invariant every process, share in shares {
+        every life in share { was_lived(life, process, population) }
+      }
+
+      invariant every it: Visit {
+        if is_shared_out(it, before) { is_shared_out(it, shares) }
+      }
+
+      invariant every done in 0..step { is_shared_out(visits[done], shares) }
+
+      prove was_lived(life_of(visit), visit.process, population)
+      shares.get_or_insert(visit.process, []).push(life_of(visit))
     }
   }
 
-  Set.of(shares.keys().filter(process => trend.judge(shares[process], end, patience) is :growing))
+  shares
 }
+
+fn life_of(visit: Visit) -> Life { Life { first_seen: visit.from, last_seen: visit.to } }

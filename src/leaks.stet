@@ -3,6 +3,7 @@ import ./buffer { Buffer }
 import ./ledger { Ledger }
 import ./pipelines { share_a_stage }
 import ./populations { Population, are_namesakes }
+import ./sample { ProcessId }
 
 // Three of a leak's buffers, which are enough to show it.
 pub spec data Leak { early: Buffer, middle: Buffer, late: Buffer }
@@ -32,6 +33,42 @@ pub spec fn Leak.includes(self, buffer: Buffer, ledger: Ledger) -> Bool {
   @could_have(buffer, ledger)
     and (buffer.first_seen > ledger.now / 8
       or any process, _ in @early.holds { buffer.holds.has(process) })
+}
+
+// Whether only the leak's keepers keep the buffer, and it has lain idle for longer than the
+// patience, and than four times any hold that their stages finished.
+pub spec fn Leak.has_lost(self, buffer: Buffer, ledger: Ledger, patience: Int) -> Bool {
+  opaque
+  idle = ledger.now - buffer.last_moved
+  buffer.is_alive() and idle > patience and every process, _ in buffer.holds {
+    if buffer.is_kept_by(process) {
+      @is_kept_by(process, ledger) and is_quicker_than(idle / 4, process, ledger)
+    }
+  }
+}
+
+// The process took the three at intervals and keeps them, though it's quick when it does let go.
+pub spec fn Leak.is_kept_by(self, process: ProcessId, ledger: Ledger) -> Bool {
+  opaque
+  @early.is_kept_by(process)
+    and @middle.is_kept_by(process)
+    and @late.is_kept_by(process)
+    and are_spread(
+      @early.holds[process].since,
+      @middle.holds[process].since,
+      @late.holds[process].since,
+      ledger.now,
+    )
+    and is_quicker_than(ledger.now / 8, process, ledger)
+}
+
+// Whether every hold that the process's stage has finished was shorter than this.
+pub spec fn is_quicker_than(ms: Int, process: ProcessId, ledger: Ledger) -> Bool {
+  every buffer: Buffer {
+    not ledger.lists(buffer) or every visit in buffer.past {
+      ledger.stage_name(visit.process) != ledger.stage_name(process) or visit.to - visit.from < ms
+    }
+  }
 }
 
 pub spec fn Leak.is_in(self, population: Population) -> Bool {

@@ -47,13 +47,43 @@ spec fn Finding.spares_pools(self, ledger: Ledger, patience: Int) -> Bool {
   }
 }
 
-// It calls the leak growing, and leaves out a fixed pool's reused buffers even if they're now idle.
-spec fn Finding.reports(self, leak: Leak, ledger: Ledger) -> Bool {
+// It has the whole leak, and calls it growing and its losses overdue. It leaves out a fixed pool's
+// reused buffers, even if they're now idle.
+spec fn Finding.reports(self, leak: Leak, ledger: Ledger, patience: Int) -> Bool {
   opaque
   @trend is :growing
     and leak.is_in(@population)
     and (every it in ledger.seen() {
       if leak.includes(it, ledger) { @population.has(it) }
     })
+    and @misses_no_loss(leak, ledger, patience)
     and (not has_only_fixed_pools(ledger) or every it in @population.buffers { not it.is_reused() })
+}
+
+spec fn Finding.calls_overdue(self, buffer: Buffer) -> Bool {
+  any late in @overdue { identical(late.buffer, buffer) }
+}
+
+// Each overdue buffer is one of its own, and is put down to its last holder, which is late with it.
+spec fn Finding.blames_fairly(self, ledger: Ledger, patience: Int) -> Bool {
+  opaque
+  every late in @overdue {
+    @population.has(late.buffer)
+      and late.buffer.is_last_with(late.last_holder)
+      and @habits.is_late(late.last_holder, late.buffer, ledger, patience)
+  }
+}
+
+spec fn Finding.misses_no_straggler(self, ledger: Ledger, patience: Int) -> Bool {
+  opaque
+  every it in @population.buffers {
+    if @habits.is_left_behind(it, ledger, patience) { @calls_overdue(it) }
+  }
+}
+
+spec fn Finding.misses_no_loss(self, leak: Leak, ledger: Ledger, patience: Int) -> Bool {
+  opaque
+  every it in @population.buffers {
+    if leak.has_lost(it, ledger, patience) { @calls_overdue(it) }
+  }
 }

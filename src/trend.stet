@@ -71,7 +71,7 @@ fn is_steady(lives: [Life], end: Millis) -> Bool {
   false
 }
 
-spec fn keeps_one_from(lives: [Life], after: Int, until: Int, end: Int) -> Bool {
+pub spec fn keeps_one_from(lives: [Life], after: Int, until: Int, end: Int) -> Bool {
   any life in lives { after < life.first_seen <= until and life.last_seen >= end }
 }
 

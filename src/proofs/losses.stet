@@ -1,0 +1,99 @@
+// Why a leak's keeper counts as a hoarder, so that its losses are overdue.
+part of findings
+
+spec fn keeps_a_leak(
+  process: ProcessId,
+  population: Population,
+  ledger: Ledger,
+  patience: Int,
+) -> Bool {
+  opaque
+  patience < ledger.now / 2
+    and any leak: Leak { leak.is_in(population) and leak.is_kept_by(process, ledger) }
+}
+
+spec fn has_every_keeper(
+  hoarders: Set<ProcessId>,
+  population: Population,
+  ledger: Ledger,
+  patience: Int,
+) -> Bool {
+  every it: ProcessId {
+    if keeps_a_leak(it, population, ledger, patience) { hoarders.has(it) }
+  }
+}
+
+spec fn was_lived(life: Life, process: ProcessId, population: Population) -> Bool {
+  opaque
+  any buffer in population.buffers {
+    any visit: Visit {
+      buffer.has_visit(visit) and visit.process == process and life == life_of(visit)
+    }
+  }
+}
+
+spec fn is_shared_out(visit: Visit, shares: Map<ProcessId, List<Life>>) -> Bool {
+  shares.get(visit.process) is some(share) and share.has(life_of(visit))
+}
+
+spec fn has_visits_to(buffer: Buffer, shares: Map<ProcessId, List<Life>>) -> Bool {
+  every visit: Visit {
+    if buffer.has_visit(visit) { is_shared_out(visit, shares) }
+  }
+}
+
+proof fn keeper_has_a_visit(
+  process: ProcessId,
+  population: Population,
+  ledger: Ledger,
+  patience: Int,
+) {
+  require keeps_a_leak(process, population, ledger, patience)
+  claim any buffer in population.buffers { buffer.has_visit(buffer.visit_by(process)) }
+}
+
+proof fn share_is_steady(
+  process: ProcessId,
+  share: [Life],
+  population: Population,
+  ledger: Ledger,
+  patience: Int,
+) {
+  require population.is_from(ledger), keeps_a_leak(process, population, ledger, patience)
+  require every life in share { was_lived(life, process, population) }
+  require every it in population.buffers {
+    if it.has_visit(it.visit_by(process)) { share.has(life_of(it.visit_by(process))) }
+  }
+
+  spec end = ledger.now
+  claim patience < end / 2
+  claim every life in share {
+    life.last_seen >= end or life.last_seen - life.first_seen < end / 8
+  }
+
+  claim trend.keeps_one_from(share, end / 4 - end / 8, end / 2 - end / 8, end)
+  claim trend.keeps_one_from(share, end / 2 - end / 8, end * 3 / 4 - end / 8, end)
+  claim trend.keeps_one_from(share, end * 3 / 4, end - end / 8, end)
+
+  prove every it in population.buffers {
+    if it.is_kept_by(process) {
+      share.has(Life { first_seen: it.holds[process].since, last_seen: end })
+    }
+  }
+}
+
+proof fn losses_are_hoarded(population: Population, norms: Norms, ledger: Ledger) {
+  require population.is_from(ledger),
+    has_every_keeper(norms.hoarders, population, ledger, norms.patience)
+  require every stage, ms in norms.habits.usual_holds {
+    habits.was_held_for(ms, stage, population.buffers, ledger)
+  }
+
+  claim every leak: Leak {
+    if leak.is_steady(ledger, norms.patience) and leak.is_in(population) {
+      every it in population.buffers {
+        if leak.has_lost(it, ledger, norms.patience) { norms.is_hoarded(it, ledger) }
+      }
+    }
+  }
+}
