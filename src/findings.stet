@@ -3,7 +3,9 @@ part promises, proofs/losses, proofs/totals, proofs/verdicts
 
 import ./buffer { Buffer, Millis, Visit }
 import ./habits { Habits }
-import ./leaks { Leak, has_only_fixed_pools, is_late_gain, keeps_gaining, pools_circulate }
+import ./leaks {
+  Leak, has_only_fixed_pools, is_all_circulating, is_late_gain, keeps_gaining, pools_circulate,
+}
 import ./ledger { Ledger, lists_what_was_seen }
 import ./overdue { Norms }
 import ./pools
@@ -37,6 +39,9 @@ pub fn of(ledger: Ledger, patience: Millis) -> List<Finding> {
   claim every finding in result { finding.population.is_from(ledger) }
   claim every finding in result { finding.has_fair_verdict(ledger.now) }
   claim every finding in result { finding.spares_pools(ledger, patience) }
+  claim every finding in result { finding.raises_no_false_alarm(ledger, patience) } by {
+    alarm_has_a_cause(finding, ledger, patience)
+  }
 
   // Overdue buffers go under their last holders, and one that's left behind is among them.
   claim every finding in result { finding.blames_fairly(ledger, patience) }

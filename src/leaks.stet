@@ -120,6 +120,12 @@ pub spec fn pools_circulate(ledger: Ledger, patience: Int) -> Bool {
   every _, it in ledger.live { not it.is_reused() or ledger.now - it.last_moved <= patience }
 }
 
+// Whether every buffer was there by the middle of the watch, and none is lying idle.
+pub spec fn is_all_circulating(ledger: Ledger, patience: Int) -> Bool {
+  (every it in ledger.seen() { it.first_seen <= ledger.now / 2 })
+    and every _, it in ledger.live { ledger.now - it.last_moved <= patience }
+}
+
 pub proof fn steady_leak_shows(leak: Leak, population: Population, ledger: Ledger, patience: Int) {
   require leak.is_steady(ledger, patience), leak.is_in(population), population.is_from(ledger)
   claim leak.shows_in(population, ledger.now, patience)

@@ -5,6 +5,7 @@ import cli
 import io
 import sockets
 import ./findings { Finding }
+import ./leaks { Leak, is_all_circulating, keeps_gaining }
 import ./ledger { Ledger }
 import ./report { Report }
 import ./sampler { NoSuchProcess, Sampler }
@@ -50,7 +51,21 @@ fn watch(options: Options, signals: sockets.SignalQueue) -> Watch {
   }
 }
 
+// The exit code for a watch that met no trouble.
+spec fn code_for(found: [Finding]) -> Int {
+  if any it in found { it.trend is :growing } { return 1 }
+  if every it in found {
+    it.trend is :fixed | :steady | :released and it.overdue.is_empty()
+  } {
+    0
+  } else {
+    3
+  }
+}
+
 fn outcome_of(found: [Finding]) -> Outcome {
+  claim result.exit_code == code_for(found)
+
   if found.any(it => it.trend is :growing) { return :growing_leak }
   if found.any(it => it.trend is :undecided or not it.overdue.is_empty()) {
     :needs_a_look
@@ -59,12 +74,46 @@ fn outcome_of(found: [Finding]) -> Outcome {
   }
 }
 
-fn run(options: Options) -> Outcome {
-  watched = sockets.receive_signals([:int, :term], signals => watch(options, signals))
-  found = findings.of(watched.ledger, options.patience.ms())
-  wording = Report { ledger: watched.ledger, shows_all: options.all }
+// Prints the report on a ledger.
+fn conclude(seen: Ledger, options: Options) -> Outcome {
+  spec patience = options.patience.ms()
+
+  // A steady leak always gives 1, and stable pools never do.
+  claim every leak: Leak {
+    if succeeds and leak.is_steady(seen, patience) { result.exit_code == 1 }
+  }
+
+  claim if succeeds and result.exit_code == 1 { keeps_gaining(seen.seen(), seen.now) }
+
+  // Fixed pools whose buffers keep moving give 0.
+  claim if succeeds and is_all_circulating(seen, patience) { result.exit_code == 0 }
+
+  // The report and the exit code come from the same findings.
+  claim if succeeds {
+    last findings.of returned found and result.exit_code == code_for(found)
+  }
+
+  claim before Report.text(_, given) { last findings.of returned found and identical(given, found) }
+  claim if succeeds {
+    last Report.text returned text and io.printed() is some(out) and out.starts_with(text)
+  }
+
+  found = findings.of(seen, options.patience.ms())
+  wording = Report { ledger: seen, shows_all: options.all }
   io.write_stdout(wording.text(found))
   if options.history { io.write_stdout(wording.history(found)) }
+  outcome_of(found)
+}
+
+fn run(options: Options) -> Outcome {
+  claim if succeeds {
+    last conclude returned outcome
+      and last sockets.receive_signals<Watch> returned watched
+      and result == if watched.have_all_exited { Outcome.trouble } else { outcome }
+  }
+
+  watched = sockets.receive_signals([:int, :term], signals => watch(options, signals))
+  outcome = conclude(watched.ledger, options)
 
   if watched.unreadable_count > 0 {
     hidden = watched.unreadable_count.with_noun("process", "processes")
@@ -77,10 +126,13 @@ fn run(options: Options) -> Outcome {
     return :trouble
   }
 
-  outcome_of(found)
+  outcome
 }
 
 fn main() -> u8 {
+  claim every run(_) returned outcome { result == outcome.exit_code }
+  claim if run failed _ { result == 2 }
+
   options = cli.read<Options>("unreleased") catch e { return cli.report(e) }
   outcome = run(options) catch e {
     match e {

@@ -20,6 +20,13 @@ spec fn Finding.has_fair_verdict(self, end: Int) -> Bool {
   }
 }
 
+spec fn Finding.raises_no_false_alarm(self, ledger: Ledger, patience: Int) -> Bool {
+  (@trend is not :growing or keeps_gaining(ledger.seen(), ledger.now))
+    and if is_all_circulating(ledger, patience) {
+      @trend is :fixed | :released and @overdue.is_empty()
+    }
+}
+
 // The buffer is in a stable pool that has a name of its own, among a few names that all recur.
 spec fn is_apart_by_name(buffer: Buffer, ledger: Ledger) -> Bool {
   opaque

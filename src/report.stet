@@ -2,7 +2,7 @@
 import printf
 import unicode
 import ./buffer { Buffer, Visit }
-import ./findings { Finding }
+import ./findings { Finding, Overdue }
 import ./habits { Habits }
 import ./ledger { Ledger }
 import ./order { Order }
@@ -17,35 +17,50 @@ data Holding { process: ProcessId, buffers: List<read Buffer> }
 pub data Report { ledger: read Ledger, shows_all: Bool = false }
 
 pub fn Report.text(self, found: [Finding]) -> Text {
-  is_exact = @ledger.live.all((_, buffer) => buffer.extent.is_exact)
-  total = size_text(@ledger.total_bytes(), is_exact)
-  var text = "Watched for {seconds(@ledger.now)}, in {@ledger.sample_count.with_noun("sample", "samples")}.\n"
-  text.add("Alive at the end: {buffer_count(@ledger.live.size)}, {total}.\n")
+  // Each finding gets one paragraph, between the total and the overdue buffers.
+  claim result
+    == @total_text()
+      + found.flat_map(finding => @population_text(finding).bytes)
+      + @overdue_section(found)
 
-  var overdue = Map<ProcessId, List<read Buffer>>(), orders = Map<BufferId, read Order>()
-  for finding in found {
-    text.add("\n" + @population_text(finding))
-    for late in finding.overdue {
-      overdue.get_or_insert(late.last_holder, []).push(late.buffer)
-      orders[late.buffer.id] = finding.habits.order
-    }
+  var text = @total_text()
+  spec total = text
+  for at, finding in found {
+    invariant text == total + found[..at].flat_map(it => @population_text(it).bytes)
+
+    text.add(@population_text(finding))
   }
 
-  if overdue.is_empty() { text.add("\nNo buffer is overdue.\n") }
-  for holding in largest_first(overdue) { text.add("\n" + @overdue_text(holding, orders)) }
-  text
+  text + @overdue_section(found)
+}
+
+fn Report.total_text(self) -> Text {
+  is_exact = @ledger.live.all((_, buffer) => buffer.extent.is_exact)
+  total = size_text(@ledger.total_bytes(), is_exact)
+  "Watched for {seconds(@ledger.now)}, in {@ledger.sample_count.with_noun("sample", "samples")}.\n"
+    + "Alive at the end: {buffer_count(@ledger.live.size)}, {total}.\n"
+}
+
+fn heading(finding: Finding) -> Text {
+  claim result.ends_with("\": GROWING LEAK\n") == (finding.trend is :growing)
+  claim result.ends_with("\": fixed pool\n")
+    == (finding.trend is :fixed and finding.overdue.is_empty())
+
+  "\n\"{finding.population.label()}\": {verdict(finding)}\n"
 }
 
 fn Report.population_text(self, finding: Finding) -> Text {
+  claim result.starts_with(heading(finding) + "  alive    " + amount(finding.population.alive()))
+
   alive = finding.population.alive()
   var held = Map<ProcessId, List<read Buffer>>()
-  for buffer in finding.population.buffers {
+  for buffer in alive {
     for process, _ in buffer.holds { held.get_or_insert(process, []).push(buffer) }
   }
 
   seen = finding.population.buffers.size
   at_first = finding.population.buffers.count(buffer => buffer.first_seen == 0)
-  var text = "\"{finding.population.label()}\": {verdict(finding)}\n"
+  var text = heading(finding)
   text.add("  alive    {amount(alive)} ")
   text.add("({at_first.with_commas()} at first, {(seen - at_first).with_commas()} new, ")
   text.add("{(seen - alive.size).with_commas()} released)\n")
@@ -83,9 +98,52 @@ fn route_text(habits: Habits) -> Text {
   "{stops.join(" -> ")}, on {habits.trips_on_route.with_commas()} of {habits.trip_count.with_noun("trip", "trips")}"
 }
 
+fn Report.overdue_section(self, found: [Finding]) -> Text {
+  claim (result == "\nNo buffer is overdue.\n") == found.all(finding => finding.overdue.is_empty())
+
+  overdue = found.flat_map(finding => finding.overdue)
+  if overdue.is_empty() { return "\nNo buffer is overdue.\n" }
+
+  var orders = Map<BufferId, read Order>()
+  for finding in found {
+    for late in finding.overdue { orders[late.buffer.id] = finding.habits.order }
+  }
+
+  @groups_text(largest_first(by_last_holder(overdue)), orders)
+}
+
+fn Report.groups_text(self, holdings: [Holding], orders: Map<BufferId, read Order>) -> Text {
+  claim result == holdings.flat_map(holding => @overdue_text(holding, orders).bytes)
+  claim holdings.is_empty() or result.starts_with("\nOverdue at ")
+
+  var text = ""
+  for at, holding in holdings {
+    invariant text == holdings[..at].flat_map(it => @overdue_text(it, orders).bytes)
+    invariant at == 0 or text.starts_with("\nOverdue at ")
+
+    text.add(@overdue_text(holding, orders))
+  }
+
+  text
+}
+
+fn by_last_holder(overdue: [Overdue]) -> Map<ProcessId, List<read Buffer>> {
+  // Each overdue buffer is in its last holder's group, and in no other.
+  claim every late in overdue { result.has(late.last_holder) }
+  claim every process, buffers in result {
+    identical(buffers, overdue.filter(it => it.last_holder == process).map(it => it.buffer))
+  }
+
+  var held = Map<ProcessId, List<read Buffer>>()
+  for late in overdue { held.get_or_insert(late.last_holder, []).push(late.buffer) }
+  held
+}
+
 // `orders` has the order of the stages in each buffer's population.
 fn Report.overdue_text(self, holding: Holding, orders: Map<BufferId, read Order>) -> Text {
-  var text = "Overdue at {@process_text(holding.process)}: {amount(holding.buffers)}\n"
+  claim result.starts_with("\nOverdue at " + @process_text(holding.process))
+
+  var text = "\nOverdue at {@process_text(holding.process)}: {amount(holding.buffers)}\n"
   text.add("  Kept alive: {grip_counts(holding)}\n")
 
   var rows: List<List<Text>> = [["buffer", "name", "size", "idle", "kept by", "holders"]]
@@ -168,6 +226,11 @@ fn Report.omission(self, size: Int) -> Text {
 }
 
 fn largest_first(held: Map<ProcessId, List<read Buffer>>) -> List<Holding> {
+  claim result.size == held.size
+  claim every process, buffers in held {
+    any it in result { it.process == process and identical(it.buffers, buffers) }
+  }
+
   var holdings = List<Holding>()
   for process, buffers in held { holdings.push(Holding { process, buffers }) }
   holdings.sort_by(holding => (-bytes_of(holding.buffers), holding.process.pid))
@@ -175,6 +238,11 @@ fn largest_first(held: Map<ProcessId, List<read Buffer>>) -> List<Holding> {
 }
 
 fn grip_kind(grip: Grip) -> Str {
+  spec is_open = grip.any(via => via is :descriptor(_))
+  spec is_mapped = grip.any(via => via is :mapping(_))
+  claim result.starts_with("a descriptor") == is_open
+  claim grip.is_empty() or result.ends_with("a mapping") == is_mapped
+
   if grip.all(via => via is :mapping(_)) { return "a mapping" }
   if grip.all(via => via is :descriptor(_)) { "a descriptor" } else { "a descriptor and a mapping" }
 }

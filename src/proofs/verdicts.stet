@@ -52,3 +52,15 @@ proof fn spares_other_names(finding: Finding, whole: Population, ledger: Ledger)
 
   lists_what_was_seen(ledger)
 }
+
+proof fn alarm_has_a_cause(finding: Finding, ledger: Ledger, patience: Int) {
+  require finding.population.is_from(ledger), finding.has_fair_verdict(ledger.now)
+  require finding.blames_fairly(ledger, patience)
+  claim finding.raises_no_false_alarm(ledger, patience)
+
+  lists_what_was_seen(ledger)
+  if finding.overdue.first() is some(late) {
+    prove ledger.lists(late.buffer) and late.buffer.is_alive()
+    prove ledger.now - late.buffer.last_moved > patience
+  }
+}
