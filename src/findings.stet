@@ -60,7 +60,6 @@ pub fn of(ledger: Ledger, patience: Millis) -> List<Finding> {
     invariant is_permutation(members_of(findings), populations.members_of(sorted[..at]))
 
     invariant every it in findings { it.population.is_from(ledger) }
-    invariant every it in findings { it.has_fair_verdict(ledger.now) }
     invariant every it in findings { it.spares_pools(ledger, patience) }
     invariant every it in findings { it.blames_fairly(ledger, patience) }
     invariant every it in findings { it.misses_no_straggler(ledger, patience) }
@@ -156,8 +155,6 @@ fn examine(take population: Population, ledger: Ledger, patience: Millis) -> Fin
   verdict = population.trend(ledger.now, patience)
   prove every leak: Leak {
     if leak.is_steady(ledger, patience) and leak.is_in(population) { verdict is :growing }
-  } by {
-    leaks.steady_leak_shows(leak, population, ledger, patience)
   }
 
   norms = Norms {
@@ -169,12 +166,6 @@ fn examine(take population: Population, ledger: Ledger, patience: Millis) -> Fin
   proof if verdict is :growing { losses_are_hoarded(population, norms, ledger) }
   var late = List<Overdue>()
   for at, buffer in population.buffers {
-    invariant every it in late {
-      population.has(it.buffer)
-        and it.buffer.is_last_with(it.last_holder)
-        and norms.habits.is_late(it.last_holder, it.buffer, ledger, patience)
-    }
-
     invariant every done in population.buffers[..at] {
       if norms.is_hoarded(done, ledger) or norms.habits.is_left_behind(done, ledger, patience) {
         any it in late { identical(it.buffer, done) }

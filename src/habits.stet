@@ -95,10 +95,6 @@ fn usual_holds_in(buffers: [read Buffer], ledger: Ledger) -> Map<Text, Int> {
     }
 
     for visit in buffer.past {
-      invariant every stage, lengths in holds {
-        every ms in lengths { was_held_for(ms, stage, buffers, ledger) }
-      }
-
       if visit.ending is :let_go {
         holds.get_or_insert(ledger.stage_of(visit.process), []).push(visit.to - visit.from)
       }

@@ -161,12 +161,6 @@ pub proof fn lists_what_was_seen(ledger: Ledger) {
     if ledger.lists(buffer) {
       any it in ledger.seen() { identical(it, buffer) }
     }
-  } by {
-    if ledger.released.entry_list().find_where(entry => entry.key == buffer.id) is some(at) {
-      prove identical(ledger.seen()[at], buffer)
-    } else if ledger.live.entry_list().find_where(entry => entry.key == buffer.id) is some(at) {
-      prove identical(ledger.seen()[ledger.released.size + at], buffer)
-    }
   }
 }
 

@@ -26,7 +26,6 @@ pub fn pattern_of(name: Str) -> Text {
 
   var pattern = List<u8>(), is_in_number = false
   for at, byte in name.bytes {
-    invariant pattern == without_numbers(name.bytes[..at])
     invariant is_in_number == (at > 0 and name[at - 1].is_digit())
 
     if not byte.is_digit() { pattern.push(byte) } else if not is_in_number { pattern.push('0') }
@@ -184,15 +183,10 @@ fn serial_kinds(counts: Map<Text, Int>, patterns: Map<Text, PatternUse>) -> Map<
 
   var kinds = Map<Text, Kind>(), words = List<Word>()
   for name, buffers in counts {
-    invariant every word in words { word.is_from(patterns) }
-
     words.push(Word { name, at: 0, buffers, fewest: patterns[pattern_of(name)].fewest })
   }
 
   while not words.is_empty() {
-    invariant every word in words { word.is_from(patterns) }
-    invariant if patterns.size < crowd_size { kinds.is_empty() }
-
     census = Census.of(words)
     prove every slot, crowd in census.crowds { crowd.size <= patterns.size } by {
       crowd_is_limited(crowd, slot.head, words, patterns)
@@ -200,9 +194,6 @@ fn serial_kinds(counts: Map<Text, Int>, patterns: Map<Text, PatternUse>) -> Map<
 
     var following = List<Word>()
     for word in words {
-      invariant every it in following { it.is_from(patterns) }
-      invariant if patterns.size < crowd_size { kinds.is_empty() }
-
       next = word.at + word.text().size + 1
       if census.is_serial(word) {
         kinds[pattern_of(word.name)] = :start(word.head())

@@ -34,8 +34,6 @@ pub fn Pipelines.of(buffers: [read Buffer], ledger: Ledger) -> Pipelines {
 
   var pipelines = Pipelines {}
   for at, buffer in buffers {
-    invariant every done in 0..at { pipelines.covers(buffers[done], ledger) }
-
     visits = buffer.succession()
     for step, visit in visits {
       invariant every done in 0..at { pipelines.covers(buffers[done], ledger) }

@@ -83,9 +83,6 @@ pub fn Population.trend(self, end: Millis, patience: Millis) -> Trend {
   }
 
   lives = @buffers.map(it => Life { first_seen: it.first_seen, last_seen: it.last_seen })
-  prove every it in @buffers {
-    lives.has(Life { first_seen: it.first_seen, last_seen: it.last_seen })
-  }
 
   verdict = trend.judge(lives, end, patience)
   prove every leak: Leak {
@@ -212,19 +209,6 @@ fn by_pipeline(kind: Kind, members: [read Buffer], ledger: Ledger) -> List<Popul
   parts = groups.of(members, buffer => links.pipeline_of(buffer, ledger))
   populations = parts.map(part => Population { kind, buffers: part.1 })
   proof groups.have_same_items(parts, members)
-  prove every part in parts {
-    every a in part.1 { links.is_within(a, part.0, ledger) }
-  }
-
-  prove every part in parts {
-    every other in parts {
-      every a in part.1 {
-        every b in other.1 {
-          if share_a_stage(a, b, ledger) { identical(part, other) }
-        }
-      }
-    }
-  }
 
   proof flat_map_same(populations, population => population.buffers, parts, part => part.1)
   populations

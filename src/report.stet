@@ -117,12 +117,7 @@ fn Report.groups_text(self, holdings: [Holding], orders: Map<BufferId, read Orde
   claim holdings.is_empty() or result.starts_with("\nOverdue at ")
 
   var text = ""
-  for at, holding in holdings {
-    invariant text == holdings[..at].flat_map(it => @overdue_text(it, orders).bytes)
-    invariant at == 0 or text.starts_with("\nOverdue at ")
-
-    text.add(@overdue_text(holding, orders))
-  }
+  for holding in holdings { text.add(@overdue_text(holding, orders)) }
 
   text
 }

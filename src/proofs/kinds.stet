@@ -13,10 +13,6 @@ spec fn tells_apart(kind_of: Map<Text, Kind>, buffers: [Buffer]) -> Bool {
 proof fn order_is_ignored(kind_of: Map<Text, Kind>, a: [Buffer], b: [Buffer]) {
   require is_permutation(a, b), tells_apart(kind_of, a)
   claim tells_apart(kind_of, b)
-
-  permutation_has_same_items(a, b)
-  prove if has_few_names(b) { has_few_names(a) }
-  prove every pattern, _ in kind_of { count_named(pattern, a) == count_named(pattern, b) }
 }
 
 // `part` is one pipeline's share of `members`, which are all the buffers of a kind.

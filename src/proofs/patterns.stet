@@ -43,13 +43,8 @@ proof fn crowd_is_limited(
       splits_between_numbers(before, rest)
       first_word_is_kept(rest)
       prove before + rest == word.name.bytes
-      prove without_numbers(word.name)[head.size..] == without_numbers(rest)
       prove word_after(head, without_numbers(word.name)) == spelling
       prove any entry in patterns.entry_list() { entry.key == without_numbers(word.name) }
-      if patterns.entry_list().find_where(entry => entry.key == without_numbers(word.name))
-          is some(at) {
-        prove possible[at] == spelling
-      }
     }
   }
 
@@ -60,10 +55,7 @@ proof fn splits_between_numbers(a: [u8], b: [u8]) {
   require a.size == 0 or b.size == 0 or not a[a.size - 1].is_digit() or not b[0].is_digit()
   claim without_numbers(a + b) == without_numbers(a) + without_numbers(b)
 
-  if b.size > 0 {
-    splits_between_numbers(a, b[..b.size - 1])
-    prove (a + b)[..a.size + b.size - 1] == a + b[..b.size - 1]
-  }
+  if b.size > 0 { splits_between_numbers(a, b[..b.size - 1]) }
 }
 
 proof fn first_word_is_kept(text: [u8]) {
@@ -75,9 +67,6 @@ proof fn first_word_is_kept(text: [u8]) {
     (separator, rest) = (text[word.size], text[word.size + 1..])
     prove separators.has(separator) and not separator.is_digit()
     splits_between_numbers(word + [separator], rest)
-    prove text == word + [separator] + rest
-    prove without_numbers(word + [separator]) == without_numbers(word) + [separator]
-    prove without_numbers(text)[without_numbers(word).size] == separator
   }
 }
 

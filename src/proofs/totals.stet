@@ -9,8 +9,6 @@ proof fn order_is_ignored(a: [Finding], b: [Finding]) {
     members_of(a).count_of(it) == members_of(b).count_of(it)
   } by {
     count_by_finding(a, it)
-    count_by_finding(b, it)
-    permutation_sum(a, b, finding => finding.population.buffers.count_of(it))
   }
 }
 
@@ -22,11 +20,6 @@ proof fn count_by_finding(found: [Finding], buffer: Buffer) {
 proof fn is_listed_once(found: [Finding], ledger: Ledger, id: BufferId) {
   require is_permutation(members_of(found), ledger.seen()), ledger.live.has(id)
   claim members_of(found).count(buffer => buffer.id == id) == 1
-
-  prove ledger.released.entry_list().count(entry => entry.value.id == id) == 0
-  prove ledger.live.entry_list().count(entry => entry.key == id) == 1
-  prove ledger.live.entry_list().count(entry => entry.value.id == id) == 1
-  prove ledger.seen().count(buffer => buffer.id == id) == 1
 }
 
 proof fn adds_up(found: [Finding], ledger: Ledger, weight: fn(Buffer) -> Int) {

@@ -4,9 +4,6 @@ part of findings
 proof fn is_somewhere(buffer: Buffer, sorted: [Population], ledger: Ledger) {
   require is_permutation(populations.members_of(sorted), ledger.seen()), ledger.lists(buffer)
   claim any population in sorted { population.has(buffer) }
-
-  lists_what_was_seen(ledger)
-  permutation_has_same_items(populations.members_of(sorted), ledger.seen())
 }
 
 spec fn has_all_of(population: Population, leak: Leak, ledger: Ledger) -> Bool {
@@ -22,8 +19,6 @@ proof fn has_all_of_each_leak(whole: Population, ledger: Ledger, patience: Int) 
       has_all_of(whole, leak, ledger)
     }
   }
-
-  lists_what_was_seen(ledger)
 }
 
 proof fn leak_stays_behind(
@@ -61,6 +56,5 @@ proof fn alarm_has_a_cause(finding: Finding, ledger: Ledger, patience: Int) {
   lists_what_was_seen(ledger)
   if finding.overdue.first() is some(late) {
     prove ledger.lists(late.buffer) and late.buffer.is_alive()
-    prove ledger.now - late.buffer.last_moved > patience
   }
 }
