@@ -64,30 +64,63 @@ pub spec fn Buffer.begins(self, sighting: Sighting, now: Int) -> Bool {
     and @extent == sighting.extent
     and @first_seen == now
     and @last_moved == now
+    and @past.is_empty()
     and every _, hold in @holds { hold.since == now and hold.inherited_from is none }
 }
 
-// What it is after each later one. It keeps its age, each hold keeps its start, and it goes on
-// lying idle for as long as its holders stay the same.
+// What it is after each later one. It keeps its age, and each hold keeps its start. It goes on
+// lying idle unless a process has taken it or let it go.
 pub spec fn Buffer.follows(self, before: Buffer, sighting: Sighting, now: Int) -> Bool {
   opaque
-  has_same_holders = (every process, _ in @holds { before.holds.has(process) })
-    and every process, _ in before.holds { @holds.has(process) }
+  has_moved = before.gains_a_keeper(@holds) or before.loses_a_keeper(@holds)
   @name == before.name
     and @extent == before.extent.updated(sighting.extent)
     and @first_seen == before.first_seen
-    and (@last_moved == before.last_moved or (@last_moved == now and not has_same_holders))
-    and every process, hold in @holds { hold.since == (before.holds.get(process)?.since else now) }
+    and @last_moved == (if has_moved { now } else { before.last_moved })
+    and @has_past_of(before, now)
+    and every process, hold in @holds {
+      hold.since == (before.holds.get(process)?.since else now)
+        and (@is_kept_by(process) or not before.is_kept_by(process))
+    }
+}
+
+spec fn Buffer.gains_a_keeper(self, holds: Map<ProcessId, Hold>) -> Bool {
+  any process, hold in holds { hold.inherited_from is none and not @holds.has(process) }
+}
+
+spec fn Buffer.loses_a_keeper(self, holds: Map<ProcessId, Hold>) -> Bool {
+  any process, hold in @holds { hold.inherited_from is none and not holds.has(process) }
+}
+
+// Its past has gained one visit for each keeper that has gone, and is otherwise as it was.
+spec fn Buffer.has_past_of(self, before: Buffer, now: Int) -> Bool {
+  opaque
+  gone = before.holds.entry_list()
+    .filter(it => it.value.inherited_from is none and not @holds.has(it.key))
+  are_visits_of(gone, before.past, @past, now)
+}
+
+spec fn are_visits_of(
+  gone: [MapEntry<ProcessId, Hold>],
+  before: [Visit],
+  after: [Visit],
+  now: Int,
+) -> Bool {
+  after.size == before.size + gone.size and before.is_prefix_of(after) and every at, hold in gone {
+    visit = after[before.size + at]
+    visit.process == hold.key and visit.from == hold.value.since and visit.to == now
+  }
 }
 
 // What it is once nothing holds it.
-pub spec fn Buffer.ends(self, before: Buffer) -> Bool {
+pub spec fn Buffer.ends(self, before: Buffer, now: Int) -> Bool {
   not @is_alive()
     and @id == before.id
     and @name == before.name
     and @extent == before.extent
     and @first_seen == before.first_seen
     and @last_seen == before.last_seen
+    and @has_past_of(before, now)
 }
 
 pub spec fn Buffer.has_grips_of(self, sighting: Sighting) -> Bool {
@@ -125,8 +158,9 @@ pub fn Buffer.see(
 
   var holds = Map<ProcessId, Hold>()
   for process, grip in sighting.grips {
-    invariant @last_moved == old @last_moved
-      or (@last_moved == now and any taker, _ in sighting.grips { not @holds.has(taker) })
+    invariant @last_moved == if @gains_a_keeper(holds) { now } else { old @last_moved }
+    invariant every it, _ in holds { not _rest.has(it) }
+    invariant every it, hold in holds { hold.inherited_from is none or not @is_kept_by(it) }
     invariant if not @is_alive() {
       every _, hold in holds { hold.inherited_from is none }
     }
@@ -174,7 +208,7 @@ fn Buffer.parent_holder(self, process: ProcessId, new_children: Map<ProcessId, I
 
 // Ends every hold, after a sample that doesn't have this buffer.
 pub fn Buffer.miss(edit self, running: Map<ProcessId, ProcessInfo>, now: Millis) {
-  claim @ends(old self)
+  claim @ends(old self, now)
 
   @replace_holds(Map(), running, now)
 }
@@ -187,8 +221,8 @@ fn Buffer.replace_holds(
 ) {
   proved require are_rooted(holds)
   claim identical(@holds, old holds)
-  claim @last_moved == old @last_moved
-    or (@last_moved == now and any leaver, _ in old @holds { not @holds.has(leaver) })
+  claim @last_moved == if (old self).loses_a_keeper(@holds) { now } else { old @last_moved }
+  claim @has_past_of(old self, now)
 
   for process, hold in @holds {
     if holds.has(process) or hold.inherited_from is not none { continue }

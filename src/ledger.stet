@@ -53,7 +53,7 @@ pub fn Ledger.record(edit self, sample: Sample, now: Millis) {
   }
 
   claim every id, buffer in @released {
-    (old self).entry(id) is some(before) and buffer.ends(before)
+    (old self).entry(id) is some(before) and buffer.ends(before, now)
   }
 
   claim @now == now
@@ -110,7 +110,7 @@ fn release(
 
   claim every id, buffer in released {
     if (old unseen).get(id) is some(before) {
-      buffer.ends(before)
+      buffer.ends(before, now)
     } else {
       (old released).get(id) is some(before) and identical(buffer, before)
     }
@@ -127,7 +127,7 @@ fn release(
     }
 
     invariant every i in 0..at {
-      released.get(entries[i].0) is some(it) and it.ends(entries[i].1)
+      released.get(entries[i].0) is some(it) and it.ends(entries[i].1, now)
     }
 
     invariant every key, it in released {
