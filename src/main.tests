@@ -53,6 +53,23 @@ test "a signal ends the watch, and a leak exits with 1" with scenarios {
   })
 }
 
+test "--all lists every overdue buffer" with scenarios {
+  with_writer(() => {
+    (flag, row_count) = each(("", 5), ("--all", 8))
+    (result, _) = tasks.all(
+      () => run_command("--for 4200ms --every 100ms {flag}"),
+      () => for count in 3..=10 {
+        _ = tasks.sleep(490ms)
+        map_buffers(count)
+      },
+    )
+
+    expect result.exit_code == 1
+    expect result.stdout.contains("Overdue at writer (pid 5000000): 8 buffers")
+    expect result.stdout.count("mapping at") == row_count
+  })
+}
+
 test "late growth needs a look, and a watch that outlasts its processes is trouble" with scenarios {
   with_writer(() => {
     process = start_command("--for 1s --every 100ms {pid}")

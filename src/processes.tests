@@ -37,6 +37,27 @@ test "a descriptor that's reused while it's read is skipped" {
   expect first_references().is_empty()
 }
 
+test "a mapping that's replaced while it's read doesn't take the other file's size" {
+  add_process(10, "encoder")
+  set_mapping(10, 7)
+  io.save("/proc/10/map_files/4096", "8 /memfd:frame (deleted)")
+  expect first_references()[0].extent == Extent { bytes: 4096, is_exact: false }
+}
+
+test "a named file isn't a buffer, even if its name ends as a removed one's does" {
+  add_process(10, "encoder")
+  add_descriptor(10, 3, 7, "/dev/shm/frame (deleted)")
+  Links.descriptor_status.answer_next(FileStatus {
+    major: 0,
+    minor: 1,
+    inode: 7,
+    bytes: 4096,
+    is_unlinked_file: false,
+  })
+
+  expect first_references().is_empty()
+}
+
 test "a process that goes, or whose pid is reused, while it's read has exited" {
   add_process(10, "encoder")
   process = list()[0]

@@ -35,6 +35,15 @@ pub fn Report.text(self, found: [Finding]) -> Text {
 }
 
 fn Report.total_text(self) -> Text {
+  // The total has the live buffers alone, and is marked if any of their sizes is an estimate.
+  claim result.ends_with(
+    "Alive at the end: "
+      + buffer_count(@ledger.live.size)
+      + ", "
+      + size_text(@ledger.total_bytes(), every _, it in @ledger.live { it.extent.is_exact })
+      + ".\n"
+  )
+
   is_exact = @ledger.live.all((_, buffer) => buffer.extent.is_exact)
   total = size_text(@ledger.total_bytes(), is_exact)
   "Watched for {seconds(@ledger.now)}, in {@ledger.sample_count.with_noun("sample", "samples")}.\n"

@@ -1,4 +1,4 @@
-import ./rig { Turn, fresh_frames, never_ends, play, pooled_frames }
+import ./rig { Stage, Turn, fresh_frames, never_ends, play, pooled_frames }
 
 fn report_of(turns: [Turn], shows_all: Bool = false) -> Text {
   ledger = play(turns)
@@ -89,4 +89,47 @@ test "the history has released buffers too" {
       encoder (pid 11) from 170 ms, still holds it
 
     """
+}
+
+test "released buffers are counted apart, and one estimate makes a sum an estimate" {
+  text = report_of([
+    Turn { stage: :capture, inode: 1 },
+    Turn { stage: :capture, inode: 2, from: 100, is_exact: false },
+    Turn { stage: :capture, inode: 3, from: 100, to: 200 },
+  ])
+
+  expect text.lines()[1] == "Alive at the end: 2 buffers, ~2.0 MiB."
+  expect text.lines()[4] == "  alive    2 buffers, ~2.0 MiB (1 at first, 2 new, 1 released)"
+}
+
+type Inode = Int where 0 <= it <= 8
+type Tenth = Int where 0 <= it <= 40
+
+// Reads the count and the size from each line such as "PREFIX 3 buffers, 70 B".
+fn amounts_after(prefix: Str, text: Str) -> List<(Int, Int)> {
+  text.lines().filter_map(line => {
+    words = (try line.strip_prefix(prefix)).words().list()
+    (words[0].to_int() else panic("it's a count"), words[2].to_int() else panic("it's a size"))
+  })
+}
+
+// Each buffer's size is its own power of two, so a sum shows just which buffers are in it.
+test "the printed populations add up to the printed total, which has what's still held" (
+  loans: List<(Stage, Inode, Tenth, Tenth)>,
+) {
+  turns = loans.map(((stage, inode, from, length)) => Turn {
+    stage,
+    inode,
+    from: from * 100,
+    to: (from + length) * 100,
+    name: ["frame", "frame-{inode}", "audio"][inode % 3],
+    bytes: u64(1) << inode,
+  })
+
+  held = Set.of(turns.filter(turn => turn.to > 4000).map(turn => Int(turn.bytes)))
+  total = (Int(held.size), held.keys().sum())
+  text = report_of(turns)
+  parts = amounts_after("  alive", text)
+  expect amounts_after("Alive at the end:", text) == [total]
+  expect (parts.sum(part => part.0), parts.sum(part => part.1)) == total
 }

@@ -26,6 +26,7 @@ pub data Turn {
   via: Via = :descriptor(3),
   name: Text = "frame",
   bytes: u64 = frame_bytes,
+  is_exact: Bool = true,
 }
 
 pub fn buffer_id(inode: Int) -> BufferId { BufferId { major: 0, minor: 1, inode: u64(inode) } }
@@ -36,7 +37,7 @@ pub fn sample_at(turns: [Turn], now: Int) -> Sample {
     via: turn.via,
     buffer: buffer_id(turn.inode),
     name: turn.name,
-    extent: Extent { bytes: turn.bytes },
+    extent: Extent { bytes: turn.bytes, is_exact: turn.is_exact },
   })
 
   // The helper is the encoder's child, and runs only while it holds something.
