@@ -172,3 +172,68 @@ test "a child that keeps a buffer after its parent lets go is blamed" {
   expect summary(fresh_frames() + [Turn { stage: :helper, inode: 5, from: 490 }])
     == Summary { trend: :steady, blamed: blames(:helper, 5, 5) }
 }
+
+test "a lost frame is overdue even if its earlier holders were missed" {
+  expect summary(fresh_frames() + [Turn { stage: :writer, inode: 99, from: 500 }])
+    == Summary { trend: :steady, blamed: blames(:writer, 99, 99) }
+}
+
+test "a buffer that its producer never passed on isn't overdue" {
+  unused = Turn { stage: :capture, inode: 99, from: each(0, 500) }
+  expect summary(fresh_frames() + [unused]) == Summary { trend: :steady }
+}
+
+test "nor is an old one at a stage that was never seen to let go" {
+  kept = [Turn { stage: :preview, inode: 99 }, Turn { stage: :preview, inode: 40, from: 3990 }]
+  expect summary(fresh_frames() + kept) == Summary { trend: :steady }
+}
+
+// The buffer makes a trip, and comes back to rest at the start.
+fn there_and_back(rests_with: Stage) -> List<Turn> {
+  rig.trip(101, 50) + rig.trip(101, 450) + [Turn { stage: rests_with, inode: 101, from: 850 }]
+}
+
+test "nor is a pool's, wherever it rests" {
+  paused = pooled_frames().filter(turn => turn.from < 1040)
+  turns = each(
+    paused + [Turn { stage: :writer, inode: 105 }],
+    paused + [Turn { stage: :preview, inode: 101, from: 500 }],
+    paused.filter(turn => turn.from < 440),
+    there_and_back(:capture),
+    there_and_back(:twin),
+  )
+
+  expect summary(turns) == Summary { trend: :fixed }
+}
+
+test "a later stage that runs the producer's program isn't taken for the owner" {
+  // The twin has no finished hold to go by, and capture's ends only with its exit.
+  turns = [Turn { stage: :capture, inode: 1, from: 10 }, Turn { stage: :twin, inode: 1, from: 50 }]
+  var ledger = play(turns, 100)
+  for now in [110, 4000] {
+    ledger.record(rig.sample_at(turns[1..], now, exited: :capture), now)
+  }
+
+  expect of(ledger, 1000)[0].overdue.map(it => it.last_holder) == [Stage.twin.id()]
+}
+
+test "a tie for last holder goes to the stage that another trip showed to be later" {
+  detours = [
+    Turn { stage: :filter, inode: 1, from: 200, to: 220 },
+    Turn { stage: :preview, inode: 1, from: 220, to: 240 },
+    Turn { stage: :filter, inode: 5, from: 600 },
+    Turn { stage: :preview, inode: 5, from: 600 },
+  ]
+
+  expect summary(fresh_frames() + detours).blamed == blames(:preview, 5, 5)
+}
+
+test "or else to the one further along the route" {
+  // The preview gets each frame with the encoder, and lets go first.
+  previews = fresh_frames()
+    .filter(turn => turn.stage is :encoder)
+    .map(turn => Turn { ..turn, stage: :preview, to: turn.to - 20 })
+  turns =
+    leaking(fresh_frames(), :encoder, it => it == 5) + leaking(previews, :preview, it => it == 5)
+  expect summary(turns).blamed == blames(:encoder, 5, 5)
+}

@@ -71,3 +71,24 @@ test "no trip visits a process twice, and no visit is lost" (drawn: List<(Pid, u
   expect trips.all(trip => Set.of(trip.map(visit => visit.process)).size == trip.size)
   expect visits.all(visit => trips.any(trip => trip.has(visit)))
 }
+
+test "one very long or very short hold doesn't change what's usual" {
+  odd = Turn { stage: :writer, inode: 99, from: 100, to: each(110, 3000) }
+  expect habits_of(fresh_frames() + [odd]).usual_holds["writer"] == 30
+}
+
+test "a hold that ends in an exit doesn't show that its stage lets go" {
+  habits = habits_of(fresh_frames() + [Turn { stage: :helper, inode: 1, from: 200, to: 300 }])
+  expect not habits.usual_holds.has("helper")
+}
+
+test "an order is settled once it's seen more than twice as often as the reverse" {
+  (forward_count, is_settled) = each((2, false), (3, true))
+  forward = fresh_frames().filter(turn => turn.inode <= forward_count)
+  backward = [
+    Turn { stage: :writer, inode: 99, from: 100, to: 200 },
+    Turn { stage: :encoder, inode: 99, from: 200, to: 300 },
+  ]
+
+  expect habits_of(forward + backward).order.is_before("encoder", "writer") == is_settled
+}

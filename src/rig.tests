@@ -13,6 +13,12 @@ pub table Stage | pid: Int | parent_pid: Int {
   helper        | 14       | 11
   filter        | 15       | 1
   prerecord     | 16       | 1
+  twin          | 17       | 1
+}
+
+// The twin is a second process of capture's program.
+fn Stage.program(self) -> Str {
+  if self is :twin { "capture" } else { @name }
 }
 
 pub fn Stage.id(self) -> ProcessId { ProcessId { pid: @pid, started: 0 } }
@@ -31,7 +37,7 @@ pub data Turn {
 
 pub fn buffer_id(inode: Int) -> BufferId { BufferId { major: 0, minor: 1, inode: u64(inode) } }
 
-pub fn sample_at(turns: [Turn], now: Int) -> Sample {
+pub fn sample_at(turns: [Turn], now: Int, exited: Stage? = none) -> Sample {
   references = turns.filter(turn => turn.from <= now < turn.to).map(turn => Reference {
     process: turn.stage.id(),
     via: turn.via,
@@ -42,10 +48,11 @@ pub fn sample_at(turns: [Turn], now: Int) -> Sample {
 
   // The helper is the encoder's child, and runs only while it holds something.
   running = Stage.all.filter(
-    stage => stage is not :helper or references.any(it => it.process == stage.id())
+    stage => stage != exited
+      and (stage is not :helper or references.any(it => it.process == stage.id()))
   )
   processes = Map.of(running, stage => {
-    (stage.id(), ProcessInfo { stage: stage.name, parent_pid: stage.parent_pid })
+    (stage.id(), ProcessInfo { stage: stage.program(), parent_pid: stage.parent_pid })
   })
 
   Sample.of(processes, references)

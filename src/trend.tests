@@ -45,3 +45,9 @@ test "a leak at any regular pace is found, down to four buffers in a watch" (
 ) {
   expect trend_of(stream(Int(phase) % period, end, period)) == :growing
 }
+
+test "growth has to show in every quarter" {
+  (last_seen, verdict) = each((4000, Trend.undecided), (6000, Trend.steady), (9000, Trend.steady))
+  gone = List.filled(20, Life { first_seen: 0, last_seen })
+  expect trend_of(stream(0, end, 500) + gone) == verdict
+}
