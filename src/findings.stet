@@ -35,7 +35,7 @@ pub fn of(ledger: Ledger, patience: Millis) -> List<Finding> {
   }
 
   // A stable pool is never reported as a leak, or counted in one if its name or its reuse sets it
-  // apart.
+  // apart. promises.stet has the conditions for that.
   claim every finding in result { finding.population.is_from(ledger) }
   claim every finding in result { finding.has_fair_verdict(ledger.now) }
   claim every finding in result { finding.spares_pools(ledger, patience) }
@@ -59,7 +59,6 @@ pub fn of(ledger: Ledger, patience: Millis) -> List<Finding> {
   for at, population in sorted {
     invariant is_permutation(members_of(findings), populations.members_of(sorted[..at]))
 
-    invariant every it in findings { it.population.is_from(ledger) }
     invariant every it in findings { it.spares_pools(ledger, patience) }
     invariant every it in findings { it.blames_fairly(ledger, patience) }
     invariant every it in findings { it.misses_no_straggler(ledger, patience) }
@@ -106,18 +105,9 @@ fn examine_parts(take population: Population, ledger: Ledger, patience: Millis) 
   proof has_all_of_each_leak(population, ledger, patience)
   whole = examine(population, ledger, patience)
   late = Set.of(whole.overdue.map(it => it.buffer.id))
-  prove if pools_circulate(ledger, patience) {
-    every it in population.buffers { not (it.is_reused() and late.has(it.id)) }
-  }
 
   members = pools.find(population, late, ledger, patience) else {
     proof spares_other_names(whole, population, ledger)
-    prove whole.spares_pools(ledger, patience)
-    prove every leak: Leak {
-      if leak.is_steady(ledger, patience) and population.has(leak.early) {
-        whole.reports(leak, ledger, patience)
-      }
-    }
 
     return [whole]
   }
@@ -126,8 +116,7 @@ fn examine_parts(take population: Population, ledger: Ledger, patience: Millis) 
   parts: List<Finding> = [examine(rest, ledger, patience), examine(pool, ledger, patience)]
   proof spares_other_names(parts[0], old population, ledger)
   proof spares_other_names(parts[1], old population, ledger)
-  prove parts[0].spares_pools(ledger, patience)
-  prove parts[1].spares_pools(ledger, patience)
+  prove parts[0].spares_pools(ledger, patience) and parts[1].spares_pools(ledger, patience)
   prove every leak: Leak {
     if leak.is_steady(ledger, patience) and (old population).has(leak.early) {
       parts[0].reports(leak, ledger, patience)
@@ -153,9 +142,6 @@ fn examine(take population: Population, ledger: Ledger, patience: Millis) -> Fin
   }
 
   verdict = population.trend(ledger.now, patience)
-  prove every leak: Leak {
-    if leak.is_steady(ledger, patience) and leak.is_in(population) { verdict is :growing }
-  }
 
   norms = Norms {
     habits: Habits.learn(population.buffers, ledger),
@@ -238,7 +224,6 @@ fn shares_in(population: Population) -> Map<ProcessId, List<Life>> {
 
       invariant every done in 0..step { is_shared_out(visits[done], shares) }
 
-      prove was_lived(life_of(visit), visit.process, population)
       shares.get_or_insert(visit.process, []).push(life_of(visit))
     }
   }

@@ -14,7 +14,7 @@ pub fn find(
 ) -> Set<BufferId>? {
   proved require whole.is_from(ledger)
 
-  // No part of a steady leak is taken for a pool.
+  // A pool has only reused buffers and spares, so it takes no part of a steady leak.
   claim if result is some(chosen) {
     every it in whole.buffers {
       if chosen.has(it.id) { it.is_reused() or is_spare(it, whole, ledger.now) }
@@ -44,18 +44,8 @@ pub fn find(
     }
   }
 
-  prove has_distinct_ids(whole)
   var members = reused_in(whole, overdue, ledger.now)
   members.extend(spares_in(whole, members, ledger).filter(id => not overdue.has(id)))
-  prove every it in whole.buffers {
-    if members.has(it.id) { it.is_reused() or is_spare(it, whole, ledger.now) }
-  }
-
-  prove if has_only_fixed_pools(ledger) {
-    every it in whole.buffers {
-      if members.has(it.id) { it.first_seen <= ledger.now / 2 } else { not it.is_reused() }
-    }
-  }
 
   prove if every it in whole.buffers { not (it.is_reused() and overdue.has(it.id)) } {
     every id in members { not overdue.has(id) }
@@ -65,28 +55,11 @@ pub fn find(
 
   (pool, rest) = whole.split(members)
   verdict = pool.trend(ledger.now, patience)
-  prove if has_only_fixed_pools(ledger) {
-    every it in pool.buffers { it.first_seen <= ledger.now / 2 }
-  }
-
-  prove if has_only_fixed_pools(ledger) {
-    every it in whole.buffers {
-      if it.is_reused() and it.is_alive() { pool.has(it) and verdict is :fixed }
-    }
-  }
-
   if verdict is :growing { return none }
 
   leaves_leak = rest.trend(ledger.now, patience) is :growing
-  prove rest.is_from(ledger)
   prove every leak: Leak {
     if leak.is_steady(ledger, patience) and leak.is_in(whole) { leak.is_in(rest) }
-  }
-
-  prove every leak: Leak {
-    if leak.is_steady(ledger, patience) and leak.is_in(whole) { leaves_leak }
-  } by {
-    leaks.steady_leak_shows(leak, rest, ledger, patience)
   }
 
   if whole.trend(ledger.now, patience) is not :growing {
@@ -154,11 +127,6 @@ fn round_count(buffer: Buffer) -> Int {
     if visit.from > buffer.first_seen { takes.increment(visit.process) }
   }
 
-  prove every process: ProcessId {
-    (takes.get(process) else 0) == buffer.times_taken_by(process)
-  }
-
-  prove every process, count in takes { count == buffer.times_taken_by(process) }
   takes.values().max() else 0
 }
 

@@ -83,15 +83,7 @@ pub fn Population.trend(self, end: Millis, patience: Millis) -> Trend {
   }
 
   lives = @buffers.map(it => Life { first_seen: it.first_seen, last_seen: it.last_seen })
-
-  verdict = trend.judge(lives, end, patience)
-  prove every leak: Leak {
-    if leak.shows_in(self, end, patience) { verdict is :growing }
-  } by {
-    if leak.shows_in(self, end, patience) { trend.steady_leak_is_found(lives, end, patience) }
-  }
-
-  verdict
+  trend.judge(lives, end, patience)
 }
 
 // Returns the chosen buffers, and then the rest.
@@ -144,8 +136,6 @@ pub fn of(ledger: Ledger) -> List<Population> {
     invariant every it in populations { it.is_whole(ledger) and it.is_unmixed(ledger) }
     invariant every it in populations { it.is_from(ledger) }
 
-    prove every it in members { ledger.lists(it) }
-
     prove every buffer in ledger.seen() {
       if has_kind(buffer, kind, kind_of) {
         any it in members { identical(it, buffer) }
@@ -153,6 +143,8 @@ pub fn of(ledger: Ledger) -> List<Population> {
     }
 
     parts = by_pipeline(kind, members, ledger)
+
+    // Namesakes have one kind, and a kind's buffers that share a stage have one pipeline.
     prove every part in parts { part.is_whole(ledger) and part.is_unmixed(ledger) } by {
       is_well_sorted(part, members, kind, kind_of, ledger)
     }

@@ -24,12 +24,7 @@ pub fn Report.text(self, found: [Finding]) -> Text {
       + @overdue_section(found)
 
   var text = @total_text()
-  spec total = text
-  for at, finding in found {
-    invariant text == total + found[..at].flat_map(it => @population_text(it).bytes)
-
-    text.add(@population_text(finding))
-  }
+  for finding in found { text.add(@population_text(finding)) }
 
   text + @overdue_section(found)
 }

@@ -42,8 +42,6 @@ proof fn crowd_is_limited(
       (before, rest) = (word.name.bytes[..word.at], word.name.bytes[word.at..])
       splits_between_numbers(before, rest)
       first_word_is_kept(rest)
-      prove before + rest == word.name.bytes
-      prove word_after(head, without_numbers(word.name)) == spelling
       prove any entry in patterns.entry_list() { entry.key == without_numbers(word.name) }
     }
   }
