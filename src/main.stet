@@ -130,6 +130,7 @@ fn run(options: Options) -> Outcome {
 }
 
 fn main() -> u8 {
+  claim after cli.read<Options>(_, _, _, _, _) returned _ { run called }
   claim every run(_) returned outcome { result == outcome.exit_code }
   claim if run failed _ { result == 2 }
 
