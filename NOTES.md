@@ -1,5 +1,10 @@
 # Notes
 
+## Open question
+- Should a leak's buffers be overdue if each is made and kept by a new process of one stage? Today
+  they aren't, since no one process keeps gaining buffers. It's still a growing leak, and its
+  holders are listed.
+
 ## Rules that must always hold
 1. A buffer's size counts once in the total, however many holders it has.
 2. Two buffers are never taken for one, even if they have the same name.
