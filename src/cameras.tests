@@ -205,6 +205,15 @@ test "a long ring isn't a pool and a leak, though its oldest frames are read twi
   expect verdicts(turns) == [`"frame": steady turnover`]
 }
 
+test "a full ring that drops two seconds of frames at a time isn't a leak" {
+  turns = List.filled_by(250, inode => {
+    from = inode * 100 - 15_000
+    Turn { stage: :prerecord, inode, from, to: (from + 12_800).round_up(2000) + 300 }
+  })
+
+  expect verdicts(turns) == [`"frame": steady turnover`]
+}
+
 const note = "  note     too quick to follow; order and times are guesses (try a shorter --every)"
 
 // Returns the stages on the first route, and whether the note follows it.
