@@ -51,3 +51,32 @@ test "growth has to show in every quarter" {
   gone = List.filled(20, Life { first_seen: 0, last_seen })
   expect trend_of(stream(0, end, 500) + gone) == verdict
 }
+
+type Age = Int where 0 <= it <= 20_000
+type BatchPeriod = Int where 1 <= it <= 7000
+
+// A ring that was full before the watch. Every `batch` ms, it frees the frames that have an age.
+fn ring(period: Int, age: Int, batch: Int, phase: Int) -> List<Life> {
+  List.filled_by(40_000 / period, index => end - index * period).filter_map(made => {
+    freed = (made + age - phase).floor_div(batch) * batch + batch + phase
+    if freed > 0 {
+      Life { first_seen: max(made, 0), last_seen: min(freed - 1, end) }
+    } else {
+      none
+    }
+  })
+}
+
+test "a full ring isn't growing, however long it is and whenever it frees its frames" (
+  age: Age,
+  batch: BatchPeriod,
+) {
+  for phase in 0..batch by 200 { expect trend_of(ring(33, age, batch, phase)) is not :growing }
+}
+
+test "but a leak beside it is, if a quarter of the watch loses more than a batch" (
+  age: Age,
+  phase: u16,
+) {
+  expect trend_of(ring(33, age, 2000, phase) + stream(0, end, 33)) == :growing
+}
