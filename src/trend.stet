@@ -58,6 +58,37 @@ fn is_growing(lives: [Life], end: Millis, patience: Millis) -> Bool {
     and lasting(lives, end / 4, end) < lasting(lives, end / 2, end)
     and lasting(lives, end / 2, end) < lasting(lives, end * 3 / 4, end)
     and lasting(lives, end * 3 / 4, end) < lasting(lives, end, end)
+    and outgrows_its_swing(lives, end)
+}
+
+// Where even long-lived buffers are released, as in a ring that frees them in batches, the count
+// swings, and four instants may rise by chance. So all of the last quarter has to be above all of
+// the second.
+fn outgrows_its_swing(lives: [Life], end: Millis) -> Bool {
+  if not lives.any(life => life.first_seen + end / 2 <= life.last_seen < end) { return true }
+  lasting_range(lives, end / 4, end / 2, end).most
+    < lasting_range(lives, end * 3 / 4, end, end).fewest
+}
+
+data CountRange { fewest: Int, most: Int }
+
+// Returns the extremes of `lasting` from one time until another.
+fn lasting_range(lives: [Life], from: Int, until: Int, end: Millis) -> CountRange {
+  var changes = Map<Int, Int>()
+  for life in lives {
+    if life.first_seen + end / 8 > life.last_seen { continue }
+    changes.get_or_insert(life.first_seen + end / 8, 0) += 1
+    changes.get_or_insert(life.last_seen + 1, 0) -= 1
+  }
+
+  var count = lasting(lives, from, end)
+  var range = CountRange { fewest: count, most: count }
+  for at in changes.keys().filter(at => from < at <= until).sorted() {
+    count += changes[at]
+    range = CountRange { fewest: min(range.fewest, count), most: max(range.most, count) }
+  }
+
+  range
 }
 
 // Buffers are still being released, and no more of them last than did at some earlier time.

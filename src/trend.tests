@@ -80,3 +80,15 @@ test "but a leak beside it is, if a quarter of the watch loses more than a batch
 ) {
   expect trend_of(ring(33, age, 2000, phase) + stream(0, end, 33)) == :growing
 }
+
+type Instant = Int where 0 <= it <= 40
+
+test "a range has the fewest and the most that last at any instant" (
+  drawn: List<(Instant, Instant)>,
+  from: Instant,
+) {
+  lives = drawn.map(((a, b)) => Life { first_seen: min(a, b), last_seen: max(a, b) })
+  counts = List.filled_by(11, step => lasting(lives, from + step, 40))
+  range = lasting_range(lives, from, from + 10, 40)
+  expect counts.min() == range.fewest and counts.max() == range.most
+}
