@@ -126,6 +126,12 @@ test "a full ring of the last seconds' frames is healthy, even if it's longer th
   expect summary(turns) == Summary { trend: :steady }
 }
 
+test "a leak isn't healthy because its stage once lets go of as many older buffers" {
+  older = List.filled_by(30, index => Turn { stage: :capture, inode: 100 + index, to: 2800 })
+  lost = List.filled_by(20, inode => Turn { stage: :capture, inode, from: inode * 200 + 50 })
+  expect summary(older + lost).trend is :undecided
+}
+
 type Tenth = Int where 0 <= it <= 40
 type Pooled = Int where 1 <= it <= 6
 
