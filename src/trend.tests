@@ -52,6 +52,22 @@ test "growth has to show in every quarter" {
   expect trend_of(stream(0, end, 500) + gone) == verdict
 }
 
+type Time = Int where 0 <= it < end
+type LossPeriod = Int where 10 <= it <= 1250
+
+test "a leak never looks healthy because other buffers were released on one occasion" (
+  period: LossPeriod,
+  at: Time,
+  others: List<(Time, Time)>,
+) {
+  gone = others.flat_map(((from, delay)) => {
+    last_seen = min(at + delay / 4, end - 1)
+    List.filled(10, Life { first_seen: min(from, last_seen), last_seen })
+  })
+
+  expect trend_of(stream(0, end, period) + gone) is :growing | :undecided
+}
+
 type Age = Int where 0 <= it <= 20_000
 type BatchPeriod = Int where 1 <= it <= 7000
 
