@@ -94,12 +94,24 @@ fn lasting_range(lives: [Life], from: Int, until: Int, end: Millis) -> CountRang
 // Buffers are still being released, and no more of them last than did at some earlier time.
 fn is_steady(lives: [Life], end: Millis) -> Bool {
   if not lives.any(life => end / 2 < life.last_seen < end) { return false }
-  at_end = lasting(lives, end, end)
+
+  // A release that isn't seen to recur can't be counted on to make up for the gains.
+  recurs = has_recurring_releases(lives, end)
+  counted = lives.filter(life => recurs or life.last_seen >= end)
+  at_end = lasting(counted, end, end)
   for percent in 25..=75 {
-    if at_end <= lasting(lives, end * percent / 100, end) { return true }
+    if at_end <= lasting(counted, end * percent / 100, end) { return true }
   }
 
   false
+}
+
+// Whether lasting buffers were released more than a quarter of the watch apart.
+fn has_recurring_releases(lives: [Life], end: Millis) -> Bool {
+  times = lives
+    .filter(life => life.first_seen + end / 8 <= life.last_seen < end)
+    .map(life => life.last_seen)
+  times.min() is some(first) and times.any(time => time - first > end / 4)
 }
 
 pub spec fn keeps_one_from(lives: [Life], after: Int, until: Int, end: Int) -> Bool {

@@ -47,9 +47,8 @@ test "a leak at any regular pace is found, down to four buffers in a watch" (
 }
 
 test "growth has to show in every quarter" {
-  (last_seen, verdict) = each((4000, Trend.undecided), (6000, Trend.steady), (9000, Trend.steady))
-  gone = List.filled(20, Life { first_seen: 0, last_seen })
-  expect trend_of(stream(0, end, 500) + gone) == verdict
+  gone = List.filled(20, Life { first_seen: 0, last_seen: each(4000, 6000, 9000) })
+  expect trend_of(stream(0, end, 500) + gone) == :undecided
 }
 
 type Time = Int where 0 <= it < end
