@@ -68,3 +68,22 @@ test "a command that's run through a shell doesn't hide the leak's keeper" {
   shell = command(20, 3500)
   expect conclusions([shell, shell.fork(21, 3500)])[..2] == conclusions([])[..2]
 }
+
+type Tick = Int where 1 <= it <= 80
+
+// A child is only known for one if its parent is still there when it's first sampled.
+test "no family of children changes what's concluded, while the writer keeps what they copied" (
+  drawn: List<(u8, Tick, Tick)>,
+) {
+  var children = List<Child>()
+  for at, (choice, start, length) in drawn {
+    (pid, from, to) = (20 + at, start * 50, (start + length) * 50)
+    parents = children.filter(it => it.from <= from < it.to)
+    children.push(match parents.get(Int(choice) % (parents.size + 1)) {
+      some(parent) => parent.fork(pid, from, to)
+      none => command(pid, from, to)
+    })
+  }
+
+  expect conclusions(children) == conclusions([])
+}
