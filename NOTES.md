@@ -47,8 +47,9 @@
   often as the other, or if it follows from orders that are settled. That holds on the route, in the
   successions and for the last holder, except in a trip that itself showed otherwise.
 - Where it isn't settled, of two holders first seen in one sample, the first to let go is put first.
-- A forked child's copy keeps a buffer alive. It isn't in the succession, and isn't blamed, unless it
-  outlasts the parent's hold.
+- A forked child's or grandchild's copy keeps a buffer alive. It isn't in the succession, and isn't
+  blamed, unless it outlasts the holds that it was copied from. A child from before the watch, or one
+  that's an orphan when it's first sampled, counts as a holder like any other.
 - A process that becomes unreadable keeps what it last held, until it's readable again or exits.
 - A buffer's size is its file's length, even if some pages were never touched. A length that
   was read stands until another is, or until a sample has only mappings and one reaches at least

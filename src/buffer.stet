@@ -4,8 +4,8 @@ import ./sample { BufferId, Extent, Grip, ProcessId, ProcessInfo, Sighting }
 // Milliseconds since the first sample, which is at 0.
 pub type Millis = Size
 
-// A fork copies every reference, but passes nothing on. So for as long as the parent holds a
-// buffer, its child's copy keeps it alive without being a move or a visit.
+// A fork copies every reference, but passes nothing on. So for as long as a process holds a buffer,
+// its descendants' copies keep it alive without being moves or visits.
 pub data Hold { since: Millis, grip: Grip, inherited_from: ProcessId?, forks: ProofOnly<Forks> }
 
 // How many forks a hold came down through, which shows that inheritance never goes in a circle.
@@ -35,7 +35,7 @@ pub type Buffer {
 }
   claim are_rooted(@holds)
 
-// A hold is only inherited while its parent's lasts.
+// A hold is only inherited while the one that it came from lasts.
 spec fn are_rooted(holds: Map<ProcessId, Hold>) -> Bool {
   opaque
   every _, hold in holds {
@@ -65,7 +65,7 @@ pub spec fn Buffer.begins(self, sighting: Sighting, now: Int) -> Bool {
     and @first_seen == now
     and @last_moved == now
     and @past.is_empty()
-    and every _, hold in @holds { hold.since == now and hold.inherited_from is none }
+    and every _, hold in @holds { hold.since == now }
 }
 
 // What it is after each later one. It keeps its age, and each hold keeps its start. It goes on
@@ -138,22 +138,32 @@ pub fn Buffer.new(id: BufferId, sighting: Sighting, now: Millis) -> Buffer {
   }
 }
 
-// Brings the holders up to date with a sample that has this buffer. `new_children` has the parent's
-// pid for each process that has started since the last sample.
+// For each process that has started since the last sample, its nearest ancestor that's older.
+pub type Origins = Map<ProcessId, ProcessId>
+
+pub spec fn are_older(origins: Origins) -> Bool {
+  every _, origin in origins { not origins.has(origin) }
+}
+
+// Brings the holders up to date with a sample that has this buffer.
 pub fn Buffer.see(
   edit self,
   sighting: Sighting,
   running: Map<ProcessId, ProcessInfo>,
-  new_children: Map<ProcessId, Int>,
+  origins: Origins,
   now: Millis,
 ) {
+  proved require are_older(origins)
+
   // Its holders are then just the processes that have a descriptor or a mapping, each with those.
   claim @has_grips_of(sighting)
   claim @follows(old self, sighting, now)
   claim @id == old @id and @last_seen == now
   claim @is_alive() == not sighting.grips.is_empty()
-  claim if not (old self).is_alive() {
-    every _, hold in @holds { hold.inherited_from is none }
+
+  // Only a process that has just started can inherit a buffer.
+  claim every process, hold in @holds {
+    hold.inherited_from is none or origins.has(process) or (old @holds).has(process)
   }
 
   var holds = Map<ProcessId, Hold>()
@@ -161,29 +171,28 @@ pub fn Buffer.see(
     invariant @last_moved == if @gains_a_keeper(holds) { now } else { old @last_moved }
     invariant every it, _ in holds { not _rest.has(it) }
     invariant every it, hold in holds { hold.inherited_from is none or not @is_kept_by(it) }
-    invariant if not @is_alive() {
-      every _, hold in holds { hold.inherited_from is none }
+    invariant every it, hold in holds {
+      hold.inherited_from is none or origins.has(it) or @holds.has(it)
     }
 
     invariant every it, hold in holds {
-      hold.forks.count >= 0 and (not @holds.has(it) or hold.forks.count == @holds[it].forks.count)
+      hold.forks.count >= 0 and hold.forks.count == @forks_to(it, origins)
     }
 
     invariant every _, hold in holds {
       if hold.inherited_from is some(it) {
-        sighting.grips.has(it) and @holds.has(it) and @holds[it].forks.count < hold.forks.count
+        sighting.grips.has(it) and @forks_to(it, origins) < hold.forks.count
       }
     }
 
-    parent = @parent_holder(process, new_children)
-    inherited_from = if parent is some(id) and sighting.grips.has(id) { parent } else { none }
+    inherited_from = @source_of(process, sighting, origins)
     if inherited_from is none and not @holds.has(process) { @last_moved = now }
     since = @holds.get(process)?.since else now
     holds[process] = Hold {
       since,
       grip,
       inherited_from,
-      forks: proof_only(Forks { count: @forks_to(process, parent) }),
+      forks: proof_only(Forks { count: @forks_to(process, origins) }),
     }
   }
 
@@ -192,18 +201,44 @@ pub fn Buffer.see(
   @last_seen = now
 }
 
-spec fn Buffer.forks_to(self, process: ProcessId, parent: ProcessId?) -> Int {
+spec fn Buffer.forks_to(self, process: ProcessId, origins: Origins) -> Int {
   if @holds.get(process) is some(hold) { return hold.forks.count }
-  if parent is some(id) and @holds.get(id) is some(hold) { hold.forks.count + 1 } else { 0 }
+  origin = origins.get(process) else return 0
+  (@holds.get(origin)?.forks.count else 0) + 1
 }
 
-// Returns the process's parent, if that's where it got this buffer.
-fn Buffer.parent_holder(self, process: ProcessId, new_children: Map<ProcessId, Int>) -> ProcessId? {
-  claim if result is some(parent) { @holds.has(parent) }
+// Returns the holder that the process has its copy from, if it got this buffer by a fork.
+fn Buffer.source_of(self, process: ProcessId, sighting: Sighting, origins: Origins) -> ProcessId? {
+  proved require are_older(origins)
+  claim if result is some(source) {
+    sighting.grips.has(source)
+      and @forks_to(source, origins) < @forks_to(process, origins)
+      and not @is_kept_by(process)
+      and (origins.has(process) or @holds.has(process))
+  }
 
-  if @holds.get(process) is some(hold) { return hold.inherited_from }
-  parent_pid = try new_children.get(process)
-  @holds.keys().first_where(holder => holder.pid == parent_pid)
+  ancestor = if @holds.get(process) is some(hold) {
+    hold.inherited_from
+  } else {
+    origins.get(process)
+  }
+
+  @nearest_holder(try ancestor, sighting)
+}
+
+// Returns the process if it still has this buffer, or else the one that it had its copy from.
+fn Buffer.nearest_holder(self, process: ProcessId, sighting: Sighting) -> ProcessId? {
+  claim if result is some(holder) {
+    sighting.grips.has(holder)
+      and (holder == process
+        or (@holds.has(holder)
+          and @holds.has(process)
+          and @holds[holder].forks.count < @holds[process].forks.count))
+  }
+
+  if sighting.grips.has(process) { return process }
+  hold = try @holds.get(process)
+  @nearest_holder(try hold.inherited_from, sighting)
 }
 
 // Ends every hold, after a sample that doesn't have this buffer.

@@ -1,5 +1,5 @@
 // All that has been seen of every buffer, from one sample to the next.
-import ./buffer { Buffer, Millis }
+import ./buffer { Buffer, Millis, Origins, are_older }
 import ./sample { BufferId, ProcessId, Sample, Sighting }
 
 pub type Ledger {
@@ -58,11 +58,7 @@ pub fn Ledger.record(edit self, sample: Sample, now: Millis) {
 
   claim @now == now
 
-  var new_children = Map<ProcessId, Int>()
-  for process, info in sample.processes {
-    if not @running.has(process) { new_children[process] = info.parent_pid }
-  }
-
+  origins = origins_in(sample, @running)
   var unseen = replace(edit @live, Map())
   for id, sighting in sample.buffers {
     invariant every key: BufferId {
@@ -85,7 +81,7 @@ pub fn Ledger.record(edit self, sample: Sample, now: Millis) {
 
     var buffer =
       unseen.swap_remove(id) else @released.swap_remove(id) else Buffer(id, sighting, now)
-    buffer.see(sighting, sample.processes, new_children, now)
+    buffer.see(sighting, sample.processes, origins, now)
     prove (old self).leads_to(buffer, sighting, now)
     @live[id] = buffer
     for process, _ in sighting.grips { @stages[process] = sample.processes[process].stage }
@@ -95,6 +91,40 @@ pub fn Ledger.record(edit self, sample: Sample, now: Millis) {
   @running = Set.of(sample.processes.keys())
   @now = now
   @sample_count += 1
+}
+
+// A shell and the command that it runs may both start between two samples.
+fn origins_in(sample: Sample, older: Set<ProcessId>) -> Origins {
+  claim are_older(result)
+
+  by_pid = Map.of(sample.processes.keys(), process => (process.pid, process))
+  var origins = Map<ProcessId, ProcessId>()
+  for process, _ in sample.processes {
+    invariant every it, origin in origins { not older.has(it) and older.has(origin) }
+
+    if older.has(process) { continue }
+    if older_ancestor(process, sample, by_pid, older) is some(origin) { origins[process] = origin }
+  }
+
+  origins
+}
+
+fn older_ancestor(
+  process: ProcessId,
+  sample: Sample,
+  by_pid: Map<Int, ProcessId>,
+  older: Set<ProcessId>,
+) -> ProcessId? {
+  claim if result is some(ancestor) { older.has(ancestor) }
+
+  // The processes aren't read at one instant, so a reused pid could lead round in a circle.
+  var ancestor = process
+  for _ in 0..by_pid.size {
+    ancestor = try by_pid.get(sample.processes[ancestor].parent_pid)
+    if older.has(ancestor) { return ancestor }
+  }
+
+  none
 }
 
 // Moves the buffers that a sample didn't have to those that are released.

@@ -56,12 +56,14 @@ fn has(turns: [Turn], stage: Stage, inode: Int, now: Int) -> Bool {
   now <= 80 and turns.any(it => it.stage == stage and it.inode == inode and it.from <= now < it.to)
 }
 
-// Whether the helper was started with this buffer, and its parent had it for all of that spell.
+// Whether the helper was seen to start with this buffer, and its parent had it for all of that
+// spell.
 fn is_only_inherited(turns: [Turn], inode: Int, now: Int) -> Bool {
   var before = now, after = now
   while has(turns, :helper, inode, before) { before -= 10 }
   while has(turns, :helper, inode, after) { after += 10 }
-  for at in before..after by 10 {
+  if before < 0 { return false }
+  for at in before + 10..after by 10 {
     if not has(turns, :encoder, inode, at) { return false }
   }
 
