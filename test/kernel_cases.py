@@ -91,6 +91,15 @@ def ctrl_c_still_gives_a_report():
     assert watcher.returncode == 0 and re.search(r"from 0 ms, let go by \d+ ms", report), report
 
 
+def the_watcher_keeps_no_inherited_buffer():
+    frame = new_frame()
+    command = [PROGRAM, "--for", "3s", str(os.getpid())]
+    watcher = subprocess.Popen(command, stdout=subprocess.PIPE, text=True, pass_fds=[frame])
+    os.close(frame)
+    report = watcher.communicate(timeout=20)[0]
+    assert watcher.returncode == 0 and "end: 0 buffers," in report, report
+
+
 def as_many_buffers_as_a_process_can_map():
     for _ in range(60_000):
         frame = new_frame()
@@ -107,6 +116,7 @@ CASES = [
     sparse_files_overflow_nothing,
     the_first_thread_may_exit,
     ctrl_c_still_gives_a_report,
+    the_watcher_keeps_no_inherited_buffer,
     as_many_buffers_as_a_process_can_map,
 ]
 
