@@ -3,6 +3,7 @@
 import os
 import re
 import signal
+import socket
 import subprocess
 import sys
 import threading
@@ -100,6 +101,34 @@ def the_watcher_keeps_no_inherited_buffer():
     assert watcher.returncode == 0 and "end: 0 buffers," in report, report
 
 
+def the_watcher_keeps_nothing_else_open():
+    # A socket may have buffers queued in it, and a file may be unlinked later.
+    ours, theirs = socket.socketpair()
+    given = [theirs.detach(), os.open("named", os.O_CREAT), *os.pipe(), os.dup2(new_frame(), 900)]
+    files = {os.readlink(f"/proc/self/fd/{number}") for number in given}
+    command = [PROGRAM, "--for", "60s", str(os.getpid())]
+    watcher = subprocess.Popen(command, stdout=subprocess.DEVNULL, pass_fds=given)
+    try:
+        os.close(given[0])
+        ours.settimeout(10)
+        assert ours.recv(1) == b""
+        time.sleep(1)
+        watcher.send_signal(signal.SIGSTOP)
+        os.waitpid(watcher.pid, os.WUNTRACED)
+        folder = f"/proc/{watcher.pid}/fd"
+        assert not files & {os.readlink(f"{folder}/{number}") for number in os.listdir(folder)}
+    finally:
+        watcher.kill()
+        watcher.wait()
+
+
+def the_watcher_is_not_one_of_the_watched():
+    # Its parent, which is all that it watches, exits during the watch.
+    script = '"$0" --for 10s $$ & sleep 2'
+    done = subprocess.run(["sh", "-c", script, PROGRAM], capture_output=True, text=True)
+    assert "the processes exited first" in done.stderr, done
+
+
 def as_many_buffers_as_a_process_can_map():
     for _ in range(60_000):
         frame = new_frame()
@@ -117,6 +146,8 @@ CASES = [
     the_first_thread_may_exit,
     ctrl_c_still_gives_a_report,
     the_watcher_keeps_no_inherited_buffer,
+    the_watcher_keeps_nothing_else_open,
+    the_watcher_is_not_one_of_the_watched,
     as_many_buffers_as_a_process_can_map,
 ]
 
