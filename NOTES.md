@@ -19,6 +19,7 @@
 ## Other rules
 - Named files, System V segments, dma-bufs and anonymous mappings that never had a descriptor aren't
   buffers.
+- The tool never watches itself, and closes the descriptors that it inherits, except 0, 1 and 2.
 - A pool is called fixed if it gained no buffer in the last half of the watch, and is never called
   growing if it gained none in the last quarter.
 - If buffers that lasted half of the watch are released, as in a long ring, there's a growing leak

@@ -1,9 +1,12 @@
 // The C side of links.stet.
 #include "stet.h"
+#include <dirent.h>
 #include <errno.h>
+#include <fcntl.h>
 #include <inttypes.h>
 #include <limits.h>
 #include <stdio.h>
+#include <stdlib.h>
 #include <sys/stat.h>
 #include <sys/sysmacros.h>
 #include <unistd.h>
@@ -55,4 +58,16 @@ static StetOutcome links_mapping_status(int64_t pid, uint64_t start, uint64_t en
   char path[PATH_BYTES];
   snprintf(path, sizeof path, MAPPING_PATH, pid, start, end);
   return status_of(path, ok);
+}
+
+// Whatever came through exec isn't close-on-exec, and all that this program opens itself is.
+static StetOutcome links_close_all(StetOutcome ok(void)) {
+  DIR *folder = opendir("/proc/self/fd");
+  if (!folder) return fail_with_errno();
+  for (struct dirent *entry; (entry = readdir(folder));) {
+    int descriptor = atoi(entry->d_name);
+    if (descriptor > STDERR_FILENO && fcntl(descriptor, F_GETFD) == 0) close(descriptor);
+  }
+  closedir(folder);
+  return ok();
 }

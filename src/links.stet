@@ -14,3 +14,8 @@ pub port Links {
   // Linux denies this without CAP_CHECKPOINT_RESTORE or CAP_SYS_ADMIN.
   mapping_status(pid: Int, start: u64, end: u64) readonly -> FileStatus fails LinkError
 }
+
+pub port Inherited {
+  // Closes the descriptors that this program was started with, apart from the standard three.
+  close_all() fails LinkError
+}

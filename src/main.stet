@@ -4,9 +4,11 @@
 import cli
 import io
 import sockets
+import unix { Process }
 import ./findings { Finding }
 import ./leaks { Leak, is_all_circulating, keeps_gaining }
 import ./ledger { Ledger }
+import ./links { Inherited }
 import ./report { Report }
 import ./sampler { NoSuchProcess, Sampler }
 
@@ -35,7 +37,10 @@ table Outcome  | exit_code: u8 {
 data Watch { ledger: Ledger, unreadable_count: Int, have_all_exited: Bool }
 
 fn watch(options: Options, signals: sockets.SignalQueue) -> Watch {
-  var source = Sampler(options.pids), seen = Ledger(), elapsed = 0s
+  // A program that starts this one may hand it buffers, which it would then keep alive.
+  Inherited.close_all() catch _ { fail io.error("/proc/self/fd", :other) }
+
+  var source = Sampler(options.pids, own_pid: Process.pid()), seen = Ledger(), elapsed = 0s
   began = Clock.monotonic()
   loop {
     sample = source.next()

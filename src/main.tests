@@ -5,6 +5,15 @@ import server/scenarios { CommandResult, run_command, start_command, write_file 
 
 const pid = 5_000_000
 
+// The real descriptors are the test runner's. test/kernel_cases.py tries closing them.
+data NothingInherited {}
+
+NothingInherited is Inherited {
+  fn close_all(self) {}
+}
+
+with Inherited = NothingInherited {}
+
 fn status(flags: Int) -> Text { "{pid} (writer) S 1 0 0 0 0 {flags} {"0 ".repeat(12)}50" }
 
 fn with_writer(scene: fn()) {

@@ -7,23 +7,25 @@ pub data NoSuchProcess { pid: Int }
 pub type Sampler {
   // None stands for every process. One that's in scope stays there, even if its parent exits.
   scope: Set<ProcessId>?,
+  own_pid: Int,
   last_read: Map<ProcessId, Holdings> = Map(),
   pub readonly unreadable: Set<ProcessId> = Set(),
 }
 
-// With no pids, it samples every process.
-pub fn Sampler.new(pids: [Int]) -> Sampler {
-  if pids.is_empty() { return Sampler { scope: none } }
+// With no pids, it samples every process. It never samples its own.
+pub fn Sampler.new(pids: [Int], own_pid: Int) -> Sampler {
+  if pids.is_empty() { return Sampler { scope: none, own_pid } }
   running = processes.list()
   roots =
     pids.map(pid => running.first_where(it => it.id.pid == pid)?.id else fail NoSuchProcess { pid })
-  Sampler { scope: Set.of(roots) }
+  Sampler { scope: Set.of(roots), own_pid }
 }
 
 pub fn Sampler.next(edit self) -> Sample {
   var infos = Map<ProcessId, ProcessInfo>(), references = List<Reference>()
   var read_before = replace(edit @last_read, Map())
   for process in @in_scope(processes.list()) {
+    if process.id.pid == @own_pid { continue }
     held = match processes.inspect(process) {
       :found(found) => found
       :exited => continue

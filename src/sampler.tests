@@ -5,13 +5,15 @@ import ./links { Links }
 
 with Fs, Disk, FileInfo, FileControl = FakeDisk.new(), Links = FakeLinks {}
 
+const own_pid = 30
+
 fn next_pids(edit sampler: Sampler) -> List<Int> { sampler.next().processes.map((id, _) => id.pid) }
 
 test "descendants are followed, even as orphans, and a reused pid isn't" {
   add_process(10, "rig")
   add_process(11, "capture", parent: 10)
   add_process(20, "other")
-  var sampler = Sampler([10])
+  var sampler = Sampler([10], own_pid)
   expect next_pids(edit sampler) == [10, 11]
 
   add_process(10, "stranger", started: 90)
@@ -20,15 +22,22 @@ test "descendants are followed, even as orphans, and a reused pid isn't" {
   expect next_pids(edit sampler) == [11, 5]
 }
 
+test "the watcher is left out, but not its children" {
+  add_process(own_pid, "unreleased")
+  add_process(31, "capture", parent: own_pid)
+  var sampler = if each(true, false) { Sampler([own_pid], own_pid) } else { Sampler([], own_pid) }
+  expect next_pids(edit sampler) == [31]
+}
+
 test "a pid that isn't running is refused" {
   add_process(10, "rig")
-  expect Sampler([10, 99]) fails NoSuchProcess { pid: 99 }
+  expect Sampler([10, 99], own_pid) fails NoSuchProcess { pid: 99 }
 }
 
 test "a process that becomes unreadable keeps its buffers until it exits" {
   add_process(10, "encoder")
   add_descriptor(10, 3, 7)
-  var sampler = Sampler([])
+  var sampler = Sampler([], own_pid)
   expect sampler.next().buffers.size == 1
 
   Fs.denied = ["/proc/10/maps"]
