@@ -126,6 +126,19 @@ test "a full ring of the last seconds' frames is healthy, even if it's longer th
   expect summary(turns) == Summary { trend: :steady }
 }
 
+// The stage keeps each frame for `age` ms, after capture has had it for `work`.
+fn ring_at(stage: Stage, work: Int, age: Int) -> List<Turn> {
+  List.filled_by(100, inode => inode).flat_map(inode => {
+    from = inode * 100 - 6000
+    List.filled(1, Turn { stage: :capture, inode, from, to: from + work })
+      + [Turn { stage, inode, from: from + work, to: from + work + age }]
+  })
+}
+
+test "and even if its process runs the same program as a quicker stage" {
+  expect summary(ring_at(:twin, 20, 1500)) == Summary { trend: :steady }
+}
+
 test "a leak isn't healthy because its stage once lets go of as many older buffers" {
   older = List.filled_by(30, index => Turn { stage: :capture, inode: 100 + index, to: 2800 })
   lost = List.filled_by(20, inode => Turn { stage: :capture, inode, from: inode * 200 + 50 })
