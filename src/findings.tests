@@ -139,6 +139,22 @@ test "and even if its process runs the same program as a quicker stage" {
   expect summary(ring_at(:twin, 20, 1500)) == Summary { trend: :steady }
 }
 
+type Work = Int where 10 <= it <= 200
+type Age = Int where 10 <= it <= 5000
+
+test "no process that lets go of every frame on time is blamed, whatever it's called" (
+  work: Work,
+  age: Age,
+) {
+  stage = each(Stage.twin, Stage.writer)
+  expect summaries(ring_at(stage, work, age)).all(it => it.blamed.is_empty())
+}
+
+test "but one that's late by its own measure is" {
+  turns = leaking(ring_at(:twin, 20, 500), :twin, inode => inode == 62)
+  expect summary(turns).blamed == [("capture", 62)]
+}
+
 test "a leak isn't healthy because its stage once lets go of as many older buffers" {
   older = List.filled_by(30, index => Turn { stage: :capture, inode: 100 + index, to: 2800 })
   lost = List.filled_by(20, inode => Turn { stage: :capture, inode, from: inode * 200 + 50 })
