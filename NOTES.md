@@ -42,6 +42,7 @@
 - A buffer is overdue once it has lain idle for longer than the patience and than four times its last
   holder's median hold, and there's a reason to expect a release: all its holders keep gaining
   buffers, the other stages have moved on, or it's a loan from a pool that would usually be returned.
+- That median is the process's own or its stage's, whichever is longer. The route shows the stage's.
 - The last holder is the one that took the buffer last, of those that still hold it.
 - A buffer that comes back to its producer, and goes on from there to a new stage, has made one trip.
 - Two stages' order is settled, within a population, if its trips showed one first more than twice as

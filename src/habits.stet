@@ -11,10 +11,18 @@ pub data Habits {
   route: Route,  // Empty if no buffer was seen to move.
   trip_count: Int,
   trips_on_route: Int,
-  usual_holds: Map<Text, Int>,  // The median in ms, for each stage that was seen to let go.
+  usual_holds: Map<Text, Int>,     // The median in ms, for each stage that was seen to let go.
+  own_holds: Map<ProcessId, Int>,  // The same for each process.
   reuses_buffers: Bool,
   order: Order,
   is_guess: Bool,  // The samples didn't settle the route's order, or couldn't time a stage.
+}
+
+// Returns the median hold of the process's stage, or its own if that's longer, since processes that
+// run one program may have different jobs.
+pub fn Habits.usual_hold(self, process: ProcessId, ledger: Ledger) -> Int? {
+  of_stage = try @usual_holds.get(ledger.stage_of(process))
+  max(of_stage, @own_holds.get(process) else of_stage)
 }
 
 // Whether a buffer has lain idle beyond the patience, and beyond four of this holder's usual holds.
@@ -26,7 +34,10 @@ pub spec fn Habits.is_late(
   patience: Int,
 ) -> Bool {
   idle = ledger.now - buffer.last_moved
-  idle > patience and idle > 4 * (@usual_holds.get(ledger.stage_name(holder)) else 0)
+  idle > patience
+    and if @usual_holds.get(ledger.stage_name(holder)) is some(of_stage) {
+      idle > 4 * of_stage and idle > 4 * (@own_holds.get(holder) else 0)
+    }
 }
 
 // Whether the rest have let go of a buffer, and one holder beyond the route's start is late with
@@ -51,6 +62,9 @@ pub spec fn was_held_for(ms: Int, stage: Str, buffers: [Buffer], ledger: Ledger)
 pub fn Habits.learn(buffers: [read Buffer], ledger: Ledger) -> Habits {
   // A stage's usual hold is one that it was really seen to finish.
   claim every stage, ms in result.usual_holds { was_held_for(ms, stage, buffers, ledger) }
+  claim every process, ms in result.own_holds {
+    was_held_for(ms, ledger.stage_name(process), buffers, ledger)
+  }
 
   moved = buffers.filter(buffer => buffer.last_moved > 0)
   var evidence = Evidence()
@@ -75,7 +89,8 @@ pub fn Habits.learn(buffers: [read Buffer], ledger: Ledger) -> Habits {
     trip_count: routes.values().sum(),
     trips_on_route,
     route,
-    usual_holds: usual_holds_in(moved, ledger),
+    usual_holds: median_holds(moved, process => copy ledger.stage_of(process)),
+    own_holds: median_holds(moved, process => process),
     reuses_buffers,
     order: settled,
     is_guess: not is_order_known(route, trips_on_route, evidence, settled)
@@ -85,23 +100,29 @@ pub fn Habits.learn(buffers: [read Buffer], ledger: Ledger) -> Habits {
 
 // Holds that began before the watch count too, though they were longer than they look. They're the
 // only sign that a stage which holds buffers for longer than the watch does let go.
-fn usual_holds_in(buffers: [read Buffer], ledger: Ledger) -> Map<Text, Int> {
-  claim every stage, ms in result { was_held_for(ms, stage, buffers, ledger) }
+fn median_holds<K: Key + Copy>(buffers: [read Buffer], key: fn(ProcessId) -> K) -> Map<K, Int> {
+  claim every group, ms in result { has_hold_of(ms, group, buffers, key) }
 
-  var holds = Map<Text, List<Int>>()
+  var holds = Map<K, List<Int>>()
   for buffer in buffers {
-    invariant every stage, lengths in holds {
-      every ms in lengths { was_held_for(ms, stage, buffers, ledger) }
+    invariant every group, lengths in holds {
+      every ms in lengths { has_hold_of(ms, group, buffers, key) }
     }
 
     for visit in buffer.past {
       if visit.ending is :let_go {
-        holds.get_or_insert(ledger.stage_of(visit.process), []).push(visit.to - visit.from)
+        holds.get_or_insert(key(visit.process), []).push(visit.to - visit.from)
       }
     }
   }
 
-  Map.of_pairs(holds.map((stage, lengths) => (copy stage, median(lengths))))
+  Map.of_pairs(holds.map((group, lengths) => (copy group, median(lengths))))
+}
+
+spec fn has_hold_of<K: Key>(ms: Int, group: K, buffers: [Buffer], key: fn(ProcessId) -> K) -> Bool {
+  any buffer in buffers {
+    any visit in buffer.past { key(visit.process) == group and visit.to - visit.from == ms }
+  }
 }
 
 fn is_order_known(route: Route, trip_count: Int, evidence: Evidence, settled: Order) -> Bool {

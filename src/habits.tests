@@ -1,5 +1,5 @@
 import ./populations
-import ./rig { Turn, fresh_frames, play, pooled_frames }
+import ./rig { Stage, Turn, fresh_frames, play, pooled_frames }
 import ./sample { ProcessId }
 
 fn habits_of(turns: [Turn]) -> Habits {
@@ -16,6 +16,11 @@ test "the route and each stage's usual hold are learned" {
     trip_count: 40,
     trips_on_route: 40,
     usual_holds: Map.of_pairs([("capture", 20), ("encoder", 40), ("writer", 30)]),
+    own_holds: Map.of_pairs([
+      (Stage.capture.id(), 20),
+      (Stage.encoder.id(), 40),
+      (Stage.writer.id(), 30),
+    ]),
     reuses_buffers: false,
     order: habits.order,
     is_guess: false,

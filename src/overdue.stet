@@ -64,7 +64,7 @@ pub fn Norms.blame(self, buffer: Buffer, ledger: Ledger) -> ProcessId? {
   claim if @habits.is_left_behind(buffer, ledger, @patience) { result is not none }
 
   holder = try last_holder(buffer, @habits, ledger)
-  usual_hold = @habits.usual_holds.get(ledger.stage_of(holder))
+  usual_hold = @habits.usual_hold(holder, ledger)
   idle = ledger.now - buffer.last_moved
   if idle <= @patience { return none }
   if usual_hold is some(usual) and idle <= slack * usual { return none }

@@ -89,6 +89,10 @@ proof fn losses_are_hoarded(population: Population, norms: Norms, ledger: Ledger
     habits.was_held_for(ms, stage, population.buffers, ledger)
   }
 
+  require every process, ms in norms.habits.own_holds {
+    habits.was_held_for(ms, ledger.stage_name(process), population.buffers, ledger)
+  }
+
   claim every leak: Leak {
     if leak.is_steady(ledger, norms.patience) and leak.is_in(population) {
       every it in population.buffers {
