@@ -1,7 +1,7 @@
 // These run the real main on a simulated machine, whose processes have only mappings. Its pids are
 // above any that Linux gives out, so the real links in /proc say nothing about them.
 import tasks
-import server/scenarios { CommandResult, run_command, start_command, write_file }
+import server/scenarios { CommandResult, main_host, run_command, start_command, write_file }
 
 const pid = 5_000_000
 
@@ -86,6 +86,15 @@ test "late growth needs a look, and a watch that outlasts its processes is troub
     exits = each(false, true)
     if exits { write_file("/proc/{pid}/stat", status(4)) } else { map_buffers(3) }
     expect process.wait_for_exit(1s) == if exits { 2 } else { 3 }
+  })
+}
+
+fn deny(path: Str) { main_host().edit_disk(disk => disk.denied.push(path)) }
+
+test "a watch of a process that can't be read is trouble" with scenarios {
+  with_writer(() => {
+    deny("/proc/{pid}/maps")
+    expect run_command("--for 1s --every 100ms {pid}").exit_code == 2
   })
 }
 
