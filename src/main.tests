@@ -98,6 +98,29 @@ test "a watch of a process that can't be read is trouble" with scenarios {
   })
 }
 
+type Fate = stays_readable | never_readable | becomes_unreadable | exits
+
+test "a watch is clean only if some process can still be read at its end" with scenarios {
+  fates = [each(Fate.all), each(Fate.all)]
+  with_writer(() => {
+    for at, fate in fates {
+      write_file("/proc/{pid + at}/stat", status(0))
+      write_file("/proc/{pid + at}/fd/0", "")
+      write_file("/proc/{pid + at}/maps", "")
+      if fate is :never_readable { deny("/proc/{pid + at}/maps") }
+    }
+
+    process = start_command("--for 1s --every 100ms")
+    _ = tasks.sleep(450ms)
+    for at, fate in fates {
+      if fate is :becomes_unreadable { deny("/proc/{pid + at}/maps") }
+      if fate is :exits { write_file("/proc/{pid + at}/stat", status(4)) }
+    }
+
+    expect process.wait_for_exit(1s) == if fates.has(:stays_readable) { 0 } else { 2 }
+  })
+}
+
 test "a wrong command line is refused" with scenarios {
   with_writer(() => {
     expect run_command("77")
