@@ -34,7 +34,10 @@ table Outcome  | exit_code: u8 {
   needs_a_look | 3
 }
 
-data Watch { ledger: Ledger, unreadable_count: Int, have_all_exited: Bool }
+// What the last sample had of the watched processes.
+type Sight = some_read | all_unreadable | all_exited
+
+data Watch { ledger: Ledger, unreadable_count: Int, sight: Sight }
 
 fn watch(options: Options, signals: sockets.SignalQueue) -> Watch {
   // A program that starts this one may hand it buffers, which it would then keep alive.
@@ -46,10 +49,17 @@ fn watch(options: Options, signals: sockets.SignalQueue) -> Watch {
     sample = source.next()
     seen.record(sample, elapsed.ms())
 
-    have_all_exited = sample.processes.is_empty()
+    sight: Sight = if source.has_read_any {
+      :some_read
+    } else if sample.processes.is_empty() {
+      :all_exited
+    } else {
+      :all_unreadable
+    }
+
     pause = min(options.interval, options.length - elapsed)
-    if have_all_exited or pause <= 0s or signals.next(wait: pause) is not none {
-      return Watch { ledger: seen, unreadable_count: source.unreadable.size, have_all_exited }
+    if sight is :all_exited or pause <= 0s or signals.next(wait: pause) is not none {
+      return Watch { ledger: seen, unreadable_count: source.unreadable.size, sight }
     }
 
     elapsed = Clock.monotonic() - began
@@ -114,7 +124,7 @@ fn run(options: Options) -> Outcome {
   claim if succeeds {
     last conclude returned outcome
       and last sockets.receive_signals<Watch> returned watched
-      and result == if watched.have_all_exited { Outcome.trouble } else { outcome }
+      and result == if watched.sight is :some_read { outcome } else { Outcome.trouble }
   }
 
   watched = sockets.receive_signals([:int, :term], signals => watch(options, signals))
@@ -125,13 +135,15 @@ fn run(options: Options) -> Outcome {
     io.print_error("unreleased: {hidden} couldn't be read, and may hold other buffers")
   }
 
-  // An exit frees whatever had leaked, so a clean report would mean nothing.
-  if watched.have_all_exited {
-    io.print_error("unreleased: the processes exited first, so end the watch while they still run")
-    return :trouble
+  // An exit frees whatever had leaked, so a clean report would mean nothing. Nor would a blind one.
+  problem = match watched.sight {
+    :some_read => return outcome
+    :all_unreadable => "none of the processes could be read, so try again as root"
+    :all_exited => "the processes exited first, so end the watch while they still run"
   }
 
-  outcome
+  io.print_error("unreleased: {problem}")
+  :trouble
 }
 
 fn main() -> u8 {

@@ -10,6 +10,7 @@ pub type Sampler {
   own_pid: Int,
   last_read: Map<ProcessId, Holdings> = Map(),
   pub readonly unreadable: Set<ProcessId> = Set(),
+  pub readonly has_read_any: Bool = false,  // In the latest sample.
 }
 
 // With no pids, it samples every process. It never samples its own.
@@ -24,10 +25,14 @@ pub fn Sampler.new(pids: [Int], own_pid: Int) -> Sampler {
 pub fn Sampler.next(edit self) -> Sample {
   var infos = Map<ProcessId, ProcessInfo>(), references = List<Reference>()
   var read_before = replace(edit @last_read, Map())
+  @has_read_any = false
   for process in @in_scope(processes.list()) {
     if process.id.pid == @own_pid { continue }
     held = match processes.inspect(process) {
-      :found(found) => found
+      :found(found) => {
+        @has_read_any = true
+        found
+      }
       :exited => continue
       :unreadable => {
         // Being out of sight isn't a release, so it keeps what it last had.
