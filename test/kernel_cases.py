@@ -58,6 +58,22 @@ def only_unnamed_shared_files_count():
     expect("end: 1 buffer, 4.0 KiB.")
 
 
+def a_named_semaphore_is_no_buffer():
+    # glibc maps it under a temporary name, which it then removes. Only root can see the other one.
+    name = f"/unreleased-test-{os.getpid()}".encode()
+    libc.sem_open(name, os.O_CREAT, 0o600, 1)
+    try:
+        if may_follow_mappings():
+            expect("end: 0 buffers,")
+    finally:
+        libc.sem_unlink(name)
+    expect("end: 1 buffer,")
+
+
+def may_follow_mappings():
+    return os.path.exists(f"/proc/self/map_files/{os.listdir('/proc/self/map_files')[0]}")
+
+
 def sparse_files_overflow_nothing():
     for _ in range(5):
         os.ftruncate(new_frame(), 1 << 62)
@@ -142,6 +158,7 @@ CASES = [
     namesakes_stay_distinct,
     a_mapping_outlives_its_descriptor,
     only_unnamed_shared_files_count,
+    a_named_semaphore_is_no_buffer,
     sparse_files_overflow_nothing,
     the_first_thread_may_exit,
     ctrl_c_still_gives_a_report,
