@@ -44,18 +44,29 @@ test "a mapping that's replaced while it's read doesn't take the other file's si
   expect first_references()[0].extent == Extent { bytes: 4096, is_exact: false }
 }
 
-test "a named file isn't a buffer, even if its name ends as a removed one's does" {
+test "a file whose path looks removed is a buffer just if it has no name, however it's held" {
   add_process(10, "encoder")
-  add_descriptor(10, 3, 7, "/dev/shm/frame (deleted)")
-  Links.descriptor_status.answer_next(FileStatus {
+  file = FileStatus {
     major: 0,
     minor: 1,
     inode: 7,
     bytes: 4096,
-    is_unlinked_file: false,
-  })
+    is_unlinked_file: each(false, true),
+  }
 
-  expect first_references().is_empty()
+  (is_open, is_mapped) = each((true, false), (false, true), (true, true))
+  if is_open {
+    add_descriptor(10, 3, 7, "/dev/shm/frame (deleted)")
+    Links.descriptor_status.answer_next(file)
+  }
+
+  if is_mapped {
+    io.save("/proc/10/maps", "1000-2000 rw-s 0 00:01 7 /dev/shm/frame (deleted)\n")
+    Links.mapping_status.answer_next(file)
+  }
+
+  expect first_references().size
+    == if file.is_unlinked_file { Int(is_open) + Int(is_mapped) } else { 0 }
 }
 
 test "a process that goes, or whose pid is reused, while it's read has exited" {
