@@ -88,12 +88,16 @@ fn references_of(process: ProcessId, thread: Int) -> List<Reference> {
   })
 
   for mapping in proc_text.parse_mappings(io.read("/proc/{thread}/maps")) {
+    file = mapped_file(thread, mapping)
+
+    // It was mapped under a name that has gone, but has another, as a named semaphore does.
+    if file is some(status) and not status.is_unlinked_file { continue }
     references.push(Reference {
       process,
       via: :mapping(mapping.start),
       buffer: mapping.buffer,
       name: mapping.name,
-      extent: exact_extent(thread, mapping) else mapping.extent,
+      extent: file.map(it => Extent { bytes: it.bytes }) else mapping.extent,
     })
   }
 
@@ -115,9 +119,9 @@ fn descriptor_reference(process: ProcessId, thread: Int, descriptor: Int) -> Ref
 }
 
 // Returns none if Linux won't tell this user, or the mapping has changed since it was listed.
-fn exact_extent(thread: Int, mapping: proc_text.Mapping) -> Extent? {
+fn mapped_file(thread: Int, mapping: proc_text.Mapping) -> FileStatus? {
   file = Links.mapping_status(thread, mapping.start, mapping.end) catch _ { return none }
-  if id_of(file) == mapping.buffer { Extent { bytes: file.bytes } } else { none }
+  if id_of(file) == mapping.buffer { file } else { none }
 }
 
 fn id_of(file: FileStatus) -> BufferId {
