@@ -22,6 +22,13 @@ test "descendants are followed, even as orphans, and a reused pid isn't" {
   expect next_pids(edit sampler) == [11, 5]
 }
 
+test "a child is followed if the pids wrapped round just as it was forked" {
+  add_process(32767, "rig")
+  add_process(300, "capture", parent: 32767)
+  var sampler = Sampler([32767], own_pid)
+  expect next_pids(edit sampler).sorted() == [300, 32767]
+}
+
 test "the watcher is left out, but not its children" {
   add_process(own_pid, "unreleased")
   add_process(31, "capture", parent: own_pid)
