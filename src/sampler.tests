@@ -29,6 +29,22 @@ test "a child is followed if the pids wrapped round just as it was forked" {
   expect next_pids(edit sampler).sorted() == [300, 32767]
 }
 
+test "just the descendants are followed, whatever order their pids are in" (drawn: List<(u8, u8)>) {
+  var family: List<Int> = [100], strangers: List<Int> = [101]
+  add_process(100, "rig")
+  add_process(101, "other")
+  for (offset, choice) in drawn.first_items(12) {
+    (pid, earlier) = (40 + Int(offset), family + strangers)
+    if earlier.has(pid) { continue }
+    parent = earlier[Int(choice) % earlier.size]
+    add_process(pid, "child", parent)
+    if family.has(parent) { family.push(pid) } else { strangers.push(pid) }
+  }
+
+  var sampler = Sampler([100], own_pid)
+  expect next_pids(edit sampler).sorted() == family.sorted()
+}
+
 test "the watcher is left out, but not its children" {
   add_process(own_pid, "unreleased")
   add_process(31, "capture", parent: own_pid)
