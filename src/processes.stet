@@ -11,7 +11,7 @@ pub data Running { id: ProcessId, status: Status }
 pub data Holdings { stage: Text, references: List<Reference> }
 pub type Inspection = found(Holdings) | unreadable | exited
 
-// Returns the user processes in the order that they started, so a parent precedes its children.
+// Returns the user processes in the order that they started, to a hundredth of a second.
 pub fn list() -> List<Running> {
   var running = List<Running>()
   for pid in numbers_in("/proc") {

@@ -53,9 +53,16 @@ pub fn Sampler.next(edit self) -> Sample {
 // Adds new children to the scope, and returns the processes that are in it.
 fn Sampler.in_scope(edit self, take running: List<Running>) -> List<Running> {
   edit scope = @scope else return running
+
+  // A child may be listed before its parent, so this goes on until a pass adds nothing.
   var pids = Set<Int>()
-  for process in running {
-    if scope.has(process.id) or pids.has(process.status.parent_pid) { pids.add(process.id.pid) }
+  loop {
+    known = pids.size
+    for process in running {
+      if scope.has(process.id) or pids.has(process.status.parent_pid) { pids.add(process.id.pid) }
+    }
+
+    if pids.size == known { break }
   }
 
   running.retain(process => pids.has(process.id.pid))
