@@ -105,6 +105,11 @@ fn examine_parts(take population: Population, ledger: Ledger, patience: Millis) 
   proof has_all_of_each_leak(population, ledger, patience)
   whole = examine(population, ledger, patience)
   late = Set.of(whole.overdue.map(it => it.buffer.id))
+  prove if pools_circulate(ledger, patience) {
+    every it in population.buffers { not (it.is_reused() and late.has(it.id)) }
+  } by {
+    circulating_is_not_overdue(whole, ledger, patience)
+  }
 
   members = pools.find(population, late, ledger, patience) else {
     proof spares_other_names(whole, population, ledger)
