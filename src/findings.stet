@@ -107,8 +107,6 @@ fn examine_parts(take population: Population, ledger: Ledger, patience: Millis) 
   late = Set.of(whole.overdue.map(it => it.buffer.id))
   prove if pools_circulate(ledger, patience) {
     every it in population.buffers { not (it.is_reused() and late.has(it.id)) }
-  } by {
-    circulating_is_not_overdue(whole, ledger, patience)
   }
 
   members = pools.find(population, late, ledger, patience) else {

@@ -58,11 +58,3 @@ proof fn alarm_has_a_cause(finding: Finding, ledger: Ledger, patience: Int) {
     prove ledger.lists(late.buffer) and late.buffer.is_alive()
   }
 }
-
-proof fn circulating_is_not_overdue(finding: Finding, ledger: Ledger, patience: Int) {
-  require finding.population.is_from(ledger), finding.blames_fairly(ledger, patience)
-  require pools_circulate(ledger, patience)
-  claim every it in finding.population.buffers {
-    every late in finding.overdue { not (it.is_reused() and late.buffer.id == it.id) }
-  }
-}
