@@ -1,9 +1,18 @@
 # Notes
 
-## Open question
+## Open questions
 - Should a leak's buffers be overdue if each is made and kept by a new process of one stage? Today
   they aren't, since no one process keeps gaining buffers. It's still a growing leak, and its
-  holders are listed.
+  holders are listed. Going by the stage would also blame an innocent process of the same name.
+- Should the tool warn when a leak goes out of sight? Today each of these ends with exit code 0. A
+  warning, with exit code 3, would also come for some healthy programs.
+  - The leaking stage exits during the watch, while others run on.
+  - A stage stops reading its socket, and frames pile up there. Linux gives their number.
+  - The leaking stage has run out of descriptors, so its losses look like a fixed pool.
+  - With a PID given, some of its processes can't be read. They're only counted on standard error.
+- Should the user be able to name a pool's owner? If a pool is handed round a circle, the route's
+  start is a guess, and buffers that rest with their owner may be overdue there. Taking the stage
+  with the idle buffers for the owner would clear a stage that's draining the pool.
 
 ## Rules that must always hold
 1. A buffer's size counts once in the total, however many holders it has.
