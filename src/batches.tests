@@ -49,3 +49,61 @@ test "an encoder that loses 2 frames a second is a leak, though the writer flush
   writer = Batcher { period: each(2000, 3000, 4000), phase: 500 * each(0..8) }
   expect outline(leaking(frames(writer), :encoder)) == encoder_leaks
 }
+
+type Age = Int where 0 <= it <= 12_000
+type Period = Int where 1 <= it <= 7000
+type Stride = Int where 1 <= it <= 6
+
+// Every sixth frame of a camera whose batcher was full before the watch.
+fn full_ring(batcher: Batcher) -> List<Turn> {
+  frames(batcher, start: -20_000).filter(turn => turn.inode % 6 == 0)
+}
+
+test "a stage that steadily keeps new frames is a leak, whatever another's batches" (
+  age: Age,
+  period: Period,
+  phase: u16,
+  stride: Stride,
+  is_producer: Bool,
+) {
+  set_time_limit(120s)
+  keeper: Stage = if is_producer { :capture } else { :encoder }
+  turns = leaking(full_ring(Batcher { age, period, phase }), keeper, 6 * stride)
+  expect outline(turns).verdicts.count(it => it == "GROWING LEAK") == 1
+}
+
+test "stages that each free all their frames in time aren't" (drawn: [(Age, Period, u16); 2]) {
+  set_time_limit(120s)
+  stages: List<Stage> = [:writer, :prerecord]
+  turns = List.filled_by(2, at => {
+    (age, period, phase) = drawn[at]
+    full_ring(Batcher { stage: stages[at], age, period, phase })
+  })
+
+  expect not outline(turns.flatten()).verdicts.has("GROWING LEAK")
+}
+
+// Capture keeps the last 12 s of frames, so it still has all that were made during the watch.
+fn long_ring() -> List<Turn> {
+  full_ring(Batcher { stage: :capture, age: 12_000, period: 1 })
+}
+
+test "nor is a stage that's handed the whole of a ring at once" {
+  from = each(3000, 9900)
+  clip = long_ring()
+    .filter(turn => turn.from <= from < turn.to)
+    .map(turn => Turn { stage: :writer, inode: turn.inode, from, to: from + 4000 })
+  expect not outline(long_ring() + clip).verdicts.has("GROWING LEAK")
+}
+
+test "nor a ring whose new frames are also held by a second process of its stage" {
+  shared = long_ring().filter(turn => turn.from > 0).map(turn => Turn { ..turn, stage: :twin })
+  expect not outline(long_ring() + shared).verdicts.has("GROWING LEAK")
+}
+
+test "nor a stage that takes a pool's buffers one by one, even beside a ring" {
+  stage = each(Stage.capture, Stage.encoder)
+  pool = List.filled_by(20, index => Turn { stage: :preview, inode: 1000 + index })
+  taken = List.filled_by(20, index => Turn { stage, inode: 1000 + index, from: index * 500 })
+  expect not outline(long_ring() + pool + taken).verdicts.has("GROWING LEAK")
+}
