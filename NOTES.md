@@ -21,7 +21,8 @@
 4. A stable pool is never reported as a growing leak, and is never counted in one if its name or its
    reuse sets it apart.
 5. A steady leak is reported, under the process that keeps the buffers, with what keeps them alive.
-   It's one leak, whatever numbers or random endings its names have.
+   It's one leak, whatever numbers or random endings its names have. A stage that steadily keeps new
+   buffers makes one, whatever batches another stage holds and frees.
 6. Watching never changes the watched processes, and never keeps a buffer alive.
 7. Every live buffer is in exactly one population, so the populations add up to the total.
 
@@ -31,8 +32,11 @@
 - The tool never watches itself, and closes the descriptors that it inherits, except 0, 1 and 2.
 - A pool is called fixed if it gained no buffer in the last half of the watch, and is never called
   growing if it gained none in the last quarter.
-- If buffers that lasted half of the watch are released, as in a long ring, there's a growing leak
-  only if the count stays higher through the last quarter than it ever was in the second.
+- Growth is judged by a population's count, and by each stage's share of it. A share that grows is a
+  leak only if the buffers that the stage ends with appeared steadily through the watch. A share
+  leaves out what the stage has kept of the buffers from the first eighth, which may be a pool.
+- If buffers that lasted half of the watch are released, as in a long ring, a count or a share is
+  growing only if it stays higher through the last quarter than it ever was in the second.
 - Releases make up for new buffers only if they're seen to recur, over more than a quarter of the
   watch. Gains beside a single batch of releases take a longer watch to tell.
 - A pool that's seen to be handed to one stage for good is overdue there, but not growing.

@@ -56,7 +56,7 @@ type Stride = Int where 1 <= it <= 6
 
 // Every sixth frame of a camera whose batcher was full before the watch.
 fn full_ring(batcher: Batcher) -> List<Turn> {
-  frames(batcher, start: -20_000).filter(turn => turn.inode % 6 == 0)
+  frames(batcher, start: -40_000).filter(turn => turn.inode % 6 == 0)
 }
 
 test "a stage that steadily keeps new frames is a leak, whatever another's batches" (
@@ -72,15 +72,35 @@ test "a stage that steadily keeps new frames is a leak, whatever another's batch
   expect outline(turns).verdicts.count(it => it == "GROWING LEAK") == 1
 }
 
-test "stages that each free all their frames in time aren't" (drawn: [(Age, Period, u16); 2]) {
+test "stages that each free all their frames in time aren't" (
+  drawn: [(Age, Period, u16); 2],
+  is_chained: Bool,
+) {
   set_time_limit(120s)
-  stages: List<Stage> = [:writer, :prerecord]
-  turns = List.filled_by(2, at => {
-    (age, period, phase) = drawn[at]
-    full_ring(Batcher { stage: stages[at], age, period, phase })
-  })
 
-  expect not outline(turns.flatten()).verdicts.has("GROWING LEAK")
+  // In a chain, the periods add up, and a watch that sees no release can't tell a ring from a leak.
+  links = if is_chained { 2 } else { 1 }
+  batchers =
+    drawn.map(((age, period, phase)) => Batcher { age, period: period.ceil_div(links), phase })
+  first = full_ring(batchers[0])
+  prerecord = Batcher { ..batchers[1], stage: :prerecord }
+  second = first
+    .filter(turn => turn.stage is :writer)
+    .map(turn => prerecord.turn(turn.inode, if is_chained { turn.to } else { turn.from }))
+  expect not outline(first + second).verdicts.has("GROWING LEAK")
+}
+
+test "even if one's first batch lives on in the other's ring" {
+  batches = full_ring(Batcher { age: 1870, period: 4485, phase: 1013 })
+  ring = full_ring(Batcher { stage: :prerecord, age: 10_526, period: 29, phase: 7 })
+  expect not outline(batches + ring).verdicts.has("GROWING LEAK")
+}
+
+test "or if one's oldest frames have all gone on to the other" {
+  first = full_ring(Batcher { age: 8554, period: 1 })
+  prerecord = Batcher { stage: :prerecord, age: 5199, period: 1 }
+  second = first.filter(it => it.stage is :writer).map(it => prerecord.turn(it.inode, it.to))
+  expect outline(first + second).verdicts == ["steady turnover"]
 }
 
 // Capture keeps the last 12 s of frames, so it still has all that were made during the watch.

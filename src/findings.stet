@@ -134,7 +134,7 @@ fn examine_parts(take population: Population, ledger: Ledger, patience: Millis) 
 fn examine(take population: Population, ledger: Ledger, patience: Millis) -> Finding {
   proved require population.is_from(ledger)
   claim identical(result.population, old population)
-  claim result.trend == (old population).trend(ledger.now, patience)
+  claim result.trend == (old population).trend(ledger, patience)
   claim result.has_fair_verdict(ledger.now)
   claim result.blames_fairly(ledger, patience)
   claim result.misses_no_straggler(ledger, patience)
@@ -144,7 +144,7 @@ fn examine(take population: Population, ledger: Ledger, patience: Millis) -> Fin
     }
   }
 
-  verdict = population.trend(ledger.now, patience)
+  verdict = population.trend(ledger, patience)
 
   norms = Norms {
     habits: Habits.learn(population.buffers, ledger),

@@ -32,7 +32,7 @@ pub fn find(
   // If none of them is overdue, it's set apart from any growth at all.
   claim if has_only_fixed_pools(ledger)
       and (every it in whole.buffers { not (it.is_reused() and overdue.has(it.id)) })
-      and whole.trend(ledger.now, patience) returns :growing {
+      and whole.trend(ledger, patience) returns :growing {
     every it in whole.buffers {
       if it.is_reused() and it.is_alive() { result is not none }
     }
@@ -54,22 +54,25 @@ pub fn find(
   if members.is_empty() { return none }
 
   (pool, rest) = whole.split(members)
-  verdict = pool.trend(ledger.now, patience)
+  verdict = pool.trend(ledger, patience)
   if verdict is :growing { return none }
 
-  leaves_leak = rest.trend(ledger.now, patience) is :growing
   prove every leak: Leak {
     if leak.is_steady(ledger, patience) and leak.is_in(whole) { leak.is_in(rest) }
   }
 
-  if whole.trend(ledger.now, patience) is not :growing {
+  if whole.trend(ledger, patience) is not :growing {
+    // This goes by the count, since a ring's share would seem to grow without its older frames.
+    hides_leak = populations.trend_of(rest.buffers, ledger.now, patience) is :growing
+
     // Buffers that go one by one, as the others come, are just the older part of a steady turnover.
     last_seen = pool.buffers.map(buffer => buffer.last_seen).sorted()
     stays_together = last_seen[last_seen.size - 1] - last_seen[0] <= ledger.now / 4
-    return if leaves_leak and stays_together { members } else { none }
+    return if hides_leak and stays_together { members } else { none }
   }
 
   // If only the whole grows, this may have cut a leak in two, so the pool has to be beyond doubt.
+  leaves_leak = rest.trend(ledger, patience) is :growing
   if leaves_leak or (verdict is :fixed and not members.has_any(overdue)) { members } else { none }
 }
 

@@ -72,7 +72,8 @@ pub fn Population.alive(self) -> List<read Buffer> {
   @buffers.filter(buffer => buffer.is_alive())
 }
 
-pub fn Population.trend(self, end: Millis, patience: Millis) -> Trend {
+pub fn Population.trend(self, ledger: Ledger, patience: Millis) -> Trend {
+  spec end = ledger.now
   claim if result is :growing { keeps_gaining(@buffers, end) }
   claim if every it in @buffers { it.first_seen <= end / 2 } {
     result == if any it in @buffers { it.last_seen >= end } { Trend.fixed } else { Trend.released }
@@ -82,8 +83,60 @@ pub fn Population.trend(self, end: Millis, patience: Millis) -> Trend {
     if leak.shows_in(self, end, patience) { result is :growing }
   }
 
-  lives = @buffers.map(it => Life { first_seen: it.first_seen, last_seen: it.last_seen })
+  // One stage's batches can swing the whole count by more than another stage leaks.
+  whole = trend_of(@buffers, ledger.now, patience)
+  if whole is :steady | :undecided and @has_leaking_stage(ledger, patience) {
+    :growing
+  } else {
+    whole
+  }
+}
+
+// Goes by the count alone.
+pub fn trend_of(buffers: [read Buffer], end: Millis, patience: Millis) -> Trend {
+  claim if result is :growing { keeps_gaining(buffers, end) }
+
+  lives = buffers.map(it => Life { first_seen: it.first_seen, last_seen: it.last_seen })
   trend.judge(lives, end, patience)
+}
+
+// Whether some stage keeps gaining buffers, and those that it ends with appeared steadily too.
+fn Population.has_leaking_stage(self, ledger: Ledger, patience: Millis) -> Bool {
+  claim if result { keeps_gaining(@buffers, ledger.now) }
+
+  for stage in @gaining_stages(ledger, patience) {
+    held = @buffers.filter(it => it.responsible().any(holder => ledger.stage_of(holder) == stage))
+    if trend_of(held, ledger.now, patience) is :growing { return true }
+  }
+
+  false
+}
+
+// Judges each stage's holds as if they were a population. A buffer counts once for a stage, however
+// many of its processes have it.
+fn Population.gaining_stages(self, ledger: Ledger, patience: Millis) -> Set<Text> {
+  var shares = Map<Text, List<Life>>()
+  for buffer in @buffers {
+    var visited = Set<Text>()
+    for visit in buffer.succession() {
+      // Keeping a pool's buffers, one by one, isn't growth.
+      if buffer.first_seen <= ledger.now / 8 and visit.ending is :still_held { continue }
+
+      stage = ledger.stage_of(visit.process)
+      edit share = shares.get_or_insert(stage, [])
+      if visited.has(stage) and visit.from <= share[share.size - 1].last_seen {
+        edit hold = share[share.size - 1]
+        hold.last_seen = max(hold.last_seen, visit.to)
+      } else {
+        visited.add(stage)
+        share.push(Life { first_seen: visit.from, last_seen: visit.to })
+      }
+    }
+  }
+
+  Set.of(
+    shares.keys().filter(stage => trend.judge(shares[stage], ledger.now, patience) is :growing)
+  )
 }
 
 // Returns the chosen buffers, and then the rest.
