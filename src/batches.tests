@@ -50,6 +50,12 @@ test "an encoder that loses 2 frames a second is a leak, though the writer flush
   expect outline(leaking(frames(writer), :encoder)) == encoder_leaks
 }
 
+const healthy = Outline { verdicts: ["steady turnover"] }
+
+test "without the leak it's a steady turnover, even if the watch ends just before a flush" {
+  expect outline(frames(Batcher { period: 4000, phase: 1989 })) == healthy
+}
+
 type Age = Int where 0 <= it <= 12_000
 type Period = Int where 1 <= it <= 7000
 type Stride = Int where 1 <= it <= 6
