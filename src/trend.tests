@@ -89,7 +89,18 @@ test "a full ring isn't growing, however long it is and whenever it frees its fr
   for phase in 0..batch by 200 { expect trend_of(ring(33, age, batch, phase)) is not :growing }
 }
 
-test "but a leak beside it is, if a quarter of the watch loses more than a batch" (
+type FlushPeriod = Int where 2000 <= it <= 4000
+
+test "frames that are all flushed every 2 to 4 s are steady, wherever the watch ends" (
+  batch: FlushPeriod,
+) {
+  // The count peaks just before a flush, so most of these are close to one.
+  for step in 1..=batch.isqrt() {
+    expect trend_of(ring(33, 0, batch, end + step * step)) == :steady
+  }
+}
+
+test "a leak beside a full ring is growing, if a quarter of the watch loses more than a batch" (
   age: Age,
   phase: u16,
 ) {
