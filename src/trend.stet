@@ -98,7 +98,10 @@ fn is_steady(lives: [Life], end: Millis) -> Bool {
   // A release that isn't seen to recur can't be counted on to make up for the gains.
   recurs = has_recurring_releases(lives, end)
   counted = lives.filter(life => recurs or life.last_seen >= end)
-  at_end = lasting(counted, end, end)
+  var at_end = lasting(counted, end, end)
+
+  // The watch may end at the very peak of a batch, which the steps below could just miss.
+  if recurs { at_end = min(at_end, lasting(counted, end * 98 / 100, end)) }
   for percent in 25..=75 {
     if at_end <= lasting(counted, end * percent / 100, end) { return true }
   }
