@@ -56,6 +56,15 @@ test "without the leak it's a steady turnover, even if the watch ends just befor
   expect outline(frames(Batcher { period: 4000, phase: 1989 })) == healthy
 }
 
+test "a writer that leaves frames out of its flushes is blamed, and isn't a steady turnover" {
+  writer = Batcher { period: each(2000, 3000, 4000), phase: 500 * each(0..8) }
+  found = outline(leaking(frames(writer), :writer))
+  expect found.blamed == ["writer"] and found.verdicts.size == 1
+  expect found.verdicts[0] is "GROWING LEAK"
+    | "new buffers, but no steady growth (watch for longer)"
+    | "turnover, but some buffers are left behind"
+}
+
 type Age = Int where 0 <= it <= 12_000
 type Period = Int where 1 <= it <= 7000
 type Stride = Int where 1 <= it <= 6
