@@ -49,6 +49,8 @@ fn heading(finding: Finding) -> Text {
   claim result.ends_with("\": GROWING LEAK\n") == (finding.trend is :growing)
   claim result.ends_with("\": fixed pool\n")
     == (finding.trend is :fixed and finding.overdue.is_empty())
+  claim result.ends_with("\": steady turnover\n")
+    == (finding.trend is :steady and finding.overdue.is_empty())
 
   "\n\"{finding.population.label()}\": {verdict(finding)}\n"
 }
