@@ -39,6 +39,7 @@
   growing only if it stays higher through the last quarter than it ever was in the second.
 - Releases make up for new buffers only if they're seen to recur, over more than a quarter of the
   watch. Gains beside a single batch of releases take a longer watch to tell.
+- A turnover that has an overdue buffer is headed "turnover, but some buffers are left behind".
 - A pool that's seen to be handed to one stage for good is overdue there, but not growing.
 - A stage is a process's name, or a Python process's script. Routes go by stage, and blame by process.
 - A population is the buffers with similar names that move among the same stages. A name's numbers

@@ -90,7 +90,8 @@ fn verdict(finding: Finding) -> Str {
     :growing => "GROWING LEAK"
     :undecided => "new buffers, but no steady growth (watch for longer)"
     :fixed => if finding.overdue.is_empty() { "fixed pool" } else { "not growing" }
-    :steady => "steady turnover"
+    :steady if finding.overdue.is_empty() => "steady turnover"
+    :steady => "turnover, but some buffers are left behind"
     :released => "all released"
   }
 }
