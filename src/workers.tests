@@ -61,3 +61,26 @@ fn idle_pool(stage: Str, pid: Int, start: Int = 0) -> Worker {
 test "frames that are each kept by a new process are overdue, and an older process's pool isn't" {
   expect blamed(snapshots(500) + [idle_pool("snapshot", 2)]) == List.filled_by(17, it => 100 + it)
 }
+
+type Period = Int where 250 <= it <= 1200
+type Count = Int where 1 <= it <= 3
+
+test "as much of a leak is overdue if new processes share it as if one keeps it all" (
+  period: Period,
+  count: Count,
+  shift_size: Count,
+) {
+  many = snapshots(period, count)
+  shifts = many.chunks(shift_size).map(it => Worker { ..it[0], jobs: it.flat_map(one => one.jobs) })
+  alone = Worker { ..many[0], jobs: many.flat_map(it => it.jobs) }
+  overdue = blamed(shifts + [idle_pool("snapshot", 2)])
+  expect overdue.size == blamed([alone]).size and not overdue.has(2)
+}
+
+test "a new process's pool isn't overdue if it's another stage that keeps gaining" {
+  passing =
+    snapshots(500).map(it => Worker { ..it, jobs: [Job { ..it.jobs[0], to: it.start + 100 }] })
+  kept = passing.map(it => Job { inode: it.jobs[0].inode, from: it.start + 100 })
+  others = [Worker { stage: "encoder", pid: 3, jobs: kept }, idle_pool("snapshot", 2, start: 2000)]
+  expect Set.of(blamed(passing + others)) == Set.of([3])
+}
