@@ -1,9 +1,6 @@
 # Notes
 
 ## Open questions
-- Should a leak's buffers be overdue if each is made and kept by a new process of one stage? Today
-  they aren't, since no one process keeps gaining buffers. It's still a growing leak, and its
-  holders are listed. Going by the stage would also blame an innocent process of the same name.
 - Should the tool warn when a leak goes out of sight? Today each of these ends with exit code 0. A
   warning, with exit code 3, would also come for some healthy programs.
   - The leaking stage exits during the watch, while others run on.
@@ -56,6 +53,8 @@
 - A buffer is overdue once it has lain idle for longer than the patience and than four times its last
   holder's median hold, and there's a reason to expect a release: all its holders keep gaining
   buffers, the other stages have moved on, or it's a loan from a pool that would usually be returned.
+- In a growing leak, a process that started during the watch also counts as one that keeps gaining
+  buffers if its stage's share does. An older process is judged by its own share alone.
 - That median is the process's own or its stage's, whichever is longer. The route shows the stage's.
 - The last holder is the one that took the buffer last, of those that still hold it.
 - A buffer that comes back to its producer, and goes on from there to a new stage, has made one trip.

@@ -169,11 +169,13 @@ fn examine(take population: Population, ledger: Ledger, patience: Millis) -> Fin
   Finding { population, trend: verdict, habits: norms.habits, overdue: late }
 }
 
-// Judges each process's own visits as if they were a population.
+// Judges each process's own visits as if they were a population. A stage may start a process for
+// each buffer, so one that started during the watch also answers for its stage.
 fn hoarders_in(population: Population, ledger: Ledger, patience: Millis) -> Set<ProcessId> {
   proved require population.is_from(ledger)
   claim has_every_keeper(result, population, ledger, patience)
 
+  gaining = population.gaining_stages(ledger, patience)
   shares = shares_in(population)
   var hoarders = Set<ProcessId>()
   for process, share in shares {
@@ -187,7 +189,8 @@ fn hoarders_in(population: Population, ledger: Ledger, patience: Millis) -> Set<
       trend.steady_leak_is_found(share, ledger.now, patience)
     }
 
-    if verdict is :growing { hoarders.add(process) }
+    joins_in = ledger.roster.is_newcomer(process) and gaining.has(ledger.stage_of(process))
+    if verdict is :growing or joins_in { hoarders.add(process) }
   }
 
   prove every process: ProcessId {

@@ -1,5 +1,6 @@
 // All that has been seen of every buffer, from one sample to the next.
 import ./buffer { Buffer, Millis, Origins, are_older }
+import ./roster { Roster }
 import ./sample { BufferId, ProcessId, Sample, Sighting }
 
 pub type Ledger {
@@ -9,8 +10,8 @@ pub type Ledger {
   pub readonly released: Map<BufferId, Buffer> = Map(),
   pub readonly now: Millis = 0,
   pub readonly sample_count: Int = 0,
+  pub readonly roster: Roster = Roster(),
   stages: Map<ProcessId, Text> = Map(),
-  running: Set<ProcessId> = Set(),
 }
   // A buffer has one entry, which is among the live ones exactly if it has a holder.
   claim every id, _ in @live { not @released.has(id) }
@@ -58,7 +59,9 @@ pub fn Ledger.record(edit self, sample: Sample, now: Millis) {
 
   claim @now == now
 
-  origins = origins_in(sample, @running)
+  origins = origins_in(sample, Set.of(@roster.running.keys()))
+  @roster.record(sample, now)
+
   var unseen = replace(edit @live, Map())
   for id, sighting in sample.buffers {
     invariant every key: BufferId {
@@ -88,7 +91,6 @@ pub fn Ledger.record(edit self, sample: Sample, now: Millis) {
   }
 
   release(unseen, edit @released, sample, now)
-  @running = Set.of(sample.processes.keys())
   @now = now
   @sample_count += 1
 }

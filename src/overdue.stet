@@ -28,7 +28,7 @@ table is_abandoned(place: Place, movement: Movement, lets_go: Bool, is_reused: B
 // What a buffer is judged against.
 pub data Norms {
   habits: Habits,
-  hoarders: Set<ProcessId>,  // The processes whose share of a growing population keeps growing.
+  hoarders: Set<ProcessId>,  // The processes that keep gaining a growing population's buffers.
   patience: Millis,
 }
 

@@ -114,7 +114,7 @@ fn Population.has_leaking_stage(self, ledger: Ledger, patience: Millis) -> Bool 
 
 // Judges each stage's holds as if they were a population. A buffer counts once for a stage, however
 // many of its processes have it.
-fn Population.gaining_stages(self, ledger: Ledger, patience: Millis) -> Set<Text> {
+pub fn Population.gaining_stages(self, ledger: Ledger, patience: Millis) -> Set<Text> {
   var shares = Map<Text, List<Life>>()
   for buffer in @buffers {
     var visited = Set<Text>()
