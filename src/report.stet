@@ -49,8 +49,7 @@ fn heading(finding: Finding) -> Text {
   claim result.ends_with("\": GROWING LEAK\n") == (finding.trend is :growing)
   claim result.ends_with("\": fixed pool\n")
     == (finding.trend is :fixed and finding.overdue.is_empty())
-  claim result.ends_with("\": steady turnover\n")
-    == (finding.trend is :steady and finding.overdue.is_empty())
+  claim result.ends_with(verdict(finding) + "\n")
 
   "\n\"{finding.population.label()}\": {verdict(finding)}\n"
 }
@@ -86,6 +85,8 @@ fn Report.population_text(self, finding: Finding) -> Text {
 }
 
 fn verdict(finding: Finding) -> Str {
+  claim (result == "steady turnover") == (finding.trend is :steady and finding.overdue.is_empty())
+
   match finding.trend {
     :growing => "GROWING LEAK"
     :undecided => "new buffers, but no steady growth (watch for longer)"
