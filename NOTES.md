@@ -22,6 +22,7 @@
    buffers makes one, whatever batches another stage holds and frees.
 6. Watching never changes the watched processes, and never keeps a buffer alive.
 7. Every live buffer is in exactly one population, so the populations add up to the total.
+8. A stage's overdue total counts each of its buffers once, shown or not.
 
 ## Other rules
 - Named files, System V segments, dma-bufs and anonymous mappings that never had a descriptor aren't
@@ -56,6 +57,9 @@
 - In a growing leak, a process that started during the watch also counts as one that keeps gaining
   buffers if its stage's share does. An older process is judged by its own share alone.
 - That median is the process's own or its stage's, whichever is longer. The route shows the stage's.
+- Where two or more of a stage's processes have overdue buffers, their sections come under the stage's
+  total, and five are shown without --all. Stages go by their overdue bytes, largest first, and then
+  by their lowest pid that has a section. So do a stage's sections.
 - The last holder is the one that took the buffer last, of those that still hold it.
 - A buffer that comes back to its producer, and goes on from there to a new stage, has made one trip.
 - Two stages' order is settled, within a population, if its trips showed one first more than twice as

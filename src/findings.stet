@@ -155,6 +155,10 @@ fn examine(take population: Population, ledger: Ledger, patience: Millis) -> Fin
   proof if verdict is :growing { losses_are_hoarded(population, norms, ledger) }
   var late = List<Overdue>()
   for at, buffer in population.buffers {
+    invariant every id: BufferId {
+      late.count(it => it.buffer.id == id) <= population.buffers[..at].count(it => it.id == id)
+    }
+
     invariant every done in population.buffers[..at] {
       if norms.is_hoarded(done, ledger) or norms.habits.is_left_behind(done, ledger, patience) {
         any it in late { identical(it.buffer, done) }

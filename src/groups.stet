@@ -68,3 +68,17 @@ pub proof fn have_same_items<T, K>(groups: [(K, List<T>)], items: [T]) {
 
   permutation_has_same_items(joined(groups), items)
 }
+
+pub proof fn order_is_ignored<T, K>(a: [(K, List<T>)], b: [(K, List<T>)]) {
+  require is_permutation(a, b)
+  claim is_permutation(joined(a), joined(b))
+
+  prove every it in joined(a) + joined(b) { joined(a).count_of(it) == joined(b).count_of(it) } by {
+    count_by_group(a, it)
+    count_by_group(b, it)
+  }
+}
+
+proof fn count_by_group<T, K>(groups: [(K, List<T>)], item: T) {
+  claim joined(groups).count_of(item) == groups.sum(group => group.1.count_of(item))
+}

@@ -71,11 +71,14 @@ spec fn Finding.calls_overdue(self, buffer: Buffer) -> Bool {
   any late in @overdue { identical(late.buffer, buffer) }
 }
 
-// Each overdue buffer is one of its own, and is put down to its last holder, which is late with it.
+// Each overdue buffer is one of its own, listed no more often than it's a member. It's put down to
+// its last holder, which is late with it.
 spec fn Finding.blames_fairly(self, ledger: Ledger, patience: Int) -> Bool {
   opaque
   every late in @overdue {
     @population.has(late.buffer)
+      and @overdue.count(it => it.buffer.id == late.buffer.id)
+        <= @population.buffers.count(it => it.id == late.buffer.id)
       and late.buffer.is_last_with(late.last_holder)
       and @habits.is_late(late.last_holder, late.buffer, ledger, patience)
   }

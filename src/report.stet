@@ -3,6 +3,7 @@ import printf
 import unicode
 import ./buffer { Buffer, Visit }
 import ./findings { Finding, Overdue }
+import ./groups
 import ./habits { Habits }
 import ./ledger { Ledger }
 import ./order { Order }
@@ -117,7 +118,76 @@ fn Report.overdue_section(self, found: [Finding]) -> Text {
     for late in finding.overdue { orders[late.buffer.id] = finding.habits.order }
   }
 
-  @groups_text(largest_first(by_last_holder(overdue)), orders)
+  @stages_text(@by_stage(overdue), orders)
+}
+
+// Returns each stage's overdue buffers, by their size and then by the stage's lowest pid.
+fn Report.by_stage(self, overdue: [Overdue]) -> List<(Text, List<Overdue>)> {
+  // Each overdue buffer is listed once, in the one group that its last holder's stage has.
+  claim is_permutation(groups.joined(result), overdue)
+  claim result.all_distinct(group => group.0)
+  claim every group in result {
+    every late in group.1 { @ledger.stage_name(late.last_holder) == group.0 }
+  }
+
+  stages = groups.of(overdue, late => copy @ledger.stage_of(late.last_holder))
+  spec unsorted = stages
+  sorted = stages.sorted_by(((_, own)) => {
+    lowest_pid = own.map(late => late.last_holder.pid).min() else panic("a group isn't empty")
+    (-bytes_of(buffers_of(own)), lowest_pid)
+  })
+
+  proof groups.order_is_ignored(sorted, unsorted)
+  sorted
+}
+
+fn buffers_of(overdue: [Overdue]) -> List<read Buffer> {
+  claim identical(result, overdue.map(late => late.buffer))
+
+  overdue.map(late => late.buffer)
+}
+
+fn Report.stages_text(
+  self,
+  stages: [(Text, List<Overdue>)],
+  orders: Map<BufferId, read Order>,
+) -> Text {
+  claim result == stages.flat_map(it => @stage_text(it.0, it.1, orders).bytes)
+  claim stages.is_empty() or result.starts_with("\nOverdue at ")
+
+  var text = ""
+  for (stage, overdue) in stages { text.add(@stage_text(stage, overdue, orders)) }
+
+  text
+}
+
+fn Report.stage_text(
+  self,
+  stage: Str,
+  overdue: [Overdue],
+  orders: Map<BufferId, read Order>,
+) -> Text {
+  claim result.starts_with("\nOverdue at ")
+
+  // A stage of several processes gets a total of all its overdue buffers, shown or not.
+  claim by_last_holder(overdue).size == 1
+    or result.starts_with(stage_heading(stage, by_last_holder(overdue).size, buffers_of(overdue)))
+
+  holdings = largest_first(by_last_holder(overdue))
+  sections = @groups_text(holdings[..@shown(holdings.size)], orders)
+  if holdings.size == 1 { return sections }
+
+  // The blank line tells this from the line that may end the last section's own list.
+  omission = @omission(holdings.size)
+  stage_heading(stage, holdings.size, buffers_of(overdue))
+    + sections
+    + if omission.is_empty() { "" } else { "\n{omission}" }
+}
+
+fn stage_heading(stage: Str, process_count: Int, buffers: [read Buffer]) -> Text {
+  claim result.starts_with("\nOverdue at ") and result.ends_with(amount(buffers) + "\n")
+
+  "\nOverdue at {stage}, in {process_count.with_commas()} processes: {amount(buffers)}\n"
 }
 
 fn Report.groups_text(self, holdings: [Holding], orders: Map<BufferId, read Order>) -> Text {

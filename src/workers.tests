@@ -1,6 +1,7 @@
 // Stages that have many processes. Each case is watched for 10 s, with a patience of 1 s.
 import ./findings
 import ./ledger { Ledger }
+import ./report { Report }
 import ./rig { buffer_id, never_ends }
 import ./sample { Extent, ProcessId, ProcessInfo, Reference, Sample }
 
@@ -83,4 +84,77 @@ test "a new process's pool isn't overdue if it's another stage that keeps gainin
   kept = passing.map(it => Job { inode: it.jobs[0].inode, from: it.start + 100 })
   others = [Worker { stage: "encoder", pid: 3, jobs: kept }, idle_pool("snapshot", 2, start: 2000)]
   expect Set.of(blamed(passing + others)) == Set.of([3])
+}
+
+// Returns the lines that head the overdue buffers, and any that stands for sections left out.
+fn headings(workers: [Worker], shows_all: Bool = false) -> List<Text> {
+  ledger = watch(workers)
+  text = Report { ledger, shows_all }.text(findings.of(ledger, 1000))
+  first_lines = text.split_text("\n\n").map(paragraph => copy paragraph.cut('\n').0)
+  first_lines.filter(line => line.starts_with("Overdue") or line.starts_with("  ..."))
+}
+
+// It's handed these frames after 2 s, and hangs.
+fn hung(stage: Str, pid: Int, inodes: [Int]) -> Worker {
+  Worker { stage, pid, start: 1000, jobs: inodes.map(inode => Job { inode, from: 2000 }) }
+}
+
+fn fed_by_capture(workers: [Worker]) -> List<Worker> {
+  jobs =
+    workers.flat_map(it => it.jobs).map(job => Job { ..job, from: job.from - 100, to: job.from })
+  workers + [Worker { stage: "capture", pid: 2, jobs }]
+}
+
+fn thumbnailers(count: Size) -> List<Worker> {
+  fed_by_capture(List.filled_by(count, index => hung("thumbnailer", 10 + count - index, [index])))
+}
+
+fn thumbnailer_sections(count: Size) -> List<Text> {
+  List.filled_by(count, index => "Overdue at thumbnailer (pid {11 + index}): 1 buffer, 3.0 MiB")
+}
+
+test "a stage's processes come under one total, and five of them are shown" {
+  total: List<Text> = ["Overdue at thumbnailer, in 7 processes: 7 buffers, 21.0 MiB"]
+  expect headings(thumbnailers(7))
+    == total + thumbnailer_sections(5) + ["  ... and 2 more (--all lists them)"]
+  expect headings(thumbnailers(7), shows_all: true) == total + thumbnailer_sections(7)
+  expect headings(thumbnailers(5))[1..] == thumbnailer_sections(5)
+  expect headings(thumbnailers(1)) == thumbnailer_sections(1)
+}
+
+test "stages go by their overdue bytes, and then by their lowest pid" {
+  workers = [
+    hung("encoder", 11, [1, 2, 3]),
+    hung("thumbnailer", 12, [4, 5]),
+    hung("thumbnailer", 10, [6]),
+    hung("writer", 13, [7, 8, 9, 10]),
+  ]
+
+  expect headings(fed_by_capture(workers)) == [
+    "Overdue at writer (pid 13): 4 buffers, 12.0 MiB",
+    "Overdue at thumbnailer, in 2 processes: 3 buffers, 9.0 MiB",
+    "Overdue at thumbnailer (pid 12): 2 buffers, 6.0 MiB",
+    "Overdue at thumbnailer (pid 10): 1 buffer, 3.0 MiB",
+    "Overdue at encoder (pid 11): 3 buffers, 9.0 MiB",
+  ]
+}
+
+type Inode = Int where 0 <= it <= 9
+type Crowd = Int where 2 <= it <= 9
+
+test "a stage's total counts each buffer once, whoever shares it and whatever is shown" (
+  crowd: Crowd,
+  shared: List<(u8, Inode)>,
+  shows_all: Bool,
+) {
+  var inodes = List.filled_by(crowd, index => List.filled(1, 100 + index))
+  for (choice, inode) in shared { inodes[Int(choice) % crowd].push(inode) }
+
+  var workers = List.filled_by(crowd, index => hung("thumbnailer", 10 + index, inodes[index]))
+
+  // A shared buffer is only overdue at a stage that was seen to let go of another.
+  workers[0].jobs.push(Job { inode: 99, from: 1500, to: 1600 })
+  count = Set.of(inodes.flatten()).size
+  expect headings(fed_by_capture(workers), shows_all)[0]
+    == "Overdue at thumbnailer, in {crowd} processes: {count} buffers, {3 * count}.0 MiB"
 }
