@@ -128,3 +128,57 @@ test "a wrong command line is refused" with scenarios {
     expect run_command(each("--for 0s", "--every 0s", "--patience -1s", "x")).exit_code == 2
   })
 }
+
+// The writer's child.
+const encoder = pid + 1
+
+// What one sample finds of the encoder.
+data Look { is_running: Bool = true, inodes: List<Int> = [] }
+
+fn show(look: Look) {
+  flags = if look.is_running { 0 } else { 4 }
+  maps = look.inodes.map(it => "1000-2000 rw-s 0 00:01 {100 + it} /memfd:clip (deleted)\n")
+  write_file(
+    "/proc/{encoder}/stat",
+    "{encoder} (encoder) S {pid} 0 0 0 0 {flags} {"0 ".repeat(12)}60",
+  )
+  write_file("/proc/{encoder}/fd/0", "")
+  write_file("/proc/{encoder}/maps", maps.join(""))
+}
+
+// Takes a sample of each look, 100 ms apart, with a patience of 200 ms.
+fn watch_encoder(looks: [Look], arguments: Str) -> CommandResult {
+  show(looks[0])
+  (result, _) = tasks.all(
+    () => run_command(
+      "--for {100 * (looks.size - 1)}ms --every 100ms --patience 200ms {arguments}"
+    ),
+    () => for at, look in looks[1..] {
+      _ = tasks.sleep(if at == 0 { 50ms } else { 100ms })
+      show(look)
+    },
+  )
+
+  result
+}
+
+fn warnings_in(result: CommandResult) -> List<Text> {
+  result.stdout.lines().filter_map(line => copy try line.strip_prefix("Warning: "))
+}
+
+const gone = Look { is_running: false }
+
+test "a stage that exits while it's leaking gets a warning, before the history" with scenarios {
+  with_writer(() => {
+    leaking = List.filled_by(9, count => Look { inodes: List.filled_by(count + 1, it => it) })
+    result = watch_encoder(leaking + [gone, gone], "--history {pid}")
+    expect result.exit_code == 3
+    expect result.stdout.contains("""
+      No buffer is overdue.
+
+      Warning: encoder (pid 5000001) exited holding 9 buffers, ~36.0 KiB, and was still gaining them
+
+      Buffer
+      """)
+  })
+}
