@@ -146,15 +146,13 @@ fn show(look: Look) {
   write_file("/proc/{encoder}/maps", maps.join(""))
 }
 
-// Takes a sample of each look, 100 ms apart, with a patience of 200 ms.
+// Takes a sample of each look, about 10 s apart, with a patience of 22 s.
 fn watch_encoder(looks: [Look], arguments: Str) -> CommandResult {
   show(looks[0])
   (result, _) = tasks.all(
-    () => run_command(
-      "--for {100 * (looks.size - 1)}ms --every 100ms --patience 200ms {arguments}"
-    ),
+    () => run_command("--for {10 * (looks.size - 1)}s --every 10s --patience 22s {arguments}"),
     () => for at, look in looks[1..] {
-      _ = tasks.sleep(if at == 0 { 50ms } else { 100ms })
+      _ = tasks.sleep(if at == 0 { 5s } else { 10s })
       show(look)
     },
   )
@@ -181,4 +179,48 @@ test "a stage that exits while it's leaking gets a warning, before the history" 
       Buffer
       """)
   })
+}
+
+// Checks the warnings about the encoder, and that a report which has one doesn't exit with 0.
+fn expect_warnings(looks: [Look], names_pid: Bool, expected: [Text]) {
+  result = watch_encoder(looks, if names_pid { "{pid}" } else { "" })
+  is_of_interest = names_pid or looks.any(it => it.is_running and not it.inodes.is_empty())
+  due = expected.filter(_ => is_of_interest).map(it => "encoder (pid {encoder}) {it}")
+  expect warnings_in(result) == due
+  expect result.exit_code
+    == if result.stdout.contains("GROWING LEAK") {
+      1
+    } else if ["Warning", "Overdue at", "watch for longer"].any(it => result.stdout.contains(it)) {
+      3
+    } else {
+      0
+    }
+}
+
+type Start = Int where 0 <= it <= 2
+type Lifetime = Int where 3 <= it <= 11 and it % 2 == 1  // No sample is between two quarters.
+
+// At each sample of its life the encoder has a new buffer, which it keeps unless that's a lapse.
+test "an exit gets a warning just if the process kept a buffer from each quarter of its time" (
+  start: Start,
+  lifetime: Lifetime,
+  lapses: [u8; 3],
+  names_pid: Bool,
+) with scenarios {
+  kept =
+    List.filled_by(lifetime + 1, age => age).filter(age => not lapses.any(it => it % 16 == age))
+  life = List.filled_by(lifetime + 1, age => Look { inodes: kept.filter(it => it < age) + [age] })
+
+  // What it had in the watch's first sample, it took before the watch.
+  taken = life[lifetime].inodes.filter(age => start + age > 0)
+  quarters = Set.of(taken.map(age => min(age * 4 / lifetime, 3)))
+  count = life[lifetime].inodes.size
+  warning = "exited holding {count} buffers, ~{4 * count}.0 KiB, and was still gaining them"
+  with_writer(
+    () => expect_warnings(
+      List.filled(start, gone) + life + [gone],
+      names_pid,
+      if lifetime * 10 > 2 * 22 and quarters.size == 4 { [warning] } else { [] },
+    )
+  )
 }
