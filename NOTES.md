@@ -3,7 +3,6 @@
 ## Open questions
 - Should the tool warn when a leak goes out of sight? Today each of these ends with exit code 0. A
   warning, with exit code 3, would also come for some healthy programs.
-  - The leaking stage exits during the watch, while others run on.
   - A stage stops reading its socket, and frames pile up there. Linux gives their number.
   - The leaking stage has run out of descriptors, so its losses look like a fixed pool.
   - With a PID given, some of its processes can't be read. They're only counted on standard error.
@@ -23,6 +22,7 @@
 6. Watching never changes the watched processes, and never keeps a buffer alive.
 7. Every live buffer is in exactly one population, so the populations add up to the total.
 8. A stage's overdue total counts each of its buffers once, shown or not.
+9. A report with a warning never exits with 0.
 
 ## Other rules
 - Named files, System V segments, dma-bufs and anonymous mappings that never had a descriptor aren't
@@ -69,6 +69,8 @@
 - A forked child's or grandchild's copy keeps a buffer alive. It isn't in the succession, and isn't
   blamed, unless it outlasts the holds that it was copied from. A child from before the watch, or one
   that's an orphan when it's first sampled, counts as a holder like any other.
+- For the warning about an exit, a process was watched from its first sample to its last. What it had
+  when the watch began, or only has as a forked copy, is in the amount, but wasn't taken in any quarter.
 - A process that becomes unreadable keeps what it last held, until it's readable again or exits.
 - A buffer's size is its file's length, even if some pages were never touched. A length that
   was read stands until another is, or until a sample has only mappings and one reaches at least

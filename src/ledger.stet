@@ -60,7 +60,7 @@ pub fn Ledger.record(edit self, sample: Sample, now: Millis) {
   claim @now == now
 
   origins = origins_in(sample, Set.of(@roster.running.keys()))
-  @roster.record(sample, now)
+  @roster.record(sample, @live, now)
 
   var unseen = replace(edit @live, Map())
   for id, sighting in sample.buffers {
@@ -195,6 +195,8 @@ pub proof fn lists_what_was_seen(ledger: Ledger) {
     }
   }
 }
+
+pub fn Ledger.has_held_a_buffer(self, process: ProcessId) -> Bool { @stages.has(process) }
 
 // Returns the stage that a process was when it last held a buffer.
 pub fn Ledger.stage_of(self, process: ProcessId) -> Str {

@@ -11,6 +11,7 @@ import ./ledger { Ledger }
 import ./links { Inherited }
 import ./report { Report }
 import ./sampler { NoSuchProcess, Sampler }
+import ./warnings { Warning }
 
 type Period = Duration where it >= 1ms, "must be at least 1ms"
 
@@ -67,9 +68,9 @@ fn watch(options: Options, signals: sockets.SignalQueue) -> Watch {
 }
 
 // The exit code for a watch that met no trouble.
-spec fn code_for(found: [Finding]) -> Int {
+spec fn code_for(found: [Finding], warned: [Warning]) -> Int {
   if any it in found { it.trend is :growing } { return 1 }
-  if every it in found {
+  if warned.is_empty() and every it in found {
     it.trend is :fixed | :steady | :released and it.overdue.is_empty()
   } {
     0
@@ -78,10 +79,11 @@ spec fn code_for(found: [Finding]) -> Int {
   }
 }
 
-fn outcome_of(found: [Finding]) -> Outcome {
-  claim result.exit_code == code_for(found)
+fn outcome_of(found: [Finding], warned: [Warning]) -> Outcome {
+  claim result.exit_code == code_for(found, warned)
 
   if found.any(it => it.trend is :growing) { return :growing_leak }
+  if not warned.is_empty() { return :needs_a_look }
   if found.any(it => it.trend is :undecided or not it.overdue.is_empty()) {
     :needs_a_look
   } else {
@@ -100,24 +102,41 @@ fn conclude(seen: Ledger, options: Options) -> Outcome {
 
   claim if succeeds and result.exit_code == 1 { keeps_gaining(seen.seen(), seen.now) }
 
-  // Fixed pools whose buffers keep moving give 0.
-  claim if succeeds and is_all_circulating(seen, patience) { result.exit_code == 0 }
+  // Fixed pools whose buffers keep moving give 0, or 3 with a warning.
+  claim if succeeds and is_all_circulating(seen, patience) {
+    last warnings.of returned warned and result.exit_code == if warned.is_empty() { 0 } else { 3 }
+  }
 
-  // The report and the exit code come from the same findings.
+  // A report with a warning never gives 0.
+  claim if succeeds and result.exit_code == 0 {
+    every report.warning_section(_) returned section { section.is_empty() }
+  }
+
+  // The report and the exit code come from the same findings and warnings.
   claim if succeeds {
-    last findings.of returned found and result.exit_code == code_for(found)
+    last findings.of returned found
+      and last warnings.of returned warned
+      and result.exit_code == code_for(found, warned)
   }
 
   claim before Report.text(_, given) { last findings.of returned found and identical(given, found) }
+  claim before report.warning_section(given) {
+    last warnings.of returned warned and identical(given, warned)
+  }
+
   claim if succeeds {
-    last Report.text returned text and io.printed() is some(out) and out.starts_with(text)
+    last Report.text returned text
+      and last report.warning_section returned section
+      and io.printed() is some(out)
+      and out.starts_with(text + section)
   }
 
   found = findings.of(seen, options.patience.ms())
+  warned = warnings.of(seen, options.patience.ms(), holders_only: options.pids.is_empty())
   wording = Report { ledger: seen, shows_all: options.all }
-  io.write_stdout(wording.text(found))
+  io.write_stdout(wording.text(found) + report.warning_section(warned))
   if options.history { io.write_stdout(wording.history(found)) }
-  outcome_of(found)
+  outcome_of(found, warned)
 }
 
 fn run(options: Options) -> Outcome {

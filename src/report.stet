@@ -8,6 +8,7 @@ import ./habits { Habits }
 import ./ledger { Ledger }
 import ./order { Order }
 import ./sample { BufferId, Grip, ProcessId }
+import ./warnings { Concern, Warning }
 
 // Unless the reader asks for everything, a list stops after this many items.
 const brief_size = 5
@@ -255,6 +256,31 @@ fn Report.succession_text(self, visits: [Visit]) -> Text {
   latest = visits.last_items(@shown(visits.size))
   stages = latest.map(visit => @ledger.stage_of(visit.process)).join(" -> ")
   if latest.size < visits.size { "... -> {stages}" } else { stages }
+}
+
+pub fn warning_section(warned: [Warning]) -> Text {
+  // Each warning gets a line, after a blank one.
+  claim result.is_empty() == warned.is_empty()
+  claim warned.is_empty() or result == "\n" + warned.flat_map(it => warning_line(it).bytes)
+
+  if warned.is_empty() { return "" }
+  var text = "\n"
+  for warning in warned { text.add(warning_line(warning)) }
+
+  text
+}
+
+fn warning_line(warning: Warning) -> Text {
+  "Warning: {warning.stage} (pid {warning.process.pid}) {concern_text(warning.concern)}\n"
+}
+
+fn concern_text(concern: Concern) -> Text {
+  match concern {
+    :exited(held) => {
+      size = size_text(held.sum(it => i128(it.bytes)), held.all(it => it.is_exact))
+      "exited holding {buffer_count(held.size)}, {size}, and was still gaining them"
+    }
+  }
 }
 
 // Lists every buffer that was seen, with its succession of holders.

@@ -1,20 +1,70 @@
 // All that has been seen of the processes themselves, from one sample to the next.
-import ./buffer { Millis }
-import ./sample { ProcessId, Sample }
+import ./buffer { Buffer, Millis }
+import ./sample { BufferId, Extent, ProcessId, ProcessInfo, Sample }
 
-pub data Member { first_seen: Millis }
+// `info` is from the last sample that had the process.
+pub data Member { info: ProcessInfo, first_seen: Millis, last_seen: Millis }
 
-pub type Roster { pub readonly running: Map<ProcessId, Member> = Map() }
+// `held` has the size of each buffer that the process had in its last sample.
+pub data Exit { process: ProcessId, member: Member, held: List<Extent> }
+
+pub type Roster {
+  pub readonly running: Map<ProcessId, Member> = Map(),
+  // Those of processes that were still gaining buffers.
+  pub readonly gaining_exits: List<Exit> = [],
+}
 
 pub fn Roster.new() -> Roster { Roster {} }
 
-pub fn Roster.record(edit self, sample: Sample, now: Millis) {
+// `live` has the buffers as the previous sample left them.
+pub fn Roster.record(edit self, sample: Sample, live: Map<BufferId, Buffer>, now: Millis) {
+  gone = @running.keys().filter(process => not sample.processes.has(process))
+  for process, held in holdings_of(gone, live) {
+    member = @running[process]
+    if member.took_in_each_quarter(held.filter_map(buffer => time_taken(buffer, process))) {
+      @gaining_exits.push(Exit { process, member, held: held.map(buffer => buffer.extent) })
+    }
+  }
+
   var running = Map<ProcessId, Member>()
-  for process, _ in sample.processes {
-    running[process] = Member { first_seen: @running.get(process)?.first_seen else now }
+  for process, info in sample.processes {
+    first_seen = @running.get(process)?.first_seen else now
+    running[process] = Member { info, first_seen, last_seen: now }
   }
 
   @running = running
+}
+
+fn holdings_of(
+  processes: [ProcessId],
+  live: Map<BufferId, Buffer>,
+) -> Map<ProcessId, List<read Buffer>> {
+  from live
+
+  var held = Map.of(processes, process => (process, List<read Buffer>()))
+  if held.is_empty() { return held }
+  for _, buffer in live {
+    for process, _ in buffer.holds {
+      if edit held.get(process) is some(buffers) { buffers.push(buffer) }
+    }
+  }
+
+  held
+}
+
+// Returns none if the holder had the buffer before the watch, or only shares its parent's hold.
+fn time_taken(buffer: Buffer, holder: ProcessId) -> Millis? {
+  hold = buffer.holds[holder]
+  if hold.since > 0 and hold.inherited_from is none { hold.since } else { none }
+}
+
+pub fn Member.watched_for(self) -> Int { @last_seen - @first_seen }
+
+fn Member.took_in_each_quarter(self, times: [Millis]) -> Bool {
+  if @watched_for() == 0 { return false }
+
+  // The last quarter includes its end.
+  Set.of(times.map(time => min((time - @first_seen) * 4 / @watched_for(), 3))).size == 4
 }
 
 // Whether the process started during the watch, and is still running.

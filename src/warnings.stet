@@ -1,0 +1,26 @@
+// Finds the processes at which a leak may have gone out of sight.
+import ./buffer { Millis }
+import ./ledger { Ledger }
+import ./sample { Extent, ProcessId }
+
+pub type Concern = exited(held: List<Extent>)
+
+pub data Warning { process: ProcessId, stage: Text, concern: Concern }
+
+// Returns the warnings by pid. A watch of the whole machine has many processes that have nothing to
+// do with buffers, which `holders_only` leaves out.
+pub fn of(ledger: Ledger, patience: Millis, holders_only: Bool) -> List<Warning> {
+  var warnings = List<Warning>()
+  for exit in ledger.roster.gaining_exits {
+    if exit.member.watched_for() > 2 * patience {
+      warnings.push(Warning {
+        process: exit.process,
+        stage: exit.member.info.stage,
+        concern: :exited(exit.held),
+      })
+    }
+  }
+
+  warnings.retain(it => not holders_only or ledger.has_held_a_buffer(it.process))
+  warnings.sorted_by(it => it.process.pid)
+}
