@@ -133,9 +133,10 @@ test "a wrong command line is refused" with scenarios {
 const encoder = pid + 1
 
 // What one sample finds of the encoder.
-data Look { is_running: Bool = true, inodes: List<Int> = [] }
+data Look { is_running: Bool = true, is_readable: Bool = true, inodes: List<Int> = [] }
 
 fn show(look: Look) {
+  main_host().edit_disk(disk => disk.denied.clear())
   flags = if look.is_running { 0 } else { 4 }
   maps = look.inodes.map(it => "1000-2000 rw-s 0 00:01 {100 + it} /memfd:clip (deleted)\n")
   write_file(
@@ -144,6 +145,7 @@ fn show(look: Look) {
   )
   write_file("/proc/{encoder}/fd/0", "")
   write_file("/proc/{encoder}/maps", maps.join(""))
+  if not look.is_readable { deny("/proc/{encoder}/maps") }
 }
 
 // Takes a sample of each look, about 10 s apart, with a patience of 22 s.
@@ -223,4 +225,13 @@ test "an exit gets a warning just if the process kept a buffer from each quarter
       if lifetime * 10 > 2 * 22 and quarters.size == 4 { [warning] } else { [] },
     )
   )
+}
+
+test "a stage that can't be read gets a warning, beside a fixed pool" with scenarios {
+  with_writer(() => {
+    result = watch_encoder(List.filled(3, Look { is_readable: false }), "{pid}")
+    expect warnings_in(result) == ["encoder (pid 5000001) couldn't be read"]
+    expect result.exit_code == 3 and result.stdout.contains(`"frame": fixed pool`)
+    expect result.stderr == "unreleased: 1 process couldn't be read, and may hold other buffers\n"
+  })
 }
