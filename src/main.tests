@@ -186,7 +186,7 @@ test "a stage that exits while it's leaking gets a warning, before the history" 
 // Checks the warnings about the encoder, and that a report which has one doesn't exit with 0.
 fn expect_warnings(looks: [Look], names_pid: Bool, expected: [Text]) {
   result = watch_encoder(looks, if names_pid { "{pid}" } else { "" })
-  is_of_interest = names_pid or looks.any(it => it.is_running and not it.inodes.is_empty())
+  is_of_interest = names_pid or looks.any(it => it.is_readable and not it.inodes.is_empty())
   due = expected.filter(_ => is_of_interest).map(it => "encoder (pid {encoder}) {it}")
   expect warnings_in(result) == due
   expect result.exit_code
@@ -234,4 +234,19 @@ test "a stage that can't be read gets a warning, beside a fixed pool" with scena
     expect result.exit_code == 3 and result.stdout.contains(`"frame": fixed pool`)
     expect result.stderr == "unreleased: 1 process couldn't be read, and may hold other buffers\n"
   })
+}
+
+test "just a process that the last sample couldn't read is said to be unreadable" (
+  drawn: [(Bool, Bool); 3],
+  exits: Bool,
+  names_pid: Bool,
+) with scenarios {
+  var looks =
+    drawn.map(((is_readable, holds)) => Look { is_readable, inodes: if holds { [1] } else { [] } })
+  if exits { looks.push(gone) }
+
+  is_unreadable = not exits and not drawn[2].0
+  with_writer(
+    () => expect_warnings(looks, names_pid, if is_unreadable { ["couldn't be read"] } else { [] })
+  )
 }
