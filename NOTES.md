@@ -5,7 +5,6 @@
   warning, with exit code 3, would also come for some healthy programs.
   - A stage stops reading its socket, and frames pile up there. Linux gives their number.
   - The leaking stage has run out of descriptors, so its losses look like a fixed pool.
-  - With a PID given, some of its processes can't be read. They're only counted on standard error.
 - Should the user be able to name a pool's owner? If a pool is handed round a circle, the route's
   start is a guess, and buffers that rest with their owner may be overdue there. Taking the stage
   with the idle buffers for the owner would clear a stage that's draining the pool.

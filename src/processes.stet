@@ -9,7 +9,7 @@ import ./sample { BufferId, Extent, ProcessId, Reference }
 pub data Running { id: ProcessId, status: Status }
 
 pub data Holdings { stage: Text, references: List<Reference> }
-pub type Inspection = found(Holdings) | unreadable | exited
+pub type Inspection = found(Holdings) | unreadable(stage: Text) | exited
 
 // Returns the user processes in the order that they started, to a hundredth of a second.
 pub fn list() -> List<Running> {
@@ -62,22 +62,25 @@ fn status_of(pid: Int) -> Status? {
 // Returns none if the thread began to exit, since what was read may then be incomplete.
 fn inspect_thread(process: Running, thread: Int, before: Status) -> Inspection? {
   if before.is_exiting { return none }
-  inspection = Inspection.found(holdings_of(process, thread)) catch _ { :unreadable }
+  inspection = Inspection.found(holdings_of(process, thread)) catch _ {
+    :unreadable(stage_of(process, thread))
+  }
+
   after = try status_of(thread)
   if after.is_exiting or after.started != before.started { none } else { inspection }
 }
 
 fn holdings_of(process: Running, thread: Int) -> Holdings {
   references = references_of(process.id, thread)
+  Holdings { stage: stage_of(process, thread), references }
+}
+
+// Linux usually gives the command line even of a process that's otherwise unreadable.
+fn stage_of(process: Running, thread: Int) -> Text {
   name = process.status.name
-
-  // Only a holder's stage is ever shown, so nobody else's command line is read.
-  if references.is_empty() or not proc_text.is_python(name) {
-    return Holdings { stage: name, references }
-  }
-
-  script = proc_text.script_name(io.read("/proc/{thread}/cmdline"))
-  Holdings { stage: script else name, references }
+  if not proc_text.is_python(name) { return name }
+  command_line = io.read("/proc/{thread}/cmdline") catch _ { return name }
+  proc_text.script_name(command_line) else name
 }
 
 fn references_of(process: ProcessId, thread: Int) -> List<Reference> {

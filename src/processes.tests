@@ -94,7 +94,7 @@ test "a process outlives its first thread" {
 test "a process that can't be read isn't taken to hold nothing" {
   add_process(10, "encoder")
   Fs.denied = ["/proc/10/maps"]
-  expect inspect(list()[0]) is :unreadable
+  expect inspect(list()[0]) is :unreadable("encoder")
 }
 
 test "a Python stage is named after its script" {
@@ -102,4 +102,13 @@ test "a Python stage is named after its script" {
   io.save("/proc/10/cmdline", "python3\0rig/writer.py\0")
   add_descriptor(10, 3, 7)
   expect first_holdings().stage == "writer.py"
+}
+
+test "even if it holds nothing or can't be read, since a warning may name it" {
+  add_process(10, "python3")
+  io.save("/proc/10/cmdline", "python3\0rig/writer.py\0")
+  expect first_holdings().stage == "writer.py"
+
+  Fs.denied = ["/proc/10/maps"]
+  expect inspect(list()[0]) is :unreadable("writer.py")
 }

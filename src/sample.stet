@@ -7,7 +7,7 @@ pub data BufferId { major: u32, minor: u32, inode: u64 }
 pub data ProcessId { pid: Int, started: u64 }
 
 // Processes that run the same program, such as a set of workers, are one stage.
-pub data ProcessInfo { stage: Text, parent_pid: Int }
+pub data ProcessInfo { stage: Text, parent_pid: Int, is_readable: Bool = true }
 
 // Where only a mapping can be seen, the size is an estimate: how far into the file that reaches.
 pub data Extent { bytes: u64, is_exact: Bool = true }

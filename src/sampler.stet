@@ -28,23 +28,29 @@ pub fn Sampler.next(edit self) -> Sample {
   @has_read_any = false
   for process in @in_scope(processes.list()) {
     if process.id.pid == @own_pid { continue }
-    held = match processes.inspect(process) {
+    inspection = processes.inspect(process)
+    is_readable = inspection is :found(_)
+    held = match take inspection {
       :found(found) => {
         @has_read_any = true
         found
       }
       :exited => continue
-      :unreadable => {
+      :unreadable(stage) => {
         // Being out of sight isn't a release, so it keeps what it last had.
         @unreadable.add(process.id)
-        read_before.swap_remove(process.id)
-          else Holdings { stage: process.status.name, references: [] }
+        read_before.swap_remove(process.id) else Holdings { stage, references: [] }
       }
     }
 
-    infos[process.id] = ProcessInfo { stage: held.stage, parent_pid: process.status.parent_pid }
+    infos[process.id] = ProcessInfo {
+      stage: held.stage,
+      parent_pid: process.status.parent_pid,
+      is_readable,
+    }
+
     references.extend(held.references)
-    @last_read[process.id] = held
+    if not held.references.is_empty() { @last_read[process.id] = held }
   }
 
   Sample.of(infos, references)

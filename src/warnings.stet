@@ -1,9 +1,10 @@
 // Finds the processes at which a leak may have gone out of sight.
 import ./buffer { Millis }
 import ./ledger { Ledger }
+import ./roster { Member }
 import ./sample { Extent, ProcessId }
 
-pub type Concern = exited(held: List<Extent>)
+pub type Concern = exited(held: List<Extent>) | unreadable
 
 pub data Warning { process: ProcessId, stage: Text, concern: Concern }
 
@@ -21,6 +22,18 @@ pub fn of(ledger: Ledger, patience: Millis, holders_only: Bool) -> List<Warning>
     }
   }
 
+  for process, member in ledger.roster.running {
+    for concern in concerns_about(member) {
+      warnings.push(Warning { process, stage: member.info.stage, concern })
+    }
+  }
+
   warnings.retain(it => not holders_only or ledger.has_held_a_buffer(it.process))
   warnings.sorted_by(it => it.process.pid)
+}
+
+fn concerns_about(member: Member) -> List<Concern> {
+  var concerns = List<Concern>()
+  if not member.info.is_readable { concerns.push(:unreadable) }
+  concerns
 }
