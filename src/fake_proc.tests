@@ -48,6 +48,15 @@ pub fn add_process(
     "{pid} ({name}) S {parent} 0 0 0 0 {flags} {"0 ".repeat(12)}{started}",
   )
   io.save("/proc/{pid}/maps", "")
+  io.save("/proc/{pid}/limits", limits_text(1024))
+}
+
+pub fn limits_text(open_files: Int) -> Text {
+  """
+    Limit                     Soft Limit           Hard Limit           Units
+    Max processes             96334                96334                processes
+    Max open files            {open_files}         20000                files
+    """
 }
 
 pub fn add_descriptor(

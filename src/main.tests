@@ -2,6 +2,7 @@
 // above any that Linux gives out, so the real links in /proc say nothing about them.
 import tasks
 import server/scenarios { CommandResult, main_host, run_command, start_command, write_file }
+import ./fake_proc { limits_text }
 
 const pid = 5_000_000
 
@@ -20,6 +21,7 @@ fn with_writer(scene: fn()) {
   scenarios.run(main, autostart: false, () => {
     write_file("/proc/{pid}/stat", status(0))
     write_file("/proc/{pid}/fd/0", "")
+    write_file("/proc/{pid}/limits", limits_text(1024))
     map_buffers(2)
     scene()
   })
@@ -106,6 +108,7 @@ test "a watch is clean only if some process can still be read at its end" with s
     for at, fate in fates {
       write_file("/proc/{pid + at}/stat", status(0))
       write_file("/proc/{pid + at}/fd/0", "")
+      write_file("/proc/{pid + at}/limits", limits_text(1024))
       write_file("/proc/{pid + at}/maps", "")
       if fate is :never_readable { deny("/proc/{pid + at}/maps") }
     }
@@ -133,7 +136,12 @@ test "a wrong command line is refused" with scenarios {
 const encoder = pid + 1
 
 // What one sample finds of the encoder.
-data Look { is_running: Bool = true, is_readable: Bool = true, inodes: List<Int> = [] }
+data Look {
+  is_running: Bool = true,
+  is_readable: Bool = true,
+  inodes: List<Int> = [],
+  limit: Int = 1024,
+}
 
 fn show(look: Look) {
   main_host().edit_disk(disk => disk.denied.clear())
@@ -144,6 +152,7 @@ fn show(look: Look) {
     "{encoder} (encoder) S {pid} 0 0 0 0 {flags} {"0 ".repeat(12)}60",
   )
   write_file("/proc/{encoder}/fd/0", "")
+  write_file("/proc/{encoder}/limits", limits_text(look.limit))
   write_file("/proc/{encoder}/maps", maps.join(""))
   if not look.is_readable { deny("/proc/{encoder}/maps") }
 }
@@ -249,4 +258,17 @@ test "just a process that the last sample couldn't read is said to be unreadable
   with_writer(
     () => expect_warnings(looks, names_pid, if is_unreadable { ["couldn't be read"] } else { [] })
   )
+}
+
+fn open_in_encoder(descriptors: [Int]) {
+  for descriptor in descriptors { write_file("/proc/{encoder}/fd/{descriptor}", "") }
+}
+
+test "a stage that has run out of descriptors gets a warning" with scenarios {
+  with_writer(() => {
+    open_in_encoder(List.filled_by(12, it => it))
+    expect_warnings(List.filled(3, Look { inodes: [1, 2], limit: 12 }), true, [
+      "has run out of descriptors (limit 12)",
+    ])
+  })
 }
