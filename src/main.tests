@@ -272,3 +272,24 @@ test "a stage that has run out of descriptors gets a warning" with scenarios {
     ])
   })
 }
+
+type Number = Int where 0 <= it <= 5
+
+test "a process has run out just if no number below its limit is free in the last sample" (
+  opened: List<Number>,
+  limits: [Number; 2],
+  holds: Bool,
+  names_pid: Bool,
+) with scenarios {
+  descriptors = opened.map(it => Int(it)) + [0]
+  looks = limits.map(limit => Look { limit, inodes: if holds { [1] } else { [] } })
+  has_spare = List.filled_by(limits[1], it => it).any(it => not descriptors.has(it))
+  with_writer(() => {
+    open_in_encoder(descriptors)
+    expect_warnings(
+      looks,
+      names_pid,
+      if has_spare { [] } else { ["has run out of descriptors (limit {limits[1]})"] },
+    )
+  })
+}
