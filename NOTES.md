@@ -4,7 +4,6 @@
 - Should the tool warn when a leak goes out of sight? Today each of these ends with exit code 0. A
   warning, with exit code 3, would also come for some healthy programs.
   - A stage stops reading its socket, and frames pile up there. Linux gives their number.
-  - The leaking stage has run out of descriptors, so its losses look like a fixed pool.
 - Should the user be able to name a pool's owner? If a pool is handed round a circle, the route's
   start is a guess, and buffers that rest with their owner may be overdue there. Taking the stage
   with the idle buffers for the owner would clear a stage that's draining the pool.

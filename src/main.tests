@@ -34,9 +34,9 @@ fn map_buffers(count: Int) {
 
 test "a pool is clean" with scenarios {
   with_writer(() => {
-    expect run_command("--for 1s --every 100ms") == CommandResult {
+    expect run_command("--for 10s --every 1s") == CommandResult {
       stdout: """
-        Watched for 1.0 s, in 11 samples.
+        Watched for 10.0 s, in 11 samples.
         Alive at the end: 2 buffers, ~8.0 KiB.
 
         "frame": fixed pool

@@ -79,6 +79,15 @@ fn hex_pair(text: [u8], separator: u8) -> (u64, u64)? {
   (try hex(first), try hex(try second))
 }
 
+// Returns the number that follows a label at the start of a line.
+fn number_after(label: Str, text: [u8]) -> Int? {
+  line = try text.split('\n').first_where(it => it.starts_with(label))
+  (try line[label.size..].words().first()).to_int()
+}
+
+// Returns the soft limit from /proc/PID/limits. Linux never lets this one be "unlimited".
+pub fn descriptor_limit(text: [u8]) -> Int? { number_after("Max open files", text) }
+
 // Every Python process has the same name, so such a stage is named after its script instead.
 pub fn is_python(name: Str) -> Bool { name.starts_with("python") }
 

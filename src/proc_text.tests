@@ -45,6 +45,9 @@ test "a name with a newline is the same in a mapping as in a link, and is safe t
 
 expect parse_mappings("2000-1000 rw-s 0 00:01 5 /memfd:a (deleted)") fails Malformed {}
 
+expect descriptor_limit("Max processes  96  97  processes\nMax open files  12  4096  files\n") == 12
+expect descriptor_limit("") is none
+
 fn script_of(command: Str) -> Text? { script_name("{command} ".replace(" ", "\0")) }
 
 expect script_of("python3 -u -X dev stages/encoder.py --fast") == "encoder.py"
@@ -55,5 +58,6 @@ expect script_of("python3") is none
 test "no text makes a parser panic" (text: List<u8>) {
   _ = parse_status(text)
   _ = script_name(text)
+  _ = descriptor_limit(concat(["Max open files", text]))
   _ = parse_mappings(concat([text, "/memfd:a (deleted)"])) catch _ { [] }
 }

@@ -4,12 +4,12 @@ import io
 import system
 import ./links { FileStatus, LinkError, Links }
 import ./proc_text { Status }
-import ./sample { BufferId, Extent, ProcessId, Reference }
+import ./sample { BufferId, DescriptorTable, Extent, ProcessId, Reference }
 
 pub data Running { id: ProcessId, status: Status }
 
 pub data Holdings { stage: Text, references: List<Reference> }
-pub type Inspection = found(Holdings) | unreadable(stage: Text) | exited
+pub type Inspection = found(Holdings, DescriptorTable) | unreadable(stage: Text) | exited
 
 // Returns the user processes in the order that they started, to a hundredth of a second.
 pub fn list() -> List<Running> {
@@ -62,17 +62,29 @@ fn status_of(pid: Int) -> Status? {
 // Returns none if the thread began to exit, since what was read may then be incomplete.
 fn inspect_thread(process: Running, thread: Int, before: Status) -> Inspection? {
   if before.is_exiting { return none }
-  inspection = Inspection.found(holdings_of(process, thread)) catch _ {
-    :unreadable(stage_of(process, thread))
-  }
-
+  inspection = read_thread(process, thread) catch _ { :unreadable(stage_of(process, thread)) }
   after = try status_of(thread)
   if after.is_exiting or after.started != before.started { none } else { inspection }
 }
 
-fn holdings_of(process: Running, thread: Int) -> Holdings {
-  references = references_of(process.id, thread)
-  Holdings { stage: stage_of(process, thread), references }
+fn read_thread(process: Running, thread: Int) -> Inspection {
+  in_use = numbers_in("/proc/{thread}/fd")
+  references = references_of(process.id, thread, in_use)
+  limit = descriptor_limit(thread)
+  :found(
+    Holdings { stage: stage_of(process, thread), references },
+    DescriptorTable { exhausted_limit: if has_run_out(in_use, limit) { limit } else { none } },
+  )
+}
+
+fn descriptor_limit(thread: Int) -> Int {
+  path: Path = "/proc/{thread}/limits"
+  proc_text.descriptor_limit(io.read(path)) else fail io.error(path, :invalid)
+}
+
+// A limit may be lowered below numbers that are in use, and those don't count.
+fn has_run_out(in_use: [Int], limit: Int) -> Bool {
+  in_use.count(descriptor => descriptor < limit) == limit
 }
 
 // Linux usually gives the command line even of a process that's otherwise unreadable.
@@ -83,10 +95,10 @@ fn stage_of(process: Running, thread: Int) -> Text {
   proc_text.script_name(command_line) else name
 }
 
-fn references_of(process: ProcessId, thread: Int) -> List<Reference> {
+fn references_of(process: ProcessId, thread: Int, descriptors: [Int]) -> List<Reference> {
   // Descriptors come first. A process that maps a buffer and then closes its descriptor while this
   // runs is then seen with one or the other, where the opposite order could miss both.
-  var references = numbers_in("/proc/{thread}/fd").filter_map(descriptor => {
+  var references = descriptors.filter_map(descriptor => {
     descriptor_reference(process, thread, descriptor) catch :gone { none }
   })
 

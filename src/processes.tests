@@ -4,7 +4,7 @@ import ./fake_proc { FakeLinks, add_descriptor, add_process, buffer_bytes, set_m
 with Fs, Disk, FileInfo, FileControl = FakeDisk.new(), Links = FakeLinks {}
 
 fn first_holdings() -> Holdings {
-  :found(holdings) = inspect(list()[0]) else panic("the process is readable")
+  :found(holdings, _) = inspect(list()[0]) else panic("the process is readable")
   holdings
 }
 

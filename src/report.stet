@@ -280,6 +280,7 @@ fn concern_text(concern: Concern) -> Text {
       size = size_text(held.sum(it => i128(it.bytes)), held.all(it => it.is_exact))
       "exited holding {buffer_count(held.size)}, {size}, and was still gaining them"
     }
+    :run_out(limit) => "has run out of descriptors (limit {limit})"
     :unreadable => "couldn't be read"
   }
 }

@@ -6,8 +6,18 @@ pub data BufferId { major: u32, minor: u32, inode: u64 }
 // The start time tells apart two processes that had the same pid.
 pub data ProcessId { pid: Int, started: u64 }
 
-// Processes that run the same program, such as a set of workers, are one stage.
-pub data ProcessInfo { stage: Text, parent_pid: Int, is_readable: Bool = true }
+// What a process's descriptors show, apart from its buffers.
+pub data DescriptorTable {
+  exhausted_limit: Int? = none,  // Its soft limit, if every number below that is in use.
+}
+
+// Processes that run the same program, such as a set of workers, are one stage. `descriptors` is
+// none if the process couldn't be read.
+pub data ProcessInfo {
+  stage: Text,
+  parent_pid: Int,
+  descriptors: DescriptorTable? = DescriptorTable {},
+}
 
 // Where only a mapping can be seen, the size is an estimate: how far into the file that reaches.
 pub data Extent { bytes: u64, is_exact: Bool = true }

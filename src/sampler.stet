@@ -1,6 +1,6 @@
 // Takes samples of the whole machine, or of some processes and their descendants.
 import ./processes { Holdings, Running }
-import ./sample { ProcessId, ProcessInfo, Reference, Sample }
+import ./sample { DescriptorTable, ProcessId, ProcessInfo, Reference, Sample }
 
 pub data NoSuchProcess { pid: Int }
 
@@ -28,11 +28,11 @@ pub fn Sampler.next(edit self) -> Sample {
   @has_read_any = false
   for process in @in_scope(processes.list()) {
     if process.id.pid == @own_pid { continue }
-    inspection = processes.inspect(process)
-    is_readable = inspection is :found(_)
-    held = match take inspection {
-      :found(found) => {
+    var descriptors: DescriptorTable? = none
+    held = match processes.inspect(process) {
+      :found(found, its_descriptors) => {
         @has_read_any = true
+        descriptors = its_descriptors
         found
       }
       :exited => continue
@@ -46,7 +46,7 @@ pub fn Sampler.next(edit self) -> Sample {
     infos[process.id] = ProcessInfo {
       stage: held.stage,
       parent_pid: process.status.parent_pid,
-      is_readable,
+      descriptors,
     }
 
     references.extend(held.references)

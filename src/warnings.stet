@@ -4,7 +4,7 @@ import ./ledger { Ledger }
 import ./roster { Member }
 import ./sample { Extent, ProcessId }
 
-pub type Concern = exited(held: List<Extent>) | unreadable
+pub type Concern = exited(held: List<Extent>) | run_out(limit: Int) | unreadable
 
 pub data Warning { process: ProcessId, stage: Text, concern: Concern }
 
@@ -33,7 +33,8 @@ pub fn of(ledger: Ledger, patience: Millis, holders_only: Bool) -> List<Warning>
 }
 
 fn concerns_about(member: Member) -> List<Concern> {
+  descriptors = member.info.descriptors else return [:unreadable]
   var concerns = List<Concern>()
-  if not member.info.is_readable { concerns.push(:unreadable) }
+  if descriptors.exhausted_limit is some(limit) { concerns.push(:run_out(limit)) }
   concerns
 }
