@@ -1,8 +1,8 @@
-// These run the real main on a simulated machine, whose processes have only mappings. Its pids are
-// above any that Linux gives out, so the real links in /proc say nothing about them.
+// These run the real main on a simulated machine, whose processes hold buffers only by mappings.
 import tasks
 import server/scenarios { CommandResult, main_host, run_command, start_command, write_file }
 import ./fake_proc { limits_text }
+import ./links { FileStatus, LinkError, Links }
 
 const pid = 5_000_000
 
@@ -13,7 +13,19 @@ NothingInherited is Inherited {
   fn close_all(self) {}
 }
 
-with Inherited = NothingInherited {}
+// The descriptors 20 and 21 are one socket, 22 and 23 are another, and so on.
+data OnlySockets {}
+
+OnlySockets is Links {
+  fn descriptor_target(self, _pid: Int, descriptor: Int) -> List<u8> {
+    concat([if descriptor < 20 { "/dev/null" } else { "socket:[{descriptor / 2}]" }])
+  }
+
+  fn descriptor_status(self, _pid: Int, _descriptor: Int) -> FileStatus { fail LinkError.gone }
+  fn mapping_status(self, _pid: Int, _start: u64, _end: u64) -> FileStatus { fail LinkError.denied }
+}
+
+with Inherited = NothingInherited {}, Links = OnlySockets {}
 
 fn status(flags: Int) -> Text { "{pid} (writer) S 1 0 0 0 0 {flags} {"0 ".repeat(12)}50" }
 
@@ -141,6 +153,7 @@ data Look {
   is_readable: Bool = true,
   inodes: List<Int> = [],
   limit: Int = 1024,
+  unread: List<Int> = [],  // How many descriptors wait in each socket, which it has open twice.
 }
 
 fn show(look: Look) {
@@ -154,6 +167,11 @@ fn show(look: Look) {
   write_file("/proc/{encoder}/fd/0", "")
   write_file("/proc/{encoder}/limits", limits_text(look.limit))
   write_file("/proc/{encoder}/maps", maps.join(""))
+  for at in 0..2 * look.unread.size {
+    write_file("/proc/{encoder}/fd/{20 + at}", "")
+    write_file("/proc/{encoder}/fdinfo/{20 + at}", "pos:\t0\nscm_fds: {look.unread[at / 2]}\n")
+  }
+
   if not look.is_readable { deny("/proc/{encoder}/maps") }
 }
 
@@ -291,5 +309,12 @@ test "a process has run out just if no number below its limit is free in the las
       names_pid,
       if has_spare { [] } else { ["has run out of descriptors (limit {limits[1]})"] },
     )
+  })
+}
+
+test "frames that lie in a stalled stage's socket get a warning" with scenarios {
+  with_writer(() => {
+    warning = "has 40 descriptors unread in its sockets, which may be buffers"
+    expect_warnings(List.filled(4, Look { unread: [40] }), true, [warning])
   })
 }
