@@ -318,3 +318,33 @@ test "frames that lie in a stalled stage's socket get a warning" with scenarios 
     expect_warnings(List.filled(4, Look { unread: [40] }), true, [warning])
   })
 }
+
+table Change | step: Int {
+  stays      | 0
+  rises      | 1
+  soars      | 30
+  falls      | -1
+  empties    | -1000
+}
+
+test "just the sockets that have had a backlog for longer than the patience, with no fall, count" (
+  sockets: [[Change; 5]; 2],
+  holds_at_last: Bool,
+  names_pid: Bool,
+) with scenarios {
+  var looks = List<Look>(), unread: List<Int> = [0, 0]
+  for at in 0..5 {
+    for socket, changes in sockets { unread[socket] = max(unread[socket] + changes[at].step, 0) }
+    looks.push(Look { unread, inodes: if holds_at_last and at == 4 { [1] } else { [] } })
+  }
+
+  // It takes four samples to span the patience.
+  total = [0, 1].sum(socket => {
+    counts = looks.last_items(4).map(look => look.unread[socket])
+    if counts[0] > 0 and counts.is_sorted() { counts[3] } else { 0 }
+  })
+
+  warning =
+    "has {total.with_noun("descriptor", "descriptors")} unread in its sockets, which may be buffers"
+  with_writer(() => expect_warnings(looks, names_pid, if total > 0 { [warning] } else { [] }))
+}
