@@ -1,12 +1,7 @@
 # Notes
 
 ## Open questions
-- Should the tool warn when a leak goes out of sight? Today each of these ends with exit code 0. A
-  warning, with exit code 3, would also come for some healthy programs.
-  - A stage stops reading its socket, and frames pile up there. Linux gives their number.
-- Should the user be able to name a pool's owner? If a pool is handed round a circle, the route's
-  start is a guess, and buffers that rest with their owner may be overdue there. Taking the stage
-  with the idle buffers for the owner would clear a stage that's draining the pool.
+None.
 
 ## Rules that must always hold
 1. A buffer's size counts once in the total, however many holders it has.
@@ -69,7 +64,10 @@
   that's an orphan when it's first sampled, counts as a holder like any other.
 - For the warning about an exit, a process was watched from its first sample to its last. What it had
   when the watch began, or only has as a forked copy, is in the amount, but wasn't taken in any quarter.
-- A process that becomes unreadable keeps what it last held, until it's readable again or exits.
+- A socket's wait starts again when the number of descriptors in it falls. Each process that has the
+  socket open gets the warning, since any of them might be its reader.
+- A process that becomes unreadable keeps what it last held, until it's readable again or exits. Its
+  only warning is that it couldn't be read.
 - A buffer's size is its file's length, even if some pages were never touched. A length that
   was read stands until another is, or until a sample has only mappings and one reaches at least
   4 KiB further. The size is then an estimate.

@@ -1,7 +1,7 @@
 // Parses the text that Linux gives in /proc. Processes choose their own names and those of their
 // buffers, so every name is made safe to print here.
 import printf
-import ./sample { BufferId, Extent }
+import ./sample { BufferId, Extent, SocketId }
 
 // These are PF_EXITING and PF_KTHREAD, in the flags of /proc/PID/stat.
 const exiting_flag: u64 = 0x4
@@ -87,6 +87,15 @@ fn number_after(label: Str, text: [u8]) -> Int? {
 
 // Returns the soft limit from /proc/PID/limits. Linux never lets this one be "unlimited".
 pub fn descriptor_limit(text: [u8]) -> Int? { number_after("Max open files", text) }
+
+// Parses a descriptor's target, such as "socket:[8342]".
+pub fn socket_id(target: [u8]) -> SocketId? {
+  digits = try (try target.strip_prefix("socket:[")).strip_suffix("]")
+  SocketId { inode: try digits.to_u64() }
+}
+
+// Returns how many descriptors wait in a Unix socket, from its file in /proc/PID/fdinfo.
+pub fn unread_count(text: [u8]) -> Int? { number_after("scm_fds:", text) }
 
 // Every Python process has the same name, so such a stage is named after its script instead.
 pub fn is_python(name: Str) -> Bool { name.starts_with("python") }

@@ -48,6 +48,11 @@ expect parse_mappings("2000-1000 rw-s 0 00:01 5 /memfd:a (deleted)") fails Malfo
 expect descriptor_limit("Max processes  96  97  processes\nMax open files  12  4096  files\n") == 12
 expect descriptor_limit("") is none
 
+expect socket_id("socket:[8342]") == SocketId { inode: 8342 }
+expect socket_id(each("pipe:[8342]", "/memfd:socket:[8342] (deleted)")) is none
+expect unread_count("pos:\t0\nino:\t8342\nscm_fds: 40\n") == 40
+expect unread_count("pos:\t0\nino:\t8342\n") is none
+
 fn script_of(command: Str) -> Text? { script_name("{command} ".replace(" ", "\0")) }
 
 expect script_of("python3 -u -X dev stages/encoder.py --fast") == "encoder.py"

@@ -4,7 +4,7 @@ import io
 import system
 import ./links { FileStatus, LinkError, Links }
 import ./proc_text { Status }
-import ./sample { BufferId, DescriptorTable, Extent, ProcessId, Reference }
+import ./sample { BufferId, DescriptorTable, Extent, ProcessId, Reference, SocketId }
 
 pub data Running { id: ProcessId, status: Status }
 
@@ -68,13 +68,42 @@ fn inspect_thread(process: Running, thread: Int, before: Status) -> Inspection? 
 }
 
 fn read_thread(process: Running, thread: Int) -> Inspection {
+  var references = List<Reference>(), unread = Map<SocketId, Int>()
+
+  // Descriptors come first. A process that maps a buffer and then closes its descriptor while this
+  // runs is then seen with one or the other, where the opposite order could miss both.
   in_use = numbers_in("/proc/{thread}/fd")
-  references = references_of(process.id, thread, in_use)
+  for descriptor in in_use {
+    target = Links.descriptor_target(thread, descriptor) catch :gone { continue }
+    if proc_text.socket_id(target) is some(socket) {
+      if unread.has(socket) { continue }
+      waiting = unread_count(thread, descriptor, target) catch LinkError.gone { none }
+      if waiting is some(count) { unread[socket] = count }
+    } else {
+      found = descriptor_reference(process.id, thread, descriptor, target) catch :gone { none }
+      if found is some(reference) { references.push(reference) }
+    }
+  }
+
+  references.append(mapping_references(process.id, thread))
   limit = descriptor_limit(thread)
   :found(
     Holdings { stage: stage_of(process, thread), references },
-    DescriptorTable { exhausted_limit: if has_run_out(in_use, limit) { limit } else { none } },
+    DescriptorTable {
+      unread,
+      exhausted_limit: if has_run_out(in_use, limit) { limit } else { none },
+    },
   )
+}
+
+// Returns none if the socket can't carry descriptors, or is closed while it's read.
+fn unread_count(thread: Int, descriptor: Int, target: [u8]) -> Int? {
+  info = io.read("/proc/{thread}/fdinfo/{descriptor}") catch io.Error { reason: :missing, .. } {
+    return none
+  }
+
+  count = try proc_text.unread_count(info)
+  if Links.descriptor_target(thread, descriptor) == target { count } else { none }
 }
 
 fn descriptor_limit(thread: Int) -> Int {
@@ -95,13 +124,8 @@ fn stage_of(process: Running, thread: Int) -> Text {
   proc_text.script_name(command_line) else name
 }
 
-fn references_of(process: ProcessId, thread: Int, descriptors: [Int]) -> List<Reference> {
-  // Descriptors come first. A process that maps a buffer and then closes its descriptor while this
-  // runs is then seen with one or the other, where the opposite order could miss both.
-  var references = descriptors.filter_map(descriptor => {
-    descriptor_reference(process, thread, descriptor) catch :gone { none }
-  })
-
+fn mapping_references(process: ProcessId, thread: Int) -> List<Reference> {
+  var references = List<Reference>()
   for mapping in proc_text.parse_mappings(io.read("/proc/{thread}/maps")) {
     file = mapped_file(thread, mapping)
 
@@ -119,8 +143,12 @@ fn references_of(process: ProcessId, thread: Int, descriptors: [Int]) -> List<Re
   references
 }
 
-fn descriptor_reference(process: ProcessId, thread: Int, descriptor: Int) -> Reference? {
-  target = Links.descriptor_target(thread, descriptor)
+fn descriptor_reference(
+  process: ProcessId,
+  thread: Int,
+  descriptor: Int,
+  target: [u8],
+) -> Reference? {
   name = try proc_text.buffer_name(target)
   file = Links.descriptor_status(thread, descriptor)
 

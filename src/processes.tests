@@ -37,6 +37,20 @@ test "a descriptor that's reused while it's read is skipped" {
   expect first_references().is_empty()
 }
 
+test "a socket that's closed or replaced while it's read is skipped, and the process is readable" {
+  add_process(10, "writer")
+  for descriptor in 3..=5 {
+    add_descriptor(10, descriptor, descriptor, "socket:[{descriptor}]")
+  }
+
+  io.make_folders("/proc/10/fdinfo")
+  for descriptor in [3, 5] { io.save("/proc/10/fdinfo/{descriptor}", "scm_fds: 40\n") }
+  Links.descriptor_target.answer_next(copy "socket:[99]".bytes)
+
+  :found(_, descriptors) = inspect(list()[0]) else panic("the process is readable")
+  expect descriptors.unread == Map.of_pairs([(SocketId { inode: 5 }, 40)])
+}
+
 test "a mapping that's replaced while it's read doesn't take the other file's size" {
   add_process(10, "encoder")
   set_mapping(10, 7)

@@ -280,6 +280,9 @@ fn concern_text(concern: Concern) -> Text {
       size = size_text(held.sum(it => i128(it.bytes)), held.all(it => it.is_exact))
       "exited holding {buffer_count(held.size)}, {size}, and was still gaining them"
     }
+    :unread(count) => {
+      "has {count.with_noun("descriptor", "descriptors")} unread in its sockets, which may be buffers"
+    }
     :run_out(limit) => "has run out of descriptors (limit {limit})"
     :unreadable => "couldn't be read"
   }

@@ -1,6 +1,6 @@
 // All that has been seen of the processes themselves, from one sample to the next.
 import ./buffer { Buffer, Millis }
-import ./sample { BufferId, Extent, ProcessId, ProcessInfo, Sample }
+import ./sample { BufferId, Extent, ProcessId, ProcessInfo, Sample, SocketId }
 
 // `info` is from the last sample that had the process.
 pub data Member { info: ProcessInfo, first_seen: Millis, last_seen: Millis }
@@ -8,10 +8,14 @@ pub data Member { info: ProcessInfo, first_seen: Millis, last_seen: Millis }
 // `held` has the size of each buffer that the process had in its last sample.
 pub data Exit { process: ProcessId, member: Member, held: List<Extent> }
 
+// The descriptors that wait in a socket. Their number wasn't seen to fall after `since`.
+data Backlog { count: Int, since: Millis }
+
 pub type Roster {
   pub readonly running: Map<ProcessId, Member> = Map(),
   // Those of processes that were still gaining buffers.
   pub readonly gaining_exits: List<Exit> = [],
+  backlogs: Map<SocketId, Backlog> = Map(),
 }
 
 pub fn Roster.new() -> Roster { Roster {} }
@@ -30,9 +34,25 @@ pub fn Roster.record(edit self, sample: Sample, live: Map<BufferId, Buffer>, now
   for process, info in sample.processes {
     first_seen = @running.get(process)?.first_seen else now
     running[process] = Member { info, first_seen, last_seen: now }
+    if info.descriptors is some(descriptors) {
+      for socket, count in descriptors.unread { @see_socket(socket, count, now) }
+    }
   }
 
   @running = running
+}
+
+fn Roster.see_socket(edit self, socket: SocketId, count: Int, now: Millis) {
+  before = @backlogs.swap_remove(socket)
+  if count == 0 { return }
+  since = if before is some(backlog) and backlog.count <= count { backlog.since } else { now }
+  @backlogs[socket] = Backlog { count, since }
+}
+
+// Whether descriptors have waited in the socket since before this time, with no fall in their
+// number.
+pub fn Roster.was_stalled_before(self, socket: SocketId, time: Int) -> Bool {
+  @backlogs.get(socket) is some(backlog) and backlog.since < time
 }
 
 fn holdings_of(

@@ -6,9 +6,12 @@ pub data BufferId { major: u32, minor: u32, inode: u64 }
 // The start time tells apart two processes that had the same pid.
 pub data ProcessId { pid: Int, started: u64 }
 
+pub data SocketId { inode: u64 }
+
 // What a process's descriptors show, apart from its buffers.
 pub data DescriptorTable {
-  exhausted_limit: Int? = none,  // Its soft limit, if every number below that is in use.
+  unread: Map<SocketId, Int> = Map(),  // How many descriptors wait in each of its Unix sockets.
+  exhausted_limit: Int? = none,        // Its soft limit, if every number below that is in use.
 }
 
 // Processes that run the same program, such as a set of workers, are one stage. `descriptors` is

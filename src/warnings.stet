@@ -4,7 +4,11 @@ import ./ledger { Ledger }
 import ./roster { Member }
 import ./sample { Extent, ProcessId }
 
-pub type Concern = exited(held: List<Extent>) | run_out(limit: Int) | unreadable
+pub type Concern =
+  | exited(held: List<Extent>)
+  | unread(count: Int)
+  | run_out(limit: Int)
+  | unreadable
 
 pub data Warning { process: ProcessId, stage: Text, concern: Concern }
 
@@ -23,7 +27,7 @@ pub fn of(ledger: Ledger, patience: Millis, holders_only: Bool) -> List<Warning>
   }
 
   for process, member in ledger.roster.running {
-    for concern in concerns_about(member) {
+    for concern in concerns_about(member, ledger, patience) {
       warnings.push(Warning { process, stage: member.info.stage, concern })
     }
   }
@@ -32,9 +36,14 @@ pub fn of(ledger: Ledger, patience: Millis, holders_only: Bool) -> List<Warning>
   warnings.sorted_by(it => it.process.pid)
 }
 
-fn concerns_about(member: Member) -> List<Concern> {
+fn concerns_about(member: Member, ledger: Ledger, patience: Millis) -> List<Concern> {
   descriptors = member.info.descriptors else return [:unreadable]
+  stalled = descriptors.unread.filter(
+    (socket, _) => ledger.roster.was_stalled_before(socket, ledger.now - patience)
+  )
+
   var concerns = List<Concern>()
+  if not stalled.is_empty() { concerns.push(:unread(stalled.values().sum())) }
   if descriptors.exhausted_limit is some(limit) { concerns.push(:run_out(limit)) }
   concerns
 }

@@ -1,5 +1,6 @@
-// The edges of the warning about an exit. main.tests tries each warning through the whole program.
+// The edges of the warnings, and their order. main.tests tries each through the whole program.
 import ./rig { Turn, play, sample_at }
+import ./sample { DescriptorTable, ProcessInfo, Sample, SocketId }
 
 // Returns the number of buffers in each warning, if the stage is last sampled at 4 s.
 fn exit_counts(turns: [Turn], patience: Millis = 1000, stage: rig.Stage = :encoder) -> List<Int> {
@@ -32,4 +33,27 @@ test "a forked copy is in the amount, but wasn't taken" {
   copied = [Turn { stage: :encoder, inode: 1 }, Turn { stage: :helper, inode: 1, from: 10 }]
   expect exit_counts(taken_at([1500, 2500, 3500], :helper) + copied, stage: :helper) == []
   expect exit_counts(taken_at([500, 1500, 2500, 3500], :helper) + copied, stage: :helper) == [5]
+}
+
+test "warnings go by pid, and a socket's backlog is a warning for each process that has it" {
+  stalled = DescriptorTable { unread: Map.of_pairs([(SocketId { inode: 1 }, 40)]) }
+  tables: List<(Int, DescriptorTable?)> = [
+    (15, stalled),
+    (14, none),
+    (13, DescriptorTable { ..stalled, exhausted_limit: 64 }),
+  ]
+  processes = Map.of(tables, ((pid, descriptors)) => {
+    (ProcessId { pid, started: 0 }, ProcessInfo { stage: "writer", parent_pid: 1, descriptors })
+  })
+
+  var ledger = Ledger()
+  for now in [0, 1001] { ledger.record(Sample.of(processes, []), now) }
+  expected: List<(Int, Concern)> = [
+    (13, :unread(40)),
+    (13, :run_out(64)),
+    (14, :unreadable),
+    (15, :unread(40)),
+  ]
+  expect of(ledger, 1000, holders_only: false).map(it => (it.process.pid, it.concern)) == expected
+  expect of(ledger, 1001, holders_only: false).map(it => it.process.pid) == [13, 14]
 }
