@@ -2,6 +2,7 @@
 """Sets up real buffers in awkward ways, and checks what the built program, $PROGRAM, sees."""
 import os
 import re
+import resource
 import signal
 import socket
 import subprocess
@@ -14,6 +15,7 @@ sys.dont_write_bytecode = True
 from camera import FRAME_BYTES, libc, map_frame, new_frame
 
 PROGRAM = os.environ["PROGRAM"]
+PR_SET_DUMPABLE, PR_CAPBSET_DROP, CAP_SYS_PTRACE = 4, 24, 19
 
 
 def watch(pid, *options):
@@ -145,6 +147,52 @@ def the_watcher_is_not_one_of_the_watched():
     assert "the processes exited first" in done.stderr, done
 
 
+def expect_warning(pid, concern, length="1s"):
+    command = [PROGRAM, "--for", length, "--patience", "300ms", str(os.getpid())]
+    done = subprocess.run(command, capture_output=True, text=True)
+    last_lines = rf"overdue\.\n\nWarning: \S+ \(pid {pid}\) {concern}\n\Z"
+    assert done.returncode == 3 and re.search(last_lines, done.stdout), done
+
+
+def a_killed_leaker_gets_a_warning():
+    pid = os.fork()
+    if pid == 0:
+        for _ in range(100):
+            new_frame()
+            time.sleep(0.03)
+        time.sleep(0.2)
+        os.kill(os.getpid(), signal.SIGKILL)
+    expect_warning(pid, "exited holding 100 buffers, 100.0 MiB, and was still gaining them", "6s")
+
+
+def a_stalled_socket_gets_a_warning():
+    ours, theirs = socket.socketpair()
+    os.dup(theirs.fileno())
+    for _ in range(40):
+        frame = new_frame()
+        socket.send_fds(ours, [b"f"], [frame])
+        os.close(frame)
+    expect_warning(os.getpid(), "has 40 descriptors unread in its sockets, which may be buffers")
+
+
+def running_out_of_descriptors_gets_a_warning():
+    with subprocess.Popen(["cat"], stdin=subprocess.PIPE, stdout=subprocess.PIPE, bufsize=0) as child:
+        child.stdin.write(b"x")
+        child.stdout.read(1)  # It has loaded its libraries, and has just the standard three open.
+        resource.prlimit(child.pid, resource.RLIMIT_NOFILE, (4, 64))
+        expect("end: 0 buffers,")
+        resource.prlimit(child.pid, resource.RLIMIT_NOFILE, (3, 64))
+        expect_warning(child.pid, r"has run out of descriptors \(limit 3\)")
+
+
+def an_unreadable_process_gets_a_warning():
+    # The watcher starts without this right, as an ordinary user's does.
+    libc.prctl(PR_CAPBSET_DROP, CAP_SYS_PTRACE, 0, 0, 0)
+    with subprocess.Popen(["cat"], stdin=subprocess.PIPE):
+        libc.prctl(PR_SET_DUMPABLE, 0, 0, 0, 0)
+        expect_warning(os.getpid(), "couldn't be read")
+
+
 def as_many_buffers_as_a_process_can_map():
     for _ in range(60_000):
         frame = new_frame()
@@ -165,6 +213,10 @@ CASES = [
     the_watcher_keeps_no_inherited_buffer,
     the_watcher_keeps_nothing_else_open,
     the_watcher_is_not_one_of_the_watched,
+    a_killed_leaker_gets_a_warning,
+    a_stalled_socket_gets_a_warning,
+    running_out_of_descriptors_gets_a_warning,
+    an_unreadable_process_gets_a_warning,
     as_many_buffers_as_a_process_can_map,
 ]
 
