@@ -75,7 +75,6 @@ pub proof fn order_is_ignored<T, K>(a: [(K, List<T>)], b: [(K, List<T>)]) {
 
   prove every it in joined(a) + joined(b) { joined(a).count_of(it) == joined(b).count_of(it) } by {
     count_by_group(a, it)
-    count_by_group(b, it)
   }
 }
 
