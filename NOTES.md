@@ -47,12 +47,11 @@ None.
 - A buffer is overdue once it has lain idle for longer than the patience and than four times its last
   holder's median hold, and there's a reason to expect a release: all its holders keep gaining
   buffers, the other stages have moved on, or it's a loan from a pool that would usually be returned.
+- That median is the process's own or its stage's, whichever is longer. The route shows the stage's.
 - In a growing leak, a process that started during the watch also counts as one that keeps gaining
   buffers if its stage's share does. An older process is judged by its own share alone.
-- That median is the process's own or its stage's, whichever is longer. The route shows the stage's.
-- Where two or more of a stage's processes have overdue buffers, their sections come under the stage's
-  total, and five are shown without --all. Stages go by their overdue bytes, largest first, and then
-  by their lowest pid that has a section. So do a stage's sections.
+- In the list of overdue buffers, stages go by their overdue bytes, largest first, and then by their
+  lowest pid that has any. A stage's processes go the same way.
 - The last holder is the one that took the buffer last, of those that still hold it.
 - A buffer that comes back to its producer, and goes on from there to a new stage, has made one trip.
 - Two stages' order is settled, within a population, if its trips showed one first more than twice as
@@ -63,7 +62,8 @@ None.
   blamed, unless it outlasts the holds that it was copied from. A child from before the watch, or one
   that's an orphan when it's first sampled, counts as a holder like any other.
 - For the warning about an exit, a process was watched from its first sample to its last. What it had
-  when the watch began, or only has as a forked copy, is in the amount, but wasn't taken in any quarter.
+  when the watch began, or only had as a forked copy, is in the amount, but wasn't taken in any
+  quarter.
 - A socket's wait starts again when the number of descriptors in it falls. Each process that has the
   socket open gets the warning, since any of them might be its reader.
 - A process that becomes unreadable keeps what it last held, until it's readable again or exits. Its
