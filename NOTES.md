@@ -16,11 +16,23 @@ None.
 7. Every live buffer is in exactly one population, so the populations add up to the total.
 8. A stage's overdue total counts each of its buffers once, shown or not.
 9. A report with a warning never exits with 0.
+10. What's freed after a command's span is still reported as it stood at the span's end.
+11. A command that failed, or that couldn't be judged, never gives exit code 0.
+12. A pool that's full and in sight when the span begins is never reported as a growing leak.
 
 ## Other rules
 - Named files, System V segments, dma-bufs and anonymous mappings that never had a descriptor aren't
   buffers.
-- The tool never watches itself, and closes the descriptors that it inherits, except 0, 1 and 2.
+- The tool never watches itself, and closes the descriptors that it inherits, except 0, 1 and 2. Once
+  it has started a command, it lets go of 0 too.
+- The span includes both of its ends. The times in its report count from its first sample, except in
+  the line about the command.
+- A span with under two samples is too little to judge, however long it is.
+- The count of processes that couldn't be read covers the command's whole run, and not just the span.
+- Children that the tool had before it started the command, as after a shell's `exec`, aren't watched.
+  Nor are their descendants, except one that's an orphan before it's first sampled.
+- If the tool is killed, or can't go on reading /proc, the command is left running.
+- A script with no `#!` line can't be the command, since that would take a shell.
 - A pool is called fixed if it gained no buffer in the last half of the watch, and is never called
   growing if it gained none in the last quarter.
 - Growth is judged by a population's count, and by each stage's share of it. A share that grows is a
@@ -67,7 +79,7 @@ None.
 - A socket's wait starts again when the number of descriptors in it falls. Each process that has the
   socket open gets the warning, since any of them might be its reader.
 - A process that becomes unreadable keeps what it last held, until it's readable again or exits. Its
-  only warning is that it couldn't be read.
+  only warning is that it couldn't be read. That holds even if it was last read in the warm-up.
 - A buffer's size is its file's length, even if some pages were never touched. A length that
   was read stands until another is, or until a sample has only mappings and one reaches at least
   4 KiB further. The size is then an estimate.
