@@ -52,6 +52,32 @@ test "the watcher is left out, but not its children" {
   expect next_pids(edit sampler) == [31]
 }
 
+test "a new child is followed, and so is an orphan that's adopted before it's first sampled" {
+  add_process(own_pid, "unreleased")
+  add_process(20, "other")
+  var sampler = Sampler.of_new_children(own_pid)
+  add_process(31, "script", parent: own_pid)
+  expect next_pids(edit sampler) == [31]
+
+  add_process(33, "capture", parent: own_pid)
+  add_process(34, "encoder", parent: 33)
+  expect next_pids(edit sampler) == [31, 33, 34]
+}
+
+test "an older child isn't, and nor are its descendants, even once they're adopted" {
+  add_process(10, "logger", parent: own_pid)
+  add_process(11, "logger", parent: 10)
+  var sampler = Sampler.of_new_children(own_pid)
+  add_process(11, "logger", parent: own_pid)
+  add_process(31, "script", parent: own_pid)
+  add_process(32, "logger", parent: 10)
+  expect next_pids(edit sampler) == [31]
+
+  add_process(32, "logger", parent: own_pid)
+  add_process(10, "capture", parent: own_pid, started: 90)
+  expect next_pids(edit sampler) == [31, 10]
+}
+
 test "a pid that isn't running is refused" {
   add_process(10, "rig")
   expect Sampler([10, 99], own_pid) fails NoSuchProcess { pid: 99 }
