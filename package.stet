@@ -3,7 +3,9 @@ stet 55 sha384:26ddffcae810c9e652173bd82c143449b901fbec22662ef3d37be99e9c436ea6b
 // All that this program may access. If its code needs more, stet check says what to add.
 limits src/main.stet
   may read /proc
-  nobody may use programs, network
+  may run anything
+  only src/command may use programs
+  nobody may use network
 
 // This library reads the links of other processes, which is what a sandbox exists to prevent.
 foreign src/links trusted
