@@ -1,4 +1,6 @@
 // These run the real main on a simulated machine, whose processes hold buffers only by mappings.
+import exec { Script }
+import sim
 import tasks
 import server/scenarios { CommandResult, main_host, run_command, start_command, write_file }
 import ./fake_proc { limits_text }
@@ -25,7 +27,7 @@ OnlySockets is Links {
   fn mapping_status(self, _pid: Int, _start: u64, _end: u64) -> FileStatus { fail LinkError.denied }
 }
 
-with Inherited = NothingInherited {}, Links = OnlySockets {}
+with scenarios, Inherited = NothingInherited {}, Links = OnlySockets {}
 
 fn status(flags: Int) -> Text { "{pid} (writer) S 1 0 0 0 0 {flags} {"0 ".repeat(12)}50" }
 
@@ -44,7 +46,7 @@ fn map_buffers(count: Int) {
   write_file("/proc/{pid}/maps", lines.join(""))
 }
 
-test "a pool is clean" with scenarios {
+test "a pool is clean" {
   with_writer(() => {
     expect run_command("--for 10s --every 1s") == CommandResult {
       stdout: """
@@ -63,7 +65,7 @@ test "a pool is clean" with scenarios {
   })
 }
 
-test "a signal ends the watch, and a leak exits with 1" with scenarios {
+test "a signal ends the watch, and a leak exits with 1" {
   with_writer(() => {
     process = start_command("--for 1h --every 100ms {pid}")
     for count in 3..=10 {
@@ -76,7 +78,7 @@ test "a signal ends the watch, and a leak exits with 1" with scenarios {
   })
 }
 
-test "--all lists every overdue buffer" with scenarios {
+test "--all lists every overdue buffer" {
   with_writer(() => {
     (flag, row_count) = each(("", 5), ("--all", 8))
     (result, _) = tasks.all(
@@ -93,7 +95,7 @@ test "--all lists every overdue buffer" with scenarios {
   })
 }
 
-test "late growth needs a look, and a watch that outlasts its processes is trouble" with scenarios {
+test "late growth needs a look, and a watch that outlasts its processes is trouble" {
   with_writer(() => {
     process = start_command("--for 1s --every 100ms {pid}")
     _ = tasks.sleep(850ms)
@@ -105,7 +107,7 @@ test "late growth needs a look, and a watch that outlasts its processes is troub
 
 fn deny(path: Str) { main_host().edit_disk(disk => disk.denied.push(path)) }
 
-test "a watch of a process that can't be read is trouble" with scenarios {
+test "a watch of a process that can't be read is trouble" {
   with_writer(() => {
     deny("/proc/{pid}/maps")
     expect run_command("--for 1s --every 100ms {pid}").exit_code == 2
@@ -114,7 +116,7 @@ test "a watch of a process that can't be read is trouble" with scenarios {
 
 type Fate = stays_readable | never_readable | becomes_unreadable | exits
 
-test "a watch is clean only if some process can still be read at its end" with scenarios {
+test "a watch is clean only if some process can still be read at its end" {
   fates = [each(Fate.all), each(Fate.all)]
   with_writer(() => {
     for at, fate in fates {
@@ -136,7 +138,7 @@ test "a watch is clean only if some process can still be read at its end" with s
   })
 }
 
-test "a wrong command line is refused" with scenarios {
+test "a wrong command line is refused" {
   with_writer(() => {
     expect run_command("77")
       == CommandResult { exit_code: 2, stderr: "unreleased: there's no process 77\n" }
@@ -195,10 +197,13 @@ fn warnings_in(result: CommandResult) -> List<Text> {
 
 const gone = Look { is_running: false }
 
-test "a stage that exits while it's leaking gets a warning, before the history" with scenarios {
+fn leaking(count: Int) -> List<Look> {
+  List.filled_by(count, age => Look { inodes: List.filled_by(age + 1, it => it) })
+}
+
+test "a stage that exits while it's leaking gets a warning, before the history" {
   with_writer(() => {
-    leaking = List.filled_by(9, count => Look { inodes: List.filled_by(count + 1, it => it) })
-    result = watch_encoder(leaking + [gone, gone], "--history {pid}")
+    result = watch_encoder(leaking(9) + [gone, gone], "--history {pid}")
     expect result.exit_code == 3
     expect result.stdout.contains("""
       No buffer is overdue.
@@ -235,7 +240,7 @@ test "an exit gets a warning just if the process kept a buffer from each quarter
   lifetime: Lifetime,
   lapses: [u8; 3],
   names_pid: Bool,
-) with scenarios {
+) {
   kept =
     List.filled_by(lifetime + 1, age => age).filter(age => not lapses.any(it => it % 16 == age))
   life = List.filled_by(lifetime + 1, age => Look { inodes: kept.filter(it => it < age) + [age] })
@@ -254,7 +259,7 @@ test "an exit gets a warning just if the process kept a buffer from each quarter
   )
 }
 
-test "a stage that can't be read gets a warning, beside a fixed pool" with scenarios {
+test "a stage that can't be read gets a warning, beside a fixed pool" {
   with_writer(() => {
     result = watch_encoder(List.filled(3, Look { is_readable: false }), "{pid}")
     expect warnings_in(result) == ["encoder (pid 5000001) couldn't be read"]
@@ -267,7 +272,7 @@ test "just a process that the last sample couldn't read is said to be unreadable
   drawn: [(Bool, Bool); 3],
   exits: Bool,
   names_pid: Bool,
-) with scenarios {
+) {
   var looks =
     drawn.map(((is_readable, holds)) => Look { is_readable, inodes: if holds { [1] } else { [] } })
   if exits { looks.push(gone) }
@@ -282,7 +287,7 @@ fn open_in_encoder(descriptors: [Int]) {
   for descriptor in descriptors { write_file("/proc/{encoder}/fd/{descriptor}", "") }
 }
 
-test "a stage that has run out of descriptors gets a warning" with scenarios {
+test "a stage that has run out of descriptors gets a warning" {
   with_writer(() => {
     open_in_encoder(List.filled_by(12, it => it))
     expect_warnings(List.filled(3, Look { inodes: [1, 2], limit: 12 }), true, [
@@ -298,7 +303,7 @@ test "a process has run out just if no number below its limit is free in the las
   limits: [Number; 2],
   holds: Bool,
   names_pid: Bool,
-) with scenarios {
+) {
   descriptors = opened.map(it => Int(it)) + [0]
   looks = limits.map(limit => Look { limit, inodes: if holds { [1] } else { [] } })
   has_spare = List.filled_by(limits[1], it => it).any(it => not descriptors.has(it))
@@ -312,7 +317,7 @@ test "a process has run out just if no number below its limit is free in the las
   })
 }
 
-test "frames that lie in a stalled stage's socket get a warning" with scenarios {
+test "frames that lie in a stalled stage's socket get a warning" {
   with_writer(() => {
     warning = "has 40 descriptors unread in its sockets, which may be buffers"
     expect_warnings(List.filled(4, Look { unread: [40] }), true, [warning])
@@ -331,7 +336,7 @@ test "just the sockets that have had a backlog for longer than the patience, wit
   sockets: [[Change; 5]; 2],
   holds_at_last: Bool,
   names_pid: Bool,
-) with scenarios {
+) {
   var looks = List<Look>(), unread: List<Int> = [0, 0]
   for at in 0..5 {
     for socket, changes in sockets { unread[socket] = max(unread[socket] + changes[at].step, 0) }
@@ -347,4 +352,188 @@ test "just the sockets that have had a backlog for longer than the patience, wit
   warning =
     "has {total.with_noun("descriptor", "descriptors")} unread in its sockets, which may be buffers"
   with_writer(() => expect_warnings(looks, names_pid, if total > 0 { [warning] } else { [] }))
+}
+
+// The command is the writer, with no buffers of its own. The looks at its encoder are sampled at 10
+// s, 20 s and so on, with a patience of 12 s, and it exits just before the next sample is due.
+fn run_encoder(looks: [Look], options: Str = "", code: Int = 0) -> CommandResult {
+  sim.set_max_delay(0ms)
+  Exec.register("writer", Script { steps: [:sleep(10s * (looks.size + 1))], code })
+
+  // The writer's parent is pid 1, and mustn't have it as a child until it has started the command.
+  Process.pid.answer_next(1)
+  write_file("/proc/{pid}/stat", status(0).replace("S 1", "S 2"))
+  map_buffers(0)
+  (result, _) = tasks.all(
+    () => run_command("--every 10s --patience 12s {options} -- writer"),
+    () => for at, look in looks {
+      _ = tasks.sleep(if at == 0 { 5s } else { 10s })
+      write_file("/proc/{pid}/stat", status(0))
+      show(look)
+    },
+  )
+
+  result
+}
+
+test "a leak is judged before the shutdown frees it" {
+  with_writer(() => {
+    shutdown = each(gone, Look {})
+    result = run_encoder([Look {}] + leaking(12) + [shutdown, gone])
+    expect result.exit_code == 1 and result.stderr == "" and warnings_in(result) == []
+    expect result.stdout.starts_with("""
+      The command ran for 160.0 s, and is judged from 21.0 s to 129.0 s.
+      Watched for 90.0 s, in 10 samples.
+      Alive at the end: 11 buffers, ~44.0 KiB.
+
+      "clip": GROWING LEAK
+        alive    11 buffers, ~44.0 KiB (2 at first, 9 new, 0 released)
+      """)
+  })
+}
+
+test "a pool that's still filling needs a look, unless the warm-up covers that" {
+  with_writer(() => {
+    (options, code, verdict) = each(("", 3, "watch for longer"), ("--warm-up 70s", 0, "fixed pool"))
+    result = run_encoder(leaking(8) + List.filled(5, leaking(8)[7]), options)
+    expect result.exit_code == code and result.stdout.contains(verdict)
+  })
+}
+
+type Holding = Int where 0 <= it <= 7
+
+// Each bit of `inodes` is a buffer.
+data DrawnLook {
+  is_running: Bool,
+  is_readable: Bool,
+  inodes: Holding,
+  unread: Number,
+  limit: Number,
+}
+
+fn DrawnLook.look(self) -> Look {
+  Look {
+    is_running: @is_running,
+    is_readable: @is_readable,
+    inodes: [1, 2, 4].filter(bit => (@inodes & bit) != 0),
+    limit: @limit,
+    unread: [@unread],
+  }
+}
+
+test "a command's report is that of a watch over just its span" (
+  warm_up: DrawnLook,
+  drawn: [DrawnLook; 4],
+  wind_down: DrawnLook,
+  shutdown_is_in_a_socket: Bool,
+) {
+  with_writer(() => {
+    first = Look { inodes: [1, 9], unread: [1] }
+    last = if shutdown_is_in_a_socket { Look { unread: [1] } } else { first }
+    span = [first] + drawn.map(it => it.look())
+    ran = run_encoder(
+      [first, warm_up.look()] + span + [wind_down.look(), last, gone],
+      "--warm-up 20s --wind-down 20s --history",
+    )
+
+    watched = watch_encoder(span, "--patience 12s --history {pid}")
+    expect ran.exit_code == watched.exit_code
+    expect ran.stdout
+      == "The command ran for 110.0 s, and is judged from 30.0 s to 70.0 s.\n" + watched.stdout
+  })
+}
+
+const holding = Look { inodes: [1] }
+
+test "a run with no buffers, or too short a span, gets no report" {
+  too_little = "too little of the run is left to judge, so shorten"
+  (looks, options, problem) = each(
+    (List.filled(5, Look { unread: [3] }), "", "the command had no buffers"),
+    (List.filled(4, holding), "--warm-up 5s", "{too_little} --warm-up, --wind-down or --patience"),
+    (List.filled(3, holding), "--patience 1s", "{too_little} --every, --warm-up or --wind-down"),
+  )
+
+  with_writer(() => {
+    expect run_encoder(looks, options)
+      == CommandResult { exit_code: 2, stderr: "unreleased: {problem}\n" }
+  })
+}
+
+test "with no margins, all that had a buffer is judged" {
+  with_writer(() => {
+    result = run_encoder(List.filled(4, holding), "--warm-up 0s --wind-down 0s")
+    expect result.exit_code == 0 and result.stdout.contains("judged from 10.0 s to 40.0 s.")
+  })
+}
+
+test "a process that couldn't be read is counted, even outside the span or with none" {
+  with_writer(() => {
+    (count, code) = each((0, 2), (1, 2), (6, 0))
+    result = run_encoder([Look { is_readable: false }] + List.filled(count, holding))
+    expect result.exit_code == code
+    expect result.stderr.starts_with("unreleased: 1 process couldn't be read")
+  })
+}
+
+test "a span that ends with nothing readable is trouble, though it's readable later" {
+  with_writer(() => {
+    (result, _) = tasks.all(
+      () => run_encoder(List.filled(8, holding)),
+      () => {
+        _ = tasks.sleep(67s)
+        for process in [pid, encoder] { deny("/proc/{process}/maps") }
+      },
+    )
+
+    expect result.exit_code == 2 and result.stdout.contains("fixed pool")
+    expect result.stderr.contains("none of the processes could be read")
+  })
+}
+
+test "a command that isn't there is trouble" {
+  with_writer(() => {
+    Exec.only_scripts = true
+    expect run_command("-- no-such-program") == CommandResult {
+      exit_code: 2,
+      stderr: "unreleased: couldn't run no-such-program: no such file or folder\n",
+    }
+  })
+}
+
+test "all that follows the first -- is the command" {
+  with_writer(() => {
+    Exec.register("printf", Script {})
+    expect run_command("--all -- printf %s --all 'a b' -- --help").exit_code == 2
+    expect Exec.calls == [["printf", "%s", "--all", "a b", "--", "--help"]]
+  })
+}
+
+test "a wrong command line starts nothing" {
+  with_writer(() => {
+    result = run_command(
+      each(
+        "--",
+        "{pid} -- touch x",
+        "--for 5s -- touch x",
+        "--for 10s -- touch x",
+        "--warm-up 2s {pid}",
+        "--wind-down 1s",
+        "--warm-up -1s -- touch x",
+        "--wind-down -- touch x",
+      )
+    )
+
+    expect result.exit_code == 2 and result.stdout == "" and result.stderr.contains("--help")
+    expect Exec.calls.is_empty()
+  })
+}
+
+test "the help shows both forms" {
+  with_writer(() => {
+    result = run_command("--help")
+    expect result.exit_code == 0 and result.stdout.starts_with("""
+      usage: unreleased [options] [PID...]
+      or:    unreleased [options] -- COMMAND [ARG...]
+      """)
+  })
 }

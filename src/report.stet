@@ -2,12 +2,14 @@
 import printf
 import unicode
 import ./buffer { Buffer, Visit }
+import ./command { Exit }
 import ./findings { Finding, Overdue }
 import ./groups
 import ./habits { Habits }
 import ./ledger { Ledger }
 import ./order { Order }
 import ./sample { BufferId, Grip, ProcessId }
+import ./span { Bounds }
 import ./warnings { Concern, Warning }
 
 // Unless the reader asks for everything, a list stops after this many items.
@@ -16,7 +18,10 @@ const brief_size = 5
 // Buffers that one process holds.
 data Holding { process: ProcessId, buffers: List<read Buffer> }
 
-pub data Report { ledger: read Ledger, shows_all: Bool = false }
+// How a command's run ended, and the part of it that the ledger covers.
+pub data Run { exit: Exit, judged: Bounds }
+
+pub data Report { ledger: read Ledger, shows_all: Bool = false, run: Run? = none }
 
 pub fn Report.text(self, found: [Finding]) -> Text {
   // Each finding gets one paragraph, between the total and the overdue buffers.
@@ -43,8 +48,14 @@ fn Report.total_text(self) -> Text {
 
   is_exact = @ledger.live.all((_, buffer) => buffer.extent.is_exact)
   total = size_text(@ledger.total_bytes(), is_exact)
-  "Watched for {seconds(@ledger.now)}, in {@ledger.sample_count.with_noun("sample", "samples")}.\n"
+  (@run.map(run => run_line(run)) else "")
+    + "Watched for {seconds(@ledger.now)}, in {@ledger.sample_count.with_noun("sample", "samples")}.\n"
     + "Alive at the end: {buffer_count(@ledger.live.size)}, {total}.\n"
+}
+
+fn run_line(run: Run) -> Text {
+  "The command ran for {seconds(run.exit.length.ms())}, "
+    + "and is judged from {seconds(run.judged.begin)} to {seconds(run.judged.end)}.\n"
 }
 
 fn heading(finding: Finding) -> Text {

@@ -12,7 +12,6 @@ pub type Sampler {
   strangers: Set<ProcessId>? = none,
   last_read: Map<ProcessId, Holdings> = Map(),
   pub readonly unreadable: Set<ProcessId> = Set(),
-  pub readonly has_read_any: Bool = false,  // In the latest sample.
 }
 
 // With no pids, it samples every process. It never samples its own.
@@ -34,13 +33,11 @@ pub fn Sampler.of_new_children(own_pid: Int) -> Sampler {
 pub fn Sampler.next(edit self) -> Sample {
   var infos = Map<ProcessId, ProcessInfo>(), references = List<Reference>()
   var read_before = replace(edit @last_read, Map())
-  @has_read_any = false
   for process in @in_scope(processes.list()) {
     if process.id.pid == @own_pid { continue }
     var descriptors: DescriptorTable? = none
     held = match processes.inspect(process) {
       :found(found, its_descriptors) => {
-        @has_read_any = true
         descriptors = its_descriptors
         found
       }
