@@ -6,7 +6,7 @@ import cli
 import io
 import sockets
 import unix { Process }
-import ./command { CouldNotRun, Exit }
+import ./command { CouldNotRun, Exit, Failure }
 import ./findings { Finding }
 import ./leaks { Leak, is_all_circulating, keeps_gaining }
 import ./ledger { Ledger }
@@ -130,9 +130,9 @@ fn watch_command(words: [Text], options: Options, signals: sockets.SignalQueue) 
 }
 
 // The exit code for a watch that met no trouble.
-spec fn code_for(found: [Finding], warned: [Warning]) -> Int {
+spec fn code_for(found: [Finding], warned: [Warning], failure: Failure?) -> Int {
   if any it in found { it.trend is :growing } { return 1 }
-  if warned.is_empty() and every it in found {
+  if warned.is_empty() and failure is none and every it in found {
     it.trend is :fixed | :steady | :released and it.overdue.is_empty()
   } {
     0
@@ -141,11 +141,11 @@ spec fn code_for(found: [Finding], warned: [Warning]) -> Int {
   }
 }
 
-fn outcome_of(found: [Finding], warned: [Warning]) -> Outcome {
-  claim result.exit_code == code_for(found, warned)
+fn outcome_of(found: [Finding], warned: [Warning], failure: Failure?) -> Outcome {
+  claim result.exit_code == code_for(found, warned, failure)
 
   if found.any(it => it.trend is :growing) { return :growing_leak }
-  if not warned.is_empty() { return :needs_a_look }
+  if not warned.is_empty() or failure is not none { return :needs_a_look }
   if found.any(it => it.trend is :undecided or not it.overdue.is_empty()) {
     :needs_a_look
   } else {
@@ -156,6 +156,7 @@ fn outcome_of(found: [Finding], warned: [Warning]) -> Outcome {
 // Prints the report on a ledger. `run` is none if there was no command.
 fn conclude(seen: Ledger, options: Options, run: Run?) -> Outcome {
   spec patience = options.patience.ms()
+  spec failure = run?.exit.failure
 
   // A steady leak always gives 1, and stable pools never do.
   claim every leak: Leak {
@@ -166,24 +167,25 @@ fn conclude(seen: Ledger, options: Options, run: Run?) -> Outcome {
 
   // Fixed pools whose buffers keep moving give 0, or 3 with a warning.
   claim if succeeds and is_all_circulating(seen, patience) {
-    last warnings.of returned warned and result.exit_code == if warned.is_empty() { 0 } else { 3 }
+    last warnings.of returned warned
+      and result.exit_code == if warned.is_empty() and failure is none { 0 } else { 3 }
   }
 
   // A report with a warning never gives 0.
   claim if succeeds and result.exit_code == 0 {
-    every report.warning_section(_) returned section { section.is_empty() }
+    every report.warning_section(_, _) returned section { section.is_empty() }
   }
 
   // The report and the exit code come from the same findings and warnings.
   claim if succeeds {
     last findings.of returned found
       and last warnings.of returned warned
-      and result.exit_code == code_for(found, warned)
+      and result.exit_code == code_for(found, warned, failure)
   }
 
   claim before Report.text(_, given) { last findings.of returned found and identical(given, found) }
-  claim before report.warning_section(given) {
-    last warnings.of returned warned and identical(given, warned)
+  claim before report.warning_section(given, mentioned) {
+    last warnings.of returned warned and identical(given, warned) and mentioned == failure
   }
 
   claim if succeeds {
@@ -197,9 +199,9 @@ fn conclude(seen: Ledger, options: Options, run: Run?) -> Outcome {
   found = findings.of(seen, options.patience.ms())
   warned = warnings.of(seen, options.patience.ms(), holders_only: is_whole_machine)
   wording = Report { ledger: seen, shows_all: options.all, run }
-  io.write_stdout(wording.text(found) + report.warning_section(warned))
+  io.write_stdout(wording.text(found) + report.warning_section(warned, run?.exit.failure))
   if options.history { io.write_stdout(wording.history(found)) }
-  outcome_of(found, warned)
+  outcome_of(found, warned, run?.exit.failure)
 }
 
 fn judge_processes(options: Options) -> Outcome {
@@ -224,6 +226,10 @@ fn judge_command(words: [Text], options: Options) -> Outcome {
   judged = watched.span.bounds_to_judge(options.patience.ms()) catch shortfall {
     mention_unreadable(watched.unreadable_count)
     io.print_error("unreleased: {shortfall_text(shortfall)}")
+    if watched.exit.failure is some(failure) {
+      io.print_error("unreleased: {report.failure_text(failure)}")
+    }
+
     return :trouble
   }
 

@@ -2,6 +2,7 @@
 import exec { Script }
 import sim
 import tasks
+import unix
 import server/scenarios { CommandResult, main_host, run_command, start_command, write_file }
 import ./fake_proc { limits_text }
 import ./links { FileStatus, LinkError, Links }
@@ -459,6 +460,34 @@ test "a run with no buffers, or too short a span, gets no report" {
   })
 }
 
+test "a command's failure is the last warning, and changes nothing but an exit code of 0" {
+  (looks, usual_code, warned) = each(
+    (List.filled(6, holding), 0, false),
+    (leaking(12), 1, false),
+    (List.filled(6, Look { ..holding, limit: 1 }), 3, true),
+  )
+
+  with_writer(() => {
+    passed = run_encoder(looks + [gone])
+    failed = run_encoder(looks + [gone], code: 7)
+    expect passed.exit_code == usual_code
+    expect failed == CommandResult {
+      exit_code: if usual_code == 0 { 3 } else { usual_code },
+      stdout: passed.stdout
+        + (if warned { "" } else { "\n" })
+        + "Warning: the command exited with 7\n",
+    }
+  })
+}
+
+test "with no report, standard error says if the command failed" {
+  with_writer(() => {
+    result = run_encoder(List.filled(each(0, 1), holding), code: 1)
+    expect result.exit_code == 2 and result.stdout == ""
+    expect result.stderr.lines()[1..] == ["unreleased: the command exited with 1"]
+  })
+}
+
 test "with no margins, all that had a buffer is judged" {
   with_writer(() => {
     result = run_encoder(List.filled(4, holding), "--warm-up 0s --wind-down 0s")
@@ -497,6 +526,20 @@ test "a command that isn't there is trouble" {
       exit_code: 2,
       stderr: "unreleased: couldn't run no-such-program: no such file or folder\n",
     }
+  })
+}
+
+test "a SIGTERM is passed on to the command, and Ctrl-C is left to it" {
+  with_writer(() => {
+    Exec.register("camera", Script { steps: [:sleep(1m)] })
+    process = start_command("-- camera")
+    for signal in [unix.SignalKind.int, :int, :term] {
+      expect process.wait_for_exit(1s) is none
+      process.signal(signal)
+    }
+
+    expect process.wait_for_exit(1s) == 2
+    expect process.stderr().ends_with("unreleased: the command was killed by signal 15\n")
   })
 }
 

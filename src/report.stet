@@ -2,7 +2,7 @@
 import printf
 import unicode
 import ./buffer { Buffer, Visit }
-import ./command { Exit }
+import ./command { Exit, Failure }
 import ./findings { Finding, Overdue }
 import ./groups
 import ./habits { Habits }
@@ -269,16 +269,31 @@ fn Report.succession_text(self, visits: [Visit]) -> Text {
   if latest.size < visits.size { "... -> {stages}" } else { stages }
 }
 
-pub fn warning_section(warned: [Warning]) -> Text {
-  // Each warning gets a line, after a blank one.
-  claim result.is_empty() == warned.is_empty()
-  claim warned.is_empty() or result == "\n" + warned.flat_map(it => warning_line(it).bytes)
+// `failure` is the command's, if there was one and it failed.
+pub fn warning_section(warned: [Warning], failure: Failure?) -> Text {
+  // Each warning gets a line, after a blank one, and the command's is the last.
+  claim result.is_empty() == (warned.is_empty() and failure is none)
+  claim result.is_empty()
+    or result == "\n" + warned.flat_map(it => warning_line(it).bytes) + failure_line(failure)
 
-  if warned.is_empty() { return "" }
+  if warned.is_empty() and failure is none { return "" }
   var text = "\n"
   for warning in warned { text.add(warning_line(warning)) }
 
-  text
+  text + failure_line(failure)
+}
+
+fn failure_line(failure: Failure?) -> Text {
+  claim result.is_empty() == (failure is none)
+
+  failure.map(it => "Warning: {failure_text(it)}\n") else ""
+}
+
+pub fn failure_text(failure: Failure) -> Text {
+  match failure {
+    :exited(code) => "the command exited with {code}"
+    :killed(signal) => "the command was killed by signal {signal}"
+  }
 }
 
 fn warning_line(warning: Warning) -> Text {
