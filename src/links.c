@@ -71,3 +71,11 @@ static StetOutcome links_close_all(StetOutcome ok(void)) {
   closedir(folder);
   return ok();
 }
+
+static StetOutcome links_close_input(StetOutcome ok(void)) {
+  int nothing = open("/dev/null", O_RDONLY | O_CLOEXEC);
+  if (nothing < 0) return fail_with_errno();
+  StetOutcome outcome = dup2(nothing, STDIN_FILENO) < 0 ? fail_with_errno() : ok();
+  close(nothing);
+  return outcome;
+}

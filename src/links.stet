@@ -18,4 +18,7 @@ pub port Links {
 pub port Inherited {
   // Closes the descriptors that this program was started with, apart from the standard three.
   close_all() fails LinkError
+
+  // Puts /dev/null in the place of standard input.
+  close_input() fails LinkError
 }

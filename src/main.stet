@@ -17,7 +17,6 @@ import ./span { Shortfall, Span }
 import ./warnings { Warning }
 
 type Period = Duration where it >= 1ms, "must be at least 1ms"
-type Margin = Duration where it >= 0s, "can't be negative"
 
 const default_length = 10s
 const default_margin = 1s
@@ -28,8 +27,8 @@ const default_margin = 1s
 data Options {
   pids: List<Int>,  // watch these processes and their descendants, and not the whole machine
   length: Period?,  // how long to watch, unless Ctrl-C comes first (10s by default)
-  warm_up: Margin?,  // how long after a command's first buffer to start judging (1s by default)
-  wind_down: Margin?,  // how long before its last buffer goes to stop judging (1s by default)
+  warm_up: Duration?,  // how long after a command's first buffer to start judging (1s by default)
+  wind_down: Duration?,  // how long before its last buffer goes to stop judging (1s by default)
   interval: Period = 20ms,  // the pause between samples
   patience: Period = 1s,  // how long any buffer may lie idle without being overdue
   all: Bool,  // don't shorten the lists
@@ -113,7 +112,10 @@ data CommandWatch { span: Span, unreadable_count: Int, exit: Exit }
 fn watch_command(words: [Text], options: Options, signals: sockets.SignalQueue) -> CommandWatch {
   var source = Sampler.of_new_children(own_pid: Process.pid())
   running = command.start(words[0], words[1..])
+
+  // The command has its own copies now, and even its input may be a buffer.
   close_inherited()
+  Inherited.close_input() catch _ { fail io.error("/proc/self/fd/0", :other) }
 
   var span = Span(
     warm_up: (options.warm_up else default_margin).ms(),

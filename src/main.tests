@@ -9,11 +9,12 @@ import ./links { FileStatus, LinkError, Links }
 
 const pid = 5_000_000
 
-// The real descriptors are the test runner's. test/kernel_cases.py tries closing them.
+// The real descriptors are the test runner's. The scripts in test/ try closing them.
 data NothingInherited {}
 
 NothingInherited is Inherited {
   fn close_all(self) {}
+  fn close_input(self) {}
 }
 
 // The descriptors 20 and 21 are one socket, 22 and 23 are another, and so on.

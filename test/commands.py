@@ -83,6 +83,13 @@ def the_tool_keeps_no_inherited_buffer():
     assert done.stdout.startswith("a frame\na line\n") and "handed-down" not in done.stdout, done
 
 
+def nor_one_that_is_its_input():
+    frame = new_frame("handed-down")
+    os.pwrite(frame, b"a frame\n", 0)
+    done = run("--", "sh", "-c", "head -n 1; exec <&-; sleep 1; ls -l /proc/$PPID/fd", stdin=frame)
+    assert done.stdout.startswith("a frame\n") and "handed-down" not in done.stdout, done
+
+
 def an_exit_ends_a_long_pause():
     expect_no_buffers(script("sleep 0.2", "--every", "1h"))
 
@@ -157,6 +164,7 @@ CASES = [
     a_wrong_command_line_starts_nothing,
     the_command_gets_what_the_tool_got,
     the_tool_keeps_no_inherited_buffer,
+    nor_one_that_is_its_input,
     an_exit_ends_a_long_pause,
     a_stopped_command_is_waited_for,
     orphans_are_reaped_at_once,
