@@ -122,3 +122,25 @@ spec fn was_read(id: BufferId, process: ProcessId, via: Via, references: [Refere
 spec fn Extent.is_as_good_as(self, other: Extent) -> Bool {
   @is_exact or (not other.is_exact and @bytes >= other.bytes)
 }
+
+// What differs from one sample to the next, which is usually far less than either has.
+pub type Changes {
+  processes: Map<ProcessId, ProcessInfo>?,  // None if they're as they were.
+  gone: Set<BufferId>,
+  changed: Map<BufferId, Sighting>,  // Includes the new ones.
+}
+  claim every _, sighting in @changed { not sighting.grips.is_empty() }
+
+pub fn Sample.changes_since(self, before: Sample) -> Changes {
+  Changes {
+    processes: if @processes == before.processes { none } else { @processes },
+    gone: Set.of(before.buffers.keys().filter(id => not @buffers.has(id))),
+    changed: @buffers.filter((id, sighting) => before.buffers.get(id) != sighting),
+  }
+}
+
+pub fn Sample.apply(edit self, changes: Changes) {
+  if changes.processes is some(processes) { @processes = processes }
+  @buffers.retain((id, _) => not changes.gone.has(id))
+  for id, sighting in changes.changed { @buffers[id] = sighting }
+}

@@ -3,7 +3,7 @@
 // only goes into the ledger once a later one has shown that it's inside the span.
 import ./buffer { Millis }
 import ./ledger { Ledger }
-import ./sample { Sample }
+import ./sample { Changes, Sample }
 
 // These count from the command's start. If the run was short, `end` may come before `begin`.
 pub data Bounds { begin: Int, end: Int }
@@ -11,7 +11,8 @@ pub data Bounds { begin: Int, end: Int }
 // Why a run can't be judged.
 pub type Shortfall = no_buffers | too_short | too_few_samples
 
-data Waiting { sample: Sample, taken: Millis }
+// A sample may wait for long, as through a spell with no buffers, so only its changes are kept.
+data Waiting { changes: Changes, taken: Millis }
 
 pub type Span {
   warm_up: Millis,
@@ -19,8 +20,10 @@ pub type Span {
   // As they'd be if the run ended now. None until a sample has had a buffer.
   pub readonly bounds: Bounds? = none,
   pub readonly ledger: Ledger = Ledger(),
-  origin: Millis = 0,  // When the ledger's first sample was taken.
-  waiting: Deque<Waiting> = Deque(),
+  origin: Millis = 0,                 // When the ledger's first sample was taken.
+  waiting: Deque<Waiting> = Deque(),  // These lead from `last_recorded` to `last_queued`.
+  last_recorded: Sample = Sample.of(Map(), []),
+  last_queued: Sample = Sample.of(Map(), []),
 }
 
 pub fn Span.new(warm_up: Millis, wind_down: Millis) -> Span { Span { warm_up, wind_down } }
@@ -32,12 +35,16 @@ pub fn Span.record(edit self, take sample: Sample, now: Millis) {
   var bounds = @bounds else Bounds { begin: now + @warm_up, end: now - @wind_down }
   if may_have_a_buffer(sample) { bounds.end = now - @wind_down }
   @bounds = bounds
-  if now >= bounds.begin { @waiting.push_back(Waiting { sample, taken: now }) }
+  if now >= bounds.begin {
+    @waiting.push_back(Waiting { changes: sample.changes_since(@last_queued), taken: now })
+    @last_queued = sample
+  }
 
   while @waiting.first() is some(first) and first.taken <= bounds.end {
     next = @waiting.remove(0)
     if @ledger.sample_count == 0 { @origin = next.taken }
-    @ledger.record(next.sample, next.taken - @origin)
+    @last_recorded.apply(next.changes)
+    @ledger.record(@last_recorded, next.taken - @origin)
   }
 }
 

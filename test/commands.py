@@ -123,6 +123,25 @@ def a_healthy_camera_is_clean():
     assert (done.returncode, done.stderr) == (0, "") and "4 at first, 0 new" in done.stdout, done
 
 
+def a_long_wind_down_takes_little_memory():
+    holder = """if True:
+        import os, time
+        from camera import map_frame, new_frame
+        for _ in range(10_000):
+            frame = new_frame()
+            map_frame(frame)
+            os.close(frame)
+        time.sleep(12)
+    """
+    done = run("--every", "1ms", "--wind-down", "8s", "--", sys.executable, "-Bc", holder,
+               cwd=os.path.dirname(__file__))
+    assert "Alive at the end: 10,000 buffers" in done.stdout, done
+
+    # Keeping whole samples took over 300 MB.
+    peak_kib = resource.getrusage(resource.RUSAGE_CHILDREN).ru_maxrss
+    assert peak_kib < 100_000, peak_kib
+
+
 def sigterm_is_passed_on_and_descendants_run_on():
     tool = subprocess.Popen([PROGRAM, "--", "sh", "-c", "sleep 30 2>&- & echo $!; wait"],
                             stdout=subprocess.PIPE, stderr=subprocess.PIPE, text=True)
@@ -171,6 +190,7 @@ CASES = [
     the_tools_older_children_are_not_watched,
     a_daemons_leak_is_judged_before_it_exits,
     a_healthy_camera_is_clean,
+    a_long_wind_down_takes_little_memory,
     sigterm_is_passed_on_and_descendants_run_on,
     ctrl_c_is_left_to_the_command,
 ]
