@@ -57,7 +57,7 @@ pub fn Ledger.record(edit self, sample: Sample, now: Millis) {
     (old self).entry(id) is some(before) and buffer.ends(before, now)
   }
 
-  claim @now == now
+  claim @now == now and @sample_count == old @sample_count + 1
 
   origins = origins_in(sample, Set.of(@roster.running.keys()))
   @roster.record(sample, @live, now)

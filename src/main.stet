@@ -178,6 +178,8 @@ fn conclude(seen: Ledger, options: Options, run: Run?) -> Outcome {
     every report.warning_section(_, _) returned section { section.is_empty() }
   }
 
+  claim if succeeds and failure is not none { result.exit_code != 0 }
+
   // The report and the exit code come from the same findings and warnings.
   claim if succeeds {
     last findings.of returned found
@@ -220,6 +222,34 @@ fn judge_processes(options: Options) -> Outcome {
 }
 
 fn judge_command(words: [Text], options: Options) -> Outcome {
+  // A command that failed, or that couldn't be judged, never gives 0.
+  claim if succeeds and result.exit_code == 0 {
+    last sockets.receive_signals<CommandWatch> returned watched
+      and watched.exit.failure is none
+      and watched.span.bounds is some(bounds)
+      and bounds.end - bounds.begin > 2 * options.patience.ms()
+  }
+
+  // Buffers that were all there when the span began never give 1.
+  claim if succeeds and result.exit_code == 1 {
+    last sockets.receive_signals<CommandWatch> returned watched
+      and any it in watched.span.ledger.seen() { it.first_seen > 0 }
+  }
+
+  // Unless the span can't be judged, the report is on its ledger. That gives the exit code, if
+  // anything could be read at the span's end.
+  claim before conclude(seen, _, _) {
+    last sockets.receive_signals<CommandWatch> returned watched
+      and identical(seen, watched.span.ledger)
+  }
+
+  claim if succeeds {
+    (Span.bounds_to_judge failed _ and conclude never called and result.exit_code == 2)
+      or (last conclude returned outcome
+        and last sight_of returned sight
+        and result == if sight is :some_read { outcome } else { Outcome.trouble })
+  }
+
   watched = sockets.receive_signals(
     command.awaited_signals,
     signals => watch_command(words, options, signals),
@@ -268,6 +298,14 @@ fn unless_blind(outcome: Outcome, sight: Sight) -> Outcome {
 }
 
 fn run(line: CommandLine) -> Outcome {
+  claim if succeeds and line.command is none {
+    last judge_processes returned outcome and result == outcome
+  }
+
+  claim if succeeds and line.command is not none {
+    last judge_command returned outcome and result == outcome
+  }
+
   words = line.command else return judge_processes(line.options)
   judge_command(words, line.options)
 }

@@ -131,7 +131,14 @@ pub type Changes {
 }
   claim every _, sighting in @changed { not sighting.grips.is_empty() }
 
+// Whether a buffer is there after the changes.
+pub spec fn Changes.leave(self, id: BufferId, was_there: Bool) -> Bool {
+  @changed.has(id) or (was_there and not @gone.has(id))
+}
+
 pub fn Sample.changes_since(self, before: Sample) -> Changes {
+  claim every id: BufferId { @buffers.has(id) == result.leave(id, before.buffers.has(id)) }
+
   Changes {
     processes: if @processes == before.processes { none } else { @processes },
     gone: Set.of(before.buffers.keys().filter(id => not @buffers.has(id))),
@@ -140,6 +147,10 @@ pub fn Sample.changes_since(self, before: Sample) -> Changes {
 }
 
 pub fn Sample.apply(edit self, changes: Changes) {
+  claim every id: BufferId {
+    @buffers.has(id) == changes.leave(id, (old @buffers).has(id))
+  }
+
   if changes.processes is some(processes) { @processes = processes }
   @buffers.retain((id, _) => not changes.gone.has(id))
   for id, sighting in changes.changed { @buffers[id] = sighting }
