@@ -1,7 +1,10 @@
 # Notes
 
 ## Open questions
-None.
+- Should an idle pool that has a leak's name, at a stage on the leak's route, be set apart from it? A
+  watch can't tell it from older losses, so it's counted in the leak and is overdue. A command's
+  report has to be that of a watch over its span, so it does the same. Rule 12 is therefore read as
+  rule 4 is: such a pool never makes a leak, but may be counted in one.
 
 ## Rules that must always hold
 1. A buffer's size counts once in the total, however many holders it has.
