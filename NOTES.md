@@ -1,10 +1,7 @@
 # Notes
 
 ## Open questions
-- Should an idle pool that has a leak's name, at a stage on the leak's route, be set apart from it? A
-  watch can't tell it from older losses, so it's counted in the leak and is overdue. A command's
-  report has to be that of a watch over its span, so it does the same. Rule 12 is therefore read as
-  rule 4 is: such a pool never makes a leak, but may be counted in one.
+None.
 
 ## Rules that must always hold
 1. A buffer's size counts once in the total, however many holders it has.
@@ -22,6 +19,7 @@
 10. What's freed after a command's span is still reported as it stood at the span's end.
 11. A command that failed, or that couldn't be judged, never gives exit code 0.
 12. A pool that's full and in sight when the span begins is never reported as a growing leak.
+13. What stopping would free is the same with and without `--all`.
 
 ## Other rules
 - Named files, System V segments, dma-bufs and anonymous mappings that never had a descriptor aren't
@@ -59,6 +57,8 @@
   go round several times before they're lost, it takes twice as many rounds as theirs.
 - That pool also has the spares: buffers from the first eighth of the watch that aren't overdue, and
   that are held by no stage which keeps new buffers.
+- An idle pool with a leak's name, at a stage on its route, may be counted in the leak and be overdue,
+  in a watch or in a span. It never makes a leak by itself, which is all that rules 4 and 12 ask.
 - A buffer is overdue once it has lain idle for longer than the patience and than four times its last
   holder's median hold, and there's a reason to expect a release: all its holders keep gaining
   buffers, the other stages have moved on, or it's a loan from a pool that would usually be returned.
@@ -67,6 +67,10 @@
   buffers if its stage's share does. An older process is judged by its own share alone.
 - In the list of overdue buffers, stages go by their overdue bytes, largest first, and then by their
   lowest pid that has any. A stage's processes go the same way.
+- Stopping some processes would free each live buffer that no other process holds in the last sample.
+  Any other hold keeps it, even a forked copy, an unreadable process's, or one that's about to end.
+  If that leaves nothing, the line says "0 buffers, 0 B".
+- "Stopping them" is for the stage's processes that have overdue buffers, shown or not, and no others.
 - The last holder is the one that took the buffer last, of those that still hold it.
 - A buffer that comes back to its producer, and goes on from there to a new stage, has made one trip.
 - Two stages' order is settled, within a population, if its trips showed one first more than twice as
