@@ -10,6 +10,7 @@ import ./ledger { Ledger }
 import ./order { Order }
 import ./sample { BufferId, Grip, ProcessId }
 import ./span { Bounds }
+import ./stopping { Forecast }
 import ./warnings { Concern, Warning }
 
 // Unless the reader asks for everything, a list stops after this many items.
@@ -130,7 +131,7 @@ fn Report.overdue_section(self, found: [Finding]) -> Text {
     for late in finding.overdue { orders[late.buffer.id] = finding.habits.order }
   }
 
-  @stages_text(@by_stage(overdue), orders)
+  @stages_text(@by_stage(overdue), orders, Forecast(@ledger))
 }
 
 // Returns each stage's overdue buffers, by their size and then by the stage's lowest pid.
@@ -163,12 +164,13 @@ fn Report.stages_text(
   self,
   stages: [(Text, List<Overdue>)],
   orders: Map<BufferId, read Order>,
+  forecast: Forecast,
 ) -> Text {
-  claim result == stages.flat_map(it => @stage_text(it.0, it.1, orders).bytes)
+  claim result == stages.flat_map(it => @stage_text(it.0, it.1, orders, forecast).bytes)
   claim stages.is_empty() or result.starts_with("\nOverdue at ")
 
   var text = ""
-  for (stage, overdue) in stages { text.add(@stage_text(stage, overdue, orders)) }
+  for (stage, overdue) in stages { text.add(@stage_text(stage, overdue, orders, forecast)) }
 
   text
 }
@@ -178,6 +180,7 @@ fn Report.stage_text(
   stage: Str,
   overdue: [Overdue],
   orders: Map<BufferId, read Order>,
+  forecast: Forecast,
 ) -> Text {
   claim result.starts_with("\nOverdue at ")
 
@@ -186,7 +189,7 @@ fn Report.stage_text(
     or result.starts_with(stage_heading(stage, by_last_holder(overdue).size, buffers_of(overdue)))
 
   holdings = largest_first(by_last_holder(overdue))
-  sections = @groups_text(holdings[..@shown(holdings.size)], orders)
+  sections = @groups_text(holdings[..@shown(holdings.size)], orders, forecast)
   if holdings.size == 1 { return sections }
 
   // The blank line tells this from the line that may end the last section's own list.
@@ -202,12 +205,17 @@ fn stage_heading(stage: Str, process_count: Int, buffers: [read Buffer]) -> Text
   "\nOverdue at {stage}, in {process_count.with_commas()} processes: {amount(buffers)}\n"
 }
 
-fn Report.groups_text(self, holdings: [Holding], orders: Map<BufferId, read Order>) -> Text {
-  claim result == holdings.flat_map(holding => @overdue_text(holding, orders).bytes)
+fn Report.groups_text(
+  self,
+  holdings: [Holding],
+  orders: Map<BufferId, read Order>,
+  forecast: Forecast,
+) -> Text {
+  claim result == holdings.flat_map(holding => @overdue_text(holding, orders, forecast).bytes)
   claim holdings.is_empty() or result.starts_with("\nOverdue at ")
 
   var text = ""
-  for holding in holdings { text.add(@overdue_text(holding, orders)) }
+  for holding in holdings { text.add(@overdue_text(holding, orders, forecast)) }
 
   text
 }
@@ -225,11 +233,17 @@ fn by_last_holder(overdue: [Overdue]) -> Map<ProcessId, List<read Buffer>> {
 }
 
 // `orders` has the order of the stages in each buffer's population.
-fn Report.overdue_text(self, holding: Holding, orders: Map<BufferId, read Order>) -> Text {
+fn Report.overdue_text(
+  self,
+  holding: Holding,
+  orders: Map<BufferId, read Order>,
+  forecast: Forecast,
+) -> Text {
   claim result.starts_with("\nOverdue at " + @process_text(holding.process))
 
   var text = "\nOverdue at {@process_text(holding.process)}: {amount(holding.buffers)}\n"
   text.add("  Kept alive: {grip_counts(holding)}\n")
+  text.add("  Stopping it would free {amount(forecast.freed_by([holding.process]))}\n")
 
   var rows: List<List<Text>> = [["buffer", "name", "size", "idle", "kept by", "holders"]]
   oldest_first = holding.buffers.sorted_by(buffer => buffer.last_moved)

@@ -1,4 +1,5 @@
 import ./rig { Stage, Turn, fresh_frames, never_ends, play, pooled_frames }
+import ./sample { Via }
 
 fn report_of(turns: [Turn], shows_all: Bool = false) -> Text {
   ledger = play(turns)
@@ -29,6 +30,7 @@ test "a leak beside a pool" {
 
     Overdue at encoder (pid 11): 29 buffers, 29.0 MiB
       Kept alive: 29 by a mapping
+      Stopping it would free 40 buffers, 40.0 MiB
       buffer  name      size   idle  kept by            holders
       0:1:1   frame  1.0 MiB  3.8 s  mapping at 0x1000  capture -> encoder -> writer
       0:1:2   frame  1.0 MiB  3.7 s  mapping at 0x1000  capture -> encoder -> writer
@@ -56,19 +58,71 @@ test "each last holder has its own group, which says what keeps its buffers aliv
     ]
   )
 
+  // The encoder shares frame 2 with the writer, and is still working on frame 40.
   expect text.cut_text("Overdue at ").1 == """
     writer (pid 12): 2 buffers, 2.0 MiB
       Kept alive: 1 by a descriptor, 1 by a descriptor and a mapping
+      Stopping it would free 1 buffer, 1.0 MiB
       buffer  name      size   idle  kept by                                              holders
       0:1:2   frame  1.0 MiB  3.7 s  descriptor 3; mapping at 0x1000 in encoder (pid 11)  capture -> encoder -> writer
       0:1:3   frame  1.0 MiB  3.6 s  descriptor 4, mapping at 0x2000                      capture -> encoder -> writer
 
     Overdue at encoder (pid 11): 1 buffer, 1.0 MiB
       Kept alive: 1 by a descriptor
+      Stopping it would free 2 buffers, 2.0 MiB
       buffer  name      size   idle  kept by       holders
       0:1:1   frame  1.0 MiB  3.8 s  descriptor 8  capture -> encoder -> writer
 
     """
+}
+
+fn stopping_lines(turns: [Turn]) -> List<Text> {
+  report_of(turns, shows_all: each(false, true))
+    .lines()
+    .filter_map(line => copy try line.strip_prefix("  Stopping "))
+}
+
+// Capture holds a frame of 3 MiB for 0.1 s, and passes it to a stage that keeps it.
+fn lost_at(stage: Stage, inodes: [Int], via: Via = :descriptor(3)) -> List<Turn> {
+  inodes.flat_map(inode => [
+    Turn { stage: :capture, inode, from: inode * 200, to: inode * 200 + 100, bytes: 3 << 20 },
+    Turn { stage, inode, from: inode * 200 + 100, via, bytes: 3 << 20 },
+  ])
+}
+
+test "stopping a process would free its own pools too" {
+  pool = List.filled_by(8, index => Turn {
+    stage: :encoder,
+    inode: 100 + index,
+    name: "out",
+    via: if index < 4 { :descriptor(10 + index) } else { :mapping(0x2000) },
+  })
+
+  turns = pool + lost_at(:encoder, [1, 2, 3, 4, 5], :mapping(0x1000))
+  expect report_of(turns).contains("Overdue at encoder (pid 11): 5 buffers, 15.0 MiB\n")
+  expect stopping_lines(turns) == ["it would free 13 buffers, 23.0 MiB"]
+}
+
+test "each blamed process has its own figure, and nobody else has one" {
+  expect stopping_lines(lost_at(:writer, [1])) == ["it would free 1 buffer, 3.0 MiB"]
+  expect stopping_lines(
+    lost_at(:encoder, [1, 2, 3, 4], :mapping(0x1000)) + lost_at(:writer, [5, 6])
+  ) == ["it would free 4 buffers, 12.0 MiB", "it would free 2 buffers, 6.0 MiB"]
+  expect stopping_lines(fresh_frames()) == []
+}
+
+test "stopping a process frees nothing that it borrowed from a pool" {
+  turns = pooled_frames() + [Turn { stage: :writer, inode: 105, from: 100 }]
+  expect stopping_lines(turns + [Turn { stage: :capture, inode: 105 }])
+    == ["it would free 0 buffers, 0 B"]
+}
+
+test "what stopping would free is an estimate just if one of those sizes is" {
+  guessed = Turn { stage: :writer, inode: 100, name: "out", is_exact: false }
+  turns = lost_at(:writer, [1]) + [guessed]
+  expect stopping_lines(turns) == ["it would free 2 buffers, ~4.0 MiB"]
+  expect stopping_lines(turns + [Turn { ..guessed, stage: :preview }])
+    == ["it would free 1 buffer, 3.0 MiB"]
 }
 
 expect report_of([]).ends_with("Alive at the end: 0 buffers, 0 B.\n\nNo buffer is overdue.\n")
