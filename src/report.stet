@@ -195,6 +195,7 @@ fn Report.stage_text(
   // The blank line tells this from the line that may end the last section's own list.
   omission = @omission(holdings.size)
   stage_heading(stage, holdings.size, buffers_of(overdue))
+    + "  Stopping them would free {amount(forecast.freed_by(holdings.map(it => it.process)))}\n"
     + sections
     + if omission.is_empty() { "" } else { "\n{omission}" }
 }

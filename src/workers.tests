@@ -5,8 +5,8 @@ import ./report { Report }
 import ./rig { buffer_id, never_ends }
 import ./sample { Extent, ProcessId, ProcessInfo, Reference, Sample }
 
-// A process has a frame of 3 MiB open, from one time until just before another.
-data Job { inode: Int, from: Int, to: Int = never_ends }
+// A process has a buffer open, from one time until just before another.
+data Job { inode: Int, from: Int, to: Int = never_ends, name: Text = "frame", bytes: u64 = 3 << 20 }
 
 // It runs from `start` to the end of the watch.
 data Worker { stage: Text, pid: Int, start: Int = 0, jobs: List<Job> }
@@ -23,8 +23,8 @@ fn watch(workers: [Worker]) -> Ledger {
           process,
           via: :descriptor(3),
           buffer: buffer_id(job.inode),
-          name: "frame",
-          extent: Extent { bytes: 3 << 20 },
+          name: job.name,
+          extent: Extent { bytes: job.bytes },
         })
       }
     }
@@ -86,10 +86,14 @@ test "a new process's pool isn't overdue if it's another stage that keeps gainin
   expect Set.of(blamed(passing + others)) == Set.of([3])
 }
 
+fn report_of(workers: [Worker], shows_all: Bool) -> Text {
+  ledger = watch(workers)
+  Report { ledger, shows_all }.text(findings.of(ledger, 1000))
+}
+
 // Returns the lines that head the overdue buffers, and any that stands for sections left out.
 fn headings(workers: [Worker], shows_all: Bool = false) -> List<Text> {
-  ledger = watch(workers)
-  text = Report { ledger, shows_all }.text(findings.of(ledger, 1000))
+  text = report_of(workers, shows_all)
   first_lines = text.split_text("\n\n").map(paragraph => copy paragraph.cut('\n').0)
   first_lines.filter(line => line.starts_with("Overdue") or line.starts_with("  ..."))
 }
@@ -157,4 +161,58 @@ test "a stage's total counts each buffer once, whoever shares it and whatever is
   count = Set.of(inodes.flatten()).size
   expect headings(fed_by_capture(workers), shows_all)[0]
     == "Overdue at thumbnailer, in {crowd} processes: {count} buffers, {3 * count}.0 MiB"
+}
+
+// The process has had this buffer of 1 MiB since before the watch.
+fn with_scratch(worker: Worker, inode: Int) -> Worker {
+  scratch = Job { inode, from: 0, name: "scratch", bytes: 1 << 20 }
+  Worker { ..worker, start: 0, jobs: worker.jobs + [scratch] }
+}
+
+test "stopping a stage is stopping the processes that its heading counts, shown or not" {
+  (shows_all, section_count) = each((false, 5), (true, 7))
+  workers =
+    (thumbnailers(7) + [hung("thumbnailer", 30, [])]).map(it => with_scratch(it, 100 + it.pid))
+  text = report_of(workers, shows_all)
+  expect text.contains("""
+    Overdue at thumbnailer, in 7 processes: 7 buffers, 21.0 MiB
+      Stopping them would free 14 buffers, 28.0 MiB
+
+    Overdue at thumbnailer (pid 11): 1 buffer, 3.0 MiB
+    """)
+
+  expect text.count("\n  Stopping it would free 2 buffers, 4.0 MiB\n") == section_count
+  expect text.count("Stopping") == section_count + 1
+}
+
+type Sharer = Int where 0 <= it <= 9
+
+// The pids 10 to 16 are blamed. 17 and 18 are idle thumbnailers, and 19 is another stage.
+test "a shared buffer is freed just if all that hold it are stopped" (
+  shares: List<(Sharer, Inode)>,
+  shows_all: Bool,
+) {
+  var workers = fed_by_capture(List.filled_by(10, index => {
+    hung(
+      if index < 9 { "thumbnailer" } else { "writer" },
+      10 + index,
+      if index < 7 { [index] } else { [] },
+    )
+  }))
+
+  for (sharer, inode) in shares { workers[sharer] = with_scratch(workers[sharer], 100 + inode) }
+
+  // Each range of processes has a frame for each, and the scratch buffers that no other has.
+  ranges = [(0, 7)] + List.filled_by(if shows_all { 7 } else { 5 }, index => (index, index + 1))
+  expected = ranges.map(((first, end)) => {
+    kept = Set.of(shares.filter(it => not (first <= it.0 < end)).map(it => it.1))
+    own = Set.of(shares.map(it => it.1)).difference(kept).size
+    frames = end - first
+    "{(frames + own).with_noun("buffer", "buffers")}, {3 * frames + own}.0 MiB"
+  })
+
+  lines = report_of(workers, shows_all)
+    .lines()
+    .filter_map(line => copy try line.cut_text(" would free ").1)
+  expect lines == expected
 }
