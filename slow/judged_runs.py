@@ -122,6 +122,8 @@ LEAK, USUAL = ["GROWING LEAK"], [10, 3, 7]
 report = judge(padded(f"{CAMERA} 6 leaks"), 1, USUAL, LEAK)
 counts = re.search(r"(?s)alive +(\d+) .*?\((\d+) at first.*Kept alive: (\d+) by a mapping\n", report)
 assert is_near(counts.groups(), [150, 30, 120], 5) and "mapping at 0x" in report, report
+freed = re.search(r"by a mapping\n  Stopping it would free (\d+) buffers, (\d+)\.0 MiB\n", report)
+assert is_near([freed[1]], [150], 5) and int(freed[2]) == 3 * int(freed[1]), report
 judge(padded(f"{CAMERA} 6 leaks tidies"), 1, [10.5, 3, 7.5], LEAK)
 judge(padded(f"setsid {CAMERA} 60 leaks & sleep 6; kill -9 -$!"), 1, USUAL, LEAK)
 judge(padded(f"pid=$(setsid {CAMERA} 6 leaks > /dev/null & echo $!); "

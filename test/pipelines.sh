@@ -28,11 +28,13 @@ expect_line '^"frame": GROWING LEAK$'
 expect_line 'route +capture \([0-9]+ ms\) -> encoder \(keeps\) -> writer \([0-9]+ ms\),'
 expect_line '^Overdue at encoder '
 expect_line 'Kept alive: [0-9]+ by a mapping$'
+expect_line '^  Stopping it would free ([1-9][0-9]+) buffers, \1\.0 MiB$'
 expect_one_group
 
 watch_camera descriptor 1
 expect_line '^Overdue at writer '
 expect_line 'Kept alive: [0-9]+ by a descriptor$'
+expect_line '^  Stopping it would free ([1-9][0-9]+) buffers, \1\.0 MiB$'
 expect_one_group
 
 watch_camera pool 0
