@@ -241,6 +241,19 @@ fn Report.overdue_text(
   forecast: Forecast,
 ) -> Text {
   claim result.starts_with("\nOverdue at " + @process_text(holding.process))
+  claim result.starts_with(
+    "\nOverdue at "
+      + @process_text(holding.process)
+      + ": "
+      + amount(holding.buffers)
+      + "\n"
+      + "  Kept alive: "
+      + grip_counts(holding)
+      + "\n"
+      + "  Stopping it would free "
+      + amount(forecast.freed_by([holding.process]))
+      + "\n"
+  )
 
   var text = "\nOverdue at {@process_text(holding.process)}: {amount(holding.buffers)}\n"
   text.add("  Kept alive: {grip_counts(holding)}\n")
