@@ -1,9 +1,6 @@
 // Cameras in which one stage frees its frames in batches. Each is watched for 10 s.
-import ./findings
-import ./report { Report }
-import ./rig { Stage, Turn, never_ends, play }
-
-const end = 10_000
+import ./films { Outline, end, healthy, outline }
+import ./rig { Stage, Turn, never_ends }
 
 // It frees the frames that it has had for `age` ms, at `phase` and every `period` ms from then.
 data Batcher { stage: Stage = :writer, age: Int = 0, period: Int, phase: Int = 0 }
@@ -32,25 +29,12 @@ fn leaking(turns: [Turn], stage: Stage, stride: Int = 15) -> List<Turn> {
   })
 }
 
-data Outline { verdicts: List<Text>, blamed: List<Text> = [] }
-
-fn outline(turns: [Turn]) -> Outline {
-  ledger = play(turns, end, pause: 23)
-  text = Report { ledger }.text(findings.of(ledger, 1000))
-  Outline {
-    verdicts: text.lines().filter_map(line => copy try line.strip_prefix(`"frame": `)),
-    blamed: text.lines().filter_map(line => copy (try line.strip_prefix("Overdue at ")).cut(' ').0),
-  }
-}
-
 const encoder_leaks = Outline { verdicts: ["GROWING LEAK"], blamed: ["encoder"] }
 
 test "an encoder that loses 2 frames a second is a leak, though the writer flushes in batches" {
   writer = Batcher { period: each(2000, 3000, 4000), phase: 500 * each(0..8) }
   expect outline(leaking(frames(writer), :encoder)) == encoder_leaks
 }
-
-const healthy = Outline { verdicts: ["steady turnover"] }
 
 test "without the leak it's a steady turnover, even if the watch ends just before a flush" {
   expect outline(frames(Batcher { period: 4000, phase: 1989 })) == healthy

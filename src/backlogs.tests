@@ -1,0 +1,56 @@
+// Cameras whose writer falls behind, or only seems to.
+import random
+import ./films { arrivals, end, healthy, outline, written }
+import ./rig { Turn, never_ends }
+
+// The writer takes its oldest frame, works for as long as `work` says, and closes it.
+fn queued(arrived: [Int], work: fn(Int) -> Int) -> List<Turn> {
+  var closed = List<Int>()
+  for index, time in arrived {
+    closed.push(max(time, closed.last() else time) + work(index))
+  }
+
+  written(arrived, index => closed[index])
+}
+
+test "a writer that takes 36 ms over each of 30 frames a second is a leak" {
+  set_time_limit(120s)
+  until = each(end, 60_000)
+  expect outline(queued(arrivals([30], until: until), _ => 36), until).verdicts == ["GROWING LEAK"]
+}
+
+test "so is one that releases its oldest frame on most arrivals" {
+  (released, out_of) = each((9, 10), (2, 3))
+  arrived = arrivals([30])
+  turns = written(arrived, index => {
+    arrived.get(index / released * out_of + index % released + 1) else never_ends
+  })
+
+  expect outline(turns).verdicts == ["GROWING LEAK"]
+}
+
+test "so is one that loses every 30th frame beside a ring of 90, whatever the rate does" {
+  rates = each([15, 30], [30, 15], [15, 15], [30, 30])
+  arrived = arrivals(rates, start: -9000)
+  lost = each(0, 10, 20)
+  turns = written(arrived, index => {
+    if index % 30 == lost { never_ends } else { arrived.get(index + 90) else never_ends }
+  })
+
+  expect outline(turns).verdicts == ["GROWING LEAK"]
+}
+
+test "a backlog that drains again is a steady turnover" {
+  arrived = arrivals([30])
+  expect outline(queued(arrived, index => if index == 75 { 1500 } else { 15 })) == healthy
+
+  phase = 10 * each(0..6)
+  expect outline(queued(arrived, index => if index % 60 == phase { 800 } else { 10 })) == healthy
+}
+
+test "a queue that only wavers isn't a leak" (seed: u32) {
+  set_time_limit(120s)
+  var rng = random.new(seed)
+  work = List.filled_by(400, _ => 5 + rng.below(46))
+  expect not outline(queued(arrivals([30]), index => work[index])).verdicts.has("GROWING LEAK")
+}

@@ -1,0 +1,48 @@
+// Makes a camera's frames, and outlines the report on them.
+import ./findings
+import ./report { Report }
+import ./rig { Turn, play }
+
+pub const end = 10_000
+
+pub data Outline { verdicts: List<Text>, blamed: List<Text> = [] }
+
+pub const healthy = Outline { verdicts: ["steady turnover"] }
+
+// With the default options, samples are about 23 ms apart.
+pub fn outline(turns: [Turn], until: Size = end, pause: Size = 23) -> Outline {
+  ledger = play(turns, until, pause)
+  text = Report { ledger }.text(findings.of(ledger, 1000))
+  Outline {
+    verdicts: text.lines().filter_map(line => copy try line.strip_prefix(`"frame": `)),
+    blamed: text.lines().filter_map(line => copy (try line.strip_prefix("Overdue at ")).cut(' ').0),
+  }
+}
+
+// Returns when each frame arrives. The rates are in frames a second, at evenly spaced times from
+// the start of the watch to its end, and the rate changes evenly between them.
+pub fn arrivals(rates: [Int], start: Int = -500, until: Size = end) -> List<Int> {
+  var times = List<Int>(), progress = 0
+  for now in start..=until {
+    place = max(now, 0) * (rates.size - 1)
+    (at, part) = (place / until, place % until)
+    progress += rates[at] * (until - part) + rates[min(at + 1, rates.size - 1)] * part
+    if progress >= 1000 * until {
+      progress -= 1000 * until
+      times.push(now)
+    }
+  }
+
+  times
+}
+
+// Capture holds each frame for 25 ms before it arrives. The writer has it until `closed_at` says.
+pub fn written(arrived: [Int], closed_at: fn(Int) -> Int) -> List<Turn> {
+  var turns = List<Turn>()
+  for inode, from in arrived {
+    turns.push(Turn { stage: :capture, inode, from: from - 25, to: from })
+    turns.push(Turn { stage: :writer, inode, from, to: closed_at(inode) })
+  }
+
+  turns.filter(turn => turn.to > 0)
+}
