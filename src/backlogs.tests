@@ -1,6 +1,6 @@
 // Cameras whose writer falls behind, or only seems to.
 import random
-import ./films { arrivals, end, healthy, outline, written }
+import ./films { Choice, Rate, arrivals, end, healthy, holding, outline, written }
 import ./rig { Turn, never_ends }
 
 // The writer takes its oldest frame, works for as long as `work` says, and closes it.
@@ -53,4 +53,36 @@ test "a queue that only wavers isn't a leak" (seed: u32) {
   var rng = random.new(seed)
   work = List.filled_by(400, _ => 5 + rng.below(46))
   expect not outline(queued(arrivals([30]), index => work[index])).verdicts.has("GROWING LEAK")
+}
+
+type Base = Int where 0 <= it <= 100
+type GainPeriod = Int where 100 <= it <= 2000
+
+test "a stage that holds steadily more is a leak, whichever it releases and whatever the rate" (
+  choice: Choice,
+  base: Base,
+  period: GainPeriod,
+  rates: [Rate; 3],
+) {
+  set_time_limit(120s)
+  arrived = arrivals(rates, start: -21_000)
+  turns = holding(arrived, choice, time => base + max(time + 500, 0) / period)
+  expect outline(turns).verdicts == ["GROWING LEAK"]
+}
+
+type Peak = Int where 0 <= it <= 9000
+
+test "one that gives it all back isn't, however long it gained" (
+  choice: Choice,
+  peak: Peak,
+  period: GainPeriod,
+  rates: [Rate; 3],
+) {
+  set_time_limit(120s)
+  turns = holding(
+    arrivals(rates),
+    choice,
+    time => 1 + if time < peak { max(time, 0) / period } else { 0 },
+  )
+  expect not outline(turns).verdicts.has("GROWING LEAK")
 }

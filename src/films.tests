@@ -1,7 +1,8 @@
 // Makes a camera's frames, and outlines the report on them.
+import random
 import ./findings
 import ./report { Report }
-import ./rig { Turn, play }
+import ./rig { Turn, never_ends, play }
 
 pub const end = 10_000
 
@@ -46,3 +47,31 @@ pub fn written(arrived: [Int], closed_at: fn(Int) -> Int) -> List<Turn> {
 
   turns.filter(turn => turn.to > 0)
 }
+
+// Which of its frames a stage lets go of, when it has more than it wants.
+pub type Choice = oldest | newest | any_one
+
+// After each arrival, the writer closes frames until it has as many as `wanted` gives for that
+// time.
+pub fn holding(arrived: [Int], choice: Choice, wanted: fn(Int) -> Int) -> List<Turn> {
+  var rng = random.new(arrived.size)
+  var held = List<Int>()
+  var closed = List.filled(arrived.size, never_ends)
+  for index, time in arrived {
+    held.push(index)
+    while held.size > wanted(time) {
+      at = match choice {
+        :oldest => 0
+        :newest => max(held.size - 2, 0)
+        :any_one => rng.below(held.size)
+      }
+
+      closed[held.remove(at)] = time
+    }
+  }
+
+  written(arrived, index => closed[index])
+}
+
+// In frames a second.
+pub type Rate = Int where 5 <= it <= 60
