@@ -20,6 +20,8 @@ None.
 11. A command that failed, or that couldn't be judged, never gives exit code 0.
 12. A pool that's full and in sight when the span begins is never reported as a growing leak.
 13. What stopping would free is the same with and without `--all`.
+14. A stage that holds steadily more buffers, by README.md's rule, is reported, whichever ones it
+    releases. Rule 4 comes first: a backlog of a fixed pool's loans isn't a leak.
 
 ## Other rules
 - Named files, System V segments, dma-bufs and anonymous mappings that never had a descriptor aren't
@@ -36,9 +38,9 @@ None.
 - A script with no `#!` line can't be the command, since that would take a shell.
 - A pool is called fixed if it gained no buffer in the last half of the watch, and is never called
   growing if it gained none in the last quarter.
-- Growth is judged by a population's count, and by each stage's share of it. A share that grows is a
-  leak only if the buffers that the stage ends with appeared steadily through the watch. A share
-  leaves out what the stage has kept of the buffers from the first eighth, which may be a pool.
+- Losses are judged by a population's count, and by each stage's share of it. A share that grows by
+  less than README.md's rule is a leak only if the buffers that the stage ends with appeared steadily
+  through the watch. A share has each buffer once, however many of the stage's processes hold it.
 - If buffers that lasted half of the watch are released, as in a long ring, a count or a share is
   growing only if it stays higher through the last quarter than it ever was in the second.
 - Releases make up for new buffers only if they're seen to recur, over more than a quarter of the

@@ -86,3 +86,39 @@ test "one that gives it all back isn't, however long it gained" (
   )
   expect not outline(turns).verdicts.has("GROWING LEAK")
 }
+
+test "a backlog that levels off isn't a leak" {
+  level_at = each(3000, 5000, 7400)
+  turns = holding(arrivals([30]), :oldest, time => 1 + (min(time, level_at) + 500) / 300)
+  expect not outline(turns).verdicts.has("GROWING LEAK")
+}
+
+test "nor are losses that have stopped, though their stage is busy with a frame at the end" {
+  arrived = arrivals([30])
+  turns =
+    written(arrived, index => if arrived[index] < 6000 { never_ends } else { arrived[index] + 40 })
+  expect outline(turns).verdicts == ["turnover, but some buffers are left behind"]
+}
+
+test "nor is a stall that's no longer than the patience, though it fills the watch" {
+  turns = queued(arrivals([30], start: 0, until: 1000), _ => 1500)
+  expect not outline(turns, until: 1000).verdicts.has("GROWING LEAK")
+}
+
+// There are 101 samples, 100 ms apart. Two holds last throughout, and others begin at these times.
+fn builds(gains: [Millis], others: [Life] = []) -> Bool {
+  kept = ([0, 0] + gains).map(first_seen => Life { first_seen, last_seen: end })
+  is_building(kept + others, List.filled_by(101, at => at * 100))
+}
+
+test "it takes a gain in each quarter, and the last has to last for a twentieth of the watch" {
+  expect builds([2500, 5000, 7500, 9500]) and builds([100, 2700, 5100, 7700])
+  expect not builds([2600, 5000, 7500, 9500]) and not builds([2500, 5100, 7500, 9500])
+  expect not builds([2500, 5000, 7600, 9500]) and not builds([2500, 5000, 7500, 9600])
+}
+
+test "a dip in just one sample doesn't count" {
+  (back_at, is_rising) = each((5600, true), (5700, false))
+  swapped = [Life { first_seen: 0, last_seen: 5500 }, Life { first_seen: back_at, last_seen: end }]
+  expect builds([2000, 4000, 6000, 8000], swapped) == is_rising
+}

@@ -4,7 +4,8 @@ part promises, proofs/losses, proofs/totals, proofs/verdicts
 import ./buffer { Buffer, Millis, Visit }
 import ./habits { Habits }
 import ./leaks {
-  Leak, has_only_fixed_pools, is_all_circulating, is_late_gain, keeps_gaining, pools_circulate,
+  Leak, gains_late, has_only_fixed_pools, is_all_circulating, is_late_gain, may_be_a_leak,
+  pools_circulate,
 }
 import ./ledger { Ledger, lists_what_was_seen }
 import ./overdue { Norms }
@@ -37,7 +38,7 @@ pub fn of(ledger: Ledger, patience: Millis) -> List<Finding> {
   // A stable pool is never reported as a leak, or counted in one if its name or its reuse sets it
   // apart. promises.stet has the conditions for that.
   claim every finding in result { finding.population.is_from(ledger) }
-  claim every finding in result { finding.has_fair_verdict(ledger.now) }
+  claim every finding in result { finding.has_fair_verdict(ledger, patience) }
   claim every finding in result { finding.spares_pools(ledger, patience) }
   claim every finding in result { finding.raises_no_false_alarm(ledger, patience) } by {
     alarm_has_a_cause(finding, ledger, patience)
@@ -92,7 +93,7 @@ fn examine_parts(take population: Population, ledger: Ledger, patience: Millis) 
     population.is_unmixed(ledger)
   claim is_permutation(members_of(result), old population.buffers)
   claim every it in result { it.population.is_from(ledger) }
-  claim every it in result { it.has_fair_verdict(ledger.now) }
+  claim every it in result { it.has_fair_verdict(ledger, patience) }
   claim every it in result { it.spares_pools(ledger, patience) }
   claim every it in result { it.blames_fairly(ledger, patience) }
   claim every it in result { it.misses_no_straggler(ledger, patience) }
@@ -110,15 +111,15 @@ fn examine_parts(take population: Population, ledger: Ledger, patience: Millis) 
   }
 
   members = pools.find(population, late, ledger, patience) else {
-    proof spares_other_names(whole, population, ledger)
+    proof spares_other_names(whole, population, ledger, patience)
 
     return [whole]
   }
 
   (pool, rest) = population.split(members)
   parts: List<Finding> = [examine(rest, ledger, patience), examine(pool, ledger, patience)]
-  proof spares_other_names(parts[0], old population, ledger)
-  proof spares_other_names(parts[1], old population, ledger)
+  proof spares_other_names(parts[0], old population, ledger, patience)
+  proof spares_other_names(parts[1], old population, ledger, patience)
   prove parts[0].spares_pools(ledger, patience) and parts[1].spares_pools(ledger, patience)
   prove every leak: Leak {
     if leak.is_steady(ledger, patience) and (old population).has(leak.early) {
@@ -135,7 +136,7 @@ fn examine(take population: Population, ledger: Ledger, patience: Millis) -> Fin
   proved require population.is_from(ledger)
   claim identical(result.population, old population)
   claim result.trend == (old population).trend(ledger, patience)
-  claim result.has_fair_verdict(ledger.now)
+  claim result.has_fair_verdict(ledger, patience)
   claim result.blames_fairly(ledger, patience)
   claim result.misses_no_straggler(ledger, patience)
   claim every leak: Leak {

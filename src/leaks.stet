@@ -1,5 +1,5 @@
 // What the claims mean by a leak and by a pool. None of this is built.
-import ./buffer { Buffer }
+import ./buffer { Buffer, Millis }
 import ./ledger { Ledger }
 import ./pipelines { share_a_stage }
 import ./populations { Population, are_namesakes }
@@ -103,9 +103,18 @@ pub spec fn is_early_gain(buffer: Buffer, end: Int) -> Bool {
   end / 4 - end / 8 < buffer.first_seen <= end / 2 - end / 8 and buffer.last_seen >= end
 }
 
-// Anything less is a stable pool, a burst or a turnover.
+pub spec fn gains_late(buffers: [Buffer], end: Int) -> Bool {
+  any it in buffers { is_late_gain(it, end) }
+}
+
 pub spec fn keeps_gaining(buffers: [Buffer], end: Int) -> Bool {
-  (any it in buffers { is_early_gain(it, end) }) and any it in buffers { is_late_gain(it, end) }
+  (any it in buffers { is_early_gain(it, end) }) and gains_late(buffers, end)
+}
+
+// Anything less is a stable pool, a burst or a turnover.
+pub spec fn may_be_a_leak(population: Population, ledger: Ledger, patience: Millis) -> Bool {
+  keeps_gaining(population.buffers, ledger.now)
+    or (gains_late(population.buffers, ledger.now) and population.has_backlog(ledger, patience))
 }
 
 // Whether every buffer that's reused was there by the middle of the watch.

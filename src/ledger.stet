@@ -9,7 +9,7 @@ pub type Ledger {
   // A buffer that's queued in a socket has no holder, so one of these may yet come back.
   pub readonly released: Map<BufferId, Buffer> = Map(),
   pub readonly now: Millis = 0,
-  pub readonly sample_count: Int = 0,
+  pub readonly sample_times: List<Millis> = [],
   pub readonly roster: Roster = Roster(),
   stages: Map<ProcessId, Text> = Map(),
 }
@@ -57,7 +57,7 @@ pub fn Ledger.record(edit self, sample: Sample, now: Millis) {
     (old self).entry(id) is some(before) and buffer.ends(before, now)
   }
 
-  claim @now == now and @sample_count == old @sample_count + 1
+  claim @now == now and @sample_times == old @sample_times + [now]
 
   origins = origins_in(sample, Set.of(@roster.running.keys()))
   @roster.record(sample, @live, now)
@@ -92,7 +92,7 @@ pub fn Ledger.record(edit self, sample: Sample, now: Millis) {
 
   release(unseen, edit @released, sample, now)
   @now = now
-  @sample_count += 1
+  @sample_times.push(now)
 }
 
 // A shell and the command that it runs may both start between two samples.

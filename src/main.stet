@@ -8,7 +8,7 @@ import sockets
 import unix { Process }
 import ./command { CouldNotRun, Exit, Failure }
 import ./findings { Finding }
-import ./leaks { Leak, is_all_circulating, keeps_gaining }
+import ./leaks { Leak, gains_late, is_all_circulating, may_be_a_leak }
 import ./ledger { Ledger }
 import ./links { Inherited }
 import ./report { Report, Run }
@@ -165,7 +165,11 @@ fn conclude(seen: Ledger, options: Options, run: Run?) -> Outcome {
     if succeeds and leak.is_steady(seen, patience) { result.exit_code == 1 }
   }
 
-  claim if succeeds and result.exit_code == 1 { keeps_gaining(seen.seen(), seen.now) }
+  claim if succeeds and result.exit_code == 1 { gains_late(seen.seen(), seen.now) }
+  claim if succeeds and result.exit_code == 1 {
+    last findings.of returned found
+      and any it in found { may_be_a_leak(it.population, seen, patience) }
+  }
 
   // Fixed pools whose buffers keep moving give 0, or 3 with a warning.
   claim if succeeds and is_all_circulating(seen, patience) {

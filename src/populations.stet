@@ -2,9 +2,10 @@
 // have similar names and move among the same stages.
 part proofs/kinds
 
+import ./backlogs
 import ./buffer { Buffer, Millis }
 import ./groups
-import ./leaks { Leak, keeps_gaining }
+import ./leaks { Leak, keeps_gaining, may_be_a_leak }
 import ./ledger { Ledger, lists_what_was_seen }
 import ./names { Kind, without_numbers }
 import ./pipelines { Pipelines, share_a_stage }
@@ -74,7 +75,7 @@ pub fn Population.alive(self) -> List<read Buffer> {
 
 pub fn Population.trend(self, ledger: Ledger, patience: Millis) -> Trend {
   spec end = ledger.now
-  claim if result is :growing { keeps_gaining(@buffers, end) }
+  claim if result is :growing { may_be_a_leak(self, ledger, patience) }
   claim if every it in @buffers { it.first_seen <= end / 2 } {
     result == if any it in @buffers { it.last_seen >= end } { Trend.fixed } else { Trend.released }
   }
@@ -83,9 +84,15 @@ pub fn Population.trend(self, ledger: Ledger, patience: Millis) -> Trend {
     if leak.shows_in(self, end, patience) { result is :growing }
   }
 
-  // One stage's batches can swing the whole count by more than another stage leaks.
   whole = trend_of(@buffers, ledger.now, patience)
-  if whole is :steady | :undecided and @has_leaking_stage(ledger, patience) {
+  prove every leak: Leak {
+    if leak.shows_in(self, end, patience) { whole is :growing }
+  }
+
+  if whole is not (:steady | :undecided) { return whole }
+
+  // One stage's batches can swing the whole count by more than another stage leaks.
+  if @has_leaking_stage(ledger, patience) or @has_backlog(ledger, patience) {
     :growing
   } else {
     whole
@@ -112,15 +119,31 @@ fn Population.has_leaking_stage(self, ledger: Ledger, patience: Millis) -> Bool 
   false
 }
 
-// Judges each stage's holds as if they were a population. A buffer counts once for a stage, however
-// many of its processes have it.
+// Whether new buffers still come, and some stage holds steadily more, whichever ones it releases.
+pub fn Population.has_backlog(self, ledger: Ledger, patience: Millis) -> Bool {
+  ledger.now > patience
+    and @buffers.any(it => it.first_seen > ledger.now * 3 / 4 and it.last_seen >= ledger.now)
+    and @shares(ledger).any((_, share) => backlogs.is_building(share, ledger.sample_times))
+}
+
+// Judges each stage's holds as if they were a population.
 pub fn Population.gaining_stages(self, ledger: Ledger, patience: Millis) -> Set<Text> {
+  shares = @shares(ledger)
+  Set.of(
+    shares.keys().filter(stage => trend.judge(shares[stage], ledger.now, patience) is :growing)
+  )
+}
+
+// Returns each stage's holds. A buffer counts once for a stage, however many of its processes have
+// it.
+fn Population.shares(self, ledger: Ledger) -> Map<Text, List<Life>> {
   var shares = Map<Text, List<Life>>()
   for buffer in @buffers {
     var visited = Set<Text>()
     for visit in buffer.succession() {
       // Keeping a pool's buffers, one by one, isn't growth.
-      if buffer.first_seen <= ledger.now / 8 and visit.ending is :still_held { continue }
+      is_from_pool = buffer.first_seen <= ledger.now / 8 and visit.from > ledger.now / 4
+      if is_from_pool and visit.ending is :still_held { continue }
 
       stage = ledger.stage_of(visit.process)
       edit share = shares.get_or_insert(stage, [])
@@ -134,9 +157,7 @@ pub fn Population.gaining_stages(self, ledger: Ledger, patience: Millis) -> Set<
     }
   }
 
-  Set.of(
-    shares.keys().filter(stage => trend.judge(shares[stage], ledger.now, patience) is :growing)
-  )
+  shares
 }
 
 // Returns the chosen buffers, and then the rest.

@@ -9,19 +9,19 @@ spec fn live_sum(buffers: [read Buffer], weight: fn(Buffer) -> Int) -> Int {
   buffers.filter(buffer => buffer.is_alive()).sum(buffer => weight(buffer))
 }
 
-// It's called growing only if it keeps gaining buffers. If it gained none in the last half of the
-// watch, it's called fixed, unless all its buffers have gone.
-spec fn Finding.has_fair_verdict(self, end: Int) -> Bool {
-  buffers = @population.buffers
+// It's called growing only if it keeps gaining buffers or has a backlog. If it gained none in the
+// last half of the watch, it's called fixed, unless all its buffers have gone.
+spec fn Finding.has_fair_verdict(self, ledger: Ledger, patience: Millis) -> Bool {
+  (buffers, end) = (@population.buffers, ledger.now)
   if every it in buffers { it.first_seen <= end / 2 } {
     @trend == if any it in buffers { it.last_seen >= end } { Trend.fixed } else { Trend.released }
   } else {
-    @trend is not :growing or keeps_gaining(buffers, end)
+    @trend is not :growing or may_be_a_leak(@population, ledger, patience)
   }
 }
 
 spec fn Finding.raises_no_false_alarm(self, ledger: Ledger, patience: Int) -> Bool {
-  (@trend is not :growing or keeps_gaining(ledger.seen(), ledger.now))
+  (@trend is not :growing or gains_late(ledger.seen(), ledger.now))
     and if is_all_circulating(ledger, patience) {
       @trend is :fixed | :released and @overdue.is_empty()
     }

@@ -50,7 +50,7 @@ fn Report.total_text(self) -> Text {
   is_exact = @ledger.live.all((_, buffer) => buffer.extent.is_exact)
   total = size_text(@ledger.total_bytes(), is_exact)
   (@run.map(run => run_line(run)) else "")
-    + "Watched for {seconds(@ledger.now)}, in {@ledger.sample_count.with_noun("sample", "samples")}.\n"
+    + "Watched for {seconds(@ledger.now)}, in {@ledger.sample_times.size.with_noun("sample", "samples")}.\n"
     + "Alive at the end: {buffer_count(@ledger.live.size)}, {total}.\n"
 }
 

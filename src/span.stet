@@ -29,10 +29,10 @@ pub type Span {
 }
   // The ledger has had just the samples that are inside the span, and has the last one's buffers.
   claim @bounds is not none or @since_begin.is_empty()
-  claim 0 <= @ledger.sample_count <= @since_begin.size
+  claim 0 <= @ledger.sample_times.size <= @since_begin.size
   claim if @bounds is some(bounds) {
     every at, it in @since_begin {
-      bounds.begin <= it.time and (it.time <= bounds.end) == (at < @ledger.sample_count)
+      bounds.begin <= it.time and (it.time <= bounds.end) == (at < @ledger.sample_times.size)
     }
   }
 
@@ -41,8 +41,8 @@ pub type Span {
   // The others are waiting, in order.
   claim are_in_order(@since_begin) and every it in @since_begin { it.time <= @now }
   claim if @bounds is some(bounds) { bounds.end <= @now - @wind_down }
-  claim are_waiting(@waiting, @since_begin, @ledger.sample_count)
-  claim is_at(@last_recorded, @since_begin, @ledger.sample_count)
+  claim are_waiting(@waiting, @since_begin, @ledger.sample_times.size)
+  claim is_at(@last_recorded, @since_begin, @ledger.sample_times.size)
   claim is_at(@last_queued, @since_begin, @since_begin.size)
 
 pub fn Span.new(warm_up: Millis, wind_down: Millis) -> Span { Span { warm_up, wind_down } }
@@ -80,13 +80,13 @@ pub fn Span.record(edit self, take sample: Sample, now: Millis) {
   }
 
   while @waiting.first() is some(first) and first.taken <= bounds.end {
-    invariant are_waiting(@waiting, @since_begin, @ledger.sample_count)
-    invariant is_at(@last_recorded, @since_begin, @ledger.sample_count)
-    invariant every at in 0..@ledger.sample_count { @since_begin[at].time <= bounds.end }
+    invariant are_waiting(@waiting, @since_begin, @ledger.sample_times.size)
+    invariant is_at(@last_recorded, @since_begin, @ledger.sample_times.size)
+    invariant every at in 0..@ledger.sample_times.size { @since_begin[at].time <= bounds.end }
     invariant is_up_to_date(@ledger, @since_begin, @origin)
 
     next = @waiting.remove(0)
-    if @ledger.sample_count == 0 { @origin = next.taken }
+    if @ledger.sample_times.size == 0 { @origin = next.taken }
     @last_recorded.apply(next.changes)
     @ledger.record(@last_recorded, next.taken - @origin)
   }
@@ -105,14 +105,14 @@ pub fn Span.bounds_to_judge(self, patience: Millis) -> Bounds {
   claim succeeds
     == (@bounds is some(bounds)
       and bounds.end - bounds.begin > 2 * patience
-      and @ledger.sample_count >= 2)
+      and @ledger.sample_times.size >= 2)
   claim if succeeds { result == @bounds }
 
   bounds = @bounds else fail Shortfall.no_buffers
   if bounds.end - bounds.begin <= 2 * patience { fail Shortfall.too_short }
 
   // In a single sample, any leak would pass for a fixed pool.
-  if @ledger.sample_count < 2 { fail Shortfall.too_few_samples }
+  if @ledger.sample_times.size < 2 { fail Shortfall.too_few_samples }
   bounds
 }
 
@@ -120,7 +120,7 @@ spec data Taken { sample: Sample, time: Int }
 
 // Whether the ledger has the time and the buffers of the last sample that it was given.
 spec fn is_up_to_date(ledger: Ledger, taken: [Taken], origin: Int) -> Bool {
-  last = taken.get(ledger.sample_count - 1) else return ledger.sample_count == 0
+  last = taken.get(ledger.sample_times.size - 1) else return ledger.sample_times.size == 0
   origin == taken[0].time
     and ledger.now == last.time - origin
     and every id: BufferId { ledger.live.has(id) == last.sample.buffers.has(id) }

@@ -22,7 +22,7 @@ expect span_of(one_buffer(0, 10_000), pause: 5000).bounds_to_judge(1000) fails :
 test "a spell with no buffers doesn't end the span" {
   span = span_of(one_buffer(1000, 1500) + one_buffer(8000, 9000))
   expect span.bounds == Bounds { begin: 2000, end: 8000 }
-  expect span.ledger.sample_count == 61 and span.ledger.live.size == 1
+  expect span.ledger.sample_times.size == 61 and span.ledger.live.size == 1
 }
 
 fn report_of(ledger: Ledger, patience: Millis = 1000) -> Text {
@@ -109,7 +109,7 @@ test "the ledger is that of a watch over just the span" (
   }
 
   first = with_buffers.first() else {
-    expect span.bounds is none and span.ledger.sample_count == 0
+    expect span.bounds is none and span.ledger.sample_times.size == 0
     return
   }
 

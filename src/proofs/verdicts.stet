@@ -38,8 +38,10 @@ proof fn leak_stays_behind(
   claim has_all_of(rest, leak, ledger)
 }
 
-proof fn spares_other_names(finding: Finding, whole: Population, ledger: Ledger) {
-  require whole.is_unmixed(ledger), whole.is_from(ledger), finding.has_fair_verdict(ledger.now)
+proof fn spares_other_names(finding: Finding, whole: Population, ledger: Ledger, patience: Millis) {
+  require whole.is_unmixed(ledger),
+    whole.is_from(ledger),
+    finding.has_fair_verdict(ledger, patience)
   require every it in finding.population.buffers { whole.has(it) }
   claim if finding.trend is :growing {
     every it in finding.population.buffers { not is_apart_by_name(it, ledger) }
@@ -48,8 +50,8 @@ proof fn spares_other_names(finding: Finding, whole: Population, ledger: Ledger)
   lists_what_was_seen(ledger)
 }
 
-proof fn alarm_has_a_cause(finding: Finding, ledger: Ledger, patience: Int) {
-  require finding.population.is_from(ledger), finding.has_fair_verdict(ledger.now)
+proof fn alarm_has_a_cause(finding: Finding, ledger: Ledger, patience: Millis) {
+  require finding.population.is_from(ledger), finding.has_fair_verdict(ledger, patience)
   require finding.blames_fairly(ledger, patience)
   claim finding.raises_no_false_alarm(ledger, patience)
 

@@ -1,0 +1,46 @@
+// Tells a stage that holds ever more buffers from one whose queue wavers or drains. Only their
+// number matters here, and not which of them it releases.
+import ./buffer { Millis }
+import ./trend { Life }
+
+// Each hold lasts until the first sample that doesn't have it, or else to the end of the watch.
+pub fn is_building(holds: [Life], sample_times: [Millis]) -> Bool {
+  end = sample_times.last() else return false
+
+  // There may be thousands of stages that are long gone, and counting for each would be slow.
+  if not holds.any(hold => hold.first_seen > end * 3 / 4) { return false }
+
+  taken = holds.map(hold => hold.first_seen).sorted()
+  released = holds.map(hold => hold.last_seen).filter(time => time < end).sorted()
+  counts = sample_times.map(time => {
+    taken.partition_point(it => it <= time) - released.partition_point(it => it <= time)
+  })
+
+  is_rising(counts, sample_times, end)
+}
+
+// Whether the lowest count is higher in each quarter of the watch than in the one before, and
+// higher again in the last twentieth.
+fn is_rising(counts: [Int], times: [Millis], end: Millis) -> Bool {
+  // A count that only wavers, by three or less, isn't rising.
+  claim if result {
+    any low in counts {
+      any high in counts { high - low >= 4 }
+    }
+  }
+
+  // A sample can miss both of the buffers that a stage is swapping, so one low count isn't a dip.
+  levels = List.filled_by(counts.size, at => max(counts[at], counts[max(at - 1, 0)]))
+  lowest_from(0, levels, times)
+    < lowest_from(end / 4, levels, times)
+    < lowest_from(end / 2, levels, times)
+    < lowest_from(end * 3 / 4, levels, times)
+    < lowest_from(end - end / 20, levels, times)
+}
+
+fn lowest_from(start: Int, levels: [Int], times: [Millis]) -> Int {
+  claim levels.has(result)
+
+  first = times.partition_point(time => time < start)
+  levels[first..].min() else panic("the last sample is at the end")
+}
