@@ -1,7 +1,47 @@
 // Cameras whose writer keeps a fixed number of frames, while the frame rate changes.
-import ./films { arrivals, healthy, holding, outline }
+import ./films { Choice, Rate, arrivals, healthy, holding, outline }
+import ./findings
+import ./rig { Turn, play }
 
 test "a full ring of 300 is a steady turnover, though the camera slows or speeds up" {
   rates = each([30, 15], [30, 24], [15, 30])
   expect outline(holding(arrivals(rates, start: -21_000), :oldest, _ => 300)) == healthy
+}
+
+type Slots = Int where 1 <= it <= 300
+type AnyRate = Int where 0 <= it <= 60
+type Delay = Int where 0 <= it <= 50
+type Pause = Int where 10 <= it <= 500
+
+// The ring fills before the watch. The encoder has each frame for `delay` ms on the way.
+fn full_ring(slots: Slots, choice: Choice, rates: [Int], delay: Int) -> List<Turn> {
+  arrived = List.filled_by(slots, at => at - 1000) + arrivals(rates)
+  turns = holding(arrived, choice, _ => slots)
+  turns + turns
+    .filter(it => it.stage is :capture)
+    .map(it => Turn { ..it, stage: :encoder, from: it.to - delay })
+}
+
+test "a fixed number of buffers is never a leak, whatever the rate and whichever are replaced" (
+  slots: Slots,
+  choice: Choice,
+  rates: [AnyRate; 4],
+  delay: Delay,
+  pause: Pause,
+) {
+  set_time_limit(120s)
+  expect not outline(full_ring(slots, choice, rates, delay), pause: pause).verdicts
+    .has("GROWING LEAK")
+}
+
+test "a full ring turns over for as long as frames come" (slots: Slots, rates: [Rate; 3]) {
+  set_time_limit(120s)
+  ledger = play(full_ring(slots, :oldest, rates, delay: 0), films.end, pause: 23)
+  expect findings.of(ledger, 1000).map(it => it.trend) == [:steady]
+}
+
+test "a rising rate doesn't make late losses beside a ring look healthy" {
+  rates = each([30, 30], [15, 30], [5, 60])
+  turns = holding(arrivals(rates, start: -21_000), :oldest, time => 90 + max(time - 5000, 0) / 300)
+  expect outline(turns).verdicts == ["new buffers, but no steady growth (watch for longer)"]
 }

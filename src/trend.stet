@@ -31,6 +31,13 @@ pub fn judge(lives: [Life], end: Millis, patience: Millis) -> Trend {
     result is not :growing
   }
 
+  // Nor is a ring or a pool that replaces lasting buffers, if there are no more of them than before.
+  claim if lives.any(life => max(life.first_seen + end / 8, end / 4) <= life.last_seen < end)
+      and lives.count(life => life.first_seen <= end * 3 / 4 <= life.last_seen)
+        <= lives.count(life => life.first_seen <= end / 4 <= life.last_seen) {
+    result is not :growing
+  }
+
   if not lives.any(life => life.last_seen >= end) { return :released }
   if is_growing(lives, end, patience) { return :growing }
   if lives.all(life => life.first_seen <= end / 2) { return :fixed }
