@@ -22,6 +22,8 @@ None.
 13. What stopping would free is the same with and without `--all`.
 14. A stage that holds steadily more buffers, by README.md's rule, is reported, whichever ones it
     releases. Rule 4 comes first: a backlog of a fixed pool's loans isn't a leak.
+15. A full pool or ring, with a fixed number of buffers, is never a growing leak, whatever the frame
+    rate does.
 
 ## Other rules
 - Named files, System V segments, dma-bufs and anonymous mappings that never had a descriptor aren't
@@ -41,10 +43,13 @@ None.
 - Losses are judged by a population's count, and by each stage's share of it. A share that grows by
   less than README.md's rule is a leak only if the buffers that the stage ends with appeared steadily
   through the watch. A share has each buffer once, however many of the stage's processes hold it.
-- If buffers that lasted half of the watch are released, as in a long ring, a count or a share is
-  growing only if it stays higher through the last quarter than it ever was in the second.
+- If buffers that lasted an eighth of the watch are released after its first quarter, as in a ring,
+  losses make a leak only if the count or the share stays higher through the last quarter than it ever
+  was in the second. README.md's rule applies as well.
 - Releases make up for new buffers only if they're seen to recur, over more than a quarter of the
   watch. Gains beside a single batch of releases take a longer watch to tell.
+- A ring is a steady turnover if its count ends no higher than it was in the second quarter. It isn't
+  if the count stays higher through the last eighth than it ever was in the middle half.
 - A turnover that has an overdue buffer is headed "turnover, but some buffers are left behind".
 - A pool that's seen to be handed to one stage for good is overdue there, but not growing.
 - A stage is a process's name, or a Python process's script. Routes go by stage, and blame by process.

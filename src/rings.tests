@@ -34,6 +34,25 @@ test "a fixed number of buffers is never a leak, whatever the rate and whichever
     .has("GROWING LEAK")
 }
 
+test "nor is a small pool that's replaced at random while the camera all but stops" {
+  turns = full_ring(15, :any_one, [0, 36, 2, 1], delay: 0)
+  expect not outline(turns, pause: 10).verdicts.has("GROWING LEAK")
+}
+
+test "a short ring is steady too, though its frames only begin to last near the end" {
+  expect outline(full_ring(25, :oldest, [30, 30, 30, 30, 10], delay: 0)) == healthy
+}
+
+test "so is a ring behind a slow stage, which has more frames as the camera speeds up" {
+  ring = full_ring(each(90, 300), :oldest, [15, 30], delay: 0)
+  passing = ring.filter(it => it.stage is :capture).flat_map(it => [
+    Turn { ..it, stage: :encoder, from: it.from - 100, to: it.from },
+    Turn { ..it, stage: :filter, from: it.from - 200, to: it.from - 100 },
+  ])
+
+  expect outline(ring + passing) == healthy
+}
+
 test "a full ring turns over for as long as frames come" (slots: Slots, rates: [Rate; 3]) {
   set_time_limit(120s)
   ledger = play(full_ring(slots, :oldest, rates, delay: 0), films.end, pause: 23)

@@ -31,7 +31,8 @@ pub fn judge(lives: [Life], end: Millis, patience: Millis) -> Trend {
     result is not :growing
   }
 
-  // Nor is a ring or a pool that replaces lasting buffers, if there are no more of them than before.
+  // Nor is a ring or a pool that replaces lasting buffers, if there are no more of them than
+  // before.
   claim if lives.any(life => max(life.first_seen + end / 8, end / 4) <= life.last_seen < end)
       and lives.count(life => life.first_seen <= end * 3 / 4 <= life.last_seen)
         <= lives.count(life => life.first_seen <= end / 4 <= life.last_seen) {
@@ -68,27 +69,34 @@ fn is_growing(lives: [Life], end: Millis, patience: Millis) -> Bool {
     and outgrows_its_swing(lives, end)
 }
 
-// Where even long-lived buffers are released, as in a ring that frees them in batches, the count
-// swings, and four instants may rise by chance. So all of the last quarter has to be above all of
-// the second.
+// Where lasting buffers are released, as in a ring, more of them last when the frame rate falls. If
+// they go in batches, four instants may also rise by chance. So the whole count has to be higher
+// through all of the last quarter than it ever was in the second.
 fn outgrows_its_swing(lives: [Life], end: Millis) -> Bool {
-  if not lives.any(life => life.first_seen + end / 2 <= life.last_seen < end) { return true }
-  lasting_range(lives, end / 4, end / 2, end).most
-    < lasting_range(lives, end * 3 / 4, end, end).fewest
+  if not lives.any(life => max(life.first_seen + end / 8, end / 4) <= life.last_seen < end) {
+    return true
+  }
+
+  count_range(lives, end / 4, end / 2).most < count_range(lives, end * 3 / 4, end).fewest
+}
+
+fn existing(lives: [Life], at: Int) -> Int {
+  lives.count(life => life.first_seen <= at <= life.last_seen)
 }
 
 data CountRange { fewest: Int, most: Int }
 
-// Returns the extremes of `lasting` from one time until another.
-fn lasting_range(lives: [Life], from: Int, until: Int, end: Millis) -> CountRange {
+// Returns the extremes of `existing` from one time until another.
+fn count_range(lives: [Life], from: Int, until: Int) -> CountRange {
+  claim result.fewest <= existing(lives, from) <= result.most
+
   var changes = Map<Int, Int>()
   for life in lives {
-    if life.first_seen + end / 8 > life.last_seen { continue }
-    changes.get_or_insert(life.first_seen + end / 8, 0) += 1
+    changes.get_or_insert(life.first_seen, 0) += 1
     changes.get_or_insert(life.last_seen + 1, 0) -= 1
   }
 
-  var count = lasting(lives, from, end)
+  var count = existing(lives, from)
   var range = CountRange { fewest: count, most: count }
   for at in changes.keys().filter(at => from < at <= until).sorted() {
     count += changes[at]
@@ -98,12 +106,19 @@ fn lasting_range(lives: [Life], from: Int, until: Int, end: Millis) -> CountRang
   range
 }
 
-// Buffers are still being released, and no more of them last than did at some earlier time.
+// Buffers are still being released, and there are no more of them than at some earlier time.
 fn is_steady(lives: [Life], end: Millis) -> Bool {
   if not lives.any(life => end / 2 < life.last_seen < end) { return false }
 
   // A release that isn't seen to recur can't be counted on to make up for the gains.
-  recurs = has_recurring_releases(lives, end)
+  recurs =
+    are_spread_out(lives.filter(life => life.first_seen + end / 8 <= life.last_seen < end), end)
+
+  // How many of a ring's buffers last depends on the frame rate, so the whole count comes first.
+  if (recurs or go_in_turn(lives, end)) and ends_level(lives, end) { return true }
+  if recurs and ends_higher(lives, end) { return false }
+
+  // Any rise may be just the frames that are passing through.
   counted = lives.filter(life => recurs or life.last_seen >= end)
   var at_end = lasting(counted, end, end)
 
@@ -116,11 +131,27 @@ fn is_steady(lives: [Life], end: Millis) -> Bool {
   false
 }
 
-// Whether lasting buffers were released more than a quarter of the watch apart.
-fn has_recurring_releases(lives: [Life], end: Millis) -> Bool {
-  times = lives
-    .filter(life => life.first_seen + end / 8 <= life.last_seen < end)
-    .map(life => life.last_seen)
+// Whether the count is, at about the end, no higher than it was in the second quarter.
+fn ends_level(lives: [Life], end: Millis) -> Bool {
+  count_range(lives, end * 98 / 100, end).fewest <= count_range(lives, end / 4, end / 2).most
+}
+
+// Whether it's higher through all of the last eighth than it ever was in the middle half.
+fn ends_higher(lives: [Life], end: Millis) -> Bool {
+  count_range(lives, end - end / 8, end).fewest > count_range(lives, end / 4, end * 3 / 4).most
+}
+
+// Whether buffers keep being released, and none that's new has been passed over.
+fn go_in_turn(lives: [Life], end: Millis) -> Bool {
+  released = lives.filter(life => life.last_seen < end)
+  newest = released.map(life => life.first_seen).max() else return false
+  are_spread_out(released, end)
+    and not lives.any(life => life.last_seen >= end and end / 8 < life.first_seen < newest)
+}
+
+// Whether some of these buffers were released more than a quarter of the watch apart.
+fn are_spread_out(released: [Life], end: Millis) -> Bool {
+  times = released.map(life => life.last_seen)
   times.min() is some(first) and times.any(time => time - first > end / 4)
 }
 

@@ -109,12 +109,12 @@ test "a leak beside a full ring is growing, if a quarter of the watch loses more
 
 type Instant = Int where 0 <= it <= 40
 
-test "a range has the fewest and the most that last at any instant" (
+test "a range has the fewest and the most that exist at any instant" (
   drawn: List<(Instant, Instant)>,
   from: Instant,
 ) {
   lives = drawn.map(((a, b)) => Life { first_seen: min(a, b), last_seen: max(a, b) })
-  counts = List.filled_by(11, step => lasting(lives, from + step, 40))
-  range = lasting_range(lives, from, from + 10, 40)
+  counts = List.filled_by(11, step => existing(lives, from + step))
+  range = count_range(lives, from, from + 10)
   expect counts.min() == range.fewest and counts.max() == range.most
 }
