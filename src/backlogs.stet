@@ -20,7 +20,7 @@ pub fn is_building(holds: [Life], sample_times: [Millis]) -> Bool {
 }
 
 // Whether the lowest count is higher in each quarter of the watch than in the one before, and
-// higher again in the last twentieth.
+// higher again in the last 2%.
 fn is_rising(counts: [Int], times: [Millis], end: Millis) -> Bool {
   // A count that only wavers, by three or less, isn't rising.
   claim if result {
@@ -35,7 +35,7 @@ fn is_rising(counts: [Int], times: [Millis], end: Millis) -> Bool {
     < lowest_from(end / 4, levels, times)
     < lowest_from(end / 2, levels, times)
     < lowest_from(end * 3 / 4, levels, times)
-    < lowest_from(end - end / 20, levels, times)
+    < lowest_from(end * 98 / 100, levels, times)
 }
 
 fn lowest_from(start: Int, levels: [Int], times: [Millis]) -> Int {

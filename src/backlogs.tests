@@ -70,6 +70,11 @@ test "a stage that holds steadily more is a leak, whichever it releases and what
   expect outline(turns).verdicts == ["GROWING LEAK"]
 }
 
+test "even if its last gain waits for a frame at the slowest rate" {
+  turns = holding(arrivals([9, 26, 5], start: -21_000), :oldest, time => max(time + 500, 0) / 1974)
+  expect outline(turns).verdicts == ["GROWING LEAK"]
+}
+
 type Peak = Int where 0 <= it <= 9000
 
 test "one that gives it all back isn't, however long it gained" (
@@ -111,10 +116,10 @@ fn builds(gains: [Millis], others: [Life] = []) -> Bool {
   is_building(kept + others, List.filled_by(101, at => at * 100))
 }
 
-test "it takes a gain in each quarter, and the last has to last for a twentieth of the watch" {
-  expect builds([2500, 5000, 7500, 9500]) and builds([100, 2700, 5100, 7700])
+test "it takes a gain in each quarter, and the last has to come before the last 2% of the watch" {
+  expect builds([2500, 5000, 7500, 9800]) and builds([100, 2700, 5100, 7700])
   expect not builds([2600, 5000, 7500, 9500]) and not builds([2500, 5100, 7500, 9500])
-  expect not builds([2500, 5000, 7600, 9500]) and not builds([2500, 5000, 7500, 9600])
+  expect not builds([2500, 5000, 7600, 9500]) and not builds([2500, 5000, 7500, 9900])
 }
 
 test "a dip in just one sample doesn't count" {
