@@ -1,0 +1,38 @@
+// Cameras whose capture hands each frame on too quickly to be sampled.
+import ./films { Outline, arrivals, end, healthy, outline }
+import ./findings
+import ./report { Report }
+import ./rig { Turn, never_ends, play }
+
+// The encoder maps each frame for 25 ms, or for good if it came from one time until before another.
+fn encoded(lost_from: Int = 0, lost_until: Int = 0) -> List<Turn> {
+  arrived = arrivals([30])
+  List.filled_by(arrived.size, inode => {
+    from = arrived[inode]
+    to = if lost_from <= from < lost_until { never_ends } else { from + 25 }
+    Turn { stage: :encoder, inode, from, to, via: :mapping(0x1000), bytes: 3 << 20 }
+  })
+}
+
+test "frames that the encoder never unmaps are overdue" {
+  ledger = play(encoded(2000, 4000), end, pause: 23)
+  text = Report { ledger }.text(findings.of(ledger, 1000))
+  expect text.contains("\"frame\": turnover, but some buffers are left behind\n")
+  expect text.contains(
+    "Overdue at encoder (pid 11): 60 buffers, 180.0 MiB\n  Kept alive: 60 by a mapping\n"
+  )
+}
+
+test "its own idle buffers aren't, if they're from the first eighth of the watch" {
+  (from, expected) = each(
+    (0, healthy),
+    (1242, healthy),
+    (
+      1243,
+      Outline { verdicts: ["turnover, but some buffers are left behind"], blamed: ["encoder"] },
+    ),
+  )
+
+  idle = List.filled_by(8, index => Turn { stage: :encoder, inode: 1000 + index, from })
+  expect outline(encoded() + idle) == expected
+}
