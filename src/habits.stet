@@ -51,6 +51,17 @@ pub spec fn Habits.is_left_behind(self, buffer: Buffer, ledger: Ledger, patience
   }
 }
 
+// Whether a buffer came after the first eighth of the watch, and only one holder has had it. That
+// process is seen to let go of others, and is late with this one.
+pub spec fn Habits.is_forgotten(self, buffer: Buffer, ledger: Ledger, patience: Int) -> Bool {
+  buffer.first_seen > ledger.now / 8 and any holder, _ in buffer.holds {
+    (every it, _ in buffer.holds { buffer.is_kept_by(it) == (it == holder) })
+      and (every visit in buffer.past { visit.process == holder })
+      and @own_holds.has(holder)
+      and @is_late(holder, buffer, ledger, patience)
+  }
+}
+
 pub spec fn was_held_for(ms: Int, stage: Str, buffers: [Buffer], ledger: Ledger) -> Bool {
   any buffer in buffers {
     any visit in buffer.past {

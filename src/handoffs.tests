@@ -2,7 +2,7 @@
 import ./films { Outline, arrivals, end, healthy, outline }
 import ./findings
 import ./report { Report }
-import ./rig { Turn, never_ends, play }
+import ./rig { Stage, Turn, never_ends, play }
 
 // The encoder maps each frame for 25 ms, or for good if it came from one time until before another.
 fn encoded(lost_from: Int = 0, lost_until: Int = 0) -> List<Turn> {
@@ -35,4 +35,40 @@ test "its own idle buffers aren't, if they're from the first eighth of the watch
 
   idle = List.filled_by(8, index => Turn { stage: :encoder, inode: 1000 + index, from })
   expect outline(encoded() + idle) == expected
+}
+
+// Returns the last holder and the inode of each overdue buffer.
+fn overdue_in(turns: [Turn]) -> List<(Int, Int)> {
+  ledger = play(turns, end, pause: 23)
+  late = findings.of(ledger, 1000).flat_map(it => it.overdue)
+  late.map(it => (it.last_holder.pid, Int(it.buffer.id.inode))).sorted()
+}
+
+type Work = Int where 25 <= it <= 400
+type LostFrame = Int where 55 <= it <= 300
+type Keepers = encoder | both | encoder_before_writer
+
+test "what's overdue from after the first eighth is the same whether or not capture is seen" (
+  work: Work,
+  lost: List<LostFrame>,
+  keepers: Keepers,
+  has_pool: Bool,
+) {
+  set_time_limit(120s)
+  first = encoded().map(it => Turn {
+    ..it,
+    to: if lost.any(inode => inode == it.inode) { never_ends } else { it.from + work },
+  })
+
+  second: List<Turn> = match keepers {
+    :encoder => []
+    :both => first.map(it => Turn { ..it, stage: :writer, from: it.from + 25 })
+    :encoder_before_writer =>
+      first.map(it => Turn { ..it, stage: :writer, from: it.from + 25, to: it.from + 50 })
+  }
+
+  // Capture also lends a pool with the frames' name to the encoder.
+  pool = rig.pooled_frames().filter(_ => has_pool).map(it => Turn { ..it, inode: it.inode + 1000 })
+  seen = first.map(it => Turn { ..it, stage: :capture, from: it.from - 25, to: it.from })
+  expect overdue_in(first + second + pool) == overdue_in(first + second + pool + seen)
 }

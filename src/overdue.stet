@@ -59,9 +59,10 @@ pub fn Norms.blame(self, buffer: Buffer, ledger: Ledger) -> ProcessId? {
     buffer.is_last_with(process) and @habits.is_late(process, buffer, ledger, @patience)
   }
 
-  // Somebody is blamed for a buffer that has leaked or been left behind.
+  // Somebody is blamed for a buffer that has leaked, or been left behind or forgotten.
   claim if @is_hoarded(buffer, ledger) { result is not none }
   claim if @habits.is_left_behind(buffer, ledger, @patience) { result is not none }
+  claim if @habits.is_forgotten(buffer, ledger, @patience) { result is not none }
 
   holder = try last_holder(buffer, @habits, ledger)
   usual_hold = @habits.usual_hold(holder, ledger)
