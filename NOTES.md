@@ -69,6 +69,9 @@ None.
 - A buffer is overdue once it has lain idle for longer than the patience and than four times its last
   holder's median hold, and there's a reason to expect a release: all its holders keep gaining
   buffers, the other stages have moved on, or it's a loan from a pool that would usually be returned.
+- Another reason is that the last holder was itself seen to let go of others in the population, and
+  no other process was seen to let go of this one. That doesn't apply to a buffer from the first eighth
+  of the watch, which may be in a pool, even if several stages hold it.
 - That median is the process's own or its stage's, whichever is longer. The route shows the stage's.
 - In a growing leak, a process that started during the watch also counts as one that keeps gaining
   buffers if its stage's share does. An older process is judged by its own share alone.

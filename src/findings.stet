@@ -44,7 +44,8 @@ pub fn of(ledger: Ledger, patience: Millis) -> List<Finding> {
     alarm_has_a_cause(finding, ledger, patience)
   }
 
-  // Overdue buffers go under their last holders, and any that's left behind or forgotten is among them.
+  // Overdue buffers go under their last holders, and any that's left behind or forgotten is among
+  // them.
   claim every finding in result { finding.blames_fairly(ledger, patience) }
   claim every finding in result { finding.misses_no_straggler(ledger, patience) }
 
@@ -161,7 +162,9 @@ fn examine(take population: Population, ledger: Ledger, patience: Millis) -> Fin
     }
 
     invariant every done in population.buffers[..at] {
-      if norms.is_hoarded(done, ledger) or norms.habits.is_left_behind(done, ledger, patience) or norms.habits.is_forgotten(done, ledger, patience) {
+      if norms.is_hoarded(done, ledger)
+          or norms.habits.is_left_behind(done, ledger, patience)
+          or norms.habits.is_forgotten(done, ledger, patience) {
         any it in late { identical(it.buffer, done) }
       }
     }

@@ -70,6 +70,7 @@ pub fn Norms.blame(self, buffer: Buffer, ledger: Ledger) -> ProcessId? {
   if idle <= @patience { return none }
   if usual_hold is some(usual) and idle <= slack * usual { return none }
   if buffer.responsible().all(process => @hoarders.has(process)) { return holder }
+  if @should_have_let_go(holder, buffer, ledger) { return holder }
 
   place = @place_of(holder, buffer, ledger)
   lets_go = usual_hold is not none
@@ -78,6 +79,16 @@ pub fn Norms.blame(self, buffer: Buffer, ledger: Ledger) -> ProcessId? {
   } else {
     none
   }
+}
+
+// Where no other process was seen to let go of a buffer, the earlier ones may have been too quick
+// to sample. It's then enough that the holder lets go of others, unless this may be in its own
+// pool.
+fn Norms.should_have_let_go(self, holder: ProcessId, buffer: Buffer, ledger: Ledger) -> Bool {
+  may_be_pooled = buffer.first_seen <= ledger.now / 8
+  @habits.own_holds.has(holder)
+    and not may_be_pooled
+    and buffer.past.all(it => it.process == holder)
 }
 
 // All that keep the buffer are gaining others, and are late with this one.

@@ -87,7 +87,9 @@ spec fn Finding.blames_fairly(self, ledger: Ledger, patience: Int) -> Bool {
 spec fn Finding.misses_no_straggler(self, ledger: Ledger, patience: Int) -> Bool {
   opaque
   every it in @population.buffers {
-    if @habits.is_left_behind(it, ledger, patience) or @habits.is_forgotten(it, ledger, patience) { @calls_overdue(it) }
+    if @habits.is_left_behind(it, ledger, patience) or @habits.is_forgotten(it, ledger, patience) {
+      @calls_overdue(it)
+    }
   }
 }
 
