@@ -216,3 +216,36 @@ test "a shared buffer is freed just if all that hold it are stopped" (
     .filter_map(line => copy try line.cut_text(" would free ").1)
   expect lines == expected
 }
+
+data Loan { inode: Int, at: Int }
+
+// The first process owns eight buffers, and has lent each before the watch. The second keeps them
+// all mapped, and the third has each loan for `work` ms.
+fn pool_camera(loans: [Loan], work: Int = 25) -> List<Worker> {
+  pool = List.filled_by(8, inode => Job { inode, from: 0, name: "pool" })
+  lent = loans.map(it => Job { inode: it.inode, from: it.at, to: it.at + work, name: "pool" })
+  [
+    Worker { stage: "camera", pid: 10, jobs: pool },
+    Worker { stage: "camera", pid: 11, jobs: pool },
+    Worker { stage: "camera", pid: 12, jobs: lent },
+  ]
+}
+
+const three_in_use = List.filled_by(300, index => Loan { inode: index % 3, at: index * 100 / 3 })
+
+test "a pool's spares aren't overdue at a process that has the name of one which lets go" {
+  text = report_of(pool_camera(three_in_use), shows_all: false)
+  expect text.contains("\"pool\": fixed pool\n") and text.ends_with("No buffer is overdue.\n")
+}
+
+test "but one that isn't returned is" {
+  var camera = pool_camera(three_in_use)
+  camera[2].jobs.push(Job { inode: 7, from: 2000, name: "pool" })
+  expect headings(camera) == ["Overdue at camera (pid 12): 1 buffer, 3.0 MiB"]
+}
+
+test "and so is a loan to a worker that hung on it, while its peers return theirs" {
+  var camera = pool_camera(three_in_use)
+  camera[1].jobs = [Job { inode: 7, from: each(0, 2000), name: "pool" }]
+  expect blamed(camera) == [11]
+}
