@@ -249,3 +249,38 @@ test "and so is a loan to a worker that hung on it, while its peers return their
   camera[1].jobs = [Job { inode: 7, from: each(0, 2000), name: "pool" }]
   expect blamed(camera) == [11]
 }
+
+type InUse = Int where 1 <= it <= 8
+type LoanPeriod = Int where 100 <= it <= 3000
+type Time = Int where 0 <= it <= 10_000
+type Work = Int where 50 <= it <= 90
+type Name = Int where 0 <= it <= 2
+
+test "no choice of names gets a healthy pool's holder blamed" (
+  in_use: InUse,
+  period: LoanPeriod,
+  first_loan: Time,
+  last_loan: Time,
+  work: Work,
+  is_cached: Bool,
+  cached_from: Time,
+  names: [Name; 3],
+  first_pid: Name,
+) {
+  loans =
+    List.filled_by(10_000 / period, it => Loan { inode: it % in_use, at: first_loan + it * period })
+  var camera = pool_camera(loans.filter(it => it.at <= last_loan), work)
+  camera[1].jobs = camera[1].jobs.filter(_ => is_cached).map(it => Job { ..it, from: cached_from })
+  for at, edit worker in camera { worker.pid = 10 + (first_pid + at) % 3 }
+
+  apart = camera.map(it => Worker { ..it, stage: "stage-{it.pid}" })
+  named = List.filled_by(3, at => Worker { ..camera[at], stage: "stage-{names[at]}" })
+  expect blamed(named).size <= blamed(apart).size
+}
+
+test "nor does having a pool of its own, and the name of a stage that releases its frames" {
+  passing =
+    List.filled_by(50, inode => Job { inode, from: inode * 200 + 100, to: inode * 200 + 200 })
+  stream = fed_by_capture([Worker { stage: "writer", pid: 3, jobs: passing }])
+  expect blamed(stream + [idle_pool("writer", 20, start: each(0, 500, 5000))]) == []
+}
