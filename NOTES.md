@@ -24,6 +24,8 @@ None.
     releases. Rule 4 comes first: a backlog of a fixed pool's loans isn't a leak.
 15. A full pool or ring, with a fixed number of buffers, is never a growing leak, whatever the frame
     rate does.
+16. Sharing a name with other processes doesn't get a healthy pool's holder blamed. README.md's limits
+    have the cases that can't be told from a hung worker.
 
 ## Other rules
 - Named files, System V segments, dma-bufs and anonymous mappings that never had a descriptor aren't
@@ -72,6 +74,9 @@ None.
 - Another reason is that the last holder was itself seen to let go of others in the population, and
   no other process was seen to let go of this one. That doesn't apply to a buffer from the first eighth
   of the watch, which may be in a pool, even if several stages hold it.
+- A process that was never seen to let go is expected to if others of its stage do, unless it may be
+  keeping a pool: it holds several of the population's buffers, and the one in question has had some
+  holder ever since it was first seen.
 - That median is the process's own or its stage's, whichever is longer. The route shows the stage's.
 - In a growing leak, a process that started during the watch also counts as one that keeps gaining
   buffers if its stage's share does. An older process is judged by its own share alone.

@@ -151,6 +151,7 @@ fn examine(take population: Population, ledger: Ledger, patience: Millis) -> Fin
   norms = Norms {
     habits: Habits.learn(population.buffers, ledger),
     hoarders: if verdict is :growing { hoarders_in(population, ledger, patience) } else { Set() },
+    held_counts: overdue.count_held(population.buffers),
     patience,
   }
 

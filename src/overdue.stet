@@ -14,22 +14,36 @@ type Place = at_start | downstream | shared
 // During the watch nothing happened to the buffer, or it was only taken, or someone let go of it.
 type Movement = unmoved | taken | left
 
-// `lets_go` is whether the holder's stage has let go of any buffer of this population, and
-// `is_reused` is whether any of them has made a second trip.
-table is_abandoned(place: Place, movement: Movement, lets_go: Bool, is_reused: Bool) -> Bool {
-  :downstream | :taken or :left | _    | _     => true  // The rest have moved on.
-  :downstream | :unmoved        | true | false => true  // They did so before the watch.
-  :at_start   | :left           | true | false => true  // Its producer forgot it.
-  :shared     | _               | true | true  => true  // A loan from a pool wasn't returned.
-  :shared     | :left           | true | _     => true  // Several stages kept it.
-  _           | _               | _    | _     => false
+// Whether the holder is one that lets go of this population's buffers. Its stage may do so while it
+// has another job, which is to keep a pool.
+type Conduct = lets_go | keeps | keeps_unlike_its_stage
+
+// `is_reused` is whether any buffer of this population has made a second trip.
+table is_abandoned(place: Place, movement: Movement, conduct: Conduct, is_reused: Bool) -> Bool {
+  :downstream | :left    | _                  | _     => true  // The rest have moved on.
+  :downstream | :taken   | :lets_go or :keeps | _     => true  // They did so unseen.
+  :downstream | :unmoved | :lets_go           | false => true  // They did so before the watch.
+  :at_start   | :left    | :lets_go           | false => true  // Its producer forgot it.
+  :shared     | _        | :lets_go           | true  => true  // A loan wasn't returned.
+  :shared     | :left    | :lets_go           | _     => true  // Several stages kept it.
+  _           | _        | _                  | _     => false
 }
 
 // What a buffer is judged against.
 pub data Norms {
   habits: Habits,
   hoarders: Set<ProcessId>,  // The processes that keep gaining a growing population's buffers.
+  held_counts: Map<ProcessId, Int>,  // How many of the population's buffers each process holds.
   patience: Millis,
+}
+
+pub fn count_held(buffers: [read Buffer]) -> Map<ProcessId, Int> {
+  var counts = Map<ProcessId, Int>()
+  for buffer in buffers {
+    for process, _ in buffer.holds { counts.increment(process) }
+  }
+
+  counts
 }
 
 // Of the processes that still hold a buffer, returns the one that took it last. In a tie, that's
@@ -73,8 +87,8 @@ pub fn Norms.blame(self, buffer: Buffer, ledger: Ledger) -> ProcessId? {
   if @should_have_let_go(holder, buffer, ledger) { return holder }
 
   place = @place_of(holder, buffer, ledger)
-  lets_go = usual_hold is not none
-  if is_abandoned(place, movement_of(buffer), lets_go, @habits.reuses_buffers) {
+  conduct = @conduct_of(holder, buffer, ledger)
+  if is_abandoned(place, movement_of(buffer), conduct, @habits.reuses_buffers) {
     holder
   } else {
     none
@@ -100,6 +114,16 @@ pub spec fn Norms.is_hoarded(self, buffer: Buffer, ledger: Ledger) -> Bool {
   }
 }
 
+// A worker may hang on its first job, so a process that never let go is taken to be like the rest
+// of its stage. But one that has several buffers may be keeping a pool, whose owner always has
+// them.
+fn Norms.conduct_of(self, holder: ProcessId, buffer: Buffer, ledger: Ledger) -> Conduct {
+  if @habits.own_holds.has(holder) { return :lets_go }
+  if not @habits.usual_holds.has(ledger.stage_of(holder)) { return :keeps }
+  has_an_owner = buffer.holds.any((_, hold) => hold.since == buffer.first_seen)
+  if has_an_owner and @held_counts[holder] > 1 { :keeps_unlike_its_stage } else { :lets_go }
+}
+
 fn Norms.place_of(self, holder: ProcessId, buffer: Buffer, ledger: Ledger) -> Place {
   claim if (every it, _ in buffer.holds { buffer.is_kept_by(it) == (it == holder) })
       and @habits.route.first() is some(first)
@@ -117,11 +141,9 @@ fn Norms.place_of(self, holder: ProcessId, buffer: Buffer, ledger: Ledger) -> Pl
   if start != ledger.stage_of(holder) { return :downstream }
 
   // Later stages may run the same program as the first, so the name alone doesn't settle it.
-  if @habits.reuses_buffers or @habits.order.succession(buffer, ledger)[0].process == holder {
-    :at_start
-  } else {
-    :downstream
-  }
+  had_it_first = buffer.holds[holder].since == buffer.first_seen
+    or @habits.order.succession(buffer, ledger)[0].process == holder
+  if @habits.reuses_buffers or had_it_first { :at_start } else { :downstream }
 }
 
 fn movement_of(buffer: Buffer) -> Movement {

@@ -278,6 +278,11 @@ test "no choice of names gets a healthy pool's holder blamed" (
   expect blamed(named).size <= blamed(apart).size
 }
 
+test "even if a loan was out when the watch began, and none is repeated" {
+  camera = pool_camera([Loan { inode: 0, at: 0 }, Loan { inode: 1, at: 100 }], work: 50)
+  expect blamed([camera[0], camera[2]]) == []
+}
+
 test "nor does having a pool of its own, and the name of a stage that releases its frames" {
   passing =
     List.filled_by(50, inode => Job { inode, from: inode * 200 + 100, to: inode * 200 + 200 })
