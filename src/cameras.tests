@@ -127,6 +127,25 @@ test "a leak with counters or random endings in its names is one leak" {
   expect verdicts(turns) == ["\"{label}\": GROWING LEAK"]
 }
 
+// Replaces each % with the buffer's own ending, like those from Python's mkstemp.
+fn with_random_endings(turns: [Turn], seed: Int) -> List<Turn> {
+  turns.map(turn => {
+    var rng = random.new(seed * 1000 + turn.inode), ending = ""
+    for _ in 0..8 {
+      ending.push("abcdefghijklmnopqrstuvwxyz0123456789_"[rng.below(37)])
+    }
+
+    Turn { ..turn, name: turn.name.replace("%", ending) }
+  })
+}
+
+test "an idle pool isn't part of a leak, though no separator comes before their random endings" {
+  encoder = [Leg { stage: :encoder, work: 0, linger: never_ends }]
+  turns =
+    with_random_endings(pool("refpool%", encoder) + frames("snapshot%", encoder, 500), each(0..10))
+  expect outline(report_of(watch(turns))) == leak_beside_pool("snapshot*", "refpool*")
+}
+
 test "a circulating pool is apart from a leak that has its name" {
   (pooled, lost) = each(("frame", "frame"), ("cam0", "cam1"))
   expect outline(report_of(watch(pool(pooled, quick) + frames(lost, quick_leak, 500))))
