@@ -137,3 +137,39 @@ test "a pool's names aren't serials for being as long" {
   expect counts_of_names(mixed_series() + List.filled_by(8, index => "shm-frame{index}"))
     == [100, 8]
 }
+
+table Beginnings | first: Str    | second: Str {
+  unlike         | "refpool"     | "snapshot"
+  same_length    | "refpool"     | "snapbuf"
+  short          | "ref"         | "tmp"
+  same_start     | "framepool"   | "frameleak"
+  after_a_word   | "cam-refpool" | "cam-snapshot"
+  underscored    | "cam_refpool" | "cam_snapshot"
+  with_numbers   | "h264pool"    | "nv12snap"
+  not_ascii      | "réserve"     | "résidu"
+}
+
+table Alphabet | text: Str {
+  mkstemp      | "abcdefghijklmnopqrstuvwxyz0123456789_"
+  both_cases   | "abcdefghijklmnopqrstuvwxyzABCDEFGHIJKLMNOPQRSTUVWXYZ0123456789"
+  lowercase    | "abcdefghijklmnopqrstuvwxyz"
+}
+
+type Pooled = Int where 8 <= it <= 16
+type Lost = Int where 8 <= it <= 300
+
+test "two series with random endings are two populations, however they begin" (
+  beginnings: Beginnings,
+  alphabet: Alphabet,
+  pooled: Pooled,
+  lost: Lost,
+  seed: u32,
+) {
+  var rng = random.new(seed)
+  names = List.filled_by(pooled + lost, index => {
+    beginning = if index < pooled { beginnings.first } else { beginnings.second }
+    beginning + scrambled(alphabet.text, 8, edit rng)
+  })
+
+  expect counts_of_names(names) == [pooled, lost]
+}
