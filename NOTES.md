@@ -61,6 +61,8 @@ None.
 - Random or hexadecimal serials may vary too, with all that follows them. They're recognized once six
   words that differ in more than their numbers stand in one place, in names of one length. It takes
   twelve if each is given to two buffers, and so on.
+- A random ending needs no separator before it, if the names have a beginning as README.md says. An
+  underscore in such an ending is part of it, if the name is as long as the others.
 - A pool is set apart from a leak that has its name and stages. It has the buffers that
   one process was seen to take twice, unless their number is growing too. If the leak's own buffers
   go round several times before they're lost, it takes twice as many rounds as theirs.

@@ -1,16 +1,18 @@
 // Decides which names are of one kind. A name's pattern is the name with 0 for each number.
 part proofs/patterns
 
+import ./stems { Variable }
+
 // A kind is a whole pattern, or else just the start of one, if a word varies from buffer to buffer.
 pub type Kind = whole(Text) | start(Text)
 
-const separators = ascii_set("-_.:/ ")
+pub const separators = ascii_set("-_.:/ ")
 const digits = ascii_set("0123456789")
-const hex_digits = ascii_set("0123456789abcdefABCDEF")
+pub const hex_digits = ascii_set("0123456789abcdefABCDEF")
 
 // It takes this many different words in one place to show that they're serials. A hexadecimal
 // counter may have no more, one for each of its letters.
-const crowd_size = 6
+pub const crowd_size = 6
 
 pub spec fn without_numbers(name: [u8]) -> [u8] {
   last = name.last() else return []
@@ -75,6 +77,10 @@ pub fn kinds_of(counts: Map<Text, Int>) -> Map<Text, Kind> {
     if not kinds.has(pattern) { kinds[pattern] = plain_kind(pattern, usage, heads) }
   }
 
+  if patterns.size >= crowd_size {
+    for pattern, stem in stems_in(kinds, patterns) { kinds[pattern] = :start(stem) }
+  }
+
   prove every few: List<Text> {
     if every name, _ in counts { fits(name, few) } { patterns.size <= few.size }
   } by {
@@ -82,6 +88,21 @@ pub fn kinds_of(counts: Map<Text, Int>) -> Map<Text, Kind> {
   }
 
   kinds
+}
+
+fn stems_in(kinds: Map<Text, Kind>, patterns: Map<Text, PatternUse>) -> Map<Text, Text> {
+  var variables = List<Variable>()
+  for pattern, kind in kinds {
+    if kind is :start(head) {
+      variables.push(Variable {
+        pattern,
+        head_size: head.size,
+        name_size: patterns[pattern].name_size,
+      })
+    }
+  }
+
+  stems.of(variables)
 }
 
 fn uses_of(counts: Map<Text, Int>) -> Map<Text, PatternUse> {
@@ -97,7 +118,12 @@ fn uses_of(counts: Map<Text, Int>) -> Map<Text, PatternUse> {
 
   var patterns = Map<Text, PatternUse>()
   for name, count in counts {
-    edit usage = patterns.get_or_insert(pattern_of(name), PatternUse { buffers: 0, fewest: count })
+    edit usage = patterns.get_or_insert(pattern_of(name), PatternUse {
+      buffers: 0,
+      fewest: count,
+      name_size: name.size,
+    })
+
     usage.buffers += count
     usage.fewest = min(usage.fewest, count)
   }
@@ -119,8 +145,8 @@ fn count_heads(patterns: Map<Text, PatternUse>) -> Map<Text, Int> {
   heads
 }
 
-// How many buffers have a pattern, and how many have the rarest of its names.
-data PatternUse { buffers: Int, fewest: Int }
+// How many buffers have a pattern, how many have the rarest of its names, and the first one's size.
+data PatternUse { buffers: Int, fewest: Int, name_size: Int }
 
 // Returns the kind of a pattern that has no serial. `heads` counts the buffers that have each head.
 fn plain_kind(pattern: Str, usage: PatternUse, heads: Map<Text, Int>) -> Kind {

@@ -173,3 +173,28 @@ test "two series with random endings are two populations, however they begin" (
 
   expect counts_of_names(names) == [pooled, lost]
 }
+
+fn named_series(beginning: Str, count: Size, seed: Int = 1) -> List<Text> {
+  var rng = random.new(seed)
+  List.filled_by(count, _ => beginning + scrambled(Alphabet.lowercase.text, 8, edit rng))
+}
+
+test "it takes four names to show a beginning, and the other names stay together" {
+  expect counts_of_names(named_series("refpool", 3) + named_series("snapshot", 4)) == [3, 4]
+  expect counts_of_names(named_series("refpool", 3) + named_series("snapshot", 3)) == [6]
+  expect counts_of_names(named_series("refpool", 8) + named_series("", 300)) == [8, 300]
+  expect counts_of_names(named_series("frame", 20) + ["reference", "lut", "osd"]) == [20, 3]
+}
+
+test "an underscore may be part of an ending, or may set a name apart" {
+  leak = named_series("snapshot", 20)
+  expect counts_of_names(leak + ["snapshot_k2m9axy", "snapshot_qq7wzpl"]) == [22]
+  expect counts_of_names(leak + named_series("snapshot_pool_", 8)) == [20, 8]
+  expect counts_of_names(named_series("poolA_", 8) + named_series("poolB_", 8)) == [8, 8]
+}
+
+test "a serial that's in the names of four planes isn't a beginning" {
+  names =
+    named_series("shm-", 30).flat_map(it => ["Y", "U", "V", "A"].map(plane => "{it}-plane{plane}"))
+  expect counts_of_names(names) == [120]
+}
