@@ -1,9 +1,14 @@
 # Notes
 
 ## Open questions
-None.
+- Should a stage that keeps each frame for a fixed time be a leak while the frame rate rises through
+  the whole watch? It holds steadily more, so today it is one.
+- Should a worker be blamed if it hung on several of a pool's loans, and was never seen to return one?
+  It looks just like a namesake that keeps the pool mapped, so today it isn't.
 
 ## Rules that must always hold
+README.md's limits have the known exceptions.
+
 1. A buffer's size counts once in the total, however many holders it has.
 2. Two buffers are never taken for one, even if they have the same name.
 3. A buffer isn't released while any descriptor or mapping of it remains.
@@ -24,8 +29,8 @@ None.
     releases. Rule 4 comes first: a backlog of a fixed pool's loans isn't a leak.
 15. A full pool or ring, with a fixed number of buffers, is never a growing leak, whatever the frame
     rate does.
-16. Sharing a name with other processes doesn't get a healthy pool's holder blamed. README.md's limits
-    have the cases that can't be told from a hung worker.
+16. Sharing a name with other processes doesn't get a healthy pool's holder blamed, unless it can't
+    be told from a hung worker.
 
 ## Other rules
 - Named files, System V segments, dma-bufs and anonymous mappings that never had a descriptor aren't
@@ -54,10 +59,11 @@ None.
   if the count stays higher through the last eighth than it ever was in the middle half.
 - A turnover that has an overdue buffer is headed "turnover, but some buffers are left behind".
 - A pool that's seen to be handed to one stage for good is overdue there, but not growing.
-- A stage is a process's name, or a Python process's script. Routes go by stage, and blame by process.
+- A stage is a process's name, or a Python process's script, where its command line is a usual one.
+  Routes go by stage, and blame by process.
 - A population is the buffers with similar names that move among the same stages. A name's numbers
-  may vary, wherever they stand, and so may its last word if the name is unique. Names like no other
-  go together, as "*". A label has a * for each part that varies.
+  may vary, wherever they stand, and so may its last word if the name is unique. Names like no other,
+  with no shared beginning, go together, as "*". A label has a * for each part that varies.
 - Random or hexadecimal serials may vary too, with all that follows them. They're recognized once six
   words that differ in more than their numbers stand in one place, in names of one length. It takes
   twelve if each is given to two buffers, and so on.

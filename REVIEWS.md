@@ -1,4 +1,6 @@
 # Reviews
+Bugs 1 and 2 of the first review, and 1 to 3 of the second, have since been fixed. The owner accepted
+the other findings, and they're among README.md's limits.
 
 ## 2027-01-08, at 6835393
 I read all of the code, and ran the built program on real processes, as root. Unless a case says
