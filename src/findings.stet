@@ -162,6 +162,12 @@ fn examine(take population: Population, ledger: Ledger, patience: Millis) -> Fin
       late.count(it => it.buffer.id == id) <= population.buffers[..at].count(it => it.id == id)
     }
 
+    invariant every it in late {
+      population.has(it.buffer)
+        and it.buffer.is_last_with(it.last_holder)
+        and norms.habits.is_late(it.last_holder, it.buffer, ledger, patience)
+    }
+
     invariant every done in population.buffers[..at] {
       if norms.is_hoarded(done, ledger)
           or norms.habits.is_left_behind(done, ledger, patience)
