@@ -119,6 +119,8 @@ fn examine_parts(take population: Population, ledger: Ledger, patience: Millis) 
 
   (pool, rest) = population.split(members)
   parts: List<Finding> = [examine(rest, ledger, patience), examine(pool, ledger, patience)]
+  prove identical(members_of(parts), parts[0].population.buffers + parts[1].population.buffers)
+  prove is_permutation(members_of(parts), old population.buffers)
   proof spares_other_names(parts[0], old population, ledger, patience)
   proof spares_other_names(parts[1], old population, ledger, patience)
   prove parts[0].spares_pools(ledger, patience) and parts[1].spares_pools(ledger, patience)
