@@ -1,6 +1,7 @@
 // Tells a stage that holds ever more buffers from one whose queue wavers or drains. Only their
 // number matters here, and not which of them it releases.
 import ./buffer { Millis }
+import ./timeline
 import ./trend { Life }
 
 // Each hold lasts until the first sample that doesn't have it, or else to the end of the watch.
@@ -8,7 +9,7 @@ pub fn is_building(holds: [Life], sample_times: [Millis]) -> Bool {
   end = sample_times.last() else return false
 
   // There may be thousands of stages that are long gone, and counting for each would be slow.
-  if not holds.any(hold => hold.first_seen > end * 3 / 4) { return false }
+  if not holds.any(hold => timeline.is_recent(hold.first_seen, end)) { return false }
 
   taken = holds.map(hold => hold.first_seen).sorted()
   released = holds.map(hold => hold.last_seen).filter(time => time < end).sorted()
@@ -31,11 +32,12 @@ fn is_rising(counts: [Int], times: [Millis], end: Millis) -> Bool {
 
   // A sample can miss both of the buffers that a stage is swapping, so one low count isn't a dip.
   levels = List.filled_by(counts.size, at => max(counts[at], counts[max(at - 1, 0)]))
+  [first, second, third, _] = timeline.quarter_ends(end)
   lowest_from(0, levels, times)
-    < lowest_from(end / 4, levels, times)
-    < lowest_from(end / 2, levels, times)
-    < lowest_from(end * 3 / 4, levels, times)
-    < lowest_from(end * 98 / 100, levels, times)
+    < lowest_from(first, levels, times)
+    < lowest_from(second, levels, times)
+    < lowest_from(third, levels, times)
+    < lowest_from(timeline.last_moments(end).from, levels, times)
 }
 
 fn lowest_from(start: Int, levels: [Int], times: [Millis]) -> Int {

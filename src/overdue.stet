@@ -4,6 +4,7 @@ import ./buffer { Buffer, Millis, has_a_keeper }
 import ./habits { Habits }
 import ./ledger { Ledger }
 import ./sample { ProcessId }
+import ./timeline
 
 // A stage may take this many times its usual hold.
 const slack = 4
@@ -99,9 +100,8 @@ pub fn Norms.blame(self, buffer: Buffer, ledger: Ledger) -> ProcessId? {
 // to sample. It's then enough that the holder lets go of others, unless this may be in its own
 // pool.
 fn Norms.should_have_let_go(self, holder: ProcessId, buffer: Buffer, ledger: Ledger) -> Bool {
-  may_be_pooled = buffer.first_seen <= ledger.now / 8
   @habits.own_holds.has(holder)
-    and not may_be_pooled
+    and not timeline.may_be_pooled(buffer.first_seen, ledger.now)
     and buffer.past.all(it => it.process == holder)
 }
 

@@ -4,6 +4,7 @@ import ./leaks { Leak, has_only_fixed_pools }
 import ./ledger { Ledger }
 import ./populations { Population }
 import ./sample { BufferId, ProcessId }
+import ./timeline
 
 // Returns the pool's buffers. `overdue` has those that are overdue in the population as a whole.
 pub fn find(
@@ -67,7 +68,8 @@ pub fn find(
 
     // Buffers that go one by one, as the others come, are just the older part of a steady turnover.
     last_seen = pool.buffers.map(buffer => buffer.last_seen).sorted()
-    stays_together = last_seen[last_seen.size - 1] - last_seen[0] <= ledger.now / 4
+    stays_together =
+      timeline.is_one_occasion(last_seen[0], last_seen[last_seen.size - 1], ledger.now)
     return if hides_leak and stays_together { members } else { none }
   }
 
@@ -100,7 +102,7 @@ fn reused_in(whole: Population, overdue: Set<BufferId>, end: Millis) -> Set<Buff
   for buffer in whole.buffers {
     invariant lost_after >= 1 and (lost_after == 1 or not is_fixed)
 
-    if overdue.has(buffer.id) and buffer.first_seen > end / 2 {
+    if overdue.has(buffer.id) and timeline.is_in_last_half(buffer.first_seen, end) {
       lost_after = max(lost_after, round_count(buffer))
     }
   }
@@ -145,16 +147,17 @@ fn spares_in(whole: Population, reused: Set<BufferId>, ledger: Ledger) -> List<B
     if result.has(it.id) { is_spare(it, whole, ledger.now) }
   }
 
-  margin = ledger.now / 8
+  end = ledger.now
   var keepers = Set<Text>()
   for at, buffer in whole.buffers {
     invariant every it in whole.buffers[..at] {
-      if margin < it.first_seen <= ledger.now - margin and not reused.has(it.id) {
+      if end / 8 < it.first_seen <= end - end / 8 and not reused.has(it.id) {
         every process, _ in it.holds { keepers.has(ledger.stage_name(process)) }
       }
     }
 
-    if margin < buffer.first_seen <= ledger.now - margin and not reused.has(buffer.id) {
+    is_new = not timeline.may_be_pooled(buffer.first_seen, end) and not reused.has(buffer.id)
+    if is_new and end - buffer.first_seen >= timeline.lasting_age(end) {
       spec before = keepers
       for process, _ in buffer.holds {
         invariant every stage in before { keepers.has(stage) }
@@ -168,9 +171,12 @@ fn spares_in(whole: Population, reused: Set<BufferId>, ledger: Ledger) -> List<B
   }
 
   whole.buffers.filter_map(buffer => {
-    is_old = buffer.first_seen <= margin and buffer.is_alive()
     is_with_keeper = buffer.holds.any((process, _) => keepers.has(ledger.stage_of(process)))
-    if is_old and not is_with_keeper { buffer.id } else { none }
+    if timeline.may_be_pooled(buffer.first_seen, end) and buffer.is_alive() and not is_with_keeper {
+      buffer.id
+    } else {
+      none
+    }
   })
 }
 

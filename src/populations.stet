@@ -9,8 +9,9 @@ import ./leaks { Leak, keeps_gaining, may_be_a_leak }
 import ./ledger { Ledger, lists_what_was_seen }
 import ./names { Kind, without_numbers }
 import ./pipelines { Pipelines, share_a_stage }
-import ./trend { Life, Trend }
 import ./sample { BufferId }
+import ./timeline
+import ./trend { Life, Trend }
 
 pub data Population { kind: Kind, buffers: List<read Buffer> }
 
@@ -122,7 +123,9 @@ fn Population.has_leaking_stage(self, ledger: Ledger, patience: Millis) -> Bool 
 // Whether new buffers still come, and some stage holds steadily more, whichever ones it releases.
 pub fn Population.has_backlog(self, ledger: Ledger, patience: Millis) -> Bool {
   ledger.now > patience
-    and @buffers.any(it => it.first_seen > ledger.now * 3 / 4 and it.last_seen >= ledger.now)
+    and @buffers.any(
+      it => timeline.is_recent(it.first_seen, ledger.now) and it.last_seen >= ledger.now
+    )
     and @shares(ledger).any((_, share) => backlogs.is_building(share, ledger.sample_times))
 }
 
@@ -142,8 +145,10 @@ fn Population.shares(self, ledger: Ledger) -> Map<Text, List<Life>> {
     var visited = Set<Text>()
     for visit in buffer.succession() {
       // Keeping a pool's buffers, one by one, isn't growth.
-      is_from_pool = buffer.first_seen <= ledger.now / 8 and visit.from > ledger.now / 4
-      if is_from_pool and visit.ending is :still_held { continue }
+      is_kept_loan = timeline.may_be_pooled(buffer.first_seen, ledger.now)
+        and visit.from > timeline.second_quarter(ledger.now).from
+        and visit.ending is :still_held
+      if is_kept_loan { continue }
 
       stage = ledger.stage_of(visit.process)
       edit share = shares.get_or_insert(stage, [])

@@ -1,5 +1,6 @@
 // Tells a growing population of buffers from a fixed pool, or from a steady turnover.
 import ./buffer { Millis }
+import ./timeline { Window }
 
 // A buffer is taken to exist all the way from its first sample to its last, so a pool whose buffers
 // come out of sockets doesn't seem to grow.
@@ -41,31 +42,40 @@ pub fn judge(lives: [Life], end: Millis, patience: Millis) -> Trend {
 
   if not lives.any(life => life.last_seen >= end) { return :released }
   if is_growing(lives, end, patience) { return :growing }
-  if lives.all(life => life.first_seen <= end / 2) { return :fixed }
+  if not lives.any(life => timeline.is_in_last_half(life.first_seen, end)) { return :fixed }
   if is_steady(lives, end) { :steady } else { :undecided }
 }
 
-// Counts the buffers that existed at a time, and had lasted an eighth of the watch by then. Leaving
-// out the younger ones stops the frames that are passing through from hiding a slow leak.
+fn Life.is_lasting_at(self, at: Int, end: Millis) -> Bool {
+  @first_seen + timeline.lasting_age(end) <= at <= @last_seen
+}
+
+fn Life.was_released_lasting(self, end: Millis) -> Bool {
+  @last_seen < end and @is_lasting_at(@last_seen, end)
+}
+
 fn lasting(lives: [Life], at: Int, end: Millis) -> Int {
-  lives.count(life => life.first_seen + end / 8 <= at <= life.last_seen)
+  lives.count(life => life.is_lasting_at(at, end))
 }
 
 // Growth has to show at every quarter of the watch, and still be going on. One of the earliest new
 // buffers has to have survived too, or this is just a queue whose length varies.
 fn is_growing(lives: [Life], end: Millis, patience: Millis) -> Bool {
+  [first, second, third, fourth] = timeline.quarter_ends(end)
   has_early_survivor = lives.any(life => {
     life.last_seen >= end
-      and end / 4 < life.first_seen + end / 8 <= end / 2
+      and first < life.first_seen + timeline.lasting_age(end) <= second
       and end - life.first_seen > patience
   })
 
-  has_late_survivor = lives.any(life => life.last_seen >= end and life.first_seen > end * 3 / 4)
+  has_late_survivor =
+    lives.any(life => life.last_seen >= end and timeline.is_recent(life.first_seen, end))
   has_early_survivor
     and has_late_survivor
-    and lasting(lives, end / 4, end) < lasting(lives, end / 2, end)
-    and lasting(lives, end / 2, end) < lasting(lives, end * 3 / 4, end)
-    and lasting(lives, end * 3 / 4, end) < lasting(lives, end, end)
+    and lasting(lives, first, end)
+      < lasting(lives, second, end)
+      < lasting(lives, third, end)
+      < lasting(lives, fourth, end)
     and outgrows_its_swing(lives, end)
 }
 
@@ -73,11 +83,12 @@ fn is_growing(lives: [Life], end: Millis, patience: Millis) -> Bool {
 // they go in batches, four instants may also rise by chance. So the whole count has to be higher
 // through all of the last quarter than it ever was in the second.
 fn outgrows_its_swing(lives: [Life], end: Millis) -> Bool {
-  if not lives.any(life => max(life.first_seen + end / 8, end / 4) <= life.last_seen < end) {
+  baseline = timeline.second_quarter(end)
+  if not lives.any(life => life.was_released_lasting(end) and life.last_seen >= baseline.from) {
     return true
   }
 
-  count_range(lives, end / 4, end / 2).most < count_range(lives, end * 3 / 4, end).fewest
+  count_range(lives, baseline).most < count_range(lives, timeline.last_quarter(end)).fewest
 }
 
 fn existing(lives: [Life], at: Int) -> Int {
@@ -86,9 +97,9 @@ fn existing(lives: [Life], at: Int) -> Int {
 
 data CountRange { fewest: Int, most: Int }
 
-// Returns the extremes of `existing` from one time until another.
-fn count_range(lives: [Life], from: Int, until: Int) -> CountRange {
-  claim result.fewest <= existing(lives, from) <= result.most
+// Returns the extremes of `existing` in a part of the watch.
+fn count_range(lives: [Life], window: Window) -> CountRange {
+  claim result.fewest <= existing(lives, window.from) <= result.most
 
   var changes = Map<Int, Int>()
   for life in lives {
@@ -96,9 +107,9 @@ fn count_range(lives: [Life], from: Int, until: Int) -> CountRange {
     changes.get_or_insert(life.last_seen + 1, 0) -= 1
   }
 
-  var count = existing(lives, from)
+  var count = existing(lives, window.from)
   var range = CountRange { fewest: count, most: count }
-  for at in changes.keys().filter(at => from < at <= until).sorted() {
+  for at in changes.keys().filter(at => window.from < at <= window.until).sorted() {
     count += changes[at]
     range = CountRange { fewest: min(range.fewest, count), most: max(range.most, count) }
   }
@@ -108,11 +119,12 @@ fn count_range(lives: [Life], from: Int, until: Int) -> CountRange {
 
 // Buffers are still being released, and there are no more of them than at some earlier time.
 fn is_steady(lives: [Life], end: Millis) -> Bool {
-  if not lives.any(life => end / 2 < life.last_seen < end) { return false }
+  if not lives.any(life => life.last_seen < end and timeline.is_in_last_half(life.last_seen, end)) {
+    return false
+  }
 
   // A release that isn't seen to recur can't be counted on to make up for the gains.
-  recurs =
-    are_spread_out(lives.filter(life => life.first_seen + end / 8 <= life.last_seen < end), end)
+  recurs = are_spread_out(lives.filter(life => life.was_released_lasting(end)), end)
 
   // How many of a ring's buffers last depends on the frame rate, so the whole count comes first.
   if (recurs or go_in_turn(lives, end)) and ends_level(lives, end) { return true }
@@ -123,22 +135,23 @@ fn is_steady(lives: [Life], end: Millis) -> Bool {
   var at_end = lasting(counted, end, end)
 
   // The watch may end at the very peak of a batch, which the steps below could just miss.
-  if recurs { at_end = min(at_end, lasting(counted, end * 98 / 100, end)) }
-  for percent in 25..=75 {
-    if at_end <= lasting(counted, end * percent / 100, end) { return true }
+  if recurs {
+    at_end = min(at_end, lasting(counted, timeline.last_moments(end).from, end))
   }
 
-  false
+  timeline.middle_steps(end).any(time => at_end <= lasting(counted, time, end))
 }
 
 // Whether the count is, at about the end, no higher than it was in the second quarter.
 fn ends_level(lives: [Life], end: Millis) -> Bool {
-  count_range(lives, end * 98 / 100, end).fewest <= count_range(lives, end / 4, end / 2).most
+  count_range(lives, timeline.last_moments(end)).fewest
+    <= count_range(lives, timeline.second_quarter(end)).most
 }
 
 // Whether it's higher through all of the last eighth than it ever was in the middle half.
 fn ends_higher(lives: [Life], end: Millis) -> Bool {
-  count_range(lives, end - end / 8, end).fewest > count_range(lives, end / 4, end * 3 / 4).most
+  count_range(lives, timeline.last_eighth(end)).fewest
+    > count_range(lives, timeline.middle_half(end)).most
 }
 
 // Whether buffers keep being released, and none that's new has been passed over.
@@ -146,13 +159,17 @@ fn go_in_turn(lives: [Life], end: Millis) -> Bool {
   released = lives.filter(life => life.last_seen < end)
   newest = released.map(life => life.first_seen).max() else return false
   are_spread_out(released, end)
-    and not lives.any(life => life.last_seen >= end and end / 8 < life.first_seen < newest)
+    and not lives.any(
+      life => life.last_seen >= end
+        and life.first_seen < newest
+        and not timeline.may_be_pooled(life.first_seen, end)
+    )
 }
 
-// Whether some of these buffers were released more than a quarter of the watch apart.
+// Whether these buffers were released on more than one occasion.
 fn are_spread_out(released: [Life], end: Millis) -> Bool {
   times = released.map(life => life.last_seen)
-  times.min() is some(first) and times.any(time => time - first > end / 4)
+  times.min() is some(first) and times.any(time => not timeline.is_one_occasion(first, time, end))
 }
 
 pub spec fn keeps_one_from(lives: [Life], after: Int, until: Int, end: Int) -> Bool {

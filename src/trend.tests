@@ -115,6 +115,6 @@ test "a range has the fewest and the most that exist at any instant" (
 ) {
   lives = drawn.map(((a, b)) => Life { first_seen: min(a, b), last_seen: max(a, b) })
   counts = List.filled_by(11, step => existing(lives, from + step))
-  range = count_range(lives, from, from + 10)
+  range = count_range(lives, Window { from, until: from + 10 })
   expect counts.min() == range.fewest and counts.max() == range.most
 }
