@@ -1,5 +1,5 @@
 // Puts together all that can be concluded about each population.
-part promises, proofs/losses, proofs/totals, proofs/verdicts
+part promises, proofs/losses, proofs/splits, proofs/totals
 
 import ./buffer { Buffer, Millis, Visit }
 import ./habits { Habits }
@@ -12,10 +12,12 @@ import ./overdue { Norms }
 import ./pools
 import ./populations { Population, are_namesakes, has_few_names, has_unique_name }
 import ./sample { BufferId, ProcessId }
+import ./shares { life_of, was_lived }
 import ./trend { Life, Trend }
+import ./verdicts
 
 pub data Overdue { buffer: read Buffer, last_holder: ProcessId }
-pub data Finding { population: Population, trend: Trend, habits: Habits, overdue: List<Overdue> }
+pub data Finding { population: Population, verdict: Trend, habits: Habits, overdue: List<Overdue> }
 
 // Returns the findings, with the growing populations first.
 pub fn of(ledger: Ledger, patience: Millis) -> List<Finding> {
@@ -82,7 +84,7 @@ pub fn of(ledger: Ledger, patience: Millis) -> List<Finding> {
   }
 
   spec unsorted = findings
-  findings.sort_by(finding => Int(finding.trend))
+  findings.sort_by(finding => Int(finding.verdict))
   proof order_is_ignored(findings, unsorted)
   findings
 }
@@ -138,17 +140,17 @@ fn examine_parts(take population: Population, ledger: Ledger, patience: Millis) 
 fn examine(take population: Population, ledger: Ledger, patience: Millis) -> Finding {
   proved require population.is_from(ledger)
   claim identical(result.population, old population)
-  claim result.trend == (old population).trend(ledger, patience)
+  claim result.verdict == verdicts.of(old population, ledger, patience)
   claim result.has_fair_verdict(ledger, patience)
   claim result.blames_fairly(ledger, patience)
   claim result.misses_no_straggler(ledger, patience)
   claim every leak: Leak {
     if leak.is_steady(ledger, patience) and leak.is_in(result.population) {
-      result.trend is :growing and result.misses_no_loss(leak, ledger, patience)
+      result.verdict is :growing and result.misses_no_loss(leak, ledger, patience)
     }
   }
 
-  verdict = population.trend(ledger, patience)
+  verdict = verdicts.of(population, ledger, patience)
 
   norms = Norms {
     habits: Habits.learn(population.buffers, ledger),
@@ -183,7 +185,7 @@ fn examine(take population: Population, ledger: Ledger, patience: Millis) -> Fin
     }
   }
 
-  Finding { population, trend: verdict, habits: norms.habits, overdue: late }
+  Finding { population, verdict: verdict, habits: norms.habits, overdue: late }
 }
 
 // Judges each process's own visits as if they were a population. A stage may start a process for
@@ -192,15 +194,15 @@ fn hoarders_in(population: Population, ledger: Ledger, patience: Millis) -> Set<
   proved require population.is_from(ledger)
   claim has_every_keeper(result, population, ledger, patience)
 
-  gaining = population.gaining_stages(ledger, patience)
-  shares = shares_in(population)
+  gaining = shares.gaining_stages(population, ledger, patience)
+  own_shares = shares.by_process(population)
   var hoarders = Set<ProcessId>()
-  for process, share in shares {
-    invariant every it, _ in shares {
+  for process, share in own_shares {
+    invariant every it, _ in own_shares {
       _rest.has(it) or hoarders.has(it) or not keeps_a_leak(it, population, ledger, patience)
     }
 
-    verdict = trend.judge(share, ledger.now, patience)
+    verdict = trend.of(share, ledger.now, patience)
     proof if keeps_a_leak(process, population, ledger, patience) {
       share_is_steady(process, share, population, ledger, patience)
       trend.steady_leak_is_found(share, ledger.now, patience)
@@ -211,47 +213,10 @@ fn hoarders_in(population: Population, ledger: Ledger, patience: Millis) -> Set<
   }
 
   prove every process: ProcessId {
-    if keeps_a_leak(process, population, ledger, patience) { shares.has(process) }
+    if keeps_a_leak(process, population, ledger, patience) { own_shares.has(process) }
   } by {
     keeper_has_a_visit(process, population, ledger, patience)
   }
 
   hoarders
 }
-
-fn shares_in(population: Population) -> Map<ProcessId, List<Life>> {
-  claim every process, share in result {
-    every life in share { was_lived(life, process, population) }
-  }
-
-  claim every buffer in population.buffers { has_visits_to(buffer, result) }
-
-  var shares = Map<ProcessId, List<Life>>()
-  for at, buffer in population.buffers {
-    invariant every process, share in shares {
-      every life in share { was_lived(life, process, population) }
-    }
-
-    invariant every done in 0..at { has_visits_to(population.buffers[done], shares) }
-
-    visits = buffer.succession()
-    spec before = shares
-    for step, visit in visits {
-      invariant every process, share in shares {
-        every life in share { was_lived(life, process, population) }
-      }
-
-      invariant every it: Visit {
-        if is_shared_out(it, before) { is_shared_out(it, shares) }
-      }
-
-      invariant every done in 0..step { is_shared_out(visits[done], shares) }
-
-      shares.get_or_insert(visit.process, []).push(life_of(visit))
-    }
-  }
-
-  shares
-}
-
-fn life_of(visit: Visit) -> Life { Life { first_seen: visit.from, last_seen: visit.to } }

@@ -8,7 +8,7 @@ fn summaries(turns: [Turn]) -> List<Summary> {
   of(ledger, 1000).map(finding => {
     blamed =
       finding.overdue.map(it => (copy ledger.stage_of(it.last_holder), Int(it.buffer.id.inode)))
-    Summary { trend: finding.trend, blamed }
+    Summary { trend: finding.verdict, blamed }
   })
 }
 

@@ -4,6 +4,7 @@ import ./ledger { Ledger }
 import ./pipelines { share_a_stage }
 import ./populations { Population, are_namesakes }
 import ./sample { ProcessId }
+import ./verdicts { has_backlog }
 
 // Three of a leak's buffers, which are enough to show it.
 pub spec data Leak { early: Buffer, middle: Buffer, late: Buffer }
@@ -114,7 +115,7 @@ pub spec fn keeps_gaining(buffers: [Buffer], end: Int) -> Bool {
 // Anything less is a stable pool, a burst or a turnover.
 pub spec fn may_be_a_leak(population: Population, ledger: Ledger, patience: Millis) -> Bool {
   keeps_gaining(population.buffers, ledger.now)
-    or (gains_late(population.buffers, ledger.now) and population.has_backlog(ledger, patience))
+    or (gains_late(population.buffers, ledger.now) and has_backlog(population, ledger, patience))
 }
 
 // Whether every buffer that's reused was there by the middle of the watch.

@@ -133,9 +133,9 @@ fn watch_command(words: [Text], options: Options, signals: sockets.SignalQueue) 
 
 // The exit code for a watch that met no trouble.
 spec fn code_for(found: [Finding], warned: [Warning], failure: Failure?) -> Int {
-  if any it in found { it.trend is :growing } { return 1 }
+  if any it in found { it.verdict is :growing } { return 1 }
   if warned.is_empty() and failure is none and every it in found {
-    it.trend is :fixed | :steady | :released and it.overdue.is_empty()
+    it.verdict is :fixed | :steady | :released and it.overdue.is_empty()
   } {
     0
   } else {
@@ -146,9 +146,9 @@ spec fn code_for(found: [Finding], warned: [Warning], failure: Failure?) -> Int 
 fn outcome_of(found: [Finding], warned: [Warning], failure: Failure?) -> Outcome {
   claim result.exit_code == code_for(found, warned, failure)
 
-  if found.any(it => it.trend is :growing) { return :growing_leak }
+  if found.any(it => it.verdict is :growing) { return :growing_leak }
   if not warned.is_empty() or failure is not none { return :needs_a_look }
-  if found.any(it => it.trend is :undecided or not it.overdue.is_empty()) {
+  if found.any(it => it.verdict is :undecided or not it.overdue.is_empty()) {
     :needs_a_look
   } else {
     :clean

@@ -5,6 +5,8 @@ import ./ledger { Ledger }
 import ./populations { Population }
 import ./sample { BufferId, ProcessId }
 import ./timeline
+import ./trend
+import ./verdicts
 
 // Returns the pool's buffers. `overdue` has those that are overdue in the population as a whole.
 pub fn find(
@@ -33,7 +35,7 @@ pub fn find(
   // If none of them is overdue, it's set apart from any growth at all.
   claim if has_only_fixed_pools(ledger)
       and (every it in whole.buffers { not (it.is_reused() and overdue.has(it.id)) })
-      and whole.trend(ledger, patience) returns :growing {
+      and verdicts.of(whole, ledger, patience) returns :growing {
     every it in whole.buffers {
       if it.is_reused() and it.is_alive() { result is not none }
     }
@@ -55,16 +57,16 @@ pub fn find(
   if members.is_empty() { return none }
 
   (pool, rest) = whole.split(members)
-  verdict = pool.trend(ledger, patience)
+  verdict = verdicts.of(pool, ledger, patience)
   if verdict is :growing { return none }
 
   prove every leak: Leak {
     if leak.is_steady(ledger, patience) and leak.is_in(whole) { leak.is_in(rest) }
   }
 
-  if whole.trend(ledger, patience) is not :growing {
+  if verdicts.of(whole, ledger, patience) is not :growing {
     // This goes by the count, since a ring's share would seem to grow without its older frames.
-    hides_leak = populations.trend_of(rest.buffers, ledger.now, patience) is :growing
+    hides_leak = trend.of_buffers(rest.buffers, ledger.now, patience) is :growing
 
     // Buffers that go one by one, as the others come, are just the older part of a steady turnover.
     last_seen = pool.buffers.map(buffer => buffer.last_seen).sorted()
@@ -74,7 +76,7 @@ pub fn find(
   }
 
   // If only the whole grows, this may have cut a leak in two, so the pool has to be beyond doubt.
-  leaves_leak = rest.trend(ledger, patience) is :growing
+  leaves_leak = verdicts.of(rest, ledger, patience) is :growing
   if leaves_leak or (verdict is :fixed and not members.has_any(overdue)) { members } else { none }
 }
 

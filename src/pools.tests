@@ -6,7 +6,7 @@ import ./trend { Trend }
 // Returns each population's verdict, and how many buffers it has.
 fn verdicts(turns: [Turn]) -> List<(Trend, Int)> {
   ledger = play(turns)
-  findings.of(ledger, 1000).map(it => (it.trend, Int(it.population.buffers.size)))
+  findings.of(ledger, 1000).map(it => (it.verdict, Int(it.population.buffers.size)))
 }
 
 // The buffer makes some trips, and the writer keeps it after the last.

@@ -2,16 +2,12 @@
 // have similar names and move among the same stages.
 part proofs/kinds
 
-import ./backlogs
-import ./buffer { Buffer, Millis }
+import ./buffer { Buffer }
 import ./groups
-import ./leaks { Leak, keeps_gaining, may_be_a_leak }
 import ./ledger { Ledger, lists_what_was_seen }
 import ./names { Kind, without_numbers }
 import ./pipelines { Pipelines, share_a_stage }
 import ./sample { BufferId }
-import ./timeline
-import ./trend { Life, Trend }
 
 pub data Population { kind: Kind, buffers: List<read Buffer> }
 
@@ -72,97 +68,6 @@ pub fn Population.alive(self) -> List<read Buffer> {
   claim identical(result, @buffers.filter(buffer => buffer.is_alive()))
 
   @buffers.filter(buffer => buffer.is_alive())
-}
-
-pub fn Population.trend(self, ledger: Ledger, patience: Millis) -> Trend {
-  spec end = ledger.now
-  claim if result is :growing { may_be_a_leak(self, ledger, patience) }
-  claim if every it in @buffers { it.first_seen <= end / 2 } {
-    result == if any it in @buffers { it.last_seen >= end } { Trend.fixed } else { Trend.released }
-  }
-
-  claim every leak: Leak {
-    if leak.shows_in(self, end, patience) { result is :growing }
-  }
-
-  whole = trend_of(@buffers, ledger.now, patience)
-  prove every leak: Leak {
-    if leak.shows_in(self, end, patience) { whole is :growing }
-  }
-
-  if whole is not (:steady | :undecided) { return whole }
-
-  // One stage's batches can swing the whole count by more than another stage leaks.
-  if @has_leaking_stage(ledger, patience) or @has_backlog(ledger, patience) {
-    :growing
-  } else {
-    whole
-  }
-}
-
-// Goes by the count alone.
-pub fn trend_of(buffers: [read Buffer], end: Millis, patience: Millis) -> Trend {
-  claim if result is :growing { keeps_gaining(buffers, end) }
-
-  lives = buffers.map(it => Life { first_seen: it.first_seen, last_seen: it.last_seen })
-  trend.judge(lives, end, patience)
-}
-
-// Whether some stage keeps gaining buffers, and those that it ends with appeared steadily too.
-fn Population.has_leaking_stage(self, ledger: Ledger, patience: Millis) -> Bool {
-  claim if result { keeps_gaining(@buffers, ledger.now) }
-
-  for stage in @gaining_stages(ledger, patience) {
-    held = @buffers.filter(it => it.responsible().any(holder => ledger.stage_of(holder) == stage))
-    if trend_of(held, ledger.now, patience) is :growing { return true }
-  }
-
-  false
-}
-
-// Whether new buffers still come, and some stage holds steadily more, whichever ones it releases.
-pub fn Population.has_backlog(self, ledger: Ledger, patience: Millis) -> Bool {
-  ledger.now > patience
-    and @buffers.any(
-      it => timeline.is_recent(it.first_seen, ledger.now) and it.last_seen >= ledger.now
-    )
-    and @shares(ledger).any((_, share) => backlogs.is_building(share, ledger.sample_times))
-}
-
-// Judges each stage's holds as if they were a population.
-pub fn Population.gaining_stages(self, ledger: Ledger, patience: Millis) -> Set<Text> {
-  shares = @shares(ledger)
-  Set.of(
-    shares.keys().filter(stage => trend.judge(shares[stage], ledger.now, patience) is :growing)
-  )
-}
-
-// Returns each stage's holds. A buffer counts once for a stage, however many of its processes have
-// it.
-fn Population.shares(self, ledger: Ledger) -> Map<Text, List<Life>> {
-  var shares = Map<Text, List<Life>>()
-  for buffer in @buffers {
-    var visited = Set<Text>()
-    for visit in buffer.succession() {
-      // Keeping a pool's buffers, one by one, isn't growth.
-      is_kept_loan = timeline.may_be_pooled(buffer.first_seen, ledger.now)
-        and visit.from > timeline.second_quarter(ledger.now).from
-        and visit.ending is :still_held
-      if is_kept_loan { continue }
-
-      stage = ledger.stage_of(visit.process)
-      edit share = shares.get_or_insert(stage, [])
-      if visited.has(stage) and visit.from <= share[share.size - 1].last_seen {
-        edit hold = share[share.size - 1]
-        hold.last_seen = max(hold.last_seen, visit.to)
-      } else {
-        visited.add(stage)
-        share.push(Life { first_seen: visit.from, last_seen: visit.to })
-      }
-    }
-  }
-
-  shares
 }
 
 // Returns the chosen buffers, and then the rest.

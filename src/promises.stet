@@ -14,16 +14,16 @@ spec fn live_sum(buffers: [read Buffer], weight: fn(Buffer) -> Int) -> Int {
 spec fn Finding.has_fair_verdict(self, ledger: Ledger, patience: Millis) -> Bool {
   (buffers, end) = (@population.buffers, ledger.now)
   if every it in buffers { it.first_seen <= end / 2 } {
-    @trend == if any it in buffers { it.last_seen >= end } { Trend.fixed } else { Trend.released }
+    @verdict == if any it in buffers { it.last_seen >= end } { Trend.fixed } else { Trend.released }
   } else {
-    @trend is not :growing or may_be_a_leak(@population, ledger, patience)
+    @verdict is not :growing or may_be_a_leak(@population, ledger, patience)
   }
 }
 
 spec fn Finding.raises_no_false_alarm(self, ledger: Ledger, patience: Int) -> Bool {
-  (@trend is not :growing or gains_late(ledger.seen(), ledger.now))
+  (@verdict is not :growing or gains_late(ledger.seen(), ledger.now))
     and if is_all_circulating(ledger, patience) {
-      @trend is :fixed | :released and @overdue.is_empty()
+      @verdict is :fixed | :released and @overdue.is_empty()
     }
 }
 
@@ -49,7 +49,7 @@ spec fn is_apart_by_reuse(buffer: Buffer, ledger: Ledger, patience: Int) -> Bool
 
 spec fn Finding.spares_pools(self, ledger: Ledger, patience: Int) -> Bool {
   opaque
-  @trend is not :growing or every it in @population.buffers {
+  @verdict is not :growing or every it in @population.buffers {
     not is_apart_by_name(it, ledger) and not is_apart_by_reuse(it, ledger, patience)
   }
 }
@@ -58,7 +58,7 @@ spec fn Finding.spares_pools(self, ledger: Ledger, patience: Int) -> Bool {
 // reused buffers, even if they're now idle.
 spec fn Finding.reports(self, leak: Leak, ledger: Ledger, patience: Int) -> Bool {
   opaque
-  @trend is :growing
+  @verdict is :growing
     and leak.is_in(@population)
     and (every it in ledger.seen() {
       if leak.includes(it, ledger) { @population.has(it) }

@@ -60,12 +60,12 @@ fn run_line(run: Run) -> Text {
 }
 
 fn heading(finding: Finding) -> Text {
-  claim result.ends_with("\": GROWING LEAK\n") == (finding.trend is :growing)
+  claim result.ends_with("\": GROWING LEAK\n") == (finding.verdict is :growing)
   claim result.ends_with("\": fixed pool\n")
-    == (finding.trend is :fixed and finding.overdue.is_empty())
-  claim result.ends_with(verdict(finding) + "\n")
+    == (finding.verdict is :fixed and finding.overdue.is_empty())
+  claim result.ends_with(verdict_text(finding) + "\n")
 
-  "\n\"{finding.population.label()}\": {verdict(finding)}\n"
+  "\n\"{finding.population.label()}\": {verdict_text(finding)}\n"
 }
 
 fn Report.population_text(self, finding: Finding) -> Text {
@@ -98,10 +98,10 @@ fn Report.population_text(self, finding: Finding) -> Text {
   text + @omission(holdings.size)
 }
 
-fn verdict(finding: Finding) -> Str {
-  claim (result == "steady turnover") == (finding.trend is :steady and finding.overdue.is_empty())
+fn verdict_text(finding: Finding) -> Str {
+  claim (result == "steady turnover") == (finding.verdict is :steady and finding.overdue.is_empty())
 
-  match finding.trend {
+  match finding.verdict {
     :growing => "GROWING LEAK"
     :undecided => "new buffers, but no steady growth (watch for longer)"
     :fixed => if finding.overdue.is_empty() { "fixed pool" } else { "not growing" }

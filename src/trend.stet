@@ -1,5 +1,7 @@
-// Tells a growing population of buffers from a fixed pool, or from a steady turnover.
-import ./buffer { Millis }
+// Says what one count does over a watch. That may be a population's buffers, or the holds of one
+// stage or process. A trend is only evidence, from which verdicts.stet gives the verdict.
+import ./buffer { Buffer, Millis }
+import ./leaks { keeps_gaining }
 import ./timeline { Window }
 
 // A buffer is taken to exist all the way from its first sample to its last, so a pool whose buffers
@@ -8,8 +10,14 @@ pub data Life { first_seen: Millis, last_seen: Millis }
 
 pub type Trend = growing | undecided | fixed | steady | released
 
+pub fn of_buffers(buffers: [read Buffer], end: Millis, patience: Millis) -> Trend {
+  claim if result is :growing { keeps_gaining(buffers, end) }
+
+  of(buffers.map(it => Life { first_seen: it.first_seen, last_seen: it.last_seen }), end, patience)
+}
+
 // `end` is the time of the last sample, and `patience` is how long any buffer may fairly be held.
-pub fn judge(lives: [Life], end: Millis, patience: Millis) -> Trend {
+pub fn of(lives: [Life], end: Millis, patience: Millis) -> Trend {
   // A pool that was complete before the last quarter of the watch isn't growing.
   claim if lives.all(life => life.first_seen <= end * 3 / 4) { result is not :growing }
 
@@ -188,5 +196,5 @@ pub proof fn steady_leak_is_found(lives: [Life], end: Millis, patience: Millis) 
   require keeps_one_from(lives, end / 4 - end / 8, end / 2 - end / 8, end)
   require keeps_one_from(lives, end / 2 - end / 8, end * 3 / 4 - end / 8, end)
   require keeps_one_from(lives, end * 3 / 4, end - end / 8, end)
-  claim judge(lives, end, patience) is :growing
+  claim of(lives, end, patience) is :growing
 }

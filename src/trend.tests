@@ -9,12 +9,12 @@ fn stream(from: Int, until: Int, period: Int, lifetime: Int = end) -> List<Life>
 }
 
 fn pool(at: Millis) -> List<Life> { List.filled(8, Life { first_seen: at, last_seen: end }) }
-fn trend_of(lives: [Life]) -> Trend { judge(lives, end, 1000) }
+fn trend_of(lives: [Life]) -> Trend { of(lives, end, 1000) }
 
 expect trend_of([]) == :released
 expect trend_of(stream(0, 5000, 33, lifetime: 100)) == :released
 expect trend_of(pool(each(0, 3000))) == :fixed
-expect judge([Life { first_seen: 0, last_seen: 0 }], 0, 1000) == :fixed
+expect of([Life { first_seen: 0, last_seen: 0 }], 0, 1000) == :fixed
 
 test "a pool that fills slowly, or in steps, isn't growing" {
   expect trend_of(stream(0, 4000, 250)) == :fixed
@@ -34,7 +34,7 @@ test "a leak is growing, even a slow one among a pool and passing frames" {
 
 test "a leak that began late, or a watch shorter than the patience, decides nothing" {
   expect trend_of(stream(6000, end, 33)) == :undecided
-  expect judge(stream(0, end, 33), end, 60_000) == :undecided
+  expect of(stream(0, end, 33), end, 60_000) == :undecided
 }
 
 type Period = Int where 10 <= it <= 2500

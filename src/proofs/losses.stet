@@ -23,25 +23,6 @@ spec fn has_every_keeper(
   }
 }
 
-spec fn was_lived(life: Life, process: ProcessId, population: Population) -> Bool {
-  opaque
-  any buffer in population.buffers {
-    any visit: Visit {
-      buffer.has_visit(visit) and visit.process == process and life == life_of(visit)
-    }
-  }
-}
-
-spec fn is_shared_out(visit: Visit, shares: Map<ProcessId, List<Life>>) -> Bool {
-  shares.get(visit.process) is some(share) and share.has(life_of(visit))
-}
-
-spec fn has_visits_to(buffer: Buffer, shares: Map<ProcessId, List<Life>>) -> Bool {
-  every visit: Visit {
-    if buffer.has_visit(visit) { is_shared_out(visit, shares) }
-  }
-}
-
 proof fn keeper_has_a_visit(
   process: ProcessId,
   population: Population,

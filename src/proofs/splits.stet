@@ -43,7 +43,7 @@ proof fn spares_other_names(finding: Finding, whole: Population, ledger: Ledger,
     whole.is_from(ledger),
     finding.has_fair_verdict(ledger, patience)
   require every it in finding.population.buffers { whole.has(it) }
-  claim if finding.trend is :growing {
+  claim if finding.verdict is :growing {
     every it in finding.population.buffers { not is_apart_by_name(it, ledger) }
   }
 
