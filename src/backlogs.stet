@@ -1,18 +1,17 @@
 // Tells a stage that holds ever more buffers from one whose queue wavers or drains. Only their
 // number matters here, and not which of them it releases.
 import ./buffer { Millis }
+import ./shares { Stint }
 import ./timeline
-import ./trend { Life }
 
-// Each hold lasts until the first sample that doesn't have it, or else to the end of the watch.
-pub fn is_building(holds: [Life], sample_times: [Millis]) -> Bool {
+pub fn is_building(share: [Stint], sample_times: [Millis]) -> Bool {
   end = sample_times.last() else return false
 
   // There may be thousands of stages that are long gone, and counting for each would be slow.
-  if not holds.any(hold => timeline.is_recent(hold.first_seen, end)) { return false }
+  if not share.any(stint => timeline.is_recent(stint.from, end)) { return false }
 
-  taken = holds.map(hold => hold.first_seen).sorted()
-  released = holds.map(hold => hold.last_seen).filter(time => time < end).sorted()
+  taken = share.map(stint => stint.from).sorted()
+  released = share.map(stint => stint.until).filter(time => time < end).sorted()
   counts = sample_times.map(time => {
     taken.partition_point(it => it <= time) - released.partition_point(it => it <= time)
   })

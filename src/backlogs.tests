@@ -111,8 +111,8 @@ test "nor is a stall that's no longer than the patience, though it fills the wat
 }
 
 // There are 101 samples, 100 ms apart. Two holds last throughout, and others begin at these times.
-fn builds(gains: [Millis], others: [Life] = []) -> Bool {
-  kept = ([0, 0] + gains).map(first_seen => Life { first_seen, last_seen: end })
+fn builds(gains: [Millis], others: [Stint] = []) -> Bool {
+  kept = ([0, 0] + gains).map(from => Stint { from, until: end })
   is_building(kept + others, List.filled_by(101, at => at * 100))
 }
 
@@ -124,6 +124,6 @@ test "it takes a gain in each quarter, and the last has to come before the last 
 
 test "a dip in just one sample doesn't count" {
   (back_at, is_rising) = each((5600, true), (5700, false))
-  swapped = [Life { first_seen: 0, last_seen: 5500 }, Life { first_seen: back_at, last_seen: end }]
+  swapped = [Stint { from: 0, until: 5500 }, Stint { from: back_at, until: end }]
   expect builds([2000, 4000, 6000, 8000], swapped) == is_rising
 }

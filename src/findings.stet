@@ -12,8 +12,8 @@ import ./overdue { Norms }
 import ./pools
 import ./populations { Population, are_namesakes, has_few_names, has_unique_name }
 import ./sample { BufferId, ProcessId }
-import ./shares { life_of, was_lived }
-import ./trend { Life, Trend }
+import ./shares { Stint, intervals_of, is_stint_by, stint_of }
+import ./trend { Trend }
 import ./verdicts
 
 pub data Overdue { buffer: read Buffer, last_holder: ProcessId }
@@ -202,14 +202,13 @@ fn hoarders_in(population: Population, ledger: Ledger, patience: Millis) -> Set<
       _rest.has(it) or hoarders.has(it) or not keeps_a_leak(it, population, ledger, patience)
     }
 
-    verdict = trend.of(share, ledger.now, patience)
     proof if keeps_a_leak(process, population, ledger, patience) {
       share_is_steady(process, share, population, ledger, patience)
-      trend.steady_leak_is_found(share, ledger.now, patience)
+      trend.steady_leak_is_found(intervals_of(share), ledger.now, patience)
     }
 
     joins_in = ledger.roster.is_newcomer(process) and gaining.has(ledger.stage_of(process))
-    if verdict is :growing or joins_in { hoarders.add(process) }
+    if shares.is_gaining(share, ledger.now, patience) or joins_in { hoarders.add(process) }
   }
 
   prove every process: ProcessId {

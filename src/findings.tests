@@ -33,7 +33,7 @@ fn cached_pool(from: Int = 0) -> List<Turn> {
   List.filled_by(12, index => Turn { stage: Stage.all[index / 4], inode: 201 + index % 4, from })
 }
 
-expect summary(fresh_frames()) == Summary { trend: :steady }
+expect summary(fresh_frames()) == Summary { trend: :turnover }
 expect summary(pooled_frames()) == Summary { trend: :fixed }
 expect summary(cached_pool(each(0, 500))) == Summary { trend: :fixed }
 
@@ -86,17 +86,17 @@ test "of two stages that leak, the later is the last holder" {
 test "one lost frame is overdue, but isn't growth" {
   stage = each(Stage.capture, Stage.encoder, Stage.writer)
   expect summary(leaking(fresh_frames(), stage, inode => inode == 5))
-    == Summary { trend: :steady, blamed: blames(stage, 5, 5) }
+    == Summary { trend: :turnover, blamed: blames(stage, 5, 5) }
 }
 
 test "so is one that two stages kept" {
   turns = leaking(leaking(fresh_frames(), :encoder, it => it == 5), :writer, it => it == 5)
-  expect summary(turns) == Summary { trend: :steady, blamed: blames(:writer, 5, 5) }
+  expect summary(turns) == Summary { trend: :turnover, blamed: blames(:writer, 5, 5) }
 }
 
 test "so is one that was lost before the watch" {
   expect summary(fresh_frames() + [Turn { stage: :writer, inode: 99 }])
-    == Summary { trend: :steady, blamed: blames(:writer, 99, 99) }
+    == Summary { trend: :turnover, blamed: blames(:writer, 99, 99) }
 }
 
 test "loans that pile up at one stage are overdue there, and the pool is still fixed" {
@@ -123,7 +123,7 @@ test "a full ring of the last seconds' frames is healthy, even if it's longer th
       + [Turn { stage: :writer, inode, from: from + 20, to: from + ring }]
   })
 
-  expect summary(turns) == Summary { trend: :steady }
+  expect summary(turns) == Summary { trend: :turnover }
 }
 
 // The stage keeps each frame for `age` ms, after capture has had it for `work`.
@@ -136,7 +136,7 @@ fn ring_at(stage: Stage, work: Int, age: Int) -> List<Turn> {
 }
 
 test "and even if its process runs the same program as a quicker stage" {
-  expect summary(ring_at(:twin, 20, 1500)) == Summary { trend: :steady }
+  expect summary(ring_at(:twin, 20, 1500)) == Summary { trend: :turnover }
 }
 
 type Work = Int where 10 <= it <= 200
@@ -205,22 +205,22 @@ test "a leaking stage's child neither takes the blame nor resets the clock" {
 
 test "a child that keeps a buffer after its parent lets go is blamed" {
   expect summary(fresh_frames() + [Turn { stage: :helper, inode: 5, from: 490 }])
-    == Summary { trend: :steady, blamed: blames(:helper, 5, 5) }
+    == Summary { trend: :turnover, blamed: blames(:helper, 5, 5) }
 }
 
 test "a lost frame is overdue even if its earlier holders were missed" {
   expect summary(fresh_frames() + [Turn { stage: :writer, inode: 99, from: 500 }])
-    == Summary { trend: :steady, blamed: blames(:writer, 99, 99) }
+    == Summary { trend: :turnover, blamed: blames(:writer, 99, 99) }
 }
 
 test "a buffer that its producer never passed on isn't overdue" {
   unused = Turn { stage: :capture, inode: 99, from: each(0, 500) }
-  expect summary(fresh_frames() + [unused]) == Summary { trend: :steady }
+  expect summary(fresh_frames() + [unused]) == Summary { trend: :turnover }
 }
 
 test "nor is an old one at a stage that was never seen to let go" {
   kept = [Turn { stage: :preview, inode: 99 }, Turn { stage: :preview, inode: 40, from: 3990 }]
-  expect summary(fresh_frames() + kept) == Summary { trend: :steady }
+  expect summary(fresh_frames() + kept) == Summary { trend: :turnover }
 }
 
 // The buffer makes a trip, and comes back to rest at the start.

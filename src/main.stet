@@ -135,7 +135,7 @@ fn watch_command(words: [Text], options: Options, signals: sockets.SignalQueue) 
 spec fn code_for(found: [Finding], warned: [Warning], failure: Failure?) -> Int {
   if any it in found { it.verdict is :growing } { return 1 }
   if warned.is_empty() and failure is none and every it in found {
-    it.verdict is :fixed | :steady | :released and it.overdue.is_empty()
+    it.verdict is :fixed | :turnover | :released and it.overdue.is_empty()
   } {
     0
   } else {

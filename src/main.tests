@@ -334,7 +334,7 @@ table Change | step: Int {
   empties    | -1000
 }
 
-test "just the sockets that have had a backlog for longer than the patience, with no fall, count" (
+test "just the sockets that have had unread descriptors beyond the patience, with no fall, count" (
   sockets: [[Change; 5]; 2],
   holds_at_last: Bool,
   names_pid: Bool,

@@ -99,14 +99,15 @@ fn Report.population_text(self, finding: Finding) -> Text {
 }
 
 fn verdict_text(finding: Finding) -> Str {
-  claim (result == "steady turnover") == (finding.verdict is :steady and finding.overdue.is_empty())
+  claim (result == "steady turnover")
+    == (finding.verdict is :turnover and finding.overdue.is_empty())
 
   match finding.verdict {
     :growing => "GROWING LEAK"
     :undecided => "new buffers, but no steady growth (watch for longer)"
     :fixed => if finding.overdue.is_empty() { "fixed pool" } else { "not growing" }
-    :steady if finding.overdue.is_empty() => "steady turnover"
-    :steady => "turnover, but some buffers are left behind"
+    :turnover if finding.overdue.is_empty() => "steady turnover"
+    :turnover => "turnover, but some buffers are left behind"
     :released => "all released"
   }
 }

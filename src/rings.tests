@@ -56,7 +56,7 @@ test "so is a ring behind a slow stage, which has more frames as the camera spee
 test "a full ring turns over for as long as frames come" (slots: Slots, rates: [Rate; 3]) {
   set_time_limit(120s)
   ledger = play(full_ring(slots, :oldest, rates, delay: 0), films.end, pause: 23)
-  expect findings.of(ledger, 1000).map(it => it.verdict) == [:steady]
+  expect findings.of(ledger, 1000).map(it => it.verdict) == [:turnover]
 }
 
 test "a rising rate doesn't make late losses beside a ring look healthy" {

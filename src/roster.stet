@@ -9,13 +9,13 @@ pub data Member { info: ProcessInfo, first_seen: Millis, last_seen: Millis }
 pub data Exit { process: ProcessId, member: Member, held: List<Extent> }
 
 // The descriptors that wait in a socket. Their number wasn't seen to fall after `since`.
-data Backlog { count: Int, since: Millis }
+data Unread { count: Int, since: Millis }
 
 pub type Roster {
   pub readonly running: Map<ProcessId, Member> = Map(),
   // Those of processes that were still gaining buffers.
   pub readonly gaining_exits: List<Exit> = [],
-  backlogs: Map<SocketId, Backlog> = Map(),
+  unread: Map<SocketId, Unread> = Map(),
 }
 
 pub fn Roster.new() -> Roster { Roster {} }
@@ -43,16 +43,16 @@ pub fn Roster.record(edit self, sample: Sample, live: Map<BufferId, Buffer>, now
 }
 
 fn Roster.see_socket(edit self, socket: SocketId, count: Int, now: Millis) {
-  before = @backlogs.swap_remove(socket)
+  before = @unread.swap_remove(socket)
   if count == 0 { return }
-  since = if before is some(backlog) and backlog.count <= count { backlog.since } else { now }
-  @backlogs[socket] = Backlog { count, since }
+  since = if before is some(queue) and queue.count <= count { queue.since } else { now }
+  @unread[socket] = Unread { count, since }
 }
 
 // Whether descriptors have waited in the socket since before this time, with no fall in their
 // number.
 pub fn Roster.was_stalled_before(self, socket: SocketId, time: Int) -> Bool {
-  @backlogs.get(socket) is some(backlog) and backlog.since < time
+  @unread.get(socket) is some(queue) and queue.since < time
 }
 
 fn holdings_of(

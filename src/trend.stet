@@ -4,118 +4,112 @@ import ./buffer { Buffer, Millis }
 import ./leaks { keeps_gaining }
 import ./timeline { Window }
 
-// A buffer is taken to exist all the way from its first sample to its last, so a pool whose buffers
-// come out of sockets doesn't seem to grow.
-pub data Life { first_seen: Millis, last_seen: Millis }
+// The times at which one item is counted, including both ends.
+pub data Interval { from: Millis, to: Millis }
 
-pub type Trend = growing | undecided | fixed | steady | released
+pub type Trend = growing | undecided | fixed | turnover | released
 
+// A buffer is counted all the way from its first sample to its last, so a pool whose buffers come
+// out of sockets doesn't seem to grow.
 pub fn of_buffers(buffers: [read Buffer], end: Millis, patience: Millis) -> Trend {
   claim if result is :growing { keeps_gaining(buffers, end) }
 
-  of(buffers.map(it => Life { first_seen: it.first_seen, last_seen: it.last_seen }), end, patience)
+  of(buffers.map(it => Interval { from: it.first_seen, to: it.last_seen }), end, patience)
 }
 
 // `end` is the time of the last sample, and `patience` is how long any buffer may fairly be held.
-pub fn of(lives: [Life], end: Millis, patience: Millis) -> Trend {
+pub fn of(intervals: [Interval], end: Millis, patience: Millis) -> Trend {
   // A pool that was complete before the last quarter of the watch isn't growing.
-  claim if lives.all(life => life.first_seen <= end * 3 / 4) { result is not :growing }
+  claim if intervals.all(it => it.from <= end * 3 / 4) { result is not :growing }
 
   // Nor is one that was allocated in a burst, however late.
-  claim if every a in lives {
-    every b in lives { a.first_seen - b.first_seen <= end / 4 }
+  claim if every a in intervals {
+    every b in intervals { a.from - b.from <= end / 4 }
   } {
     result is not :growing
   }
 
   // Nor is a pool from the first half, with any number of short-lived buffers beside it.
-  claim if lives.all(
-    life => life.first_seen <= end / 2 or life.last_seen - life.first_seen < end / 8
-  ) {
+  claim if intervals.all(it => it.from <= end / 2 or it.to - it.from < end / 8) {
     result is not :growing
   }
 
   // Nor are buffers of which none lasts half of the watch, or as long as is fair.
-  claim if lives.all(life => life.last_seen - life.first_seen < max(end / 2, patience)) {
-    result is not :growing
-  }
+  claim if intervals.all(it => it.to - it.from < max(end / 2, patience)) { result is not :growing }
 
   // Nor is a ring or a pool that replaces lasting buffers, if there are no more of them than
   // before.
-  claim if lives.any(life => max(life.first_seen + end / 8, end / 4) <= life.last_seen < end)
-      and lives.count(life => life.first_seen <= end * 3 / 4 <= life.last_seen)
-        <= lives.count(life => life.first_seen <= end / 4 <= life.last_seen) {
+  claim if intervals.any(it => max(it.from + end / 8, end / 4) <= it.to < end)
+      and intervals.count(it => it.from <= end * 3 / 4 <= it.to)
+        <= intervals.count(it => it.from <= end / 4 <= it.to) {
     result is not :growing
   }
 
-  if not lives.any(life => life.last_seen >= end) { return :released }
-  if is_growing(lives, end, patience) { return :growing }
-  if not lives.any(life => timeline.is_in_last_half(life.first_seen, end)) { return :fixed }
-  if is_steady(lives, end) { :steady } else { :undecided }
+  if not intervals.any(it => it.to >= end) { return :released }
+  if is_growing(intervals, end, patience) { return :growing }
+  if not intervals.any(it => timeline.is_in_last_half(it.from, end)) { return :fixed }
+  if is_turnover(intervals, end) { :turnover } else { :undecided }
 }
 
-fn Life.is_lasting_at(self, at: Int, end: Millis) -> Bool {
-  @first_seen + timeline.lasting_age(end) <= at <= @last_seen
+fn Interval.is_lasting_at(self, at: Int, end: Millis) -> Bool {
+  @from + timeline.lasting_age(end) <= at <= @to
 }
 
-fn Life.was_released_lasting(self, end: Millis) -> Bool {
-  @last_seen < end and @is_lasting_at(@last_seen, end)
+fn Interval.was_released_lasting(self, end: Millis) -> Bool {
+  @to < end and @is_lasting_at(@to, end)
 }
 
-fn lasting(lives: [Life], at: Int, end: Millis) -> Int {
-  lives.count(life => life.is_lasting_at(at, end))
+fn lasting(intervals: [Interval], at: Int, end: Millis) -> Int {
+  intervals.count(it => it.is_lasting_at(at, end))
 }
 
 // Growth has to show at every quarter of the watch, and still be going on. One of the earliest new
 // buffers has to have survived too, or this is just a queue whose length varies.
-fn is_growing(lives: [Life], end: Millis, patience: Millis) -> Bool {
+fn is_growing(intervals: [Interval], end: Millis, patience: Millis) -> Bool {
   [first, second, third, fourth] = timeline.quarter_ends(end)
-  has_early_survivor = lives.any(life => {
-    life.last_seen >= end
-      and first < life.first_seen + timeline.lasting_age(end) <= second
-      and end - life.first_seen > patience
+  has_early_survivor = intervals.any(it => {
+    it.to >= end
+      and first < it.from + timeline.lasting_age(end) <= second
+      and end - it.from > patience
   })
 
-  has_late_survivor =
-    lives.any(life => life.last_seen >= end and timeline.is_recent(life.first_seen, end))
+  has_late_survivor = intervals.any(it => it.to >= end and timeline.is_recent(it.from, end))
   has_early_survivor
     and has_late_survivor
-    and lasting(lives, first, end)
-      < lasting(lives, second, end)
-      < lasting(lives, third, end)
-      < lasting(lives, fourth, end)
-    and outgrows_its_swing(lives, end)
+    and lasting(intervals, first, end)
+      < lasting(intervals, second, end)
+      < lasting(intervals, third, end)
+      < lasting(intervals, fourth, end)
+    and outgrows_its_swing(intervals, end)
 }
 
 // Where lasting buffers are released, as in a ring, more of them last when the frame rate falls. If
 // they go in batches, four instants may also rise by chance. So the whole count has to be higher
 // through all of the last quarter than it ever was in the second.
-fn outgrows_its_swing(lives: [Life], end: Millis) -> Bool {
+fn outgrows_its_swing(intervals: [Interval], end: Millis) -> Bool {
   baseline = timeline.second_quarter(end)
-  if not lives.any(life => life.was_released_lasting(end) and life.last_seen >= baseline.from) {
+  if not intervals.any(it => it.was_released_lasting(end) and it.to >= baseline.from) {
     return true
   }
 
-  count_range(lives, baseline).most < count_range(lives, timeline.last_quarter(end)).fewest
+  count_range(intervals, baseline).most < count_range(intervals, timeline.last_quarter(end)).fewest
 }
 
-fn existing(lives: [Life], at: Int) -> Int {
-  lives.count(life => life.first_seen <= at <= life.last_seen)
-}
+fn existing(intervals: [Interval], at: Int) -> Int { intervals.count(it => it.from <= at <= it.to) }
 
 data CountRange { fewest: Int, most: Int }
 
 // Returns the extremes of `existing` in a part of the watch.
-fn count_range(lives: [Life], window: Window) -> CountRange {
-  claim result.fewest <= existing(lives, window.from) <= result.most
+fn count_range(intervals: [Interval], window: Window) -> CountRange {
+  claim result.fewest <= existing(intervals, window.from) <= result.most
 
   var changes = Map<Int, Int>()
-  for life in lives {
-    changes.get_or_insert(life.first_seen, 0) += 1
-    changes.get_or_insert(life.last_seen + 1, 0) -= 1
+  for it in intervals {
+    changes.get_or_insert(it.from, 0) += 1
+    changes.get_or_insert(it.to + 1, 0) -= 1
   }
 
-  var count = existing(lives, window.from)
+  var count = existing(intervals, window.from)
   var range = CountRange { fewest: count, most: count }
   for at in changes.keys().filter(at => window.from < at <= window.until).sorted() {
     count += changes[at]
@@ -126,20 +120,18 @@ fn count_range(lives: [Life], window: Window) -> CountRange {
 }
 
 // Buffers are still being released, and there are no more of them than at some earlier time.
-fn is_steady(lives: [Life], end: Millis) -> Bool {
-  if not lives.any(life => life.last_seen < end and timeline.is_in_last_half(life.last_seen, end)) {
-    return false
-  }
+fn is_turnover(intervals: [Interval], end: Millis) -> Bool {
+  if not intervals.any(it => it.to < end and timeline.is_in_last_half(it.to, end)) { return false }
 
   // A release that isn't seen to recur can't be counted on to make up for the gains.
-  recurs = are_spread_out(lives.filter(life => life.was_released_lasting(end)), end)
+  recurs = are_spread_out(intervals.filter(it => it.was_released_lasting(end)), end)
 
   // How many of a ring's buffers last depends on the frame rate, so the whole count comes first.
-  if (recurs or go_in_turn(lives, end)) and ends_level(lives, end) { return true }
-  if recurs and ends_higher(lives, end) { return false }
+  if (recurs or go_in_turn(intervals, end)) and ends_level(intervals, end) { return true }
+  if recurs and ends_higher(intervals, end) { return false }
 
   // Any rise may be just the frames that are passing through.
-  counted = lives.filter(life => recurs or life.last_seen >= end)
+  counted = intervals.filter(it => recurs or it.to >= end)
   var at_end = lasting(counted, end, end)
 
   // The watch may end at the very peak of a batch, which the steps below could just miss.
@@ -151,50 +143,46 @@ fn is_steady(lives: [Life], end: Millis) -> Bool {
 }
 
 // Whether the count is, at about the end, no higher than it was in the second quarter.
-fn ends_level(lives: [Life], end: Millis) -> Bool {
-  count_range(lives, timeline.last_moments(end)).fewest
-    <= count_range(lives, timeline.second_quarter(end)).most
+fn ends_level(intervals: [Interval], end: Millis) -> Bool {
+  count_range(intervals, timeline.last_moments(end)).fewest
+    <= count_range(intervals, timeline.second_quarter(end)).most
 }
 
 // Whether it's higher through all of the last eighth than it ever was in the middle half.
-fn ends_higher(lives: [Life], end: Millis) -> Bool {
-  count_range(lives, timeline.last_eighth(end)).fewest
-    > count_range(lives, timeline.middle_half(end)).most
+fn ends_higher(intervals: [Interval], end: Millis) -> Bool {
+  count_range(intervals, timeline.last_eighth(end)).fewest
+    > count_range(intervals, timeline.middle_half(end)).most
 }
 
 // Whether buffers keep being released, and none that's new has been passed over.
-fn go_in_turn(lives: [Life], end: Millis) -> Bool {
-  released = lives.filter(life => life.last_seen < end)
-  newest = released.map(life => life.first_seen).max() else return false
+fn go_in_turn(intervals: [Interval], end: Millis) -> Bool {
+  released = intervals.filter(it => it.to < end)
+  newest = released.map(it => it.from).max() else return false
   are_spread_out(released, end)
-    and not lives.any(
-      life => life.last_seen >= end
-        and life.first_seen < newest
-        and not timeline.may_be_pooled(life.first_seen, end)
+    and not intervals.any(
+      it => it.to >= end and it.from < newest and not timeline.may_be_pooled(it.from, end)
     )
 }
 
 // Whether these buffers were released on more than one occasion.
-fn are_spread_out(released: [Life], end: Millis) -> Bool {
-  times = released.map(life => life.last_seen)
+fn are_spread_out(released: [Interval], end: Millis) -> Bool {
+  times = released.map(it => it.to)
   times.min() is some(first) and times.any(time => not timeline.is_one_occasion(first, time, end))
 }
 
-pub spec fn keeps_one_from(lives: [Life], after: Int, until: Int, end: Int) -> Bool {
-  any life in lives { after < life.first_seen <= until and life.last_seen >= end }
+pub spec fn keeps_one_from(intervals: [Interval], after: Int, until: Int, end: Int) -> Bool {
+  any it in intervals { after < it.from <= until and it.to >= end }
 }
 
 // A steady leak is always found, even among a pool and any number of passing frames. A leak is
 // steady if it loses a buffer in each of these windows, the shortest of which is an eighth of the
 // watch.
-pub proof fn steady_leak_is_found(lives: [Life], end: Millis, patience: Millis) {
+pub proof fn steady_leak_is_found(intervals: [Interval], end: Millis, patience: Millis) {
   require patience < end / 2
-  require every life in lives {
-    life.last_seen >= end or life.last_seen - life.first_seen < end / 8
-  }
+  require every it in intervals { it.to >= end or it.to - it.from < end / 8 }
 
-  require keeps_one_from(lives, end / 4 - end / 8, end / 2 - end / 8, end)
-  require keeps_one_from(lives, end / 2 - end / 8, end * 3 / 4 - end / 8, end)
-  require keeps_one_from(lives, end * 3 / 4, end - end / 8, end)
-  claim of(lives, end, patience) is :growing
+  require keeps_one_from(intervals, end / 4 - end / 8, end / 2 - end / 8, end)
+  require keeps_one_from(intervals, end / 2 - end / 8, end * 3 / 4 - end / 8, end)
+  require keeps_one_from(intervals, end * 3 / 4, end - end / 8, end)
+  claim of(intervals, end, patience) is :growing
 }

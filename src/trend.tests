@@ -1,20 +1,21 @@
 const end = 10_000
 
 // A new buffer every `period`, each of which lasts for `lifetime` or until the watch ends.
-fn stream(from: Int, until: Int, period: Int, lifetime: Int = end) -> List<Life> {
+fn stream(from: Int, until: Int, period: Int, lifetime: Int = end) -> List<Interval> {
   List.filled_by((until - from) / period + 1, index => {
     first_seen = from + index * period
-    Life { first_seen, last_seen: min(first_seen + lifetime, end) }
+    Interval { from: first_seen, to: min(first_seen + lifetime, end) }
   })
 }
 
-fn pool(at: Millis) -> List<Life> { List.filled(8, Life { first_seen: at, last_seen: end }) }
-fn trend_of(lives: [Life]) -> Trend { of(lives, end, 1000) }
+fn pool(at: Millis) -> List<Interval> { List.filled(8, Interval { from: at, to: end }) }
+
+fn trend_of(intervals: [Interval]) -> Trend { of(intervals, end, 1000) }
 
 expect trend_of([]) == :released
 expect trend_of(stream(0, 5000, 33, lifetime: 100)) == :released
 expect trend_of(pool(each(0, 3000))) == :fixed
-expect of([Life { first_seen: 0, last_seen: 0 }], 0, 1000) == :fixed
+expect of([Interval { from: 0, to: 0 }], 0, 1000) == :fixed
 
 test "a pool that fills slowly, or in steps, isn't growing" {
   expect trend_of(stream(0, 4000, 250)) == :fixed
@@ -24,7 +25,7 @@ test "a pool that fills slowly, or in steps, isn't growing" {
 }
 
 test "frames that are all released in turn are steady, even after seconds in a ring" {
-  expect trend_of(stream(0, end, 33, lifetime: each(100, 3000))) == :steady
+  expect trend_of(stream(0, end, 33, lifetime: each(100, 3000))) == :turnover
 }
 
 test "a leak is growing, even a slow one among a pool and passing frames" {
@@ -47,7 +48,7 @@ test "a leak at any regular pace is found, down to four buffers in a watch" (
 }
 
 test "growth has to show in every quarter" {
-  gone = List.filled(20, Life { first_seen: 0, last_seen: each(4000, 6000, 9000) })
+  gone = List.filled(20, Interval { from: 0, to: each(4000, 6000, 9000) })
   expect trend_of(stream(0, end, 500) + gone) == :undecided
 }
 
@@ -61,7 +62,7 @@ test "a leak never looks healthy because other buffers were released on one occa
 ) {
   gone = others.flat_map(((from, delay)) => {
     last_seen = min(at + delay / 4, end - 1)
-    List.filled(10, Life { first_seen: min(from, last_seen), last_seen })
+    List.filled(10, Interval { from: min(from, last_seen), to: last_seen })
   })
 
   expect trend_of(stream(0, end, period) + gone) is :growing | :undecided
@@ -71,14 +72,10 @@ type Age = Int where 0 <= it <= 20_000
 type BatchPeriod = Int where 1 <= it <= 7000
 
 // A ring that was full before the watch. Every `batch` ms, it frees the frames that have an age.
-fn ring(period: Int, age: Int, batch: Int, phase: Int) -> List<Life> {
+fn ring(period: Int, age: Int, batch: Int, phase: Int) -> List<Interval> {
   List.filled_by(40_000 / period, index => end - index * period).filter_map(made => {
     freed = (made + age - phase).floor_div(batch) * batch + batch + phase
-    if freed > 0 {
-      Life { first_seen: max(made, 0), last_seen: min(freed - 1, end) }
-    } else {
-      none
-    }
+    if freed > 0 { Interval { from: max(made, 0), to: min(freed - 1, end) } } else { none }
   })
 }
 
@@ -96,7 +93,7 @@ test "frames that are all flushed every 2 to 4 s are steady, wherever the watch 
 ) {
   // The count peaks just before a flush, so most of these are close to one.
   for step in 1..=batch.isqrt() {
-    expect trend_of(ring(33, 0, batch, end + step * step)) == :steady
+    expect trend_of(ring(33, 0, batch, end + step * step)) == :turnover
   }
 }
 
@@ -113,8 +110,8 @@ test "a range has the fewest and the most that exist at any instant" (
   drawn: List<(Instant, Instant)>,
   from: Instant,
 ) {
-  lives = drawn.map(((a, b)) => Life { first_seen: min(a, b), last_seen: max(a, b) })
-  counts = List.filled_by(11, step => existing(lives, from + step))
-  range = count_range(lives, Window { from, until: from + 10 })
+  intervals = drawn.map(((a, b)) => Interval { from: min(a, b), to: max(a, b) })
+  counts = List.filled_by(11, step => existing(intervals, from + step))
+  range = count_range(intervals, Window { from, until: from + 10 })
   expect counts.min() == range.fewest and counts.max() == range.most
 }

@@ -35,7 +35,7 @@ test "a forked copy is in the amount, but wasn't taken" {
   expect exit_counts(taken_at([500, 1500, 2500, 3500], :helper) + copied, stage: :helper) == [5]
 }
 
-test "warnings go by pid, and a socket's backlog is a warning for each process that has it" {
+test "warnings go by pid, and a stalled socket is a warning for each process that has it" {
   stalled = DescriptorTable { unread: Map.of_pairs([(SocketId { inode: 1 }, 40)]) }
   tables: List<(Int, DescriptorTable?)> = [
     (15, stalled),

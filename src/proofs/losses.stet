@@ -35,30 +35,28 @@ proof fn keeper_has_a_visit(
 
 proof fn share_is_steady(
   process: ProcessId,
-  share: [Life],
+  share: [Stint],
   population: Population,
   ledger: Ledger,
   patience: Int,
 ) {
   require population.is_from(ledger), keeps_a_leak(process, population, ledger, patience)
-  require every life in share { was_lived(life, process, population) }
+  require every stint in share { is_stint_by(stint, process, population) }
   require every it in population.buffers {
-    if it.has_visit(it.visit_by(process)) { share.has(life_of(it.visit_by(process))) }
+    if it.has_visit(it.visit_by(process)) { share.has(stint_of(it.visit_by(process))) }
   }
 
   spec end = ledger.now
   claim patience < end / 2
-  claim every life in share {
-    life.last_seen >= end or life.last_seen - life.first_seen < end / 8
-  }
+  claim every it in intervals_of(share) { it.to >= end or it.to - it.from < end / 8 }
 
-  claim trend.keeps_one_from(share, end / 4 - end / 8, end / 2 - end / 8, end)
-  claim trend.keeps_one_from(share, end / 2 - end / 8, end * 3 / 4 - end / 8, end)
-  claim trend.keeps_one_from(share, end * 3 / 4, end - end / 8, end)
+  claim trend.keeps_one_from(intervals_of(share), end / 4 - end / 8, end / 2 - end / 8, end)
+  claim trend.keeps_one_from(intervals_of(share), end / 2 - end / 8, end * 3 / 4 - end / 8, end)
+  claim trend.keeps_one_from(intervals_of(share), end * 3 / 4, end - end / 8, end)
 
   prove every it in population.buffers {
     if it.is_kept_by(process) {
-      share.has(Life { first_seen: it.holds[process].since, last_seen: end })
+      share.has(Stint { from: it.holds[process].since, until: end })
     }
   }
 }
