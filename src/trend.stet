@@ -7,7 +7,13 @@ import ./timeline { Window }
 // The times at which one item is counted, including both ends.
 pub data Interval { from: Millis, to: Millis }
 
-pub type Trend = growing | undecided | fixed | turnover | released
+// The report lists populations in this order.
+pub type Trend =
+  | growing    // It keeps gaining items that last.
+  | undecided  // It has new items, but is neither growing nor a turnover.
+  | fixed      // It has gained nothing in the last half of the watch.
+  | turnover   // Its releases make up for its gains.
+  | released   // Nothing is left at the end.
 
 // A buffer is counted all the way from its first sample to its last, so a pool whose buffers come
 // out of sockets doesn't seem to grow.
@@ -51,6 +57,104 @@ pub fn of(intervals: [Interval], end: Millis, patience: Millis) -> Trend {
   if is_turnover(intervals, end) { :turnover } else { :undecided }
 }
 
+// Whether items are being lost: more are lasting at the end of each quarter, and both an early gain
+// and a recent one are still there. A count that rises though its early gains have all gone isn't
+// losing any. It may still be a backlog, which verdicts.stet looks for separately.
+fn is_growing(intervals: [Interval], end: Millis, patience: Millis) -> Bool {
+  [first, second, third, fourth] = timeline.quarter_ends(end)
+
+  // An early gain is one that became lasting in the second quarter.
+  has_early_survivor = intervals.any(it => {
+    it.to >= end
+      and first < it.from + timeline.lasting_age(end) <= second
+      and end - it.from > patience
+  })
+
+  has_recent_survivor = intervals.any(it => it.to >= end and timeline.is_recent(it.from, end))
+  has_early_survivor
+    and has_recent_survivor
+    and lasting(intervals, first, end)
+      < lasting(intervals, second, end)
+      < lasting(intervals, third, end)
+      < lasting(intervals, fourth, end)
+    and outgrows_its_swing(intervals, end)
+}
+
+// Where lasting items are released, as in a ring, more of them last when the frame rate falls. If
+// they go in batches, four instants may also rise by chance. So the whole count has to be higher
+// through all of the last quarter than it ever was in the second.
+fn outgrows_its_swing(intervals: [Interval], end: Millis) -> Bool {
+  baseline = timeline.second_quarter(end)
+  if not intervals.any(it => it.was_released_lasting(end) and it.to >= baseline.from) {
+    return true
+  }
+
+  count_range(intervals, baseline).most < count_range(intervals, timeline.last_quarter(end)).fewest
+}
+
+// Whether items are still being released, and that makes up for the gains. What shows that depends
+// on whether lasting ones are released again and again, as a ring's or a batch's are.
+fn is_turnover(intervals: [Interval], end: Millis) -> Bool {
+  if not intervals.any(it => it.to < end and timeline.is_in_last_half(it.to, end)) { return false }
+
+  if are_spread_out(intervals.filter(it => it.was_released_lasting(end)), end) {
+    is_ring_level(intervals, end)
+  } else {
+    is_stream_level(intervals, end)
+  }
+}
+
+// How many of a ring's items last depends on the frame rate, so the whole count decides if it can.
+// Otherwise, its rise may be just the frames that are passing through, so the lasting ones decide.
+fn is_ring_level(intervals: [Interval], end: Millis) -> Bool {
+  if ends_level(intervals, end) { return true }
+  if ends_higher(intervals, end) { return false }
+
+  // The watch may end at the very peak of a batch, which no earlier step would quite match.
+  just_before = lasting(intervals, timeline.last_moments(end).from, end)
+  had_as_many_lasting(intervals, min(just_before, lasting(intervals, end, end)), end)
+}
+
+// A stream's items are brief. The whole count only clears it if they go in turn, since losses could
+// hide in its swing. Otherwise, the items that are left at the end decide, because a release that
+// isn't seen to recur can't be counted on to make up for them.
+fn is_stream_level(intervals: [Interval], end: Millis) -> Bool {
+  if go_in_turn(intervals, end) and ends_level(intervals, end) { return true }
+
+  survivors = intervals.filter(it => it.to >= end)
+  had_as_many_lasting(survivors, lasting(survivors, end, end), end)
+}
+
+fn ends_level(intervals: [Interval], end: Millis) -> Bool {
+  count_range(intervals, timeline.last_moments(end)).fewest
+    <= count_range(intervals, timeline.second_quarter(end)).most
+}
+
+fn ends_higher(intervals: [Interval], end: Millis) -> Bool {
+  count_range(intervals, timeline.last_eighth(end)).fewest
+    > count_range(intervals, timeline.middle_half(end)).most
+}
+
+fn had_as_many_lasting(intervals: [Interval], count: Int, end: Millis) -> Bool {
+  timeline.middle_steps(end).any(time => lasting(intervals, time, end) >= count)
+}
+
+// Whether items keep being released, and none has been passed over, unless it may be a pool's.
+fn go_in_turn(intervals: [Interval], end: Millis) -> Bool {
+  released = intervals.filter(it => it.to < end)
+  newest = released.map(it => it.from).max() else return false
+  are_spread_out(released, end)
+    and not intervals.any(
+      it => it.to >= end and it.from < newest and not timeline.may_be_pooled(it.from, end)
+    )
+}
+
+// Whether these items were released on more than one occasion.
+fn are_spread_out(released: [Interval], end: Millis) -> Bool {
+  times = released.map(it => it.to)
+  times.min() is some(first) and times.any(time => not timeline.is_one_occasion(first, time, end))
+}
+
 fn Interval.is_lasting_at(self, at: Int, end: Millis) -> Bool {
   @from + timeline.lasting_age(end) <= at <= @to
 }
@@ -61,38 +165,6 @@ fn Interval.was_released_lasting(self, end: Millis) -> Bool {
 
 fn lasting(intervals: [Interval], at: Int, end: Millis) -> Int {
   intervals.count(it => it.is_lasting_at(at, end))
-}
-
-// Growth has to show at every quarter of the watch, and still be going on. One of the earliest new
-// buffers has to have survived too, or this is just a queue whose length varies.
-fn is_growing(intervals: [Interval], end: Millis, patience: Millis) -> Bool {
-  [first, second, third, fourth] = timeline.quarter_ends(end)
-  has_early_survivor = intervals.any(it => {
-    it.to >= end
-      and first < it.from + timeline.lasting_age(end) <= second
-      and end - it.from > patience
-  })
-
-  has_late_survivor = intervals.any(it => it.to >= end and timeline.is_recent(it.from, end))
-  has_early_survivor
-    and has_late_survivor
-    and lasting(intervals, first, end)
-      < lasting(intervals, second, end)
-      < lasting(intervals, third, end)
-      < lasting(intervals, fourth, end)
-    and outgrows_its_swing(intervals, end)
-}
-
-// Where lasting buffers are released, as in a ring, more of them last when the frame rate falls. If
-// they go in batches, four instants may also rise by chance. So the whole count has to be higher
-// through all of the last quarter than it ever was in the second.
-fn outgrows_its_swing(intervals: [Interval], end: Millis) -> Bool {
-  baseline = timeline.second_quarter(end)
-  if not intervals.any(it => it.was_released_lasting(end) and it.to >= baseline.from) {
-    return true
-  }
-
-  count_range(intervals, baseline).most < count_range(intervals, timeline.last_quarter(end)).fewest
 }
 
 fn existing(intervals: [Interval], at: Int) -> Int { intervals.count(it => it.from <= at <= it.to) }
@@ -117,57 +189,6 @@ fn count_range(intervals: [Interval], window: Window) -> CountRange {
   }
 
   range
-}
-
-// Buffers are still being released, and there are no more of them than at some earlier time.
-fn is_turnover(intervals: [Interval], end: Millis) -> Bool {
-  if not intervals.any(it => it.to < end and timeline.is_in_last_half(it.to, end)) { return false }
-
-  // A release that isn't seen to recur can't be counted on to make up for the gains.
-  recurs = are_spread_out(intervals.filter(it => it.was_released_lasting(end)), end)
-
-  // How many of a ring's buffers last depends on the frame rate, so the whole count comes first.
-  if (recurs or go_in_turn(intervals, end)) and ends_level(intervals, end) { return true }
-  if recurs and ends_higher(intervals, end) { return false }
-
-  // Any rise may be just the frames that are passing through.
-  counted = intervals.filter(it => recurs or it.to >= end)
-  var at_end = lasting(counted, end, end)
-
-  // The watch may end at the very peak of a batch, which the steps below could just miss.
-  if recurs {
-    at_end = min(at_end, lasting(counted, timeline.last_moments(end).from, end))
-  }
-
-  timeline.middle_steps(end).any(time => at_end <= lasting(counted, time, end))
-}
-
-// Whether the count is, at about the end, no higher than it was in the second quarter.
-fn ends_level(intervals: [Interval], end: Millis) -> Bool {
-  count_range(intervals, timeline.last_moments(end)).fewest
-    <= count_range(intervals, timeline.second_quarter(end)).most
-}
-
-// Whether it's higher through all of the last eighth than it ever was in the middle half.
-fn ends_higher(intervals: [Interval], end: Millis) -> Bool {
-  count_range(intervals, timeline.last_eighth(end)).fewest
-    > count_range(intervals, timeline.middle_half(end)).most
-}
-
-// Whether buffers keep being released, and none that's new has been passed over.
-fn go_in_turn(intervals: [Interval], end: Millis) -> Bool {
-  released = intervals.filter(it => it.to < end)
-  newest = released.map(it => it.from).max() else return false
-  are_spread_out(released, end)
-    and not intervals.any(
-      it => it.to >= end and it.from < newest and not timeline.may_be_pooled(it.from, end)
-    )
-}
-
-// Whether these buffers were released on more than one occasion.
-fn are_spread_out(released: [Interval], end: Millis) -> Bool {
-  times = released.map(it => it.to)
-  times.min() is some(first) and times.any(time => not timeline.is_one_occasion(first, time, end))
 }
 
 pub spec fn keeps_one_from(intervals: [Interval], after: Int, until: Int, end: Int) -> Bool {
