@@ -1,18 +1,17 @@
 // Puts together all that can be concluded about each population.
-part promises, proofs/losses, proofs/splits, proofs/totals
+part promises, proofs/splits, proofs/totals
 
-import ./buffer { Buffer, Millis, Visit }
+import ./buffer { Buffer, Millis }
 import ./habits { Habits }
 import ./leaks {
   Leak, gains_late, has_only_fixed_pools, is_all_circulating, is_late_gain, may_be_a_leak,
   pools_circulate,
 }
 import ./ledger { Ledger, lists_what_was_seen }
-import ./overdue { Norms }
+import ./overdue { Norms, is_forgotten, is_late, is_left_behind }
 import ./pools
 import ./populations { Population, are_namesakes, has_few_names, has_unique_name }
 import ./sample { BufferId, ProcessId }
-import ./shares { Stint, intervals_of, is_stint_by, stint_of }
 import ./trend { Trend }
 import ./verdicts
 
@@ -151,15 +150,8 @@ fn examine(take population: Population, ledger: Ledger, patience: Millis) -> Fin
   }
 
   verdict = verdicts.of(population, ledger, patience)
+  norms = Norms.of(population, verdict, ledger, patience)
 
-  norms = Norms {
-    habits: Habits.learn(population.buffers, ledger),
-    hoarders: if verdict is :growing { hoarders_in(population, ledger, patience) } else { Set() },
-    held_counts: overdue.count_held(population.buffers),
-    patience,
-  }
-
-  proof if verdict is :growing { losses_are_hoarded(population, norms, ledger) }
   var late = List<Overdue>()
   for at, buffer in population.buffers {
     invariant every id: BufferId {
@@ -169,13 +161,13 @@ fn examine(take population: Population, ledger: Ledger, patience: Millis) -> Fin
     invariant every it in late {
       population.has(it.buffer)
         and it.buffer.is_last_with(it.last_holder)
-        and norms.habits.is_late(it.last_holder, it.buffer, ledger, patience)
+        and is_late(it.last_holder, it.buffer, norms.habits, ledger, patience)
     }
 
     invariant every done in population.buffers[..at] {
       if norms.is_hoarded(done, ledger)
-          or norms.habits.is_left_behind(done, ledger, patience)
-          or norms.habits.is_forgotten(done, ledger, patience) {
+          or is_left_behind(done, norms.habits, ledger, patience)
+          or is_forgotten(done, norms.habits, ledger, patience) {
         any it in late { identical(it.buffer, done) }
       }
     }
@@ -186,36 +178,4 @@ fn examine(take population: Population, ledger: Ledger, patience: Millis) -> Fin
   }
 
   Finding { population, verdict: verdict, habits: norms.habits, overdue: late }
-}
-
-// Judges each process's own visits as if they were a population. A stage may start a process for
-// each buffer, so one that started during the watch also answers for its stage.
-fn hoarders_in(population: Population, ledger: Ledger, patience: Millis) -> Set<ProcessId> {
-  proved require population.is_from(ledger)
-  claim has_every_keeper(result, population, ledger, patience)
-
-  gaining = shares.gaining_stages(population, ledger, patience)
-  own_shares = shares.by_process(population)
-  var hoarders = Set<ProcessId>()
-  for process, share in own_shares {
-    invariant every it, _ in own_shares {
-      _rest.has(it) or hoarders.has(it) or not keeps_a_leak(it, population, ledger, patience)
-    }
-
-    proof if keeps_a_leak(process, population, ledger, patience) {
-      share_is_steady(process, share, population, ledger, patience)
-      trend.steady_leak_is_found(intervals_of(share), ledger.now, patience)
-    }
-
-    joins_in = ledger.roster.is_newcomer(process) and gaining.has(ledger.stage_of(process))
-    if shares.is_gaining(share, ledger.now, patience) or joins_in { hoarders.add(process) }
-  }
-
-  prove every process: ProcessId {
-    if keeps_a_leak(process, population, ledger, patience) { own_shares.has(process) }
-  } by {
-    keeper_has_a_visit(process, population, ledger, patience)
-  }
-
-  hoarders
 }

@@ -25,43 +25,6 @@ pub fn Habits.usual_hold(self, process: ProcessId, ledger: Ledger) -> Int? {
   max(of_stage, @own_holds.get(process) else of_stage)
 }
 
-// Whether a buffer has lain idle beyond the patience, and beyond four of this holder's usual holds.
-pub spec fn Habits.is_late(
-  self,
-  holder: ProcessId,
-  buffer: Buffer,
-  ledger: Ledger,
-  patience: Int,
-) -> Bool {
-  idle = ledger.now - buffer.last_moved
-  idle > patience
-    and if @usual_holds.get(ledger.stage_name(holder)) is some(of_stage) {
-      idle > 4 * of_stage and idle > 4 * (@own_holds.get(holder) else 0)
-    }
-}
-
-// Whether the rest have let go of a buffer, and one holder beyond the route's start is late with
-// it.
-pub spec fn Habits.is_left_behind(self, buffer: Buffer, ledger: Ledger, patience: Int) -> Bool {
-  not buffer.past.is_empty() and any holder, _ in buffer.holds {
-    (every it, _ in buffer.holds { buffer.is_kept_by(it) == (it == holder) })
-      and @route.first() is some(start)
-      and start != ledger.stage_name(holder)
-      and @is_late(holder, buffer, ledger, patience)
-  }
-}
-
-// Whether a buffer came after the first eighth of the watch, and only one holder has had it. That
-// process is seen to let go of others, and is late with this one.
-pub spec fn Habits.is_forgotten(self, buffer: Buffer, ledger: Ledger, patience: Int) -> Bool {
-  buffer.first_seen > ledger.now / 8 and any holder, _ in buffer.holds {
-    (every it, _ in buffer.holds { buffer.is_kept_by(it) == (it == holder) })
-      and (every visit in buffer.past { visit.process == holder })
-      and @own_holds.has(holder)
-      and @is_late(holder, buffer, ledger, patience)
-  }
-}
-
 pub spec fn was_held_for(ms: Int, stage: Str, buffers: [Buffer], ledger: Ledger) -> Bool {
   any buffer in buffers {
     any visit in buffer.past {

@@ -80,14 +80,15 @@ spec fn Finding.blames_fairly(self, ledger: Ledger, patience: Int) -> Bool {
       and @overdue.count(it => it.buffer.id == late.buffer.id)
         <= @population.buffers.count(it => it.id == late.buffer.id)
       and late.buffer.is_last_with(late.last_holder)
-      and @habits.is_late(late.last_holder, late.buffer, ledger, patience)
+      and is_late(late.last_holder, late.buffer, @habits, ledger, patience)
   }
 }
 
 spec fn Finding.misses_no_straggler(self, ledger: Ledger, patience: Int) -> Bool {
   opaque
   every it in @population.buffers {
-    if @habits.is_left_behind(it, ledger, patience) or @habits.is_forgotten(it, ledger, patience) {
+    if is_left_behind(it, @habits, ledger, patience)
+        or is_forgotten(it, @habits, ledger, patience) {
       @calls_overdue(it)
     }
   }

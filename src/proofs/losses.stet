@@ -1,5 +1,5 @@
 // Why a leak's keeper counts as a hoarder, so that its losses are overdue.
-part of findings
+part of overdue
 
 spec fn keeps_a_leak(
   process: ProcessId,
@@ -72,11 +72,5 @@ proof fn losses_are_hoarded(population: Population, norms: Norms, ledger: Ledger
     habits.was_held_for(ms, ledger.stage_name(process), population.buffers, ledger)
   }
 
-  claim every leak: Leak {
-    if leak.is_steady(ledger, norms.patience) and leak.is_in(population) {
-      every it in population.buffers {
-        if leak.has_lost(it, ledger, norms.patience) { norms.is_hoarded(it, ledger) }
-      }
-    }
-  }
+  claim norms.finds_losses_hoarded(population, ledger)
 }
