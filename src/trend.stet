@@ -15,12 +15,16 @@ pub type Trend =
   | turnover   // Its releases make up for its gains.
   | released   // Nothing is left at the end.
 
-// A buffer is counted all the way from its first sample to its last, so a pool whose buffers come
-// out of sockets doesn't seem to grow.
 pub fn of_buffers(buffers: [read Buffer], end: Millis, patience: Millis) -> Trend {
   claim if result is :growing { keeps_gaining(buffers, end) }
 
-  of(buffers.map(it => Interval { from: it.first_seen, to: it.last_seen }), end, patience)
+  of(lives_of(buffers), end, patience)
+}
+
+// A buffer is counted all the way from its first sample to its last, so a pool whose buffers come
+// out of sockets doesn't seem to grow.
+pub fn lives_of(buffers: [read Buffer]) -> List<Interval> {
+  buffers.map(it => Interval { from: it.first_seen, to: it.last_seen })
 }
 
 // `end` is the time of the last sample, and `patience` is how long any buffer may fairly be held.

@@ -31,6 +31,10 @@ pub fn of(population: Population, ledger: Ledger, patience: Millis) -> Trend {
   whole = trend.of_buffers(population.buffers, ledger.now, patience)
   prove every leak: Leak {
     if leak.shows_in(population, end, patience) { whole is :growing }
+  } by {
+    if leak.shows_in(population, end, patience) {
+      trend.steady_leak_is_found(trend.lives_of(population.buffers), end, patience)
+    }
   }
 
   // If the count is fixed or gone, a stage that gains has only been taking over a pool's buffers.
