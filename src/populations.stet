@@ -5,7 +5,8 @@ part proofs/kinds
 import ./buffer { Buffer }
 import ./groups
 import ./ledger { Ledger, lists_what_was_seen }
-import ./names { Kind, without_numbers }
+import ./names { Kind }
+import ./patterns { without_numbers }
 import ./pipelines { Pipelines, share_a_stage }
 import ./sample { BufferId }
 
@@ -48,7 +49,7 @@ pub spec fn Population.is_unmixed(self, ledger: Ledger) -> Bool {
 // Whether there are under six different names, once their numbers are ignored.
 pub spec fn has_few_names(buffers: [Buffer]) -> Bool {
   any few: List<Text> {
-    few.size < 6 and every buffer in buffers { names.fits(buffer.name, few) }
+    few.size < 6 and every buffer in buffers { patterns.fits(buffer.name, few) }
   }
 }
 
@@ -149,7 +150,7 @@ fn kinds_in(buffers: [read Buffer]) -> Map<Text, Kind> {
     }
 
     invariant every pattern: Text {
-      names.buffers_with(pattern, counts) == count_named(pattern, buffers[..at])
+      patterns.buffers_with(pattern, counts) == count_named(pattern, buffers[..at])
     }
 
     counts.increment(buffer.name)
@@ -161,7 +162,7 @@ fn kinds_in(buffers: [read Buffer]) -> Map<Text, Kind> {
 fn kind_for(buffer: Buffer, kind_of: Map<Text, Kind>) -> Kind {
   claim has_kind(buffer, result, kind_of)
 
-  kind_of[names.pattern_of(buffer.name)]
+  kind_of[patterns.pattern_of(buffer.name)]
 }
 
 fn by_pipeline(kind: Kind, members: [read Buffer], ledger: Ledger) -> List<Population> {

@@ -6,8 +6,9 @@ spec fn has_kind(buffer: Buffer, kind: Kind, kind_of: Map<Text, Kind>) -> Bool {
 }
 
 spec fn tells_apart(kind_of: Map<Text, Kind>, buffers: [Buffer]) -> Bool {
-  not has_few_names(buffers)
-    or every pattern, kind in kind_of { count_named(pattern, buffers) < 2 or kind.spells(pattern) }
+  not has_few_names(buffers) or every pattern, kind in kind_of {
+    count_named(pattern, buffers) < 2 or kind.belongs_to(pattern)
+  }
 }
 
 proof fn order_is_ignored(kind_of: Map<Text, Kind>, a: [Buffer], b: [Buffer]) {

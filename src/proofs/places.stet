@@ -1,52 +1,52 @@
-// Why there are no serials among a few patterns: each word of a crowd needs a pattern of its own.
-part of names
+// Why there are no serials among a few patterns: each word in a place needs a pattern of its own.
+part of serials
 
 spec fn first_word(text: [u8]) -> [u8] {
   text[..text.find_where(byte => separators.has(byte)) else text.size]
 }
 
-spec fn word_after(head: [u8], pattern: [u8]) -> [u8] {
-  first_word(pattern[min(head.size, pattern.size)..])
+spec fn word_after(prefix: [u8], pattern: [u8]) -> [u8] {
+  first_word(pattern[min(prefix.size, pattern.size)..])
 }
 
-spec fn Word.is_from(self, patterns: Map<Text, PatternUse>) -> Bool {
+spec fn Word.is_from(self, usages: Map<Text, PatternUse>) -> Bool {
   @at <= @name.size
     and (@at == 0 or not @name[@at - 1].is_digit())
-    and (any pattern, _ in patterns { pattern == without_numbers(@name) })
+    and (any pattern, _ in usages { pattern == without_numbers(@name) })
     and @buffers >= 1
     and @fewest >= 1
 }
 
-spec fn Word.is_spelled(self, head: [u8], spelling: [u8]) -> Bool {
+spec fn Word.is_at(self, prefix: [u8], pattern: [u8]) -> Bool {
   @at <= @name.size
-    and head == without_numbers(@name.bytes[..@at])
-    and spelling == without_numbers(first_word(@name.bytes[@at..]))
+    and prefix == without_numbers(@name.bytes[..@at])
+    and pattern == without_numbers(first_word(@name.bytes[@at..]))
 }
 
-proof fn crowd_is_limited(
-  crowd: Set<Text>,
-  head: Text,
+proof fn place_is_limited(
+  found: Set<Text>,
+  prefix: Text,
   words: [Word],
-  patterns: Map<Text, PatternUse>,
+  usages: Map<Text, PatternUse>,
 ) {
-  require every word in words { word.is_from(patterns) }
-  require every spelling in crowd {
-    any word in words { word.is_spelled(head, spelling) }
+  require every word in words { word.is_from(usages) }
+  require every pattern in found {
+    any word in words { word.is_at(prefix, pattern) }
   }
 
-  claim crowd.size <= patterns.size
+  claim found.size <= usages.size
 
-  possible = patterns.entry_list().map(entry => word_after(head, entry.key))
-  prove every spelling in crowd { possible.has(spelling) } by {
-    if words.first_where(it => it.is_spelled(head, spelling)) is some(word) {
+  possible = usages.entry_list().map(entry => word_after(prefix, entry.key))
+  prove every pattern in found { possible.has(pattern) } by {
+    if words.first_where(it => it.is_at(prefix, pattern)) is some(word) {
       (before, rest) = (word.name.bytes[..word.at], word.name.bytes[word.at..])
       splits_between_numbers(before, rest)
       first_word_is_kept(rest)
-      prove any entry in patterns.entry_list() { entry.key == without_numbers(word.name) }
+      prove any entry in usages.entry_list() { entry.key == without_numbers(word.name) }
     }
   }
 
-  pigeonhole(crowd.keys(), spelling => spelling.bytes, possible)
+  pigeonhole(found.keys(), pattern => pattern.bytes, possible)
 }
 
 proof fn splits_between_numbers(a: [u8], b: [u8]) {
