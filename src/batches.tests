@@ -1,30 +1,30 @@
 // Cameras in which one stage frees its frames in batches. Each is watched for 10 s.
 import ./films { Outline, end, healthy, outline }
-import ./rig { Stage, Turn, never_ends }
+import ./rig { Process, Turn, capture, encoder, never_ends, prerecord, preview, twin, writer }
 
 // It frees the frames that it has had for `age` ms, at `phase` and every `period` ms from then.
-data Batcher { stage: Stage = :writer, age: Int = 0, period: Int, phase: Int = 0 }
+data Batcher { holder: Process = writer, age: Int = 0, period: Int, phase: Int = 0 }
 
 fn Batcher.turn(self, inode: Int, from: Int) -> Turn {
   to = ((from + @age - @phase).floor_div(@period) + 1) * @period + @phase
-  Turn { stage: @stage, inode, from, to }
+  Turn { holder: @holder, inode, from, to }
 }
 
 // From `start`, capture makes 30 frames a second. The encoder has each for 25 ms, and passes it on.
 fn frames(batcher: Batcher, start: Int = -500) -> List<Turn> {
   List.filled_by((end - start) * 30 / 1000 + 1, inode => inode).flat_map(inode => {
     made = start + inode * 1000 / 30
-    List.filled(1, Turn { stage: :capture, inode, from: made, to: made + 3 }) + [
-      Turn { stage: :encoder, inode, from: made + 3, to: made + 28, via: :mapping(0x1000) },
+    List.filled(1, Turn { holder: capture, inode, from: made, to: made + 3 }) + [
+      Turn { holder: encoder, inode, from: made + 3, to: made + 28, via: :mapping(0x1000) },
       batcher.turn(inode, made + 28),
     ]
   })
 }
 
 // Has the stage keep one frame in `stride` for good.
-fn leaking(turns: [Turn], stage: Stage, stride: Int = 15) -> List<Turn> {
+fn leaking(turns: [Turn], holder: Process, stride: Int = 15) -> List<Turn> {
   turns.map(turn => {
-    is_lost = turn.stage == stage and turn.inode % stride == 0
+    is_lost = turn.holder == holder and turn.inode % stride == 0
     if is_lost { Turn { ..turn, to: never_ends } } else { turn }
   })
 }
@@ -32,8 +32,8 @@ fn leaking(turns: [Turn], stage: Stage, stride: Int = 15) -> List<Turn> {
 const encoder_leaks = Outline { verdicts: ["GROWING LEAK"], blamed: ["encoder"] }
 
 test "an encoder that loses 2 frames a second is a leak, though the writer flushes in batches" {
-  writer = Batcher { period: each(2000, 3000, 4000), phase: 500 * each(0..8) }
-  expect outline(leaking(frames(writer), :encoder)) == encoder_leaks
+  batcher = Batcher { period: each(2000, 3000, 4000), phase: 500 * each(0..8) }
+  expect outline(leaking(frames(batcher), encoder)) == encoder_leaks
 }
 
 test "without the leak it's a steady turnover, even if the watch ends just before a flush" {
@@ -41,8 +41,8 @@ test "without the leak it's a steady turnover, even if the watch ends just befor
 }
 
 test "a writer that leaves frames out of its flushes is blamed, and isn't a steady turnover" {
-  writer = Batcher { period: each(2000, 3000, 4000), phase: 500 * each(0..8) }
-  found = outline(leaking(frames(writer), :writer))
+  batcher = Batcher { period: each(2000, 3000, 4000), phase: 500 * each(0..8) }
+  found = outline(leaking(frames(batcher), writer))
   expect found.blamed == ["writer"] and found.verdicts.size == 1
   expect found.verdicts[0] is "GROWING LEAK"
     | "new buffers, but no steady growth (watch for longer)"
@@ -66,7 +66,7 @@ test "a stage that steadily keeps new frames is a leak, whatever another's batch
   is_producer: Bool,
 ) {
   set_time_limit(120s)
-  keeper: Stage = if is_producer { :capture } else { :encoder }
+  keeper = if is_producer { capture } else { encoder }
   turns = leaking(full_ring(Batcher { age, period, phase }), keeper, 6 * stride)
   expect outline(turns).verdicts.count(it => it == "GROWING LEAK") == 1
 }
@@ -82,47 +82,47 @@ test "stages that each free all their frames in time aren't" (
   batchers =
     drawn.map(((age, period, phase)) => Batcher { age, period: period.ceil_div(links), phase })
   first = full_ring(batchers[0])
-  prerecord = Batcher { ..batchers[1], stage: :prerecord }
+  next = Batcher { ..batchers[1], holder: prerecord }
   second = first
-    .filter(turn => turn.stage is :writer)
-    .map(turn => prerecord.turn(turn.inode, if is_chained { turn.to } else { turn.from }))
+    .filter(turn => turn.holder == writer)
+    .map(turn => next.turn(turn.inode, if is_chained { turn.to } else { turn.from }))
   expect not outline(first + second).verdicts.has("GROWING LEAK")
 }
 
 test "even if one's first batch lives on in the other's ring" {
   batches = full_ring(Batcher { age: 1870, period: 4485, phase: 1013 })
-  ring = full_ring(Batcher { stage: :prerecord, age: 10_526, period: 29, phase: 7 })
+  ring = full_ring(Batcher { holder: prerecord, age: 10_526, period: 29, phase: 7 })
   expect not outline(batches + ring).verdicts.has("GROWING LEAK")
 }
 
 test "or if one's oldest frames have all gone on to the other" {
   first = full_ring(Batcher { age: 8554, period: 1 })
-  prerecord = Batcher { stage: :prerecord, age: 5199, period: 1 }
-  second = first.filter(it => it.stage is :writer).map(it => prerecord.turn(it.inode, it.to))
+  next = Batcher { holder: prerecord, age: 5199, period: 1 }
+  second = first.filter(it => it.holder == writer).map(it => next.turn(it.inode, it.to))
   expect outline(first + second).verdicts == ["steady turnover"]
 }
 
 // Capture keeps the last 12 s of frames, so it still has all that were made during the watch.
 fn long_ring() -> List<Turn> {
-  full_ring(Batcher { stage: :capture, age: 12_000, period: 1 })
+  full_ring(Batcher { holder: capture, age: 12_000, period: 1 })
 }
 
 test "nor is a stage that's handed the whole of a ring at once" {
   from = each(3000, 9900)
   clip = long_ring()
     .filter(turn => turn.from <= from < turn.to)
-    .map(turn => Turn { stage: :writer, inode: turn.inode, from, to: from + 4000 })
+    .map(turn => Turn { holder: writer, inode: turn.inode, from, to: from + 4000 })
   expect not outline(long_ring() + clip).verdicts.has("GROWING LEAK")
 }
 
 test "nor a ring whose new frames are also held by a second process of its stage" {
-  shared = long_ring().filter(turn => turn.from > 0).map(turn => Turn { ..turn, stage: :twin })
+  shared = long_ring().filter(turn => turn.from > 0).map(turn => Turn { ..turn, holder: twin })
   expect not outline(long_ring() + shared).verdicts.has("GROWING LEAK")
 }
 
 test "nor a stage that takes a pool's buffers one by one, even beside a ring" {
-  stage = each(Stage.capture, Stage.encoder)
-  pool = List.filled_by(20, index => Turn { stage: :preview, inode: 1000 + index })
-  taken = List.filled_by(20, index => Turn { stage, inode: 1000 + index, from: index * 500 })
+  holder = each(capture, encoder)
+  pool = List.filled_by(20, index => Turn { holder: preview, inode: 1000 + index })
+  taken = List.filled_by(20, index => Turn { holder, inode: 1000 + index, from: index * 500 })
   expect not outline(long_ring() + pool + taken).verdicts.has("GROWING LEAK")
 }

@@ -3,34 +3,36 @@ import random
 import ./findings
 import ./ledger { Ledger }
 import ./report { Report }
-import ./rig { Stage, Turn, never_ends, play }
+import ./rig {
+  Process, Turn, capture, encoder, filter, never_ends, play, prerecord, preview, writer,
+}
 
 const start = -500
 const end = 10_000
 
 // A stage passes a buffer on after `work` ms, and keeps it mapped for another `linger`.
-data Leg { stage: Stage, work: Int, linger: Int = 0 }
+data Leg { holder: Process, work: Int, linger: Int = 0 }
 
-fn three_stages(capture: Int, encoder: Int, writer: Int) -> List<Leg> {
+fn three_stages(making: Int, encoding: Int, writing: Int) -> List<Leg> {
   [
-    Leg { stage: :capture, work: capture },
-    Leg { stage: :encoder, work: encoder },
-    Leg { stage: :writer, work: writer },
+    Leg { holder: capture, work: making },
+    Leg { holder: encoder, work: encoding },
+    Leg { holder: writer, work: writing },
   ]
 }
 
-fn kept_by(keeper: Stage, legs: [Leg]) -> List<Leg> {
-  legs.map(leg => if leg.stage == keeper { Leg { ..leg, linger: never_ends } } else { leg })
+fn kept_by(keeper: Process, legs: [Leg]) -> List<Leg> {
+  legs.map(leg => if leg.holder == keeper { Leg { ..leg, linger: never_ends } } else { leg })
 }
 
 const quick = three_stages(3, 12, 4)
-const quick_leak = kept_by(:encoder, quick)
+const quick_leak = kept_by(encoder, quick)
 
 fn journey(legs: [Leg], inode: Int, at: Int) -> List<Turn> {
   var turns = List<Turn>(), from = at
   for leg in legs {
     to = from + leg.work + leg.linger
-    turns.push(Turn { stage: leg.stage, inode, from, to, via: :mapping(0x1000) })
+    turns.push(Turn { holder: leg.holder, inode, from, to, via: :mapping(0x1000) })
     from += leg.work
   }
 
@@ -47,7 +49,7 @@ fn frames(name: Str, legs: [Leg], period: Int) -> List<Turn> {
 
 // The first stage owns eight buffers of 3 MiB, with inodes below 8, and lends one every `period`.
 fn pool(name: Str, legs: [Leg], period: Int = 33) -> List<Turn> {
-  owned = List.filled_by(8, inode => Turn { stage: legs[0].stage, inode, via: :mapping(0x1000) })
+  owned = List.filled_by(8, inode => Turn { holder: legs[0].holder, inode, via: :mapping(0x1000) })
   lent = List
     .filled_by((end - start) / period, index => index)
     .flat_map(index => journey(legs[1..], index % 8, start + index * period + legs[0].work))
@@ -84,8 +86,8 @@ fn leak_beside_pool(leak_label: Str, pool_label: Str) -> List<Text> {
 }
 
 test "an idle pool with a digit in its name isn't part of a leak" {
-  encoder = [Leg { stage: :encoder, work: 0, linger: never_ends }]
-  text = report_of(watch(pool("h264-refpool", encoder) + frames("h264-snapshot", encoder, 500)))
+  legs = [Leg { holder: encoder, work: 0, linger: never_ends }]
+  text = report_of(watch(pool("h264-refpool", legs) + frames("h264-snapshot", legs, 500)))
   expect outline(text) == leak_beside_pool("h264-snapshot", "h264-refpool")
   expect text.contains("Kept alive: 19 by a mapping\n") and text.count("h264-refpool") == 1
 }
@@ -140,9 +142,8 @@ fn with_random_endings(turns: [Turn], seed: Int) -> List<Turn> {
 }
 
 test "an idle pool isn't part of a leak, though no separator comes before their random endings" {
-  encoder = [Leg { stage: :encoder, work: 0, linger: never_ends }]
-  turns =
-    with_random_endings(pool("refpool%", encoder) + frames("snapshot%", encoder, 500), each(0..10))
+  legs = [Leg { holder: encoder, work: 0, linger: never_ends }]
+  turns = with_random_endings(pool("refpool%", legs) + frames("snapshot%", legs, 500), each(0..10))
   expect outline(report_of(watch(turns))) == leak_beside_pool("snapshot*", "refpool*")
 }
 
@@ -154,8 +155,8 @@ test "a circulating pool is apart from a leak that has its name" {
 
 // Goes from capture to the filter and back, `laps` times, and is then lost at the encoder.
 fn filtered_leak(laps: Size, work: Int = 100) -> List<Leg> {
-  lap = [Leg { stage: :capture, work }, Leg { stage: :filter, work }]
-  lap.repeat(laps) + kept_by(:encoder, [lap[0], Leg { stage: :encoder, work }])
+  lap = [Leg { holder: capture, work }, Leg { holder: filter, work }]
+  lap.repeat(laps) + kept_by(encoder, [lap[0], Leg { holder: encoder, work }])
 }
 
 // A pool's owner keeps its buffers open or hands them over, a later stage may keep them mapped too,
@@ -167,7 +168,7 @@ fn pool_of(lending: Lending, legs: [Leg], period: Int) -> List<Turn> {
   match lending {
     :kept_open => turns
     :handed_over => frames("frame", legs, period).map(it => Turn { ..it, inode: it.inode % 8 })
-    :cached => pool("frame", kept_by(:encoder, legs), period)
+    :cached => pool("frame", kept_by(encoder, legs), period)
     :stops_early => turns.filter(turn => turn.from < 36 * period)
     :starts_late => turns.map(turn => Turn { ..turn, from: turn.from + 3000, to: turn.to + 3000 })
   }
@@ -188,7 +189,7 @@ test "a pool and a leak with one name come out just as each does alone" (
 ) {
   set_time_limit(120s)
   legs = three_stages(work, work, work)
-  leaky = if laps == 0 { kept_by(legs[keeper % 3].stage, legs) } else { filtered_leak(laps, work) }
+  leaky = if laps == 0 { kept_by(legs[keeper % 3].holder, legs) } else { filtered_leak(laps, work) }
   lost = frames("frame", leaky, loss_period)
   pooled = pool_of(lending, legs, loan_period)
   expect populations_in(pooled + lost) == populations_in(lost) + populations_in(pooled)
@@ -202,7 +203,7 @@ fn populations_in(turns: [Turn]) -> List<Text> {
 
 test "a pool that's mostly in sockets at the end doesn't hide the leak" {
   legs = three_stages(25, 25, 25)
-  lost = frames("frame", kept_by(:capture, legs), 342)
+  lost = frames("frame", kept_by(capture, legs), 342)
   expect verdicts(pool_of(:handed_over, legs, 50) + lost)
     == [`"frame": GROWING LEAK`, `"frame": fixed pool`]
 }
@@ -218,8 +219,8 @@ test "nor has one whose buffers all keep circulating" {
 }
 
 test "a long ring isn't a pool and a leak, though its oldest frames are read twice" {
-  reading = [Leg { stage: :writer, work: 100 }, Leg { stage: :filter, work: 100 }]
-  legs = [Leg { stage: :capture, work: 8000 }] + reading.repeat(2)
+  reading = [Leg { holder: writer, work: 100 }, Leg { holder: filter, work: 100 }]
+  legs = [Leg { holder: capture, work: 8000 }] + reading.repeat(2)
   turns = List.filled_by(200, index => journey(legs, index, index * 100 - end)).flatten()
   expect verdicts(turns) == [`"frame": steady turnover`]
 }
@@ -227,7 +228,7 @@ test "a long ring isn't a pool and a leak, though its oldest frames are read twi
 test "a full ring that drops two seconds of frames at a time isn't a leak" {
   turns = List.filled_by(250, inode => {
     from = inode * 100 - 15_000
-    Turn { stage: :prerecord, inode, from, to: (from + 12_800).round_up(2000) + 300 }
+    Turn { holder: prerecord, inode, from, to: (from + 12_800).round_up(2000) + 300 }
   })
 
   expect verdicts(turns) == [`"frame": steady turnover`]
@@ -244,14 +245,14 @@ fn route_in(text: Str) -> (List<Text>, Bool) {
 }
 
 test "a stage that lets go late is still after the one that never does" {
-  ledger = watch(frames("frame", quick_leak[..2] + [Leg { stage: :prerecord, work: 2000 }], 33))
+  ledger = watch(frames("frame", quick_leak[..2] + [Leg { holder: prerecord, work: 2000 }], 33))
   text = report_of(ledger)
   expect route_in(text).0.last_items(2) == ["encoder", "prerecord"]
   expect text.count("Overdue at") == 1 and text.contains("Overdue at encoder")
   expect text.count("encoder -> prerecord\n") == text.count("mapping at")
 
   history = Report { ledger }.history(findings.of(ledger, 1000))
-  expect not history.split_text("\n\n").any(entry => is_backwards(entry, :encoder, :prerecord))
+  expect not history.split_text("\n\n").any(entry => is_backwards(entry, encoder, prerecord))
 }
 
 test "quick stages get the note, and a shorter pause finds their route" {
@@ -265,7 +266,7 @@ test "slow stages get no note" {
   legs = three_stages(100, 100, 100)
   turns = each(
     frames("frame", legs, 100),
-    frames("frame", kept_by(:encoder, legs), 100),
+    frames("frame", kept_by(encoder, legs), 100),
     pool_of(:kept_open, legs, 100),
     pool_of(:handed_over, legs, 100),
   )
@@ -275,20 +276,20 @@ test "slow stages get no note" {
 
 test "a stage that keeps a pool mapped has the place that its first trips showed" {
   legs = three_stages(100, 100, 100)
-  turns = pool("frame", kept_by(:writer, legs), 200)
+  turns = pool("frame", kept_by(writer, legs), 200)
   expect route_in(report_of(watch(turns))) == (["capture", "encoder", "writer"], false)
 }
 
 test "if it had the pool mapped before the watch, its place is a guess" {
-  turns = pool("frame", kept_by(:writer, three_stages(20, 100, 20)))
+  turns = pool("frame", kept_by(writer, three_stages(20, 100, 20)))
   expect route_in(report_of(watch(turns))).1
 }
 
 test "slow stages that always appear together get the note" {
   legs = [
-    Leg { stage: :capture, work: 100 },
-    Leg { stage: :encoder, work: 0, linger: 200 },
-    Leg { stage: :writer, work: 100 },
+    Leg { holder: capture, work: 100 },
+    Leg { holder: encoder, work: 0, linger: 200 },
+    Leg { holder: writer, work: 100 },
   ]
 
   expect route_in(report_of(watch(frames("frame", legs, 100)))).1
@@ -309,14 +310,14 @@ table Linger | ms: Int {
 }
 
 // The stages aren't in the order of their pids, so that can't stand in for the true one.
-const true_order: List<Stage> = [:writer, :capture, :preview, :encoder]
+const true_order: List<Process> = [writer, capture, preview, encoder]
 
 // Whether the samples saw both stages with one buffer, and the first of them sooner.
-fn was_shown(first: Stage, second: Stage, turns: [Turn]) -> Bool {
-  var seen_at = Map<(Stage, Int), Int>()
+fn was_shown(first: Process, second: Process, turns: [Turn]) -> Bool {
+  var seen_at = Map<(Process, Int), Int>()
   for turn in turns {
     at = max(turn.from, 0).round_up(23)
-    if at < turn.to and at <= end { seen_at[(turn.stage, turn.inode)] = at }
+    if at < turn.to and at <= end { seen_at[(turn.holder, turn.inode)] = at }
   }
 
   seen_at.any(
@@ -324,8 +325,8 @@ fn was_shown(first: Stage, second: Stage, turns: [Turn]) -> Bool {
   )
 }
 
-fn is_backwards(text: Str, first: Stage, second: Stage) -> Bool {
-  (text.cut_text(second.name).1 else "").contains(first.name)
+fn is_backwards(text: Str, first: Process, second: Process) -> Bool {
+  (text.cut_text(second.stage).1 else "").contains(first.stage)
 }
 
 test "an order that was ever shown is never reversed, and a wrong route has the note" (
@@ -334,7 +335,7 @@ test "an order that was ever shown is never reversed, and a wrong route has the 
 ) {
   set_time_limit(120s)
   legs = List.filled_by(4, at => Leg {
-    stage: true_order[at],
+    holder: true_order[at],
     work: drawn[at].0,
     linger: drawn[at].1.ms,
   })

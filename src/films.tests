@@ -2,7 +2,7 @@
 import random
 import ./findings
 import ./report { Report }
-import ./rig { Turn, never_ends, play }
+import ./rig { Turn, capture, never_ends, play, writer }
 
 pub const end = 10_000
 
@@ -41,8 +41,8 @@ pub fn arrivals(rates: [Int], start: Int = -500, until: Size = end) -> List<Int>
 pub fn written(arrived: [Int], closed_at: fn(Int) -> Int) -> List<Turn> {
   var turns = List<Turn>()
   for inode, from in arrived {
-    turns.push(Turn { stage: :capture, inode, from: from - 25, to: from })
-    turns.push(Turn { stage: :writer, inode, from, to: closed_at(inode) })
+    turns.push(Turn { holder: capture, inode, from: from - 25, to: from })
+    turns.push(Turn { holder: writer, inode, from, to: closed_at(inode) })
   }
 
   turns.filter(turn => turn.to > 0)

@@ -1,7 +1,10 @@
 // Each case is watched for 4 s, with a patience of 1 s.
-import ./rig { Stage, Turn, fresh_frames, never_ends, play, pooled_frames }
+import ./rig {
+  CastIndex, Process, Turn, capture, cast, encoder, filter, fresh_frames, helper, never_ends, play,
+  pooled_frames, preview, sample_at, trip, twin, writer,
+}
 
-data Summary { trend: Trend, blamed: List<(Text, Int)> = [] }  // Each is a stage and an inode.
+data Summary { trend: Trend, blamed: List<(Text, Int)> = [] }  // Each is a holder and an inode.
 
 fn summaries(turns: [Turn]) -> List<Summary> {
   ledger = play(turns)
@@ -17,20 +20,24 @@ fn summary(turns: [Turn]) -> Summary {
   only
 }
 
-fn blames(stage: Stage, first: Int, last: Int) -> List<(Text, Int)> {
-  List.filled_by(last - first + 1, index => (copy stage.name, first + index))
+fn blames(holder: Process, first: Int, last: Int) -> List<(Text, Int)> {
+  List.filled_by(last - first + 1, index => (copy holder.stage, first + index))
 }
 
 // Has the stage keep the chosen buffers for good.
-fn leaking(turns: [Turn], stage: Stage, is_kept: fn(Int) -> Bool) -> List<Turn> {
+fn leaking(turns: [Turn], holder: Process, is_kept: fn(Int) -> Bool) -> List<Turn> {
   turns.map(turn => {
-    if turn.stage == stage and is_kept(turn.inode) { Turn { ..turn, to: never_ends } } else { turn }
+    if turn.holder == holder and is_kept(turn.inode) {
+      Turn { ..turn, to: never_ends }
+    } else {
+      turn
+    }
   })
 }
 
 // Every stage holds the inodes 201 to 204 for good.
 fn cached_pool(from: Int = 0) -> List<Turn> {
-  List.filled_by(12, index => Turn { stage: Stage.all[index / 4], inode: 201 + index % 4, from })
+  List.filled_by(12, index => Turn { holder: cast[index / 4], inode: 201 + index % 4, from })
 }
 
 expect summary(fresh_frames()) == Summary { trend: :turnover }
@@ -39,31 +46,31 @@ expect summary(cached_pool(each(0, 500))) == Summary { trend: :fixed }
 
 test "a pool's spare and resting buffers aren't overdue" {
   paused = pooled_frames().filter(turn => turn.from < 1040)
-  expect summary(paused + [Turn { stage: :capture, inode: 105 }]) == Summary { trend: :fixed }
+  expect summary(paused + [Turn { holder: capture, inode: 105 }]) == Summary { trend: :fixed }
 }
 
 test "the stage that leaks is blamed, wherever it is on the route" {
-  stage = each(Stage.capture, Stage.encoder, Stage.writer)
-  expect summary(leaking(fresh_frames(), stage, _ => true))
-    == Summary { trend: :growing, blamed: blames(stage, 1, 29) }
+  holder = each(capture, encoder, writer)
+  expect summary(leaking(fresh_frames(), holder, _ => true))
+    == Summary { trend: :growing, blamed: blames(holder, 1, 29) }
 }
 
 test "a pool isn't blamed for a leak that has its name and its holders" {
-  leak = leaking(fresh_frames(), :writer, _ => true)
-  found = Summary { trend: :growing, blamed: blames(:writer, 1, 29) }
+  leak = leaking(fresh_frames(), writer, _ => true)
+  found = Summary { trend: :growing, blamed: blames(writer, 1, 29) }
   expect summaries(cached_pool() + leak) == [found]
   expect summaries(pooled_frames() + leak) == [found, Summary { trend: :fixed }]
 }
 
 test "an idle buffer stays with the leak only if it has the leak's holder" {
-  idle = [Turn { stage: :capture, inode: 105 }, Turn { stage: :writer, inode: 106 }]
-  ledger = play(pooled_frames() + idle + leaking(fresh_frames(), :writer, _ => true))
+  idle = [Turn { holder: capture, inode: 105 }, Turn { holder: writer, inode: 106 }]
+  ledger = play(pooled_frames() + idle + leaking(fresh_frames(), writer, _ => true))
   expect of(ledger, 1000)[1].population.buffers.map(it => it.id.inode) == [101, 102, 103, 104, 105]
 }
 
 test "a pool that's created during the watch adds nothing to the case for a leak" {
   pool = pooled_frames().map(turn => Turn { ..turn, from: turn.from + 800, to: turn.to + 800 })
-  late_leak = leaking(fresh_frames(), :writer, inode => inode > 20)
+  late_leak = leaking(fresh_frames(), writer, inode => inode > 20)
   expect summaries(pool + late_leak) == [summary(late_leak), Summary { trend: :fixed }]
   expect summary(late_leak).trend is :undecided
 }
@@ -71,72 +78,72 @@ test "a pool that's created during the watch adds nothing to the case for a leak
 test "a pool that replaces each buffer that it loses is a leak" {
   // Each buffer is lent four times, and the writer keeps it the last time.
   turns = List.filled_by(4 * 20, index => index).flat_map(index => {
-    loan = rig.trip(index / 4, index / 4 * 200 + index % 4 * 100)
-    leaking(loan, :writer, _ => index % 4 == 3)
+    loan = trip(index / 4, index / 4 * 200 + index % 4 * 100)
+    leaking(loan, writer, _ => index % 4 == 3)
   })
 
-  expect summary(turns) == Summary { trend: :growing, blamed: blames(:writer, 0, 13) }
+  expect summary(turns) == Summary { trend: :growing, blamed: blames(writer, 0, 13) }
 }
 
 test "of two stages that leak, the later is the last holder" {
-  expect summary(leaking(leaking(fresh_frames(), :encoder, _ => true), :writer, _ => true))
-    == Summary { trend: :growing, blamed: blames(:writer, 1, 29) }
+  expect summary(leaking(leaking(fresh_frames(), encoder, _ => true), writer, _ => true))
+    == Summary { trend: :growing, blamed: blames(writer, 1, 29) }
 }
 
 test "one lost frame is overdue, but isn't growth" {
-  stage = each(Stage.capture, Stage.encoder, Stage.writer)
-  expect summary(leaking(fresh_frames(), stage, inode => inode == 5))
-    == Summary { trend: :turnover, blamed: blames(stage, 5, 5) }
+  holder = each(capture, encoder, writer)
+  expect summary(leaking(fresh_frames(), holder, inode => inode == 5))
+    == Summary { trend: :turnover, blamed: blames(holder, 5, 5) }
 }
 
 test "so is one that two stages kept" {
-  turns = leaking(leaking(fresh_frames(), :encoder, it => it == 5), :writer, it => it == 5)
-  expect summary(turns) == Summary { trend: :turnover, blamed: blames(:writer, 5, 5) }
+  turns = leaking(leaking(fresh_frames(), encoder, it => it == 5), writer, it => it == 5)
+  expect summary(turns) == Summary { trend: :turnover, blamed: blames(writer, 5, 5) }
 }
 
 test "so is one that was lost before the watch" {
-  expect summary(fresh_frames() + [Turn { stage: :writer, inode: 99 }])
-    == Summary { trend: :turnover, blamed: blames(:writer, 99, 99) }
+  expect summary(fresh_frames() + [Turn { holder: writer, inode: 99 }])
+    == Summary { trend: :turnover, blamed: blames(writer, 99, 99) }
 }
 
 test "loans that pile up at one stage are overdue there, and the pool is still fixed" {
   var turns = pooled_frames()
   for (inode, from) in [(101, 650), (102, 1550), (103, 2450), (104, 3350)] {
     turns.retain(turn => turn.inode != inode or turn.from < from)
-    turns.push(Turn { stage: :encoder, inode, from })
+    turns.push(Turn { holder: encoder, inode, from })
   }
 
-  expect summary(turns) == Summary { trend: :fixed, blamed: blames(:encoder, 101, 103) }
+  expect summary(turns) == Summary { trend: :fixed, blamed: blames(encoder, 101, 103) }
 }
 
 test "a loan from before the watch is the borrower's, not the owner's" {
-  stuck = [Turn { stage: :encoder, inode: 105 }, Turn { stage: :capture, inode: 105 }]
+  stuck = [Turn { holder: encoder, inode: 105 }, Turn { holder: capture, inode: 105 }]
   expect summary(pooled_frames() + stuck)
-    == Summary { trend: :fixed, blamed: blames(:encoder, 105, 105) }
+    == Summary { trend: :fixed, blamed: blames(encoder, 105, 105) }
 }
 
 test "a full ring of the last seconds' frames is healthy, even if it's longer than the watch" {
   ring = each(1500, 6000)
   turns = List.filled_by(100, inode => inode).flat_map(inode => {
     from = inode * 100 - 6000
-    List.filled(1, Turn { stage: :capture, inode, from, to: from + 20 })
-      + [Turn { stage: :writer, inode, from: from + 20, to: from + ring }]
+    List.filled(1, Turn { holder: capture, inode, from, to: from + 20 })
+      + [Turn { holder: writer, inode, from: from + 20, to: from + ring }]
   })
 
   expect summary(turns) == Summary { trend: :turnover }
 }
 
 // The stage keeps each frame for `age` ms, after capture has had it for `work`.
-fn ring_at(stage: Stage, work: Int, age: Int) -> List<Turn> {
+fn ring_at(holder: Process, work: Int, age: Int) -> List<Turn> {
   List.filled_by(100, inode => inode).flat_map(inode => {
     from = inode * 100 - 6000
-    List.filled(1, Turn { stage: :capture, inode, from, to: from + work })
-      + [Turn { stage, inode, from: from + work, to: from + work + age }]
+    List.filled(1, Turn { holder: capture, inode, from, to: from + work })
+      + [Turn { holder, inode, from: from + work, to: from + work + age }]
   })
 }
 
 test "and even if its process runs the same program as a quicker stage" {
-  expect summary(ring_at(:twin, 20, 1500)) == Summary { trend: :turnover }
+  expect summary(ring_at(twin, 20, 1500)) == Summary { trend: :turnover }
 }
 
 type Work = Int where 10 <= it <= 200
@@ -146,18 +153,18 @@ test "no process that lets go of every frame on time is blamed, whatever it's ca
   work: Work,
   age: Age,
 ) {
-  stage = each(Stage.twin, Stage.writer)
-  expect summaries(ring_at(stage, work, age)).all(it => it.blamed.is_empty())
+  holder = each(twin, writer)
+  expect summaries(ring_at(holder, work, age)).all(it => it.blamed.is_empty())
 }
 
 test "but one that's late by its own measure is" {
-  turns = leaking(ring_at(:twin, 20, 500), :twin, inode => inode == 62)
+  turns = leaking(ring_at(twin, 20, 500), twin, inode => inode == 62)
   expect summary(turns).blamed == [("capture", 62)]
 }
 
 test "a leak isn't healthy because its stage once lets go of as many older buffers" {
-  older = List.filled_by(30, index => Turn { stage: :capture, inode: 100 + index, to: 2800 })
-  lost = List.filled_by(20, inode => Turn { stage: :capture, inode, from: inode * 200 + 50 })
+  older = List.filled_by(30, index => Turn { holder: capture, inode: 100 + index, to: 2800 })
+  lost = List.filled_by(20, inode => Turn { holder: capture, inode, from: inode * 200 + 50 })
   expect summary(older + lost).trend is :undecided
 }
 
@@ -165,23 +172,23 @@ type Tenth = Int where 0 <= it <= 40
 type Pooled = Int where 1 <= it <= 6
 
 test "however a pool is passed around, it isn't growing" (
-  loans: List<(Stage, Pooled, Tenth, Tenth)>,
+  loans: List<(CastIndex, Pooled, Tenth, Tenth)>,
 ) {
-  created = List.filled_by(6, index => Turn { stage: :capture, inode: index + 1, to: 10 })
-  lent = loans.map(((stage, inode, from, length)) => {
-    Turn { stage, inode, from: from * 100, to: (from + length) * 100 }
+  created = List.filled_by(6, index => Turn { holder: capture, inode: index + 1, to: 10 })
+  lent = loans.map(((who, inode, from, length)) => {
+    Turn { holder: cast[who], inode, from: from * 100, to: (from + length) * 100 }
   })
 
   expect summary(created + lent).trend is :fixed | :released
 }
 
 test "every buffer is in just one population, so they add up to the total" (
-  loans: List<(Stage, Pooled, Tenth, Tenth)>,
+  loans: List<(CastIndex, Pooled, Tenth, Tenth)>,
 ) {
   names = ["frame", "frame", "frame", "frame", "frame-1", "h264-pool"]
-  lent = loans.map(((stage, index, from, length)) => {
+  lent = loans.map(((who, index, from, length)) => {
     Turn {
-      stage,
+      holder: cast[who],
       inode: 200 + index,
       from: from * 100,
       to: (from + length) * 100,
@@ -189,7 +196,7 @@ test "every buffer is in just one population, so they add up to the total" (
     }
   })
 
-  ledger = play(lent + pooled_frames() + leaking(fresh_frames(), :encoder, _ => true))
+  ledger = play(lent + pooled_frames() + leaking(fresh_frames(), encoder, _ => true))
   found = of(ledger, 1000)
   ids = found.flat_map(finding => finding.population.buffers.map(buffer => buffer.id))
   expect ids.size == ledger.live.size + ledger.released.size
@@ -198,44 +205,44 @@ test "every buffer is in just one population, so they add up to the total" (
 
 test "a leaking stage's child neither takes the blame nor resets the clock" {
   to = each(3600, never_ends)
-  inherited = List.filled_by(35, index => Turn { stage: :helper, inode: index + 1, from: 3500, to })
-  expect summary(leaking(fresh_frames(), :encoder, _ => true) + inherited)
-    == Summary { trend: :growing, blamed: blames(:encoder, 1, 29) }
+  inherited = List.filled_by(35, index => Turn { holder: helper, inode: index + 1, from: 3500, to })
+  expect summary(leaking(fresh_frames(), encoder, _ => true) + inherited)
+    == Summary { trend: :growing, blamed: blames(encoder, 1, 29) }
 }
 
 test "a child that keeps a buffer after its parent lets go is blamed" {
-  expect summary(fresh_frames() + [Turn { stage: :helper, inode: 5, from: 490 }])
-    == Summary { trend: :turnover, blamed: blames(:helper, 5, 5) }
+  expect summary(fresh_frames() + [Turn { holder: helper, inode: 5, from: 490 }])
+    == Summary { trend: :turnover, blamed: blames(helper, 5, 5) }
 }
 
 test "a lost frame is overdue even if its earlier holders were missed" {
-  expect summary(fresh_frames() + [Turn { stage: :writer, inode: 99, from: 500 }])
-    == Summary { trend: :turnover, blamed: blames(:writer, 99, 99) }
+  expect summary(fresh_frames() + [Turn { holder: writer, inode: 99, from: 500 }])
+    == Summary { trend: :turnover, blamed: blames(writer, 99, 99) }
 }
 
 test "a buffer that its producer never passed on isn't overdue" {
-  unused = Turn { stage: :capture, inode: 99, from: each(0, 500) }
+  unused = Turn { holder: capture, inode: 99, from: each(0, 500) }
   expect summary(fresh_frames() + [unused]) == Summary { trend: :turnover }
 }
 
 test "nor is an old one at a stage that was never seen to let go" {
-  kept = [Turn { stage: :preview, inode: 99 }, Turn { stage: :preview, inode: 40, from: 3990 }]
+  kept = [Turn { holder: preview, inode: 99 }, Turn { holder: preview, inode: 40, from: 3990 }]
   expect summary(fresh_frames() + kept) == Summary { trend: :turnover }
 }
 
 // The buffer makes a trip, and comes back to rest at the start.
-fn there_and_back(rests_with: Stage) -> List<Turn> {
-  rig.trip(101, 50) + rig.trip(101, 450) + [Turn { stage: rests_with, inode: 101, from: 850 }]
+fn there_and_back(rests_with: Process) -> List<Turn> {
+  trip(101, 50) + trip(101, 450) + [Turn { holder: rests_with, inode: 101, from: 850 }]
 }
 
 test "nor is a pool's, wherever it rests" {
   paused = pooled_frames().filter(turn => turn.from < 1040)
   turns = each(
-    paused + [Turn { stage: :writer, inode: 105 }],
-    paused + [Turn { stage: :preview, inode: 101, from: 500 }],
+    paused + [Turn { holder: writer, inode: 105 }],
+    paused + [Turn { holder: preview, inode: 101, from: 500 }],
     paused.filter(turn => turn.from < 440),
-    there_and_back(:capture),
-    there_and_back(:twin),
+    there_and_back(capture),
+    there_and_back(twin),
   )
 
   expect summary(turns) == Summary { trend: :fixed }
@@ -243,32 +250,30 @@ test "nor is a pool's, wherever it rests" {
 
 test "a later stage that runs the producer's program isn't taken for the owner" {
   // The twin has no finished hold to go by, and capture's ends only with its exit.
-  turns = [Turn { stage: :capture, inode: 1, from: 10 }, Turn { stage: :twin, inode: 1, from: 50 }]
+  turns = [Turn { holder: capture, inode: 1, from: 10 }, Turn { holder: twin, inode: 1, from: 50 }]
   var ledger = play(turns, 100)
-  for now in [110, 4000] {
-    ledger.record(rig.sample_at(turns[1..], now, exited: :capture), now)
-  }
+  for now in [110, 4000] { ledger.record(sample_at(turns[1..], now), now) }
 
-  expect of(ledger, 1000)[0].overdue.map(it => it.last_holder) == [Stage.twin.id()]
+  expect of(ledger, 1000)[0].overdue.map(it => it.last_holder) == [twin.id()]
 }
 
 test "a tie for last holder goes to the stage that another trip showed to be later" {
   detours = [
-    Turn { stage: :filter, inode: 1, from: 200, to: 220 },
-    Turn { stage: :preview, inode: 1, from: 220, to: 240 },
-    Turn { stage: :filter, inode: 5, from: 600 },
-    Turn { stage: :preview, inode: 5, from: 600 },
+    Turn { holder: filter, inode: 1, from: 200, to: 220 },
+    Turn { holder: preview, inode: 1, from: 220, to: 240 },
+    Turn { holder: filter, inode: 5, from: 600 },
+    Turn { holder: preview, inode: 5, from: 600 },
   ]
 
-  expect summary(fresh_frames() + detours).blamed == blames(:preview, 5, 5)
+  expect summary(fresh_frames() + detours).blamed == blames(preview, 5, 5)
 }
 
 test "or else to the one further along the route" {
   // The preview gets each frame with the encoder, and lets go first.
   previews = fresh_frames()
-    .filter(turn => turn.stage is :encoder)
-    .map(turn => Turn { ..turn, stage: :preview, to: turn.to - 20 })
+    .filter(turn => turn.holder == encoder)
+    .map(turn => Turn { ..turn, holder: preview, to: turn.to - 20 })
   turns =
-    leaking(fresh_frames(), :encoder, it => it == 5) + leaking(previews, :preview, it => it == 5)
-  expect summary(turns).blamed == blames(:encoder, 5, 5)
+    leaking(fresh_frames(), encoder, it => it == 5) + leaking(previews, preview, it => it == 5)
+  expect summary(turns).blamed == blames(encoder, 5, 5)
 }

@@ -1,5 +1,5 @@
 import ./populations
-import ./rig { Stage, Turn, fresh_frames, play, pooled_frames }
+import ./rig { Turn, capture, encoder, fresh_frames, helper, play, pooled_frames, preview, writer }
 import ./sample { ProcessId }
 
 fn habits_of(turns: [Turn]) -> Habits {
@@ -16,11 +16,7 @@ test "the route and each stage's usual hold are learned" {
     trip_count: 40,
     trips_on_route: 40,
     usual_holds: Map.of_pairs([("capture", 20), ("encoder", 40), ("writer", 30)]),
-    own_holds: Map.of_pairs([
-      (Stage.capture.id(), 20),
-      (Stage.encoder.id(), 40),
-      (Stage.writer.id(), 30),
-    ]),
+    own_holds: Map.of_pairs([(capture.id(), 20), (encoder.id(), 40), (writer.id(), 30)]),
     reuses_buffers: false,
     order: habits.order,
     is_guess: false,
@@ -34,28 +30,27 @@ test "each loan from a pool is a trip" {
 }
 
 test "a pool's route starts in the right place, though the watch began partway round" {
-  turns = pooled_frames().filter(turn => turn.stage is not :encoder or turn.from > 400)
+  turns = pooled_frames().filter(turn => turn.holder != encoder or turn.from > 400)
   expect habits_of(turns).route == pipeline
 }
 
 test "a loan that was out when the watch began is a trip of its own" {
   turns =
-    pooled_frames().filter(turn => turn.from < 450) + [Turn { stage: :encoder, inode: 104, to: 30 }]
+    pooled_frames().filter(turn => turn.from < 450) + [Turn { holder: encoder, inode: 104, to: 30 }]
   expect habits_of(turns).route == pipeline
 }
 
 test "a stage that most samples miss is still on the route" {
-  habits =
-    habits_of(fresh_frames().filter(turn => turn.stage is not :capture or turn.inode % 5 == 0))
+  habits = habits_of(fresh_frames().filter(turn => turn.holder != capture or turn.inode % 5 == 0))
   expect habits.route == pipeline and habits.trips_on_route == 40
 }
 
 test "a rare detour isn't" {
-  habits = habits_of(fresh_frames() + [Turn { stage: :preview, inode: 1, from: 140, to: 160 }])
+  habits = habits_of(fresh_frames() + [Turn { holder: preview, inode: 1, from: 140, to: 160 }])
   expect habits.route == pipeline and habits.trips_on_route == 39
 }
 
-expect habits_of([Turn { stage: :capture, inode: 1 }]).route.is_empty()
+expect habits_of([Turn { holder: capture, inode: 1 }]).route.is_empty()
 
 type Pid = Int where 1 <= it <= 4
 
@@ -78,12 +73,12 @@ test "no trip visits a process twice, and no visit is lost" (drawn: List<(Pid, u
 }
 
 test "one very long or very short hold doesn't change what's usual" {
-  odd = Turn { stage: :writer, inode: 99, from: 100, to: each(110, 3000) }
+  odd = Turn { holder: writer, inode: 99, from: 100, to: each(110, 3000) }
   expect habits_of(fresh_frames() + [odd]).usual_holds["writer"] == 30
 }
 
 test "a hold that ends in an exit doesn't show that its stage lets go" {
-  habits = habits_of(fresh_frames() + [Turn { stage: :helper, inode: 1, from: 200, to: 300 }])
+  habits = habits_of(fresh_frames() + [Turn { holder: helper, inode: 1, from: 200, to: 300 }])
   expect not habits.usual_holds.has("helper")
 }
 
@@ -91,8 +86,8 @@ test "an order is settled once it's seen more than twice as often as the reverse
   (forward_count, is_settled) = each((2, false), (3, true))
   forward = fresh_frames().filter(turn => turn.inode <= forward_count)
   backward = [
-    Turn { stage: :writer, inode: 99, from: 100, to: 200 },
-    Turn { stage: :encoder, inode: 99, from: 200, to: 300 },
+    Turn { holder: writer, inode: 99, from: 100, to: 200 },
+    Turn { holder: encoder, inode: 99, from: 200, to: 300 },
   ]
 
   expect habits_of(forward + backward).order.is_before("encoder", "writer") == is_settled

@@ -2,7 +2,7 @@
 import ./films { Outline, arrivals, end, healthy, outline }
 import ./findings
 import ./report { Report }
-import ./rig { Stage, Turn, never_ends, play }
+import ./rig { Turn, capture, encoder, never_ends, play, pooled_frames, writer }
 
 // The encoder maps each frame for 25 ms, or for good if it came from one time until before another.
 fn encoded(lost_from: Int = 0, lost_until: Int = 0) -> List<Turn> {
@@ -10,7 +10,7 @@ fn encoded(lost_from: Int = 0, lost_until: Int = 0) -> List<Turn> {
   List.filled_by(arrived.size, inode => {
     from = arrived[inode]
     to = if lost_from <= from < lost_until { never_ends } else { from + 25 }
-    Turn { stage: :encoder, inode, from, to, via: :mapping(0x1000), bytes: 3 << 20 }
+    Turn { holder: encoder, inode, from, to, via: :mapping(0x1000), bytes: 3 << 20 }
   })
 }
 
@@ -33,7 +33,7 @@ test "its own idle buffers aren't, if they're from the first eighth of the watch
     ),
   )
 
-  idle = List.filled_by(8, index => Turn { stage: :encoder, inode: 1000 + index, from })
+  idle = List.filled_by(8, index => Turn { holder: encoder, inode: 1000 + index, from })
   expect outline(encoded() + idle) == expected
 }
 
@@ -62,13 +62,13 @@ test "what's overdue from after the first eighth is the same whether or not capt
 
   second: List<Turn> = match keepers {
     :encoder => []
-    :both => first.map(it => Turn { ..it, stage: :writer, from: it.from + 25 })
+    :both => first.map(it => Turn { ..it, holder: writer, from: it.from + 25 })
     :encoder_before_writer =>
-      first.map(it => Turn { ..it, stage: :writer, from: it.from + 25, to: it.from + 50 })
+      first.map(it => Turn { ..it, holder: writer, from: it.from + 25, to: it.from + 50 })
   }
 
   // Capture also lends a pool with the frames' name to the encoder.
-  pool = rig.pooled_frames().filter(_ => has_pool).map(it => Turn { ..it, inode: it.inode + 1000 })
-  seen = first.map(it => Turn { ..it, stage: :capture, from: it.from - 25, to: it.from })
+  pool = pooled_frames().filter(_ => has_pool).map(it => Turn { ..it, inode: it.inode + 1000 })
+  seen = first.map(it => Turn { ..it, holder: capture, from: it.from - 25, to: it.from })
   expect overdue_in(first + second + pool) == overdue_in(first + second + pool + seen)
 }

@@ -1,6 +1,6 @@
 // What isn't a pool. Each case is watched for 4 s, with a patience of 1 s.
 import ./findings
-import ./rig { Turn, never_ends, play, trip }
+import ./rig { Turn, encoder, never_ends, play, trip }
 import ./trend { Trend }
 
 // Returns each population's verdict, and how many buffers it has.
@@ -41,6 +41,6 @@ test "where losses go round twice, a pool's buffer has to go round four times an
 }
 
 test "an old buffer isn't a spare if it's overdue, or has been released" {
-  old_one = Turn { stage: :encoder, inode: 99, to: each(never_ends, 100) }
+  old_one = Turn { holder: encoder, inode: 99, to: each(never_ends, 100) }
   expect verdicts(leak() + [old_one]) == [(:growing, 17)]
 }

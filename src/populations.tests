@@ -1,12 +1,12 @@
 import random
-import ./rig { Turn, play }
+import ./rig { Turn, capture, encoder, play, preview, writer }
 
 fn sizes(turns: [Turn]) -> List<(Text, Int)> {
   of(play(turns, 100)).map(population => (population.label(), Int(population.buffers.size)))
 }
 
 fn sizes_of_names(names: [Str]) -> List<(Text, Int)> {
-  sizes(List.filled_by(names.size, inode => Turn { stage: :capture, inode, name: names[inode] }))
+  sizes(List.filled_by(names.size, inode => Turn { holder: capture, inode, name: names[inode] }))
 }
 
 expect sizes_of_names(["frame", "audio", "frame", "audio"]) == [("frame", 2), ("audio", 2)]
@@ -30,18 +30,18 @@ test "a * in a pool's name doesn't stand for other names" {
 }
 
 test "stages that share no buffer have their own populations, even with one name" {
-  expect sizes([Turn { stage: :capture, inode: 1 }, Turn { stage: :preview, inode: 2 }])
+  expect sizes([Turn { holder: capture, inode: 1 }, Turn { holder: preview, inode: 2 }])
     == [("frame", 1), ("frame", 1)]
 }
 
 test "one handoff joins two stages, though others were missed" {
   turns = [
-    Turn { stage: :capture, inode: 1 },
-    Turn { stage: :writer, inode: 2 },
-    Turn { stage: :capture, inode: 3, to: 20 },
-    Turn { stage: :encoder, inode: 3, from: 20, to: 40 },
-    Turn { stage: :encoder, inode: 4, to: 20 },
-    Turn { stage: :writer, inode: 4, from: 20, to: 40 },
+    Turn { holder: capture, inode: 1 },
+    Turn { holder: writer, inode: 2 },
+    Turn { holder: capture, inode: 3, to: 20 },
+    Turn { holder: encoder, inode: 3, from: 20, to: 40 },
+    Turn { holder: encoder, inode: 4, to: 20 },
+    Turn { holder: writer, inode: 4, from: 20, to: 40 },
   ]
 
   expect sizes(turns) == [("frame", 4)]

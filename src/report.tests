@@ -1,4 +1,7 @@
-import ./rig { Stage, Turn, fresh_frames, never_ends, play, pooled_frames }
+import ./rig {
+  CastIndex, Process, Turn, capture, cast, encoder, fresh_frames, never_ends, play, pooled_frames,
+  preview, writer,
+}
 import ./sample { Via }
 
 fn report_of(turns: [Turn], shows_all: Bool = false) -> Text {
@@ -8,7 +11,7 @@ fn report_of(turns: [Turn], shows_all: Bool = false) -> Text {
 
 fn encoder_leak() -> List<Turn> {
   fresh_frames()
-    .map(turn => if turn.stage is :encoder { Turn { ..turn, to: never_ends } } else { turn })
+    .map(turn => if turn.holder == encoder { Turn { ..turn, to: never_ends } } else { turn })
 }
 
 test "a leak beside a pool" {
@@ -50,11 +53,11 @@ test "nothing is left out on request" {
 test "each last holder has its own group, which says what keeps its buffers alive" {
   text = report_of(
     fresh_frames() + [
-      Turn { stage: :encoder, inode: 1, from: 70, via: :descriptor(8) },
-      Turn { stage: :encoder, inode: 2, from: 170, via: :mapping(0x1000) },
-      Turn { stage: :writer, inode: 2, from: 210 },
-      Turn { stage: :writer, inode: 3, from: 310, via: :descriptor(4) },
-      Turn { stage: :writer, inode: 3, from: 310, via: :mapping(0x2000) },
+      Turn { holder: encoder, inode: 1, from: 70, via: :descriptor(8) },
+      Turn { holder: encoder, inode: 2, from: 170, via: :mapping(0x1000) },
+      Turn { holder: writer, inode: 2, from: 210 },
+      Turn { holder: writer, inode: 3, from: 310, via: :descriptor(4) },
+      Turn { holder: writer, inode: 3, from: 310, via: :mapping(0x2000) },
     ]
   )
 
@@ -83,45 +86,44 @@ fn stopping_lines(turns: [Turn]) -> List<Text> {
 }
 
 // Capture holds a frame of 3 MiB for 0.1 s, and passes it to a stage that keeps it.
-fn lost_at(stage: Stage, inodes: [Int], via: Via = :descriptor(3)) -> List<Turn> {
+fn lost_at(holder: Process, inodes: [Int], via: Via = :descriptor(3)) -> List<Turn> {
   inodes.flat_map(inode => [
-    Turn { stage: :capture, inode, from: inode * 200, to: inode * 200 + 100, bytes: 3 << 20 },
-    Turn { stage, inode, from: inode * 200 + 100, via, bytes: 3 << 20 },
+    Turn { holder: capture, inode, from: inode * 200, to: inode * 200 + 100, bytes: 3 << 20 },
+    Turn { holder, inode, from: inode * 200 + 100, via, bytes: 3 << 20 },
   ])
 }
 
 test "stopping a process would free its own pools too" {
   pool = List.filled_by(8, index => Turn {
-    stage: :encoder,
+    holder: encoder,
     inode: 100 + index,
     name: "out",
     via: if index < 4 { :descriptor(10 + index) } else { :mapping(0x2000) },
   })
 
-  turns = pool + lost_at(:encoder, [1, 2, 3, 4, 5], :mapping(0x1000))
+  turns = pool + lost_at(encoder, [1, 2, 3, 4, 5], :mapping(0x1000))
   expect report_of(turns).contains("Overdue at encoder (pid 11): 5 buffers, 15.0 MiB\n")
   expect stopping_lines(turns) == ["it would free 13 buffers, 23.0 MiB"]
 }
 
 test "each blamed process has its own figure, and nobody else has one" {
-  expect stopping_lines(lost_at(:writer, [1])) == ["it would free 1 buffer, 3.0 MiB"]
-  expect stopping_lines(
-    lost_at(:encoder, [1, 2, 3, 4], :mapping(0x1000)) + lost_at(:writer, [5, 6])
-  ) == ["it would free 4 buffers, 12.0 MiB", "it would free 2 buffers, 6.0 MiB"]
+  expect stopping_lines(lost_at(writer, [1])) == ["it would free 1 buffer, 3.0 MiB"]
+  expect stopping_lines(lost_at(encoder, [1, 2, 3, 4], :mapping(0x1000)) + lost_at(writer, [5, 6]))
+    == ["it would free 4 buffers, 12.0 MiB", "it would free 2 buffers, 6.0 MiB"]
   expect stopping_lines(fresh_frames()) == []
 }
 
 test "stopping a process frees nothing that it borrowed from a pool" {
-  turns = pooled_frames() + [Turn { stage: :writer, inode: 105, from: 100 }]
-  expect stopping_lines(turns + [Turn { stage: :capture, inode: 105 }])
+  turns = pooled_frames() + [Turn { holder: writer, inode: 105, from: 100 }]
+  expect stopping_lines(turns + [Turn { holder: capture, inode: 105 }])
     == ["it would free 0 buffers, 0 B"]
 }
 
 test "what stopping would free is an estimate just if one of those sizes is" {
-  guessed = Turn { stage: :writer, inode: 100, name: "out", is_exact: false }
-  turns = lost_at(:writer, [1]) + [guessed]
+  guessed = Turn { holder: writer, inode: 100, name: "out", is_exact: false }
+  turns = lost_at(writer, [1]) + [guessed]
   expect stopping_lines(turns) == ["it would free 2 buffers, ~4.0 MiB"]
-  expect stopping_lines(turns + [Turn { ..guessed, stage: :preview }])
+  expect stopping_lines(turns + [Turn { ..guessed, holder: preview }])
     == ["it would free 1 buffer, 3.0 MiB"]
 }
 
@@ -147,9 +149,9 @@ test "the history has released buffers too" {
 
 test "released buffers are counted apart, and one estimate makes a sum an estimate" {
   text = report_of([
-    Turn { stage: :capture, inode: 1 },
-    Turn { stage: :capture, inode: 2, from: 100, is_exact: false },
-    Turn { stage: :capture, inode: 3, from: 100, to: 200 },
+    Turn { holder: capture, inode: 1 },
+    Turn { holder: capture, inode: 2, from: 100, is_exact: false },
+    Turn { holder: capture, inode: 3, from: 100, to: 200 },
   ])
 
   expect text.lines()[1] == "Alive at the end: 2 buffers, ~2.0 MiB."
@@ -169,10 +171,10 @@ fn amounts_after(prefix: Str, text: Str) -> List<(Int, Int)> {
 
 // Each buffer's size is its own power of two, so a sum shows just which buffers are in it.
 test "the printed populations add up to the printed total, which has what's still held" (
-  loans: List<(Stage, Inode, Tenth, Tenth)>,
+  loans: List<(CastIndex, Inode, Tenth, Tenth)>,
 ) {
-  turns = loans.map(((stage, inode, from, length)) => Turn {
-    stage,
+  turns = loans.map(((who, inode, from, length)) => Turn {
+    holder: cast[who],
     inode,
     from: from * 100,
     to: (from + length) * 100,

@@ -1,31 +1,38 @@
-// Plays out a made-up pipeline, and samples it.
+// Samples made-up processes, which take turns with buffers.
 import ./ledger { Ledger }
 import ./sample { BufferId, Extent, ProcessId, ProcessInfo, Reference, Sample, Via }
 
 pub const frame_bytes: u64 = 1 << 20
 pub const never_ends = 1 << 40
 
-pub table Stage | pid: Int | parent_pid: Int {
-  capture       | 10       | 1
-  encoder       | 11       | 1
-  writer        | 12       | 1
-  preview       | 13       | 1
-  helper        | 14       | 11
-  filter        | 15       | 1
-  prerecord     | 16       | 1
-  twin          | 17       | 1
+// It runs from one time until just before another, and is an orphan once its parent has gone.
+pub data Process {
+  stage: Text,
+  pid: Int,
+  parent_pid: Int = 1,
+  from: Int = 0,
+  to: Int = never_ends,
+  runs_only_to_hold: Bool = false,
 }
 
-// The twin is a second process of capture's program.
-fn Stage.program(self) -> Str {
-  if self is :twin { "capture" } else { @name }
-}
+pub fn Process.id(self) -> ProcessId { ProcessId { pid: @pid, started: 0 } }
 
-pub fn Stage.id(self) -> ProcessId { ProcessId { pid: @pid, started: 0 } }
+pub const capture = Process { stage: "capture", pid: 10 }
+pub const encoder = Process { stage: "encoder", pid: 11 }
+pub const writer = Process { stage: "writer", pid: 12 }
+pub const preview = Process { stage: "preview", pid: 13 }
+pub const helper = Process { stage: "helper", pid: 14, parent_pid: 11, runs_only_to_hold: true }
+pub const filter = Process { stage: "filter", pid: 15 }
+pub const prerecord = Process { stage: "prerecord", pid: 16 }
+pub const twin = Process { stage: "capture", pid: 17 }
 
-// A stage has a reference to a buffer from one time until just before another.
+// A generated test picks one of these by its index.
+pub const cast: List<Process> = [capture, encoder, writer, preview, helper, filter, prerecord, twin]
+pub type CastIndex = Int where 0 <= it <= 7
+
+// A process has a reference to a buffer from one time until just before another.
 pub data Turn {
-  stage: Stage,
+  holder: Process,
   inode: Int,
   from: Int = 0,
   to: Int = never_ends,
@@ -37,39 +44,48 @@ pub data Turn {
 
 pub fn buffer_id(inode: Int) -> BufferId { BufferId { major: 0, minor: 1, inode: u64(inode) } }
 
-pub fn sample_at(turns: [Turn], now: Int, exited: Stage? = none) -> Sample {
-  references = turns.filter(turn => turn.from <= now < turn.to).map(turn => Reference {
-    process: turn.stage.id(),
-    via: turn.via,
-    buffer: buffer_id(turn.inode),
-    name: turn.name,
-    extent: Extent { bytes: turn.bytes, is_exact: turn.is_exact },
+// The machine has just the processes that these turns name.
+pub fn sample_at(turns: [Turn], now: Int) -> Sample { sample_of(holders_in(turns), turns, now) }
+
+fn holders_in(turns: [Turn]) -> List<Process> { Set.of(turns.map(turn => turn.holder)).keys() }
+
+fn sample_of(holders: [Process], turns: [Turn], now: Int) -> Sample {
+  references = turns
+    .filter(turn => turn.from <= now < turn.to and turn.holder.from <= now < turn.holder.to)
+    .map(turn => Reference {
+      process: turn.holder.id(),
+      via: turn.via,
+      buffer: buffer_id(turn.inode),
+      name: turn.name,
+      extent: Extent { bytes: turn.bytes, is_exact: turn.is_exact },
+    })
+
+  running = holders.filter(holder => {
+    holder.from <= now < holder.to
+      and (not holder.runs_only_to_hold or references.any(it => it.process == holder.id()))
   })
 
-  // The helper is the encoder's child, and runs only while it holds something.
-  running = Stage.all.filter(
-    stage => stage != exited
-      and (stage is not :helper or references.any(it => it.process == stage.id()))
-  )
-  processes = Map.of(running, stage => {
-    (stage.id(), ProcessInfo { stage: stage.program(), parent_pid: stage.parent_pid })
+  processes = Map.of(running, holder => {
+    parent_pid = if running.any(it => it.pid == holder.parent_pid) { holder.parent_pid } else { 1 }
+    (holder.id(), ProcessInfo { stage: holder.stage, parent_pid })
   })
 
   Sample.of(processes, references)
 }
 
 pub fn play(turns: [Turn], until: Size = 4000, pause: Size = 10) -> Ledger {
+  holders = holders_in(turns)
   var ledger = Ledger()
-  for now in 0..=until by pause { ledger.record(sample_at(turns, now), now) }
+  for now in 0..=until by pause { ledger.record(sample_of(holders, turns, now), now) }
   ledger
 }
 
 // One pass through the pipeline, in which the encoder works from a mapping.
 pub fn trip(inode: Int, at: Int) -> List<Turn> {
   [
-    Turn { stage: :capture, inode, from: at, to: at + 20 },
-    Turn { stage: :encoder, inode, from: at + 20, to: at + 60, via: :mapping(0x1000) },
-    Turn { stage: :writer, inode, from: at + 60, to: at + 90 },
+    Turn { holder: capture, inode, from: at, to: at + 20 },
+    Turn { holder: encoder, inode, from: at + 20, to: at + 60, via: :mapping(0x1000) },
+    Turn { holder: writer, inode, from: at + 60, to: at + 90 },
   ]
 }
 
@@ -80,8 +96,8 @@ pub fn fresh_frames() -> List<Turn> {
 
 // The capture stage keeps the inodes 101 to 104 open, and lends one every 100 ms.
 pub fn pooled_frames() -> List<Turn> {
-  owned = List.filled_by(4, index => Turn { stage: :capture, inode: 101 + index })
+  owned = List.filled_by(4, index => Turn { holder: capture, inode: 101 + index })
   lent =
     List.filled_by(40, index => index).flat_map(index => trip(101 + index % 4, index * 100 + 50))
-  owned + lent.filter(turn => turn.stage is not :capture)
+  owned + lent.filter(turn => turn.holder != capture)
 }

@@ -1,7 +1,7 @@
 // Cameras whose writer keeps a fixed number of frames, while the frame rate changes.
-import ./films { Choice, Rate, arrivals, healthy, holding, outline }
+import ./films { Choice, Rate, arrivals, end, healthy, holding, outline }
 import ./findings
-import ./rig { Turn, play }
+import ./rig { Turn, capture, encoder, filter, play }
 
 test "a full ring of 300 is a steady turnover, though the camera slows or speeds up" {
   rates = each([30, 15], [30, 24], [15, 30])
@@ -18,8 +18,8 @@ fn full_ring(slots: Slots, choice: Choice, rates: [Int], delay: Int) -> List<Tur
   arrived = List.filled_by(slots, at => at - 1000) + arrivals(rates)
   turns = holding(arrived, choice, _ => slots)
   turns + turns
-    .filter(it => it.stage is :capture)
-    .map(it => Turn { ..it, stage: :encoder, from: it.to - delay })
+    .filter(it => it.holder == capture)
+    .map(it => Turn { ..it, holder: encoder, from: it.to - delay })
 }
 
 test "a fixed number of buffers is never a leak, whatever the rate and whichever are replaced" (
@@ -45,9 +45,9 @@ test "a short ring is steady too, though its frames only begin to last near the 
 
 test "so is a ring behind a slow stage, which has more frames as the camera speeds up" {
   ring = full_ring(each(90, 300), :oldest, [15, 30], delay: 0)
-  passing = ring.filter(it => it.stage is :capture).flat_map(it => [
-    Turn { ..it, stage: :encoder, from: it.from - 100, to: it.from },
-    Turn { ..it, stage: :filter, from: it.from - 200, to: it.from - 100 },
+  passing = ring.filter(it => it.holder == capture).flat_map(it => [
+    Turn { ..it, holder: encoder, from: it.from - 100, to: it.from },
+    Turn { ..it, holder: filter, from: it.from - 200, to: it.from - 100 },
   ])
 
   expect outline(ring + passing) == healthy
@@ -55,7 +55,7 @@ test "so is a ring behind a slow stage, which has more frames as the camera spee
 
 test "a full ring turns over for as long as frames come" (slots: Slots, rates: [Rate; 3]) {
   set_time_limit(120s)
-  ledger = play(full_ring(slots, :oldest, rates, delay: 0), films.end, pause: 23)
+  ledger = play(full_ring(slots, :oldest, rates, delay: 0), end, pause: 23)
   expect findings.of(ledger, 1000).map(it => it.verdict) == [:turnover]
 }
 

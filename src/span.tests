@@ -1,6 +1,6 @@
 import ./findings
 import ./report { Report }
-import ./rig { Stage, Turn, sample_at }
+import ./rig { Turn, buffer_id, capture, cast, encoder, sample_at }
 import ./sample { DescriptorTable, Extent, ProcessId, ProcessInfo, Reference, SocketId }
 
 fn span_of(turns: [Turn], warm_up: Millis = 1000, pause: Size = 100) -> Span {
@@ -10,7 +10,7 @@ fn span_of(turns: [Turn], warm_up: Millis = 1000, pause: Size = 100) -> Span {
 }
 
 fn one_buffer(from: Int, last: Int) -> List<Turn> {
-  [Turn { stage: :capture, inode: from, from, to: last + 1 }]
+  [Turn { holder: capture, inode: from, from, to: last + 1 }]
 }
 
 expect span_of(one_buffer(2000, 8000)).bounds_to_judge(1999) == Bounds { begin: 3000, end: 7000 }
@@ -33,7 +33,7 @@ fn report_of(ledger: Ledger, patience: Millis = 1000) -> Text {
 test "a leak that's freed in the wind-down, or at the exit, is reported as it stood" {
   freed = each(7001, 7600, 8001)
   lost = List.filled_by(50, inode => Turn {
-    stage: :encoder,
+    holder: encoder,
     inode,
     from: 2100 + 100 * inode,
     to: freed,
@@ -51,8 +51,8 @@ test "a pool that fills in the warm-up is fixed, however late each stage first g
   filling: Step,
   lending: Step,
 ) {
-  pool = List.filled_by(8, inode => Turn { stage: :capture, inode, from: inode * filling })
-  mapped = pool.map(it => Turn { ..it, stage: :encoder, from: it.from + it.inode * lending })
+  pool = List.filled_by(8, inode => Turn { holder: capture, inode, from: inode * filling })
+  mapped = pool.map(it => Turn { ..it, holder: encoder, from: it.from + it.inode * lending })
   text = report_of(span_of(pool + mapped, warm_up: 7 * filling).ledger)
   expect text.contains("(8 at first, 0 new, 0 released)") and not text.contains("GROWING LEAK")
 }
@@ -68,10 +68,10 @@ fn sample_of(stages: [Showing]) -> Sample {
   var processes = Map<ProcessId, ProcessInfo>(), references = List<Reference>()
   for at, showing in stages {
     if showing is :absent { continue }
-    (process, unread) = (Stage.all[at].id(), Int(showing is :has_unread))
+    (process, unread) = (cast[at].id(), Int(showing is :has_unread))
     descriptors = DescriptorTable { unread: Map.of_pairs([(SocketId { inode: u64(at) }, unread)]) }
     processes[process] = ProcessInfo {
-      stage: Stage.all[at].name,
+      stage: cast[at].stage,
       parent_pid: 1,
       descriptors: if showing is :unreadable { none } else { descriptors },
     }
@@ -81,7 +81,7 @@ fn sample_of(stages: [Showing]) -> Sample {
       references.push(Reference {
         process,
         via: :descriptor(inode),
-        buffer: rig.buffer_id(inode),
+        buffer: buffer_id(inode),
         name: "frame",
         extent: Extent { bytes: u64(bytes) },
       })

@@ -1,17 +1,17 @@
 // The edges of the warnings, and their order. main.tests tries each through the whole program.
-import ./rig { Turn, play, sample_at }
+import ./rig { Process, Turn, encoder, fresh_frames, helper, play, sample_at, writer }
 import ./sample { DescriptorTable, ProcessInfo, Sample, SocketId }
 
 // Returns the number of buffers in each warning, if the stage is last sampled at 4 s.
-fn exit_counts(turns: [Turn], patience: Millis = 1000, stage: rig.Stage = :encoder) -> List<Int> {
+fn exit_counts(turns: [Turn], patience: Millis = 1000, holder: Process = encoder) -> List<Int> {
   var ledger = play(turns, 4000)
-  ledger.record(sample_at(turns.filter(it => it.stage != stage), 4010, exited: stage), 4010)
+  ledger.record(sample_at(turns.filter(it => it.holder != holder), 4010), 4010)
   of(ledger, patience, holders_only: true)
     .filter_map(it => if it.concern is :exited(held) { Int(held.size) } else { none })
 }
 
-fn taken_at(times: [Int], stage: rig.Stage = :encoder) -> List<Turn> {
-  times.map(from => Turn { stage, inode: from, from })
+fn taken_at(times: [Int], holder: Process = encoder) -> List<Turn> {
+  times.map(from => Turn { holder, inode: from, from })
 }
 
 expect exit_counts(taken_at(each([10, 1000, 2000, 3000], [990, 1990, 2990, 4000]))) == [4]
@@ -20,19 +20,19 @@ expect exit_counts(taken_at([500, 1500, 2500, 3500]), patience: 1999) == [4]
 expect exit_counts(taken_at([500, 1500, 2500, 3500]), patience: 2000) == []
 
 test "the amount has older buffers, and those that others still hold" {
-  shared = [Turn { stage: :writer, inode: 500, from: 600 }]
+  shared = [Turn { holder: writer, inode: 500, from: 600 }]
   expect exit_counts(taken_at([0, 500, 1500, 2500, 3500]) + shared) == [5]
 }
 
 test "a pool and one last frame bring no warning" {
-  pool = List.filled_by(8, index => Turn { stage: :encoder, inode: 100 + index })
-  expect exit_counts(pool + rig.fresh_frames()) == []
+  pool = List.filled_by(8, index => Turn { holder: encoder, inode: 100 + index })
+  expect exit_counts(pool + fresh_frames()) == []
 }
 
 test "a forked copy is in the amount, but wasn't taken" {
-  copied = [Turn { stage: :encoder, inode: 1 }, Turn { stage: :helper, inode: 1, from: 10 }]
-  expect exit_counts(taken_at([1500, 2500, 3500], :helper) + copied, stage: :helper) == []
-  expect exit_counts(taken_at([500, 1500, 2500, 3500], :helper) + copied, stage: :helper) == [5]
+  copied = [Turn { holder: encoder, inode: 1 }, Turn { holder: helper, inode: 1, from: 10 }]
+  expect exit_counts(taken_at([1500, 2500, 3500], helper) + copied, holder: helper) == []
+  expect exit_counts(taken_at([500, 1500, 2500, 3500], helper) + copied, holder: helper) == [5]
 }
 
 test "warnings go by pid, and a stalled socket is a warning for each process that has it" {

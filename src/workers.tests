@@ -2,65 +2,31 @@
 import ./findings
 import ./ledger { Ledger }
 import ./report { Report }
-import ./rig { buffer_id, never_ends }
-import ./sample { Extent, ProcessId, ProcessInfo, Reference, Sample }
+import ./rig { Process, Turn, capture, encoder, never_ends, play, writer }
 
-// A process has a buffer open, from one time until just before another.
-data Job { inode: Int, from: Int, to: Int = never_ends, name: Text = "frame", bytes: u64 = 3 << 20 }
-
-// It runs from `start` to the end of the watch.
-data Worker { stage: Text, pid: Int, start: Int = 0, jobs: List<Job> }
-
-fn watch(workers: [Worker]) -> Ledger {
-  var ledger = Ledger()
-  for now in 0..=10_000 by 50 {
-    var processes = Map<ProcessId, ProcessInfo>(), references = List<Reference>()
-    for worker in workers.filter(it => it.start <= now) {
-      process = ProcessId { pid: worker.pid, started: 0 }
-      processes[process] = ProcessInfo { stage: worker.stage, parent_pid: 1 }
-      for job in worker.jobs.filter(it => it.from <= now < it.to) {
-        references.push(Reference {
-          process,
-          via: :descriptor(3),
-          buffer: buffer_id(job.inode),
-          name: job.name,
-          extent: Extent { bytes: job.bytes },
-        })
-      }
-    }
-
-    ledger.record(Sample.of(processes, references), now)
-  }
-
-  ledger
-}
+fn watch(turns: [Turn]) -> Ledger { play(turns, 10_000, pause: 50) }
 
 // Returns the last holder's pid for each overdue buffer.
-fn blamed(workers: [Worker]) -> List<Int> {
-  ledger = watch(workers)
+fn blamed(turns: [Turn]) -> List<Int> {
+  ledger = watch(turns)
   findings.of(ledger, 1000).flat_map(it => it.overdue.map(late => late.last_holder.pid)).sorted()
 }
 
-// Every `period`, a new process makes `count` frames, and hangs.
-fn snapshots(period: Int, count: Size = 1) -> List<Worker> {
-  List.filled_by(10_000 / period, index => {
-    start = (index + 1) * period
-    jobs = List.filled_by(count, it => Job { inode: 100 + index * count + it, from: start })
-    Worker { stage: "snapshot", pid: 100 + index, start, jobs }
+// Every `period`, `count` frames are made and kept. A new process takes over after each shift.
+fn snapshots(period: Int, count: Size = 1, shift_size: Int = 1) -> List<Turn> {
+  List.filled_by(10_000 / period * count, index => {
+    first = index / count / shift_size * shift_size
+    holder = Process { stage: "snapshot", pid: 100 + first, from: (first + 1) * period }
+    Turn { holder, inode: 100 + index, from: (index / count + 1) * period }
   })
 }
 
-fn idle_pool(stage: Str, pid: Int, start: Int = 0) -> Worker {
-  Worker {
-    stage,
-    pid,
-    start,
-    jobs: List.filled_by(8, it => Job { inode: pid * 8 + it, from: start }),
-  }
+fn idle_pool(stage: Str, pid: Int, from: Int = 0) -> List<Turn> {
+  List.filled_by(8, it => Turn { holder: Process { stage, pid, from }, inode: pid * 8 + it, from })
 }
 
 test "frames that are each kept by a new process are overdue, and an older process's pool isn't" {
-  expect blamed(snapshots(500) + [idle_pool("snapshot", 2)]) == List.filled_by(17, it => 100 + it)
+  expect blamed(snapshots(500) + idle_pool("snapshot", 2)) == List.filled_by(17, it => 100 + it)
 }
 
 type Period = Int where 250 <= it <= 1200
@@ -71,46 +37,44 @@ test "as much of a leak is overdue if new processes share it as if one keeps it 
   count: Count,
   shift_size: Count,
 ) {
-  many = snapshots(period, count)
-  shifts = many.chunks(shift_size).map(it => Worker { ..it[0], jobs: it.flat_map(one => one.jobs) })
-  alone = Worker { ..many[0], jobs: many.flat_map(it => it.jobs) }
-  overdue = blamed(shifts + [idle_pool("snapshot", 2)])
-  expect overdue.size == blamed([alone]).size and not overdue.has(2)
+  overdue = blamed(snapshots(period, count, shift_size) + idle_pool("snapshot", 2))
+  expect overdue.size == blamed(snapshots(period, count, never_ends)).size and not overdue.has(2)
 }
 
 test "a new process's pool isn't overdue if it's another stage that keeps gaining" {
-  passing =
-    snapshots(500).map(it => Worker { ..it, jobs: [Job { ..it.jobs[0], to: it.start + 100 }] })
-  kept = passing.map(it => Job { inode: it.jobs[0].inode, from: it.start + 100 })
-  others = [Worker { stage: "encoder", pid: 3, jobs: kept }, idle_pool("snapshot", 2, start: 2000)]
-  expect Set.of(blamed(passing + others)) == Set.of([3])
+  passing = snapshots(500).map(it => Turn { ..it, to: it.from + 100 })
+  kept = passing.map(it => Turn { holder: encoder, inode: it.inode, from: it.to })
+  expect Set.of(blamed(passing + kept + idle_pool("snapshot", 2, from: 2000)))
+    == Set.of([encoder.pid])
 }
 
-fn report_of(workers: [Worker], shows_all: Bool) -> Text {
-  ledger = watch(workers)
+fn report_of(turns: [Turn], shows_all: Bool) -> Text {
+  ledger = watch(turns)
   Report { ledger, shows_all }.text(findings.of(ledger, 1000))
 }
 
 // Returns the lines that head the overdue buffers, and any that stands for sections left out.
-fn headings(workers: [Worker], shows_all: Bool = false) -> List<Text> {
-  text = report_of(workers, shows_all)
+fn headings(turns: [Turn], shows_all: Bool = false) -> List<Text> {
+  text = report_of(turns, shows_all)
   first_lines = text.split_text("\n\n").map(paragraph => copy paragraph.cut('\n').0)
   first_lines.filter(line => line.starts_with("Overdue") or line.starts_with("  ..."))
 }
 
-// It's handed these frames after 2 s, and hangs.
-fn hung(stage: Str, pid: Int, inodes: [Int]) -> Worker {
-  Worker { stage, pid, start: 1000, jobs: inodes.map(inode => Job { inode, from: 2000 }) }
+// The process starts after 1 s, is handed these frames after 2 s, and hangs.
+fn hung(stage: Str, pid: Int, inodes: [Int]) -> List<Turn> {
+  holder = Process { stage, pid, from: 1000 }
+  inodes.map(inode => Turn { holder, inode, from: 2000, bytes: 3 << 20 })
 }
 
-fn fed_by_capture(workers: [Worker]) -> List<Worker> {
-  jobs =
-    workers.flat_map(it => it.jobs).map(job => Job { ..job, from: job.from - 100, to: job.from })
-  workers + [Worker { stage: "capture", pid: 2, jobs }]
+fn fed_by_capture(turns: [Turn]) -> List<Turn> {
+  holder = Process { ..capture, pid: 2 }
+  turns + turns.map(it => Turn { ..it, holder, from: it.from - 100, to: it.from })
 }
 
-fn thumbnailers(count: Size) -> List<Worker> {
-  fed_by_capture(List.filled_by(count, index => hung("thumbnailer", 10 + count - index, [index])))
+fn thumbnailers(count: Size) -> List<Turn> {
+  fed_by_capture(
+    List.filled_by(count, index => hung("thumbnailer", 10 + count - index, [index])).flatten()
+  )
 }
 
 fn thumbnailer_sections(count: Size) -> List<Text> {
@@ -127,14 +91,14 @@ test "a stage's processes come under one total, and five of them are shown" {
 }
 
 test "stages go by their overdue bytes, and then by their lowest pid" {
-  workers = [
+  turns = [
     hung("encoder", 11, [1, 2, 3]),
     hung("thumbnailer", 12, [4, 5]),
     hung("thumbnailer", 10, [6]),
     hung("writer", 13, [7, 8, 9, 10]),
-  ]
+  ].flatten()
 
-  expect headings(fed_by_capture(workers)) == [
+  expect headings(fed_by_capture(turns)) == [
     "Overdue at writer (pid 13): 4 buffers, 12.0 MiB",
     "Overdue at thumbnailer, in 2 processes: 3 buffers, 9.0 MiB",
     "Overdue at thumbnailer (pid 12): 2 buffers, 6.0 MiB",
@@ -154,26 +118,24 @@ test "a stage's total counts each buffer once, whoever shares it and whatever is
   var inodes = List.filled_by(crowd, index => List.filled(1, 100 + index))
   for (choice, inode) in shared { inodes[Int(choice) % crowd].push(inode) }
 
-  var workers = List.filled_by(crowd, index => hung("thumbnailer", 10 + index, inodes[index]))
+  kept = List.filled_by(crowd, index => hung("thumbnailer", 10 + index, inodes[index])).flatten()
 
   // A shared buffer is only overdue at a stage that was seen to let go of another.
-  workers[0].jobs.push(Job { inode: 99, from: 1500, to: 1600 })
+  released = Turn { ..kept[0], inode: 99, from: 1500, to: 1600 }
   count = Set.of(inodes.flatten()).size
-  expect headings(fed_by_capture(workers), shows_all)[0]
+  expect headings(fed_by_capture(kept + [released]), shows_all)[0]
     == "Overdue at thumbnailer, in {crowd} processes: {count} buffers, {3 * count}.0 MiB"
 }
 
 // The process has had this buffer of 1 MiB since before the watch.
-fn with_scratch(worker: Worker, inode: Int) -> Worker {
-  scratch = Job { inode, from: 0, name: "scratch", bytes: 1 << 20 }
-  Worker { ..worker, start: 0, jobs: worker.jobs + [scratch] }
+fn scratch(stage: Str, pid: Int, inode: Int) -> Turn {
+  Turn { holder: Process { stage, pid }, inode, name: "scratch" }
 }
 
 test "stopping a stage is stopping the processes that its heading counts, shown or not" {
   (shows_all, section_count) = each((false, 5), (true, 7))
-  workers =
-    (thumbnailers(7) + [hung("thumbnailer", 30, [])]).map(it => with_scratch(it, 100 + it.pid))
-  text = report_of(workers, shows_all)
+  owned = [11, 12, 13, 14, 15, 16, 17, 30].map(pid => scratch("thumbnailer", pid, 100 + pid))
+  text = report_of(thumbnailers(7) + [scratch("capture", 2, 102)] + owned, shows_all)
   expect text.contains("""
     Overdue at thumbnailer, in 7 processes: 7 buffers, 21.0 MiB
       Stopping them would free 14 buffers, 28.0 MiB
@@ -192,26 +154,22 @@ test "a shared buffer is freed just if all that hold it are stopped" (
   shares: List<(Sharer, Inode)>,
   shows_all: Bool,
 ) {
-  var workers = fed_by_capture(List.filled_by(10, index => {
-    hung(
-      if index < 9 { "thumbnailer" } else { "writer" },
-      10 + index,
-      if index < 7 { [index] } else { [] },
-    )
-  }))
-
-  for (sharer, inode) in shares { workers[sharer] = with_scratch(workers[sharer], 100 + inode) }
+  lost =
+    fed_by_capture(List.filled_by(7, index => hung("thumbnailer", 10 + index, [index])).flatten())
+  shared = shares.map(((sharer, inode)) => {
+    scratch(if sharer < 9 { "thumbnailer" } else { "writer" }, 10 + sharer, 100 + inode)
+  })
 
   // Each range of processes has a frame for each, and the scratch buffers that no other has.
   ranges = [(0, 7)] + List.filled_by(if shows_all { 7 } else { 5 }, index => (index, index + 1))
-  expected = ranges.map(((first, end)) => {
-    kept = Set.of(shares.filter(it => not (first <= it.0 < end)).map(it => it.1))
+  expected = ranges.map(((first, until)) => {
+    kept = Set.of(shares.filter(it => not (first <= it.0 < until)).map(it => it.1))
     own = Set.of(shares.map(it => it.1)).difference(kept).size
-    frames = end - first
+    frames = until - first
     "{(frames + own).with_noun("buffer", "buffers")}, {3 * frames + own}.0 MiB"
   })
 
-  lines = report_of(workers, shows_all)
+  lines = report_of(lost + shared, shows_all)
     .lines()
     .filter_map(line => copy try line.cut_text(" would free ").1)
   expect lines == expected
@@ -219,35 +177,36 @@ test "a shared buffer is freed just if all that hold it are stopped" (
 
 data Loan { inode: Int, at: Int }
 
-// The first process owns eight buffers, and has lent each before the watch. The second keeps them
-// all mapped, and the third has each loan for `work` ms.
-fn pool_camera(loans: [Loan], work: Int = 25) -> List<Worker> {
-  pool = List.filled_by(8, inode => Job { inode, from: 0, name: "pool" })
-  lent = loans.map(it => Job { inode: it.inode, from: it.at, to: it.at + work, name: "pool" })
-  [
-    Worker { stage: "camera", pid: 10, jobs: pool },
-    Worker { stage: "camera", pid: 11, jobs: pool },
-    Worker { stage: "camera", pid: 12, jobs: lent },
-  ]
+const owner = Process { stage: "camera", pid: 10 }
+const mapper = Process { stage: "camera", pid: 11 }
+const borrower = Process { stage: "camera", pid: 12 }
+
+fn whole_pool(holder: Process, from: Int = 0) -> List<Turn> {
+  List.filled_by(8, inode => Turn { holder, inode, from })
+}
+
+fn lent(loans: [Loan], holder: Process = borrower, work: Int = 25) -> List<Turn> {
+  loans.map(it => Turn { holder, inode: it.inode, from: it.at, to: it.at + work })
 }
 
 const three_in_use = List.filled_by(300, index => Loan { inode: index % 3, at: index * 100 / 3 })
 
+// The owner has lent each of its eight buffers before the watch, and the mapper keeps them all.
+fn pool_camera() -> List<Turn> { whole_pool(owner) + whole_pool(mapper) + lent(three_in_use) }
+
 test "a pool's spares aren't overdue at a process that has the name of one which lets go" {
-  text = report_of(pool_camera(three_in_use), shows_all: false)
-  expect text.contains("\"pool\": fixed pool\n") and text.ends_with("No buffer is overdue.\n")
+  text = report_of(pool_camera(), shows_all: false)
+  expect text.contains("\"frame\": fixed pool\n") and text.ends_with("No buffer is overdue.\n")
 }
 
 test "but one that isn't returned is" {
-  var camera = pool_camera(three_in_use)
-  camera[2].jobs.push(Job { inode: 7, from: 2000, name: "pool" })
-  expect headings(camera) == ["Overdue at camera (pid 12): 1 buffer, 3.0 MiB"]
+  turns = pool_camera() + [Turn { holder: borrower, inode: 7, from: 2000 }]
+  expect headings(turns) == ["Overdue at camera (pid 12): 1 buffer, 1.0 MiB"]
 }
 
 test "and so is a loan to a worker that hung on it, while its peers return theirs" {
-  var camera = pool_camera(three_in_use)
-  camera[1].jobs = [Job { inode: 7, from: each(0, 2000), name: "pool" }]
-  expect blamed(camera) == [11]
+  stuck = Turn { holder: mapper, inode: 7, from: each(0, 2000) }
+  expect blamed(whole_pool(owner) + [stuck] + lent(three_in_use)) == [11]
 }
 
 type InUse = Int where 1 <= it <= 8
@@ -269,23 +228,37 @@ test "no choice of names gets a healthy pool's holder blamed" (
 ) {
   loans =
     List.filled_by(10_000 / period, it => Loan { inode: it % in_use, at: first_loan + it * period })
-  var camera = pool_camera(loans.filter(it => it.at <= last_loan), work)
-  camera[1].jobs = camera[1].jobs.filter(_ => is_cached).map(it => Job { ..it, from: cached_from })
-  for at, edit worker in camera { worker.pid = 10 + (first_pid + at) % 3 }
 
-  apart = camera.map(it => Worker { ..it, stage: "stage-{it.pid}" })
-  named = List.filled_by(3, at => Worker { ..camera[at], stage: "stage-{names[at]}" })
-  expect blamed(named).size <= blamed(apart).size
+  // The owner, the mapper and the borrower have the drawn names, and then all different ones.
+  counts = [names, [0, 1, 2]].map(suffixes => {
+    holders = List.filled_by(3, at => Process {
+      stage: "stage-{suffixes[at]}",
+      pid: 10 + (first_pid + at) % 3,
+    })
+
+    cached = whole_pool(holders[1], cached_from).filter(_ => is_cached)
+    blamed(
+      whole_pool(holders[0])
+        + cached
+        + lent(loans.filter(it => it.at <= last_loan), holders[2], work)
+    ).size
+  })
+
+  expect counts[0] <= counts[1]
 }
 
 test "even if a loan was out when the watch began, and none is repeated" {
-  camera = pool_camera([Loan { inode: 0, at: 0 }, Loan { inode: 1, at: 100 }], work: 50)
-  expect blamed([camera[0], camera[2]]) == []
+  loans = [Loan { inode: 0, at: 0 }, Loan { inode: 1, at: 100 }]
+  expect blamed(whole_pool(owner) + lent(loans, work: 50)) == []
 }
 
 test "nor does having a pool of its own, and the name of a stage that releases its frames" {
-  passing =
-    List.filled_by(50, inode => Job { inode, from: inode * 200 + 100, to: inode * 200 + 200 })
-  stream = fed_by_capture([Worker { stage: "writer", pid: 3, jobs: passing }])
-  expect blamed(stream + [idle_pool("writer", 20, start: each(0, 500, 5000))]) == []
+  passing = List.filled_by(50, inode => Turn {
+    holder: writer,
+    inode,
+    from: inode * 200 + 100,
+    to: inode * 200 + 200,
+  })
+
+  expect blamed(fed_by_capture(passing) + idle_pool("writer", 20, from: each(0, 500, 5000))) == []
 }
