@@ -1,7 +1,8 @@
 // Cameras whose writer falls behind, or only seems to.
 import random
-import ./films { Choice, Rate, arrivals, end, healthy, holding, outline, written }
-import ./rig { Turn, never_ends }
+import ./films { Choice, Rate, arrivals, holding, written }
+import ./rig/reports { healthy, outline }
+import ./rig/turns { Turn, end, never_ends, watch }
 
 // The writer takes its oldest frame, works for as long as `work` says, and closes it.
 fn queued(arrived: [Int], work: fn(Int) -> Int) -> List<Turn> {
@@ -16,7 +17,8 @@ fn queued(arrived: [Int], work: fn(Int) -> Int) -> List<Turn> {
 test "a writer that takes 36 ms over each of 30 frames a second is a leak" {
   set_time_limit(120s)
   until = each(end, 60_000)
-  expect outline(queued(arrivals([30], until: until), _ => 36), until).verdicts == ["GROWING LEAK"]
+  expect outline(watch(queued(arrivals([30], until: until), _ => 36), until)).verdicts
+    == ["GROWING LEAK"]
 }
 
 test "so is one that releases its oldest frame on most arrivals" {
@@ -26,7 +28,7 @@ test "so is one that releases its oldest frame on most arrivals" {
     arrived.get(index / released * out_of + index % released + 1) else never_ends
   })
 
-  expect outline(turns).verdicts == ["GROWING LEAK"]
+  expect outline(watch(turns)).verdicts == ["GROWING LEAK"]
 }
 
 test "so is one that loses every 30th frame beside a ring of 90, whatever the rate does" {
@@ -37,22 +39,24 @@ test "so is one that loses every 30th frame beside a ring of 90, whatever the ra
     if index % 30 == lost { never_ends } else { arrived.get(index + 90) else never_ends }
   })
 
-  expect outline(turns).verdicts == ["GROWING LEAK"]
+  expect outline(watch(turns)).verdicts == ["GROWING LEAK"]
 }
 
 test "a backlog that drains again is a steady turnover" {
   arrived = arrivals([30])
-  expect outline(queued(arrived, index => if index == 75 { 1500 } else { 15 })) == healthy
+  expect outline(watch(queued(arrived, index => if index == 75 { 1500 } else { 15 }))) == healthy
 
   phase = 10 * each(0..6)
-  expect outline(queued(arrived, index => if index % 60 == phase { 800 } else { 10 })) == healthy
+  expect outline(watch(queued(arrived, index => if index % 60 == phase { 800 } else { 10 })))
+    == healthy
 }
 
 test "a queue that only wavers isn't a leak" (seed: u32) {
   set_time_limit(120s)
   var rng = random.new(seed)
   work = List.filled_by(400, _ => 5 + rng.below(46))
-  expect not outline(queued(arrivals([30]), index => work[index])).verdicts.has("GROWING LEAK")
+  expect not outline(watch(queued(arrivals([30]), index => work[index]))).verdicts
+    .has("GROWING LEAK")
 }
 
 type Base = Int where 0 <= it <= 100
@@ -67,12 +71,12 @@ test "a stage that holds steadily more is a leak, whichever it releases and what
   set_time_limit(120s)
   arrived = arrivals(rates, start: -21_000)
   turns = holding(arrived, choice, time => base + max(time + 500, 0) / period)
-  expect outline(turns).verdicts == ["GROWING LEAK"]
+  expect outline(watch(turns)).verdicts == ["GROWING LEAK"]
 }
 
 test "even if its last gain waits for a frame at the slowest rate" {
   turns = holding(arrivals([9, 26, 5], start: -21_000), :oldest, time => max(time + 500, 0) / 1974)
-  expect outline(turns).verdicts == ["GROWING LEAK"]
+  expect outline(watch(turns)).verdicts == ["GROWING LEAK"]
 }
 
 type Peak = Int where 0 <= it <= 9000
@@ -89,25 +93,25 @@ test "one that gives it all back isn't, however long it gained" (
     choice,
     time => 1 + if time < peak { max(time, 0) / period } else { 0 },
   )
-  expect not outline(turns).verdicts.has("GROWING LEAK")
+  expect not outline(watch(turns)).verdicts.has("GROWING LEAK")
 }
 
 test "a backlog that levels off isn't a leak" {
   level_at = each(3000, 5000, 7400)
   turns = holding(arrivals([30]), :oldest, time => 1 + (min(time, level_at) + 500) / 300)
-  expect not outline(turns).verdicts.has("GROWING LEAK")
+  expect not outline(watch(turns)).verdicts.has("GROWING LEAK")
 }
 
 test "nor are losses that have stopped, though their stage is busy with a frame at the end" {
   arrived = arrivals([30])
   turns =
     written(arrived, index => if arrived[index] < 6000 { never_ends } else { arrived[index] + 40 })
-  expect outline(turns).verdicts == ["turnover, but some buffers are left behind"]
+  expect outline(watch(turns)).verdicts == ["turnover, but some buffers are left behind"]
 }
 
 test "nor is a stall that's no longer than the patience, though it fills the watch" {
   turns = queued(arrivals([30], start: 0, until: 1000), _ => 1500)
-  expect not outline(turns, until: 1000).verdicts.has("GROWING LEAK")
+  expect not outline(watch(turns, until: 1000)).verdicts.has("GROWING LEAK")
 }
 
 // There are 101 samples, 100 ms apart. Two holds last throughout, and others begin at these times.

@@ -1,6 +1,8 @@
 // Cameras in which one stage frees its frames in batches. Each is watched for 10 s.
-import ./films { Outline, end, healthy, outline }
-import ./rig { Process, Turn, capture, encoder, never_ends, prerecord, preview, twin, writer }
+import ./rig/reports { Outline, healthy, outline }
+import ./rig/turns {
+  Process, Turn, capture, encoder, end, never_ends, prerecord, preview, twin, watch, writer,
+}
 
 // It frees the frames that it has had for `age` ms, at `phase` and every `period` ms from then.
 data Batcher { holder: Process = writer, age: Int = 0, period: Int, phase: Int = 0 }
@@ -33,16 +35,16 @@ const encoder_leaks = Outline { verdicts: ["GROWING LEAK"], blamed: ["encoder"] 
 
 test "an encoder that loses 2 frames a second is a leak, though the writer flushes in batches" {
   batcher = Batcher { period: each(2000, 3000, 4000), phase: 500 * each(0..8) }
-  expect outline(leaking(frames(batcher), encoder)) == encoder_leaks
+  expect outline(watch(leaking(frames(batcher), encoder))) == encoder_leaks
 }
 
 test "without the leak it's a steady turnover, even if the watch ends just before a flush" {
-  expect outline(frames(Batcher { period: 4000, phase: 1989 })) == healthy
+  expect outline(watch(frames(Batcher { period: 4000, phase: 1989 }))) == healthy
 }
 
 test "a writer that leaves frames out of its flushes is blamed, and isn't a steady turnover" {
   batcher = Batcher { period: each(2000, 3000, 4000), phase: 500 * each(0..8) }
-  found = outline(leaking(frames(batcher), writer))
+  found = outline(watch(leaking(frames(batcher), writer)))
   expect found.blamed == ["writer"] and found.verdicts.size == 1
   expect found.verdicts[0] is "GROWING LEAK"
     | "new buffers, but no steady growth (watch for longer)"
@@ -68,7 +70,7 @@ test "a stage that steadily keeps new frames is a leak, whatever another's batch
   set_time_limit(120s)
   keeper = if is_producer { capture } else { encoder }
   turns = leaking(full_ring(Batcher { age, period, phase }), keeper, 6 * stride)
-  expect outline(turns).verdicts.count(it => it == "GROWING LEAK") == 1
+  expect outline(watch(turns)).verdicts.count(it => it == "GROWING LEAK") == 1
 }
 
 test "stages that each free all their frames in time aren't" (
@@ -86,20 +88,20 @@ test "stages that each free all their frames in time aren't" (
   second = first
     .filter(turn => turn.holder == writer)
     .map(turn => next.turn(turn.inode, if is_chained { turn.to } else { turn.from }))
-  expect not outline(first + second).verdicts.has("GROWING LEAK")
+  expect not outline(watch(first + second)).verdicts.has("GROWING LEAK")
 }
 
 test "even if one's first batch lives on in the other's ring" {
   batches = full_ring(Batcher { age: 1870, period: 4485, phase: 1013 })
   ring = full_ring(Batcher { holder: prerecord, age: 10_526, period: 29, phase: 7 })
-  expect not outline(batches + ring).verdicts.has("GROWING LEAK")
+  expect not outline(watch(batches + ring)).verdicts.has("GROWING LEAK")
 }
 
 test "or if one's oldest frames have all gone on to the other" {
   first = full_ring(Batcher { age: 8554, period: 1 })
   next = Batcher { holder: prerecord, age: 5199, period: 1 }
   second = first.filter(it => it.holder == writer).map(it => next.turn(it.inode, it.to))
-  expect outline(first + second).verdicts == ["steady turnover"]
+  expect outline(watch(first + second)).verdicts == ["steady turnover"]
 }
 
 // Capture keeps the last 12 s of frames, so it still has all that were made during the watch.
@@ -112,17 +114,17 @@ test "nor is a stage that's handed the whole of a ring at once" {
   clip = long_ring()
     .filter(turn => turn.from <= from < turn.to)
     .map(turn => Turn { holder: writer, inode: turn.inode, from, to: from + 4000 })
-  expect not outline(long_ring() + clip).verdicts.has("GROWING LEAK")
+  expect not outline(watch(long_ring() + clip)).verdicts.has("GROWING LEAK")
 }
 
 test "nor a ring whose new frames are also held by a second process of its stage" {
   shared = long_ring().filter(turn => turn.from > 0).map(turn => Turn { ..turn, holder: twin })
-  expect not outline(long_ring() + shared).verdicts.has("GROWING LEAK")
+  expect not outline(watch(long_ring() + shared)).verdicts.has("GROWING LEAK")
 }
 
 test "nor a stage that takes a pool's buffers one by one, even beside a ring" {
   holder = each(capture, encoder)
   pool = List.filled_by(20, index => Turn { holder: preview, inode: 1000 + index })
   taken = List.filled_by(20, index => Turn { holder, inode: 1000 + index, from: index * 500 })
-  expect not outline(long_ring() + pool + taken).verdicts.has("GROWING LEAK")
+  expect not outline(watch(long_ring() + pool + taken)).verdicts.has("GROWING LEAK")
 }

@@ -1,14 +1,11 @@
 // Whole cameras, from the samples to the report. Each starts half a second before the watch.
 import random
-import ./findings
-import ./ledger { Ledger }
-import ./report { Report }
-import ./rig {
-  Process, Turn, capture, encoder, filter, never_ends, play, prerecord, preview, writer,
+import ./rig/reports { history_of, outline, report_of }
+import ./rig/turns {
+  Process, Turn, capture, encoder, end, filter, never_ends, prerecord, preview, watch, writer,
 }
 
 const start = -500
-const end = 10_000
 
 // A stage passes a buffer on after `work` ms, and keeps it mapped for another `linger`.
 data Leg { holder: Process, work: Int, linger: Int = 0 }
@@ -60,15 +57,8 @@ fn pool(name: Str, legs: [Leg], period: Int = 33) -> List<Turn> {
   })
 }
 
-// With the default options, samples are about 23 ms apart.
-fn watch(turns: [Turn], pause: Size = 23) -> Ledger { play(turns, end, pause) }
-
-fn report_of(ledger: Ledger) -> Text {
-  Report { ledger, shows_all: true }.text(findings.of(ledger, 1000))
-}
-
 // Returns the lines that give the total, the verdicts, the sizes and who is blamed.
-fn outline(text: Str) -> List<Text> {
+fn key_lines(text: Str) -> List<Text> {
   lines = text.lines()
     .filter(line => ["Alive", "\"", "  alive", "Overdue"].any(it => line.starts_with(it)))
   lines.map(line => copy line.trim())
@@ -87,8 +77,9 @@ fn leak_beside_pool(leak_label: Str, pool_label: Str) -> List<Text> {
 
 test "an idle pool with a digit in its name isn't part of a leak" {
   legs = [Leg { holder: encoder, work: 0, linger: never_ends }]
-  text = report_of(watch(pool("h264-refpool", legs) + frames("h264-snapshot", legs, 500)))
-  expect outline(text) == leak_beside_pool("h264-snapshot", "h264-refpool")
+  turns = pool("h264-refpool", legs) + frames("h264-snapshot", legs, 500)
+  text = report_of(watch(turns), shows_all: true)
+  expect key_lines(text) == leak_beside_pool("h264-snapshot", "h264-refpool")
   expect text.contains("Kept alive: 19 by a mapping\n") and text.count("h264-refpool") == 1
 }
 
@@ -99,12 +90,8 @@ test "nor is a circulating one" {
     ("nv12-pool-#", "nv12-snapshot-#"),
   )
 
-  expect outline(report_of(watch(pool(pooled, quick) + frames(lost, quick_leak, 500))))
+  expect key_lines(report_of(watch(pool(pooled, quick) + frames(lost, quick_leak, 500))))
     == leak_beside_pool(lost.replace("#", "*"), pooled.replace("#", "*"))
-}
-
-fn verdicts(turns: [Turn]) -> List<Text> {
-  outline(report_of(watch(turns))).filter(line => line.starts_with("\""))
 }
 
 test "a leak with counters or random endings in its names is one leak" {
@@ -126,7 +113,7 @@ test "a leak with counters or random endings in its names is one leak" {
     Turn { ..turn, name }
   })
 
-  expect verdicts(turns) == ["\"{label}\": GROWING LEAK"]
+  expect outline(watch(turns)).verdicts == ["\"{label}\": GROWING LEAK"]
 }
 
 // Replaces each % with the buffer's own ending, like those from Python's mkstemp.
@@ -144,12 +131,12 @@ fn with_random_endings(turns: [Turn], seed: Int) -> List<Turn> {
 test "an idle pool isn't part of a leak, though no separator comes before their random endings" {
   legs = [Leg { holder: encoder, work: 0, linger: never_ends }]
   turns = with_random_endings(pool("refpool%", legs) + frames("snapshot%", legs, 500), each(0..10))
-  expect outline(report_of(watch(turns))) == leak_beside_pool("snapshot*", "refpool*")
+  expect key_lines(report_of(watch(turns))) == leak_beside_pool("snapshot*", "refpool*")
 }
 
 test "a circulating pool is apart from a leak that has its name" {
   (pooled, lost) = each(("frame", "frame"), ("cam0", "cam1"))
-  expect outline(report_of(watch(pool(pooled, quick) + frames(lost, quick_leak, 500))))
+  expect key_lines(report_of(watch(pool(pooled, quick) + frames(lost, quick_leak, 500))))
     == leak_beside_pool(lost, pooled)
 }
 
@@ -197,32 +184,32 @@ test "a pool and a leak with one name come out just as each does alone" (
 
 // Returns each population's paragraph, with its verdict, counts, size, route and holders.
 fn populations_in(turns: [Turn]) -> List<Text> {
-  text = report_of(watch(turns))
+  text = report_of(watch(turns), shows_all: true)
   text.split_text("\n\n").filter(it => it.starts_with("\"")).map(it => copy it)
 }
 
 test "a pool that's mostly in sockets at the end doesn't hide the leak" {
   legs = three_stages(25, 25, 25)
   lost = frames("frame", kept_by(capture, legs), 342)
-  expect verdicts(pool_of(:handed_over, legs, 50) + lost)
-    == [`"frame": GROWING LEAK`, `"frame": fixed pool`]
+  expect outline(watch(pool_of(:handed_over, legs, 50) + lost)).verdicts
+    == ["GROWING LEAK", "fixed pool"]
 }
 
 test "a leak whose buffers come back to a stage has no pool" {
   legs = filtered_leak(each(1, 2, 10), work: each(10, 100))
-  expect verdicts(frames("frame", legs, 100)) == [`"frame": GROWING LEAK`]
+  expect outline(watch(frames("frame", legs, 100))).verdicts == ["GROWING LEAK"]
 }
 
 test "nor has one whose buffers all keep circulating" {
   legs = three_stages(100, 100, 100).repeat(40)
-  expect verdicts(frames("frame", legs, 500)) == [`"frame": GROWING LEAK`]
+  expect outline(watch(frames("frame", legs, 500))).verdicts == ["GROWING LEAK"]
 }
 
 test "a long ring isn't a pool and a leak, though its oldest frames are read twice" {
   reading = [Leg { holder: writer, work: 100 }, Leg { holder: filter, work: 100 }]
   legs = [Leg { holder: capture, work: 8000 }] + reading.repeat(2)
   turns = List.filled_by(200, index => journey(legs, index, index * 100 - end)).flatten()
-  expect verdicts(turns) == [`"frame": steady turnover`]
+  expect outline(watch(turns)).verdicts == ["steady turnover"]
 }
 
 test "a full ring that drops two seconds of frames at a time isn't a leak" {
@@ -231,7 +218,7 @@ test "a full ring that drops two seconds of frames at a time isn't a leak" {
     Turn { holder: prerecord, inode, from, to: (from + 12_800).round_up(2000) + 300 }
   })
 
-  expect verdicts(turns) == [`"frame": steady turnover`]
+  expect outline(watch(turns)).verdicts == ["steady turnover"]
 }
 
 const note = "  note     too quick to follow; order and times are guesses (try a shorter --every)"
@@ -246,12 +233,12 @@ fn route_in(text: Str) -> (List<Text>, Bool) {
 
 test "a stage that lets go late is still after the one that never does" {
   ledger = watch(frames("frame", quick_leak[..2] + [Leg { holder: prerecord, work: 2000 }], 33))
-  text = report_of(ledger)
+  text = report_of(ledger, shows_all: true)
   expect route_in(text).0.last_items(2) == ["encoder", "prerecord"]
   expect text.count("Overdue at") == 1 and text.contains("Overdue at encoder")
   expect text.count("encoder -> prerecord\n") == text.count("mapping at")
 
-  history = Report { ledger }.history(findings.of(ledger, 1000))
+  history = history_of(ledger)
   expect not history.split_text("\n\n").any(entry => is_backwards(entry, encoder, prerecord))
 }
 
@@ -342,8 +329,8 @@ test "an order that was ever shown is never reversed, and a wrong route has the 
 
   turns = if is_pooled { pool("frame", legs, 200) } else { frames("frame", legs, 200) }
   ledger = watch(turns)
-  text = report_of(ledger)
-  history = Report { ledger }.history(findings.of(ledger, 1000))
+  text = report_of(ledger, shows_all: true)
+  history = history_of(ledger)
   orders = text.lines()
       .filter_map(line => if line.contains(" -> ") { line.split_text("  ").last() } else { none })
     + history.split_text("\n\n").list()

@@ -1,24 +1,6 @@
-// Makes a camera's frames, and outlines the report on them.
+// Makes a camera's frames.
 import random
-import ./findings
-import ./report { Report }
-import ./rig { Turn, capture, never_ends, play, writer }
-
-pub const end = 10_000
-
-pub data Outline { verdicts: List<Text>, blamed: List<Text> = [] }
-
-pub const healthy = Outline { verdicts: ["steady turnover"] }
-
-// With the default options, samples are about 23 ms apart.
-pub fn outline(turns: [Turn], until: Size = end, pause: Size = 23) -> Outline {
-  ledger = play(turns, until, pause)
-  text = Report { ledger }.text(findings.of(ledger, 1000))
-  Outline {
-    verdicts: text.lines().filter_map(line => copy try line.strip_prefix(`"frame": `)),
-    blamed: text.lines().filter_map(line => copy (try line.strip_prefix("Overdue at ")).cut(' ').0),
-  }
-}
+import ./rig/turns { Turn, capture, end, never_ends, writer }
 
 // Returns when each frame arrives. The rates are in frames a second, at evenly spaced times from
 // the start of the watch to its end, and the rate changes evenly between them.

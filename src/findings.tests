@@ -1,27 +1,8 @@
 // Each case is watched for 4 s, with a patience of 1 s.
-import ./rig {
+import ./rig/reports { Summary, all_blame, blames, summaries, summary }
+import ./rig/turns {
   CastIndex, Process, Turn, capture, cast, encoder, filter, fresh_frames, helper, never_ends, play,
   pooled_frames, preview, sample_at, trip, twin, writer,
-}
-
-data Summary { trend: Trend, blamed: List<(Text, Int)> = [] }  // Each is a holder and an inode.
-
-fn summaries(turns: [Turn]) -> List<Summary> {
-  ledger = play(turns)
-  of(ledger, 1000).map(finding => {
-    blamed =
-      finding.overdue.map(it => (copy ledger.stage_of(it.last_holder), Int(it.buffer.id.inode)))
-    Summary { trend: finding.verdict, blamed }
-  })
-}
-
-fn summary(turns: [Turn]) -> Summary {
-  [only] = summaries(turns) else panic("there's one population")
-  only
-}
-
-fn blames(holder: Process, first: Int, last: Int) -> List<(Text, Int)> {
-  List.filled_by(last - first + 1, index => (copy holder.stage, first + index))
 }
 
 // Has the stage keep the chosen buffers for good.
@@ -40,26 +21,27 @@ fn cached_pool(from: Int = 0) -> List<Turn> {
   List.filled_by(12, index => Turn { holder: cast[index / 4], inode: 201 + index % 4, from })
 }
 
-expect summary(fresh_frames()) == Summary { trend: :turnover }
-expect summary(pooled_frames()) == Summary { trend: :fixed }
-expect summary(cached_pool(each(0, 500))) == Summary { trend: :fixed }
+expect summary(play(fresh_frames())) == Summary { verdict: :turnover }
+expect summary(play(pooled_frames())) == Summary { verdict: :fixed }
+expect summary(play(cached_pool(each(0, 500)))) == Summary { verdict: :fixed }
 
 test "a pool's spare and resting buffers aren't overdue" {
   paused = pooled_frames().filter(turn => turn.from < 1040)
-  expect summary(paused + [Turn { holder: capture, inode: 105 }]) == Summary { trend: :fixed }
+  expect summary(play(paused + [Turn { holder: capture, inode: 105 }]))
+    == Summary { verdict: :fixed }
 }
 
 test "the stage that leaks is blamed, wherever it is on the route" {
   holder = each(capture, encoder, writer)
-  expect summary(leaking(fresh_frames(), holder, _ => true))
-    == Summary { trend: :growing, blamed: blames(holder, 1, 29) }
+  expect summary(play(leaking(fresh_frames(), holder, _ => true)))
+    == Summary { verdict: :growing, blamed: blames(holder, 1, 29) }
 }
 
 test "a pool isn't blamed for a leak that has its name and its holders" {
   leak = leaking(fresh_frames(), writer, _ => true)
-  found = Summary { trend: :growing, blamed: blames(writer, 1, 29) }
-  expect summaries(cached_pool() + leak) == [found]
-  expect summaries(pooled_frames() + leak) == [found, Summary { trend: :fixed }]
+  found = Summary { verdict: :growing, blamed: blames(writer, 1, 29) }
+  expect summaries(play(cached_pool() + leak)) == [found]
+  expect summaries(play(pooled_frames() + leak)) == [found, Summary { verdict: :fixed }]
 }
 
 test "an idle buffer stays with the leak only if it has the leak's holder" {
@@ -71,8 +53,9 @@ test "an idle buffer stays with the leak only if it has the leak's holder" {
 test "a pool that's created during the watch adds nothing to the case for a leak" {
   pool = pooled_frames().map(turn => Turn { ..turn, from: turn.from + 800, to: turn.to + 800 })
   late_leak = leaking(fresh_frames(), writer, inode => inode > 20)
-  expect summaries(pool + late_leak) == [summary(late_leak), Summary { trend: :fixed }]
-  expect summary(late_leak).trend is :undecided
+  expect summaries(play(pool + late_leak))
+    == [summary(play(late_leak)), Summary { verdict: :fixed }]
+  expect summary(play(late_leak)).verdict is :undecided
 }
 
 test "a pool that replaces each buffer that it loses is a leak" {
@@ -82,28 +65,28 @@ test "a pool that replaces each buffer that it loses is a leak" {
     leaking(loan, writer, _ => index % 4 == 3)
   })
 
-  expect summary(turns) == Summary { trend: :growing, blamed: blames(writer, 0, 13) }
+  expect summary(play(turns)) == Summary { verdict: :growing, blamed: blames(writer, 0, 13) }
 }
 
 test "of two stages that leak, the later is the last holder" {
-  expect summary(leaking(leaking(fresh_frames(), encoder, _ => true), writer, _ => true))
-    == Summary { trend: :growing, blamed: blames(writer, 1, 29) }
+  expect summary(play(leaking(leaking(fresh_frames(), encoder, _ => true), writer, _ => true)))
+    == Summary { verdict: :growing, blamed: blames(writer, 1, 29) }
 }
 
 test "one lost frame is overdue, but isn't growth" {
   holder = each(capture, encoder, writer)
-  expect summary(leaking(fresh_frames(), holder, inode => inode == 5))
-    == Summary { trend: :turnover, blamed: blames(holder, 5, 5) }
+  expect summary(play(leaking(fresh_frames(), holder, inode => inode == 5)))
+    == Summary { verdict: :turnover, blamed: blames(holder, 5, 5) }
 }
 
 test "so is one that two stages kept" {
   turns = leaking(leaking(fresh_frames(), encoder, it => it == 5), writer, it => it == 5)
-  expect summary(turns) == Summary { trend: :turnover, blamed: blames(writer, 5, 5) }
+  expect summary(play(turns)) == Summary { verdict: :turnover, blamed: blames(writer, 5, 5) }
 }
 
 test "so is one that was lost before the watch" {
-  expect summary(fresh_frames() + [Turn { holder: writer, inode: 99 }])
-    == Summary { trend: :turnover, blamed: blames(writer, 99, 99) }
+  expect summary(play(fresh_frames() + [Turn { holder: writer, inode: 99 }]))
+    == Summary { verdict: :turnover, blamed: blames(writer, 99, 99) }
 }
 
 test "loans that pile up at one stage are overdue there, and the pool is still fixed" {
@@ -113,13 +96,13 @@ test "loans that pile up at one stage are overdue there, and the pool is still f
     turns.push(Turn { holder: encoder, inode, from })
   }
 
-  expect summary(turns) == Summary { trend: :fixed, blamed: blames(encoder, 101, 103) }
+  expect summary(play(turns)) == Summary { verdict: :fixed, blamed: blames(encoder, 101, 103) }
 }
 
 test "a loan from before the watch is the borrower's, not the owner's" {
   stuck = [Turn { holder: encoder, inode: 105 }, Turn { holder: capture, inode: 105 }]
-  expect summary(pooled_frames() + stuck)
-    == Summary { trend: :fixed, blamed: blames(encoder, 105, 105) }
+  expect summary(play(pooled_frames() + stuck))
+    == Summary { verdict: :fixed, blamed: blames(encoder, 105, 105) }
 }
 
 test "a full ring of the last seconds' frames is healthy, even if it's longer than the watch" {
@@ -130,7 +113,7 @@ test "a full ring of the last seconds' frames is healthy, even if it's longer th
       + [Turn { holder: writer, inode, from: from + 20, to: from + ring }]
   })
 
-  expect summary(turns) == Summary { trend: :turnover }
+  expect summary(play(turns)) == Summary { verdict: :turnover }
 }
 
 // The stage keeps each frame for `age` ms, after capture has had it for `work`.
@@ -143,7 +126,7 @@ fn ring_at(holder: Process, work: Int, age: Int) -> List<Turn> {
 }
 
 test "and even if its process runs the same program as a quicker stage" {
-  expect summary(ring_at(twin, 20, 1500)) == Summary { trend: :turnover }
+  expect summary(play(ring_at(twin, 20, 1500))) == Summary { verdict: :turnover }
 }
 
 type Work = Int where 10 <= it <= 200
@@ -154,18 +137,18 @@ test "no process that lets go of every frame on time is blamed, whatever it's ca
   age: Age,
 ) {
   holder = each(twin, writer)
-  expect summaries(ring_at(holder, work, age)).all(it => it.blamed.is_empty())
+  expect summaries(play(ring_at(holder, work, age))).all(it => it.blamed.is_empty())
 }
 
 test "but one that's late by its own measure is" {
   turns = leaking(ring_at(twin, 20, 500), twin, inode => inode == 62)
-  expect summary(turns).blamed == [("capture", 62)]
+  expect summary(play(turns)).blamed == blames(twin, 62, 62)
 }
 
 test "a leak isn't healthy because its stage once lets go of as many older buffers" {
   older = List.filled_by(30, index => Turn { holder: capture, inode: 100 + index, to: 2800 })
   lost = List.filled_by(20, inode => Turn { holder: capture, inode, from: inode * 200 + 50 })
-  expect summary(older + lost).trend is :undecided
+  expect summary(play(older + lost)).verdict is :undecided
 }
 
 type Tenth = Int where 0 <= it <= 40
@@ -179,7 +162,7 @@ test "however a pool is passed around, it isn't growing" (
     Turn { holder: cast[who], inode, from: from * 100, to: (from + length) * 100 }
   })
 
-  expect summary(created + lent).trend is :fixed | :released
+  expect summary(play(created + lent)).verdict is :fixed | :released
 }
 
 test "every buffer is in just one population, so they add up to the total" (
@@ -206,28 +189,28 @@ test "every buffer is in just one population, so they add up to the total" (
 test "a leaking stage's child neither takes the blame nor resets the clock" {
   to = each(3600, never_ends)
   inherited = List.filled_by(35, index => Turn { holder: helper, inode: index + 1, from: 3500, to })
-  expect summary(leaking(fresh_frames(), encoder, _ => true) + inherited)
-    == Summary { trend: :growing, blamed: blames(encoder, 1, 29) }
+  expect summary(play(leaking(fresh_frames(), encoder, _ => true) + inherited))
+    == Summary { verdict: :growing, blamed: blames(encoder, 1, 29) }
 }
 
 test "a child that keeps a buffer after its parent lets go is blamed" {
-  expect summary(fresh_frames() + [Turn { holder: helper, inode: 5, from: 490 }])
-    == Summary { trend: :turnover, blamed: blames(helper, 5, 5) }
+  expect summary(play(fresh_frames() + [Turn { holder: helper, inode: 5, from: 490 }]))
+    == Summary { verdict: :turnover, blamed: blames(helper, 5, 5) }
 }
 
 test "a lost frame is overdue even if its earlier holders were missed" {
-  expect summary(fresh_frames() + [Turn { holder: writer, inode: 99, from: 500 }])
-    == Summary { trend: :turnover, blamed: blames(writer, 99, 99) }
+  expect summary(play(fresh_frames() + [Turn { holder: writer, inode: 99, from: 500 }]))
+    == Summary { verdict: :turnover, blamed: blames(writer, 99, 99) }
 }
 
 test "a buffer that its producer never passed on isn't overdue" {
   unused = Turn { holder: capture, inode: 99, from: each(0, 500) }
-  expect summary(fresh_frames() + [unused]) == Summary { trend: :turnover }
+  expect summary(play(fresh_frames() + [unused])) == Summary { verdict: :turnover }
 }
 
 test "nor is an old one at a stage that was never seen to let go" {
   kept = [Turn { holder: preview, inode: 99 }, Turn { holder: preview, inode: 40, from: 3990 }]
-  expect summary(fresh_frames() + kept) == Summary { trend: :turnover }
+  expect summary(play(fresh_frames() + kept)) == Summary { verdict: :turnover }
 }
 
 // The buffer makes a trip, and comes back to rest at the start.
@@ -245,7 +228,7 @@ test "nor is a pool's, wherever it rests" {
     there_and_back(twin),
   )
 
-  expect summary(turns) == Summary { trend: :fixed }
+  expect summary(play(turns)) == Summary { verdict: :fixed }
 }
 
 test "a later stage that runs the producer's program isn't taken for the owner" {
@@ -254,7 +237,7 @@ test "a later stage that runs the producer's program isn't taken for the owner" 
   var ledger = play(turns, 100)
   for now in [110, 4000] { ledger.record(sample_at(turns[1..], now), now) }
 
-  expect of(ledger, 1000)[0].overdue.map(it => it.last_holder) == [twin.id()]
+  expect all_blame(ledger) == blames(twin, 1, 1)
 }
 
 test "a tie for last holder goes to the stage that another trip showed to be later" {
@@ -265,7 +248,7 @@ test "a tie for last holder goes to the stage that another trip showed to be lat
     Turn { holder: preview, inode: 5, from: 600 },
   ]
 
-  expect summary(fresh_frames() + detours).blamed == blames(preview, 5, 5)
+  expect summary(play(fresh_frames() + detours)).blamed == blames(preview, 5, 5)
 }
 
 test "or else to the one further along the route" {
@@ -275,5 +258,5 @@ test "or else to the one further along the route" {
     .map(turn => Turn { ..turn, holder: preview, to: turn.to - 20 })
   turns =
     leaking(fresh_frames(), encoder, it => it == 5) + leaking(previews, preview, it => it == 5)
-  expect summary(turns).blamed == blames(encoder, 5, 5)
+  expect summary(play(turns)).blamed == blames(encoder, 5, 5)
 }

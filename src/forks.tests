@@ -1,7 +1,6 @@
 // A writer that never closes a frame runs other programs, which inherit all that it has.
-import ./findings
-import ./report { Report }
-import ./rig { Process, Turn, fresh_frames, never_ends, play, writer }
+import ./rig/reports { history_of, lines_after, report_of }
+import ./rig/turns { Process, Turn, fresh_frames, never_ends, play, writer }
 
 // It has what the writer had at `copied`.
 data Child { process: Process, copied: Int }
@@ -25,13 +24,8 @@ fn conclusions(children: [Child]) -> List<Text> {
   })
 
   ledger = play(turns + copies, pause: 50)
-  found = findings.of(ledger, 1000)
-  report = Report { ledger }
-  lines = report.text(found)
-    .lines()
-    .filter(it => it.starts_with("  route") or it.starts_with("Overdue"))
-    .map(it => copy it)
-  lines + [report.history(found)]
+  text = report_of(ledger)
+  lines_after("  route", text) + lines_after("Overdue", text) + [history_of(ledger)]
 }
 
 test "a command that's run through a shell doesn't hide the leak's keeper" {

@@ -1,5 +1,7 @@
 import ./populations
-import ./rig { Turn, capture, encoder, fresh_frames, helper, play, pooled_frames, preview, writer }
+import ./rig/turns {
+  Turn, capture, encoder, fresh_frames, helper, play, pooled_frames, preview, writer,
+}
 import ./sample { ProcessId }
 
 fn habits_of(turns: [Turn]) -> Habits {

@@ -1,8 +1,7 @@
 // Cameras whose capture hands each frame on too quickly to be sampled.
-import ./films { Outline, arrivals, end, healthy, outline }
-import ./findings
-import ./report { Report }
-import ./rig { Turn, capture, encoder, never_ends, play, pooled_frames, writer }
+import ./films { arrivals }
+import ./rig/reports { Outline, all_blame, healthy, outline, report_of }
+import ./rig/turns { Turn, capture, encoder, never_ends, pooled_frames, watch, writer }
 
 // The encoder maps each frame for 25 ms, or for good if it came from one time until before another.
 fn encoded(lost_from: Int = 0, lost_until: Int = 0) -> List<Turn> {
@@ -15,8 +14,7 @@ fn encoded(lost_from: Int = 0, lost_until: Int = 0) -> List<Turn> {
 }
 
 test "frames that the encoder never unmaps are overdue" {
-  ledger = play(encoded(2000, 4000), end, pause: 23)
-  text = Report { ledger }.text(findings.of(ledger, 1000))
+  text = report_of(watch(encoded(2000, 4000)))
   expect text.contains("\"frame\": turnover, but some buffers are left behind\n")
   expect text.contains(
     "Overdue at encoder (pid 11): 60 buffers, 180.0 MiB\n  Kept alive: 60 by a mapping\n"
@@ -34,14 +32,7 @@ test "its own idle buffers aren't, if they're from the first eighth of the watch
   )
 
   idle = List.filled_by(8, index => Turn { holder: encoder, inode: 1000 + index, from })
-  expect outline(encoded() + idle) == expected
-}
-
-// Returns the last holder and the inode of each overdue buffer.
-fn overdue_in(turns: [Turn]) -> List<(Int, Int)> {
-  ledger = play(turns, end, pause: 23)
-  late = findings.of(ledger, 1000).flat_map(it => it.overdue)
-  late.map(it => (it.last_holder.pid, Int(it.buffer.id.inode))).sorted()
+  expect outline(watch(encoded() + idle)) == expected
 }
 
 type Work = Int where 25 <= it <= 400
@@ -70,5 +61,5 @@ test "what's overdue from after the first eighth is the same whether or not capt
   // Capture also lends a pool with the frames' name to the encoder.
   pool = pooled_frames().filter(_ => has_pool).map(it => Turn { ..it, inode: it.inode + 1000 })
   seen = first.map(it => Turn { ..it, holder: capture, from: it.from - 25, to: it.from })
-  expect overdue_in(first + second + pool) == overdue_in(first + second + pool + seen)
+  expect all_blame(watch(first + second + pool)) == all_blame(watch(first + second + pool + seen))
 }

@@ -1,5 +1,5 @@
 import ./buffer { Visit }
-import ./rig {
+import ./rig/turns {
   CastIndex, Process, Turn, buffer_id, capture, cast, encoder, frame_bytes, helper, play, writer,
 }
 

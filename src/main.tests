@@ -4,7 +4,7 @@ import sim
 import tasks
 import unix
 import server/scenarios { CommandResult, main_host, run_command, start_command, write_file }
-import ./fake_proc { limits_text }
+import ./rig/fake_proc { limits_text }
 import ./links { FileStatus, LinkError, Links }
 
 const pid = 5_000_000

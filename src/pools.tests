@@ -1,10 +1,10 @@
 // What isn't a pool. Each case is watched for 4 s, with a patience of 1 s.
 import ./findings
-import ./rig { Turn, encoder, never_ends, play, trip }
+import ./rig/turns { Turn, encoder, never_ends, play, trip }
 import ./trend { Trend }
 
 // Returns each population's verdict, and how many buffers it has.
-fn verdicts(turns: [Turn]) -> List<(Trend, Int)> {
+fn verdicts_and_sizes(turns: [Turn]) -> List<(Trend, Int)> {
   ledger = play(turns)
   findings.of(ledger, 1000).map(it => (it.verdict, Int(it.population.buffers.size)))
 }
@@ -23,24 +23,25 @@ fn leak(rounds: Size = 1, first_inode: Int = 1) -> List<Turn> {
 
 test "a slow leak isn't cut in two because one of its buffers went round again" {
   (early, late) = each((2, 1), (1, 2))
-  expect verdicts(loss(1, 700, early) + loss(2, 1700) + loss(3, 3200, late)) == [(:growing, 3)]
+  expect verdicts_and_sizes(loss(1, 700, early) + loss(2, 1700) + loss(3, 3200, late))
+    == [(:growing, 3)]
 }
 
 test "reused buffers that grow in number are part of the leak" {
   circling = leak(rounds: 40, first_inode: 101)
-  expect verdicts(leak() + circling) == [(:growing, 32)]
+  expect verdicts_and_sizes(leak() + circling) == [(:growing, 32)]
 }
 
 test "where losses go round twice, a pool's buffer has to go round four times and stay in use" {
   resumed = loss(99, 3500)
   two_trips = trip(99, 600) + trip(99, 700)
-  expect verdicts(leak(rounds: 2) + two_trips + resumed) == [(:growing, 17)]
-  expect verdicts(leak(rounds: 2) + loss(99, 600, rounds: 4)) == [(:growing, 17)]
-  expect verdicts(leak(rounds: 2) + two_trips + trip(99, 800) + resumed)
+  expect verdicts_and_sizes(leak(rounds: 2) + two_trips + resumed) == [(:growing, 17)]
+  expect verdicts_and_sizes(leak(rounds: 2) + loss(99, 600, rounds: 4)) == [(:growing, 17)]
+  expect verdicts_and_sizes(leak(rounds: 2) + two_trips + trip(99, 800) + resumed)
     == [(:growing, 16), (:fixed, 1)]
 }
 
 test "an old buffer isn't a spare if it's overdue, or has been released" {
   old_one = Turn { holder: encoder, inode: 99, to: each(never_ends, 100) }
-  expect verdicts(leak() + [old_one]) == [(:growing, 17)]
+  expect verdicts_and_sizes(leak() + [old_one]) == [(:growing, 17)]
 }

@@ -1,5 +1,5 @@
 import random
-import ./rig { Turn, capture, encoder, play, preview, writer }
+import ./rig/turns { Turn, capture, encoder, play, preview, writer }
 
 fn sizes(turns: [Turn]) -> List<(Text, Int)> {
   of(play(turns, 100)).map(population => (population.label(), Int(population.buffers.size)))

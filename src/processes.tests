@@ -1,5 +1,5 @@
 import system { FakeDisk }
-import ./fake_proc { FakeLinks, add_descriptor, add_process, buffer_bytes, set_mapping }
+import ./rig/fake_proc { FakeLinks, add_descriptor, add_process, buffer_bytes, set_mapping }
 
 with Fs, Disk, FileInfo, FileControl = FakeDisk.new(), Links = FakeLinks {}
 

@@ -1,13 +1,9 @@
-import ./rig {
+import ./rig/reports { history_of, lines_after, report_of }
+import ./rig/turns {
   CastIndex, Process, Turn, capture, cast, encoder, fresh_frames, never_ends, play, pooled_frames,
   preview, writer,
 }
 import ./sample { Via }
-
-fn report_of(turns: [Turn], shows_all: Bool = false) -> Text {
-  ledger = play(turns)
-  Report { ledger, shows_all }.text(findings.of(ledger, 1000))
-}
 
 fn encoder_leak() -> List<Turn> {
   fresh_frames()
@@ -16,7 +12,7 @@ fn encoder_leak() -> List<Turn> {
 
 test "a leak beside a pool" {
   pool = pooled_frames().map(turn => Turn { ..turn, name: "preview" })
-  expect report_of(pool + encoder_leak()) == """
+  expect report_of(play(pool + encoder_leak())) == """
     Watched for 4.0 s, in 401 samples.
     Alive at the end: 44 buffers, 44.0 MiB.
 
@@ -46,19 +42,21 @@ test "a leak beside a pool" {
 }
 
 test "nothing is left out on request" {
-  text = report_of(encoder_leak(), shows_all: true)
+  text = report_of(play(encoder_leak()), shows_all: true)
   expect text.count("mapping at") == 29 and not text.contains("more")
 }
 
 test "each last holder has its own group, which says what keeps its buffers alive" {
   text = report_of(
-    fresh_frames() + [
-      Turn { holder: encoder, inode: 1, from: 70, via: :descriptor(8) },
-      Turn { holder: encoder, inode: 2, from: 170, via: :mapping(0x1000) },
-      Turn { holder: writer, inode: 2, from: 210 },
-      Turn { holder: writer, inode: 3, from: 310, via: :descriptor(4) },
-      Turn { holder: writer, inode: 3, from: 310, via: :mapping(0x2000) },
-    ]
+    play(
+      fresh_frames() + [
+        Turn { holder: encoder, inode: 1, from: 70, via: :descriptor(8) },
+        Turn { holder: encoder, inode: 2, from: 170, via: :mapping(0x1000) },
+        Turn { holder: writer, inode: 2, from: 210 },
+        Turn { holder: writer, inode: 3, from: 310, via: :descriptor(4) },
+        Turn { holder: writer, inode: 3, from: 310, via: :mapping(0x2000) },
+      ]
+    )
   )
 
   // The encoder shares frame 2 with the writer, and is still working on frame 40.
@@ -80,9 +78,7 @@ test "each last holder has its own group, which says what keeps its buffers aliv
 }
 
 fn stopping_lines(turns: [Turn]) -> List<Text> {
-  report_of(turns, shows_all: each(false, true))
-    .lines()
-    .filter_map(line => copy try line.strip_prefix("  Stopping "))
+  lines_after("  Stopping ", report_of(play(turns), shows_all: each(false, true)))
 }
 
 // Capture holds a frame of 3 MiB for 0.1 s, and passes it to a stage that keeps it.
@@ -102,7 +98,7 @@ test "stopping a process would free its own pools too" {
   })
 
   turns = pool + lost_at(encoder, [1, 2, 3, 4, 5], :mapping(0x1000))
-  expect report_of(turns).contains("Overdue at encoder (pid 11): 5 buffers, 15.0 MiB\n")
+  expect report_of(play(turns)).contains("Overdue at encoder (pid 11): 5 buffers, 15.0 MiB\n")
   expect stopping_lines(turns) == ["it would free 13 buffers, 23.0 MiB"]
 }
 
@@ -127,13 +123,12 @@ test "what stopping would free is an estimate just if one of those sizes is" {
     == ["it would free 1 buffer, 3.0 MiB"]
 }
 
-expect report_of([]).ends_with("Alive at the end: 0 buffers, 0 B.\n\nNo buffer is overdue.\n")
+expect report_of(play([])).ends_with("Alive at the end: 0 buffers, 0 B.\n\nNo buffer is overdue.\n")
 expect size_text(4096, false) == "~4.0 KiB"
 expect size_text(i128(1) << 64, true) == "18446744073709551616 B"
 
 test "the history has released buffers too" {
-  ledger = play(fresh_frames(), 180)
-  expect Report { ledger }.history(findings.of(ledger, 1000)) == """
+  expect history_of(play(fresh_frames(), 180)) == """
 
     Buffer 0:1:1, "frame", 1.0 MiB
       capture (pid 10) from 50 ms, let go by 70 ms
@@ -148,11 +143,11 @@ test "the history has released buffers too" {
 }
 
 test "released buffers are counted apart, and one estimate makes a sum an estimate" {
-  text = report_of([
+  text = report_of(play([
     Turn { holder: capture, inode: 1 },
     Turn { holder: capture, inode: 2, from: 100, is_exact: false },
     Turn { holder: capture, inode: 3, from: 100, to: 200 },
-  ])
+  ]))
 
   expect text.lines()[1] == "Alive at the end: 2 buffers, ~2.0 MiB."
   expect text.lines()[4] == "  alive    2 buffers, ~2.0 MiB (1 at first, 2 new, 1 released)"
@@ -184,7 +179,7 @@ test "the printed populations add up to the printed total, which has what's stil
 
   held = Set.of(turns.filter(turn => turn.to > 4000).map(turn => Int(turn.bytes)))
   total = (Int(held.size), held.keys().sum())
-  text = report_of(turns)
+  text = report_of(play(turns))
   parts = amounts_after("  alive", text)
   expect amounts_after("Alive at the end:", text) == [total]
   expect (parts.sum(part => part.0), parts.sum(part => part.1)) == total

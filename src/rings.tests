@@ -1,11 +1,11 @@
 // Cameras whose writer keeps a fixed number of frames, while the frame rate changes.
-import ./films { Choice, Rate, arrivals, end, healthy, holding, outline }
-import ./findings
-import ./rig { Turn, capture, encoder, filter, play }
+import ./films { Choice, Rate, arrivals, holding }
+import ./rig/reports { healthy, outline, summary }
+import ./rig/turns { Turn, capture, encoder, filter, watch }
 
 test "a full ring of 300 is a steady turnover, though the camera slows or speeds up" {
   rates = each([30, 15], [30, 24], [15, 30])
-  expect outline(holding(arrivals(rates, start: -21_000), :oldest, _ => 300)) == healthy
+  expect outline(watch(holding(arrivals(rates, start: -21_000), :oldest, _ => 300))) == healthy
 }
 
 type Slots = Int where 1 <= it <= 300
@@ -30,17 +30,17 @@ test "a fixed number of buffers is never a leak, whatever the rate and whichever
   pause: Pause,
 ) {
   set_time_limit(120s)
-  expect not outline(full_ring(slots, choice, rates, delay), pause: pause).verdicts
+  expect not outline(watch(full_ring(slots, choice, rates, delay), pause: pause)).verdicts
     .has("GROWING LEAK")
 }
 
 test "nor is a small pool that's replaced at random while the camera all but stops" {
   turns = full_ring(15, :any_one, [0, 36, 2, 1], delay: 0)
-  expect not outline(turns, pause: 10).verdicts.has("GROWING LEAK")
+  expect not outline(watch(turns, pause: 10)).verdicts.has("GROWING LEAK")
 }
 
 test "a short ring is steady too, though its frames only begin to last near the end" {
-  expect outline(full_ring(25, :oldest, [30, 30, 30, 30, 10], delay: 0)) == healthy
+  expect outline(watch(full_ring(25, :oldest, [30, 30, 30, 30, 10], delay: 0))) == healthy
 }
 
 test "so is a ring behind a slow stage, which has more frames as the camera speeds up" {
@@ -50,17 +50,16 @@ test "so is a ring behind a slow stage, which has more frames as the camera spee
     Turn { ..it, holder: filter, from: it.from - 200, to: it.from - 100 },
   ])
 
-  expect outline(ring + passing) == healthy
+  expect outline(watch(ring + passing)) == healthy
 }
 
 test "a full ring turns over for as long as frames come" (slots: Slots, rates: [Rate; 3]) {
   set_time_limit(120s)
-  ledger = play(full_ring(slots, :oldest, rates, delay: 0), end, pause: 23)
-  expect findings.of(ledger, 1000).map(it => it.verdict) == [:turnover]
+  expect summary(watch(full_ring(slots, :oldest, rates, delay: 0))).verdict is :turnover
 }
 
 test "a rising rate doesn't make late losses beside a ring look healthy" {
   rates = each([30, 30], [15, 30], [5, 60])
   turns = holding(arrivals(rates, start: -21_000), :oldest, time => 90 + max(time - 5000, 0) / 300)
-  expect outline(turns).verdicts == ["new buffers, but no steady growth (watch for longer)"]
+  expect outline(watch(turns)).verdicts == ["new buffers, but no steady growth (watch for longer)"]
 }

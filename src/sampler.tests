@@ -1,6 +1,6 @@
 import io
 import system { FakeDisk }
-import ./fake_proc { FakeLinks, add_descriptor, add_process }
+import ./rig/fake_proc { FakeLinks, add_descriptor, add_process }
 import ./links { Links }
 
 with Fs, Disk, FileInfo, FileControl = FakeDisk.new(), Links = FakeLinks {}

@@ -1,6 +1,5 @@
-import ./findings
-import ./report { Report }
-import ./rig { Turn, buffer_id, capture, cast, encoder, sample_at }
+import ./rig/reports { history_of, report_of }
+import ./rig/turns { Turn, buffer_id, capture, cast, encoder, sample_at }
 import ./sample { DescriptorTable, Extent, ProcessId, ProcessInfo, Reference, SocketId }
 
 fn span_of(turns: [Turn], warm_up: Millis = 1000, pause: Size = 100) -> Span {
@@ -23,11 +22,6 @@ test "a spell with no buffers doesn't end the span" {
   span = span_of(one_buffer(1000, 1500) + one_buffer(8000, 9000))
   expect span.bounds == Bounds { begin: 2000, end: 8000 }
   expect span.ledger.sample_times.size == 61 and span.ledger.live.size == 1
-}
-
-fn report_of(ledger: Ledger, patience: Millis = 1000) -> Text {
-  (wording, found) = (Report { ledger, shows_all: true }, findings.of(ledger, patience))
-  wording.text(found) + wording.history(found)
 }
 
 test "a leak that's freed in the wind-down, or at the exit, is reported as it stood" {
@@ -119,5 +113,7 @@ test "the ledger is that of a watch over just the span" (
   for (time, taken) in inside { expected.record(taken, time - inside[0].0) }
   expect span.bounds == Bounds { begin: first + warm_up, end: last - wind_down }
   expect span.ledger.roster == expected.roster
-  expect report_of(span.ledger, patience: 2) == report_of(expected, patience: 2)
+  expect report_of(span.ledger, shows_all: true, patience: 2)
+    == report_of(expected, shows_all: true, patience: 2)
+  expect history_of(span.ledger, patience: 2) == history_of(expected, patience: 2)
 }

@@ -1,4 +1,4 @@
-import ./rig { CastIndex, Process, Turn, cast, encoder, helper, never_ends, play }
+import ./rig/turns { CastIndex, Process, Turn, cast, encoder, helper, never_ends, play }
 
 fn inodes_freed(turns: [Turn], stopped: [Process]) -> List<Int> {
   ledger = play(turns, until: 100)

@@ -1,5 +1,5 @@
 // The edges of the warnings, and their order. main.tests tries each through the whole program.
-import ./rig { Process, Turn, encoder, fresh_frames, helper, play, sample_at, writer }
+import ./rig/turns { Process, Turn, encoder, fresh_frames, helper, play, sample_at, writer }
 import ./sample { DescriptorTable, ProcessInfo, Sample, SocketId }
 
 // Returns the number of buffers in each warning, if the stage is last sampled at 4 s.

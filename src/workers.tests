@@ -1,16 +1,9 @@
 // Stages that have many processes. Each case is watched for 10 s, with a patience of 1 s.
-import ./findings
-import ./ledger { Ledger }
-import ./report { Report }
-import ./rig { Process, Turn, capture, encoder, never_ends, play, writer }
-
-fn watch(turns: [Turn]) -> Ledger { play(turns, 10_000, pause: 50) }
+import ./rig/reports { all_blame, report_of }
+import ./rig/turns { Process, Turn, capture, encoder, never_ends, watch, writer }
 
 // Returns the last holder's pid for each overdue buffer.
-fn blamed(turns: [Turn]) -> List<Int> {
-  ledger = watch(turns)
-  findings.of(ledger, 1000).flat_map(it => it.overdue.map(late => late.last_holder.pid)).sorted()
-}
+fn blamed(turns: [Turn]) -> List<Int> { all_blame(watch(turns, pause: 50)).map(it => it.pid) }
 
 // Every `period`, `count` frames are made and kept. A new process takes over after each shift.
 fn snapshots(period: Int, count: Size = 1, shift_size: Int = 1) -> List<Turn> {
@@ -48,14 +41,9 @@ test "a new process's pool isn't overdue if it's another stage that keeps gainin
     == Set.of([encoder.pid])
 }
 
-fn report_of(turns: [Turn], shows_all: Bool) -> Text {
-  ledger = watch(turns)
-  Report { ledger, shows_all }.text(findings.of(ledger, 1000))
-}
-
 // Returns the lines that head the overdue buffers, and any that stands for sections left out.
 fn headings(turns: [Turn], shows_all: Bool = false) -> List<Text> {
-  text = report_of(turns, shows_all)
+  text = report_of(watch(turns, pause: 50), shows_all)
   first_lines = text.split_text("\n\n").map(paragraph => copy paragraph.cut('\n').0)
   first_lines.filter(line => line.starts_with("Overdue") or line.starts_with("  ..."))
 }
@@ -135,7 +123,8 @@ fn scratch(stage: Str, pid: Int, inode: Int) -> Turn {
 test "stopping a stage is stopping the processes that its heading counts, shown or not" {
   (shows_all, section_count) = each((false, 5), (true, 7))
   owned = [11, 12, 13, 14, 15, 16, 17, 30].map(pid => scratch("thumbnailer", pid, 100 + pid))
-  text = report_of(thumbnailers(7) + [scratch("capture", 2, 102)] + owned, shows_all)
+  text =
+    report_of(watch(thumbnailers(7) + [scratch("capture", 2, 102)] + owned, pause: 50), shows_all)
   expect text.contains("""
     Overdue at thumbnailer, in 7 processes: 7 buffers, 21.0 MiB
       Stopping them would free 14 buffers, 28.0 MiB
@@ -169,7 +158,7 @@ test "a shared buffer is freed just if all that hold it are stopped" (
     "{(frames + own).with_noun("buffer", "buffers")}, {3 * frames + own}.0 MiB"
   })
 
-  lines = report_of(lost + shared, shows_all)
+  lines = report_of(watch(lost + shared, pause: 50), shows_all)
     .lines()
     .filter_map(line => copy try line.cut_text(" would free ").1)
   expect lines == expected
@@ -195,7 +184,7 @@ const three_in_use = List.filled_by(300, index => Loan { inode: index % 3, at: i
 fn pool_camera() -> List<Turn> { whole_pool(owner) + whole_pool(mapper) + lent(three_in_use) }
 
 test "a pool's spares aren't overdue at a process that has the name of one which lets go" {
-  text = report_of(pool_camera(), shows_all: false)
+  text = report_of(watch(pool_camera(), pause: 50))
   expect text.contains("\"frame\": fixed pool\n") and text.ends_with("No buffer is overdue.\n")
 }
 

@@ -1,9 +1,12 @@
 // Samples made-up processes, which take turns with buffers.
-import ./ledger { Ledger }
-import ./sample { BufferId, Extent, ProcessId, ProcessInfo, Reference, Sample, Via }
+import /src/ledger { Ledger }
+import /src/sample { BufferId, Extent, ProcessId, ProcessInfo, Reference, Sample, Via }
 
 pub const frame_bytes: u64 = 1 << 20
 pub const never_ends = 1 << 40
+
+// The length of the default watch.
+pub const end = 10_000
 
 // It runs from one time until just before another, and is an orphan once its parent has gone.
 pub data Process {
@@ -73,11 +76,17 @@ fn sample_of(holders: [Process], turns: [Turn], now: Int) -> Sample {
   Sample.of(processes, references)
 }
 
+// By default, this is a short watch that samples closely, which makes exact times easy to follow.
 pub fn play(turns: [Turn], until: Size = 4000, pause: Size = 10) -> Ledger {
   holders = holders_in(turns)
   var ledger = Ledger()
   for now in 0..=until by pause { ledger.record(sample_of(holders, turns, now), now) }
   ledger
+}
+
+// Watches as the program does with its default options, which take a sample about every 23 ms.
+pub fn watch(turns: [Turn], until: Size = end, pause: Size = 23) -> Ledger {
+  play(turns, until, pause)
 }
 
 // One pass through the pipeline, in which the encoder works from a mapping.

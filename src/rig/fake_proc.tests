@@ -1,7 +1,7 @@
 // A stand-in for /proc: files on a fake disk, where a link is a file that says "INODE TARGET".
 import io
 import system
-import ./links { FileStatus, LinkError, Links }
+import /src/links { FileStatus, LinkError, Links }
 
 pub const buffer_bytes: u64 = 8192
 
