@@ -1,6 +1,6 @@
 // Cameras whose writer falls behind, or only seems to.
 import random
-import ./films { Choice, Rate, arrivals, holding, written }
+import ./rig/cameras { Choice, Rate, arrivals, holding, written }
 import ./rig/reports { healthy, outline }
 import ./rig/turns { Turn, end, never_ends, watch }
 
@@ -33,7 +33,7 @@ test "so is one that releases its oldest frame on most arrivals" {
 
 test "so is one that loses every 30th frame beside a ring of 90, whatever the rate does" {
   rates = each([15, 30], [30, 15], [15, 15], [30, 30])
-  arrived = arrivals(rates, start: -9000)
+  arrived = arrivals(rates, from: -9000)
   lost = each(0, 10, 20)
   turns = written(arrived, index => {
     if index % 30 == lost { never_ends } else { arrived.get(index + 90) else never_ends }
@@ -69,13 +69,13 @@ test "a stage that holds steadily more is a leak, whichever it releases and what
   rates: [Rate; 3],
 ) {
   set_time_limit(120s)
-  arrived = arrivals(rates, start: -21_000)
+  arrived = arrivals(rates, from: -21_000)
   turns = holding(arrived, choice, time => base + max(time + 500, 0) / period)
   expect outline(watch(turns)).verdicts == ["GROWING LEAK"]
 }
 
 test "even if its last gain waits for a frame at the slowest rate" {
-  turns = holding(arrivals([9, 26, 5], start: -21_000), :oldest, time => max(time + 500, 0) / 1974)
+  turns = holding(arrivals([9, 26, 5], from: -21_000), :oldest, time => max(time + 500, 0) / 1974)
   expect outline(watch(turns)).verdicts == ["GROWING LEAK"]
 }
 
@@ -110,7 +110,7 @@ test "nor are losses that have stopped, though their stage is busy with a frame 
 }
 
 test "nor is a stall that's no longer than the patience, though it fills the watch" {
-  turns = queued(arrivals([30], start: 0, until: 1000), _ => 1500)
+  turns = queued(arrivals([30], from: 0, until: 1000), _ => 1500)
   expect not outline(watch(turns, until: 1000)).verdicts.has("GROWING LEAK")
 }
 

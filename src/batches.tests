@@ -1,8 +1,7 @@
 // Cameras in which one stage frees its frames in batches. Each is watched for 10 s.
+import ./rig/cameras { Leg, frames, idle_pool, leaking, usual_start }
 import ./rig/reports { Outline, healthy, outline }
-import ./rig/turns {
-  Process, Turn, capture, encoder, end, never_ends, prerecord, preview, twin, watch, writer,
-}
+import ./rig/turns { Process, Turn, capture, encoder, end, prerecord, preview, twin, watch, writer }
 
 // It frees the frames that it has had for `age` ms, at `phase` and every `period` ms from then.
 data Batcher { holder: Process = writer, age: Int = 0, period: Int, phase: Int = 0 }
@@ -12,39 +11,27 @@ fn Batcher.turn(self, inode: Int, from: Int) -> Turn {
   Turn { holder: @holder, inode, from, to }
 }
 
-// From `start`, capture makes 30 frames a second. The encoder has each for 25 ms, and passes it on.
-fn frames(batcher: Batcher, start: Int = -500) -> List<Turn> {
-  List.filled_by((end - start) * 30 / 1000 + 1, inode => inode).flat_map(inode => {
-    made = start + inode * 1000 / 30
-    List.filled(1, Turn { holder: capture, inode, from: made, to: made + 3 }) + [
-      Turn { holder: encoder, inode, from: made + 3, to: made + 28, via: :mapping(0x1000) },
-      batcher.turn(inode, made + 28),
-    ]
-  })
-}
-
-// Has the stage keep one frame in `stride` for good.
-fn leaking(turns: [Turn], holder: Process, stride: Int = 15) -> List<Turn> {
-  turns.map(turn => {
-    is_lost = turn.holder == holder and turn.inode % stride == 0
-    if is_lost { Turn { ..turn, to: never_ends } } else { turn }
-  })
+// Capture makes 30 frames a second. The encoder has each for 25 ms, and passes it to the batcher.
+fn batched(batcher: Batcher, from: Int = usual_start) -> List<Turn> {
+  times = List.filled_by((end - from) * 30 / 1000 + 1, index => from + index * 1000 / 30)
+  passed = frames([Leg { holder: capture, work: 3 }, Leg { holder: encoder, work: 25 }], times)
+  passed + passed.filter(it => it.holder == encoder).map(it => batcher.turn(it.inode, it.to))
 }
 
 const encoder_leaks = Outline { verdicts: ["GROWING LEAK"], blamed: ["encoder"] }
 
 test "an encoder that loses 2 frames a second is a leak, though the writer flushes in batches" {
   batcher = Batcher { period: each(2000, 3000, 4000), phase: 500 * each(0..8) }
-  expect outline(watch(leaking(frames(batcher), encoder))) == encoder_leaks
+  expect outline(watch(leaking(batched(batcher), encoder, it => it % 15 == 0))) == encoder_leaks
 }
 
 test "without the leak it's a steady turnover, even if the watch ends just before a flush" {
-  expect outline(watch(frames(Batcher { period: 4000, phase: 1989 }))) == healthy
+  expect outline(watch(batched(Batcher { period: 4000, phase: 1989 }))) == healthy
 }
 
 test "a writer that leaves frames out of its flushes is blamed, and isn't a steady turnover" {
   batcher = Batcher { period: each(2000, 3000, 4000), phase: 500 * each(0..8) }
-  found = outline(watch(leaking(frames(batcher), writer)))
+  found = outline(watch(leaking(batched(batcher), writer, it => it % 15 == 0)))
   expect found.blamed == ["writer"] and found.verdicts.size == 1
   expect found.verdicts[0] is "GROWING LEAK"
     | "new buffers, but no steady growth (watch for longer)"
@@ -57,7 +44,7 @@ type Stride = Int where 1 <= it <= 6
 
 // Every sixth frame of a camera whose batcher was full before the watch.
 fn full_ring(batcher: Batcher) -> List<Turn> {
-  frames(batcher, start: -40_000).filter(turn => turn.inode % 6 == 0)
+  batched(batcher, from: -40_000).filter(turn => turn.inode % 6 == 0)
 }
 
 test "a stage that steadily keeps new frames is a leak, whatever another's batches" (
@@ -69,7 +56,7 @@ test "a stage that steadily keeps new frames is a leak, whatever another's batch
 ) {
   set_time_limit(120s)
   keeper = if is_producer { capture } else { encoder }
-  turns = leaking(full_ring(Batcher { age, period, phase }), keeper, 6 * stride)
+  turns = leaking(full_ring(Batcher { age, period, phase }), keeper, it => it % (6 * stride) == 0)
   expect outline(watch(turns)).verdicts.count(it => it == "GROWING LEAK") == 1
 }
 
@@ -124,7 +111,7 @@ test "nor a ring whose new frames are also held by a second process of its stage
 
 test "nor a stage that takes a pool's buffers one by one, even beside a ring" {
   holder = each(capture, encoder)
-  pool = List.filled_by(20, index => Turn { holder: preview, inode: 1000 + index })
+  pool = idle_pool(preview, size: 20, first_inode: 1000)
   taken = List.filled_by(20, index => Turn { holder, inode: 1000 + index, from: index * 500 })
   expect not outline(watch(long_ring() + pool + taken)).verdicts.has("GROWING LEAK")
 }

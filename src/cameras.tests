@@ -1,60 +1,21 @@
 // Whole cameras, from the samples to the report. Each starts half a second before the watch.
 import random
+import ./rig/cameras {
+  Leg, filtered_leak, frames, leaking_all, lent_pool, named, quick_legs, regularly, three_stages,
+}
 import ./rig/reports { history_of, outline, report_of }
 import ./rig/turns {
   Process, Turn, capture, encoder, end, filter, never_ends, prerecord, preview, watch, writer,
 }
 
-const start = -500
-
-// A stage passes a buffer on after `work` ms, and keeps it mapped for another `linger`.
-data Leg { holder: Process, work: Int, linger: Int = 0 }
-
-fn three_stages(making: Int, encoding: Int, writing: Int) -> List<Leg> {
-  [
-    Leg { holder: capture, work: making },
-    Leg { holder: encoder, work: encoding },
-    Leg { holder: writer, work: writing },
-  ]
+// A new buffer of 256 KiB every `period`, with inodes from 100.
+fn small_frames(name: Str, legs: [Leg], period: Int) -> List<Turn> {
+  named(frames(legs, regularly(period), first_inode: 100), name, 256 << 10)
 }
 
-fn kept_by(keeper: Process, legs: [Leg]) -> List<Leg> {
-  legs.map(leg => if leg.holder == keeper { Leg { ..leg, linger: never_ends } } else { leg })
-}
-
-const quick = three_stages(3, 12, 4)
-const quick_leak = kept_by(encoder, quick)
-
-fn journey(legs: [Leg], inode: Int, at: Int) -> List<Turn> {
-  var turns = List<Turn>(), from = at
-  for leg in legs {
-    to = from + leg.work + leg.linger
-    turns.push(Turn { holder: leg.holder, inode, from, to, via: :mapping(0x1000) })
-    from += leg.work
-  }
-
-  turns
-}
-
-// A new buffer of 256 KiB every `period`, with inodes from 100. A # in the name is its number.
-fn frames(name: Str, legs: [Leg], period: Int) -> List<Turn> {
-  List
-    .filled_by((end - start) / period, index => index)
-    .flat_map(index => journey(legs, 100 + index, start + index * period))
-    .map(turn => Turn { ..turn, name: name.replace("#", "{turn.inode}"), bytes: 256 << 10 })
-}
-
-// The first stage owns eight buffers of 3 MiB, with inodes below 8, and lends one every `period`.
-fn pool(name: Str, legs: [Leg], period: Int = 33) -> List<Turn> {
-  owned = List.filled_by(8, inode => Turn { holder: legs[0].holder, inode, via: :mapping(0x1000) })
-  lent = List
-    .filled_by((end - start) / period, index => index)
-    .flat_map(index => journey(legs[1..], index % 8, start + index * period + legs[0].work))
-  (owned + lent).map(turn => Turn {
-    ..turn,
-    name: name.replace("#", "{turn.inode}"),
-    bytes: 3 << 20,
-  })
+// Eight buffers of 3 MiB, of which one is lent every `period`.
+fn large_pool(name: Str, legs: [Leg], period: Int = 33) -> List<Turn> {
+  named(lent_pool(legs, regularly(period)), name, 3 << 20)
 }
 
 // Returns the lines that give the total, the verdicts, the sizes and who is blamed.
@@ -77,7 +38,7 @@ fn leak_beside_pool(leak_label: Str, pool_label: Str) -> List<Text> {
 
 test "an idle pool with a digit in its name isn't part of a leak" {
   legs = [Leg { holder: encoder, work: 0, linger: never_ends }]
-  turns = pool("h264-refpool", legs) + frames("h264-snapshot", legs, 500)
+  turns = large_pool("h264-refpool", legs) + small_frames("h264-snapshot", legs, 500)
   text = report_of(watch(turns), shows_all: true)
   expect key_lines(text) == leak_beside_pool("h264-snapshot", "h264-refpool")
   expect text.contains("Kept alive: 19 by a mapping\n") and text.count("h264-refpool") == 1
@@ -90,8 +51,13 @@ test "nor is a circulating one" {
     ("nv12-pool-#", "nv12-snapshot-#"),
   )
 
-  expect key_lines(report_of(watch(pool(pooled, quick) + frames(lost, quick_leak, 500))))
-    == leak_beside_pool(lost.replace("#", "*"), pooled.replace("#", "*"))
+  expect key_lines(
+    report_of(
+      watch(
+        large_pool(pooled, quick_legs) + leaking_all(small_frames(lost, quick_legs, 500), encoder)
+      )
+    )
+  ) == leak_beside_pool(lost.replace("#", "*"), pooled.replace("#", "*"))
 }
 
 test "a leak with counters or random endings in its names is one leak" {
@@ -104,7 +70,7 @@ test "a leak with counters or random endings in its names is one leak" {
     ("frame-PAIR", "frame-*"),
   )
 
-  turns = frames(form, quick_leak, 33).map(turn => {
+  turns = leaking_all(small_frames(form, quick_legs, 33), encoder).map(turn => {
     var rng = random.new(turn.inode)
     name = turn.name
       .replace("MIXED", rng.below(36.pow(6)).to_radix(36, 6))
@@ -130,20 +96,22 @@ fn with_random_endings(turns: [Turn], seed: Int) -> List<Turn> {
 
 test "an idle pool isn't part of a leak, though no separator comes before their random endings" {
   legs = [Leg { holder: encoder, work: 0, linger: never_ends }]
-  turns = with_random_endings(pool("refpool%", legs) + frames("snapshot%", legs, 500), each(0..10))
+  turns = with_random_endings(
+    large_pool("refpool%", legs) + small_frames("snapshot%", legs, 500),
+    each(0..10),
+  )
   expect key_lines(report_of(watch(turns))) == leak_beside_pool("snapshot*", "refpool*")
 }
 
 test "a circulating pool is apart from a leak that has its name" {
   (pooled, lost) = each(("frame", "frame"), ("cam0", "cam1"))
-  expect key_lines(report_of(watch(pool(pooled, quick) + frames(lost, quick_leak, 500))))
-    == leak_beside_pool(lost, pooled)
-}
-
-// Goes from capture to the filter and back, `laps` times, and is then lost at the encoder.
-fn filtered_leak(laps: Size, work: Int = 100) -> List<Leg> {
-  lap = [Leg { holder: capture, work }, Leg { holder: filter, work }]
-  lap.repeat(laps) + kept_by(encoder, [lap[0], Leg { holder: encoder, work }])
+  expect key_lines(
+    report_of(
+      watch(
+        large_pool(pooled, quick_legs) + leaking_all(small_frames(lost, quick_legs, 500), encoder)
+      )
+    )
+  ) == leak_beside_pool(lost, pooled)
 }
 
 // A pool's owner keeps its buffers open or hands them over, a later stage may keep them mapped too,
@@ -151,11 +119,12 @@ fn filtered_leak(laps: Size, work: Int = 100) -> List<Leg> {
 type Lending = kept_open | handed_over | cached | stops_early | starts_late
 
 fn pool_of(lending: Lending, legs: [Leg], period: Int) -> List<Turn> {
-  turns = pool("frame", legs, period)
+  turns = large_pool("frame", legs, period)
   match lending {
     :kept_open => turns
-    :handed_over => frames("frame", legs, period).map(it => Turn { ..it, inode: it.inode % 8 })
-    :cached => pool("frame", kept_by(encoder, legs), period)
+    :handed_over =>
+      small_frames("frame", legs, period).map(it => Turn { ..it, inode: it.inode % 8 })
+    :cached => leaking_all(large_pool("frame", legs, period), encoder)
     :stops_early => turns.filter(turn => turn.from < 36 * period)
     :starts_late => turns.map(turn => Turn { ..turn, from: turn.from + 3000, to: turn.to + 3000 })
   }
@@ -176,8 +145,12 @@ test "a pool and a leak with one name come out just as each does alone" (
 ) {
   set_time_limit(120s)
   legs = three_stages(work, work, work)
-  leaky = if laps == 0 { kept_by(legs[keeper % 3].holder, legs) } else { filtered_leak(laps, work) }
-  lost = frames("frame", leaky, loss_period)
+  lost = if laps == 0 {
+    leaking_all(small_frames("frame", legs, loss_period), legs[keeper % 3].holder)
+  } else {
+    small_frames("frame", filtered_leak(laps, work), loss_period)
+  }
+
   pooled = pool_of(lending, legs, loan_period)
   expect populations_in(pooled + lost) == populations_in(lost) + populations_in(pooled)
 }
@@ -190,25 +163,25 @@ fn populations_in(turns: [Turn]) -> List<Text> {
 
 test "a pool that's mostly in sockets at the end doesn't hide the leak" {
   legs = three_stages(25, 25, 25)
-  lost = frames("frame", kept_by(capture, legs), 342)
+  lost = leaking_all(small_frames("frame", legs, 342), capture)
   expect outline(watch(pool_of(:handed_over, legs, 50) + lost)).verdicts
     == ["GROWING LEAK", "fixed pool"]
 }
 
 test "a leak whose buffers come back to a stage has no pool" {
   legs = filtered_leak(each(1, 2, 10), work: each(10, 100))
-  expect outline(watch(frames("frame", legs, 100))).verdicts == ["GROWING LEAK"]
+  expect outline(watch(small_frames("frame", legs, 100))).verdicts == ["GROWING LEAK"]
 }
 
 test "nor has one whose buffers all keep circulating" {
   legs = three_stages(100, 100, 100).repeat(40)
-  expect outline(watch(frames("frame", legs, 500))).verdicts == ["GROWING LEAK"]
+  expect outline(watch(small_frames("frame", legs, 500))).verdicts == ["GROWING LEAK"]
 }
 
 test "a long ring isn't a pool and a leak, though its oldest frames are read twice" {
   reading = [Leg { holder: writer, work: 100 }, Leg { holder: filter, work: 100 }]
   legs = [Leg { holder: capture, work: 8000 }] + reading.repeat(2)
-  turns = List.filled_by(200, index => journey(legs, index, index * 100 - end)).flatten()
+  turns = frames(legs, regularly(100, from: -end))
   expect outline(watch(turns)).verdicts == ["steady turnover"]
 }
 
@@ -232,7 +205,12 @@ fn route_in(text: Str) -> (List<Text>, Bool) {
 }
 
 test "a stage that lets go late is still after the one that never does" {
-  ledger = watch(frames("frame", quick_leak[..2] + [Leg { holder: prerecord, work: 2000 }], 33))
+  ledger = watch(
+    leaking_all(
+      small_frames("frame", quick_legs[..2] + [Leg { holder: prerecord, work: 2000 }], 33),
+      encoder,
+    )
+  )
   text = report_of(ledger, shows_all: true)
   expect route_in(text).0.last_items(2) == ["encoder", "prerecord"]
   expect text.count("Overdue at") == 1 and text.contains("Overdue at encoder")
@@ -244,7 +222,12 @@ test "a stage that lets go late is still after the one that never does" {
 
 test "quick stages get the note, and a shorter pause finds their route" {
   set_time_limit(120s)
-  turns = if each(true, false) { frames("frame", quick_leak, 33) } else { pool("frame", quick) }
+  turns = if each(true, false) {
+    leaking_all(small_frames("frame", quick_legs, 33), encoder)
+  } else {
+    large_pool("frame", quick_legs)
+  }
+
   expect route_in(report_of(watch(turns))).1
   expect route_in(report_of(watch(turns, pause: 1))).0 == ["capture", "encoder", "writer"]
 }
@@ -252,8 +235,8 @@ test "quick stages get the note, and a shorter pause finds their route" {
 test "slow stages get no note" {
   legs = three_stages(100, 100, 100)
   turns = each(
-    frames("frame", legs, 100),
-    frames("frame", kept_by(encoder, legs), 100),
+    small_frames("frame", legs, 100),
+    leaking_all(small_frames("frame", legs, 100), encoder),
     pool_of(:kept_open, legs, 100),
     pool_of(:handed_over, legs, 100),
   )
@@ -263,12 +246,12 @@ test "slow stages get no note" {
 
 test "a stage that keeps a pool mapped has the place that its first trips showed" {
   legs = three_stages(100, 100, 100)
-  turns = pool("frame", kept_by(writer, legs), 200)
+  turns = leaking_all(large_pool("frame", legs, 200), writer)
   expect route_in(report_of(watch(turns))) == (["capture", "encoder", "writer"], false)
 }
 
 test "if it had the pool mapped before the watch, its place is a guess" {
-  turns = pool("frame", kept_by(writer, three_stages(20, 100, 20)))
+  turns = leaking_all(large_pool("frame", three_stages(20, 100, 20)), writer)
   expect route_in(report_of(watch(turns))).1
 }
 
@@ -279,11 +262,11 @@ test "slow stages that always appear together get the note" {
     Leg { holder: writer, work: 100 },
   ]
 
-  expect route_in(report_of(watch(frames("frame", legs, 100)))).1
+  expect route_in(report_of(watch(small_frames("frame", legs, 100)))).1
 }
 
 test "a frame that comes back to its producer on the way makes one trip" {
-  text = report_of(watch(frames("frame", filtered_leak(1), each(33, 500))))
+  text = report_of(watch(small_frames("frame", filtered_leak(1), each(33, 500))))
   expect route_in(text) == (["capture", "filter", "capture", "encoder"], false)
 }
 
@@ -327,7 +310,7 @@ test "an order that was ever shown is never reversed, and a wrong route has the 
     linger: drawn[at].1.ms,
   })
 
-  turns = if is_pooled { pool("frame", legs, 200) } else { frames("frame", legs, 200) }
+  turns = if is_pooled { large_pool("frame", legs, 200) } else { small_frames("frame", legs, 200) }
   ledger = watch(turns)
   text = report_of(ledger, shows_all: true)
   history = history_of(ledger)

@@ -1,24 +1,16 @@
 // Each case is watched for 4 s, with a patience of 1 s.
+import ./rig/cameras {
+  fresh_frames, idle_pool, leaking, leaking_all, pooled_frames, timed_ring, trip, usual_legs,
+}
 import ./rig/reports { Summary, all_blame, blames, summaries, summary }
 import ./rig/turns {
-  CastIndex, Process, Turn, capture, cast, encoder, filter, fresh_frames, helper, never_ends, play,
-  pooled_frames, preview, sample_at, trip, twin, writer,
-}
-
-// Has the stage keep the chosen buffers for good.
-fn leaking(turns: [Turn], holder: Process, is_kept: fn(Int) -> Bool) -> List<Turn> {
-  turns.map(turn => {
-    if turn.holder == holder and is_kept(turn.inode) {
-      Turn { ..turn, to: never_ends }
-    } else {
-      turn
-    }
-  })
+  CastIndex, Process, Turn, capture, cast, encoder, filter, helper, never_ends, play, preview,
+  sample_at, twin, writer,
 }
 
 // Every stage holds the inodes 201 to 204 for good.
 fn cached_pool(from: Int = 0) -> List<Turn> {
-  List.filled_by(12, index => Turn { holder: cast[index / 4], inode: 201 + index % 4, from })
+  cast[..3].flat_map(holder => idle_pool(holder, size: 4, first_inode: 201, from: from))
 }
 
 expect summary(play(fresh_frames())) == Summary { verdict: :turnover }
@@ -33,12 +25,12 @@ test "a pool's spare and resting buffers aren't overdue" {
 
 test "the stage that leaks is blamed, wherever it is on the route" {
   holder = each(capture, encoder, writer)
-  expect summary(play(leaking(fresh_frames(), holder, _ => true)))
+  expect summary(play(leaking_all(fresh_frames(), holder)))
     == Summary { verdict: :growing, blamed: blames(holder, 1, 29) }
 }
 
 test "a pool isn't blamed for a leak that has its name and its holders" {
-  leak = leaking(fresh_frames(), writer, _ => true)
+  leak = leaking_all(fresh_frames(), writer)
   found = Summary { verdict: :growing, blamed: blames(writer, 1, 29) }
   expect summaries(play(cached_pool() + leak)) == [found]
   expect summaries(play(pooled_frames() + leak)) == [found, Summary { verdict: :fixed }]
@@ -46,7 +38,7 @@ test "a pool isn't blamed for a leak that has its name and its holders" {
 
 test "an idle buffer stays with the leak only if it has the leak's holder" {
   idle = [Turn { holder: capture, inode: 105 }, Turn { holder: writer, inode: 106 }]
-  ledger = play(pooled_frames() + idle + leaking(fresh_frames(), writer, _ => true))
+  ledger = play(pooled_frames() + idle + leaking_all(fresh_frames(), writer))
   expect of(ledger, 1000)[1].population.buffers.map(it => it.id.inode) == [101, 102, 103, 104, 105]
 }
 
@@ -61,7 +53,7 @@ test "a pool that's created during the watch adds nothing to the case for a leak
 test "a pool that replaces each buffer that it loses is a leak" {
   // Each buffer is lent four times, and the writer keeps it the last time.
   turns = List.filled_by(4 * 20, index => index).flat_map(index => {
-    loan = trip(index / 4, index / 4 * 200 + index % 4 * 100)
+    loan = trip(usual_legs, index / 4, index / 4 * 200 + index % 4 * 100)
     leaking(loan, writer, _ => index % 4 == 3)
   })
 
@@ -69,7 +61,7 @@ test "a pool that replaces each buffer that it loses is a leak" {
 }
 
 test "of two stages that leak, the later is the last holder" {
-  expect summary(play(leaking(leaking(fresh_frames(), encoder, _ => true), writer, _ => true)))
+  expect summary(play(leaking_all(leaking_all(fresh_frames(), encoder), writer)))
     == Summary { verdict: :growing, blamed: blames(writer, 1, 29) }
 }
 
@@ -106,27 +98,11 @@ test "a loan from before the watch is the borrower's, not the owner's" {
 }
 
 test "a full ring of the last seconds' frames is healthy, even if it's longer than the watch" {
-  ring = each(1500, 6000)
-  turns = List.filled_by(100, inode => inode).flat_map(inode => {
-    from = inode * 100 - 6000
-    List.filled(1, Turn { holder: capture, inode, from, to: from + 20 })
-      + [Turn { holder: writer, inode, from: from + 20, to: from + ring }]
-  })
-
-  expect summary(play(turns)) == Summary { verdict: :turnover }
-}
-
-// The stage keeps each frame for `age` ms, after capture has had it for `work`.
-fn ring_at(holder: Process, work: Int, age: Int) -> List<Turn> {
-  List.filled_by(100, inode => inode).flat_map(inode => {
-    from = inode * 100 - 6000
-    List.filled(1, Turn { holder: capture, inode, from, to: from + work })
-      + [Turn { holder, inode, from: from + work, to: from + work + age }]
-  })
+  expect summary(play(timed_ring(writer, 20, each(1480, 5980)))) == Summary { verdict: :turnover }
 }
 
 test "and even if its process runs the same program as a quicker stage" {
-  expect summary(play(ring_at(twin, 20, 1500))) == Summary { verdict: :turnover }
+  expect summary(play(timed_ring(twin, 20, 1500))) == Summary { verdict: :turnover }
 }
 
 type Work = Int where 10 <= it <= 200
@@ -137,11 +113,11 @@ test "no process that lets go of every frame on time is blamed, whatever it's ca
   age: Age,
 ) {
   holder = each(twin, writer)
-  expect summaries(play(ring_at(holder, work, age))).all(it => it.blamed.is_empty())
+  expect summaries(play(timed_ring(holder, work, age))).all(it => it.blamed.is_empty())
 }
 
 test "but one that's late by its own measure is" {
-  turns = leaking(ring_at(twin, 20, 500), twin, inode => inode == 62)
+  turns = leaking(timed_ring(twin, 20, 500), twin, inode => inode == 62)
   expect summary(play(turns)).blamed == blames(twin, 62, 62)
 }
 
@@ -179,7 +155,7 @@ test "every buffer is in just one population, so they add up to the total" (
     }
   })
 
-  ledger = play(lent + pooled_frames() + leaking(fresh_frames(), encoder, _ => true))
+  ledger = play(lent + pooled_frames() + leaking_all(fresh_frames(), encoder))
   found = of(ledger, 1000)
   ids = found.flat_map(finding => finding.population.buffers.map(buffer => buffer.id))
   expect ids.size == ledger.live.size + ledger.released.size
@@ -189,7 +165,7 @@ test "every buffer is in just one population, so they add up to the total" (
 test "a leaking stage's child neither takes the blame nor resets the clock" {
   to = each(3600, never_ends)
   inherited = List.filled_by(35, index => Turn { holder: helper, inode: index + 1, from: 3500, to })
-  expect summary(play(leaking(fresh_frames(), encoder, _ => true) + inherited))
+  expect summary(play(leaking_all(fresh_frames(), encoder) + inherited))
     == Summary { verdict: :growing, blamed: blames(encoder, 1, 29) }
 }
 
@@ -215,7 +191,9 @@ test "nor is an old one at a stage that was never seen to let go" {
 
 // The buffer makes a trip, and comes back to rest at the start.
 fn there_and_back(rests_with: Process) -> List<Turn> {
-  trip(101, 50) + trip(101, 450) + [Turn { holder: rests_with, inode: 101, from: 850 }]
+  trip(usual_legs, 101, 50)
+    + trip(usual_legs, 101, 450)
+    + [Turn { holder: rests_with, inode: 101, from: 850 }]
 }
 
 test "nor is a pool's, wherever it rests" {

@@ -1,6 +1,7 @@
 // A writer that never closes a frame runs other programs, which inherit all that it has.
+import ./rig/cameras { fresh_frames, leaking_all }
 import ./rig/reports { history_of, lines_after, report_of }
-import ./rig/turns { Process, Turn, fresh_frames, never_ends, play, writer }
+import ./rig/turns { Process, Turn, never_ends, play, writer }
 
 // It has what the writer had at `copied`.
 data Child { process: Process, copied: Int }
@@ -15,8 +16,7 @@ fn Child.fork(self, pid: Int, from: Int, to: Int = never_ends) -> Child {
 
 // Returns the route, the blame and every buffer's succession.
 fn conclusions(children: [Child]) -> List<Text> {
-  turns =
-    fresh_frames().map(it => if it.holder == writer { Turn { ..it, to: never_ends } } else { it })
+  turns = leaking_all(fresh_frames(), writer)
   copies = children.flat_map(child => {
     turns
       .filter(it => it.holder == writer and it.from <= child.copied)

@@ -1,7 +1,6 @@
 import ./populations
-import ./rig/turns {
-  Turn, capture, encoder, fresh_frames, helper, play, pooled_frames, preview, writer,
-}
+import ./rig/cameras { fresh_frames, pooled_frames }
+import ./rig/turns { Turn, capture, encoder, helper, play, preview, writer }
 import ./sample { ProcessId }
 
 fn habits_of(turns: [Turn]) -> Habits {

@@ -1,16 +1,13 @@
 // Cameras whose capture hands each frame on too quickly to be sampled.
-import ./films { arrivals }
+import ./rig/cameras { Leg, arrivals, frames, idle_pool, leaking, named, pooled_frames }
 import ./rig/reports { Outline, all_blame, healthy, outline, report_of }
-import ./rig/turns { Turn, capture, encoder, never_ends, pooled_frames, watch, writer }
+import ./rig/turns { Turn, capture, encoder, never_ends, watch, writer }
 
 // The encoder maps each frame for 25 ms, or for good if it came from one time until before another.
 fn encoded(lost_from: Int = 0, lost_until: Int = 0) -> List<Turn> {
   arrived = arrivals([30])
-  List.filled_by(arrived.size, inode => {
-    from = arrived[inode]
-    to = if lost_from <= from < lost_until { never_ends } else { from + 25 }
-    Turn { holder: encoder, inode, from, to, via: :mapping(0x1000), bytes: 3 << 20 }
-  })
+  turns = named(frames([Leg { holder: encoder, work: 25 }], arrived), "frame", 3 << 20)
+  leaking(turns, encoder, inode => lost_from <= arrived[inode] < lost_until)
 }
 
 test "frames that the encoder never unmaps are overdue" {
@@ -31,7 +28,7 @@ test "its own idle buffers aren't, if they're from the first eighth of the watch
     ),
   )
 
-  idle = List.filled_by(8, index => Turn { holder: encoder, inode: 1000 + index, from })
+  idle = idle_pool(encoder, first_inode: 1000, from: from)
   expect outline(watch(encoded() + idle)) == expected
 }
 

@@ -1,6 +1,7 @@
 // What isn't a pool. Each case is watched for 4 s, with a patience of 1 s.
 import ./findings
-import ./rig/turns { Turn, encoder, never_ends, play, trip }
+import ./rig/cameras { trip, usual_legs }
+import ./rig/turns { Turn, encoder, never_ends, play }
 import ./trend { Trend }
 
 // Returns each population's verdict, and how many buffers it has.
@@ -11,7 +12,7 @@ fn verdicts_and_sizes(turns: [Turn]) -> List<(Trend, Int)> {
 
 // The buffer makes some trips, and the writer keeps it after the last.
 fn loss(inode: Int, at: Int, rounds: Size = 1) -> List<Turn> {
-  var turns = List.filled_by(rounds, round => trip(inode, at + round * 100)).flatten()
+  var turns = List.filled_by(rounds, round => trip(usual_legs, inode, at + round * 100)).flatten()
   turns[turns.size - 1].to = never_ends
   turns
 }
@@ -34,10 +35,10 @@ test "reused buffers that grow in number are part of the leak" {
 
 test "where losses go round twice, a pool's buffer has to go round four times and stay in use" {
   resumed = loss(99, 3500)
-  two_trips = trip(99, 600) + trip(99, 700)
+  two_trips = trip(usual_legs, 99, 600) + trip(usual_legs, 99, 700)
   expect verdicts_and_sizes(leak(rounds: 2) + two_trips + resumed) == [(:growing, 17)]
   expect verdicts_and_sizes(leak(rounds: 2) + loss(99, 600, rounds: 4)) == [(:growing, 17)]
-  expect verdicts_and_sizes(leak(rounds: 2) + two_trips + trip(99, 800) + resumed)
+  expect verdicts_and_sizes(leak(rounds: 2) + two_trips + trip(usual_legs, 99, 800) + resumed)
     == [(:growing, 16), (:fixed, 1)]
 }
 

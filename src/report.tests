@@ -1,18 +1,11 @@
+import ./rig/cameras { fresh_frames, leaking_all, named, pooled_frames }
 import ./rig/reports { history_of, lines_after, report_of }
-import ./rig/turns {
-  CastIndex, Process, Turn, capture, cast, encoder, fresh_frames, never_ends, play, pooled_frames,
-  preview, writer,
-}
+import ./rig/turns { CastIndex, Process, Turn, capture, cast, encoder, play, preview, writer }
 import ./sample { Via }
 
-fn encoder_leak() -> List<Turn> {
-  fresh_frames()
-    .map(turn => if turn.holder == encoder { Turn { ..turn, to: never_ends } } else { turn })
-}
-
 test "a leak beside a pool" {
-  pool = pooled_frames().map(turn => Turn { ..turn, name: "preview" })
-  expect report_of(play(pool + encoder_leak())) == """
+  pool = named(pooled_frames(), "preview")
+  expect report_of(play(pool + leaking_all(fresh_frames(), encoder))) == """
     Watched for 4.0 s, in 401 samples.
     Alive at the end: 44 buffers, 44.0 MiB.
 
@@ -42,7 +35,7 @@ test "a leak beside a pool" {
 }
 
 test "nothing is left out on request" {
-  text = report_of(play(encoder_leak()), shows_all: true)
+  text = report_of(play(leaking_all(fresh_frames(), encoder)), shows_all: true)
   expect text.count("mapping at") == 29 and not text.contains("more")
 }
 

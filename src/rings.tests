@@ -1,11 +1,11 @@
 // Cameras whose writer keeps a fixed number of frames, while the frame rate changes.
-import ./films { Choice, Rate, arrivals, holding }
+import ./rig/cameras { Choice, Rate, arrivals, holding }
 import ./rig/reports { healthy, outline, summary }
 import ./rig/turns { Turn, capture, encoder, filter, watch }
 
 test "a full ring of 300 is a steady turnover, though the camera slows or speeds up" {
   rates = each([30, 15], [30, 24], [15, 30])
-  expect outline(watch(holding(arrivals(rates, start: -21_000), :oldest, _ => 300))) == healthy
+  expect outline(watch(holding(arrivals(rates, from: -21_000), :oldest, _ => 300))) == healthy
 }
 
 type Slots = Int where 1 <= it <= 300
@@ -60,6 +60,6 @@ test "a full ring turns over for as long as frames come" (slots: Slots, rates: [
 
 test "a rising rate doesn't make late losses beside a ring look healthy" {
   rates = each([30, 30], [15, 30], [5, 60])
-  turns = holding(arrivals(rates, start: -21_000), :oldest, time => 90 + max(time - 5000, 0) / 300)
+  turns = holding(arrivals(rates, from: -21_000), :oldest, time => 90 + max(time - 5000, 0) / 300)
   expect outline(watch(turns)).verdicts == ["new buffers, but no steady growth (watch for longer)"]
 }

@@ -1,5 +1,6 @@
 // The edges of the warnings, and their order. main.tests tries each through the whole program.
-import ./rig/turns { Process, Turn, encoder, fresh_frames, helper, play, sample_at, writer }
+import ./rig/cameras { fresh_frames, idle_pool }
+import ./rig/turns { Process, Turn, encoder, helper, play, sample_at, writer }
 import ./sample { DescriptorTable, ProcessInfo, Sample, SocketId }
 
 // Returns the number of buffers in each warning, if the stage is last sampled at 4 s.
@@ -25,7 +26,7 @@ test "the amount has older buffers, and those that others still hold" {
 }
 
 test "a pool and one last frame bring no warning" {
-  pool = List.filled_by(8, index => Turn { holder: encoder, inode: 100 + index })
+  pool = idle_pool(encoder, first_inode: 100)
   expect exit_counts(pool + fresh_frames()) == []
 }
 

@@ -1,6 +1,7 @@
 // Stages that have many processes. Each case is watched for 10 s, with a patience of 1 s.
+import ./rig/cameras { Leg, fed_by_capture, frames, hung, hung_thumbnailers, idle_pool, regularly }
 import ./rig/reports { all_blame, report_of }
-import ./rig/turns { Process, Turn, capture, encoder, never_ends, watch, writer }
+import ./rig/turns { Process, Turn, encoder, never_ends, watch, writer }
 
 // Returns the last holder's pid for each overdue buffer.
 fn blamed(turns: [Turn]) -> List<Int> { all_blame(watch(turns, pause: 50)).map(it => it.pid) }
@@ -14,12 +15,11 @@ fn snapshots(period: Int, count: Size = 1, shift_size: Int = 1) -> List<Turn> {
   })
 }
 
-fn idle_pool(stage: Str, pid: Int, from: Int = 0) -> List<Turn> {
-  List.filled_by(8, it => Turn { holder: Process { stage, pid, from }, inode: pid * 8 + it, from })
-}
+const older_snapshot = Process { stage: "snapshot", pid: 2 }
 
 test "frames that are each kept by a new process are overdue, and an older process's pool isn't" {
-  expect blamed(snapshots(500) + idle_pool("snapshot", 2)) == List.filled_by(17, it => 100 + it)
+  expect blamed(snapshots(500) + idle_pool(older_snapshot, first_inode: 16))
+    == List.filled_by(17, it => 100 + it)
 }
 
 type Period = Int where 250 <= it <= 1200
@@ -30,15 +30,16 @@ test "as much of a leak is overdue if new processes share it as if one keeps it 
   count: Count,
   shift_size: Count,
 ) {
-  overdue = blamed(snapshots(period, count, shift_size) + idle_pool("snapshot", 2))
+  overdue =
+    blamed(snapshots(period, count, shift_size) + idle_pool(older_snapshot, first_inode: 16))
   expect overdue.size == blamed(snapshots(period, count, never_ends)).size and not overdue.has(2)
 }
 
 test "a new process's pool isn't overdue if it's another stage that keeps gaining" {
   passing = snapshots(500).map(it => Turn { ..it, to: it.from + 100 })
   kept = passing.map(it => Turn { holder: encoder, inode: it.inode, from: it.to })
-  expect Set.of(blamed(passing + kept + idle_pool("snapshot", 2, from: 2000)))
-    == Set.of([encoder.pid])
+  pool = idle_pool(Process { ..older_snapshot, from: 2000 }, first_inode: 16, from: 2000)
+  expect Set.of(blamed(passing + kept + pool)) == Set.of([encoder.pid])
 }
 
 // Returns the lines that head the overdue buffers, and any that stands for sections left out.
@@ -48,34 +49,17 @@ fn headings(turns: [Turn], shows_all: Bool = false) -> List<Text> {
   first_lines.filter(line => line.starts_with("Overdue") or line.starts_with("  ..."))
 }
 
-// The process starts after 1 s, is handed these frames after 2 s, and hangs.
-fn hung(stage: Str, pid: Int, inodes: [Int]) -> List<Turn> {
-  holder = Process { stage, pid, from: 1000 }
-  inodes.map(inode => Turn { holder, inode, from: 2000, bytes: 3 << 20 })
-}
-
-fn fed_by_capture(turns: [Turn]) -> List<Turn> {
-  holder = Process { ..capture, pid: 2 }
-  turns + turns.map(it => Turn { ..it, holder, from: it.from - 100, to: it.from })
-}
-
-fn thumbnailers(count: Size) -> List<Turn> {
-  fed_by_capture(
-    List.filled_by(count, index => hung("thumbnailer", 10 + count - index, [index])).flatten()
-  )
-}
-
 fn thumbnailer_sections(count: Size) -> List<Text> {
   List.filled_by(count, index => "Overdue at thumbnailer (pid {11 + index}): 1 buffer, 3.0 MiB")
 }
 
 test "a stage's processes come under one total, and five of them are shown" {
   total: List<Text> = ["Overdue at thumbnailer, in 7 processes: 7 buffers, 21.0 MiB"]
-  expect headings(thumbnailers(7))
+  expect headings(hung_thumbnailers(7))
     == total + thumbnailer_sections(5) + ["  ... and 2 more (--all lists them)"]
-  expect headings(thumbnailers(7), shows_all: true) == total + thumbnailer_sections(7)
-  expect headings(thumbnailers(5))[1..] == thumbnailer_sections(5)
-  expect headings(thumbnailers(1)) == thumbnailer_sections(1)
+  expect headings(hung_thumbnailers(7), shows_all: true) == total + thumbnailer_sections(7)
+  expect headings(hung_thumbnailers(5))[1..] == thumbnailer_sections(5)
+  expect headings(hung_thumbnailers(1)) == thumbnailer_sections(1)
 }
 
 test "stages go by their overdue bytes, and then by their lowest pid" {
@@ -123,8 +107,10 @@ fn scratch(stage: Str, pid: Int, inode: Int) -> Turn {
 test "stopping a stage is stopping the processes that its heading counts, shown or not" {
   (shows_all, section_count) = each((false, 5), (true, 7))
   owned = [11, 12, 13, 14, 15, 16, 17, 30].map(pid => scratch("thumbnailer", pid, 100 + pid))
-  text =
-    report_of(watch(thumbnailers(7) + [scratch("capture", 2, 102)] + owned, pause: 50), shows_all)
+  text = report_of(
+    watch(hung_thumbnailers(7) + [scratch("capture", 2, 102)] + owned, pause: 50),
+    shows_all,
+  )
   expect text.contains("""
     Overdue at thumbnailer, in 7 processes: 7 buffers, 21.0 MiB
       Stopping them would free 14 buffers, 28.0 MiB
@@ -170,10 +156,6 @@ const owner = Process { stage: "camera", pid: 10 }
 const mapper = Process { stage: "camera", pid: 11 }
 const borrower = Process { stage: "camera", pid: 12 }
 
-fn whole_pool(holder: Process, from: Int = 0) -> List<Turn> {
-  List.filled_by(8, inode => Turn { holder, inode, from })
-}
-
 fn lent(loans: [Loan], holder: Process = borrower, work: Int = 25) -> List<Turn> {
   loans.map(it => Turn { holder, inode: it.inode, from: it.at, to: it.at + work })
 }
@@ -181,7 +163,7 @@ fn lent(loans: [Loan], holder: Process = borrower, work: Int = 25) -> List<Turn>
 const three_in_use = List.filled_by(300, index => Loan { inode: index % 3, at: index * 100 / 3 })
 
 // The owner has lent each of its eight buffers before the watch, and the mapper keeps them all.
-fn pool_camera() -> List<Turn> { whole_pool(owner) + whole_pool(mapper) + lent(three_in_use) }
+fn pool_camera() -> List<Turn> { idle_pool(owner) + idle_pool(mapper) + lent(three_in_use) }
 
 test "a pool's spares aren't overdue at a process that has the name of one which lets go" {
   text = report_of(watch(pool_camera(), pause: 50))
@@ -195,7 +177,7 @@ test "but one that isn't returned is" {
 
 test "and so is a loan to a worker that hung on it, while its peers return theirs" {
   stuck = Turn { holder: mapper, inode: 7, from: each(0, 2000) }
-  expect blamed(whole_pool(owner) + [stuck] + lent(three_in_use)) == [11]
+  expect blamed(idle_pool(owner) + [stuck] + lent(three_in_use)) == [11]
 }
 
 type InUse = Int where 1 <= it <= 8
@@ -225,9 +207,9 @@ test "no choice of names gets a healthy pool's holder blamed" (
       pid: 10 + (first_pid + at) % 3,
     })
 
-    cached = whole_pool(holders[1], cached_from).filter(_ => is_cached)
+    cached = idle_pool(holders[1], from: cached_from).filter(_ => is_cached)
     blamed(
-      whole_pool(holders[0])
+      idle_pool(holders[0])
         + cached
         + lent(loans.filter(it => it.at <= last_loan), holders[2], work)
     ).size
@@ -238,16 +220,13 @@ test "no choice of names gets a healthy pool's holder blamed" (
 
 test "even if a loan was out when the watch began, and none is repeated" {
   loans = [Loan { inode: 0, at: 0 }, Loan { inode: 1, at: 100 }]
-  expect blamed(whole_pool(owner) + lent(loans, work: 50)) == []
+  expect blamed(idle_pool(owner) + lent(loans, work: 50)) == []
 }
 
 test "nor does having a pool of its own, and the name of a stage that releases its frames" {
-  passing = List.filled_by(50, inode => Turn {
-    holder: writer,
-    inode,
-    from: inode * 200 + 100,
-    to: inode * 200 + 200,
-  })
+  passing = frames([Leg { holder: writer, work: 100 }], regularly(200, 100, 10_100))
 
-  expect blamed(fed_by_capture(passing) + idle_pool("writer", 20, from: each(0, 500, 5000))) == []
+  from = each(0, 500, 5000)
+  pool = idle_pool(Process { stage: "writer", pid: 20, from }, first_inode: 160, from: from)
+  expect blamed(fed_by_capture(passing) + pool) == []
 }

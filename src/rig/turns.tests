@@ -88,25 +88,3 @@ pub fn play(turns: [Turn], until: Size = 4000, pause: Size = 10) -> Ledger {
 pub fn watch(turns: [Turn], until: Size = end, pause: Size = 23) -> Ledger {
   play(turns, until, pause)
 }
-
-// One pass through the pipeline, in which the encoder works from a mapping.
-pub fn trip(inode: Int, at: Int) -> List<Turn> {
-  [
-    Turn { holder: capture, inode, from: at, to: at + 20 },
-    Turn { holder: encoder, inode, from: at + 20, to: at + 60, via: :mapping(0x1000) },
-    Turn { holder: writer, inode, from: at + 60, to: at + 90 },
-  ]
-}
-
-// A new buffer every 100 ms, with the inodes 1 to 40.
-pub fn fresh_frames() -> List<Turn> {
-  List.filled_by(40, index => index).flat_map(index => trip(index + 1, index * 100 + 50))
-}
-
-// The capture stage keeps the inodes 101 to 104 open, and lends one every 100 ms.
-pub fn pooled_frames() -> List<Turn> {
-  owned = List.filled_by(4, index => Turn { holder: capture, inode: 101 + index })
-  lent =
-    List.filled_by(40, index => index).flat_map(index => trip(101 + index % 4, index * 100 + 50))
-  owned + lent.filter(turn => turn.holder != capture)
-}
