@@ -1,9 +1,21 @@
-// A writer that never closes a frame runs other programs, which inherit all that it has.
+// A child's inherited copies keep buffers alive, but aren't handoffs.
 import ./rig/cameras { fresh_frames, leaking_all }
-import ./rig/reports { history_of, lines_after, report_of }
-import ./rig/turns { Process, Turn, never_ends, play, writer }
+import ./rig/reports { Summary, blames, history_of, lines_after, report_of, summary }
+import ./rig/turns { Process, Turn, encoder, helper, never_ends, play, writer }
 
-// It has what the writer had at `copied`.
+test "a leaking stage's child neither takes the blame nor resets the clock" {
+  to = each(3600, never_ends)
+  inherited = List.filled_by(35, index => Turn { holder: helper, inode: index + 1, from: 3500, to })
+  expect summary(play(leaking_all(fresh_frames(), encoder) + inherited))
+    == Summary { verdict: :growing, blamed: blames(encoder, 1, 29) }
+}
+
+test "a child that keeps a buffer after its parent lets go is blamed" {
+  expect summary(play(fresh_frames() + [Turn { holder: helper, inode: 5, from: 490 }]))
+    == Summary { verdict: :turnover, blamed: blames(helper, 5, 5) }
+}
+
+// A writer that never closes a frame runs other programs. Each has what it had at `copied`.
 data Child { process: Process, copied: Int }
 
 fn command(pid: Int, from: Int, to: Int = never_ends) -> Child {

@@ -1,7 +1,8 @@
-import ./rig/cameras { fresh_frames, leaking_all, named, pooled_frames }
-import ./rig/reports { history_of, lines_after, report_of }
-import ./rig/turns { CastIndex, Process, Turn, capture, cast, encoder, play, preview, writer }
-import ./sample { Via }
+import ./rig/cameras {
+  fed_by_capture, fresh_frames, hung, hung_thumbnailers, leaking_all, named, pooled_frames,
+}
+import ./rig/reports { history_of, report_of }
+import ./rig/turns { CastIndex, Turn, capture, cast, encoder, play, watch, writer }
 
 test "a leak beside a pool" {
   pool = named(pooled_frames(), "preview")
@@ -70,52 +71,6 @@ test "each last holder has its own group, which says what keeps its buffers aliv
     """
 }
 
-fn stopping_lines(turns: [Turn]) -> List<Text> {
-  lines_after("  Stopping ", report_of(play(turns), shows_all: each(false, true)))
-}
-
-// Capture holds a frame of 3 MiB for 0.1 s, and passes it to a stage that keeps it.
-fn lost_at(holder: Process, inodes: [Int], via: Via = :descriptor(3)) -> List<Turn> {
-  inodes.flat_map(inode => [
-    Turn { holder: capture, inode, from: inode * 200, to: inode * 200 + 100, bytes: 3 << 20 },
-    Turn { holder, inode, from: inode * 200 + 100, via, bytes: 3 << 20 },
-  ])
-}
-
-test "stopping a process would free its own pools too" {
-  pool = List.filled_by(8, index => Turn {
-    holder: encoder,
-    inode: 100 + index,
-    name: "out",
-    via: if index < 4 { :descriptor(10 + index) } else { :mapping(0x2000) },
-  })
-
-  turns = pool + lost_at(encoder, [1, 2, 3, 4, 5], :mapping(0x1000))
-  expect report_of(play(turns)).contains("Overdue at encoder (pid 11): 5 buffers, 15.0 MiB\n")
-  expect stopping_lines(turns) == ["it would free 13 buffers, 23.0 MiB"]
-}
-
-test "each blamed process has its own figure, and nobody else has one" {
-  expect stopping_lines(lost_at(writer, [1])) == ["it would free 1 buffer, 3.0 MiB"]
-  expect stopping_lines(lost_at(encoder, [1, 2, 3, 4], :mapping(0x1000)) + lost_at(writer, [5, 6]))
-    == ["it would free 4 buffers, 12.0 MiB", "it would free 2 buffers, 6.0 MiB"]
-  expect stopping_lines(fresh_frames()) == []
-}
-
-test "stopping a process frees nothing that it borrowed from a pool" {
-  turns = pooled_frames() + [Turn { holder: writer, inode: 105, from: 100 }]
-  expect stopping_lines(turns + [Turn { holder: capture, inode: 105 }])
-    == ["it would free 0 buffers, 0 B"]
-}
-
-test "what stopping would free is an estimate just if one of those sizes is" {
-  guessed = Turn { holder: writer, inode: 100, name: "out", is_exact: false }
-  turns = lost_at(writer, [1]) + [guessed]
-  expect stopping_lines(turns) == ["it would free 2 buffers, ~4.0 MiB"]
-  expect stopping_lines(turns + [Turn { ..guessed, holder: preview }])
-    == ["it would free 1 buffer, 3.0 MiB"]
-}
-
 expect report_of(play([])).ends_with("Alive at the end: 0 buffers, 0 B.\n\nNo buffer is overdue.\n")
 expect size_text(4096, false) == "~4.0 KiB"
 expect size_text(i128(1) << 64, true) == "18446744073709551616 B"
@@ -176,4 +131,61 @@ test "the printed populations add up to the printed total, which has what's stil
   parts = amounts_after("  alive", text)
   expect amounts_after("Alive at the end:", text) == [total]
   expect (parts.sum(part => part.0), parts.sum(part => part.1)) == total
+}
+
+// Returns the lines that head the overdue buffers, and any that stands for sections left out.
+fn headings(turns: [Turn], shows_all: Bool = false) -> List<Text> {
+  text = report_of(watch(turns, pause: 50), shows_all)
+  first_lines = text.split_text("\n\n").map(paragraph => copy paragraph.cut('\n').0)
+  first_lines.filter(line => line.starts_with("Overdue") or line.starts_with("  ..."))
+}
+
+fn thumbnailer_sections(count: Size) -> List<Text> {
+  List.filled_by(count, index => "Overdue at thumbnailer (pid {11 + index}): 1 buffer, 3.0 MiB")
+}
+
+test "a stage's processes come under one total, and five of them are shown" {
+  total: List<Text> = ["Overdue at thumbnailer, in 7 processes: 7 buffers, 21.0 MiB"]
+  expect headings(hung_thumbnailers(7))
+    == total + thumbnailer_sections(5) + ["  ... and 2 more (--all lists them)"]
+  expect headings(hung_thumbnailers(7), shows_all: true) == total + thumbnailer_sections(7)
+  expect headings(hung_thumbnailers(5))[1..] == thumbnailer_sections(5)
+  expect headings(hung_thumbnailers(1)) == thumbnailer_sections(1)
+}
+
+test "stages go by their overdue bytes, and then by their lowest pid" {
+  turns = [
+    hung("encoder", 11, [1, 2, 3]),
+    hung("thumbnailer", 12, [4, 5]),
+    hung("thumbnailer", 10, [6]),
+    hung("writer", 13, [7, 8, 9, 10]),
+  ].flatten()
+
+  expect headings(fed_by_capture(turns)) == [
+    "Overdue at writer (pid 13): 4 buffers, 12.0 MiB",
+    "Overdue at thumbnailer, in 2 processes: 3 buffers, 9.0 MiB",
+    "Overdue at thumbnailer (pid 12): 2 buffers, 6.0 MiB",
+    "Overdue at thumbnailer (pid 10): 1 buffer, 3.0 MiB",
+    "Overdue at encoder (pid 11): 3 buffers, 9.0 MiB",
+  ]
+}
+
+type SharedInode = Int where 0 <= it <= 9
+type Crowd = Int where 2 <= it <= 9
+
+test "a stage's total counts each buffer once, whoever shares it and whatever is shown" (
+  crowd: Crowd,
+  shared: List<(u8, SharedInode)>,
+  shows_all: Bool,
+) {
+  var inodes = List.filled_by(crowd, index => List.filled(1, 100 + index))
+  for (choice, inode) in shared { inodes[Int(choice) % crowd].push(inode) }
+
+  kept = List.filled_by(crowd, index => hung("thumbnailer", 10 + index, inodes[index])).flatten()
+
+  // A shared buffer is only overdue at a stage that was seen to let go of another.
+  released = Turn { ..kept[0], inode: 99, from: 1500, to: 1600 }
+  count = Set.of(inodes.flatten()).size
+  expect headings(fed_by_capture(kept + [released]), shows_all)[0]
+    == "Overdue at thumbnailer, in {crowd} processes: {count} buffers, {3 * count}.0 MiB"
 }

@@ -1,7 +1,8 @@
-// Cameras whose writer keeps a fixed number of frames, while the frame rate changes.
-import ./rig/cameras { Choice, Rate, arrivals, holding }
-import ./rig/reports { healthy, outline, summary }
-import ./rig/turns { Turn, capture, encoder, filter, watch }
+// A full ring is a steady turnover, whether it keeps a number of frames or a length of time, and
+// whatever the frame rate does.
+import ./rig/cameras { Choice, Rate, arrivals, holding, timed_ring }
+import ./rig/reports { Summary, healthy, outline, summary }
+import ./rig/turns { Turn, capture, encoder, filter, play, prerecord, watch, writer }
 
 test "a full ring of 300 is a steady turnover, though the camera slows or speeds up" {
   rates = each([30, 15], [30, 24], [15, 30])
@@ -62,4 +63,17 @@ test "a rising rate doesn't make late losses beside a ring look healthy" {
   rates = each([30, 30], [15, 30], [5, 60])
   turns = holding(arrivals(rates, from: -21_000), :oldest, time => 90 + max(time - 5000, 0) / 300)
   expect outline(watch(turns)).verdicts == ["new buffers, but no steady growth (watch for longer)"]
+}
+
+test "a full ring of the last seconds' frames is healthy, even if it's longer than the watch" {
+  expect summary(play(timed_ring(writer, 20, each(1480, 5980)))) == Summary { verdict: :turnover }
+}
+
+test "a full ring that drops two seconds of frames at a time isn't a leak" {
+  turns = List.filled_by(250, inode => {
+    from = inode * 100 - 15_000
+    Turn { holder: prerecord, inode, from, to: (from + 12_800).round_up(2000) + 300 }
+  })
+
+  expect outline(watch(turns)).verdicts == ["steady turnover"]
 }

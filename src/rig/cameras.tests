@@ -1,6 +1,8 @@
 // Makes cameras. Each is some times at which frames are made, and the legs that they go along.
 import random
-import ./turns { Process, Turn, capture, encoder, end, filter, frame_bytes, never_ends, writer }
+import ./turns {
+  Process, Turn, capture, cast, encoder, end, filter, frame_bytes, never_ends, writer,
+}
 import /src/sample { Via }
 
 // Unless a test says otherwise, a camera starts half a second before the watch.
@@ -176,4 +178,9 @@ pub fn hung_thumbnailers(count: Size) -> List<Turn> {
   fed_by_capture(
     List.filled_by(count, index => hung("thumbnailer", 10 + count - index, [index])).flatten()
   )
+}
+
+// Capture, the encoder and the writer all hold the inodes 201 to 204 for good.
+pub fn cached_pool(from: Int = 0) -> List<Turn> {
+  cast[..3].flat_map(holder => idle_pool(holder, size: 4, first_inode: 201, from: from))
 }

@@ -63,3 +63,5 @@ pub fn summary(ledger: Ledger) -> Summary {
 pub fn all_blame(ledger: Ledger) -> List<Blame> {
   summaries(ledger).flat_map(it => it.blamed).sorted_by(it => (it.pid, it.inode))
 }
+
+pub fn blamed_pids(ledger: Ledger) -> List<Int> { all_blame(ledger).map(it => it.pid) }

@@ -1,4 +1,5 @@
-// Cameras in which one stage frees its frames in batches. Each is watched for 10 s.
+// One stage's share makes a leak if it keeps gaining, whatever batches another frees. The share of
+// a stage that has batches, a ring or a pool's loans doesn't.
 import ./rig/cameras { Leg, frames, idle_pool, leaking, usual_start }
 import ./rig/reports { Outline, healthy, outline }
 import ./rig/turns { Process, Turn, capture, encoder, end, prerecord, preview, twin, watch, writer }
