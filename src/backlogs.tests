@@ -21,7 +21,7 @@ test "a writer that takes 36 ms over each of 30 frames a second is a leak" {
     == ["GROWING LEAK"]
 }
 
-test "so is one that releases its oldest frame on most arrivals" {
+test "a writer that releases its oldest frame on only most arrivals is a leak" {
   (released, out_of) = each((9, 10), (2, 3))
   arrived = arrivals([30])
   turns = written(arrived, index => {
@@ -31,7 +31,7 @@ test "so is one that releases its oldest frame on most arrivals" {
   expect outline(watch(turns)).verdicts == ["GROWING LEAK"]
 }
 
-test "so is one that loses every 30th frame beside a ring of 90, whatever the rate does" {
+test "a writer that loses every 30th frame beside a ring of 90 is a leak, whatever the rate does" {
   rates = each([15, 30], [30, 15], [15, 15], [30, 30])
   arrived = arrivals(rates, from: -9000)
   lost = each(0, 10, 20)
@@ -74,14 +74,14 @@ test "a stage that holds steadily more is a leak, whichever it releases and what
   expect outline(watch(turns)).verdicts == ["GROWING LEAK"]
 }
 
-test "even if its last gain waits for a frame at the slowest rate" {
+test "a slow backlog is a leak, even if its last gain waits for a frame at the slowest rate" {
   turns = holding(arrivals([9, 26, 5], from: -21_000), :oldest, time => max(time + 500, 0) / 1974)
   expect outline(watch(turns)).verdicts == ["GROWING LEAK"]
 }
 
 type Peak = Int where 0 <= it <= 9000
 
-test "one that gives it all back isn't, however long it gained" (
+test "a stage that gives back all that it gained isn't a leak, however long it gained" (
   choice: Choice,
   peak: Peak,
   period: GainPeriod,
@@ -102,14 +102,14 @@ test "a backlog that levels off isn't a leak" {
   expect not outline(watch(turns)).verdicts.has("GROWING LEAK")
 }
 
-test "nor are losses that have stopped, though their stage is busy with a frame at the end" {
+test "losses that have stopped aren't a backlog, though their stage has a new frame at the end" {
   arrived = arrivals([30])
   turns =
     written(arrived, index => if arrived[index] < 6000 { never_ends } else { arrived[index] + 40 })
   expect outline(watch(turns)).verdicts == ["turnover, but some buffers are left behind"]
 }
 
-test "nor is a stall that's no longer than the patience, though it fills the watch" {
+test "a stall that's no longer than the patience isn't a leak, though it fills the watch" {
   turns = queued(arrivals([30], from: 0, until: 1000), _ => 1500)
   expect not outline(watch(turns, until: 1000)).verdicts.has("GROWING LEAK")
 }
@@ -120,13 +120,13 @@ fn builds(gains: [Millis], others: [Stint] = []) -> Bool {
   is_building(kept + others, List.filled_by(101, at => at * 100))
 }
 
-test "it takes a gain in each quarter, and the last has to come before the last 2% of the watch" {
+test "a backlog needs a gain in each quarter, the last of them before the last 2% of the watch" {
   expect builds([2500, 5000, 7500, 9800]) and builds([100, 2700, 5100, 7700])
   expect not builds([2600, 5000, 7500, 9500]) and not builds([2500, 5100, 7500, 9500])
   expect not builds([2500, 5000, 7600, 9500]) and not builds([2500, 5000, 7500, 9900])
 }
 
-test "a dip in just one sample doesn't count" {
+test "a dip in just one sample doesn't interrupt a backlog" {
   (back_at, is_rising) = each((5600, true), (5700, false))
   swapped = [Stint { from: 0, until: 5500 }, Stint { from: back_at, until: end }]
   expect builds([2000, 4000, 6000, 8000], swapped) == is_rising

@@ -46,7 +46,7 @@ test "a stage that most samples miss is still on the route" {
   expect habits.route == pipeline and habits.trips_on_route == 40
 }
 
-test "a rare detour isn't" {
+test "a rare detour isn't on the route" {
   habits = habits_of(fresh_frames() + [Turn { holder: preview, inode: 1, from: 140, to: 160 }])
   expect habits.route == pipeline and habits.trips_on_route == 39
 }

@@ -20,12 +20,12 @@ test "one lost frame is overdue, but isn't growth" {
     == Summary { verdict: :turnover, blamed: blames(holder, 5, 5) }
 }
 
-test "so is one that two stages kept" {
+test "a frame that two stages kept is overdue at the later one" {
   turns = leaking(leaking(fresh_frames(), encoder, it => it == 5), writer, it => it == 5)
   expect summary(play(turns)) == Summary { verdict: :turnover, blamed: blames(writer, 5, 5) }
 }
 
-test "so is one that was lost before the watch" {
+test "a frame that was lost before the watch is overdue" {
   expect summary(play(fresh_frames() + [Turn { holder: writer, inode: 99 }]))
     == Summary { verdict: :turnover, blamed: blames(writer, 99, 99) }
 }
@@ -56,7 +56,7 @@ test "a buffer that its producer never passed on isn't overdue" {
   expect summary(play(fresh_frames() + [unused])) == Summary { verdict: :turnover }
 }
 
-test "nor is an old one at a stage that was never seen to let go" {
+test "an old buffer isn't overdue at a stage that was never seen to let go" {
   kept = [Turn { holder: preview, inode: 99 }, Turn { holder: preview, inode: 40, from: 3990 }]
   expect summary(play(fresh_frames() + kept)) == Summary { verdict: :turnover }
 }
@@ -68,7 +68,7 @@ fn there_and_back(rests_with: Process) -> List<Turn> {
     + [Turn { holder: rests_with, inode: 101, from: 850 }]
 }
 
-test "nor is a pool's, wherever it rests" {
+test "a pool's buffer isn't overdue, wherever it rests" {
   paused = pooled_frames().filter(turn => turn.from < 1040)
   turns = each(
     paused + [Turn { holder: writer, inode: 105 }],
@@ -92,7 +92,7 @@ test "a tie for last holder goes to the stage that another trip showed to be lat
   expect summary(play(fresh_frames() + detours)).blamed == blames(preview, 5, 5)
 }
 
-test "or else to the one further along the route" {
+test "a tie for last holder that no trip settles goes to the stage further along the route" {
   // The preview gets each frame with the encoder, and lets go first.
   previews = fresh_frames()
     .filter(turn => turn.holder == encoder)
@@ -110,7 +110,7 @@ fn encoded(lost_from: Int = 0, lost_until: Int = 0) -> List<Turn> {
   leaking(turns, encoder, inode => lost_from <= arrived[inode] < lost_until)
 }
 
-test "frames that the encoder never unmaps are overdue" {
+test "frames that the encoder never unmaps are overdue, though capture is too quick to be seen" {
   text = report_of(watch(encoded(2000, 4000)))
   expect text.contains("\"frame\": turnover, but some buffers are left behind\n")
   expect text.contains(
@@ -118,7 +118,7 @@ test "frames that the encoder never unmaps are overdue" {
   )
 }
 
-test "its own idle buffers aren't, if they're from the first eighth of the watch" {
+test "a stage's own idle buffers aren't overdue if they're from the first eighth of the watch" {
   (from, expected) = each(
     (0, healthy),
     (1242, healthy),

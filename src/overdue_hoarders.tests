@@ -38,14 +38,10 @@ test "as much of a leak is overdue if new processes share it as if one keeps it 
   count: Count,
   shift_size: Count,
 ) {
-  overdue = blamed_pids(
-    watch(
-      snapshots(period, count, shift_size) + idle_pool(older_snapshot, first_inode: 16),
-      pause: 50,
-    )
-  )
-  expect overdue.size == blamed_pids(watch(snapshots(period, count, never_ends), pause: 50)).size
-    and not overdue.has(2)
+  pool = idle_pool(older_snapshot, first_inode: 16)
+  shared = blamed_pids(watch(snapshots(period, count, shift_size) + pool, pause: 50))
+  alone = blamed_pids(watch(snapshots(period, count, shift_size: never_ends), pause: 50))
+  expect shared.size == alone.size and not shared.has(older_snapshot.pid)
 }
 
 test "a new process's pool isn't overdue if it's another stage that keeps gaining" {

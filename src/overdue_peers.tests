@@ -5,7 +5,7 @@ import ./rig/reports {
 }
 import ./rig/turns { Process, Turn, capture, play, sample_at, twin, watch, writer }
 
-test "and even if its process runs the same program as a quicker stage" {
+test "a full ring is healthy, even if its process has the name of a quicker one" {
   expect summary(play(timed_ring(twin, 20, 1500))) == Summary { verdict: :turnover }
 }
 
@@ -20,7 +20,7 @@ test "no process that lets go of every frame on time is blamed, whatever it's ca
   expect summaries(play(timed_ring(holder, work, age))).all(it => it.blamed.is_empty())
 }
 
-test "but one that's late by its own measure is" {
+test "a process with a quicker one's name is blamed if it's late by its own measure" {
   turns = leaking(timed_ring(twin, 20, 500), twin, inode => inode == 62)
   expect summary(play(turns)).blamed == blames(twin, 62, 62)
 }
@@ -54,13 +54,13 @@ test "a pool's spares aren't overdue at a process that has the name of one which
   expect text.contains("\"frame\": fixed pool\n") and text.ends_with("No buffer is overdue.\n")
 }
 
-test "but one that isn't returned is" {
+test "a loan that isn't returned is overdue at the borrower, though all the processes have one name" {
   turns = pool_camera() + [Turn { holder: borrower, inode: 7, from: 2000 }]
   expect lines_after("Overdue at ", report_of(watch(turns, pause: 50)))
     == ["camera (pid 12): 1 buffer, 1.0 MiB"]
 }
 
-test "and so is a loan to a worker that hung on it, while its peers return theirs" {
+test "a loan is overdue at a worker that hung on it, while its peers return theirs" {
   stuck = Turn { holder: mapper, inode: 7, from: each(0, 2000) }
   expect blamed_pids(watch(idle_pool(owner) + [stuck] + lent(three_in_use), pause: 50)) == [11]
 }
@@ -93,27 +93,20 @@ test "no choice of names gets a healthy pool's holder blamed" (
     })
 
     cached = idle_pool(holders[1], from: cached_from).filter(_ => is_cached)
-    blamed_pids(
-      watch(
-        idle_pool(holders[0])
-          + cached
-          + lent(loans.filter(it => it.at <= last_loan), holders[2], work),
-        pause: 50,
-      )
-    ).size
+    borrowed = lent(loans.filter(it => it.at <= last_loan), holders[2], work)
+    all_blame(watch(idle_pool(holders[0]) + cached + borrowed, pause: 50)).size
   })
 
   expect counts[0] <= counts[1]
 }
 
-test "even if a loan was out when the watch began, and none is repeated" {
+test "a pool's owner with its borrower's name isn't blamed, though no loan is seen to be repeated" {
   loans = [Loan { inode: 0, at: 0 }, Loan { inode: 1, at: 100 }]
   expect blamed_pids(watch(idle_pool(owner) + lent(loans, work: 50), pause: 50)) == []
 }
 
-test "nor does having a pool of its own, and the name of a stage that releases its frames" {
+test "a process's own pool isn't overdue because others with its name release their frames" {
   passing = frames([Leg { holder: writer, work: 100 }], regularly(200, 100, 10_100))
-
   from = each(0, 500, 5000)
   pool = idle_pool(Process { stage: "writer", pid: 20, from }, first_inode: 160, from: from)
   expect blamed_pids(watch(fed_by_capture(passing) + pool, pause: 50)) == []

@@ -45,7 +45,7 @@ test "an idle pool with a digit in its name isn't part of a leak" {
   expect text.contains("Kept alive: 19 by a mapping\n") and text.count("h264-refpool") == 1
 }
 
-test "nor is a circulating one" {
+test "a circulating pool with a digit in its name isn't part of a leak" {
   (pooled, lost) = each(
     ("cam0-pool", "cam0-snapshot"),
     ("1080p-pool", "360p-thumbnail"),
@@ -143,7 +143,7 @@ test "a leak whose buffers come back to a stage has no pool" {
   expect outline(watch(small_frames("frame", legs, 100))).verdicts == ["GROWING LEAK"]
 }
 
-test "nor has one whose buffers all keep circulating" {
+test "a leak whose buffers all keep circulating has no pool" {
   legs = three_stages(100, 100, 100).repeat(40)
   expect outline(watch(small_frames("frame", legs, 500))).verdicts == ["GROWING LEAK"]
 }

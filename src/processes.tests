@@ -118,7 +118,7 @@ test "a Python stage is named after its script" {
   expect first_holdings().stage == "writer.py"
 }
 
-test "even if it holds nothing or can't be read, since a warning may name it" {
+test "a Python stage has its script's name even if it holds nothing or can't be read" {
   add_process(10, "python3")
   io.save("/proc/10/cmdline", "python3\0rig/writer.py\0")
   expect first_holdings().stage == "writer.py"

@@ -4,7 +4,7 @@ import ./rig/cameras {
 import ./rig/reports { history_of, report_of }
 import ./rig/turns { CastIndex, Turn, capture, cast, encoder, play, watch, writer }
 
-test "a leak beside a pool" {
+test "the report on a leak beside a pool has the total, both populations and the overdue buffers" {
   pool = named(pooled_frames(), "preview")
   expect report_of(play(pool + leaking_all(fresh_frames(), encoder))) == """
     Watched for 4.0 s, in 401 samples.
@@ -35,7 +35,7 @@ test "a leak beside a pool" {
     """
 }
 
-test "nothing is left out on request" {
+test "no overdue buffer is left out of the list when all are asked for" {
   text = report_of(play(leaking_all(fresh_frames(), encoder)), shows_all: true)
   expect text.count("mapping at") == 29 and not text.contains("more")
 }

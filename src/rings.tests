@@ -35,16 +35,16 @@ test "a fixed number of buffers is never a leak, whatever the rate and whichever
     .has("GROWING LEAK")
 }
 
-test "nor is a small pool that's replaced at random while the camera all but stops" {
+test "a small pool that's replaced at random isn't a leak, though the camera all but stops" {
   turns = full_ring(15, :any_one, [0, 36, 2, 1], delay: 0)
   expect not outline(watch(turns, pause: 10)).verdicts.has("GROWING LEAK")
 }
 
-test "a short ring is steady too, though its frames only begin to last near the end" {
+test "a short ring is a steady turnover, though its frames only begin to last near the end" {
   expect outline(watch(full_ring(25, :oldest, [30, 30, 30, 30, 10], delay: 0))) == healthy
 }
 
-test "so is a ring behind a slow stage, which has more frames as the camera speeds up" {
+test "a ring is a steady turnover behind a slow stage, which has more frames as the camera speeds up" {
   ring = full_ring(each(90, 300), :oldest, [15, 30], delay: 0)
   passing = ring.filter(it => it.holder == capture).flat_map(it => [
     Turn { ..it, holder: encoder, from: it.from - 100, to: it.from },

@@ -60,7 +60,7 @@ test "a stage that keeps a pool mapped has the place that its first trips showed
   expect route_in(report_of(watch(turns))) == (["capture", "encoder", "writer"], false)
 }
 
-test "if it had the pool mapped before the watch, its place is a guess" {
+test "the place of a stage that had a pool mapped before the watch is a guess" {
   turns = leaking_all(lent_pool(three_stages(20, 100, 20), regularly(33)), writer)
   expect route_in(report_of(watch(turns))).1
 }

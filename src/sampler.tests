@@ -64,7 +64,7 @@ test "a new child is followed, and so is an orphan that's adopted before it's fi
   expect next_pids(edit sampler) == [31, 33, 34]
 }
 
-test "an older child isn't, and nor are its descendants, even once they're adopted" {
+test "an older child isn't followed, and nor are its descendants, even once they're adopted" {
   add_process(10, "logger", parent: own_pid)
   add_process(11, "logger", parent: 10)
   var sampler = Sampler.of_new_children(own_pid)

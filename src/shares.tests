@@ -26,7 +26,7 @@ test "an encoder that loses 2 frames a second is a leak, though the writer flush
   expect outline(watch(leaking(batched(batcher), encoder, it => it % 15 == 0))) == encoder_leaks
 }
 
-test "without the leak it's a steady turnover, even if the watch ends just before a flush" {
+test "a writer that flushes in batches is a steady turnover, even just before a flush" {
   expect outline(watch(batched(Batcher { period: 4000, phase: 1989 }))) == healthy
 }
 
@@ -61,7 +61,7 @@ test "a stage that steadily keeps new frames is a leak, whatever another's batch
   expect outline(watch(turns)).verdicts.count(it => it == "GROWING LEAK") == 1
 }
 
-test "stages that each free all their frames in time aren't" (
+test "stages that each free all their frames in time aren't a leak" (
   drawn: [(Age, Period, u16); 2],
   is_chained: Bool,
 ) {
@@ -79,13 +79,13 @@ test "stages that each free all their frames in time aren't" (
   expect not outline(watch(first + second)).verdicts.has("GROWING LEAK")
 }
 
-test "even if one's first batch lives on in the other's ring" {
+test "a stage's batches aren't a leak, even if the first lives on in another stage's ring" {
   batches = full_ring(Batcher { age: 1870, period: 4485, phase: 1013 })
   ring = full_ring(Batcher { holder: prerecord, age: 10_526, period: 29, phase: 7 })
   expect not outline(watch(batches + ring)).verdicts.has("GROWING LEAK")
 }
 
-test "or if one's oldest frames have all gone on to the other" {
+test "two rings in a row are a steady turnover, though the oldest frames have all gone to the second" {
   first = full_ring(Batcher { age: 8554, period: 1 })
   next = Batcher { holder: prerecord, age: 5199, period: 1 }
   second = first.filter(it => it.holder == writer).map(it => next.turn(it.inode, it.to))
@@ -97,7 +97,7 @@ fn long_ring() -> List<Turn> {
   full_ring(Batcher { holder: capture, age: 12_000, period: 1 })
 }
 
-test "nor is a stage that's handed the whole of a ring at once" {
+test "a stage that's handed the whole of a ring at once isn't a leak" {
   from = each(3000, 9900)
   clip = long_ring()
     .filter(turn => turn.from <= from < turn.to)
@@ -105,12 +105,12 @@ test "nor is a stage that's handed the whole of a ring at once" {
   expect not outline(watch(long_ring() + clip)).verdicts.has("GROWING LEAK")
 }
 
-test "nor a ring whose new frames are also held by a second process of its stage" {
+test "a ring isn't a leak because a second process of its stage also holds its new frames" {
   shared = long_ring().filter(turn => turn.from > 0).map(turn => Turn { ..turn, holder: twin })
   expect not outline(watch(long_ring() + shared)).verdicts.has("GROWING LEAK")
 }
 
-test "nor a stage that takes a pool's buffers one by one, even beside a ring" {
+test "a stage that takes a pool's buffers one by one isn't a leak, even beside a ring" {
   holder = each(capture, encoder)
   pool = idle_pool(preview, size: 20, first_inode: 1000)
   taken = List.filled_by(20, index => Turn { holder, inode: 1000 + index, from: index * 500 })

@@ -24,7 +24,7 @@ test "a pool that fills slowly, or in steps, isn't growing" {
   expect trend_of(pool(9990)) == :undecided
 }
 
-test "frames that are all released in turn are steady, even after seconds in a ring" {
+test "frames that are all released in turn are a turnover, even after seconds in a ring" {
   expect trend_of(stream(0, end, 33, lifetime: each(100, 3000))) == :turnover
 }
 
@@ -88,7 +88,7 @@ test "a full ring isn't growing, however long it is and whenever it frees its fr
 
 type FlushPeriod = Int where 2000 <= it <= 4000
 
-test "frames that are all flushed every 2 to 4 s are steady, wherever the watch ends" (
+test "frames that are all flushed every 2 to 4 s are a turnover, wherever the watch ends" (
   batch: FlushPeriod,
 ) {
   // The count peaks just before a flush, so most of these are close to one.
@@ -106,7 +106,7 @@ test "a leak beside a full ring is growing, if a quarter of the watch loses more
 
 type Instant = Int where 0 <= it <= 40
 
-test "a range has the fewest and the most that exist at any instant" (
+test "a count's range has the fewest and the most that exist at any instant" (
   drawn: List<(Instant, Instant)>,
   from: Instant,
 ) {

@@ -20,7 +20,7 @@ expect exit_counts(taken_at(each([0, 1000, 2000, 3000], [10, 1000, 2000, 2990]))
 expect exit_counts(taken_at([500, 1500, 2500, 3500]), patience: 1999) == [4]
 expect exit_counts(taken_at([500, 1500, 2500, 3500]), patience: 2000) == []
 
-test "the amount has older buffers, and those that others still hold" {
+test "the amount in an exit's warning has older buffers, and those that others still hold" {
   shared = [Turn { holder: writer, inode: 500, from: 600 }]
   expect exit_counts(taken_at([0, 500, 1500, 2500, 3500]) + shared) == [5]
 }
@@ -30,7 +30,7 @@ test "a pool and one last frame bring no warning" {
   expect exit_counts(pool + fresh_frames()) == []
 }
 
-test "a forked copy is in the amount, but wasn't taken" {
+test "a forked copy is in an exit's amount, but isn't one of the gains that bring the warning" {
   copied = [Turn { holder: encoder, inode: 1 }, Turn { holder: helper, inode: 1, from: 10 }]
   expect exit_counts(taken_at([1500, 2500, 3500], helper) + copied, holder: helper) == []
   expect exit_counts(taken_at([500, 1500, 2500, 3500], helper) + copied, holder: helper) == [5]

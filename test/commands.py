@@ -83,7 +83,7 @@ def the_tool_keeps_no_inherited_buffer():
     assert done.stdout.startswith("a frame\na line\n") and "handed-down" not in done.stdout, done
 
 
-def nor_one_that_is_its_input():
+def the_tool_keeps_no_buffer_that_is_its_input():
     frame = new_frame("handed-down")
     os.pwrite(frame, b"a frame\n", 0)
     done = run("--", "sh", "-c", "head -n 1; exec <&-; sleep 1; ls -l /proc/$PPID/fd", stdin=frame)
@@ -183,7 +183,7 @@ CASES = [
     a_wrong_command_line_starts_nothing,
     the_command_gets_what_the_tool_got,
     the_tool_keeps_no_inherited_buffer,
-    nor_one_that_is_its_input,
+    the_tool_keeps_no_buffer_that_is_its_input,
     an_exit_ends_a_long_pause,
     a_stopped_command_is_waited_for,
     orphans_are_reaped_at_once,
