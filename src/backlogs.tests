@@ -1,8 +1,8 @@
 // Cameras whose writer falls behind, or only seems to.
 import random
-import ./rig/cameras { Choice, Rate, arrivals, holding, written }
-import ./rig/reports { healthy, outline }
-import ./rig/turns { Turn, end, never_ends, watch }
+import ./rig/cameras { Choice, Rate, arrivals, holding, idle_pool, named, written }
+import ./rig/reports { Outline, healthy, lines_after, outline, report_of }
+import ./rig/turns { Process, Turn, capture, end, never_ends, watch, writer }
 
 // The writer takes its oldest frame, works for as long as `work` says, and closes it.
 fn queued(arrived: [Int], work: fn(Int) -> Int) -> List<Turn> {
@@ -19,6 +19,36 @@ test "a writer that takes 36 ms over each of 30 frames a second is a leak" {
   until = each(end, 60_000)
   expect outline(watch(queued(arrivals([30], until: until), _ => 36), until)).verdicts
     == ["GROWING LEAK"]
+}
+
+test "three writers that all fall behind are one leak, with nothing overdue" {
+  arrived = arrivals([30])
+  dealt = List.filled_by(3, first => {
+    own = List.filled_by((arrived.size - first).ceil_div(3), index => arrived[first + 3 * index])
+    queued(own, _ => 120).map(turn => Turn {
+      ..turn,
+      holder: if turn.holder == writer { Process { ..writer, pid: 21 + first } } else { capture },
+      inode: first + 3 * turn.inode,
+    })
+  })
+
+  // In 10.5 s, each gets 105 frames and finishes about 87.
+  ledger = watch(dealt.flatten())
+  expect outline(ledger) == Outline { verdicts: ["GROWING LEAK"] }
+  expect lines_after("  held by  writer ", report_of(ledger)) == [
+    "(pid 22): 19 by a descriptor",
+    "(pid 21): 18 by a descriptor",
+    "(pid 23): 18 by a descriptor",
+  ]
+}
+
+test "a backlog comes before its writer's idle pool, and neither is overdue" {
+  // In 10.5 s, 315 frames are made and 290 are finished.
+  pool = named(idle_pool(writer, first_inode: 1000), "refpool", 3 << 20)
+  ledger = watch(pool + named(queued(arrivals([30]), _ => 36), "frame", 3 << 20))
+  expect outline(ledger) == Outline { verdicts: ["GROWING LEAK", `"refpool": fixed pool`] }
+  expect lines_after("  alive    ", report_of(ledger)).map(line => copy line.cut_text(" (").0)
+    == ["25 buffers, 75.0 MiB", "8 buffers, 24.0 MiB"]
 }
 
 test "a writer that releases its oldest frame on only most arrivals is a leak" {

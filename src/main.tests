@@ -572,6 +572,20 @@ test "a wrong command line starts nothing" {
   })
 }
 
+test "options that don't go together get one line that says why" {
+  (arguments, message) = each(
+    ("--", "a command is needed after --"),
+    ("123 -- true", "a command can't be given with a PID"),
+    ("--for 5s -- true", "a command can't be given with --for"),
+    ("--wind-down 1s 123", "--warm-up and --wind-down need a command, after --"),
+  )
+
+  with_writer(() => {
+    expect run_command(arguments)
+      == CommandResult { exit_code: 2, stderr: "unreleased: {message} (see --help)\n" }
+  })
+}
+
 test "the help shows both forms" {
   with_writer(() => {
     result = run_command("--help")

@@ -1,8 +1,9 @@
 import ./rig/cameras {
-  fed_by_capture, fresh_frames, hung, hung_thumbnailers, leaking_all, named, pooled_frames,
+  Leg, fed_by_capture, fresh_frames, hung, hung_thumbnailers, idle_pool, leaking_all, named,
+  pooled_frames, trip,
 }
-import ./rig/reports { history_of, report_of }
-import ./rig/turns { CastIndex, Turn, capture, cast, encoder, play, watch, writer }
+import ./rig/reports { Outline, history_of, lines_after, outline, report_of }
+import ./rig/turns { CastIndex, Process, Turn, capture, cast, encoder, play, watch, writer }
 
 test "the report on a leak beside a pool has the total, both populations and the overdue buffers" {
   pool = named(pooled_frames(), "preview")
@@ -188,4 +189,51 @@ test "a stage's total counts each buffer once, whoever shares it and whatever is
   count = Set.of(inodes.flatten()).size
   expect headings(fed_by_capture(kept + [released]), shows_all)[0]
     == "Overdue at thumbnailer, in {crowd} processes: {count} buffers, {3 * count}.0 MiB"
+}
+
+test "a frame that went with its holder's exit is released, and the history says how each let go" {
+  ledger = watch(
+    [
+      Turn { holder: capture, inode: 1, from: 1000, to: 1200 },
+      Turn { holder: Process { ..encoder, to: 2200 }, inode: 1, from: 1200 },
+    ],
+    pause: 20,
+  )
+
+  expect outline(ledger) == Outline { verdicts: ["all released"] }
+  expect warnings.of(ledger, 1000, holders_only: false).is_empty()
+  expect lines_after("  ", history_of(ledger)) == [
+    "capture (pid 10) from 1000 ms, let go by 1200 ms",
+    "encoder (pid 11) from 1200 ms, exited by 2200 ms",
+  ]
+}
+
+test "a population's holders go by their bytes and then by pid, and five of them are shown" {
+  owned = List.filled_by(7, index => {
+    reader = Process { stage: "reader", pid: 21 + index }
+    idle_pool(reader, size: if index == 6 { 3 } else { 1 }, first_inode: 10 * index)
+  })
+
+  ledger = watch(named(owned.flatten(), "pool"))
+  holders = List<Text>.filled(1, "reader (pid 27): 3 by a descriptor")
+    + List.filled_by(6, index => "reader (pid {21 + index}): 1 by a descriptor")
+  (brief, full) = (report_of(ledger), report_of(ledger, shows_all: true))
+  expect outline(ledger) == Outline { verdicts: [`"pool": fixed pool`] }
+  expect brief.contains("  alive    9 buffers, 9.0 MiB ")
+  expect lines_after("  held by  ", brief) == holders[..5]
+  expect brief.contains("{holders[4]}\n  ... and 2 more (--all lists them)\n")
+  expect lines_after("  held by  ", full) == holders and not full.contains("more")
+}
+
+test "an overdue buffer's row has its last five holders, unless all are asked for" {
+  legs = List.filled_by(7, at => Leg {
+    holder: Process { stage: "abcdefg"[at..at + 1], pid: 21 + at },
+    work: 200,
+  })
+
+  ledger = watch(named(leaking_all(trip(legs, 1, 1000), legs[6].holder), "frame", 3 << 20))
+  expect outline(ledger) == Outline { verdicts: ["not growing"], blamed: ["g"] }
+  expect report_of(ledger).contains("Overdue at g (pid 27): 1 buffer, 3.0 MiB\n")
+  expect report_of(ledger).ends_with("  ... -> c -> d -> e -> f -> g\n")
+  expect report_of(ledger, shows_all: true).ends_with("  a -> b -> c -> d -> e -> f -> g\n")
 }

@@ -38,6 +38,17 @@ def many_holders_count_once():
                f"(pid {os.getpid()}): 1 by a descriptor and a mapping\n")
 
 
+def a_process_that_is_named_twice_counts_once():
+    frame = new_frame()
+    own = new_frame()
+    with subprocess.Popen(["cat"], stdin=subprocess.PIPE, pass_fds=[frame, own]) as child:
+        os.close(own)
+        report = watch(child.pid, "--for", "100ms", str(os.getpid()), str(os.getpid()))
+    assert "end: 2 buffers, 2.0 MiB." in report, report
+    assert re.findall(r"held by .*\(pid (\d+)\): (.*)", report) == [
+        (str(child.pid), "2 by a descriptor"), (str(os.getpid()), "1 by a descriptor")], report
+
+
 def namesakes_stay_distinct():
     for _ in range(3):
         new_frame("a b\n\x1b (deleted)")
@@ -203,6 +214,7 @@ def as_many_buffers_as_a_process_can_map():
 
 CASES = [
     many_holders_count_once,
+    a_process_that_is_named_twice_counts_once,
     namesakes_stay_distinct,
     a_mapping_outlives_its_descriptor,
     only_unnamed_shared_files_count,
