@@ -25,9 +25,9 @@ libc.mmap.argtypes = [ctypes.c_void_p, ctypes.c_size_t] + [ctypes.c_int] * 3 + [
 libc.munmap.argtypes = [ctypes.c_void_p, ctypes.c_size_t]
 
 
-def new_frame(name="frame"):
+def new_frame(name="frame", size=FRAME_BYTES):
     frame = os.memfd_create(name)
-    os.ftruncate(frame, FRAME_BYTES)
+    os.ftruncate(frame, size)
     return frame
 
 
