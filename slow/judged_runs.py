@@ -1,50 +1,32 @@
 #!/usr/bin/env python3
-"""Runs real camera tests under the built program, $PROGRAM, for about 10 s each. With -v, prints the
-reports. As `judged_runs.py camera WORD...`, it's the camera itself."""
-import collections
+"""Runs real camera tests as commands, for about 10 s each. As `judged_runs.py camera SECONDS WORD...`,
+it's the camera itself."""
 import os
 import re
 import shlex
 import signal
-import socket
 import subprocess
 import sys
 import tempfile
 import time
 
 sys.dont_write_bytecode = True
-sys.path.insert(0, os.path.join(os.path.dirname(__file__), "..", "test"))
-from camera import FRAME_BYTES, PR_SET_NAME, libc, map_frame, received, start_stage
+from rig import (FRAME_BYTES, LARGE, LEAK, POOL, TURNOVER, Report, case, cases, film, libc, map_frame,
+                 name_process, new_frame, received, ring, run, run_cases, send, start_stage)
 
 CAMERA = shlex.join([sys.executable, os.path.abspath(__file__), "camera"])
+HOLD = 0.025
 
-
-def new_frame(name="frame"):
-    frame = os.memfd_create(name)
-    os.ftruncate(frame, 3 << 20)
-    return frame
-
-
-def hold_and_pass(frame, link):
-    time.sleep(0.025)
-    if link:
-        socket.send_fds(link, [b"f"], [frame])
-    os.close(frame)
-
-
-def ring(source):
-    frames = collections.deque()
-    for frame in received(source):
-        frames.append(frame)
-        if len(frames) > 45:
-            os.close(frames.popleft())
+# How long a padded camera of 6 s runs, and when its span begins and ends.
+USUAL = [10, 3, 7]
 
 
 def writer(source):
     for _ in range(8):
-        new_frame("spare")
+        new_frame("spare", LARGE)
     for frame in received(source):
-        hold_and_pass(frame, None)
+        time.sleep(HOLD)
+        os.close(frame)
     time.sleep(3)
 
 
@@ -53,7 +35,10 @@ def encoder(source, output, words):
     for frame in received(source):
         if "leaks" in words:
             kept.append(map_frame(frame))
-        hold_and_pass(frame, output)
+        time.sleep(HOLD)
+        if output:
+            send(frame, output)
+        os.close(frame)
     for address in kept * ("tidies" in words):
         libc.munmap(address, FRAME_BYTES)
         time.sleep(0.4 / len(kept))
@@ -62,25 +47,18 @@ def encoder(source, output, words):
 def camera(seconds, *words):
     output = None
     if "ring" in words:
-        output = start_stage(b"prerecord", ring)
+        output = start_stage(b"prerecord", ring(45))
     if "writer" in words:
         output = start_stage(b"writer", writer)
     link = start_stage(b"encoder", lambda source: encoder(source, output, words))
     if output:
         output.close()
 
-    libc.prctl(PR_SET_NAME, b"capture")
-    began = time.monotonic()
-    for tick in range(int(30 * float(seconds))):
-        time.sleep(max(0, began + tick / 30 - time.monotonic()))
-        hold_and_pass(new_frame(), link)
+    name_process(b"capture")
+    film(link, HOLD, count=int(30 * float(seconds)))
     link.close()
     for _ in range(2 if output else 1):
         os.wait()
-
-
-if sys.argv[1:2] == ["camera"]:
-    sys.exit(camera(*sys.argv[2:]))
 
 
 def is_near(found, expected, margin):
@@ -100,40 +78,53 @@ def judge(script, code, times, verdicts, warnings=(), options=(), at_8_s=None, a
         if afterwards:
             afterwards(tool.pid)
         output.seek(0)
-        report = output.read()
-    if "-v" in sys.argv:
-        print(report, flush=True)
+        report = Report(tool.returncode, output.read())
 
-    given = re.findall(r"(?m)^Warning: (.*)", re.sub(r" \(pid \d+\)", "", report))
-    assert tool.returncode == code, (tool.returncode, report)
-    assert is_near(re.findall(r"\d+\.\d", report.partition("\n")[0]), times, 0.6), report
-    assert re.findall(r'(?m)^".*": (.*)', report) == verdicts, report
-    assert re.findall(r"Overdue at (\w+)", report) == ["encoder"] * (code == 1), report
-    assert len(given) == len(warnings) and all(map(re.match, warnings, given)), report
-    return report
+    assert is_near(re.findall(r"\d+\.\d", report.text.partition("\n")[0]), times, 0.6), report
+    blamed = ["encoder"] * (code == 1)
+    return report.expect(code, verdicts=verdicts, blamed=blamed, warnings=warnings)
 
 
 def padded(middle):
     return f"sleep 2; {middle}; sleep 2"
 
 
-LEAK, USUAL = ["GROWING LEAK"], [10, 3, 7]
+@case
+def a_leak_is_reported_as_it_stood_at_the_spans_end():
+    report = judge(padded(f"{CAMERA} 6 leaks"), 1, USUAL, [LEAK])
+    text = report.text
+    counts = re.search(r"(?s)alive +(\d+) .*?\((\d+) at first.*Kept alive: (\d+) by a mapping\n", text)
+    assert is_near(counts.groups(), [150, 30, 120], 5) and "mapping at 0x" in text, report
+    freed = re.search(r"by a mapping\n  Stopping it would free (\d+) buffers, (\d+)\.0 MiB\n", text)
+    assert is_near([freed[1]], [150], 5) and int(freed[2]) == 3 * int(freed[1]), report
 
-report = judge(padded(f"{CAMERA} 6 leaks"), 1, USUAL, LEAK)
-counts = re.search(r"(?s)alive +(\d+) .*?\((\d+) at first.*Kept alive: (\d+) by a mapping\n", report)
-assert is_near(counts.groups(), [150, 30, 120], 5) and "mapping at 0x" in report, report
-freed = re.search(r"by a mapping\n  Stopping it would free (\d+) buffers, (\d+)\.0 MiB\n", report)
-assert is_near([freed[1]], [150], 5) and int(freed[2]) == 3 * int(freed[1]), report
-judge(padded(f"{CAMERA} 6 leaks tidies"), 1, [10.5, 3, 7.5], LEAK)
-judge(padded(f"setsid {CAMERA} 60 leaks & sleep 6; kill -9 -$!"), 1, USUAL, LEAK)
-judge(padded(f"pid=$(setsid {CAMERA} 6 leaks > /dev/null & echo $!); "
-             "while [ -e /proc/$pid ]; do sleep 0.05; done"), 1, USUAL, LEAK)
 
-for words in ["", "ring"]:
-    judge(padded(f"{CAMERA} 6 {words}"), 0, USUAL, ["steady turnover"])
-FAILED = ["the command exited with 7"]
-judge(padded(f"{CAMERA} 6") + "; exit 7", 3, USUAL, ["steady turnover"], FAILED)
-judge(padded(f"{CAMERA} 6 leaks") + "; exit 7", 1, USUAL, LEAK, FAILED)
+@case
+def a_leak_that_is_tidied_up_at_shutdown_is_found():
+    judge(padded(f"{CAMERA} 6 leaks tidies"), 1, [10.5, 3, 7.5], [LEAK])
+
+
+@case
+def a_leak_that_is_killed_is_found():
+    judge(padded(f"setsid {CAMERA} 60 leaks & sleep 6; kill -9 -$!"), 1, USUAL, [LEAK])
+
+
+@case
+def a_daemons_leak_is_found():
+    judge(padded(f"pid=$(setsid {CAMERA} 6 leaks > /dev/null & echo $!); "
+                 "while [ -e /proc/$pid ]; do sleep 0.05; done"), 1, USUAL, [LEAK])
+
+
+@cases(plain=[""], with_a_ring=["ring"])
+def a_healthy_camera_is_clean(words):
+    judge(padded(f"{CAMERA} 6 {words}"), 0, USUAL, [TURNOVER])
+
+
+@cases(healthy=("", 3, TURNOVER), leaking=("leaks", 1, LEAK))
+def a_failed_command_gets_a_warning(words, code, verdict):
+    script = padded(f"{CAMERA} 6 {words}") + "; exit 7"
+    judge(script, code, USUAL, [verdict], ["the command exited with 7"])
+
 
 FILLING = "exec " + shlex.join([sys.executable, "-c", """if True:
     import os, time
@@ -142,13 +133,28 @@ FILLING = "exec " + shlex.join([sys.executable, "-c", """if True:
         time.sleep(0.5)
     time.sleep(4)
 """])
-judge(FILLING, 3, [11, 1, 10], ["new buffers, but no steady growth (watch for longer)"])
-report = judge(FILLING, 0, [11, 7, 10], ["fixed pool"], options=["--warm-up", "7s"])
-assert "(14 at first, 0 new," in report, report
 
-judge(f"{CAMERA} 6 leaks writer", 3, [9, 1, 8], ["fixed pool", "all released"],
-      ["encoder exited holding (179|180) buffers"])
-judge(f"{CAMERA} 6 leaks writer", 1, [9, 1, 5], LEAK + ["fixed pool"], options=["--wind-down", "4s"])
+
+@case
+def a_pool_that_is_still_filling_needs_a_look():
+    judge(FILLING, 3, [11, 1, 10], [re.escape("new buffers, but no steady growth (watch for longer)")])
+
+
+@case
+def a_longer_warm_up_lets_a_pool_fill():
+    report = judge(FILLING, 0, [11, 7, 10], [POOL], options=["--warm-up", "7s"])
+    assert "(14 at first, 0 new," in report.text, report
+
+
+@case
+def a_leak_that_exits_within_the_span_gets_a_warning():
+    judge(f"{CAMERA} 6 leaks writer", 3, [9, 1, 8], [POOL, "all released"],
+          ["encoder exited holding (179|180) buffers.*"])
+
+
+@case
+def a_longer_wind_down_finds_a_leak_that_exits_early():
+    judge(f"{CAMERA} 6 leaks writer", 1, [9, 1, 5], [LEAK, POOL], options=["--wind-down", "4s"])
 
 
 def stop_both_stages(group):
@@ -157,12 +163,34 @@ def stop_both_stages(group):
     assert stages.split()[1::2] == ["capture", "encoder"], stages
 
 
-judge(f"sleep 2; {CAMERA} 60 leaks & wait", 1, [8, 3, 7], LEAK, ["the command was killed by signal 15"],
-      at_8_s=lambda tool: os.kill(tool, signal.SIGTERM), afterwards=stop_both_stages)
-judge(f"trap 'kill $!; exit 0' INT; sleep 2; {CAMERA} 60 leaks & wait", 1, [8, 3, 7], LEAK,
-      at_8_s=lambda tool: os.killpg(tool, signal.SIGINT))
+@case
+def sigterm_is_passed_on_and_the_stages_run_on():
+    judge(f"sleep 2; {CAMERA} 60 leaks & wait", 1, [8, 3, 7], [LEAK],
+          ["the command was killed by signal 15"],
+          at_8_s=lambda tool: os.kill(tool, signal.SIGTERM), afterwards=stop_both_stages)
+
+
+@case
+def ctrl_c_is_left_to_the_command():
+    judge(f"trap 'kill $!; exit 0' INT; sleep 2; {CAMERA} 60 leaks & wait", 1, [8, 3, 7], [LEAK],
+          at_8_s=lambda tool: os.killpg(tool, signal.SIGINT))
+
 
 SHORT = padded(f"{CAMERA} 3.5 leaks")
-done = subprocess.run([os.environ["PROGRAM"], "--", "sh", "-c", SHORT], capture_output=True, text=True)
-assert (done.returncode, done.stdout) == (2, "") and "too little of the run" in done.stderr, done
-judge(SHORT, 1, [7.5, 2, 4.5], LEAK, options=["--warm-up", "0s"])
+
+
+@case
+def a_short_run_is_not_judged():
+    report = run("--", "sh", "-c", SHORT).expect(2)
+    assert report.text == "" and "too little of the run" in report.errors, report
+
+
+@case
+def a_short_run_is_judged_with_no_warm_up():
+    judge(SHORT, 1, [7.5, 2, 4.5], [LEAK], options=["--warm-up", "0s"])
+
+
+if sys.argv[1:2] == ["camera"]:
+    camera(*sys.argv[2:])
+else:
+    run_cases()
