@@ -63,6 +63,36 @@ def a_writer_that_falls_behind_is_a_leak(writer):
     watch(writing, writer).expect(1, verdicts=[LEAK], overdue=[])
 
 
+def expect_about(report, pattern, counts):
+    """A busy machine makes each frame's work a little longer, and so the backlog too."""
+    found = [int(count) for count in report.find(pattern)]
+    assert len(found) == len(counts) and all(abs(a - b) <= b / 4 for a, b in zip(found, counts)), report
+
+
+@case
+def three_writers_that_fall_behind_are_one_leak():
+    def camera():
+        links = [start_stage(b"writer", queued(lambda _: 0.12)) for _ in range(3)]
+        for index in ticks():
+            hand_over(new_frame(size=LARGE), links[index % 3], HOLD)
+
+    report = watch(camera).expect(1, verdicts=[LEAK], overdue=[])
+    expect_about(report, r"alive +(\d+) buffers", [57])
+    expect_about(report, r"held by  writer: (\d+) ", [19] * 3)
+
+
+@case
+def a_backlog_comes_before_its_writers_pool():
+    def writer(source):
+        for _ in range(8):
+            new_frame("refpool", LARGE)
+        SLOW_WRITER(source)
+
+    report = watch(writing, writer).expect(1, verdicts=[LEAK, POOL], overdue=[])
+    expect_about(report, r'"frame".*\n  alive +(\d+) buffers', [28])
+    assert '"refpool": fixed pool\n  alive    8 buffers, 24.0 MiB' in report.text, report
+
+
 @case
 def a_commands_backlog_is_a_leak():
     run("--", sys.executable, os.path.abspath(__file__), "camera").expect(1, verdicts=[LEAK], overdue=[])
