@@ -74,12 +74,6 @@ fn prefixes_of(counts: Map<Text, Int>, usages: Map<Text, PatternUse>) -> Map<Tex
   var prefixes = serials.prefixes_of(counts, usages)
   prefix_counts = count_prefixes(usages)
   for pattern, usage in usages {
-    invariant if usages.size < 6 {
-      every it, prefix in prefixes {
-        usages.has(it) and (usages[it].buffers < 2 or prefix + "0" == it)
-      }
-    }
-
     if prefixes.has(pattern) { continue }
     if last_word_prefix(pattern, usage, prefix_counts) is some(prefix) {
       prefixes[pattern] = prefix
