@@ -17,6 +17,7 @@ pub fn pattern_of(name: Str) -> Text {
   claim result == without_numbers(name)
 
   var pattern = List<u8>(), is_in_number = false
+  pattern.reserve(name.size)
   for at, byte in name.bytes {
     invariant is_in_number == (at > 0 and name[at - 1].is_digit())
 
