@@ -109,7 +109,7 @@ type Conduct = lets_go | keeps | may_keep_a_pool
 // `is_reused` is whether any buffer of this population has made a second trip.
 table strands(place: Place, movement: Movement, conduct: Conduct, is_reused: Bool) -> Bool {
   :downstream | :left    | _                | _     => true   // The rest have moved on.
-  _           | _        | :may_keep_a_pool | _     => false  // Nothing less tells it from a pool.
+  _           | _        | :may_keep_a_pool | _     => false  // Short of that, it may be in a pool.
   :downstream | :taken   | _                | _     => true   // The rest moved on unseen.
   :downstream | :unmoved | :lets_go         | false => true   // They did so before the watch.
   :at_start   | :left    | :lets_go         | false => true   // Its producer forgot it.

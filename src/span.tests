@@ -85,7 +85,7 @@ fn sample_of(stages: [Showing]) -> Sample {
   Sample.of(processes, references)
 }
 
-// The model keeps the whole run, and then watches the part that the ticket's words pick out.
+// The model keeps the whole run, and then watches the part that NOTES.md's words pick out.
 test "the ledger is that of a watch over just the span" (
   run: List<Instant>,
   warm_up: Small,

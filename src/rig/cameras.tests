@@ -97,8 +97,8 @@ pub fn pooled_frames() -> List<Turn> {
   lent_pool(usual_legs, regularly(100, 50, 4050), size: 4, first_inode: 101)
 }
 
-// The holder has each frame for `age` ms, after capture has had it for `work`. They began long
-// enough before `play` to fill a ring.
+// The holder has each frame for `age` ms, after capture has had it for `work`. The camera starts 6
+// s before the watch, so that the ring is full.
 pub fn timed_ring(holder: Process, work: Int, age: Int) -> List<Turn> {
   frames([Leg { holder: capture, work }, Leg { holder, work: age }], regularly(100, -6000, 4000))
 }
@@ -107,11 +107,7 @@ pub fn timed_ring(holder: Process, work: Int, age: Int) -> List<Turn> {
 pub fn written(arrived: [Int], closed_at: fn(Int) -> Int) -> List<Turn> {
   legs = [Leg { holder: capture, work: 25 }, Leg { holder: writer, work: 0 }]
   frames(legs, arrived.map(time => time - 25))
-    .map(turn => if turn.holder == writer {
-      Turn { ..turn, to: closed_at(turn.inode) }
-    } else {
-      turn
-    })
+    .map(it => Turn { ..it, to: if it.holder == writer { closed_at(it.inode) } else { it.to } })
     .filter(turn => turn.to > 0)
 }
 
