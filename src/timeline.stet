@@ -1,7 +1,6 @@
 // Names the parts of a watch, which runs from 0 to `end`. Each is a fraction of the watch, so that
 // a longer one can tell slower changes apart. The claims write these fractions out for themselves,
 // so that a slip here can't change them too.
-import arrays
 import ./buffer { Millis }
 
 // It includes both of its ends.
@@ -45,4 +44,6 @@ pub fn last_moments(end: Millis) -> Window { Window { from: end * 98 / 100, unti
 
 // Times across the middle half, at every hundredth of the watch. They're this close so that one
 // falls near the peak of any batch.
-pub fn middle_steps(end: Millis) -> [Int; 51] { arrays.filled_by(step => end * (25 + step) / 100) }
+pub fn middle_steps(end: Millis) -> List<Int> {
+  List.filled_by(51, step => end * (25 + step) / 100)
+}
